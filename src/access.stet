@@ -36,7 +36,7 @@ pub fn sign_in(request: http.SignInRequest, admin_token: keys.Key) -> auth.SignI
   })
 }
 
-// ## Tables
+// ## Accounts
 
 pub type Accounts {}
 
@@ -47,4 +47,22 @@ Accounts is tables.OfMember {
 
 pub fn accounts(admin: Admin) -> sql.Writable<Accounts, sql.Everyone> {
   Accounts.whole().for_staff(admin)
+}
+
+// ## What the employer offers
+// Anyone who's signed in may read these.
+
+pub type Plans {}
+Plans is tables.Shared { name = "plan" }
+
+pub fn plans() -> sql.Rows<Plans> { Plans.rows().read_only() }
+pub fn plans_to_edit(_: Admin) -> sql.Writable<Plans, sql.Everyone> { Plans.rows() }
+
+pub type PriceChanges {}
+PriceChanges is tables.Shared { name = "price_change" }
+
+pub fn price_changes() -> sql.Rows<PriceChanges> { PriceChanges.rows().read_only() }
+
+pub fn price_changes_to_edit(_: Admin) -> sql.Writable<PriceChanges, sql.Everyone> {
+  PriceChanges.rows()
 }

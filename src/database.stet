@@ -22,5 +22,27 @@ pub Migrations is db.Schema {
         insert into account (name, role) values ('admin', 'admin')
         """,
     ),
+    db.step(
+      "create_plan",
+      """
+        create table plan (
+          id bigserial primary key,
+          name text not null,
+          kind text not null,
+          employee_only bigint not null check (employee_only >= 0),
+          employee_and_spouse bigint not null check (employee_and_spouse >= 0),
+          employee_and_children bigint not null check (employee_and_children >= 0),
+          family bigint not null check (family >= 0),
+          unique (kind, name));
+        create table price_change (
+          plan_id bigint not null references plan,
+          from_month text not null,
+          employee_only bigint not null check (employee_only >= 0),
+          employee_and_spouse bigint not null check (employee_and_spouse >= 0),
+          employee_and_children bigint not null check (employee_and_children >= 0),
+          family bigint not null check (family >= 0),
+          primary key (plan_id, from_month))
+        """,
+    ),
   ]
 }

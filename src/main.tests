@@ -1,9 +1,11 @@
 // These tests run the real server beside an empty database, on a simulated network and clock. The
 // clock starts on 2027-03-01.
+import json
 import keys { FakeKeys }
 import server/db { Schema }
-import server/scenarios { TestClient, anonymous, as_user }
+import server/scenarios { Reply, TestClient, anonymous, as_user }
 import server/test_db
+import ./rules/prices { Prices }
 
 with scenarios
 
@@ -36,5 +38,50 @@ test "an administrator adds another, and a new token ends the last one" {
     expect admin().post("/accounts/{id}/token", "").status() == 201
     expect hal.post("/admins", `{"name":"Joe"}`).status() == 401
     expect admin().post("/accounts/99/token", "").status() == 404
+  })
+}
+
+// ## Plans
+
+// Returns the status, followed by the code if there is one.
+fn outcome(reply: Reply) -> Text {
+  if not reply.body.contains(`"code"`) { return "{reply.status()}" }
+  "{reply.status()} {reply.text_at("code")}"
+}
+
+fn prices_in_dollars(alone: u16, with_spouse: u16, with_children: u16, family: u16) -> Prices {
+  Prices {
+    employee_only: Int(alone) * 100,
+    employee_and_spouse: Int(with_spouse) * 100,
+    employee_and_children: Int(with_children) * 100,
+    family: Int(family) * 100,
+  }
+}
+
+fn add_plan(name: Str, kind: Str = "medical") -> Reply {
+  monthly_cents = prices_in_dollars(100, 250, 200, 400)
+  body = json.object().put("name", name).put("kind", kind).put("monthly_cents", monthly_cents)
+  admin().post("/plans", body.finish())
+}
+
+test "a plan is listed with its price changes" {
+  with_server(() => {
+    id = add_plan("Basic").int_at("id")
+    expect outcome(add_plan("Basic")) == "409 name_taken"
+    expect add_plan("Basic", "dental").status() == 201
+
+    for family in [u16(440), 450] {
+      body = json.encode(prices_in_dollars(110, 260, 210, family))
+      expect admin().put("/plans/{id}/prices/2028-01", body).status() == 204
+      expect admin().put("/plans/99/prices/2028-01", body).status() == 404
+      expect admin().put("/plans/{id}/prices/2028-01", body.replace("11000", "-1")).status() == 400
+    }
+
+    listed = admin().get("/plans")
+    expect listed.int_at("plans.0.monthly_cents.family") == 40_000
+    expect listed.int_at("plans.0.price_changes.size") == 1
+    expect listed.text_at("plans.0.price_changes.0.from_month") == "2028-01"
+    expect listed.int_at("plans.0.price_changes.0.monthly_cents.family") == 45_000
+    expect listed.int_at("plans.1.price_changes.size") == 0
   })
 }
