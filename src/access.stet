@@ -66,3 +66,9 @@ pub fn price_changes() -> sql.Rows<PriceChanges> { PriceChanges.rows().read_only
 pub fn price_changes_to_edit(_: Admin) -> sql.Writable<PriceChanges, sql.Everyone> {
   PriceChanges.rows()
 }
+
+pub type Windows {}
+Windows is tables.Shared { name = "enrollment_window" }
+
+pub fn windows() -> sql.Rows<Windows> { Windows.rows().read_only() }
+pub fn windows_to_edit(_: Admin) -> sql.Writable<Windows, sql.Everyone> { Windows.rows() }

@@ -44,5 +44,19 @@ pub Migrations is db.Schema {
           primary key (plan_id, from_month))
         """,
     ),
+    db.step(
+      "create_enrollment_window",
+      """
+        create table enrollment_window (
+          id bigserial primary key,
+          opens_on date not null,
+          closes_on date not null,
+          coverage_starts_on date not null,
+          check (opens_on <= closes_on and closes_on < coverage_starts_on),
+          constraint windows_apart exclude using gist (daterange(opens_on, closes_on, '[]') with &&));
+        create unique index one_window_a_year
+          on enrollment_window (extract(year from coverage_starts_on))
+        """,
+    ),
   ]
 }

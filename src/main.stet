@@ -12,10 +12,12 @@ import ./access { Role }
 import ./accounts
 import ./database
 import ./plans
+import ./windows
 
 fn add_routes(edit router: http.Router<Text>) {
   accounts.add_routes(edit router)
   plans.add_routes(edit router)
+  windows.add_routes(edit router)
   router.health("/healthz", () => true)
 }
 

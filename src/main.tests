@@ -85,3 +85,26 @@ test "a plan is listed with its price changes" {
     expect listed.int_at("plans.1.price_changes.size") == 0
   })
 }
+
+// ## Windows
+
+fn add_window(opens_on: Str, closes_on: Str, coverage_starts_on: Str) -> Reply {
+  body = json.object().put("opens_on", opens_on).put("closes_on", closes_on)
+  admin().post("/windows", body.put("coverage_starts_on", coverage_starts_on).finish())
+}
+
+test "there's one window for each year, and no two overlap" {
+  with_server(() => {
+    id = add_window("2027-11-01", "2027-11-15", "2028-01-01").int_at("id")
+    expect outcome(add_window("2028-05-01", "2028-05-15", "2028-07-01")) == "409 window_clash"
+    expect outcome(add_window("2027-11-15", "2028-11-15", "2029-01-01")) == "409 window_clash"
+    expect add_window("2028-11-15", "2028-11-01", "2029-01-01").status() == 400
+    expect add_window("2028-11-01", "2029-01-01", "2029-01-01").status() == 400
+    expect add_window("2028-11-01", "2028-11-15", "9029-01-01").status() == 400
+    expect add_window("2028-11-01", "2028-11-15", "2029-01-01").status() == 201
+
+    expect admin().delete("/windows/{id}").status() == 204
+    expect admin().delete("/windows/{id}").status() == 404
+    expect admin().get("/windows").int_at("windows.size") == 1
+  })
+}
