@@ -1,11 +1,14 @@
 // Who is calling, and which rows they may reach. A statement takes each table from one of these
 // functions, so a handler can't forget to narrow it to what its caller may see.
 
+import error
 import keys
 import sql { Row }
 import server/auth
-import server/http { Staff }
+import server/db { Tx }
+import server/http { MaybeStaff, Staff }
 import server/tables
+import server/verbs
 
 // ## Callers
 
@@ -34,6 +37,27 @@ pub fn sign_in(request: http.SignInRequest, admin_token: keys.Key) -> auth.SignI
     owner = Accounts.whole().find_by_token<TokenOwner>("token_hash", hash) else return :unknown
     :found("{owner.id}", Int(owner.role))
   })
+}
+
+// The employee whom the path names, or an administrator who is acting for them. Anyone else gets
+// 404, as if there were no such employee.
+pub check Insider { pub employee_id: Int, pub is_admin: Bool }
+
+data EmployeeInPath { employee_id: Int }
+
+pub Insider is verbs.Caller<Text> {
+  checks = ["self_or_admin"]
+
+  fn admit(take by: MaybeStaff<Text>, given: EmployeeInPath, edit tx: Tx) -> Insider {
+    is_admin = by.staff is not none
+    if not is_admin and by.caller.id != "{given.employee_id}" { fail error.not_found() }
+
+    employee_id = error.found(tx.one<Int>("""
+      select employee_id from {Members.rows()}
+      where employee_id = {given.employee_id} and relation = 'employee'
+      """))
+    Insider { employee_id, is_admin }
+  }
 }
 
 // ## Accounts
@@ -72,3 +96,36 @@ Windows is tables.Shared { name = "enrollment_window" }
 
 pub fn windows() -> sql.Rows<Windows> { Windows.rows().read_only() }
 pub fn windows_to_edit(_: Admin) -> sql.Writable<Windows, sql.Everyone> { Windows.rows() }
+
+// ## Families
+
+// The employees whose families may be read.
+pub check Reach { employee_ids: List<Int> }
+
+pub fn Insider.reach(self) -> Reach { Reach { employee_ids: [@employee_id] } }
+
+pub type Members {}
+
+Members is tables.Shared {
+  name = "member"
+  fixed = ["employee_id"]
+}
+
+pub fn members(reach: Reach) -> sql.Rows<Members> {
+  Members.rows().where("employee_id = any({reach.employee_ids})").read_only()
+}
+
+pub fn all_members(_: Admin) -> sql.Writable<Members, sql.Everyone> { Members.rows() }
+
+pub type Events {}
+
+Events is tables.Shared {
+  name = "event"
+  fixed = ["employee_id", "occurred_on"]
+}
+
+pub fn events(reach: Reach) -> sql.Rows<Events> {
+  Events.rows().where("employee_id = any({reach.employee_ids})").read_only()
+}
+
+pub fn all_events(_: Admin) -> sql.Writable<Events, sql.Everyone> { Events.rows() }

@@ -58,5 +58,29 @@ pub Migrations is db.Schema {
           on enrollment_window (extract(year from coverage_starts_on))
         """,
     ),
+    db.step(
+      "create_member_and_event",
+      """
+        create table member (
+          id bigserial primary key,
+          employee_id bigint not null references account,
+          relation text not null,
+          name text not null,
+          born_on date not null,
+          person_key text,
+          unique (employee_id, id));
+        create unique index employed_once on member (person_key) where relation = 'employee';
+        create table event (
+          id bigserial primary key,
+          employee_id bigint not null,
+          kind text not null,
+          member_id bigint not null,
+          occurred_on date not null,
+          reported_on date not null,
+          status text not null,
+          unique (employee_id, id),
+          foreign key (employee_id, member_id) references member (employee_id, id))
+        """,
+    ),
   ]
 }

@@ -5,12 +5,14 @@ import cores
 import keys
 import settings
 import system
+import tzdata
 import server/config
 import server/db { Db }
 import server/http
 import ./access { Role }
 import ./accounts
 import ./database
+import ./employees
 import ./plans
 import ./windows
 
@@ -18,6 +20,7 @@ fn add_routes(edit router: http.Router<Text>) {
   accounts.add_routes(edit router)
   plans.add_routes(edit router)
   windows.add_routes(edit router)
+  employees.add_routes(edit router)
   router.health("/healthz", () => true)
 }
 
@@ -30,6 +33,9 @@ fn main() {
   if not keys.has_min_size(admin_token, 16) {
     fail config.invalid("ADMIN_TOKEN", "it's under 16 bytes, so it could be guessed")
   }
+
+  time_zone = tzdata.load(settings.text("TIME_ZONE") else "UTC")
+    else fail config.invalid("TIME_ZONE", "it isn't a name such as America/Chicago")
 
   http_config = http.Config { max_body: 65_536, staff_role: Int(Role.admin) }
 
@@ -44,7 +50,7 @@ fn main() {
   // Up to four cores serve requests. They share what's created above, and the database's
   // connections. Each has its own copy of anything that's created inside this call.
   cores.each(config.core_count(port), _ => {
-    with Db = opened {
+    with Db = opened, settings.Given = settings.give(time_zone) {
       http.serve(
         host,
         port,

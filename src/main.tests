@@ -108,3 +108,53 @@ test "there's one window for each year, and no two overlap" {
     expect admin().get("/windows").int_at("windows.size") == 1
   })
 }
+
+// ## Employees
+
+data Employee { client: TestClient, path: Text, id: Int, member_id: Int, hire_event_id: Int }
+
+fn add_employee(name: Str, hired_on: Str, person_key: Str) -> Reply {
+  body = json.object().put("name", name).put("born_on", "1980-05-05").put("hired_on", hired_on)
+  admin().post("/employees", body.put("person_key", person_key).finish())
+}
+
+// Their key is their name in capitals.
+fn hire(name: Str, hired_on: Str = "2027-03-01") -> Employee {
+  added = add_employee(name, hired_on, name.upper_ascii())
+  id = added.int_at("id")
+  Employee {
+    client: sign_in(name, id),
+    path: "/employees/{id}",
+    id,
+    member_id: added.int_at("member_id"),
+    hire_event_id: added.int_at("hire_event_id"),
+  }
+}
+
+fn Employee.get(self, rest: Str) -> Reply { @client.get("{@path}{rest}") }
+
+test "a new employee is a family of one, which only they and administrators see" {
+  with_server(() => {
+    (ann, bo) = (hire("ann"), hire("bo"))
+    family = ann.get("")
+    expect family.text_at("members.0.relation") == "employee" and not family.contains("ANN")
+    expect family.text_at("events.0.kind") == "hire"
+    expect family.text_at("events.0.status") == "verified"
+
+    expect admin().get(ann.path).body == family.body
+    expect bo.client.get(ann.path).status() == 404
+    expect admin().get("/employees/1").status() == 404
+    expect admin().get("/employees").int_at("items.size") == 2
+    expect ann.client.get("/employees").status() == 403
+  })
+}
+
+test "one person can't be two employees" {
+  with_server(() => {
+    _ = hire("ann")
+    expect outcome(add_employee("Ann B.", "2027-03-01", "ANN")) == "409 already_employed"
+    expect add_employee("Ann B.", "2027-03-01", "ann").status() == 400
+    expect add_employee("Bo", "1970-03-01", "BO").status() == 400
+    expect admin().get("/employees").int_at("items.size") == 1
+  })
+}

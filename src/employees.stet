@@ -1,0 +1,74 @@
+// Administrators add employees, and each employee can look at their own family.
+import error
+import json { Json }
+import sql { Row }
+import server/db { Page, Tx }
+import server/http { Created }
+import server/owned
+import server/row
+import server/verbs { Verbs }
+import ./access { Admin, Insider }
+import ./accounts { Added, Name }
+import ./calendar
+import ./families
+import ./rules/days { NearDate }
+import ./rules/family { Event, Member, PersonKey }
+
+pub fn add_routes(edit router: http.Router<Text>) {
+  router.read("GET /employees", list_employees)
+  router.query("GET /employees/:employee_id", show_family)
+
+  // A person's key may be a tax number, so not even a hash of the request is kept.
+  router.with(http.Options { sensitive: true }, group => {
+    group.change("POST /employees", add_employee)
+  })
+}
+
+// Reads a list's `after` and `limit` from the query string.
+pub type Paging = owned.Wanted<100>
+
+data Listed is Json, Row { id: Int, name: Text }
+
+fn list_employees(admin: Admin, paging: Paging) -> Page<Listed> {
+  db.page<Listed>(access.accounts(admin).where("role = 'employee'"), "id", paging.page())
+}
+
+data FamilyView is Json { members: List<Member>, events: List<Event> }
+
+fn show_family(insider: Insider, edit tx: Tx) -> FamilyView {
+  found = families.load(edit tx, insider)
+  FamilyView { members: found.members, events: found.events }
+}
+
+data NewEmployee is Json {
+  name: Name,
+  born_on: NearDate,
+  hired_on: NearDate,
+  person_key: PersonKey,
+}
+
+data Hired is Json { id: Int, member_id: Int, hire_event_id: Int }
+
+// The hire is the family's first event, and is verified from the start.
+fn add_employee(admin: Admin, edit tx: Tx, new: NewEmployee) -> Created<Hired> {
+  if new.hired_on < new.born_on {
+    fail error.bad_request("Nobody is hired before they're born.")
+  }
+
+  id = accounts.add(admin, edit tx, new.name, :employee).id
+  member = tx.execute_one<Added>("""
+    insert into {access.all_members(admin)} (employee_id, relation, name, born_on, person_key)
+    values ({id}, 'employee', {new.name}, {new.born_on}, {new.person_key})
+    on conflict do nothing returning id
+    """)
+    else fail error.conflict("Another employee has that key.", code: "already_employed")
+
+  hire = row.required(tx.execute_one<Added>("""
+    insert into {access.all_events(admin)}
+      (employee_id, kind, member_id, occurred_on, reported_on, status)
+    values ({id}, 'hire', {member.id}, {new.hired_on}, {calendar.today()}, 'verified')
+    returning id
+    """))
+
+  Created(Hired { id, member_id: member.id, hire_event_id: hire.id })
+}

@@ -1,0 +1,27 @@
+// Loads families from the database.
+import sql { Row }
+import server/db { Tx }
+import ./access { Insider, Reach }
+import ./rules/family { Event, Family, Member }
+
+data MemberRow is Row { employee_id: Int, member: Member }
+data EventRow is Row { employee_id: Int, event: Event }
+
+// Returns each family by its employee's id.
+pub fn load_all(edit tx: Tx, reach: Reach) -> Map<Int, Family> {
+  var families = Map<Int, Family>()
+  for row in tx.all<MemberRow>("select * from {access.members(reach)} order by id") {
+    families.get_or_insert(row.employee_id, Family {}).members.push(row.member)
+  }
+
+  for row in tx.all<EventRow>("select * from {access.events(reach)} order by id") {
+    families.get_or_insert(row.employee_id, Family {}).events.push(row.event)
+  }
+
+  families
+}
+
+pub fn load(edit tx: Tx, insider: Insider) -> Family {
+  var families = load_all(edit tx, insider.reach())
+  families.swap_remove(insider.employee_id) else panic("an employee is a member of their family")
+}

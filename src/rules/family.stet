@@ -1,0 +1,57 @@
+// An employee's family, and the events that say who is in it on each day.
+import json { Json }
+import sql { Row }
+import time { Date }
+
+pub type Relation = employee | spouse | child
+pub Relation is Json, Row
+
+// The employer's own reference for a human being, such as a tax number. It shows when two families
+// list the same person. It has no lower case or punctuation, so there's one way to spell each.
+pub type PersonKey = Text where is_person_key(it), "must be 1 to 40 capital letters and digits"
+
+fn is_person_key(text: Str) -> Bool {
+  1 <= text.size <= 40 and text.bytes.all(byte => byte is 'A'..='Z' | '0'..='9')
+}
+
+// The employee is a member too. An administrator gives each a key on verifying that they joined.
+pub data Member is Row {
+  id: Int,
+  relation: Relation,
+  name: Text,
+  born_on: Date,
+  person_key: PersonKey? = none,
+}
+
+pub Member is Json { skip person_key }
+
+// What an event does to the member that it's about.
+pub type Effect = joins | leaves | stays
+
+pub table EventKind     | effect: Effect {
+  hire                  | :joins
+  termination           | :leaves
+  marriage              | :joins
+  birth                 | :joins
+  adoption              | :joins
+  divorce               | :leaves
+  death                 | :leaves
+  lost_other_coverage   | :stays
+  gained_other_coverage | :stays
+}
+
+pub EventKind is Json, Row
+
+pub type Status = pending | verified | rejected
+pub Status is Json, Row
+
+pub data Event is Json, Row {
+  id: Int,
+  kind: EventKind,
+  member_id: Int,
+  occurred_on: Date,
+  reported_on: Date,
+  status: Status,
+}
+
+pub data Family { members: List<Member> = [], events: List<Event> = [] }
