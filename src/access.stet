@@ -115,6 +115,10 @@ pub fn members(reach: Reach) -> sql.Rows<Members> {
   Members.rows().where("employee_id = any({reach.employee_ids})").read_only()
 }
 
+pub fn new_members(insider: Insider) -> sql.Writable<Members, sql.Everyone> {
+  Members.rows().restrict_to("employee_id = {insider.employee_id} and person_key is null")
+}
+
 pub fn all_members(_: Admin) -> sql.Writable<Members, sql.Everyone> { Members.rows() }
 
 pub type Events {}
@@ -126,6 +130,10 @@ Events is tables.Shared {
 
 pub fn events(reach: Reach) -> sql.Rows<Events> {
   Events.rows().where("employee_id = any({reach.employee_ids})").read_only()
+}
+
+pub fn new_events(insider: Insider) -> sql.Writable<Events, sql.Everyone> {
+  Events.rows().restrict_to("employee_id = {insider.employee_id} and status = 'pending'")
 }
 
 pub fn all_events(_: Admin) -> sql.Writable<Events, sql.Everyone> { Events.rows() }

@@ -13,6 +13,7 @@ import ./access { Role }
 import ./accounts
 import ./database
 import ./employees
+import ./events
 import ./plans
 import ./windows
 
@@ -21,6 +22,7 @@ fn add_routes(edit router: http.Router<Text>) {
   plans.add_routes(edit router)
   windows.add_routes(edit router)
   employees.add_routes(edit router)
+  events.add_routes(edit router)
   router.health("/healthz", () => true)
 }
 

@@ -158,3 +158,80 @@ test "one person can't be two employees" {
     expect admin().get("/employees").int_at("items.size") == 1
   })
 }
+
+// ## Events
+
+fn event(kind: Str, occurred_on: Str) -> json.Writer {
+  json.object().put("kind", kind).put("occurred_on", occurred_on)
+}
+
+fn Employee.report(self, kind: Str, occurred_on: Str) -> Reply {
+  @client.post("{@path}/events", event(kind, occurred_on).finish())
+}
+
+fn Employee.report_joining(self, kind: Str, occurred_on: Str, name: Str, born_on: Str) -> Reply {
+  newcomer = json.object().put("name", name).put("born_on", born_on)
+  @client.post("{@path}/events", event(kind, occurred_on).object("new_member", newcomer).finish())
+}
+
+fn Employee.report_leaving(self, kind: Str, occurred_on: Str, member_id: Int) -> Reply {
+  @client.post("{@path}/events", event(kind, occurred_on).put("member_id", member_id).finish())
+}
+
+fn Employee.report_as_admin(self, kind: Str, occurred_on: Str) -> Reply {
+  admin().post("{@path}/events", event(kind, occurred_on).finish())
+}
+
+test "a reported event is pending, and lists whoever joins by it" {
+  with_server(() => {
+    ann = hire("ann")
+    birth = ann.report_joining("birth", "2027-03-01", "Kit", "2027-03-01")
+    expect birth.status() == 201 and birth.text_at("status") == "pending"
+    expect birth.text_at("reported_on") == "2027-03-01"
+
+    family = ann.get("")
+    expect family.int_at("members.1.id") == birth.int_at("member_id")
+    expect family.text_at("members.1.relation") == "child"
+    expect ann.report("lost_other_coverage", "2027-02-01").int_at("member_id") == ann.member_id
+  })
+}
+
+test "a report that can't be true is refused" {
+  with_server(() => {
+    (ann, bo) = (hire("ann"), hire("bo"))
+    kit = ann.report_joining("birth", "2027-02-01", "Kit", "2027-02-01").int_at("member_id")
+
+    expect outcome(ann.report("lost_other_coverage", "2027-03-02")) == "400 in_the_future"
+    expect outcome(ann.report_joining("birth", "2027-02-01", "Lee", "2020-01-01"))
+      == "400 wrong_birth_date"
+    expect outcome(ann.report_joining("adoption", "2020-01-01", "Lee", "2020-01-02"))
+      == "400 wrong_birth_date"
+    expect outcome(ann.report_leaving("divorce", "2027-03-01", kit)) == "400 wrong_member"
+    expect outcome(ann.report_leaving("death", "2027-03-01", ann.member_id)) == "400 wrong_member"
+    expect outcome(ann.report_leaving("death", "2027-01-31", kit)) == "409 not_joined"
+    expect bo.report_leaving("death", "2027-03-01", kit).status() == 404
+    expect ann.report("marriage", "2027-03-01").status() == 400
+    expect ann.report("divorce", "2027-03-01").status() == 400
+    expect ann.report_leaving("lost_other_coverage", "2027-03-01", kit).status() == 400
+    expect ann.get("").int_at("members.size") == 2 and ann.get("").int_at("events.size") == 2
+  })
+}
+
+test "only an administrator reports a hire or a termination, which may lie ahead" {
+  with_server(() => {
+    ann = hire("ann")
+    expect ann.report("hire", "2027-03-01").status() == 403
+    expect ann.report("termination", "2027-03-01").status() == 403
+    expect ann.report_as_admin("termination", "2027-06-30").status() == 201
+    expect outcome(ann.report_as_admin("termination", "2027-02-28")) == "409 not_joined"
+  })
+}
+
+// The clock starts at 09:00 UTC, which is the evening before in Honolulu.
+test "today is the day in the employer's time zone" {
+  test_db.run(main, database.Migrations.steps, settings: ["TIME_ZONE=Pacific/Honolulu"], () => {
+    ann = hire("ann")
+    expect outcome(ann.report("lost_other_coverage", "2027-03-01")) == "400 in_the_future"
+    expect ann.report("lost_other_coverage", "2027-02-28").text_at("reported_on") == "2027-02-28"
+  })
+}

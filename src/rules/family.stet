@@ -42,6 +42,9 @@ pub table EventKind     | effect: Effect {
 
 pub EventKind is Json, Row
 
+// These come from the employer, who may know of them ahead of time.
+pub fn EventKind.is_about_employment(self) -> Bool { self is :hire | :termination }
+
 pub type Status = pending | verified | rejected
 pub Status is Json, Row
 
@@ -55,3 +58,8 @@ pub data Event is Json, Row {
 }
 
 pub data Family { members: List<Member> = [], events: List<Event> = [] }
+
+pub fn Family.employee(self) -> read Member {
+  @members.first_where(member => member.relation is :employee)
+    else panic("a family is created with its employee")
+}
