@@ -104,6 +104,8 @@ pub check Reach { employee_ids: List<Int> }
 
 pub fn Insider.reach(self) -> Reach { Reach { employee_ids: [@employee_id] } }
 
+pub fn reach_of(_: Admin, employee_ids: [Int]) -> Reach { Reach { employee_ids } }
+
 pub type Members {}
 
 Members is tables.Shared {

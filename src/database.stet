@@ -82,5 +82,12 @@ pub Migrations is db.Schema {
           foreign key (employee_id, member_id) references member (employee_id, id))
         """,
     ),
+    db.step(
+      "index_for_verification",
+      """
+        create index event_by_status on event (status, id);
+        create index member_by_person on member (person_key)
+        """,
+    ),
   ]
 }

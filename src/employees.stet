@@ -2,6 +2,7 @@
 import error
 import json { Json }
 import sql { Row }
+import time { Date }
 import server/db { Page, Tx }
 import server/http { Created }
 import server/owned
@@ -55,6 +56,8 @@ fn add_employee(admin: Admin, edit tx: Tx, new: NewEmployee) -> Created<Hired> {
     fail error.bad_request("Nobody is hired before they're born.")
   }
 
+  check_key(admin, edit tx, new.person_key, new.born_on)
+
   id = accounts.add(admin, edit tx, new.name, :employee).id
   member = tx.execute_one<Added>("""
     insert into {access.all_members(admin)} (employee_id, relation, name, born_on, person_key)
@@ -71,4 +74,16 @@ fn add_employee(admin: Admin, edit tx: Tx, new: NewEmployee) -> Created<Hired> {
     """))
 
   Created(Hired { id, member_id: member.id, hire_event_id: hire.id })
+}
+
+// A mistyped key could be a stranger's, and would then take their coverage away.
+pub fn check_key(admin: Admin, edit tx: Tx, key: PersonKey, born_on: Date) {
+  stranger = tx.one<Int>("""
+    select id from {access.all_members(admin)}
+    where person_key = {key} and born_on <> {born_on} limit 1
+    """)
+
+  if stranger is not none {
+    fail error.conflict("Someone with another birth date has that key.", code: "other_person")
+  }
 }

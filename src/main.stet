@@ -15,6 +15,7 @@ import ./database
 import ./employees
 import ./events
 import ./plans
+import ./verification
 import ./windows
 
 fn add_routes(edit router: http.Router<Text>) {
@@ -23,6 +24,7 @@ fn add_routes(edit router: http.Router<Text>) {
   windows.add_routes(edit router)
   employees.add_routes(edit router)
   events.add_routes(edit router)
+  verification.add_routes(edit router)
   router.health("/healthz", () => true)
 }
 

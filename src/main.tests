@@ -2,6 +2,7 @@
 // clock starts on 2027-03-01.
 import json
 import keys { FakeKeys }
+import tasks
 import server/db { Schema }
 import server/scenarios { Reply, TestClient, anonymous, as_user }
 import server/test_db
@@ -233,5 +234,62 @@ test "today is the day in the employer's time zone" {
     ann = hire("ann")
     expect outcome(ann.report("lost_other_coverage", "2027-03-01")) == "400 in_the_future"
     expect ann.report("lost_other_coverage", "2027-02-28").text_at("reported_on") == "2027-02-28"
+  })
+}
+
+// ## Verification
+
+fn verify(reported: Reply, person_key: Str? = none) -> Reply {
+  body = if person_key is some(key) { json.object().put("person_key", key) } else { json.object() }
+  admin().post("/events/{reported.int_at("id")}/verify", body.finish())
+}
+
+fn reject(reported: Reply) -> Reply { admin().post("/events/{reported.int_at("id")}/reject", "") }
+
+test "only an administrator decides an event, and can change their mind" {
+  with_server(() => {
+    ann = hire("ann")
+    birth = ann.report_joining("birth", "2027-03-01", "Kit", "2027-03-01")
+    id = birth.int_at("id")
+    expect admin().get("/events").int_at("items.0.event.id") == id
+    expect ann.client.post("/events/{id}/verify", `{"person_key":"KIT"}`).status() == 403
+    expect ann.client.post("/events/{id}/reject", "").status() == 403
+
+    expect verify(birth).status() == 400
+    expect outcome(verify(birth, "ANN")) == "409 other_person"
+    expect verify(birth, "KIT").text_at("status") == "verified"
+    expect outcome(add_employee("Bo", "2027-03-01", "KIT")) == "409 other_person"
+    expect admin().get("/events").int_at("items.size") == 0
+
+    expect reject(birth).text_at("status") == "rejected"
+    expect ann.get("").text_at("events.1.status") == "rejected"
+    expect admin().get("/events?status=rejected").int_at("items.0.employee_id") == ann.id
+    expect add_employee("Bo", "2027-03-01", "KIT").status() == 201
+  })
+}
+
+test "no decision leaves an employee with two spouses on one day" {
+  with_server(() => {
+    ann = hire("ann")
+    first = ann.report_joining("marriage", "2010-06-01", "Cy", "1981-01-01")
+    second = ann.report_joining("marriage", "2020-06-01", "Di", "1982-01-01")
+    expect verify(first, "CY").status() == 200
+    expect outcome(verify(second, "DI")) == "409 two_spouses"
+
+    // Cy is still her spouse on the day of their divorce.
+    _ = verify(ann.report_leaving("divorce", "2020-06-01", first.int_at("member_id")))
+    expect outcome(verify(second, "DI")) == "409 two_spouses"
+    divorce = ann.report_leaving("divorce", "2020-05-31", first.int_at("member_id"))
+    expect verify(divorce).status() == 200 and verify(second, "DI").status() == 200
+    expect outcome(reject(divorce)) == "409 two_spouses"
+  })
+}
+
+test "when a birth was reported twice and both are verified at once, only one counts" {
+  with_server(() => {
+    ann = hire("ann")
+    births = [0, 1].map(_ => ann.report_joining("birth", "2027-03-01", "Kit", "2027-03-01"))
+    outcomes = tasks.map_index(2, i => outcome(verify(births[i], "KIT")))
+    expect outcomes.sorted() == ["200", "409 listed_twice"]
   })
 }

@@ -2,6 +2,7 @@
 import json { Json }
 import sql { Row }
 import time { Date }
+import ./days { Day }
 
 pub type Relation = employee | spouse | child
 pub Relation is Json, Row
@@ -57,9 +58,46 @@ pub data Event is Json, Row {
   status: Status,
 }
 
+pub fn Event.day(self) -> Day { @occurred_on.day_number() }
+
+pub fn Event.shows(self, member_id: Int, effect: Effect) -> Bool {
+  @status is :verified and @member_id == member_id and @kind.effect == effect
+}
+
+pub fn Member.is_same_person(self, other: Member) -> Bool {
+  @person_key is not none and @person_key == other.person_key
+}
+
 pub data Family { members: List<Member> = [], events: List<Event> = [] }
 
 pub fn Family.employee(self) -> read Member {
   @members.first_where(member => member.relation is :employee)
     else panic("a family is created with its employee")
+}
+
+// A member is in the family from the day that they join through the day that they leave. For the
+// employee, that's while they're employed. Only verified events count.
+pub fn Family.has(self, member_id: Int, day: Day) -> Bool {
+  @events.any(joining => {
+    joining.shows(member_id, :joins) and joining.day() <= day and not @events.any(leaving => {
+      leaving.shows(member_id, :leaves) and joining.day() <= leaving.day() < day
+    })
+  })
+}
+
+pub type Clash = two_spouses | listed_twice
+
+// Says why the verified events can't all be true. A clash has to begin on a day that someone joins.
+pub fn Family.clash(self) -> Clash? {
+  for event in @events {
+    if not event.shows(event.member_id, :joins) { continue }
+
+    present = @members.filter(member => @has(member.id, event.day()))
+    if present.count(member => member.relation is :spouse) > 1 { return :two_spouses }
+    if present.any(a => present.any(b => a.id != b.id and a.is_same_person(b))) {
+      return :listed_twice
+    }
+  }
+
+  none
 }

@@ -1,0 +1,83 @@
+// Administrators verify events or reject them. Either decision can be reversed later.
+import error
+import json { Json }
+import sql { Row }
+import server/db { Page, Tx }
+import server/http
+import server/row
+import server/verbs { Verbs }
+import ./access { Admin }
+import ./employees { Paging }
+import ./families
+import ./rules/family { Event, Member, PersonKey, Status }
+
+pub fn add_routes(edit router: http.Router<Text>) {
+  router.read("GET /events", list_events)
+  router.change("POST /events/:id/reject", reject)
+
+  // A person's key may be a tax number, so not even a hash of the request is kept.
+  router.with(http.Options { sensitive: true }, group => {
+    group.change("POST /events/:id/verify", verify)
+  })
+}
+
+data Case is Json, Row { employee_id: Int, event: Event }
+data Filter is http.Query { status: Status = :pending }
+
+fn list_events(admin: Admin, filter: Filter, paging: Paging) -> Page<Case> {
+  db.page<Case>(access.all_events(admin).where("status = {filter.status}"), "id", paging.page())
+}
+
+data Evidence is Json { person_key: PersonKey? = none }
+
+fn verify(admin: Admin, edit tx: Tx, id: Int, evidence: Evidence) -> Event {
+  case = error.found(tx.find<Case>(access.all_events(admin), id))
+  if case.event.kind.effect is :joins {
+    identify(admin, edit tx, case.event.member_id, evidence.person_key)
+  } else if evidence.person_key is not none {
+    fail error.bad_request("Nobody joins by that event, so it takes no person_key.")
+  }
+
+  decide(admin, edit tx, case, :verified)
+}
+
+fn reject(admin: Admin, edit tx: Tx, id: Int) -> Event {
+  case = error.found(tx.find<Case>(access.all_events(admin), id))
+
+  // Nothing now shows who a spouse or a child of this event is.
+  if case.event.kind.effect is :joins {
+    tx.execute("""
+      update {access.all_members(admin)} set person_key = null
+      where id = {case.event.member_id} and relation <> 'employee'
+      """)
+  }
+
+  decide(admin, edit tx, case, :rejected)
+}
+
+// Gives a member their key, or corrects it. It may be left out if they have one.
+fn identify(admin: Admin, edit tx: Tx, member_id: Int, given: PersonKey?) {
+  members = access.all_members(admin)
+  member = row.required(tx.find<Member>(members, member_id))
+  key = error.check_field("person_key", given else member.person_key, "is needed")
+
+  employees.check_key(admin, edit tx, key, member.born_on)
+  tx.execute("update {members} set person_key = {key} where id = {member_id}")
+}
+
+fn decide(admin: Admin, edit tx: Tx, case: Case, status: Status) -> Event {
+  tx.execute("update {access.all_events(admin)} set status = {status} where id = {case.event.id}")
+
+  // Failing here undoes the update.
+  for _, decided in families.load_all(edit tx, access.reach_of(admin, [case.employee_id])) {
+    match decided.clash() {
+      none => {}
+      some(:two_spouses) => fail error.conflict("Two marriages would overlap.", code: "two_spouses")
+      some(:listed_twice) => {
+        fail error.conflict("That person would be in the family twice.", code: "listed_twice")
+      }
+    }
+  }
+
+  Event { ..case.event, status }
+}
