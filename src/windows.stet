@@ -1,23 +1,19 @@
 // The annual enrollment windows.
 import error
 import json { Json }
-import sql { Row }
-import time { Date }
 import server/db { Tx }
 import server/http { Created, SignedIn }
 import server/verbs { Verbs }
 import ./access { Admin }
 import ./accounts { Added }
 import ./rules/days { NearDate }
+import ./rules/permission { Window }
 
 pub fn add_routes(edit router: http.Router<Text>) {
   router.query("GET /windows", list_windows)
   router.change("POST /windows", add_window)
   router.change("DELETE /windows/:id", delete_window)
 }
-
-// It's open from `opens_on` through `closes_on`.
-pub data Window is Json, Row { id: Int, opens_on: Date, closes_on: Date, coverage_starts_on: Date }
 
 pub fn load_all(edit tx: Tx) -> List<Window> {
   tx.all<Window>("select * from {access.windows()} order by opens_on")
