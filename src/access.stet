@@ -9,6 +9,8 @@ import server/db { Tx }
 import server/http { MaybeStaff, Staff }
 import server/tables
 import server/verbs
+import ./rules/elections { Change }
+import ./rules/permission { Permit }
 
 // ## Callers
 
@@ -139,3 +141,25 @@ pub fn new_events(insider: Insider) -> sql.Writable<Events, sql.Everyone> {
 }
 
 pub fn all_events(_: Admin) -> sql.Writable<Events, sql.Everyone> { Events.rows() }
+
+pub type Changes {}
+Changes is tables.Shared { name = "benefit_change" }
+
+pub data ChangeRow is Row { employee_id: Int, change: Change }
+
+// A change has the status of its event. One that was made in a window needs no verifying.
+pub fn changes(reach: Reach) -> sql.Rows<ChangeRow> {
+  """
+    select benefit_change.*, coalesce(event.status, 'verified') as status
+    from {Changes.rows()} left join {Events.rows()} on event.id = benefit_change.event_id
+    where benefit_change.employee_id = any({reach.employee_ids})
+    """
+}
+
+// This is the only way to write a change, and the row has to be the one that was permitted.
+pub fn new_changes(insider: Insider, permit: Permit) -> sql.Writable<Changes, sql.Everyone> {
+  Changes.rows().restrict_to("""
+    employee_id = {insider.employee_id} and action = {permit.action}
+    and made_on = {permit.made_on} and starts_on = {permit.starts_on}
+    """)
+}

@@ -89,5 +89,31 @@ pub Migrations is db.Schema {
         create index member_by_person on member (person_key)
         """,
     ),
+    db.step(
+      "create_benefit_change",
+      """
+        alter table plan add unique (id, kind);
+        create table benefit_change (
+          id bigserial primary key,
+          employee_id bigint not null,
+          action text not null,
+          kind text not null,
+          plan_id bigint,
+          member_id bigint,
+          event_id bigint,
+          window_id bigint references enrollment_window,
+          made_on date not null,
+          starts_on date not null,
+          check ((plan_id is not null) = (action = 'choose_plan')),
+          check ((member_id is not null) = (action in ('add_member', 'drop_member'))),
+          constraint has_grounds check ((event_id is null) <> (window_id is null)),
+          foreign key (employee_id) references account,
+          foreign key (plan_id, kind) references plan (id, kind),
+          foreign key (employee_id, member_id) references member (employee_id, id),
+          foreign key (employee_id, event_id) references event (employee_id, id));
+        create index change_by_employee on benefit_change (employee_id, id);
+        create index change_by_window on benefit_change (window_id)
+        """,
+    ),
   ]
 }

@@ -1,7 +1,7 @@
 // Loads families from the database.
 import sql { Row }
 import server/db { Tx }
-import ./access { Insider, Reach }
+import ./access { ChangeRow, Insider, Reach }
 import ./rules/family { Event, Family, Member }
 
 data MemberRow is Row { employee_id: Int, member: Member }
@@ -16,6 +16,10 @@ pub fn load_all(edit tx: Tx, reach: Reach) -> Map<Int, Family> {
 
   for row in tx.all<EventRow>("select * from {access.events(reach)} order by id") {
     families.get_or_insert(row.employee_id, Family {}).events.push(row.event)
+  }
+
+  for row in tx.all<ChangeRow>("select * from {access.changes(reach)} order by id") {
+    families.get_or_insert(row.employee_id, Family {}).changes.push(row.change)
   }
 
   families

@@ -11,6 +11,7 @@ import server/db { Db }
 import server/http
 import ./access { Role }
 import ./accounts
+import ./changes
 import ./database
 import ./employees
 import ./events
@@ -25,6 +26,7 @@ fn add_routes(edit router: http.Router<Text>) {
   employees.add_routes(edit router)
   events.add_routes(edit router)
   verification.add_routes(edit router)
+  changes.add_routes(edit router)
   router.health("/healthz", () => true)
 }
 

@@ -4,7 +4,7 @@ import json
 import keys { FakeKeys }
 import tasks
 import server/db { Schema }
-import server/scenarios { Reply, TestClient, anonymous, as_user }
+import server/scenarios { Reply, TestClient, anonymous, as_user, day, kill, start, wait }
 import server/test_db
 import ./rules/prices { Prices }
 
@@ -291,5 +291,103 @@ test "when a birth was reported twice and both are verified at once, only one co
     births = [0, 1].map(_ => ann.report_joining("birth", "2027-03-01", "Kit", "2027-03-01"))
     outcomes = tasks.map_index(2, i => outcome(verify(births[i], "KIT")))
     expect outcomes.sorted() == ["200", "409 listed_twice"]
+  })
+}
+
+// ## Changes
+
+// Time passes quickest while the server is off.
+fn skip_days(count: Int) {
+  kill()
+  wait(day * count)
+  start([])
+}
+
+fn Employee.change(self, action: Str, take body: json.Writer, event_id: Int?, kind: Str) -> Reply {
+  body = body.put("action", action).put("kind", kind)
+  if event_id is some(id) { body = body.put("event_id", id) }
+  @client.post("{@path}/changes", body.finish())
+}
+
+fn Employee.choose(self, plan_id: Int, event_id: Int?, kind: Str = "medical") -> Reply {
+  @change("choose_plan", json.object().put("plan_id", plan_id), event_id, kind)
+}
+
+fn Employee.waive(self, event_id: Int?) -> Reply {
+  @change("waive", json.object(), event_id, "medical")
+}
+
+fn Employee.add(self, member_id: Int, event_id: Int?) -> Reply {
+  @change("add_member", json.object().put("member_id", member_id), event_id, "medical")
+}
+
+fn Employee.drop(self, member_id: Int, event_id: Int?) -> Reply {
+  @change("drop_member", json.object().put("member_id", member_id), event_id, "medical")
+}
+
+test "a change without an event is accepted only while the window is open" {
+  with_server(() => {
+    (ann, plan) = (hire("ann", "2020-01-01"), add_plan("Basic").int_at("id"))
+    window = add_window("2027-03-02", "2027-03-03", "2027-04-01").int_at("id")
+    expect outcome(ann.choose(plan, none)) == "409 no_open_window"
+
+    skip_days(2)
+    chosen = ann.choose(plan, none)
+    expect chosen.text_at("starts_on") == "2027-04-01" and chosen.text_at("status") == "verified"
+    expect admin().delete("/windows/{window}").status() == 409
+
+    skip_days(1)
+    expect outcome(ann.waive(none)) == "409 no_open_window"
+    expect ann.get("/changes").int_at("changes.size") == 1
+  })
+}
+
+test "outside the window, a change needs the employee's own timely event that permits it" {
+  with_server(() => {
+    (ann, bo) = (hire("ann", "2020-01-01"), hire("bo"))
+    plan = add_plan("Basic").int_at("id")
+    expect outcome(ann.choose(plan, ann.hire_event_id)) == "409 not_timely"
+    expect ann.choose(plan, bo.hire_event_id).status() == 404
+
+    too_old = ann.report("lost_other_coverage", "2027-01-29").int_at("id")
+    expect outcome(ann.choose(plan, too_old)) == "409 not_timely"
+
+    loss = ann.report("lost_other_coverage", "2027-01-30")
+    expect outcome(ann.waive(loss.int_at("id"))) == "409 not_permitted"
+    chosen = ann.choose(plan, loss.int_at("id"))
+    expect chosen.text_at("starts_on") == "2027-01-30" and chosen.text_at("status") == "pending"
+
+    _ = reject(loss)
+    expect outcome(ann.choose(plan, loss.int_at("id"))) == "409 event_rejected"
+    expect ann.get("/changes").int_at("changes.size") == 1
+    expect ann.get("/changes").text_at("changes.0.status") == "rejected"
+  })
+}
+
+test "a change that would cover nobody is refused" {
+  with_server(() => {
+    (ann, bo, plan) = (hire("ann"), hire("bo"), add_plan("Basic").int_at("id"))
+    hired = ann.hire_event_id
+    kit = ann.report_joining("birth", "2001-03-02", "Kit", "2001-03-02").int_at("member_id")
+    expect outcome(ann.add(kit, hired)) == "409 no_plan"
+    expect outcome(ann.choose(plan, hired, "dental")) == "400 wrong_kind"
+    expect ann.choose(99, hired).status() == 404
+    expect ann.change("choose_plan", json.object(), hired, "medical").status() == 400
+    expect ann.change("add_member", json.object(), hired, "medical").status() == 400
+    expect ann.choose(plan, hired).status() == 201 and ann.add(kit, hired).status() == 201
+    expect outcome(ann.drop(ann.member_id, hired)) == "400 wrong_member"
+    expect ann.add(bo.member_id, hired).status() == 404
+
+    grown = ann.report_joining("birth", "2001-03-01", "Lee", "2001-03-01").int_at("member_id")
+    expect outcome(ann.add(grown, hired)) == "409 not_eligible"
+
+    marriage = ann.report_joining("marriage", "2027-02-20", "Cy", "1981-01-01")
+    cy = marriage.int_at("member_id")
+    expect outcome(ann.add(cy, marriage.int_at("id"))) == "409 not_employed"
+    _ = reject(marriage)
+    expect outcome(ann.add(cy, hired)) == "409 not_eligible"
+    _ = verify(marriage, "CY")
+    _ = verify(ann.report_leaving("divorce", "2027-02-28", cy))
+    expect outcome(ann.add(cy, hired)) == "409 not_eligible"
   })
 }

@@ -29,6 +29,10 @@ pub fn load_all(edit tx: Tx) -> List<Plan> {
   })
 }
 
+pub fn kind_of(edit tx: Tx, id: Int) -> PlanKind {
+  error.found(tx.find<PlanRow>(access.plans(), id)).kind
+}
+
 data PlanList is Json { plans: List<Plan> }
 
 fn list_plans(_: SignedIn<Text>, edit tx: Tx) -> PlanList { PlanList { plans: load_all(edit tx) } }

@@ -42,6 +42,7 @@ fn add_window(admin: Admin, edit tx: Tx, new: NewWindow) -> Created<Added> {
   Created(added)
 }
 
+// If a change was made in it, its foreign key refuses this with 409.
 fn delete_window(admin: Admin, edit tx: Tx, id: Int) {
   tx.must_change("delete from {access.windows_to_edit(admin)} where id = {id}")
 }

@@ -2,7 +2,8 @@
 import json { Json }
 import sql { Row }
 import time { Date }
-import ./days { Day }
+import ./days { Day, NearDate }
+import ./elections { Change }
 
 pub type Relation = employee | spouse | child
 pub Relation is Json, Row
@@ -20,11 +21,24 @@ pub data Member is Row {
   id: Int,
   relation: Relation,
   name: Text,
-  born_on: Date,
+  born_on: NearDate,
   person_key: PersonKey? = none,
 }
 
 pub Member is Json { skip person_key }
+
+const child_age_limit = 26
+
+// Someone who was born on February 29 has their birthday on March 1.
+pub fn Member.day_of_age_limit(self) -> Day {
+  year = @born_on.year + child_age_limit
+  birthday = Date.of(year, @born_on.month, @born_on.day) else Date { year, month: 3, day: 1 }
+  birthday.day_number()
+}
+
+pub fn Member.is_too_old(self, day: Day) -> Bool {
+  @relation is :child and day >= @day_of_age_limit()
+}
 
 // What an event does to the member that it's about.
 pub type Effect = joins | leaves | stays
@@ -68,7 +82,11 @@ pub fn Member.is_same_person(self, other: Member) -> Bool {
   @person_key is not none and @person_key == other.person_key
 }
 
-pub data Family { members: List<Member> = [], events: List<Event> = [] }
+pub data Family {
+  members: List<Member> = [],
+  events: List<Event> = [],
+  changes: List<Change> = [],  // in the order that they were made
+}
 
 pub fn Family.employee(self) -> read Member {
   @members.first_where(member => member.relation is :employee)
@@ -82,6 +100,15 @@ pub fn Family.has(self, member_id: Int, day: Day) -> Bool {
     joining.shows(member_id, :joins) and joining.day() <= day and not @events.any(leaving => {
       leaving.shows(member_id, :leaves) and joining.day() <= leaving.day() < day
     })
+  })
+}
+
+// Whether a spouse or a child could be covered on that day or later, once their event is verified.
+pub fn Family.may_yet_cover(self, member: Member, day: Day) -> Bool {
+  not member.is_too_old(day) and not @events.any(event => {
+    was_rejected =
+      event.member_id == member.id and event.kind.effect is :joins and event.status is :rejected
+    was_rejected or (event.shows(member.id, :leaves) and event.day() < day)
   })
 }
 
