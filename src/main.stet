@@ -12,6 +12,7 @@ import server/http
 import ./access { Role }
 import ./accounts
 import ./changes
+import ./coverage
 import ./database
 import ./employees
 import ./events
@@ -27,6 +28,7 @@ fn add_routes(edit router: http.Router<Text>) {
   events.add_routes(edit router)
   verification.add_routes(edit router)
   changes.add_routes(edit router)
+  coverage.add_routes(edit router)
   router.health("/healthz", () => true)
 }
 

@@ -391,3 +391,28 @@ test "a change that would cover nobody is refused" {
     expect outcome(ann.add(cy, hired)) == "409 not_eligible"
   })
 }
+
+// ## Coverage
+
+fn Employee.tier_on(self, date: Str) -> Text {
+  found = @get("/coverage/{date}")
+  if found.int_at("plans.size") == 0 { "none" } else { found.text_at("plans.0.tier") }
+}
+
+test "a baby is covered from birth, however late that's verified" {
+  with_server(() => {
+    (ann, plan) = (hire("ann", "2027-02-01"), add_plan("Basic").int_at("id"))
+    _ = ann.choose(plan, ann.hire_event_id)
+    birth = ann.report_joining("birth", "2027-02-20", "Kit", "2027-02-20")
+    _ = ann.add(birth.int_at("member_id"), birth.int_at("id"))
+    expect ann.tier_on("2027-02-20") == "employee_only"
+
+    skip_days(100)
+    _ = verify(birth, "KIT")
+    expect ann.tier_on("2027-01-31") == "none"
+    expect ann.tier_on("2027-02-19") == "employee_only"
+    expect ann.tier_on("2027-02-20") == "employee_and_children"
+    expect ann.get("/coverage/2027-02-20").json_at("plans.0.member_ids")
+      == json.encode([ann.member_id, birth.int_at("member_id")])
+  })
+}

@@ -22,8 +22,27 @@ pub data Change is Json, Row {
   status: Status,  // that of its event, or verified if it was made in a window
 }
 
-pub fn Change.sets_plan(self, kind: PlanKind, day: Day) -> Bool {
-  @kind == kind and @action is :choose_plan | :waive and @starts_on.day_number() <= day
+pub fn Change.first_day(self) -> Day { @starts_on.day_number() }
+
+fn Change.sets_plan(self, kind: PlanKind, day: Day) -> Bool {
+  @kind == kind and @first_day() <= day and @action is :choose_plan | :waive
+}
+
+// Waiving drops everyone, so that a plan chosen years later doesn't bring them back unasked.
+fn Change.sets_member(self, member_id: Int, kind: PlanKind, day: Day) -> Bool {
+  @kind == kind and @first_day() <= day and (@action is :waive or @member_id == member_id)
+}
+
+pub fn chosen_plan(changes: [Change], kind: PlanKind, day: Day) -> Int? {
+  changes.last_where(change => change.status is :verified and change.sets_plan(kind, day))?.plan_id
+}
+
+pub fn is_added(changes: [Change], member_id: Int, kind: PlanKind, day: Day) -> Bool {
+  latest = changes.last_where(change => {
+    change.status is :verified and change.sets_member(member_id, kind, day)
+  })
+
+  latest is some(change) and change.action is :add_member
 }
 
 // Whether there would be a plan on that day if every pending event were verified.
