@@ -108,6 +108,18 @@ pub fn Insider.reach(self) -> Reach { Reach { employee_ids: [@employee_id] } }
 
 pub fn reach_of(_: Admin, employee_ids: [Int]) -> Reach { Reach { employee_ids } }
 
+// The families that share a person with one in `reach`. Coverage depends on those, but no reply may
+// show them.
+pub fn related(edit tx: Tx, reach: Reach) -> Reach {
+  employee_ids = tx.all<Int>("""
+    select distinct theirs.employee_id
+    from {members(reach)} ours join {Members.rows()} theirs
+      on theirs.person_key = ours.person_key and theirs.employee_id <> ours.employee_id
+    """)
+
+  Reach { employee_ids }
+}
+
 pub type Members {}
 
 Members is tables.Shared {

@@ -17,9 +17,9 @@ data PlanOfDay is Json { kind: PlanKind, plan_id: Int, tier: Tier, member_ids: L
 data DayView is Json { plans: List<PlanOfDay> }
 
 fn show_day(insider: Insider, edit tx: Tx, date: NearDate) -> DayView {
-  own = families.load(edit tx, insider)
+  household = families.load_household(edit tx, insider)
   plans = PlanKind.all.filter_map(kind => {
-    found = try cover.cover_on(own, kind, date.day_number())
+    found = try household.cover_on(kind, date.day_number())
     PlanOfDay { kind, plan_id: found.plan_id, tier: found.tier, member_ids: found.member_ids }
   })
 

@@ -2,6 +2,7 @@
 import sql { Row }
 import server/db { Tx }
 import ./access { ChangeRow, Insider, Reach }
+import ./rules/cover { Household }
 import ./rules/family { Event, Family, Member }
 
 data MemberRow is Row { employee_id: Int, member: Member }
@@ -28,4 +29,25 @@ pub fn load_all(edit tx: Tx, reach: Reach) -> Map<Int, Family> {
 pub fn load(edit tx: Tx, insider: Insider) -> Family {
   var families = load_all(edit tx, insider.reach())
   families.swap_remove(insider.employee_id) else panic("an employee is a member of their family")
+}
+
+// Returns each household by its employee's id.
+pub fn load_households(edit tx: Tx, reach: Reach) -> Map<Int, Household> {
+  related = load_all(edit tx, access.related(edit tx, reach))
+  var households = Map<Int, Household>()
+  for id, own in load_all(edit tx, reach) {
+    var others = List<Family>()
+    for other_id, other in related {
+      if other_id != id and other.shares_a_person(own) { others.push(other) }
+    }
+
+    households[id] = Household { own, others }
+  }
+
+  households
+}
+
+pub fn load_household(edit tx: Tx, insider: Insider) -> Household {
+  var households = load_households(edit tx, insider.reach())
+  households.swap_remove(insider.employee_id) else panic("an employee is a member of their family")
 }

@@ -416,3 +416,33 @@ test "a baby is covered from birth, however late that's verified" {
       == json.encode([ann.member_id, birth.int_at("member_id")])
   })
 }
+
+test "two employees who are married don't both cover each other" {
+  with_server(() => {
+    (ann, bo) = (hire("ann"), hire("bo"))
+    (basic, plus) = (add_plan("Basic").int_at("id"), add_plan("Plus").int_at("id"))
+    for (employee, spouse, plan) in [(ann, "BO", basic), (bo, "ANN", plus)] {
+      marriage = employee.report_joining("marriage", "2010-06-01", "Spouse", "1980-05-05")
+      _ = verify(marriage, spouse)
+      _ = employee.choose(plan, employee.hire_event_id)
+      expect employee.add(marriage.int_at("member_id"), employee.hire_event_id).status() == 201
+    }
+
+    expect [ann, bo].all(employee => employee.tier_on("2027-03-01") == "employee_only")
+    _ = verify(bo.report_as_admin("termination", "2027-03-15"))
+    expect ann.tier_on("2027-03-16") == "employee_and_spouse" and bo.tier_on("2027-03-16") == "none"
+  })
+}
+
+test "when two plans of one kind are chosen at once, just one of them holds" {
+  with_server(() => {
+    ann = hire("ann")
+    plans = ["Basic", "Plus"].map(name => add_plan(name).int_at("id"))
+    statuses = tasks.map_index(2, i => ann.choose(plans[i], ann.hire_event_id).status())
+    expect statuses == [201, 201]
+
+    found = ann.get("/coverage/2027-03-01")
+    expect found.int_at("plans.size") == 1
+    expect found.int_at("plans.0.plan_id") == ann.get("/changes").int_at("changes.1.plan_id")
+  })
+}

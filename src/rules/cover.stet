@@ -8,25 +8,85 @@ import ./prices { PlanKind, Tier }
 // One family's plan of one kind.
 pub data Cover { plan_id: Int, tier: Tier, member_ids: List<Int> }
 
+// A family, and the other employees' families that list one of the same people, as when two
+// employees are married or have a child together.
+pub data Household { own: Family, others: List<Family> = [] }
+
 fn plan_on(own: Family, kind: PlanKind, day: Day) -> Int? {
   is_employed = own.members.any(member => member.relation is :employee and own.has(member.id, day))
   if is_employed { elections.chosen_plan(own.changes, kind, day) } else { none }
 }
 
-// Whether the family's plan, if it has one, takes this member.
+// Whether the family has a plan that would take this member, if no other family's did.
 fn is_enrolled(own: Family, member: Member, kind: PlanKind, day: Day) -> Bool {
   own.has(member.id, day)
     and not member.is_too_old(day)
     and (member.relation is :employee or elections.is_added(own.changes, member.id, kind, day))
+    and plan_on(own, kind, day) is not none
 }
 
-pub fn cover_on(own: Family, kind: PlanKind, day: Day) -> Cover? {
-  plan_id = try plan_on(own, kind, day)
-  covered = own.members.filter(member => is_enrolled(own, member, kind, day))
+// A person's own plan comes first, and then that of the family which reported them first.
+fn comes_before(a: Member, b: Member) -> Bool {
+  (a_is_employee, b_is_employee) = (a.relation is :employee, b.relation is :employee)
+  if a_is_employee == b_is_employee { a.id < b.id } else { a_is_employee }
+}
+
+fn Household.covers(self, member: Member, kind: PlanKind, day: Day) -> Bool {
+  is_enrolled(@own, member, kind, day) and not @others.any(other => {
+    other.members.any(same => {
+      same.is_same_person(member)
+        and comes_before(same, member)
+        and is_enrolled(other, same, kind, day)
+    })
+  })
+}
+
+pub fn Household.cover_on(self, kind: PlanKind, day: Day) -> Cover? {
+  // The cover lists just those who are covered, and its tier is theirs.
+  claim (result is none) == (plan_on(@own, kind, day) is none)
+  claim if result is some(found) { plan_on(@own, kind, day) == found.plan_id }
+  claim every member in @own.members {
+    if @covers(member, kind, day) { result is some(found) and found.member_ids.has(member.id) }
+  }
+
+  claim if result is some(found) {
+    every id in found.member_ids {
+      any member in @own.members { member.id == id and @covers(member, kind, day) }
+    }
+  }
+
+  claim if result is some(found) {
+    (found.tier is :employee_and_spouse | :family)
+      == @own.members.any(member => member.relation is :spouse and @covers(member, kind, day))
+  }
+
+  claim if result is some(found) {
+    (found.tier is :employee_and_children | :family)
+      == @own.members.any(member => member.relation is :child and @covers(member, kind, day))
+  }
+
+  plan_id = try plan_on(@own, kind, day)
+  covered = @own.members.filter(member => @covers(member, kind, day))
   tier = prices.tier_for(
     covered.any(member => member.relation is :spouse),
     covered.any(member => member.relation is :child),
   )
 
   Cover { plan_id, tier, member_ids: covered.map(member => member.id) }
+}
+
+// A family has one Cover of each kind on a day, so a second plan could only be another family's.
+pub proof fn nobody_has_two_plans(
+  one: Household,
+  two: Household,
+  in_one: Member,
+  in_two: Member,
+  kind: PlanKind,
+  day: Day,
+) {
+  require one.others.has(two.own) and two.others.has(one.own)
+  require one.own.members.has(in_one) and two.own.members.has(in_two)
+  require in_one.id != in_two.id and in_one.person_key is some(key) and in_two.person_key == key
+
+  claim not (one.covers(in_one, kind, day) and two.covers(in_two, kind, day))
 }

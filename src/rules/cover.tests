@@ -18,15 +18,15 @@ fn whole_family(kit_born_on: Str = "2020-06-15") -> Family {
   }
 }
 
-fn on(own: Family, date: Str) -> Text {
-  found = cover_on(own, :medical, day(date)) else return "none"
+fn on(own: Family, date: Str, others: [Family] = []) -> Text {
+  found = Household { own, others }.cover_on(:medical, day(date)) else return "none"
   "{found.plan_id} {found.tier.name} {found.member_ids}"
 }
 
 test "coverage starts on its day, and only for its kind of plan" {
   expect on(whole_family(), "2026-12-31") == "none"
   expect on(whole_family(), "2027-01-01") == "10 family [1, 2, 3]"
-  expect cover_on(whole_family(), :dental, day("2027-01-01")) is none
+  expect Household { own: whole_family() }.cover_on(:dental, day("2027-01-01")) is none
 }
 
 test "a child is dropped on their 26th birthday, and the tier follows" {
@@ -87,4 +87,34 @@ test "waiving drops everyone, and a later plan doesn't bring them back" {
   own.changes.extend([waive("2028-01-01"), choose(10, "2029-01-01")])
   expect on(own, "2028-01-01") == "none"
   expect on(own, "2029-01-01") == "10 employee_only [1]"
+}
+
+// Cy works here too. His family lists the same three people, as members 4, 5 and 6.
+fn cys_family(from: Str) -> Family {
+  Family {
+    members: [
+      Member { ..member(cy, :employee), id: 4 },
+      Member { ..member(ann, :spouse), id: 5 },
+      Member { ..member(kit, :child, "2020-06-15"), id: 6 },
+    ],
+    events: [
+      event(:hire, "2026-01-01", 4),
+      event(:marriage, "2000-01-01", 5),
+      event(:birth, "2020-06-15", 6),
+    ],
+    changes: [choose(11, from), add(5, from), add(6, from)],
+  }
+}
+
+test "when two employees enroll the same people, each person is on one plan" {
+  var anns = whole_family()
+  cys = cys_family("2027-06-01")
+  expect on(anns, "2027-05-31", [cys]) == "10 family [1, 2, 3]"
+  expect on(anns, "2027-06-01", [cys]) == "10 employee_and_children [1, 3]"
+  expect on(cys, "2027-06-01", [anns]) == "11 employee_only [4]"
+
+  // His plan takes over when hers ends.
+  anns.events.push(event(:termination, "2027-08-31", ann))
+  expect on(cys, "2027-08-31", [anns]) == "11 employee_only [4]"
+  expect on(cys, "2027-09-01", [anns]) == "11 family [4, 5, 6]"
 }

@@ -93,6 +93,10 @@ pub fn Family.employee(self) -> read Member {
     else panic("a family is created with its employee")
 }
 
+pub fn Family.shares_a_person(self, other: Family) -> Bool {
+  @members.any(member => other.members.any(same => same.is_same_person(member)))
+}
+
 // A member is in the family from the day that they join through the day that they leave. For the
 // employee, that's while they're employed. Only verified events count.
 pub fn Family.has(self, member_id: Int, day: Day) -> Bool {
