@@ -1,5 +1,6 @@
 // Who is covered on one day. Nothing about coverage is stored. It's derived from the events and the
 // changes each time, so late news corrects the past by itself.
+import time { Date }
 import ./days { Day }
 import ./elections
 import ./family { Family, Member }
@@ -89,4 +90,61 @@ pub proof fn nobody_has_two_plans(
   require in_one.id != in_two.id and in_one.person_key is some(key) and in_two.person_key == key
 
   claim not (one.covers(in_one, kind, day) and two.covers(in_two, kind, day))
+}
+
+// Someone who is covered has joined by a verified event, and hasn't left since.
+pub proof fn only_verified_members_are_covered(
+  household: Household,
+  member: Member,
+  kind: PlanKind,
+  day: Day,
+) {
+  require household.covers(member, kind, day)
+
+  spec events = household.own.events
+  claim any joining in events {
+    joining.status is :verified
+      and joining.member_id == member.id
+      and joining.kind is :hire | :marriage | :birth | :adoption
+      and joining.occurred_on.day_number() <= day
+      and every leaving in events {
+        if leaving.status is :verified
+            and leaving.member_id == member.id
+            and leaving.kind is :termination | :divorce | :death {
+          not (joining.occurred_on.day_number() <= leaving.occurred_on.day_number() < day)
+        }
+      }
+  }
+}
+
+spec fn age_on(born_on: Date, date: Date) -> Int {
+  is_before_birthday =
+    date.month < born_on.month or (date.month == born_on.month and date.day < born_on.day)
+  date.year - born_on.year - (if is_before_birthday { 1 } else { 0 })
+}
+
+// No child is covered at 26, and age alone drops nobody else.
+pub proof fn children_are_dropped_at_26(
+  household: Household,
+  member: Member,
+  kind: PlanKind,
+  date: Date,
+) {
+  spec is_grown = member.relation is :child and age_on(member.born_on, date) >= 26
+  claim member.is_too_old(date.day_number()) == is_grown
+  claim not (is_grown and household.covers(member, kind, date.day_number()))
+
+  time.epoch_day_is_monotonic(date, member.birthday_at_age_limit())
+}
+
+// Nobody is put on a plan, and so charged for it, without a change that took effect.
+pub proof fn a_plan_was_chosen(household: Household, kind: PlanKind, day: Day) {
+  claim if household.cover_on(kind, day) is some(found) {
+    any change in household.own.changes {
+      change.status is :verified
+        and change.kind == kind
+        and change.plan_id == found.plan_id
+        and change.starts_on.day_number() <= day
+    }
+  }
 }

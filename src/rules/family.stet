@@ -30,14 +30,13 @@ pub Member is Json { skip person_key }
 const child_age_limit = 26
 
 // Someone who was born on February 29 has their birthday on March 1.
-pub fn Member.day_of_age_limit(self) -> Day {
+pub fn Member.birthday_at_age_limit(self) -> Date {
   year = @born_on.year + child_age_limit
-  birthday = Date.of(year, @born_on.month, @born_on.day) else Date { year, month: 3, day: 1 }
-  birthday.day_number()
+  Date.of(year, @born_on.month, @born_on.day) else Date { year, month: 3, day: 1 }
 }
 
 pub fn Member.is_too_old(self, day: Day) -> Bool {
-  @relation is :child and day >= @day_of_age_limit()
+  @relation is :child and day >= @birthday_at_age_limit().day_number()
 }
 
 // What an event does to the member that it's about.
