@@ -1,15 +1,18 @@
 // Reports who is covered.
 import json { Json }
+import time { Date }
 import server/db { Tx }
 import server/http
 import server/verbs { Verbs }
 import ./access { Insider }
 import ./families
 import ./rules/cover
-import ./rules/days { NearDate }
+import ./rules/days { Day, NearDate, dawn, end_of_time }
+import ./rules/history
 import ./rules/prices { PlanKind, Tier }
 
 pub fn add_routes(edit router: http.Router<Text>) {
+  router.query("GET /employees/:employee_id/coverage", show_history)
   router.query("GET /employees/:employee_id/coverage/:date", show_day)
 }
 
@@ -24,4 +27,61 @@ fn show_day(insider: Insider, edit tx: Tx, date: NearDate) -> DayView {
   })
 
   DayView { plans }
+}
+
+// `through` is the last day that's covered. It's null if no end is known.
+data PeriodView {
+  kind: PlanKind,
+  from: Date,
+  through: Date?,
+  plan_id: Int,
+  tier: Tier,
+  member_ids: List<Int>,
+}
+
+data StayView { kind: PlanKind, from: Date, through: Date?, plan_id: Int }
+PeriodView is Json { writes_null = true }
+StayView is Json { writes_null = true }
+
+data MemberHistory is Json { id: Int, name: Text, periods: List<StayView> }
+data History is Json { periods: List<PeriodView>, members: List<MemberHistory> }
+
+fn last_day_before(end: Day) -> Date? {
+  if end == end_of_time { none } else { Date.from_day_number(end - 1) }
+}
+
+fn show_history(insider: Insider, edit tx: Tx) -> History {
+  household = families.load_household(edit tx, insider)
+  var view = History {
+    periods: [],
+    members: household.own.members.map(member => MemberHistory {
+      id: member.id,
+      name: member.name,
+      periods: [],
+    }),
+  }
+
+  for kind in PlanKind.all {
+    periods = history.periods(household, kind, dawn, end_of_time)
+    for period in periods {
+      found = period.cover else continue
+      view.periods.push(PeriodView {
+        kind,
+        from: Date.from_day_number(period.first),
+        through: last_day_before(period.end),
+        plan_id: found.plan_id,
+        tier: found.tier,
+        member_ids: found.member_ids,
+      })
+    }
+
+    for edit member in view.members {
+      for stay in history.stays_of(member.id, periods) {
+        (from, through) = (Date.from_day_number(stay.first), last_day_before(stay.end))
+        member.periods.push(StayView { kind, from, through, plan_id: stay.plan_id })
+      }
+    }
+  }
+
+  view
 }

@@ -446,3 +446,46 @@ test "when two plans of one kind are chosen at once, just one of them holds" {
     expect found.int_at("plans.0.plan_id") == ann.get("/changes").int_at("changes.1.plan_id")
   })
 }
+
+fn spans(reply: Reply, list: Str, field: Str) -> List<Text> {
+  List.filled_by(reply.int_at("{list}.size"), at => {
+    ["from", "through", field]
+      .map(name => reply.json_at("{list}.{at}.{name}").replace(`"`, ""))
+      .join(" ")
+  })
+}
+
+test "a history has the family's periods by tier, and each member's by plan" {
+  with_server(() => {
+    ann = hire("ann", "2027-02-01")
+    (basic, plus) = (add_plan("Basic").int_at("id"), add_plan("Plus").int_at("id"))
+    expect ann.get("/coverage").int_at("periods.size") == 0
+
+    birth = ann.report_joining("birth", "2003-07-04", "Kit", "2003-07-04")
+    kit = verify(birth, "KIT").int_at("member_id")
+    _ = ann.choose(basic, ann.hire_event_id)
+    _ = ann.add(kit, ann.hire_event_id)
+    _ = add_window("2027-03-01", "2027-03-15", "2027-07-01")
+    _ = ann.choose(plus, none)
+
+    elsewhere = verify(ann.report("gained_other_coverage", "2027-02-15")).int_at("id")
+    _ = ann.drop(kit, elsewhere)
+    _ = ann.add(kit, verify(ann.report("lost_other_coverage", "2027-03-01")).int_at("id"))
+
+    history = ann.get("/coverage")
+    expect spans(history, "periods", "tier") == [
+      "2027-02-01 2027-02-14 employee_and_children",
+      "2027-02-15 2027-02-28 employee_only",
+      "2027-03-01 2027-06-30 employee_and_children",
+      "2027-07-01 2029-07-03 employee_and_children",
+      "2029-07-04 null employee_only",
+    ]
+    expect spans(history, "members.0.periods", "plan_id")
+      == ["2027-02-01 2027-06-30 {basic}", "2027-07-01 null {plus}"]
+    expect spans(history, "members.1.periods", "plan_id") == [
+      "2027-02-01 2027-02-14 {basic}",
+      "2027-03-01 2027-06-30 {basic}",
+      "2027-07-01 2029-07-03 {plus}",
+    ]
+  })
+}

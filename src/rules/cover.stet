@@ -13,13 +13,13 @@ pub data Cover { plan_id: Int, tier: Tier, member_ids: List<Int> }
 // employees are married or have a child together.
 pub data Household { own: Family, others: List<Family> = [] }
 
-fn plan_on(own: Family, kind: PlanKind, day: Day) -> Int? {
+internal fn plan_on(own: Family, kind: PlanKind, day: Day) -> Int? {
   is_employed = own.members.any(member => member.relation is :employee and own.has(member.id, day))
   if is_employed { elections.chosen_plan(own.changes, kind, day) } else { none }
 }
 
 // Whether the family has a plan that would take this member, if no other family's did.
-fn is_enrolled(own: Family, member: Member, kind: PlanKind, day: Day) -> Bool {
+internal fn is_enrolled(own: Family, member: Member, kind: PlanKind, day: Day) -> Bool {
   own.has(member.id, day)
     and not member.is_too_old(day)
     and (member.relation is :employee or elections.is_added(own.changes, member.id, kind, day))
@@ -32,7 +32,7 @@ fn comes_before(a: Member, b: Member) -> Bool {
   if a_is_employee == b_is_employee { a.id < b.id } else { a_is_employee }
 }
 
-fn Household.covers(self, member: Member, kind: PlanKind, day: Day) -> Bool {
+internal fn Household.covers(self, member: Member, kind: PlanKind, day: Day) -> Bool {
   is_enrolled(@own, member, kind, day) and not @others.any(other => {
     other.members.any(same => {
       same.is_same_person(member)

@@ -6,3 +6,7 @@ pub type Day = Int
 
 // A date that a caller may give. Others are surely typing mistakes.
 pub type NearDate = Date where 1900 <= it.year <= 2199, "must be in the years 1900 to 2199"
+
+// Everything that's ever recorded takes effect between these two days.
+pub const dawn: Day = Date { year: 1800, month: 1, day: 1 }.day_number()
+pub const end_of_time: Day = Date { year: 9999, month: 1, day: 1 }.day_number()

@@ -35,8 +35,10 @@ pub fn Member.birthday_at_age_limit(self) -> Date {
   Date.of(year, @born_on.month, @born_on.day) else Date { year, month: 3, day: 1 }
 }
 
+pub fn Member.day_of_age_limit(self) -> Day { @birthday_at_age_limit().day_number() }
+
 pub fn Member.is_too_old(self, day: Day) -> Bool {
-  @relation is :child and day >= @birthday_at_age_limit().day_number()
+  @relation is :child and day >= @day_of_age_limit()
 }
 
 // What an event does to the member that it's about.
@@ -72,6 +74,11 @@ pub data Event is Json, Row {
 }
 
 pub fn Event.day(self) -> Day { @occurred_on.day_number() }
+
+// Someone who leaves is still in the family on that day.
+pub fn Event.takes_effect(self) -> Day {
+  if @kind.effect is :leaves { @day() + 1 } else { @day() }
+}
 
 pub fn Event.shows(self, member_id: Int, effect: Effect) -> Bool {
   @status is :verified and @member_id == member_id and @kind.effect == effect

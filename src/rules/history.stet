@@ -1,0 +1,162 @@
+// Coverage over time. It can change on only a few days, so only those are looked at.
+import ./cover { Cover, Household }
+import ./days { Day }
+import ./elections
+import ./family { Family }
+import ./prices { PlanKind }
+
+// Nothing about the family takes effect after `first` and before `end`.
+spec fn is_quiet(own: Family, first: Day, end: Day) -> Bool {
+  every event in own.events {
+    event.status is not :verified or not (first < event.takes_effect() < end)
+  }
+    and every change in own.changes {
+      change.status is not :verified or not (first < change.first_day() < end)
+    }
+    and every member in own.members {
+      member.relation is not :child or not (first < member.day_of_age_limit() < end)
+    }
+}
+
+// Returns the first day after `first` on which something takes effect, or `limit` if that's sooner.
+fn quiet_until(own: Family, first: Day, limit: Day) -> Day {
+  require first < limit
+  claim first < result <= limit and is_quiet(own, first, result)
+
+  var end = limit
+  for event in own.events {
+    if event.status is :verified and first < event.takes_effect() < end {
+      end = event.takes_effect()
+    }
+  }
+
+  for change in own.changes {
+    if change.status is :verified and first < change.first_day() < end { end = change.first_day() }
+  }
+
+  for member in own.members {
+    if member.relation is :child and first < member.day_of_age_limit() < end {
+      end = member.day_of_age_limit()
+    }
+  }
+
+  end
+}
+
+// Returns a day up to which the household's coverage stays as it is on `first`.
+pub fn steady_until(household: Household, kind: PlanKind, first: Day, limit: Day) -> Day {
+  require first < limit
+  claim first < result <= limit
+  claim every day in first..result {
+    household.cover_on(kind, day) == household.cover_on(kind, first)
+  }
+
+  var end = quiet_until(household.own, first, limit)
+  for at, other in household.others {
+    invariant first < end <= limit and is_quiet(household.own, first, end)
+    invariant every done in household.others[..at] { is_quiet(done, first, end) }
+
+    end = quiet_until(other, first, end)
+  }
+
+  prove every day in first..end {
+    household.cover_on(kind, day) == household.cover_on(kind, first)
+  } by {
+    cover_is_steady(household, kind, first, end, day)
+  }
+
+  end
+}
+
+proof fn family_is_steady(own: Family, kind: PlanKind, first: Day, end: Day, day: Day) {
+  require first <= day < end and is_quiet(own, first, end)
+  claim cover.plan_on(own, kind, day) == cover.plan_on(own, kind, first)
+  claim every member in own.members {
+    cover.is_enrolled(own, member, kind, day) == cover.is_enrolled(own, member, kind, first)
+  }
+
+  prove every id: Int { own.has(id, day) == own.has(id, first) }
+  prove elections.chosen_plan(own.changes, kind, day)
+    == elections.chosen_plan(own.changes, kind, first)
+  prove every id: Int {
+    elections.is_added(own.changes, id, kind, day)
+      == elections.is_added(own.changes, id, kind, first)
+  }
+}
+
+proof fn cover_is_steady(household: Household, kind: PlanKind, first: Day, end: Day, day: Day) {
+  require first <= day < end and is_quiet(household.own, first, end)
+  require every other in household.others { is_quiet(other, first, end) }
+  claim household.cover_on(kind, day) == household.cover_on(kind, first)
+
+  family_is_steady(household.own, kind, first, end, day)
+  prove every other in household.others {
+    every member in other.members {
+      cover.is_enrolled(other, member, kind, day) == cover.is_enrolled(other, member, kind, first)
+    }
+  } by {
+    family_is_steady(other, kind, first, end, day)
+  }
+
+  prove every member in household.own.members {
+    household.covers(member, kind, day) == household.covers(member, kind, first)
+  }
+
+  filter_same(
+    household.own.members,
+    member => household.covers(member, kind, day),
+    member => household.covers(member, kind, first),
+  )
+}
+
+// The days from `first` up to `end`, which isn't one of them.
+pub data Period { first: Day, end: Day, cover: Cover? }
+
+// Divides the days from `first` up to `end` into the longest periods in which nothing changes.
+pub fn periods(household: Household, kind: PlanKind, first: Day, end: Day) -> List<Period> {
+  require first < end
+
+  // Each day is in just one period, which has that day's cover.
+  claim result.size > 0 and result[0].first == first and result[result.size - 1].end == end
+  claim every period in result { period.first < period.end }
+  claim every at in 1..result.size { result[at - 1].end == result[at].first }
+  claim every period in result {
+    every day in period.first..period.end { household.cover_on(kind, day) == period.cover }
+  }
+
+  var found = List<Period>(), day = first
+  while day < end {
+    next = steady_until(household, kind, day, end)
+    current = household.cover_on(kind, day)
+    if found.size > 0 and found[found.size - 1].cover == current {
+      found[found.size - 1].end = next
+    } else {
+      found.push(Period { first: day, end: next, cover: current })
+    }
+
+    day = next
+  }
+
+  found
+}
+
+// A time in which one member stayed on one plan.
+pub data Stay { first: Day, end: Day, plan_id: Int }
+
+pub fn stays_of(member_id: Int, history: [Period]) -> List<Stay> {
+  var stays = List<Stay>()
+  for period in history {
+    found = period.cover else continue
+    if not found.member_ids.has(member_id) { continue }
+
+    if edit stays.last() is some(stay)
+        and stay.end == period.first
+        and stay.plan_id == found.plan_id {
+      stay.end = period.end
+    } else {
+      stays.push(Stay { first: period.first, end: period.end, plan_id: found.plan_id })
+    }
+  }
+
+  stays
+}
