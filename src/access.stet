@@ -4,6 +4,7 @@
 import error
 import keys
 import sql { Row }
+import time { YearMonth }
 import server/auth
 import server/db { Tx }
 import server/http { MaybeStaff, Staff }
@@ -175,3 +176,23 @@ pub fn new_changes(insider: Insider, permit: Permit) -> sql.Writable<Changes, sq
     and made_on = {permit.made_on} and starts_on = {permit.starts_on}
     """)
 }
+
+// ## Payroll
+
+pub type Runs {}
+Runs is tables.Shared { name = "payroll_run" }
+
+pub data RunMonth is Row { month: YearMonth }
+
+// Anyone may know which months have been run, but not their totals.
+pub fn run_months() -> sql.Rows<RunMonth> { "select month from {Runs.rows()}" }
+pub fn runs_to_edit(_: Admin) -> sql.Writable<Runs, sql.Everyone> { Runs.rows() }
+
+pub type Lines {}
+Lines is tables.Shared { name = "payroll_line" }
+
+pub fn lines(reach: Reach) -> sql.Rows<Lines> {
+  Lines.rows().where("employee_id = any({reach.employee_ids})").read_only()
+}
+
+pub fn all_lines(_: Admin) -> sql.Writable<Lines, sql.Everyone> { Lines.rows() }

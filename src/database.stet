@@ -1,5 +1,6 @@
 // The tables.
 import server/db
+import server/db_rules
 import server/idempotency_sql
 
 pub type Migrations {}
@@ -115,5 +116,26 @@ pub Migrations is db.Schema {
         create index change_by_window on benefit_change (window_id)
         """,
     ),
+    db.step(
+      "create_payroll",
+      """
+        create table payroll_run (
+          month text primary key,
+          ran_on date not null,
+          deducted_cents bigint not null,
+          adjusted_cents bigint not null);
+        create table payroll_line (
+          employee_id bigint not null references account,
+          run text not null references payroll_run deferrable initially deferred,
+          month text not null check (month <= run),
+          kind text not null,
+          type text not null check ((type = 'deduction') = (month = run)),
+          cents bigint not null check (cents > 0 or (cents < 0 and type = 'adjustment')),
+          primary key (employee_id, month, kind, run));
+        create index line_by_run on payroll_line (run, employee_id, month, kind)
+        """,
+    ),
+    db_rules.on_update("payroll_line_is_final", "payroll_line", "false"),
+    db_rules.on_delete("payroll_line_is_kept", "payroll_line", "false"),
   ]
 }

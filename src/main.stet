@@ -16,6 +16,7 @@ import ./coverage
 import ./database
 import ./employees
 import ./events
+import ./payroll
 import ./plans
 import ./verification
 import ./windows
@@ -29,6 +30,7 @@ fn add_routes(edit router: http.Router<Text>) {
   verification.add_routes(edit router)
   changes.add_routes(edit router)
   coverage.add_routes(edit router)
+  payroll.add_routes(edit router)
   router.health("/healthz", () => true)
 }
 

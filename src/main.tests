@@ -1,5 +1,6 @@
 // These tests run the real server beside an empty database, on a simulated network and clock. The
 // clock starts on 2027-03-01.
+import error
 import json
 import keys { FakeKeys }
 import tasks
@@ -487,5 +488,110 @@ test "a history has the family's periods by tier, and each member's by plan" {
       "2027-03-01 2027-06-30 {basic}",
       "2027-07-01 2029-07-03 {plus}",
     ]
+  })
+}
+
+// ## Payroll
+
+fn run_payroll(month: Str) -> Reply {
+  admin().post("/payroll-runs", json.object().put("month", month).finish())
+}
+
+fn lines_of(run: Str) -> List<Text> {
+  page = admin().get("/payroll-runs/{run}/lines")
+  json.decode<List<payroll.Line>>(page.json_at("items"))
+    .map(line => "{line.month} {line.type.name} {line.cents}")
+}
+
+// They're on a new medical plan from February 1, for $100 a month.
+fn enrolled(name: Str) -> Employee {
+  employee = hire(name, "2027-02-01")
+  _ = employee.choose(add_plan("{name}'s plan").int_at("id"), employee.hire_event_id)
+  employee
+}
+
+test "a birth that's verified late is charged once, by the next run" {
+  with_server(() => {
+    ann = enrolled("ann")
+    birth = ann.report_joining("birth", "2027-02-15", "Kit", "2027-02-15")
+    _ = ann.add(birth.int_at("member_id"), birth.int_at("id"))
+    expect run_payroll("2027-02").int_at("deducted_cents") == 10_000
+    _ = run_payroll("2027-03")
+    _ = verify(birth, "KIT")
+
+    skip_days(61)
+    april = run_payroll("2027-04")
+    expect april.int_at("deducted_cents") == 20_000 and april.int_at("adjusted_cents") == 15_000
+    expect lines_of("2027-04")
+      == ["2027-02 adjustment 5000", "2027-03 adjustment 10000", "2027-04 deduction 20000"]
+    expect lines_of("2027-02") == ["2027-02 deduction 10000"]
+
+    _ = run_payroll("2027-05")
+    expect lines_of("2027-05") == ["2027-05 deduction 20000"]
+    expect admin().get("/payroll-runs").int_at("items.size") == 4
+  })
+}
+
+test "a backdated termination and a corrected price are refunded" {
+  with_server(() => {
+    ann = enrolled("ann")
+    _ = run_payroll("2027-03")
+    expect lines_of("2027-03") == ["2027-02 adjustment 10000", "2027-03 deduction 10000"]
+
+    _ = verify(ann.report_as_admin("termination", "2027-02-21"))
+    _ = admin().put("/plans/1/prices/2027-01", json.encode(prices_in_dollars(80, 0, 0, 0)))
+    skip_days(31)
+    _ = run_payroll("2027-04")
+    expect lines_of("2027-04") == ["2027-02 adjustment -4000", "2027-03 adjustment -10000"]
+  })
+}
+
+test "payroll runs once for a month, in order, and not ahead of time" {
+  with_server(() => {
+    ann = enrolled("ann")
+    expect ann.client.post("/payroll-runs", `{"month":"2027-03"}`).status() == 403
+    expect outcome(run_payroll("2027-04")) == "409 month_not_begun"
+    expect admin().get("/payroll-runs/2027-03/lines").status() == 404
+    expect run_payroll("2027-03").status() == 201
+    for month in ["2027-03", "2027-02"] { expect outcome(run_payroll(month)) == "409 already_run" }
+  })
+}
+
+fn total_charged() -> Text {
+  test_db.rows("select coalesce(sum(cents), 0) from payroll_line")[0][0] else panic("it has a sum")
+}
+
+test "runs that are started at once charge each month once" {
+  with_server(() => {
+    _ = enrolled("ann")
+    months = ["2027-02", "2027-03", "2027-03"]
+    statuses = tasks.map_index(3, i => run_payroll(months[i]).status())
+    expect [statuses[1], statuses[2]].sorted() == [201, 409]
+    expect total_charged() == "20000"
+  })
+}
+
+test "a run that's interrupted charges everyone or nobody, and a retry doesn't charge twice" {
+  set_time_limit(5m)
+  with_server(() => {
+    _ = [enrolled("ann"), enrolled("bo")]
+    _ = simulate(() => run_payroll("2027-03"))
+    has_run = total_charged() != "0"
+    if has_run { expect total_charged() == "40000" }
+    expect outcome(run_payroll("2027-03")) == if has_run { "409 already_run" } else { "201" }
+    expect total_charged() == "40000"
+  })
+}
+
+test "the database refuses to change or delete a payroll line" {
+  with_server(() => {
+    _ = enrolled("ann")
+    _ = run_payroll("2027-03")
+    with db.Pool = db.new_pool(), db.Db = test_db.of_scene() {
+      expect db.execute("update payroll_line set cents = 1") fails error.Error { .. }
+      expect db.execute("delete from payroll_line") fails error.Error { .. }
+    }
+
+    expect total_charged() == "20000"
   })
 }
