@@ -18,6 +18,7 @@ import ./employees
 import ./events
 import ./payroll
 import ./plans
+import ./statements
 import ./verification
 import ./windows
 
@@ -31,6 +32,7 @@ fn add_routes(edit router: http.Router<Text>) {
   changes.add_routes(edit router)
   coverage.add_routes(edit router)
   payroll.add_routes(edit router)
+  statements.add_routes(edit router)
   router.health("/healthz", () => true)
 }
 

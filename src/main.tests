@@ -595,3 +595,42 @@ test "the database refuses to change or delete a payroll line" {
     expect total_charged() == "20000"
   })
 }
+
+// ## Statements
+
+// What's owed, and then what's deducted, adjusted and pending.
+fn Employee.totals(self) -> List<Int> {
+  statement = @get("/statement")
+  ["owed", "deducted", "adjusted", "pending"].map(name => statement.int_at("{name}_cents"))
+}
+
+test "a divorce that's reported too late for a change is still refunded" {
+  with_server(() => {
+    ann = enrolled("ann")
+    cy = verify(ann.report_joining("marriage", "2010-06-01", "Cy", "1981-01-01"), "CY")
+    _ = ann.add(cy.int_at("member_id"), ann.hire_event_id)
+    expect ann.get("/statement").json_at("through") == "null"
+
+    skip_days(61)
+    for month in ["2027-02", "2027-03", "2027-04"] { _ = run_payroll(month) }
+    divorce = ann.report_leaving("divorce", "2027-03-10", cy.int_at("member_id"))
+    expect outcome(ann.drop(cy.int_at("member_id"), divorce.int_at("id"))) == "409 not_timely"
+    expect ann.totals() == [75_000, 75_000, 0, 0]
+
+    // March is (25,000 × 10 + 10,000 × 21) / 31, which is 14,838.71.
+    _ = verify(divorce)
+    expect ann.totals() == [49_839, 75_000, 0, -25_161]
+    expect ann.get("/statement").json_at("pending_adjustments.0")
+      == `{"month":"2027-03","kind":"medical","cents":-10161}`
+
+    _ = run_payroll("2027-05")
+    expect ann.totals() == [59_839, 85_000, -25_161, 0]
+
+    // It turns out to have been a mistake.
+    _ = reject(divorce)
+    expect ann.totals() == [100_000, 85_000, -25_161, 40_161]
+    skip_days(31)
+    _ = run_payroll("2027-06")
+    expect ann.totals() == [125_000, 110_000, 15_000, 0]
+  })
+}
