@@ -4,6 +4,7 @@ import error
 import json
 import keys { FakeKeys }
 import tasks
+import server/access_test { Customer }
 import server/db { Schema }
 import server/scenarios { Reply, TestClient, anonymous, as_user, day, kill, start, wait }
 import server/test_db
@@ -632,5 +633,70 @@ test "a divorce that's reported too late for a change is still refunded" {
     skip_days(31)
     _ = run_payroll("2027-06")
     expect ann.totals() == [125_000, 110_000, 15_000, 0]
+  })
+}
+
+// ## Access
+
+fn with_open_window(scene: fn()) {
+  with_server(() => {
+    _ = add_plan("Basic")
+    _ = add_window("2027-03-01", "2027-03-15", "2027-07-01")
+    _ = run_payroll("2027-02")
+    scene()
+  })
+}
+
+fn set_up_employee(name: Str) -> Customer {
+  employee = hire(name, "2027-02-01")
+  birth = employee.report_joining("birth", "2027-02-15", "{name} junior", "2027-02-15")
+  _ = verify(birth, "{name.upper_ascii()}JR")
+  _ = employee.choose(1, employee.hire_event_id)
+  _ = employee.add(birth.int_at("member_id"), birth.int_at("id"))
+  _ = employee.choose(1, none)
+  _ = employee.drop(birth.int_at("member_id"), none)
+  _ = employee.waive(none)
+  _ = employee.report("gained_other_coverage", "2027-02-20")
+  marriage = employee.report_joining("marriage", "2010-06-01", "{name}'s spouse", "1981-01-01")
+  for kind in ["divorce", "death"] {
+    _ = employee.report_leaving(kind, "2027-02-20", marriage.int_at("member_id"))
+  }
+
+  _ = employee.get("/coverage/2027-03-01")
+
+  Customer {
+    people: [employee.client],
+    staff: [admin()],
+    staff_only: [
+      "/admins",
+      "/accounts/*",
+      "/employees",
+      "/events/*",
+      "/payroll-runs/*",
+      "POST /plans",
+      "PUT /plans/*",
+      "POST DELETE /windows/*",
+    ],
+  }
+}
+
+// This finds each route by itself, and fails if one employee can see or change another's data.
+test "each route keeps employees apart" {
+  set_time_limit(10m)
+  access_test.run(with_open_window, set_up_employee, [
+    :shared("GET /plans"),
+    :shared("GET /windows"),
+    :shared_input("POST /employees/:employee_id/changes", "plan_id"),
+  ])
+}
+
+// The test above runs no payroll once it has employees, so their statements are empty.
+test "a statement has only its own employee's lines" {
+  with_server(() => {
+    (ann, bo) = (enrolled("ann"), hire("bo"))
+    _ = run_payroll("2027-03")
+    expect ann.get("/statement").int_at("lines.size") == 2
+    expect bo.get("/statement").int_at("lines.size") == 0
+    expect bo.client.get("{ann.path}/statement").status() == 404
   })
 }
