@@ -6,13 +6,13 @@ import server/http
 import server/verbs { Verbs }
 import ./access { Insider }
 import ./families
-import ./rules/cover
+import ./rules/cover { Household }
 import ./rules/days { Day, NearDate, dawn, end_of_time }
 import ./rules/history
 import ./rules/prices { PlanKind, Tier }
 
 pub fn add_routes(edit router: http.Router<Text>) {
-  router.query("GET /employees/:employee_id/coverage", show_history)
+  router.read("GET /employees/:employee_id/coverage", show_history)
   router.query("GET /employees/:employee_id/coverage/:date", show_day)
 }
 
@@ -50,8 +50,13 @@ fn last_day_before(end: Day) -> Date? {
   if end == end_of_time { none } else { Date.from_day_number(end - 1) }
 }
 
-fn show_history(insider: Insider, edit tx: Tx) -> History {
-  household = families.load_household(edit tx, insider)
+// A very large family takes a while, so this gives up its connection and lets other requests run.
+fn show_history(insider: Insider, request: http.Request) -> History {
+  household = db.snapshot(tx => families.load_household(edit tx, insider))
+  request.compute(() => history_of(household))
+}
+
+fn history_of(household: Household) -> History {
   var view = History {
     periods: [],
     members: household.own.members.map(member => MemberHistory {

@@ -12,7 +12,7 @@ import ./rules/premiums { Amounts, Item }
 import ./rules/prices { PlanKind }
 
 pub fn add_routes(edit router: http.Router<Text>) {
-  router.query("GET /employees/:employee_id/statement", show_statement)
+  router.read("GET /employees/:employee_id/statement", show_statement)
 }
 
 data Pending is Json { month: YearMonth, kind: PlanKind, cents: Int }
@@ -30,16 +30,27 @@ data Statement {
 
 Statement is Json { writes_null = true }
 
-fn show_statement(insider: Insider, edit tx: Tx) -> Statement {
-  through = payroll.last_run(edit tx) else return Statement {}
-  lines = tx.all<Line>("select * from {access.lines(insider.reach())} order by run, month, kind")
+// A very large family takes a while, so this gives up its connection and lets other requests run.
+fn show_statement(insider: Insider, request: http.Request) -> Statement {
+  (last_run, lines, household, offered) = db.snapshot(
+    tx => (
+      payroll.last_run(edit tx),
+      tx.all<Line>("select * from {access.lines(insider.reach())} order by run, month, kind"),
+      families.load_household(edit tx, insider),
+      plans.load_all(edit tx),
+    )
+  )
+
+  through = last_run else return Statement {}
+  request.compute(() => statement(through, premiums.owed(household, offered, through), lines))
+}
+
+fn statement(through: YearMonth, owed: Amounts, lines: [Line]) -> Statement {
   var charged = Amounts()
   for line in lines {
     charged.get_or_insert(Item { month: line.month, kind: line.kind }, 0) += line.cents
   }
 
-  household = families.load_household(edit tx, insider)
-  owed = premiums.owed(household, plans.load_all(edit tx), through)
   pending = premiums.still_due(owed, charged)
     .map((item, cents) => Pending { month: item.month, kind: item.kind, cents })
     .sorted_by(due => (due.month.first_day(), due.kind.name))

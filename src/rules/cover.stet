@@ -18,12 +18,11 @@ internal fn plan_on(own: Family, kind: PlanKind, day: Day) -> Int? {
   if is_employed { elections.chosen_plan(own.changes, kind, day) } else { none }
 }
 
-// Whether the family has a plan that would take this member, if no other family's did.
+// Whether the family's plan would take this member, if there is one and no other family's did.
 internal fn is_enrolled(own: Family, member: Member, kind: PlanKind, day: Day) -> Bool {
   own.has(member.id, day)
     and not member.is_too_old(day)
     and (member.relation is :employee or elections.is_added(own.changes, member.id, kind, day))
-    and plan_on(own, kind, day) is not none
 }
 
 // A person's own plan comes first, and then that of the family which reported them first.
@@ -32,14 +31,20 @@ fn comes_before(a: Member, b: Member) -> Bool {
   if a_is_employee == b_is_employee { a.id < b.id } else { a_is_employee }
 }
 
-internal fn Household.covers(self, member: Member, kind: PlanKind, day: Day) -> Bool {
+// Whether the family's plan takes this member, if there is one.
+internal fn Household.takes(self, member: Member, kind: PlanKind, day: Day) -> Bool {
   is_enrolled(@own, member, kind, day) and not @others.any(other => {
     other.members.any(same => {
       same.is_same_person(member)
         and comes_before(same, member)
         and is_enrolled(other, same, kind, day)
+        and plan_on(other, kind, day) is not none
     })
   })
+}
+
+spec fn Household.covers(self, member: Member, kind: PlanKind, day: Day) -> Bool {
+  plan_on(@own, kind, day) is not none and @takes(member, kind, day)
 }
 
 pub fn Household.cover_on(self, kind: PlanKind, day: Day) -> Cover? {
@@ -67,7 +72,7 @@ pub fn Household.cover_on(self, kind: PlanKind, day: Day) -> Cover? {
   }
 
   plan_id = try plan_on(@own, kind, day)
-  covered = @own.members.filter(member => @covers(member, kind, day))
+  covered = @own.members.filter(member => @takes(member, kind, day))
   tier = prices.tier_for(
     covered.any(member => member.relation is :spouse),
     covered.any(member => member.relation is :child),

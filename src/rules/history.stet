@@ -91,21 +91,22 @@ proof fn cover_is_steady(household: Household, kind: PlanKind, first: Day, end: 
 
   family_is_steady(household.own, kind, first, end, day)
   prove every other in household.others {
-    every member in other.members {
-      cover.is_enrolled(other, member, kind, day) == cover.is_enrolled(other, member, kind, first)
-    }
+    cover.plan_on(other, kind, day) == cover.plan_on(other, kind, first)
+      and every member in other.members {
+        cover.is_enrolled(other, member, kind, day) == cover.is_enrolled(other, member, kind, first)
+      }
   } by {
     family_is_steady(other, kind, first, end, day)
   }
 
   prove every member in household.own.members {
-    household.covers(member, kind, day) == household.covers(member, kind, first)
+    household.takes(member, kind, day) == household.takes(member, kind, first)
   }
 
   filter_same(
     household.own.members,
-    member => household.covers(member, kind, day),
-    member => household.covers(member, kind, first),
+    member => household.takes(member, kind, day),
+    member => household.takes(member, kind, first),
   )
 }
 

@@ -1,0 +1,148 @@
+#!/usr/bin/env python3
+"""Runs two copies of the built server on one database, with the largest family that the limits
+allow, and enough employees that a payroll run takes several batches."""
+import datetime, json, os, subprocess, time, urllib.error, urllib.request
+from concurrent.futures import ThreadPoolExecutor
+
+ADMIN = "a token for this script alone"
+PORTS = [int(os.environ["PORT"]), int(os.environ["PORT"]) + 1]
+TODAY = datetime.datetime.now(datetime.timezone.utc).date()
+FIRST = TODAY.replace(day=1)
+MONTH = FIRST.strftime("%Y-%m")
+KINDS = ["medical", "dental", "vision"]
+PRICES = dict(employee_only=10007, employee_and_spouse=25013, employee_and_children=20011, family=40009)
+
+
+def send(method, path, body=None, port=PORTS[0]):
+    request = urllib.request.Request(
+        f"http://127.0.0.1:{port}{path}",
+        method=method,
+        data=None if body is None else json.dumps(body, default=str).encode(),
+        headers={"authorization": f"Bearer {ADMIN}", "content-type": "application/json"},
+    )
+    try:
+        with urllib.request.urlopen(request, timeout=120) as reply:
+            return reply.status, json.load(reply)
+    except urllib.error.HTTPError as refusal:
+        return refusal.code, json.load(refusal)
+
+
+def call(method, path, body=None):
+    status, reply = send(method, path, body)
+    assert status in (200, 201), (method, path, status, reply)
+    return reply
+
+
+def wait_until_up(port):
+    for _ in range(600):
+        try:
+            urllib.request.urlopen(f"http://127.0.0.1:{port}/healthz", timeout=5).close()
+            return
+        except OSError:
+            time.sleep(0.1)
+    raise AssertionError("the server didn't start")
+
+
+def hire(key, hired_on):
+    body = dict(name=key, born_on="1960-01-01", hired_on=hired_on, person_key=key)
+    hired = call("POST", "/employees", body)
+    return f"/employees/{hired['id']}", hired["hire_event_id"]
+
+
+def join(path, kind, key, on, born_on):
+    body = dict(kind=kind, occurred_on=on, new_member=dict(name=key, born_on=born_on))
+    event = call("POST", f"{path}/events", body)
+    return call("POST", f"/events/{event['id']}/verify", dict(person_key=key))
+
+
+def change(path, action, kind, event_id, **what):
+    call("POST", f"{path}/changes", dict(action=action, kind=kind, event_id=event_id, **what))
+
+
+def add_largest_family(plans):
+    """200 events and 1,000 changes. Every child joins or turns 26 on a day of their own."""
+    path, _ = hire("LARGEST", "2000-01-01")
+    children = []
+    for number in range(199):
+        on = TODAY - datetime.timedelta(days=59 - number % 60)
+        born_on = TODAY - datetime.timedelta(days=100 + 40 * number)
+        children.append(join(path, "adoption", f"CHILD{number}", on, born_on))
+        if number == 0:
+            for kind in KINDS:
+                change(path, "choose_plan", kind, children[0]["id"], plan_id=plans[kind])
+    for number in range(997):
+        child = children[number // 3 % 199]
+        change(path, "add_member", KINDS[number % 3], child["id"], member_id=child["member_id"])
+
+    refusal = send("POST", f"{path}/events", dict(kind="lost_other_coverage", occurred_on=TODAY))
+    assert refusal[1]["code"] == "too_many_events", refusal
+    refusal = send("POST", f"{path}/changes", dict(action="waive", kind="dental"))
+    assert refusal[1]["code"] == "too_many_changes", refusal
+    return path
+
+
+def add_staff(plans, count):
+    """The first and the last are married, and each has tried to cover the other."""
+    staff = []
+    for number in range(count):
+        path, hire_id = hire(f"STAFF{number}", TODAY)
+        change(path, "choose_plan", "medical", hire_id, plan_id=plans["medical"])
+        staff.append((path, hire_id))
+    for (path, hire_id), spouse in [(staff[0], count - 1), (staff[-1], 0)]:
+        marriage = join(path, "marriage", f"STAFF{spouse}", "1990-01-01", "1960-01-01")
+        change(path, "add_member", "medical", hire_id, member_id=marriage["member_id"])
+
+
+def all_lines():
+    lines, query = [], ""
+    while True:
+        page = call("GET", f"/payroll-runs/{MONTH}/lines{query}")
+        lines += page["items"]
+        if not page.get("next"):
+            return lines
+        query = f"?after={page['next']}"
+
+
+def check():
+    plans = {}
+    for kind in KINDS:
+        plans[kind] = call("POST", "/plans", dict(name="Basic", kind=kind, monthly_cents=PRICES))["id"]
+    largest = add_largest_family(plans)
+    add_staff(plans, 450)
+
+    with ThreadPoolExecutor() as pool:
+        runs = list(pool.map(lambda port: send("POST", "/payroll-runs", dict(month=MONTH), port), PORTS))
+    (status, run), (other_status, _) = sorted(runs, key=lambda reply: reply[0])
+    assert (status, other_status) == (201, 409), runs
+
+    lines = all_lines()
+    assert sum(line["cents"] for line in lines) == run["deducted_cents"] + run["adjusted_cents"]
+    days = ((FIRST + datetime.timedelta(days=31)).replace(day=1) - FIRST).days
+    share = (2 * PRICES["employee_only"] * (days - TODAY.day + 1) + days) // (2 * days)
+    staff = [line["cents"] for line in lines if f"/employees/{line['employee_id']}" != largest]
+    assert staff == [share] * 450, staff
+
+    statement = call("GET", f"{largest}/statement")
+    assert statement["pending_adjustments"] == []
+    assert statement["owed_cents"] == statement["deducted_cents"] + statement["adjusted_cents"] > 0
+    assert len(call("GET", largest)["members"]) == 200
+    assert len(call("GET", f"{largest}/changes")["changes"]) == 1000
+    assert [len(plan["member_ids"]) for plan in call("GET", f"{largest}/coverage/{TODAY}")["plans"]] == [200] * 3
+
+    started = time.monotonic()
+    history = call("GET", f"{largest}/coverage")
+    print(f"The largest history took {time.monotonic() - started:.2f} s.")
+    assert all(len(member["periods"]) == 3 for member in history["members"])
+
+
+servers = []
+try:
+    for port in PORTS:
+        settings = dict(os.environ, PORT=str(port), ADMIN_TOKEN=ADMIN, TIME_ZONE="UTC")
+        servers.append(subprocess.Popen([os.environ["PROGRAM"]], env=settings))
+        wait_until_up(port)
+    check()
+finally:
+    for server in servers:
+        server.terminate()
+        server.wait()
