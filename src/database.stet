@@ -126,7 +126,7 @@ pub Migrations is db.Schema {
           adjusted_cents bigint not null);
         create table payroll_line (
           employee_id bigint not null references account,
-          run text not null references payroll_run deferrable initially deferred,
+          run text not null references payroll_run,
           month text not null check (month <= run),
           kind text not null,
           type text not null check ((type = 'deduction') = (month = run)),

@@ -562,12 +562,27 @@ fn total_charged() -> Text {
   test_db.rows("select coalesce(sum(cents), 0) from payroll_line")[0][0] else panic("it has a sum")
 }
 
-test "runs that are started at once charge each month once" {
+test "of two runs for a month that are started at once, one is saved" {
   with_server(() => {
     _ = enrolled("ann")
-    months = ["2027-02", "2027-03", "2027-03"]
-    statuses = tasks.map_index(3, i => run_payroll(months[i]).status())
-    expect [statuses[1], statuses[2]].sorted() == [201, 409]
+    outcomes = tasks.map_index(2, _ => outcome(run_payroll("2027-03")))
+    expect outcomes.sorted() == ["201", "409 already_run"]
+    expect total_charged() == "20000"
+  })
+}
+
+// Both would charge for February, since neither sees the other's lines.
+test "of two runs for different months that are started at once, the second to finish is refused" {
+  with_server(() => {
+    _ = enrolled("ann")
+    months = each(["2027-02", "2027-03"], ["2027-03", "2027-02"])
+    outcomes = tasks.map_index(2, i => "{months[i]} {outcome(run_payroll(months[i]))}").sorted()
+    if outcomes[0] == "2027-02 201" {
+      expect outcomes[1] == "2027-03 409 overtaken" and run_payroll("2027-03").status() == 201
+    } else {
+      expect outcomes == ["2027-02 409 already_run", "2027-03 201"]
+    }
+
     expect total_charged() == "20000"
   })
 }

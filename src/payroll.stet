@@ -7,11 +7,12 @@ import time { Date, YearMonth }
 import server/db { Page, Tx }
 import server/http { Created }
 import server/verbs { Verbs }
-import ./access { Admin }
+import ./access { Admin, Reach }
 import ./calendar
 import ./employees { Paging }
 import ./families
 import ./plans
+import ./rules/cover { Household }
 import ./rules/premiums { Amounts, Item }
 import ./rules/prices { Plan, PlanKind }
 
@@ -20,13 +21,13 @@ pub fn add_routes(edit router: http.Router<Text>) {
   router.query("GET /payroll-runs/:month/lines", list_lines)
 
   // A run looks at every month of every employee.
-  router.with(http.Options { time_limit: 10m, cpu: 60s }, group => {
-    group.change("POST /payroll-runs", run_payroll)
+  router.with(http.Options { time_limit: 10m, cpu: 60s, memory: 1 << 30 }, group => {
+    group.change_after("POST /payroll-runs", draft_run, save_run)
   })
 }
 
-// A run reads this many families at a time, which bounds its memory.
-const batch_size = 200
+const batch_size = 200  // families that a run reads at a time
+const lines_per_insert = 5_000
 
 pub type LineType = deduction | adjustment
 pub LineType is Json, Row
@@ -58,61 +59,93 @@ pub fn last_run(edit tx: Tx) -> YearMonth? {
   tx.one<YearMonth>("select month from {access.run_months()} order by month desc limit 1")
 }
 
-data NewRun is Json { month: YearMonth }
-
-// It's one transaction, so everyone is charged or nobody is.
-fn run_payroll(admin: Admin, edit tx: Tx, new: NewRun) -> Created<Run> {
-  today = calendar.today()
-  if new.month.first_day() > today {
-    fail error.conflict("That month hasn't begun.", code: "month_not_begun")
-  }
-
-  if last_run(edit tx) is some(last) and last.months_until(new.month) <= 0 {
-    fail error.conflict("Payroll has run for that month or a later one.", code: "already_run")
-  }
-
-  offered = plans.load_all(edit tx)
-  employee_ids =
-    tx.all<Int>("select id from {access.accounts(admin)} where role = 'employee' order by id")
-  var run = Run { month: new.month, ran_on: today, deducted_cents: 0, adjusted_cents: 0 }
-  for batch in employee_ids.chunks(batch_size) {
-    lines = lines_due(admin, edit tx, batch, offered, new.month)
-    _ = tx.insert_all(access.all_lines(admin), lines)
-    run.deducted_cents += total(lines, :deduction)
-    run.adjusted_cents += total(lines, :adjustment)
-  }
-
-  tx.insert(access.runs_to_edit(admin), run)
-  Created(run)
-}
-
 pub fn total(lines: [Line], wanted: LineType) -> Int {
   lines.sum(line => if line.type == wanted { line.cents } else { 0 })
 }
 
-data Charged is Row { employee_id: Int, month: YearMonth, kind: PlanKind, cents: Int }
+// ## A run
+// It's drafted outside any transaction, because a serializable one that read every employee's past
+// would run Postgres out of predicate locks. Only a run adds lines, so what a draft takes to have
+// been charged stays true until another run is saved. News that it misses is left to the next run.
 
-fn lines_due(
-  admin: Admin,
-  edit tx: Tx,
-  employee_ids: [Int],
-  offered: [Plan],
-  run: YearMonth,
-) -> List<Line> {
-  reach = access.reach_of(admin, employee_ids)
-  var charged = Map<Int, Amounts>()
-  for sum in tx.all<Charged>("""
-    select employee_id, month, kind, sum(cents)::bigint as cents from {access.lines(reach)}
-    group by employee_id, month, kind
-    """) {
-    charged.get_or_insert(sum.employee_id, Amounts())[Item { month: sum.month, kind: sum.kind }] =
-      sum.cents
+data NewRun is Json { month: YearMonth }
+data Draft { month: YearMonth, follows: YearMonth?, lines: List<Line> }
+
+fn draft_run(admin: Admin, _: http.CallKey, request: http.Request, new: NewRun) -> Draft {
+  if new.month.first_day() > calendar.today() {
+    fail error.conflict("That month hasn't begun.", code: "month_not_begun")
   }
 
+  (follows, offered, employee_ids) = db.snapshot(
+    tx => (
+      last_run(edit tx),
+      plans.load_all(edit tx),
+      tx.all<Int>("select id from {access.accounts(admin)} where role = 'employee' order by id"),
+    )
+  )
+
+  check_order(follows, new.month)
   var lines = List<Line>()
-  for employee_id, household in families.load_households(edit tx, reach) {
+  for ids in employee_ids.chunks(batch_size) {
+    batch = db.snapshot(tx => load_batch(edit tx, access.reach_of(admin, ids)))
+    lines.append(request.compute(() => lines_due(batch, offered, new.month)))
+  }
+
+  Draft { month: new.month, follows, lines }
+}
+
+// It's one transaction, so everyone is charged or nobody is.
+fn save_run(admin: Admin, edit tx: Tx, draft: Draft) -> Created<Run> {
+  latest = last_run(edit tx)
+  check_order(latest, draft.month)
+  if latest != draft.follows {
+    fail error.conflict("Another run was saved meanwhile, so send this again.", code: "overtaken")
+  }
+
+  run = Run {
+    month: draft.month,
+    ran_on: calendar.today(),
+    deducted_cents: total(draft.lines, :deduction),
+    adjusted_cents: total(draft.lines, :adjustment),
+  }
+
+  tx.insert(access.runs_to_edit(admin), run)
+  for lines in draft.lines.chunks(lines_per_insert) {
+    _ = tx.insert_all(access.all_lines(admin), lines)
+  }
+
+  Created(run)
+}
+
+fn check_order(latest: YearMonth?, month: YearMonth) {
+  if latest is some(last) and last.months_until(month) <= 0 {
+    fail error.conflict("Payroll has run for that month or a later one.", code: "already_run")
+  }
+}
+
+// Both are by the employee's id.
+data Batch { households: Map<Int, Household>, charged: Map<Int, Amounts> }
+data Charged is Row { employee_id: Int, item: Item, cents: Int }
+
+fn load_batch(edit tx: Tx, reach: Reach) -> Batch {
+  sums = tx.all<Charged>("""
+    select employee_id, month, kind, sum(cents)::bigint as cents from {access.lines(reach)}
+    group by employee_id, month, kind
+    """)
+
+  var charged = Map<Int, Amounts>()
+  for sum in sums {
+    charged.get_or_insert(sum.employee_id, Amounts())[sum.item] = sum.cents
+  }
+
+  Batch { households: families.load_households(edit tx, reach), charged }
+}
+
+fn lines_due(batch: Batch, offered: [Plan], run: YearMonth) -> List<Line> {
+  var lines = List<Line>()
+  for employee_id, household in batch.households {
     owed = premiums.owed(household, offered, run)
-    for item, cents in premiums.still_due(owed, charged.swap_remove(employee_id) else Amounts()) {
+    for item, cents in premiums.still_due(owed, batch.charged.get(employee_id) else Amounts()) {
       line_type: LineType = if item.month == run { :deduction } else { :adjustment }
       lines.push(Line {
         employee_id,

@@ -1,4 +1,5 @@
 // What an employee owes, and what payroll still has to take or give back.
+import sql { Row }
 import time { YearMonth }
 import ./cover { Cover, Household }
 import ./days { Day }
@@ -51,7 +52,7 @@ pub fn premium(household: Household, plans: [Plan], kind: PlanKind, month: YearM
 }
 
 // What an amount of money is for.
-pub data Item { month: YearMonth, kind: PlanKind }
+pub data Item is Row { month: YearMonth, kind: PlanKind }
 
 // In cents. An item that isn't listed is zero.
 pub type Amounts = Map<Item, Int>

@@ -1,0 +1,42 @@
+#!/bin/sh
+# Runs payroll for 10,000 families of four, who have had three plans each for five years. The first
+# run charges for all of those years, and the second has to check them and adjust nothing.
+# It takes about a minute, and needs PROGRAM, PORT, URL and an empty database in DATABASE_URL.
+set -e
+export ADMIN_TOKEN="a token for this script alone" TIME_ZONE=UTC
+"$PROGRAM" 2> server.log &
+server=$!
+trap 'kill $server; grep -v audit server.log' EXIT
+curl -fsS --retry 60 --retry-delay 1 --retry-connrefused "$URL/healthz" > /dev/null
+
+psql -q -v ON_ERROR_STOP=1 "$DATABASE_URL" <<'SQL'
+insert into plan (name, kind, employee_only, employee_and_spouse, employee_and_children, family)
+  select 'Basic', kind, 100, 250, 200, 400 from unnest(array['medical', 'dental', 'vision']) kind;
+insert into account (name, role) select 'Employee ' || n, 'employee' from generate_series(1, 10000) n;
+insert into member (employee_id, relation, name, born_on, person_key)
+  select id, (array['employee', 'spouse', 'child', 'child'])[n], 'Member', '2015-01-01', id || 'X' || n
+  from account, generate_series(1, 4) n where role = 'employee' order by id, n;
+insert into event (employee_id, kind, member_id, occurred_on, reported_on, status)
+  select employee_id, case relation when 'employee' then 'hire' when 'spouse' then 'marriage' else 'birth' end,
+    id, born_on, born_on, 'verified'
+  from member;
+insert into enrollment_window (opens_on, closes_on, coverage_starts_on)
+  select make_date(y - 1, 11, 1), make_date(y - 1, 11, 15), make_date(y, 1, 1) from generate_series(2021, 2025) y;
+insert into benefit_change (employee_id, action, kind, plan_id, window_id, made_on, starts_on)
+  select account.id, 'choose_plan', kind, plan.id, w.id, opens_on, coverage_starts_on
+  from account, plan, enrollment_window w where role = 'employee';
+insert into benefit_change (employee_id, action, kind, member_id, window_id, made_on, starts_on)
+  select employee_id, 'add_member', kind, member.id, w.id, opens_on, coverage_starts_on
+  from member, plan, enrollment_window w where relation <> 'employee' and coverage_starts_on = '2021-01-01';
+analyze account, member, event, benefit_change;
+SQL
+
+run() {
+  curl -sS -w ' in %{time_total} s\n' "$URL/payroll-runs" --json "{\"month\":\"$1\"}" \
+    -H "Authorization: Bearer $ADMIN_TOKEN" | tee reply
+  grep -q "\"deducted_cents\":12000000,\"adjusted_cents\":$2}" reply
+}
+
+run 2025-11 $((58 * 12000000))
+run 2025-12 0
+grep VmHWM /proc/$server/status
