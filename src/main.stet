@@ -1,5 +1,9 @@
 // A benefits service on Postgres. Any number of copies can share the database. NOTES.md lists the
 // rules that must always hold.
+//
+// rules/ decides who may change what, who is covered and what they owe, with no input or output.
+// database.stet has the tables, access.stet says who may reach which rows, and families.stet loads
+// them. The other modules have the routes.
 
 import cores
 import keys
