@@ -11,7 +11,7 @@ pub Action is Json, Row
 pub data Window is Json, Row { id: Int, opens_on: Date, closes_on: Date, coverage_starts_on: Date }
   where closes_on.day_number() < coverage_starts_on.day_number()
 
-pub fn Window.is_open(self, today: Date) -> Bool {
+fn Window.is_open(self, today: Date) -> Bool {
   @opens_on.day_number() <= today.day_number() <= @closes_on.day_number()
 }
 
@@ -36,6 +36,16 @@ fn is_timely(event: Event, today: Date) -> Bool {
   days_since <= days_allowed(event.kind) and (days_since >= 0 or event.kind is :hire)
 }
 
+// This says again what `is_timely` does, so that a slip in one can't change both.
+spec fn justifies(event: Event, action: Action, today: Date) -> Bool {
+  occurred = event.occurred_on.day_number()
+  deadline = occurred + (if event.kind is :birth | :adoption { 60 } else { 30 })
+  event.status is not :rejected
+    and permits(event.kind, action)
+    and (event.kind is :hire or occurred <= today.day_number())
+    and today.day_number() <= deadline
+}
+
 pub type Grounds = window(Window) | event(Event)
 
 // The right to make one kind of change on one day. Only this module can make one, and saving a
@@ -51,13 +61,7 @@ pub type Permit {
       and @starts_on == window.coverage_starts_on
   }
   claim if @grounds is :event(event) {
-    event.status is not :rejected
-      and permits(event.kind, @action)
-      and @starts_on == event.occurred_on
-  }
-  claim if @grounds is :event(event) {
-    @made_on.day_number() - event.day() <= (if event.kind is :birth | :adoption { 60 } else { 30 })
-      and (event.kind is :hire or event.day() <= @made_on.day_number())
+    justifies(event, @action, @made_on) and @starts_on == event.occurred_on
   }
 
   // Nobody can wait until they're ill, and then buy coverage for the past without an event, or for
@@ -68,7 +72,10 @@ pub type Permit {
 pub type Refusal = no_open_window | event_rejected | not_permitted | not_timely
 
 pub fn by_window(windows: [Window], action: Action, today: Date) -> Permit {
-  claim succeeds == windows.any(window => window.is_open(today))
+  claim succeeds == any window in windows {
+    window.opens_on.day_number() <= today.day_number() <= window.closes_on.day_number()
+  }
+
   claim if succeeds { result.action == action and result.made_on == today }
   claim if succeeds { result.grounds is :window(window) and windows.has(window) }
 
@@ -79,8 +86,7 @@ pub fn by_window(windows: [Window], action: Action, today: Date) -> Permit {
 // An event that's still pending will do, so that a slow administrator can't cost an employee their
 // deadline. The change then has no effect until the event is verified.
 pub fn by_event(event: Event, action: Action, today: Date) -> Permit {
-  claim succeeds
-    == (event.status is not :rejected and permits(event.kind, action) and is_timely(event, today))
+  claim succeeds == justifies(event, action, today)
   claim if succeeds { result.action == action and result.made_on == today }
   claim if succeeds { result.grounds == :event(event) }
 
