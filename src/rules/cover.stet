@@ -138,8 +138,6 @@ pub proof fn children_are_dropped_at_26(
   spec is_grown = member.relation is :child and age_on(member.born_on, date) >= 26
   claim member.is_too_old(date.day_number()) == is_grown
   claim not (is_grown and household.covers(member, kind, date.day_number()))
-
-  time.epoch_day_is_monotonic(date, member.birthday_at_age_limit())
 }
 
 // Nobody is put on a plan, and so charged for it, without a change that took effect.

@@ -53,6 +53,7 @@ pub fn steady_until(household: Household, kind: PlanKind, first: Day, limit: Day
 
   var end = quiet_until(household.own, first, limit)
   for at, other in household.others {
+    // `end` only comes closer, so the families that were quiet until it still are.
     invariant first < end <= limit and is_quiet(household.own, first, end)
     invariant every done in household.others[..at] { is_quiet(done, first, end) }
 
@@ -76,12 +77,6 @@ proof fn family_is_steady(own: Family, kind: PlanKind, first: Day, end: Day, day
   }
 
   prove every id: Int { own.has(id, day) == own.has(id, first) }
-  prove elections.chosen_plan(own.changes, kind, day)
-    == elections.chosen_plan(own.changes, kind, first)
-  prove every id: Int {
-    elections.is_added(own.changes, id, kind, day)
-      == elections.is_added(own.changes, id, kind, first)
-  }
 }
 
 proof fn cover_is_steady(household: Household, kind: PlanKind, first: Day, end: Day, day: Day) {

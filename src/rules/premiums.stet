@@ -38,12 +38,6 @@ pub fn premium(household: Household, plans: [Plan], kind: PlanKind, month: YearM
       price,
       price,
     )
-    proof range_list_join(first, day, next)
-    proof sum_join(
-      range_list(first, day),
-      range_list(day, next),
-      d => price_of(household.cover_on(kind, d), plans, month),
-    )
     total += price * (next - day)
     day = next
   }
