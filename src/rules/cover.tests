@@ -89,6 +89,13 @@ test "waiving drops everyone, and a later plan doesn't bring them back" {
   expect on(own, "2029-01-01") == "10 employee_only [1]"
 }
 
+test "a change to one kind of plan leaves the others alone" {
+  var own = whole_family()
+  change = each(waive("2028-01-01"), drop(cy, "2028-01-01"), choose(20, "2028-01-01"))
+  own.changes.push(elections.Change { ..change, kind: :dental })
+  expect on(own, "2028-01-01") == "10 family [1, 2, 3]"
+}
+
 // Cy works here too. His family lists the same three people, as members 4, 5 and 6.
 fn cys_family(from: Str) -> Family {
   Family {
