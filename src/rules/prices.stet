@@ -45,7 +45,26 @@ pub data Plan is Json {
   price_changes: List<PriceChange>,
 }
 
+spec fn is_no_later(a: YearMonth, b: YearMonth) -> Bool {
+  a.year < b.year or (a.year == b.year and a.month <= b.month)
+}
+
 pub fn Plan.prices_in(self, month: YearMonth) -> Prices {
+  // The first prices hold until a change begins, and from then on the latest that has begun.
+  claim if every change in @price_changes { not is_no_later(change.from_month, month) } {
+    result == @monthly_cents
+  } else {
+    any change in @price_changes {
+      is_no_later(change.from_month, month)
+        and result == change.monthly_cents
+        and every other in @price_changes {
+          if is_no_later(other.from_month, month) {
+            is_no_later(other.from_month, change.from_month)
+          }
+        }
+    }
+  }
+
   begun = @price_changes.filter(change => change.from_month.months_until(month) >= 0)
   latest = begun.min_by(change => change.from_month.months_until(month)) else return @monthly_cents
   latest.monthly_cents
