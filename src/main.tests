@@ -8,6 +8,7 @@ import server/access_test { Customer }
 import server/db { Schema }
 import server/scenarios { Reply, TestClient, anonymous, as_user, day, kill, start, wait }
 import server/test_db
+import ./rules/ledger { Line }
 import ./rules/prices { Prices }
 
 with scenarios
@@ -500,7 +501,7 @@ fn run_payroll(month: Str) -> Reply {
 
 fn lines_of(run: Str) -> List<Text> {
   page = admin().get("/payroll-runs/{run}/lines")
-  json.decode<List<payroll.Line>>(page.json_at("items"))
+  json.decode<List<Line>>(page.json_at("items"))
     .map(line => "{line.month} {line.type.name} {line.cents}")
 }
 

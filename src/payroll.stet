@@ -12,9 +12,8 @@ import ./calendar
 import ./employees { Paging }
 import ./families
 import ./plans
-import ./rules/cover { Household }
+import ./rules/ledger { Batch, Line }
 import ./rules/premiums { Amounts, Item }
-import ./rules/prices { Plan, PlanKind }
 
 pub fn add_routes(edit router: http.Router<Text>) {
   router.read("GET /payroll-runs", list_runs)
@@ -28,20 +27,6 @@ pub fn add_routes(edit router: http.Router<Text>) {
 
 const batch_size = 200  // families that a run reads at a time
 const lines_per_insert = 5_000
-
-pub type LineType = deduction | adjustment
-pub LineType is Json, Row
-
-// `run` is the month of the pay that it's taken from, and `month` is the one that it pays for. A
-// refund is a negative adjustment.
-pub data Line is Json, Row {
-  employee_id: Int,
-  run: YearMonth,
-  month: YearMonth,
-  kind: PlanKind,
-  type: LineType,
-  cents: Int,
-}
 
 data Run is Json, Row { month: YearMonth, ran_on: Date, deducted_cents: Int, adjusted_cents: Int }
 
@@ -57,10 +42,6 @@ fn list_lines(admin: Admin, edit tx: Tx, month: YearMonth, paging: Paging) -> Pa
 
 pub fn last_run(edit tx: Tx) -> YearMonth? {
   tx.one<YearMonth>("select month from {access.run_months()} order by month desc limit 1")
-}
-
-pub fn total(lines: [Line], wanted: LineType) -> Int {
-  lines.sum(line => if line.type == wanted { line.cents } else { 0 })
 }
 
 // ## A run
@@ -88,7 +69,7 @@ fn draft_run(admin: Admin, _: http.CallKey, request: http.Request, new: NewRun) 
   var lines = List<Line>()
   for ids in employee_ids.chunks(batch_size) {
     batch = db.snapshot(tx => load_batch(edit tx, access.reach_of(admin, ids)))
-    lines.append(request.compute(() => lines_due(batch, offered, new.month)))
+    lines.append(request.compute(() => ledger.lines_due(batch, offered, new.month)))
   }
 
   Draft { month: new.month, follows, lines }
@@ -105,8 +86,8 @@ fn save_run(admin: Admin, edit tx: Tx, draft: Draft) -> Created<Run> {
   run = Run {
     month: draft.month,
     ran_on: calendar.today(),
-    deducted_cents: total(draft.lines, :deduction),
-    adjusted_cents: total(draft.lines, :adjustment),
+    deducted_cents: ledger.total(draft.lines, :deduction),
+    adjusted_cents: ledger.total(draft.lines, :adjustment),
   }
 
   tx.insert(access.runs_to_edit(admin), run)
@@ -123,8 +104,6 @@ fn check_order(latest: YearMonth?, month: YearMonth) {
   }
 }
 
-// Both are by the employee's id.
-data Batch { households: Map<Int, Household>, charged: Map<Int, Amounts> }
 data Charged is Row { employee_id: Int, item: Item, cents: Int }
 
 fn load_batch(edit tx: Tx, reach: Reach) -> Batch {
@@ -139,24 +118,4 @@ fn load_batch(edit tx: Tx, reach: Reach) -> Batch {
   }
 
   Batch { households: families.load_households(edit tx, reach), charged }
-}
-
-fn lines_due(batch: Batch, offered: [Plan], run: YearMonth) -> List<Line> {
-  var lines = List<Line>()
-  for employee_id, household in batch.households {
-    owed = premiums.owed(household, offered, run)
-    for item, cents in premiums.still_due(owed, batch.charged.get(employee_id) else Amounts()) {
-      line_type: LineType = if item.month == run { :deduction } else { :adjustment }
-      lines.push(Line {
-        employee_id,
-        run,
-        month: item.month,
-        kind: item.kind,
-        type: line_type,
-        cents,
-      })
-    }
-  }
-
-  lines
 }

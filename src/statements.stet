@@ -6,8 +6,9 @@ import server/http
 import server/verbs { Verbs }
 import ./access { Insider }
 import ./families
-import ./payroll { Line }
+import ./payroll
 import ./plans
+import ./rules/ledger { Line }
 import ./rules/premiums { Amounts, Item }
 import ./rules/prices { PlanKind }
 
@@ -58,8 +59,8 @@ fn statement(through: YearMonth, owed: Amounts, lines: [Line]) -> Statement {
   Statement {
     through,
     owed_cents: owed.values().sum(),
-    deducted_cents: payroll.total(lines, :deduction),
-    adjusted_cents: payroll.total(lines, :adjustment),
+    deducted_cents: ledger.total(lines, :deduction),
+    adjusted_cents: ledger.total(lines, :adjustment),
     pending_cents: pending.sum(due => due.cents),
     lines,
     pending_adjustments: pending,
