@@ -113,3 +113,96 @@ fn add_lines(edit lines: List<Line>, employee_id: Int, run: YearMonth, due: Amou
     })
   }
 }
+
+// ## A statement
+
+pub data Pending is Json { month: YearMonth, kind: PlanKind, cents: Int }
+
+// It covers the months up to the latest run. What's owed is the sum of the other three totals.
+pub data Statement {
+  through: YearMonth? = none,
+  owed_cents: Int = 0,
+  deducted_cents: Int = 0,
+  adjusted_cents: Int = 0,
+  pending_cents: Int = 0,
+  lines: List<Line> = [],
+  pending_adjustments: List<Pending> = [],  // The next run will make these.
+}
+
+pub Statement is Json { writes_null = true }
+
+spec fn paid_for(lines: [Line], item: Item) -> Int {
+  lines.sum(line => if line.month == item.month and line.kind == item.kind {
+    line.cents
+  } else {
+    0
+  })
+}
+
+spec fn pending_for(pending: [Pending], item: Item) -> Int {
+  pending.sum(due => if due.month == item.month and due.kind == item.kind { due.cents } else { 0 })
+}
+
+// `lines` are all of the employee's own.
+pub fn statement(
+  household: Household,
+  offered: [Plan],
+  through: YearMonth,
+  lines: [Line],
+) -> Statement {
+  claim result.through == through and result.lines == lines
+
+  // Each total is the sum of what it stands for, and together they balance to the cent.
+  claim result.owed_cents == premiums.owed(household, offered, through).values().sum()
+  claim result.deducted_cents == total(lines, :deduction)
+  claim result.adjusted_cents == total(lines, :adjustment)
+  claim result.pending_cents == result.pending_adjustments.sum(due => due.cents)
+  claim result.owed_cents == result.deducted_cents + result.adjusted_cents + result.pending_cents
+
+  // So does each month and kind, and one that's settled isn't listed.
+  claim every item: Item {
+    paid_for(lines, item) + pending_for(result.pending_adjustments, item)
+      == (premiums.owed(household, offered, through).get(item) else 0)
+  }
+
+  claim every due in result.pending_adjustments { due.cents != 0 }
+
+  owed = premiums.owed(household, offered, through)
+  pending = in_order(premiums.still_due(owed, by_item(lines)))
+  Statement {
+    through,
+    owed_cents: owed.values().sum(),
+    deducted_cents: total(lines, :deduction),
+    adjusted_cents: total(lines, :adjustment),
+    pending_cents: pending.sum(due => due.cents),
+    lines,
+    pending_adjustments: pending,
+  }
+}
+
+fn by_item(lines: [Line]) -> Amounts {
+  claim every item: Item { (result.get(item) else 0) == paid_for(lines, item) }
+  claim result.values().sum() == total(lines, :deduction) + total(lines, :adjustment)
+
+  var charged = Amounts()
+  for at, line in lines {
+    invariant every item: Item { (charged.get(item) else 0) == paid_for(lines[..at], item) }
+    invariant charged.values().sum() == lines[..at].sum(done => done.cents)
+
+    charged.get_or_insert(Item { month: line.month, kind: line.kind }, 0) += line.cents
+  }
+
+  charged
+}
+
+fn in_order(amounts: Amounts) -> List<Pending> {
+  claim every item: Item { pending_for(result, item) == (amounts.get(item) else 0) }
+  claim result.sum(due => due.cents) == amounts.values().sum()
+  claim every due in result {
+    amounts.get(Item { month: due.month, kind: due.kind }) == due.cents
+  }
+
+  amounts
+    .map((item, cents) => Pending { month: item.month, kind: item.kind, cents })
+    .sorted_by(due => (due.month.first_day(), due.kind.name))
+}

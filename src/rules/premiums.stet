@@ -145,34 +145,26 @@ pub fn still_due(premiums: Amounts, charged: Amounts) -> Amounts {
   }
 
   claim every _, cents in result { cents != 0 }
+  claim result.values().sum() == premiums.values().sum() - charged.values().sum()
 
-  var due = Amounts()
-  for item, cents in premiums {
-    invariant every other: Item {
-      (due.get(other) else 0)
-        == if premiums.has(other) and not _rest.has(other) {
-          premiums[other] - (charged.get(other) else 0)
-        } else {
-          0
-        }
-    }
-
-    difference = cents - (charged.get(item) else 0)
-    if difference != 0 { due[item] = difference }
-  }
-
+  var due = copy premiums
   for item, cents in charged {
     invariant every other: Item {
       (due.get(other) else 0)
-        == if premiums.has(other) or not _rest.has(other) {
-          (premiums.get(other) else 0) - (charged.get(other) else 0)
-        } else {
-          0
-        }
+        == (premiums.get(other) else 0)
+          - (if _rest.has(other) { 0 } else { charged.get(other) else 0 })
     }
 
-    if cents != 0 and not premiums.has(item) { due[item] = -cents }
+    invariant due.values().sum()
+      == premiums.values().sum()
+        - charged.values().sum()
+        + _rest.entry_list().sum(entry => entry.value)
+
+    due.get_or_insert(item, 0) -= cents
   }
 
+  prove due.values().sum() == premiums.values().sum() - charged.values().sum()
+  proof filter_sum(due.entry_list(), entry => entry.value != 0, entry => entry.value)
+  due.retain((_, cents) => cents != 0)
   due
 }
