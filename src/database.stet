@@ -137,5 +137,16 @@ pub Migrations is db.Schema {
     ),
     db_rules.on_update("payroll_line_is_final", "payroll_line", "false"),
     db_rules.on_delete("payroll_line_is_kept", "payroll_line", "false"),
+    db_rules.always(
+      "payroll_run_adds_up",
+      "payroll_run",
+      """
+        (select payroll_run.deducted_cents = coalesce(sum(cents) filter (where type = 'deduction'), 0)
+            and payroll_run.adjusted_cents = coalesce(sum(cents) filter (where type = 'adjustment'), 0)
+          from payroll_line where run = payroll_run.month)
+        """,
+    ),
+    db_rules.on_update("payroll_run_is_final", "payroll_run", "false"),
+    db_rules.on_delete("payroll_run_is_kept", "payroll_run", "false"),
   ]
 }

@@ -3,6 +3,7 @@
 import error
 import json
 import keys { FakeKeys }
+import sql
 import tasks
 import server/access_test { Customer }
 import server/db { Schema }
@@ -610,6 +611,52 @@ test "the database refuses to change or delete a payroll line" {
     }
 
     expect total_charged() == "20000"
+  })
+}
+
+// Sends the statements in one transaction, as another program or a mistaken route could. Returns
+// "saved", or else why not.
+fn send_sql(statements: [sql.Statement]) -> Text {
+  with db.Pool = db.new_pool(), db.Db = test_db.of_scene() {
+    db.transaction(tx => {
+      for statement in statements { tx.execute(statement) }
+    }) catch e {
+      return "{e.detail()}"
+    }
+  }
+
+  "saved"
+}
+
+// April has a deduction of 700 and an adjustment of -200.
+fn save_april(deducted: Int, adjusted: Int) -> Text {
+  send_sql([
+    "insert into payroll_run values ('2027-04', '2027-04-01', {deducted}, {adjusted})",
+    "insert into payroll_line values (2, '2027-04', '2027-04', 'medical', 'deduction', 700)",
+    "insert into payroll_line values (2, '2027-04', '2027-03', 'medical', 'adjustment', -200)",
+  ])
+}
+
+test "the database keeps a run's totals equal to its lines" {
+  with_server(() => {
+    _ = run_payroll("2027-02")
+    _ = enrolled("ann")
+    _ = run_payroll("2027-03")
+    for (deducted, adjusted) in [(701, -200), (700, -201), (500, 0)] {
+      expect save_april(deducted, adjusted).contains("payroll_run_adds_up")
+    }
+
+    expect save_april(700, -200) == "saved"
+
+    // A line can't be added later, even with a total to match.
+    late_line: sql.Statement =
+      "insert into payroll_line values (2, '2027-02', '2027-02', 'dental', 'deduction', 5)"
+    new_total: sql.Statement = "update payroll_run set deducted_cents = 5 where month = '2027-02'"
+    expect send_sql([late_line]).contains("payroll_run_adds_up")
+    expect send_sql([late_line, new_total]).contains("payroll_run_is_final")
+    expect send_sql(["delete from payroll_run where month = '2027-02'"])
+      .contains("payroll_run_is_kept")
+    expect total_charged() == "20500"
   })
 }
 
