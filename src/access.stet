@@ -169,12 +169,19 @@ pub fn changes(reach: Reach) -> sql.Rows<ChangeRow> {
     """
 }
 
-// This is the only way to write a change, and the row has to be the one that was permitted.
+// This is the only way to write a change, and the row has to be the one that was permitted. That
+// includes its grounds, since a change that named another event, or a window, could count without
+// its own event being verified.
 pub fn new_changes(insider: Insider, permit: Permit) -> sql.Writable<Changes, sql.Everyone> {
-  Changes.rows().restrict_to("""
+  permitted = Changes.rows().restrict_to("""
     employee_id = {insider.employee_id} and action = {permit.action}
     and made_on = {permit.made_on} and starts_on = {permit.starts_on}
     """)
+
+  match permit.grounds {
+    :window(window) => permitted.restrict_to("window_id = {window.id} and event_id is null")
+    :event(event) => permitted.restrict_to("event_id = {event.id} and window_id is null")
+  }
 }
 
 // ## Payroll

@@ -148,5 +148,28 @@ pub Migrations is db.Schema {
     ),
     db_rules.on_update("payroll_run_is_final", "payroll_run", "false"),
     db_rules.on_delete("payroll_run_is_kept", "payroll_run", "false"),
+
+    // What an event permits, and for how long, is policy, so that's left to rules/permission.stet.
+    db_rules.on_insert(
+      "change_fits_its_grounds",
+      "benefit_change",
+      """
+        exists (select from event where event.id = new.event_id
+          and status <> 'rejected' and occurred_on = new.starts_on)
+        or exists (select from enrollment_window where enrollment_window.id = new.window_id
+          and new.made_on between opens_on and closes_on and coverage_starts_on = new.starts_on)
+        """,
+    ),
+    db_rules.on_update("change_is_final", "benefit_change", "false"),
+    db_rules.on_delete("change_is_kept", "benefit_change", "false"),
+    db_rules.on_update("window_is_final", "enrollment_window", "false"),
+    db_rules.on_update(
+      "event_changes_only_its_status",
+      "event",
+      """
+        new.kind = old.kind and new.member_id = old.member_id
+        and new.occurred_on = old.occurred_on and new.reported_on = old.reported_on
+        """,
+    ),
   ]
 }

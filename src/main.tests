@@ -32,6 +32,20 @@ fn sign_in(name: Str, account_id: Int) -> TestClient {
   with_token(name, admin().post("/accounts/{account_id}/token", "").text_at("token"))
 }
 
+// Sends the statements in one transaction, as another program or a mistaken route could. Returns
+// "saved", or else why not.
+fn send_sql(statements: [sql.Statement]) -> Text {
+  with db.Pool = db.new_pool(), db.Db = test_db.of_scene() {
+    db.transaction(tx => {
+      for statement in statements { tx.execute(statement) }
+    }) catch e {
+      return "{e.detail()}"
+    }
+  }
+
+  "saved"
+}
+
 // ## Accounts
 
 test "an administrator adds another, and a new token ends the last one" {
@@ -396,6 +410,50 @@ test "a change that would cover nobody is refused" {
   })
 }
 
+fn save_waiver(event_id: Int?, window_id: Int?, made_on: Str, starts_on: Str) -> Text {
+  send_sql([
+    """
+      insert into benefit_change (employee_id, action, kind, event_id, window_id, made_on, starts_on)
+      values (2, 'waive', 'medical', {event_id}, {window_id}, {made_on}::text::date, {starts_on}::text::date)
+      """,
+  ])
+}
+
+test "the database refuses a change that doesn't fit its event or its window" {
+  with_server(() => {
+    (ann, bo) = (hire("ann"), hire("bo"))
+    window = add_window("2027-03-02", "2027-03-03", "2027-04-01").int_at("id")
+    rejected = reject(ann.report("gained_other_coverage", "2027-03-01")).int_at("id")
+    misfits = [
+      save_waiver(ann.hire_event_id, none, "2027-03-01", "2027-02-28"),
+      save_waiver(rejected, none, "2027-03-01", "2027-03-01"),
+      save_waiver(none, window, "2027-03-01", "2027-04-01"),
+      save_waiver(none, window, "2027-03-04", "2027-04-01"),
+      save_waiver(none, window, "2027-03-02", "2027-03-02"),
+    ]
+
+    for refusal in misfits { expect refusal.contains("change_fits_its_grounds") }
+    expect save_waiver(none, none, "2027-03-01", "2027-03-01").contains("has_grounds")
+    expect save_waiver(bo.hire_event_id, none, "2027-03-01", "2027-03-01").contains("event_id_fkey")
+    expect save_waiver(ann.hire_event_id, none, "2027-03-01", "2027-03-01") == "saved"
+    expect save_waiver(none, window, "2027-03-03", "2027-04-01") == "saved"
+  })
+}
+
+test "the database refuses to rewrite a change, or its grounds" {
+  with_server(() => {
+    ann = hire("ann")
+    _ = add_window("2027-03-01", "2027-03-15", "2027-04-01")
+    _ = [ann.waive(none), ann.waive(ann.hire_event_id)]
+    expect send_sql(["update benefit_change set kind = 'dental'"]).contains("change_is_final")
+    expect send_sql(["delete from benefit_change"]).contains("change_is_kept")
+    expect send_sql(["update enrollment_window set opens_on = closes_on"])
+      .contains("window_is_final")
+    expect send_sql(["update event set kind = 'termination'"]).contains("only_its_status")
+    expect send_sql(["update event set occurred_on = '2027-01-01'"]).contains("only_its_status")
+  })
+}
+
 // ## Coverage
 
 fn Employee.tier_on(self, date: Str) -> Text {
@@ -612,20 +670,6 @@ test "the database refuses to change or delete a payroll line" {
 
     expect total_charged() == "20000"
   })
-}
-
-// Sends the statements in one transaction, as another program or a mistaken route could. Returns
-// "saved", or else why not.
-fn send_sql(statements: [sql.Statement]) -> Text {
-  with db.Pool = db.new_pool(), db.Db = test_db.of_scene() {
-    db.transaction(tx => {
-      for statement in statements { tx.execute(statement) }
-    }) catch e {
-      return "{e.detail()}"
-    }
-  }
-
-  "saved"
 }
 
 // April has a deduction of 700 and an adjustment of -200.
