@@ -1,5 +1,7 @@
 // Who is covered on one day. Nothing about coverage is stored. It's derived from the events and the
 // changes each time, so late news corrects the past by itself.
+part proofs/enrolled
+
 import time { Date }
 import ./days { Day }
 import ./elections
@@ -97,7 +99,23 @@ pub proof fn nobody_has_two_plans(
   claim not (one.covers(in_one, kind, day) and two.covers(in_two, kind, day))
 }
 
-// Someone who is covered has joined by a verified event, and hasn't left since.
+// They've joined by a verified event, and haven't left since.
+spec fn is_in_family(own: Family, member_id: Int, day: Day) -> Bool {
+  any joining in own.events {
+    joining.status is :verified
+      and joining.member_id == member_id
+      and joining.kind is :hire | :marriage | :birth | :adoption
+      and joining.occurred_on.day_number() <= day
+      and every leaving in own.events {
+        if leaving.status is :verified
+            and leaving.member_id == member_id
+            and leaving.kind is :termination | :divorce | :death {
+          not (joining.occurred_on.day_number() <= leaving.occurred_on.day_number() < day)
+        }
+      }
+  }
+}
+
 pub proof fn only_verified_members_are_covered(
   household: Household,
   member: Member,
@@ -106,20 +124,7 @@ pub proof fn only_verified_members_are_covered(
 ) {
   require household.covers(member, kind, day)
 
-  spec events = household.own.events
-  claim any joining in events {
-    joining.status is :verified
-      and joining.member_id == member.id
-      and joining.kind is :hire | :marriage | :birth | :adoption
-      and joining.occurred_on.day_number() <= day
-      and every leaving in events {
-        if leaving.status is :verified
-            and leaving.member_id == member.id
-            and leaving.kind is :termination | :divorce | :death {
-          not (joining.occurred_on.day_number() <= leaving.occurred_on.day_number() < day)
-        }
-      }
-  }
+  claim is_in_family(household.own, member.id, day)
 }
 
 spec fn age_on(born_on: Date, date: Date) -> Int {

@@ -21,6 +21,8 @@ pub data Change is Json, Row {
   starts_on: Date,
   status: Status,  // that of its event, or verified if it was made in a window
 }
+  where (plan_id is not none) == (action is :choose_plan),
+    (member_id is not none) == (action is :add_member | :drop_member)
 
 pub fn Change.first_day(self) -> Day { @starts_on.day_number() }
 
@@ -33,11 +35,53 @@ fn Change.sets_member(self, member_id: Int, kind: PlanKind, day: Day) -> Bool {
   @kind == kind and @first_day() <= day and (@action is :waive or @member_id == member_id)
 }
 
+spec fn Change.has_taken_effect(self, kind: PlanKind, day: Day) -> Bool {
+  @status is :verified and @kind == kind and @starts_on.day_number() <= day
+}
+
+// The plan was chosen, and no later change has chosen another or waived it.
+pub spec fn was_last_chosen(changes: [Change], plan_id: Int, kind: PlanKind, day: Day) -> Bool {
+  any at, choice in changes {
+    choice.has_taken_effect(kind, day)
+      and choice.action is :choose_plan
+      and choice.plan_id == plan_id
+      and every later in at + 1..changes.size {
+        not (changes[later].has_taken_effect(kind, day)
+          and changes[later].action is :choose_plan | :waive)
+      }
+  }
+}
+
+// The member was added, and no later change has dropped them or waived the plan.
+pub spec fn was_added_and_kept(
+  changes: [Change],
+  member_id: Int,
+  kind: PlanKind,
+  day: Day,
+) -> Bool {
+  any at, adding in changes {
+    adding.has_taken_effect(kind, day)
+      and adding.action is :add_member
+      and adding.member_id == member_id
+      and every later in at + 1..changes.size {
+        not (changes[later].has_taken_effect(kind, day)
+          and (changes[later].action is :waive
+            or (changes[later].action is :drop_member and changes[later].member_id == member_id)))
+      }
+  }
+}
+
 pub fn chosen_plan(changes: [Change], kind: PlanKind, day: Day) -> Int? {
+  claim every plan_id: Int {
+    (result == plan_id) == was_last_chosen(changes, plan_id, kind, day)
+  }
+
   changes.last_where(change => change.status is :verified and change.sets_plan(kind, day))?.plan_id
 }
 
 pub fn is_added(changes: [Change], member_id: Int, kind: PlanKind, day: Day) -> Bool {
+  claim result == was_added_and_kept(changes, member_id, kind, day)
+
   latest = changes.last_where(change => {
     change.status is :verified and change.sets_member(member_id, kind, day)
   })

@@ -16,13 +16,19 @@ pub fn member(id: Int, relation: Relation, born_on: Str = "1980-01-01") -> Membe
   Member { id, relation, name: "Member {id}", born_on: date(born_on), person_key: "P{id}" }
 }
 
-fn change(action: Action, from: Str, status: Status) -> Change {
+fn change(
+  action: Action,
+  from: Str,
+  status: Status,
+  plan_id: Int? = none,
+  member_id: Int? = none,
+) -> Change {
   Change {
     id: 0,
     action,
     kind: :medical,
-    plan_id: none,
-    member_id: none,
+    plan_id,
+    member_id,
     event_id: none,
     window_id: none,
     made_on: date(from),
@@ -32,15 +38,15 @@ fn change(action: Action, from: Str, status: Status) -> Change {
 }
 
 pub fn choose(plan_id: Int, from: Str, status: Status = :verified) -> Change {
-  Change { ..change(:choose_plan, from, status), plan_id }
+  change(:choose_plan, from, status, plan_id)
 }
 
 pub fn waive(from: Str) -> Change { change(:waive, from, :verified) }
 
 pub fn add(member_id: Int, from: Str) -> Change {
-  Change { ..change(:add_member, from, :verified), member_id }
+  change(:add_member, from, :verified, member_id: member_id)
 }
 
 pub fn drop(member_id: Int, from: Str, status: Status = :verified) -> Change {
-  Change { ..change(:drop_member, from, status), member_id }
+  change(:drop_member, from, status, member_id: member_id)
 }
