@@ -124,9 +124,33 @@ pub fn Family.may_yet_cover(self, member: Member, day: Day) -> Bool {
 
 pub type Clash = two_spouses | listed_twice
 
+spec fn Family.has_clash_on(self, day: Day) -> Bool {
+  any i, a in @members {
+    any j, b in @members {
+      i != j
+        and @has(a.id, day)
+        and @has(b.id, day)
+        and ((a.relation is :spouse and b.relation is :spouse)
+          or (a.id != b.id and a.person_key is some(key) and b.person_key == key))
+    }
+  }
+}
+
 // Says why the verified events can't all be true. A clash has to begin on a day that someone joins.
 pub fn Family.clash(self) -> Clash? {
-  for event in @events {
+  claim if result is none {
+    every day: Day { not @has_clash_on(day) }
+  }
+
+  claim if result is not none {
+    any event in @events { @has_clash_on(event.day()) }
+  }
+
+  for at, event in @events {
+    invariant every done in @events[..at] {
+      if done.shows(done.member_id, :joins) { not @has_clash_on(done.day()) }
+    }
+
     if not event.shows(event.member_id, :joins) { continue }
 
     present = @members.filter(member => @has(member.id, event.day()))

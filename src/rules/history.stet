@@ -139,9 +139,38 @@ pub fn periods(household: Household, kind: PlanKind, first: Day, end: Day) -> Li
 // A time in which one member stayed on one plan.
 pub data Stay { first: Day, end: Day, plan_id: Int }
 
+spec fn has_stay(stays: [Stay], plan_id: Int, day: Day) -> Bool {
+  any stay in stays { stay.first <= day < stay.end and stay.plan_id == plan_id }
+}
+
+spec fn has_period(history: [Period], member_id: Int, plan_id: Int, day: Day) -> Bool {
+  any period in history {
+    period.first <= day < period.end
+      and period.cover is some(found)
+      and found.plan_id == plan_id
+      and found.member_ids.has(member_id)
+  }
+}
+
 pub fn stays_of(member_id: Int, history: [Period]) -> List<Stay> {
+  proved require every period in history { period.first < period.end }
+
+  // A member's stays have just the days on which the family's periods cover them, with that plan.
+  claim every day: Day {
+    every plan_id: Int {
+      has_stay(result, plan_id, day) == has_period(history, member_id, plan_id, day)
+    }
+  }
+
   var stays = List<Stay>()
-  for period in history {
+  for at, period in history {
+    invariant every stay in stays { stay.first < stay.end }
+    invariant every day: Day {
+      every plan_id: Int {
+        has_stay(stays, plan_id, day) == has_period(history[..at], member_id, plan_id, day)
+      }
+    }
+
     found = period.cover else continue
     if not found.member_ids.has(member_id) { continue }
 
