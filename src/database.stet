@@ -171,5 +171,16 @@ pub Migrations is db.Schema {
         and new.occurred_on = old.occurred_on and new.reported_on = old.reported_on
         """,
     ),
+
+    // Someone with no key would never be matched with another family's member.
+    db_rules.always(
+      "verified_member_has_key",
+      "event",
+      """
+        status <> 'verified' or kind not in ('hire', 'marriage', 'birth', 'adoption')
+        or exists (select from member where member.employee_id = event.employee_id
+          and member.id = event.member_id and person_key is not null)
+        """,
+    ),
   ]
 }

@@ -35,14 +35,7 @@ pub fn load(edit tx: Tx, insider: Insider) -> Family {
 pub fn load_households(edit tx: Tx, reach: Reach) -> Map<Int, Household> {
   related = load_all(edit tx, access.related(edit tx, reach))
   var households = Map<Int, Household>()
-  for id, own in load_all(edit tx, reach) {
-    var others = List<Family>()
-    for other_id, other in related {
-      if other_id != id and other.shares_a_person(own) { others.push(other) }
-    }
-
-    households[id] = Household { own, others }
-  }
+  for id, own in load_all(edit tx, reach) { households[id] = Household.among(related, id, own) }
 
   households
 }

@@ -132,14 +132,14 @@ test "there's one window for each year, and no two overlap" {
 
 data Employee { client: TestClient, path: Text, id: Int, member_id: Int, hire_event_id: Int }
 
-fn add_employee(name: Str, hired_on: Str, person_key: Str) -> Reply {
-  body = json.object().put("name", name).put("born_on", "1980-05-05").put("hired_on", hired_on)
+fn add_employee(name: Str, hired_on: Str, person_key: Str, born_on: Str = "1980-05-05") -> Reply {
+  body = json.object().put("name", name).put("born_on", born_on).put("hired_on", hired_on)
   admin().post("/employees", body.put("person_key", person_key).finish())
 }
 
 // Their key is their name in capitals.
-fn hire(name: Str, hired_on: Str = "2027-03-01") -> Employee {
-  added = add_employee(name, hired_on, name.upper_ascii())
+fn hire(name: Str, hired_on: Str = "2027-03-01", born_on: Str = "1980-05-05") -> Employee {
+  added = add_employee(name, hired_on, name.upper_ascii(), born_on)
   id = added.int_at("id")
   Employee {
     client: sign_in(name, id),
@@ -740,6 +740,109 @@ test "a divorce that's reported too late for a change is still refunded" {
     skip_days(31)
     _ = run_payroll("2027-06")
     expect ann.totals() == [125_000, 110_000, 15_000, 0]
+  })
+}
+
+// ## People who are in several families
+
+const kits_birthday: Str = "2005-05-05"
+
+// They adopt a child on February 1, and put them on their plan. Returns the event.
+fn Employee.take_in_kit(self, person_key: Str = "KIT") -> Reply {
+  adoption = verify(@report_joining("adoption", "2027-02-01", "Kit", kits_birthday), person_key)
+  expect @add(adoption.int_at("member_id"), adoption.int_at("id")).status() == 201
+  adoption
+}
+
+fn covering_a_child(employees: [Employee], date: Str = "2027-03-01") -> List<Text> {
+  employees
+    .filter(employee => employee.tier_on(date) == "employee_and_children")
+    .map(employee => employee.client.name)
+}
+
+test "a child of two employees who aren't married is covered and paid for once" {
+  with_server(() => {
+    // Bo was hired later, but reports Kit first.
+    (ann, bo) = (enrolled("ann"), enrolled("bo"))
+    _ = [bo.take_in_kit(), ann.take_in_kit()]
+    expect covering_a_child([ann, bo]) == ["bo"]
+    _ = run_payroll("2027-02")
+    expect lines_of("2027-02") == ["2027-02 deduction 10000", "2027-02 deduction 20000"]
+
+    // His late news moves half of February to her.
+    _ = bo.waive(verify(bo.report("gained_other_coverage", "2027-02-15")).int_at("id"))
+    expect covering_a_child([ann, bo], "2027-02-14") == ["bo"]
+    expect covering_a_child([ann, bo], "2027-02-15") == ["ann"]
+    expect ann.totals() == [15_000, 10_000, 0, 5_000]
+    expect bo.totals() == [10_000, 20_000, 0, -10_000]
+  })
+}
+
+test "a child who is in three families passes from each to the next, and then to their own plan" {
+  with_server(() => {
+    parents = ["ann", "bo", "cy"].map(name => enrolled(name))
+    for parent in parents { _ = parent.take_in_kit() }
+    _ = verify(parents[0].report_as_admin("termination", "2027-03-10"))
+    _ = verify(parents[1].report_as_admin("termination", "2027-03-20"))
+    kit = hire("kit", "2027-04-01", born_on: kits_birthday)
+    _ = kit.choose(1, kit.hire_event_id)
+
+    expect covering_a_child(parents, "2027-03-10") == ["ann"]
+    expect covering_a_child(parents, "2027-03-11") == ["bo"]
+    expect covering_a_child(parents, "2027-03-21") == ["cy"]
+    expect covering_a_child(parents, "2027-04-01").is_empty()
+    expect kit.tier_on("2027-04-01") == "employee_only"
+    expect spans(parents[2].get("/coverage"), "members.1.periods", "plan_id")
+      == ["2027-03-21 2027-03-31 3"]
+  })
+}
+
+test "coverage and charges follow a key that's corrected or removed" {
+  with_server(() => {
+    (ann, bo) = (enrolled("ann"), enrolled("bo"))
+    (anns, bos) = (ann.take_in_kit(), bo.take_in_kit("K1T"))
+    expect covering_a_child([ann, bo]) == ["ann", "bo"]
+    _ = run_payroll("2027-02")
+
+    _ = verify(bos, "KIT")
+    expect covering_a_child([ann, bo]) == ["ann"] and bo.totals() == [10_000, 20_000, 0, -10_000]
+
+    // A rejection removes the key, so verifying again needs one.
+    _ = reject(anns)
+    expect covering_a_child([ann, bo]) == ["bo"] and bo.totals() == [20_000, 20_000, 0, 0]
+    expect verify(anns).status() == 400 and covering_a_child([ann, bo]) == ["bo"]
+    _ = verify(anns, "KIT")
+    expect covering_a_child([ann, bo]) == ["ann"]
+
+    // They turn out to be twins.
+    _ = verify(anns, "KAT")
+    expect covering_a_child([ann, bo]) == ["ann", "bo"]
+    expect send_sql(["update member set person_key = null"]).contains("verified_member_has_key")
+  })
+}
+
+test "an employee's own key can be corrected, but not to another employee's" {
+  with_server(() => {
+    (ann, bo) = (enrolled("ann"), enrolled("bo"))
+    marriage = verify(ann.report_joining("marriage", "2010-06-01", "Bo", "1980-05-05"), "ROBERT")
+    _ = ann.add(marriage.int_at("member_id"), ann.hire_event_id)
+    expect ann.tier_on("2027-03-01") == "employee_and_spouse"
+
+    bos_hire = "/events/{bo.hire_event_id}/verify"
+    expect admin().post(bos_hire, `{"person_key":"ROBERT"}`).status() == 200
+    expect ann.tier_on("2027-03-01") == "employee_only"
+    expect outcome(admin().post(bos_hire, `{"person_key":"ANN"}`)) == "409"
+    expect ann.tier_on("2027-03-01") == "employee_only"
+  })
+}
+
+test "when one key is given to two strangers at once, only one gets it" {
+  with_server(() => {
+    births = [("ann", "2027-02-01"), ("bo", "2027-02-02")].map(
+      ((name, on)) => hire(name).report_joining("birth", on, "Kit", on)
+    )
+    outcomes = tasks.map_index(2, i => outcome(verify(births[i], "KIT")))
+    expect outcomes.sorted() == ["200", "409 other_person"]
   })
 }
 

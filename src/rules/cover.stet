@@ -15,6 +15,30 @@ pub data Cover { plan_id: Int, tier: Tier, member_ids: List<Int> }
 // employees are married or have a child together.
 pub data Household { own: Family, others: List<Family> = [] }
 
+// `nearby` has at least the families that share a person with this one, by their employees' ids.
+pub fn Household.among(nearby: Map<Int, Family>, employee_id: Int, take own: Family) -> Household {
+  claim result.own == old own
+  claim every id, other in nearby {
+    if id != employee_id and have_a_key_in_common(other, result.own) { result.others.has(other) }
+  }
+
+  claim every other in result.others {
+    any id, listed in nearby { id != employee_id and listed == other }
+  }
+
+  others = nearby.filter_map((id, other) => {
+    if id != employee_id and other.shares_a_person(own) { copy other } else { none }
+  })
+
+  Household { own, others }
+}
+
+spec fn have_a_key_in_common(one: Family, two: Family) -> Bool {
+  any a in one.members {
+    any b in two.members { a.person_key is some(key) and b.person_key == key }
+  }
+}
+
 internal fn plan_on(own: Family, kind: PlanKind, day: Day) -> Int? {
   is_employed = own.members.any(member => member.relation is :employee and own.has(member.id, day))
   if is_employed { elections.chosen_plan(own.changes, kind, day) } else { none }
