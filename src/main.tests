@@ -1,14 +1,17 @@
 // These tests run the real server beside an empty database, on a simulated network and clock. The
 // clock starts on 2027-03-01.
+import arrays
 import error
 import json
 import keys { FakeKeys }
 import sql
 import tasks
+import time { Date }
 import server/access_test { Customer }
 import server/db { Schema }
 import server/scenarios { Reply, TestClient, anonymous, as_user, day, kill, start, wait }
 import server/test_db
+import ./model { Choice, Deed, Effect, Entry, Kind, Model, News, Pricing, Verdict }
 import ./rules/ledger { Line }
 import ./rules/prices { Prices }
 
@@ -843,6 +846,322 @@ test "when one key is given to two strangers at once, only one gets it" {
     )
     outcomes = tasks.map_index(2, i => outcome(verify(births[i], "KIT")))
     expect outcomes.sorted() == ["200", "409 other_person"]
+  })
+}
+
+// ## Against the model
+// Three employees share people, on two kinds of plan. Each step goes to both the server and
+// model.tests, which have to agree on whether it's accepted, on who is covered and on what's owed.
+
+type Staff = ann | bo | cy
+
+// Kit and Kat are twins, so their keys can be mixed up. Lee turns 26 on March 10.
+table Person | born_on: Str | role: model.Role | turns_26: Int? {
+  ann        | "1980-05-05" | :spouse          | none
+  bo         | "1980-05-05" | :spouse          | none
+  kit        | "2005-05-05" | :child           | none
+  kat        | "2005-05-05" | :child           | none
+  lee        | "2001-03-10" | :child           | 68
+}
+
+type DaysAgo = Int where 0 <= it <= 35
+type Pick = Int where 0 <= it < 24  // one of some plans, members or events, counting round
+type MonthIndex = Int where 0 <= it <= 5
+
+type Step =
+  | takes_in(Staff, Person, Kind, DaysAgo)
+  | changes_by_event(Staff, Deed, Kind, Pick, DaysAgo, Verdict)
+  | changes_in_window(Staff, Deed, Kind, Pick)
+  | loses_member(Staff, Pick, DaysAgo)
+  | is_rehired(Staff, DaysAgo)
+  | verifies(Pick, Pick)
+  | rejects(Pick)
+  | reprices(Kind, Pick, MonthIndex, [u16; 4])
+  | runs_payroll
+
+// Today is always the first of `month`.
+data Trial { model: Model, staff: List<Employee>, month: Int }
+
+fn date_of(day_number: Int) -> Date {
+  Date { year: 2027, month: 1, day: 1 }.plus_days(day_number) else panic("it's in 2027")
+}
+
+fn Trial.today(self) -> Int { model.month_starts[@month] }
+
+// Plans 1 and 2 are medical, and 3 and 4 are dental.
+fn plan_of(kind: Kind, pick: Int) -> Int { 1 + 2 * Int(kind) + pick % 2 }
+
+fn Trial.entry_of(self, who: Staff, pick: Int) -> Entry {
+  entries = @model.entries.filter(entry => entry.family == @staff[Int(who)].id)
+  entries[(pick + 1) % entries.size]
+}
+
+fn Trial.new() -> Trial {
+  var trial = Trial { model: Model {}, staff: [], month: 2 }
+  for kind in Kind.all {
+    for name in ["Basic", "Plus"] {
+      plan_id = add_plan(name, kind.name).int_at("id")
+      trial.model.pricings.push(Pricing {
+        plan_id,
+        from_month: -1,
+        cents: [10_000, 25_000, 20_000, 40_000],
+      })
+    }
+  }
+
+  _ = add_window("2027-03-01", "2027-04-01", "2027-04-15")
+  for who in Staff.all {
+    employee = hire(who.name, "2027-02-01")
+    (id, key) = (employee.member_id, who.name.upper_ascii())
+    trial.model.entries.push(Entry {
+      id,
+      family: employee.id,
+      role: :employee,
+      turns_26: none,
+      key,
+    })
+
+    trial.model.news.push(News {
+      id: employee.hire_event_id,
+      entry_id: id,
+      effect: :joins,
+      day: 31,
+      verdict: :verified,
+    })
+
+    trial.staff.push(employee)
+  }
+
+  trial
+}
+
+// Notes an event that the server has accepted, and returns its id.
+fn Trial.note(edit self, reported: Reply, effect: Effect, on: Int) -> Int {
+  (id, entry_id) = (reported.int_at("id"), reported.int_at("member_id"))
+  @model.news.push(News { id, entry_id, effect, day: on, verdict: :pending })
+  id
+}
+
+// `key` is for the spouse or the child who joins by the event, if there is one.
+fn Trial.decide(edit self, id: Int, verdict: Verdict, key: Text? = none) {
+  var after = copy @model
+  edit news = after.news.first_where(news => news.id == id) else panic("it was noted")
+  news.verdict = verdict
+  for edit entry in after.entries {
+    if entry.id == news.entry_id and news.effect == :joins and entry.role != :employee {
+      entry.key = key
+    }
+  }
+
+  body = if key is some(given) { json.object().put("person_key", given) } else { json.object() }
+  route = if verdict == :verified { "verify" } else { "reject" }
+  status = admin().post("/events/{id}/{route}", body.finish()).status()
+  if after.has_clash() {
+    expect status == 409
+  } else {
+    expect status == 200
+    @model = after
+  }
+}
+
+fn Trial.choose(edit self, who: Staff, choice: Choice, has_grounds: Bool) {
+  body = match choice.deed {
+    :choose_plan => json.object().put("plan_id", choice.target)
+    :waive => json.object()
+    :add_member | :drop_member => json.object().put("member_id", choice.target)
+  }
+
+  reply = @staff[Int(who)].change(choice.deed.name, body, choice.news_id, choice.kind.name)
+  expect reply.status() == if has_grounds { @model.status_of(choice) } else { 409 }
+  if reply.status() == 201 { @model.choices.push(choice) }
+}
+
+fn Trial.choice(
+  self,
+  who: Staff,
+  deed: Deed,
+  kind: Kind,
+  pick: Int,
+  news_id: Int?,
+  starts: Int,
+) -> Choice {
+  target = if deed == :choose_plan { plan_of(kind, pick) } else { @entry_of(who, pick).id }
+  Choice { family: @staff[Int(who)].id, deed, kind, target, news_id, starts }
+}
+
+fn Trial.take_in(edit self, who: Staff, person: Person, kind: Kind, days_ago: Int) {
+  (employee, on) = (copy @staff[Int(who)], @today() - days_ago)
+  how = if person.role == :spouse { "marriage" } else { "adoption" }
+  reported = employee.report_joining(how, "{date_of(on)}", person.name, person.born_on)
+  (news_id, id) = (@note(reported, :joins, on), reported.int_at("member_id"))
+  @model.entries.push(Entry {
+    id,
+    family: employee.id,
+    role: person.role,
+    turns_26: person.turns_26,
+    key: none,
+  })
+
+  choice = Choice { family: employee.id, deed: :add_member, kind, target: id, news_id, starts: on }
+  @choose(who, choice, person.role == :child or days_ago <= 30)
+  @decide(news_id, :verified, person.name.upper_ascii())
+}
+
+fn Trial.lose(edit self, who: Staff, entry: Entry, on: Int) {
+  (employee, date) = (copy @staff[Int(who)], "{date_of(on)}")
+  reported = match entry.role {
+    :employee => employee.report_as_admin("termination", date)
+    :spouse => employee.report_leaving("divorce", date, entry.id)
+    :child => employee.report_leaving("death", date, entry.id)
+  }
+
+  if @model.can_leave(entry.id, on) {
+    @decide(@note(reported, :leaves, on), :verified)
+  } else {
+    expect outcome(reported) == "409 not_joined"
+  }
+}
+
+// Whoever joins by it gets the key of anyone who has their birth date.
+fn Trial.verify_again(edit self, news: News, pick: Int) {
+  entry = @model.entries.first_where(entry => entry.id == news.entry_id) else panic("it was noted")
+  if news.effect != :joins or entry.role == :employee { return @decide(news.id, :verified) }
+
+  alike =
+    Person.all.filter(person => person.role == entry.role and person.turns_26 == entry.turns_26)
+  @decide(news.id, :verified, alike[pick % alike.size].name.upper_ascii())
+}
+
+fn Trial.take_step(edit self, step: Step) {
+  match step {
+    :takes_in(who, person, kind, days_ago) => @take_in(who, person, kind, days_ago)
+    :changes_by_event(who, deed, kind, pick, days_ago, verdict) => {
+      on = @today() - days_ago
+      how = if deed is :choose_plan | :add_member { "lost" } else { "gained" }
+      id = @note(@staff[Int(who)].report("{how}_other_coverage", "{date_of(on)}"), :neither, on)
+      @choose(who, @choice(who, deed, kind, pick, id, on), days_ago <= 30)
+      if verdict != :pending { @decide(id, verdict) }
+    }
+    :changes_in_window(who, deed, kind, pick) => {
+      // The window closes on April 1, and its coverage starts on day 104.
+      @choose(who, @choice(who, deed, kind, pick, none, 104), @month <= 3)
+    }
+    :loses_member(who, pick, days_ago) => @lose(who, @entry_of(who, pick), @today() - days_ago)
+    :is_rehired(who, days_ago) => {
+      on = @today() - days_ago
+      @decide(
+        @note(@staff[Int(who)].report_as_admin("hire", "{date_of(on)}"), :joins, on),
+        :verified,
+      )
+    }
+    :verifies(pick, key) => @verify_again(@model.news.reversed()[pick % @model.news.size], key)
+    :rejects(pick) => @decide(@model.news.reversed()[pick % @model.news.size].id, :rejected)
+    :reprices(kind, pick, from_month, given) => {
+      (plan_id, cents) = (plan_of(kind, pick), arrays.map(given, price => Int(price)))
+      prices = Prices {
+        employee_only: given[0],
+        employee_and_spouse: given[1],
+        employee_and_children: given[2],
+        family: given[3],
+      }
+
+      path = "/plans/{plan_id}/prices/2027-0{from_month + 1}"
+      expect admin().put(path, json.encode(prices)).status() == 204
+      @model.pricings.push(Pricing { plan_id, from_month, cents })
+    }
+    :runs_payroll => if @month < 6 { @run_payroll() }
+  }
+}
+
+// A run settles all that was pending. Then a month passes.
+fn Trial.run_payroll(edit self) {
+  expect run_payroll("2027-0{@month + 1}").status() == 201
+  for employee in @staff {
+    expect employee.get("/statement").json_at("pending_adjustments") == "[]"
+  }
+
+  @compare(@month)
+
+  skip_days(model.month_starts[@month + 1] - @today())
+  @month += 1
+}
+
+data Span is json.Json {
+  kind: Kind,
+  from: Date,
+  through: Date?,
+  plan_id: Int,
+  tier: Text,
+  member_ids: List<Int>,
+}
+
+data Amount is json.Json { month: time.YearMonth, kind: Kind, cents: Int }
+
+fn Trial.compare(self, last_run: Int) {
+  tiers = ["employee_only", "employee_and_spouse", "employee_and_children", "family"]
+  by_kind = Kind.all.map(kind => List.filled_by(model.day_count, on => @model.covered(kind, on)))
+  for employee in @staff {
+    periods = json.decode<List<Span>>(employee.get("/coverage").json_at("periods"))
+    statement = employee.get("/statement")
+    amounts = ["lines", "pending_adjustments"].flat_map(
+      list => json.decode<List<Amount>>(statement.json_at(list))
+    )
+
+    var owed = 0
+    for kind in Kind.all {
+      for on, covered in by_kind[Int(kind)] {
+        date = date_of(on)
+        found = periods
+          .filter(span => span.kind == kind and span.from <= date <= (span.through else date))
+          .map(span => "{date} {span.plan_id} {span.tier} {span.member_ids}")
+        if covered.get(employee.id) is some(it) {
+          expect found == ["{date} {it.plan_id} {tiers[it.tier]} {it.entry_ids}"]
+        } else {
+          expect found == []
+        }
+      }
+
+      for month in 0..=last_run {
+        premium = @model.premium(by_kind[Int(kind)], employee.id, month)
+        expect amounts
+            .filter(amount => amount.kind == kind and amount.month.month == month + 1)
+            .sum(amount => amount.cents)
+          == premium
+        owed += premium
+      }
+    }
+
+    expect statement.int_at("owed_cents") == owed and amounts.sum(amount => amount.cents) == owed
+  }
+}
+
+// Everyone has plans and has taken in Kit, Ann is married to Bo, and payroll has run for February.
+fn Trial.open(edit self) {
+  for who in Staff.all {
+    for kind in Kind.all {
+      @take_step(:changes_by_event(who, :choose_plan, kind, Int(who), 28, :verified))
+    }
+
+    @take_step(:takes_in(who, :kit, :medical, 10 + 5 * Int(who)))
+  }
+
+  @take_step(:takes_in(:ann, :bo, :medical, 20))
+  @take_step(:takes_in(:bo, :lee, :dental, 20))
+  expect run_payroll("2027-02").status() == 201
+}
+
+test "the server agrees with the model on what's accepted, covered and charged" (
+  steps: [Step; 14],
+) {
+  set_time_limit(5m)
+  with_server(() => {
+    var trial = Trial()
+    trial.open()
+    for step in steps { trial.take_step(step) }
+
+    // This is before a run has settled the last of the news, and then after.
+    trial.compare(trial.month - 1)
+    trial.run_payroll()
   })
 }
 

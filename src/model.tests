@@ -1,0 +1,159 @@
+// A slow, plain model of several families, written from NOTES.md. It uses nothing in rules/. Days
+// count from 2027-01-01, which is day 0, and months from January, which is month 0.
+
+pub const month_starts = [0, 31, 59, 90, 120, 151, 181, 212]
+pub const day_count = 212
+
+pub type Role = employee | spouse | child
+pub type Kind = medical | dental
+pub type Verdict = pending | verified | rejected
+pub type Effect = joins | leaves | neither
+pub type Deed = choose_plan | waive | add_member | drop_member
+
+// One family's entry for a person. `family` is its employee's id.
+pub data Entry { id: Int, family: Int, role: Role, turns_26: Int?, key: Text? }
+pub data News { id: Int, entry_id: Int, effect: Effect, day: Int, verdict: Verdict }
+
+// `target` is the plan or the entry, if the deed has one.
+pub data Choice { family: Int, deed: Deed, kind: Kind, target: Int, news_id: Int?, starts: Int }
+
+// The prices are for the employee alone, with a spouse, with children and with both.
+pub data Pricing { plan_id: Int, from_month: Int, cents: [Int; 4] }
+
+pub data Covered { plan_id: Int, tier: Int, entry_ids: List<Int> }
+
+// Each list is in the order that things were recorded.
+pub data Model {
+  entries: List<Entry> = [],
+  news: List<News> = [],
+  choices: List<Choice> = [],
+  pricings: List<Pricing> = [],
+}
+
+fn Model.is_present(self, entry_id: Int, day: Int) -> Bool {
+  var joined = -1, left = -1
+  for news in @news {
+    if news.entry_id != entry_id or news.verdict != :verified { continue }
+    if news.effect == :joins and news.day <= day { joined = max(joined, news.day) }
+    if news.effect == :leaves and news.day < day { left = max(left, news.day) }
+  }
+
+  joined > left
+}
+
+fn Model.is_employed(self, family: Int, day: Int) -> Bool {
+  @entries.any(
+    entry => entry.family == family and entry.role == :employee and @is_present(entry.id, day)
+  )
+}
+
+fn Entry.is_grown(self, day: Int) -> Bool { @turns_26 is some(birthday) and day >= birthday }
+
+// Plays a family's choices in order, and returns the plan and who has been added to it.
+fn Model.replay(self, family: Int, kind: Kind, day: Int, counted: [Verdict]) -> (Int?, Set<Int>) {
+  var plan_id: Int? = none, added = Set<Int>()
+  for choice in @choices {
+    if choice.family != family or choice.kind != kind or choice.starts > day { continue }
+    if @news.any(news => choice.news_id == news.id and not counted.has(news.verdict)) { continue }
+
+    match choice.deed {
+      :choose_plan => plan_id = choice.target
+      :waive => {
+        plan_id = none
+        added = Set()
+      }
+      :add_member => _ = added.add(choice.target)
+      :drop_member => _ = added.swap_remove(choice.target)
+    }
+  }
+
+  (plan_id, added)
+}
+
+// Returns each family's plan. Employees get their places first, and then the others in the order
+// that they were reported, and nobody gets a second.
+pub fn Model.covered(self, kind: Kind, day: Int) -> Map<Int, Covered> {
+  var by_family = Map<Int, Covered>(), placed = Set<Text>()
+  for entry in @entries.sorted_by(entry => entry.role != :employee) {
+    if not @is_employed(entry.family, day)
+        or not @is_present(entry.id, day)
+        or entry.is_grown(day) {
+      continue
+    }
+
+    (chosen, added) = @replay(entry.family, kind, day, [:verified])
+    plan_id = chosen else continue
+    if entry.role != :employee and not added.has(entry.id) { continue }
+    if not placed.add(entry.key else panic("whoever is verified has a key")) { continue }
+
+    edit found = by_family.get_or_insert(entry.family, Covered { plan_id, tier: 0, entry_ids: [] })
+    found.entry_ids.push(entry.id)
+    if entry.role == :spouse { found.tier |= 1 }
+    if entry.role == :child { found.tier |= 2 }
+  }
+
+  by_family
+}
+
+// `days` has what `covered` returns for each day.
+pub fn Model.premium(self, days: [Map<Int, Covered>], family: Int, month: Int) -> Int {
+  var total = 0
+  for day in month_starts[month]..month_starts[month + 1] {
+    found = days[day].get(family) else continue
+    pricing = @pricings
+        .sorted_by(pricing => pricing.from_month)
+        .last_where(pricing => pricing.plan_id == found.plan_id and pricing.from_month <= month)
+      else panic("a plan starts with prices")
+    total += pricing.cents[found.tier]
+  }
+
+  length = month_starts[month + 1] - month_starts[month]
+  total / length + (if 2 * (total % length) >= length { 1 } else { 0 })
+}
+
+// ## What's accepted
+
+// The status that a choice gets, if a window or an event permits it.
+pub fn Model.status_of(self, choice: Choice) -> Int {
+  if not @is_employed(choice.family, choice.starts) { return 409 }
+  if choice.deed is :choose_plan | :waive { return 201 }
+
+  entry = @entries.first_where(entry => entry.id == choice.target) else return 404
+  if entry.role == :employee { return 400 }
+  if choice.deed == :drop_member { return 201 }
+
+  is_out = entry.is_grown(choice.starts) or @news.any(news => {
+    news.entry_id == entry.id and match news.effect {
+      :joins => news.verdict == :rejected
+      :leaves => news.verdict == :verified and news.day < choice.starts
+      :neither => false
+    }
+  })
+
+  (plan_id, _) = @replay(choice.family, choice.kind, choice.starts, [:pending, :verified])
+  if is_out or plan_id is none { 409 } else { 201 }
+}
+
+pub fn Model.can_leave(self, entry_id: Int, day: Int) -> Bool {
+  @news.any(news => {
+    news.entry_id == entry_id
+      and news.effect == :joins
+      and news.verdict != :rejected
+      and news.day <= day
+  })
+}
+
+// Whether a family has two spouses, or one person twice, on any day.
+pub fn Model.has_clash(self) -> Bool {
+  for day in 0..day_count {
+    present = @entries.filter(entry => @is_present(entry.id, day))
+    for at, a in present {
+      for b in present[..at] {
+        is_pair = a.key == b.key or (a.role == :spouse and b.role == :spouse)
+        if a.family == b.family and is_pair { return true }
+      }
+    }
+  }
+
+  false
+}
