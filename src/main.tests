@@ -9,8 +9,11 @@ import tasks
 import time { Date }
 import server/access_test { Customer }
 import server/db { Schema }
-import server/scenarios { Reply, TestClient, anonymous, as_user, day, kill, start, wait }
+import server/scenarios {
+  Reply, TestClient, anonymous, as_user, checkpoint, day, kill, start, wait,
+}
 import server/test_db
+import server/two_worlds
 import ./model { Choice, Deed, Effect, Entry, Kind, Model, News, Pricing, Verdict }
 import ./rules/ledger { Line }
 import ./rules/prices { Prices }
@@ -1184,8 +1187,12 @@ fn set_up_employee(name: Str) -> Customer {
   _ = employee.add(birth.int_at("member_id"), birth.int_at("id"))
   _ = employee.choose(1, none)
   _ = employee.drop(birth.int_at("member_id"), none)
-  _ = employee.waive(none)
-  _ = employee.report("gained_other_coverage", "2027-02-20")
+  for kind in ["medical", "dental", "vision"] {
+    _ = employee.change("waive", json.object(), none, kind)
+  }
+
+  for kind in ["gained", "lost"] { _ = employee.report("{kind}_other_coverage", "2027-02-20") }
+  _ = employee.report_as_admin("termination", "2027-12-31")
   marriage = employee.report_joining("marriage", "2010-06-01", "{name}'s spouse", "1981-01-01")
   for kind in ["divorce", "death"] {
     _ = employee.report_leaving(kind, "2027-02-20", marriage.int_at("member_id"))
@@ -1227,5 +1234,138 @@ test "a statement has only its own employee's lines" {
     expect ann.get("/statement").int_at("lines.size") == 2
     expect bo.get("/statement").int_at("lines.size") == 0
     expect bo.client.get("{ann.path}/statement").status() == 404
+  })
+}
+
+// ## What can't be learned
+// Each of the two_worlds tests plays a scene twice, with one thing different, and compares all that
+// the outsiders are sent.
+
+test "no reply depends on the text of a key" {
+  set_time_limit(10m)
+
+  // An administrator can tell that a key which they give is taken.
+  two_worlds.run(with_server, except: ["POST /employees", "POST /events/:id/verify"], worlds => {
+    (ann, bo) = (enrolled("ann"), enrolled("bo"))
+    hal = sign_in("hal", admin().post("/admins", `{"name":"Hal"}`).int_at("id"))
+    adoptions = [ann.take_in_kit(), bo.take_in_kit()]
+    stranger = ann.report_joining("birth", "2027-02-01", "Lee", "2027-02-01")
+
+    // The keys differ in length and in order.
+    _ = worlds.secretly_either(
+      owner: admin(),
+      outsiders: [ann.client, bo.client, hal],
+      () => give_keys(ann, "A1", adoptions, "Z999999"),
+      () => give_keys(ann, "Y888888", adoptions, "B2"),
+    )
+
+    // That's how the two worlds are told apart, and the rejection makes them alike again.
+    _ = [verify(stranger, "A1"), reject(stranger), run_payroll("2027-03")]
+    worlds.also_get([
+      "{ann.path}/coverage/2027-03-01",
+      "{bo.path}/coverage/2027-03-01",
+      "/payroll-runs/2027-03/lines",
+      "/events?status=verified",
+    ])
+  })
+}
+
+fn give_keys(employee: Employee, own_key: Str, adoptions: [Reply], childs_key: Str) -> Reply {
+  for adoption in adoptions { expect verify(adoption, childs_key).status() == 200 }
+  admin().post(
+    "/events/{employee.hire_event_id}/verify",
+    json.object().put("person_key", own_key).finish(),
+  )
+}
+
+test "a key isn't in a refusal or in the log" {
+  with_server(() => {
+    since = checkpoint()
+    key = "K7734X"
+    expect add_employee("Ann", "2027-03-01", key).status() == 201
+    bo = hire("bo")
+    refusals = [
+      add_employee("Cy", "2027-03-01", key),
+      add_employee("Cy", "2027-03-01", "{key}-"),
+      admin()
+        .post("/events/{bo.hire_event_id}/verify", json.object().put("person_key", key).finish()),
+      verify(bo.report_joining("birth", "2027-03-01", "Kit", "2027-03-01"), key),
+    ]
+
+    expect refusals.map(reply => reply.status()) == [409, 400, 409, 409]
+    expect not refusals.any(reply => reply.contains(key)) and not since.was_logged(key)
+  })
+}
+
+// Ann's price has to show that another plan covers Kit, and so on which days it does.
+test "a shared child shows when the first family covers them, even ahead of time" {
+  with_server(() => {
+    (ann, bo) = (enrolled("ann"), enrolled("bo"))
+    _ = [bo.take_in_kit(), ann.take_in_kit()]
+    _ = verify(bo.report_as_admin("termination", "2027-06-30"))
+    expect spans(ann.get("/coverage"), "periods", "tier") == [
+      "2027-02-01 2027-06-30 employee_only",
+      "2027-07-01 2031-05-04 employee_and_children",
+      "2031-05-05 null employee_only",
+    ]
+  })
+}
+
+// Bo changes his plan and his other members, and then Kit leaves it, in either of two ways. Both
+// add as many rows, since ids are counters that all families share.
+fn Employee.change_and_let_go(
+  self,
+  plan_id: Int,
+  spouse: Int,
+  kit: Int,
+  is_dropped: Bool,
+) -> Reply {
+  hired = @hire_event_id
+  _ = @choose(plan_id, hired)
+  _ = if is_dropped {
+    @add(spouse, hired)
+  } else {
+    @change("waive", json.object(), hired, "dental")
+  }
+
+  elsewhere = verify(@report("gained_other_coverage", "2027-02-20")).int_at("id")
+  if is_dropped { @drop(kit, elsewhere) } else { @waive(elsewhere) }
+}
+
+test "a shared child shows nothing more about the first family" {
+  set_time_limit(10m)
+  two_worlds.run(with_server, worlds => {
+    (ann, bo) = (enrolled("ann"), enrolled("bo"))
+    kit = bo.take_in_kit().int_at("member_id")
+    _ = ann.take_in_kit()
+    spouse = verify(bo.report_joining("marriage", "2010-06-01", "Di", "1981-01-01"), "DI")
+      .int_at("member_id")
+    _ = worlds.secretly_either(
+      owner: bo.client,
+      outsiders: [ann.client],
+      () => bo.change_and_let_go(1, spouse, kit, true),
+      () => bo.change_and_let_go(2, spouse, kit, false),
+    )
+
+    _ = run_payroll("2027-03")
+    worlds.also_get(["2027-02-19", "2027-02-20"].map(date => "{ann.path}/coverage/{date}"))
+  })
+}
+
+test "the family that comes first can't tell whether another covers their child" {
+  set_time_limit(10m)
+  two_worlds.run(with_server, worlds => {
+    (ann, bo) = (enrolled("ann"), enrolled("bo"))
+    _ = ann.take_in_kit()
+    kit = bo.take_in_kit().int_at("member_id")
+    _ = worlds.secretly_either(
+      owner: bo.client,
+      outsiders: [ann.client],
+      () => bo.add(kit, bo.hire_event_id),
+      () => bo.drop(kit, bo.hire_event_id),
+    )
+
+    _ = run_payroll("2027-03")
+    worlds.also_get(["{ann.path}/coverage/2027-03-01"])
   })
 }

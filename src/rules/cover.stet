@@ -1,6 +1,6 @@
 // Who is covered on one day. Nothing about coverage is stored. It's derived from the events and the
 // changes each time, so late news corrects the past by itself.
-part proofs/enrolled
+part proofs/enrolled, proofs/privacy
 
 import time { Date }
 import ./days { Day }
