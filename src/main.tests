@@ -1138,7 +1138,8 @@ fn Trial.compare(self, last_run: Int) {
   }
 }
 
-// Everyone has plans and has taken in Kit, Ann is married to Bo, and payroll has run for February.
+// Everyone has plans and has taken in Kit, Ann is married to Bo, payroll has run for February, and
+// one plan's prices change in March.
 fn Trial.open(edit self) {
   for who in Staff.all {
     for kind in Kind.all {
@@ -1151,6 +1152,7 @@ fn Trial.open(edit self) {
   @take_step(:takes_in(:ann, :bo, :medical, 20))
   @take_step(:takes_in(:bo, :lee, :dental, 20))
   expect run_payroll("2027-02").status() == 201
+  @take_step(:reprices(:medical, 0, 2, [10_007, 25_013, 20_011, 40_009]))
 }
 
 test "the server agrees with the model on what's accepted, covered and charged" (
