@@ -53,8 +53,9 @@ pub fn steady_until(household: Household, kind: PlanKind, first: Day, limit: Day
 
   var end = quiet_until(household.own, first, limit)
   for at, other in household.others {
-    // `end` only comes closer, so the families that were quiet until it still are.
     invariant first < end <= limit and is_quiet(household.own, first, end)
+
+    // `end` only comes closer, so the families that were quiet until it still are.
     invariant every done in household.others[..at] { is_quiet(done, first, end) }
 
     end = quiet_until(other, first, end)
@@ -165,6 +166,8 @@ pub fn stays_of(member_id: Int, history: [Period]) -> List<Stay> {
   var stays = List<Stay>()
   for at, period in history {
     invariant every stay in stays { stay.first < stay.end }
+
+    // Lengthening the last stay adds the same days as pushing a new one would.
     invariant every day: Day {
       every plan_id: Int {
         has_stay(stays, plan_id, day) == has_period(history[..at], member_id, plan_id, day)

@@ -94,9 +94,6 @@ proof fn offers_what_it_enrolls(own: Family, kind: PlanKind, date: Date) {
   if elections.chosen_plan(own.changes, kind, day) is some(plan_id) {
     prove elections.was_last_chosen(own.changes, plan_id, kind, day)
   }
-
-  prove (elections.chosen_plan(own.changes, kind, day) is not none)
-    == any plan_id: Int { elections.was_last_chosen(own.changes, plan_id, kind, day) }
 }
 
 // Giving way to another family never leaves a person with no plan, however many families list them.
