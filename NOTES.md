@@ -6,6 +6,7 @@ SPEC.md is a brief, so these were decided here. Each is the employer's policy, a
 - **What is the age limit?** 26, for every plan. A child is covered through the day before that birthday, which is March 1 for one born on February 29.
 - **How is part of a month priced?** By the day, with one rounding for each month and kind of plan, and half a cent goes up. Payroll is monthly.
 - **Who covers a person who is in two employees' families?** Their own plan, if they work here and have one. Otherwise it's the family that reported them first. The other family's change is accepted, and takes effect on any day that the first doesn't cover them.
+- **How much may an employee learn through a person whom two families share?** Rules 2 and 5 need their price to show the days on which the other plan covers that person, which is in tension with rule 6. Today that includes future days, so the end of the other plan shows as soon as a future termination is verified or a waiver is made, though its cause doesn't.
 - **Should a large adjustment be spread out, or a refund have a time limit?** Today the next run takes or returns all of it, even for someone who has left.
 - **How do existing staff get their coverage when the service is first used?** Only through a window, since their hire is too old to permit a change. There's no import.
 
@@ -16,6 +17,7 @@ SPEC.md is a brief, so these were decided here. Each is the employer's policy, a
 4. Nobody is covered by an event that isn't verified, after they've left the family, or past the age limit.
 5. I pay the price of the tier that matches who was covered on each day.
 6. No other employee can see or change my family's benefits, and only an administrator verifies an event.
+7. No reply or log shows a `person_key`.
 
 ## Other rules
 - A spouse or a child joins a family only by a marriage, a birth or an adoption, so one from years ago is reported with its real date. A stepchild is reported as an adoption. Joining doesn't put anyone on a plan.
@@ -23,7 +25,8 @@ SPEC.md is a brief, so these were decided here. Each is the employer's policy, a
 - Coverage runs through the day of a divorce, a death or a termination. A waiver or a drop starts on the first day without coverage.
 - A death ends coverage only in the family that reports it. An employee's own death is a termination.
 - An administrator can reverse a decision at any time, and coverage and charges follow. A wrong event is rejected and reported again. Verifying one again corrects its `person_key`.
-- A decision is refused if it would leave two spouses, or one person twice, in a family on one day. A key is refused if someone with another birth date has it.
+- A decision is refused if it would leave two spouses, or one person twice, in a family on one day. A key is refused if someone with another birth date has it, and an employee's if another employee does.
+- Rejecting a marriage, a birth or an adoption removes that member's key, so verifying it again needs one.
 - Choices carry on from year to year. Where two changes disagree about a day, the one that was made later wins, even if it starts earlier.
 - Switching plans keeps the members. Waiving drops them all, and they have to be added again.
 - A change is refused if the employee isn't employed on the day that it would start. Adding a member is refused if no plan is chosen for that day, or if they're too old, have left or were rejected.

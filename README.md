@@ -70,13 +70,42 @@ A change that's made in the window starts on its `coverage_starts_on`. One that 
 A verified divorce, death or termination ends coverage by itself, however late it's reported. NOTES.md has the finer rules.
 
 ## What's proved, and what's only tested
-The proofs are about the functions in src/rules/, for any family that they're given. Loading the rows, saving them and writing the replies are only tested.
+The proofs are about the functions in src/rules/, for any families and plans that they're given. They stop at the database and at HTTP: loading the rows, passing them to those functions, saving the results and writing the replies are only tested. What the database checks is checked at run time, before each commit, whoever makes it.
 
-- **Changes.** It's proved that a change is permitted exactly when a window is open, or when it names a timely event that isn't rejected and permits that kind of change. None reaches back more than 60 days, and none reaches back at all without an event. Saving a change takes such a permit. The table of what each event permits, and that the event is the employee's own, are tested.
-- **One plan of a kind.** A family has at most one on a day. It's proved that two families never both cover one person, as long as each is given the other. Finding those families is only tested, and depends on administrators giving a person the same key each time.
-- **Who is covered.** It's proved that everyone who's covered joined by a verified event and hasn't left since, that no child is covered at 26, that the plan was chosen by a change that took effect, and that the tier matches who is covered. Which of several changes wins, and so that everyone who should be covered is, is tested against a day-by-day model.
-- **Histories.** It's proved that a family's periods have no gaps or overlaps, and give each day's coverage. Each member's own periods are tested against the model.
-- **Money.** It's proved that a month's premium is the sum of its days' shares, to the nearest cent, and that what was charged plus what's found to be due equals what's owed, for every month and kind. Looking up a price, listing the months that are owed, and charging once when runs race or crash are only tested. The database refuses to change or delete a payroll line.
-- **Privacy** is tested, by calling each employee's routes as another employee.
+**Changes**
+- *Proved:* A change is permitted exactly when a window is open, or when it names a timely event that isn't rejected and permits that kind of change. None reaches back more than 60 days, and none reaches back at all without an event.
+- *Checked at run time:* A saved change has its permit's action, dates, and event or window. The database also checks that its event is the employee's own and isn't rejected, or that its window was open, and that it starts on the day that those say. It refuses to alter or delete a change, or to alter a window or an event's kind, member or dates.
+- *Tested:* The table of what each event permits.
 
-test/at_size.py runs two copies of the built server with the largest family that's allowed. In slow/large_employer.sh, a run for 10,000 families with five years of history takes about 12 seconds.
+**Who is covered**
+- *Proved:* A family has a plan just while the employee is employed and their latest choice that has taken effect is a plan, and it's that plan. A member is on it exactly when they joined by a verified event and haven't left, aren't a child of 26 or more, are the employee or were added by a change that took effect and not dropped since, and aren't covered by a family that comes first. The tier matches who is covered. The check on each decision finds any day with two spouses, or with one person twice.
+- *Tested:* That a change has its event's status, that changes are loaded in the order they were made, and that a decision which fails that check is undone.
+
+**One plan of a kind**
+- *Proved:* A family has at most one on a day. Two families never both cover one person, as long as each is given the other. However many families enroll a person, one of them does cover them. Of the families that were loaded, each is given all that share a key with it.
+- *Checked at run time:* Everyone who joined by a verified event has a key, and no two employees have the same one.
+- *Tested:* The query that finds the families to load. It all depends on administrators giving a person the same key each time, which nothing can check.
+
+**Histories**
+- *Proved:* A family's periods have no gaps or overlaps, and give each day's coverage. Each member's own periods have just the days and plans on which they're covered.
+- *Tested:* That each period is as long as it can be, and the dates in the reply.
+
+**Money**
+- *Proved:* A day is priced at its plan and tier, by the latest prices that have begun. A month's premium is the sum of its days' shares, to the nearest cent. Every month and kind up to the run's is owed, and none after it. With a run's lines, what each employee in it was charged equals what they owe, for every month and kind. A statement's totals are the sums of their parts, and what's owed equals what's deducted, adjusted and pending, in all and for each month and kind.
+- *Checked at run time:* A run's saved totals equal its saved lines. Neither a run nor a line can be changed or deleted.
+- *Tested:* That a run takes in every employee, the query that adds up what they were charged, and charging once when runs race or crash.
+
+**Privacy**
+- *Proved:* Other families affect a family's coverage in only one way, which is whether one that comes first covers a person whom this family has enrolled too.
+- *Tested:* Each employee's routes are called as another employee. Scenes are played twice to show that no reply depends on the text of a key, or on any more of another family's choices than that. Keys are also looked for in refusals and in the log.
+- *What does show:* An employee who enrolls a shared person learns the days, past and future, on which another plan of that kind covers them first. They don't learn which plan, its tier, who else is on it or why it ends. Ids are counters, so their gaps show how many events, members and changes the whole staff has added. An administrator can tell that a key is taken. How long a reply takes isn't tested.
+
+Generated steps also go to both the server and a day-by-day model (src/model.tests), with three families that share people, two kinds of plan, price changes, reversed decisions and payroll runs. The two have to agree on what's accepted, who is covered and what's charged.
+
+## Size and speed
+test/at_size.py runs two copies of the built server with the largest family that's allowed. slow/large_employer.sh has 10,000 families with five years of history. On four cores that it shared with Postgres:
+
+| Run | Lines saved | Time |
+|-|-|-|
+| An ordinary month, which rechecks all five years | 30,000 | About 9 seconds |
+| A first run that charges for all five years at once | 1,770,000 | 75 to 90 seconds, of which checking the totals is about a third |

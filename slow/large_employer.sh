@@ -1,7 +1,7 @@
 #!/bin/sh
 # Runs payroll for 10,000 families of four, who have had three plans each for five years. The first
 # run charges for all of those years, and the second has to check them and adjust nothing.
-# It takes about a minute, and needs PROGRAM, PORT, URL and an empty database in DATABASE_URL.
+# It takes about two minutes, and needs PROGRAM, PORT, URL and an empty database in DATABASE_URL.
 set -e
 export ADMIN_TOKEN="a token for this script alone" TIME_ZONE=UTC
 "$PROGRAM" 2> server.log &
