@@ -1,6 +1,5 @@
 // These tests run the real server beside an empty database, on a simulated network and clock. The
 // clock starts on 2027-03-01.
-import arrays
 import error
 import json
 import keys { FakeKeys }
@@ -1060,7 +1059,7 @@ fn Trial.take_step(edit self, step: Step) {
     :verifies(pick, key) => @verify_again(@model.news.reversed()[pick % @model.news.size], key)
     :rejects(pick) => @decide(@model.news.reversed()[pick % @model.news.size].id, :rejected)
     :reprices(kind, pick, from_month, given) => {
-      (plan_id, cents) = (plan_of(kind, pick), arrays.map(given, price => Int(price)))
+      (plan_id, cents) = (plan_of(kind, pick), given.map(price => Int(price)))
       prices = Prices {
         employee_only: given[0],
         employee_and_spouse: given[1],

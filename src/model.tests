@@ -18,7 +18,7 @@ pub data News { id: Int, entry_id: Int, effect: Effect, day: Int, verdict: Verdi
 pub data Choice { family: Int, deed: Deed, kind: Kind, target: Int, news_id: Int?, starts: Int }
 
 // The prices are for the employee alone, with a spouse, with children and with both.
-pub data Pricing { plan_id: Int, from_month: Int, cents: [Int; 4] }
+pub data Pricing { plan_id: Int, from_month: Int, cents: List<Int> }
 
 pub data Covered { plan_id: Int, tier: Int, entry_ids: List<Int> }
 
