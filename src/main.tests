@@ -748,6 +748,23 @@ test "a divorce that's reported too late for a change is still refunded" {
   })
 }
 
+// ## A full history
+
+test "an employee who has reported all that they may can still be terminated" {
+  with_server(() => {
+    ann = enrolled("ann")
+    for _ in 1..200 {
+      expect ann.report("lost_other_coverage", "2027-03-01").status() == 201
+    }
+
+    expect outcome(ann.report("lost_other_coverage", "2027-03-01")) == "409 too_many_events"
+
+    termination = ann.report_as_admin("termination", "2027-02-28")
+    expect outcome(termination) == "201" and verify(termination).status() == 200
+    expect ann.tier_on("2027-03-01") == "none"
+  })
+}
+
 // ## People who are in several families
 
 const kits_birthday: Str = "2005-05-05"
