@@ -14,7 +14,9 @@ import server/scenarios {
 import server/test_db
 import server/two_worlds
 import ./model { Choice, Deed, Effect, Entry, Kind, Model, News, Pricing, Verdict }
+import ./rules/family { EventKind }
 import ./rules/ledger { Line }
+import ./rules/permission { Action }
 import ./rules/prices { Prices }
 
 with scenarios
@@ -762,6 +764,66 @@ test "an employee who has reported all that they may can still be terminated" {
     termination = ann.report_as_admin("termination", "2027-02-28")
     expect outcome(termination) == "201" and verify(termination).status() == 200
     expect ann.tier_on("2027-03-01") == "none"
+  })
+}
+
+// Ann is on plan 1, is married to member 2, and has used up her events and her changes.
+fn with_full_history(scene: fn(Employee)) {
+  with_server(() => {
+    ann = enrolled("ann")
+    _ = verify(ann.report_joining("marriage", "2010-06-01", "Cy", "1981-01-01"), "CY")
+    expect send_sql([
+      """
+        insert into event (employee_id, kind, member_id, occurred_on, reported_on, status)
+        select 2, 'lost_other_coverage', 1, '2027-03-01', '2027-03-01', 'pending'
+        from generate_series(3, 200)
+        """,
+      """
+        insert into benefit_change (employee_id, action, kind, event_id, made_on, starts_on)
+        select 2, 'waive', 'vision', 1, '2027-03-01', '2027-02-01' from generate_series(2, 1000)
+        """,
+    ]) == "saved"
+
+    scene(ann)
+  })
+}
+
+// An administrator then makes their requests.
+fn Employee.by_admin(self) -> Employee { Employee { ..self, client: admin() } }
+
+// `leaver` is the member whom a divorce or a death is about.
+fn Employee.report_any(self, kind: EventKind, on: Str, leaver: Int) -> Reply {
+  match kind {
+    :marriage | :birth | :adoption => @report_joining(kind.name, on, "Kit", on)
+    :divorce | :death => @report_leaving(kind.name, on, leaver)
+    else => @report(kind.name, on)
+  }
+}
+
+// It's to plan 1, or to that member.
+fn Employee.change_any(self, action: Action, member_id: Int, event_id: Int?) -> Reply {
+  match action {
+    :choose_plan => @choose(1, event_id)
+    :waive => @waive(event_id)
+    :add_member => @add(member_id, event_id)
+    :drop_member => @drop(member_id, event_id)
+  }
+}
+
+test "a full history stops the employee's reports, and none of an administrator's" {
+  with_full_history(ann => {
+    kind = each(EventKind.all)
+    expect outcome(ann.report_any(kind, "2027-03-01", 2))
+      == if kind.is_about_employment() { "403" } else { "409 too_many_events" }
+    expect outcome(ann.by_admin().report_any(kind, "2027-03-01", 2)) == "201"
+  })
+}
+
+test "a full history stops the employee's changes, and none of an administrator's" {
+  with_full_history(ann => {
+    action = each(Action.all)
+    expect outcome(ann.change_any(action, 2, ann.hire_event_id)) == "409 too_many_changes"
+    expect outcome(ann.by_admin().change_any(action, 2, ann.hire_event_id)) == "201"
   })
 }
 
