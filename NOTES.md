@@ -34,4 +34,4 @@ SPEC.md is a brief, so these were decided here. Each is the employer's policy, a
 - There's one window for each year in which coverage starts. Windows don't overlap, and one can't be deleted once a change has been made in it.
 - Plans are never withdrawn.
 - Payroll runs once for a month, in order, and not before that month begins. A month that's skipped, or was before the first run, is charged as an adjustment. A run gets 409 `overtaken` if an earlier month's is saved while it works, and can be sent again.
-- A family can have 200 events and 1,000 changes.
+- Once a family has 200 events, or 1,000 changes, only an administrator can add more of them.

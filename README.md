@@ -103,7 +103,7 @@ The proofs are about the functions in src/rules/, for any families and plans tha
 Generated steps also go to both the server and a day-by-day model (src/model.tests), with three families that share people, two kinds of plan, price changes, reversed decisions and payroll runs. The two have to agree on what's accepted, who is covered and what's charged.
 
 ## Size and speed
-test/at_size.py runs two copies of the built server with the largest family that's allowed. slow/large_employer.sh has 10,000 families with five years of history. On four cores that it shared with Postgres:
+test/at_size.py runs two copies of the built server with the largest family that an employee can report. slow/large_employer.sh has 10,000 families with five years of history. On four cores that it shared with Postgres:
 
 | Run | Lines saved | Time |
 |-|-|-|

@@ -22,7 +22,8 @@ pub fn add_routes(edit router: http.Router<Text>) {
   router.change("POST /employees/:employee_id/changes", make_change)
 }
 
-// Every request reads a family's whole history, so one employee can't add to it without end.
+// Every request reads a family's whole history, so one employee can't add to it without end. An
+// administrator can, or a family's benefits could be frozen for good.
 const max_changes = 1_000
 
 data ChangeList is Json { changes: List<Change> }
@@ -49,8 +50,11 @@ fn make_change(insider: Insider, edit tx: Tx, new: NewChange) -> Created<Change>
   }
 
   found = families.load(edit tx, insider)
-  if found.changes.size >= max_changes {
-    fail error.conflict("A family can have only {max_changes} changes.", code: "too_many_changes")
+  if found.changes.size >= max_changes and not insider.is_admin {
+    fail error.conflict(
+      "After {max_changes} changes, ask an administrator.",
+      code: "too_many_changes",
+    )
   }
 
   permit = get_permit(edit tx, found, new)

@@ -17,7 +17,8 @@ pub fn add_routes(edit router: http.Router<Text>) {
   router.change("POST /employees/:employee_id/events", report)
 }
 
-// Every request reads a family's whole history, so one employee can't add to it without end.
+// Every request reads a family's whole history, so one employee can't add to it without end. An
+// administrator can, or an employee could keep their own termination from being recorded.
 const max_events = 200
 
 data Newcomer is Json { name: Name, born_on: NearDate }
@@ -38,8 +39,8 @@ fn report(insider: Insider, edit tx: Tx, new: Report) -> Created<Event> {
   }
 
   found = families.load(edit tx, insider)
-  if found.events.size >= max_events {
-    fail error.conflict("A family can have only {max_events} events.", code: "too_many_events")
+  if found.events.size >= max_events and not insider.is_admin {
+    fail error.conflict("After {max_events} events, ask an administrator.", code: "too_many_events")
   }
 
   member_id = match new.kind {

@@ -1,6 +1,6 @@
 #!/usr/bin/env python3
-"""Runs two copies of the built server on one database, with the largest family that the limits
-allow, and enough employees that a payroll run takes several batches."""
+"""Runs two copies of the built server on one database, with the largest family that an employee
+can report, and enough employees that a payroll run takes several batches."""
 import datetime, json, os, subprocess, time, urllib.error, urllib.request
 from concurrent.futures import ThreadPoolExecutor
 
@@ -13,12 +13,12 @@ KINDS = ["medical", "dental", "vision"]
 PRICES = dict(employee_only=10007, employee_and_spouse=25013, employee_and_children=20011, family=40009)
 
 
-def send(method, path, body=None, port=PORTS[0]):
+def send(method, path, body=None, port=PORTS[0], token=ADMIN):
     request = urllib.request.Request(
         f"http://127.0.0.1:{port}{path}",
         method=method,
         data=None if body is None else json.dumps(body, default=str).encode(),
-        headers={"authorization": f"Bearer {ADMIN}", "content-type": "application/json"},
+        headers={"authorization": f"Bearer {token}", "content-type": "application/json"},
     )
     try:
         with urllib.request.urlopen(request, timeout=120) as reply:
@@ -74,9 +74,10 @@ def add_largest_family(plans):
         child = children[number // 3 % 199]
         change(path, "add_member", KINDS[number % 3], child["id"], member_id=child["member_id"])
 
-    refusal = send("POST", f"{path}/events", dict(kind="lost_other_coverage", occurred_on=TODAY))
+    token = call("POST", f"{path.replace('employees', 'accounts')}/token", {})["token"]
+    refusal = send("POST", f"{path}/events", dict(kind="lost_other_coverage", occurred_on=TODAY), token=token)
     assert refusal[1]["code"] == "too_many_events", refusal
-    refusal = send("POST", f"{path}/changes", dict(action="waive", kind="dental"))
+    refusal = send("POST", f"{path}/changes", dict(action="waive", kind="dental"), token=token)
     assert refusal[1]["code"] == "too_many_changes", refusal
     return path
 
