@@ -827,6 +827,22 @@ test "a full history stops the employee's changes, and none of an administrator'
   })
 }
 
+// ## A slow administrator
+
+test "a rehired employee can choose a plan before the rehire is verified" {
+  with_server(() => {
+    (ann, plan) = (hire("ann", "2020-01-01"), add_plan("Basic").int_at("id"))
+    _ = verify(ann.report_as_admin("termination", "2025-12-31"))
+    rehire = ann.report_as_admin("hire", "2027-03-01")
+    expect outcome(ann.choose(plan, rehire.int_at("id"))) == "201"
+    expect ann.tier_on("2027-03-01") == "none"
+
+    skip_days(31)
+    _ = verify(rehire)
+    expect ann.tier_on("2027-03-01") == "employee_only"
+  })
+}
+
 // ## People who are in several families
 
 const kits_birthday: Str = "2005-05-05"
