@@ -843,6 +843,45 @@ test "a rehired employee can choose a plan before the rehire is verified" {
   })
 }
 
+// The employee is on plan 1 with a spouse, and has left if the event is a hire. They make one
+// change, before or after the event is verified. Returns its outcome, and their periods in the end.
+fn change_around(name: Str, kind: EventKind, action: Action, in_window: Bool, waits: Bool) -> Text {
+  employee = hire(name, "2027-02-01")
+  marriage = employee.report_joining("marriage", "2010-06-01", "Cy", "1981-01-01")
+  spouse = verify(marriage, "{employee.id}S").int_at("member_id")
+  _ = employee.choose(1, employee.hire_event_id)
+  if action is not :add_member { _ = employee.add(spouse, employee.hire_event_id) }
+  if kind is :hire {
+    _ = verify(employee.report_as_admin("termination", "2027-02-10"))
+  }
+
+  if kind is :marriage {
+    _ = verify(employee.report_leaving("divorce", "2027-02-10", spouse))
+  }
+
+  reported = employee.by_admin().report_any(kind, "2027-02-20", spouse)
+  key: Text? = if kind.effect is :joins { "{employee.id}J" } else { none }
+  if waits { expect verify(reported, key).status() == 200 }
+  event_id: Int? = if in_window { none } else { reported.int_at("id") }
+  answer = outcome(employee.change_any(action, spouse, event_id))
+  expect verify(reported, key).status() == 200
+  "{answer} {spans(employee.get("/coverage"), "periods", "tier")}"
+}
+
+test "a change that's accepted once an event is verified does the same if it's made before" {
+  set_time_limit(2m)
+  with_server(() => {
+    _ = [add_plan("Basic"), add_window("2027-03-01", "2027-03-15", "2027-07-01")]
+    (kind, in_window) = (each(EventKind.all), each(false, true))
+    for at, action in Action.all {
+      patient = change_around("ann{at}", kind, action, in_window, waits: true)
+      if patient.starts_with("201") {
+        expect change_around("bo{at}", kind, action, in_window, waits: false) == patient
+      }
+    }
+  })
+}
+
 // ## People who are in several families
 
 const kits_birthday: Str = "2005-05-05"
