@@ -29,7 +29,7 @@ SPEC.md is a brief, so these were decided here. Each is the employer's policy, a
 - Rejecting a marriage, a birth or an adoption removes that member's key, so verifying it again needs one.
 - Choices carry on from year to year. Where two changes disagree about a day, the one that was made later wins, even if it starts earlier.
 - Switching plans keeps the members. Waiving drops them all, and they have to be added again.
-- A change is refused if the employee isn't employed on the day that it would start. Adding a member is refused if no plan is chosen for that day, or if they're too old, have left or were rejected.
+- A change is refused if the employee isn't employed on the day that it would start, and wouldn't be if a pending hire were verified. Adding a member is refused if no plan is chosen for that day, or if they're too old, have left or were rejected.
 - A person is one employee for good. A rehire is a new `hire` event, and their last choices resume with it. Someone who has left keeps their token until it's replaced.
 - There's one window for each year in which coverage starts. Windows don't overlap, and one can't be deleted once a change has been made in it.
 - Plans are never withdrawn.

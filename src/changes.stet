@@ -59,7 +59,7 @@ fn make_change(insider: Insider, edit tx: Tx, new: NewChange) -> Created<Change>
 
   permit = get_permit(edit tx, found, new)
   first_day = permit.starts_on.day_number()
-  if not found.has(found.employee().id, first_day) {
+  if not found.may_be_employed(first_day) {
     fail error.conflict("They aren't employed when that would start.", code: "not_employed")
   }
 

@@ -837,6 +837,15 @@ test "a rehired employee can choose a plan before the rehire is verified" {
     expect outcome(ann.choose(plan, rehire.int_at("id"))) == "201"
     expect ann.tier_on("2027-03-01") == "none"
 
+    // It doesn't reach back before the rehire, and a rehire that's rejected is no help.
+    (before, since) = (
+      ann.report("lost_other_coverage", "2027-02-28"),
+      ann.report("lost_other_coverage", "2027-03-01"),
+    )
+    expect outcome(ann.choose(plan, before.int_at("id"))) == "409 not_employed"
+    _ = reject(rehire)
+    expect outcome(ann.choose(plan, since.int_at("id"))) == "409 not_employed"
+
     skip_days(31)
     _ = verify(rehire)
     expect ann.tier_on("2027-03-01") == "employee_only"
@@ -1009,7 +1018,7 @@ type Step =
   | changes_by_event(Staff, Deed, Kind, Pick, DaysAgo, Verdict)
   | changes_in_window(Staff, Deed, Kind, Pick)
   | loses_member(Staff, Pick, DaysAgo)
-  | is_rehired(Staff, DaysAgo)
+  | is_rehired(Staff, DaysAgo, Verdict)
   | verifies(Pick, Pick)
   | rejects(Pick)
   | reprices(Kind, Pick, MonthIndex, [u16; 4])
@@ -1183,12 +1192,10 @@ fn Trial.take_step(edit self, step: Step) {
       @choose(who, @choice(who, deed, kind, pick, none, 104), @month <= 3)
     }
     :loses_member(who, pick, days_ago) => @lose(who, @entry_of(who, pick), @today() - days_ago)
-    :is_rehired(who, days_ago) => {
+    :is_rehired(who, days_ago, verdict) => {
       on = @today() - days_ago
-      @decide(
-        @note(@staff[Int(who)].report_as_admin("hire", "{date_of(on)}"), :joins, on),
-        :verified,
-      )
+      id = @note(@staff[Int(who)].report_as_admin("hire", "{date_of(on)}"), :joins, on)
+      if verdict != :pending { @decide(id, verdict) }
     }
     :verifies(pick, key) => @verify_again(@model.news.reversed()[pick % @model.news.size], key)
     :rejects(pick) => @decide(@model.news.reversed()[pick % @model.news.size].id, :rejected)

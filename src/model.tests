@@ -30,10 +30,12 @@ pub data Model {
   pricings: List<Pricing> = [],
 }
 
-fn Model.is_present(self, entry_id: Int, day: Int) -> Bool {
+// With `is_hopeful`, it's enough that their joining is pending.
+fn Model.is_present(self, entry_id: Int, day: Int, is_hopeful: Bool = false) -> Bool {
   var joined = -1, left = -1
   for news in @news {
-    if news.entry_id != entry_id or news.verdict != :verified { continue }
+    is_hoped_for = is_hopeful and news.effect == :joins and news.verdict == :pending
+    if news.entry_id != entry_id or not (news.verdict == :verified or is_hoped_for) { continue }
     if news.effect == :joins and news.day <= day { joined = max(joined, news.day) }
     if news.effect == :leaves and news.day < day { left = max(left, news.day) }
   }
@@ -41,9 +43,11 @@ fn Model.is_present(self, entry_id: Int, day: Int) -> Bool {
   joined > left
 }
 
-fn Model.is_employed(self, family: Int, day: Int) -> Bool {
+fn Model.is_employed(self, family: Int, day: Int, is_hopeful: Bool = false) -> Bool {
   @entries.any(
-    entry => entry.family == family and entry.role == :employee and @is_present(entry.id, day)
+    entry => entry.family == family
+      and entry.role == :employee
+      and @is_present(entry.id, day, is_hopeful)
   )
 }
 
@@ -115,7 +119,7 @@ pub fn Model.premium(self, days: [Map<Int, Covered>], family: Int, month: Int) -
 
 // The status that a choice gets, if a window or an event permits it.
 pub fn Model.status_of(self, choice: Choice) -> Int {
-  if not @is_employed(choice.family, choice.starts) { return 409 }
+  if not @is_employed(choice.family, choice.starts, is_hopeful: true) { return 409 }
   if choice.deed is :choose_plan | :waive { return 201 }
 
   entry = @entries.first_where(entry => entry.id == choice.target) else return 404

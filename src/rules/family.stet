@@ -113,6 +113,16 @@ pub fn Family.has(self, member_id: Int, day: Day) -> Bool {
   })
 }
 
+// Whether the employee is employed on that day, or will be once a pending hire is verified.
+pub fn Family.may_be_employed(self, day: Day) -> Bool {
+  events = @events.map(event => {
+    is_awaited = event.kind is :hire and event.status is :pending
+    Event { ..event, status: if is_awaited { :verified } else { event.status } }
+  })
+
+  Family { events }.has(@employee().id, day)
+}
+
 // Whether a spouse or a child could be covered on that day or later, once their event is verified.
 pub fn Family.may_yet_cover(self, member: Member, day: Day) -> Bool {
   not member.is_too_old(day) and not @events.any(event => {
