@@ -9,7 +9,7 @@ import time { Date }
 import server/access_test { Customer }
 import server/db { Schema }
 import server/scenarios {
-  Reply, TestClient, anonymous, as_user, checkpoint, day, kill, start, wait,
+  Reply, TestClient, anonymous, as_user, checkpoint, day, kill, set_peer, start, wait,
 }
 import server/test_db
 import server/two_worlds
@@ -888,6 +888,36 @@ test "a change that's accepted once an event is verified does the same if it's m
         expect change_around("bo{at}", kind, action, in_window, waits: false) == patient
       }
     }
+  })
+}
+
+// ## While payroll runs
+
+// Runs payroll for March, and has `meanwhile` happen after that many of its calls to the database.
+// Returns its outcome, and whether it was still working then.
+fn run_interrupted(calls: Int, meanwhile: fn()) -> (Text, Bool) {
+  set_peer("sql", :slow(1s))
+  (interrupted_at, (answer, ended_at)) = tasks.all(
+    () => {
+      wait(1s * calls + 500ms)
+      set_peer("sql", :ok)
+      meanwhile()
+      Clock.now()
+    },
+    () => (outcome(run_payroll("2027-03")), Clock.now()),
+  )
+
+  (answer, interrupted_at < ended_at)
+}
+
+test "a run isn't stopped by a plan that's added and chosen as it begins" {
+  with_server(() => {
+    ann = enrolled("ann")
+    answer = run_interrupted(1, () => {
+      expect ann.choose(add_plan("New").int_at("id"), ann.hire_event_id).status() == 201
+    })
+
+    expect answer == ("201", true) and total_charged() == "20000"
   })
 }
 
