@@ -562,7 +562,7 @@ test "a history has the family's periods by tier, and each member's by plan" {
 // ## Payroll
 
 fn run_payroll(month: Str) -> Reply {
-  admin().post("/payroll-runs", json.object().put("month", month).finish())
+  admin().with_timeout(10m).post("/payroll-runs", json.object().put("month", month).finish())
 }
 
 fn lines_of(run: Str) -> List<Text> {
@@ -896,13 +896,15 @@ test "a change that's accepted once an event is verified does the same if it's m
 // Runs payroll for March, and has `meanwhile` happen after that many of its calls to the database.
 // Returns its outcome, and whether it was still working then.
 fn run_interrupted(calls: Int, meanwhile: fn()) -> (Text, Bool) {
-  set_peer("sql", :slow(1s))
+  set_peer("sql", :slow(3s))
   (interrupted_at, (answer, ended_at)) = tasks.all(
     () => {
-      wait(1s * calls + 500ms)
+      wait(3s * calls + 1s)
       set_peer("sql", :ok)
+      now = Clock.now()
       meanwhile()
-      Clock.now()
+      expect Clock.now() - now < 2s  // or else the run has gone on without it
+      now
     },
     () => (outcome(run_payroll("2027-03")), Clock.now()),
   )
@@ -918,6 +920,43 @@ test "a run isn't stopped by a plan that's added and chosen as it begins" {
     })
 
     expect answer == ("201", true) and total_charged() == "20000"
+  })
+}
+
+// This calls every route that writes, but for payroll's own.
+fn make_all_kinds_of_news(ann: Employee, bo: Employee) {
+  plan = add_plan("New").int_at("id")
+  prices = json.encode(prices_in_dollars(50, 0, 70, 0))
+  cy = hire("cy", "2027-02-01")
+  _ = [ann.take_in_kit(), cy.choose(plan, cy.hire_event_id), cy.take_in_kit()]
+  replies = [
+    ann.choose(plan, ann.hire_event_id),
+    admin().put("/plans/{plan}/prices/2027-03", prices),
+    verify(bo.report_as_admin("termination", "2027-02-28")),
+    reject(ann.report("gained_other_coverage", "2027-03-01")),
+    admin().post("/accounts/{bo.id}/token", ""),
+    admin().post("/admins", `{"name":"Hal"}`),
+    admin().delete("/windows/{add_window("2027-11-01", "2027-11-15", "2028-01-01").int_at("id")}"),
+  ]
+
+  expect replies.all(reply => reply.status() < 300)
+}
+
+test "whatever is saved at any point of a run, it succeeds, and the next settles the rest" {
+  set_time_limit(2m)
+  with_server(() => {
+    (ann, bo) = (enrolled("ann"), enrolled("bo"))
+    calls = each(0..=50)
+    (answer, was_working) = run_interrupted(calls, () => make_all_kinds_of_news(ann, bo))
+    expect answer == "201"
+    expect calls < 50 or not was_working  // so every point has been tried
+
+    // For February, March and April, Ann owes $200 + $70 + $70, Bo $100, and Cy $100 + $50 + $50.
+    skip_days(31)
+    _ = run_payroll("2027-04")
+    expect test_db.rows(
+      "select sum(cents) from payroll_line group by employee_id order by employee_id"
+    ).map(row => row[0] else "") == ["34000", "10000", "20000"]
   })
 }
 
