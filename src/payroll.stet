@@ -57,10 +57,9 @@ fn draft_run(admin: Admin, _: http.CallKey, request: http.Request, new: NewRun) 
     fail error.conflict("That month hasn't begun.", code: "month_not_begun")
   }
 
-  (follows, offered, employee_ids) = db.snapshot(
+  (follows, employee_ids) = db.snapshot(
     tx => (
       last_run(edit tx),
-      plans.load_all(edit tx),
       tx.all<Int>("select id from {access.accounts(admin)} where role = 'employee' order by id"),
     )
   )
@@ -69,7 +68,7 @@ fn draft_run(admin: Admin, _: http.CallKey, request: http.Request, new: NewRun) 
   var lines = List<Line>()
   for ids in employee_ids.chunks(batch_size) {
     batch = db.snapshot(tx => load_batch(edit tx, access.reach_of(admin, ids)))
-    lines.append(request.compute(() => ledger.lines_due(batch, offered, new.month)))
+    lines.append(request.compute(() => ledger.lines_due(batch, new.month)))
   }
 
   Draft { month: new.month, follows, lines }
@@ -117,5 +116,6 @@ fn load_batch(edit tx: Tx, reach: Reach) -> Batch {
     charged.get_or_insert(sum.employee_id, Amounts())[sum.item] = sum.cents
   }
 
-  Batch { households: families.load_households(edit tx, reach), charged }
+  households = families.load_households(edit tx, reach)
+  Batch { households, charged, offered: plans.load_all(edit tx) }
 }

@@ -28,8 +28,9 @@ pub fn total(lines: [Line], wanted: LineType) -> Int {
 
 // ## A run
 
-// Both are by the employee's id.
-pub data Batch { households: Map<Int, Household>, charged: Map<Int, Amounts> }
+// It's all read at one moment, so `offered` has every plan that's been chosen. The maps are by the
+// employee's id.
+pub data Batch { households: Map<Int, Household>, charged: Map<Int, Amounts>, offered: List<Plan> }
 
 spec fn Batch.charged_for(self, employee_id: Int, item: Item) -> Int {
   if @charged.get(employee_id) is some(amounts) { amounts.get(item) else 0 } else { 0 }
@@ -47,12 +48,12 @@ spec fn taken_from(lines: [Line], employee_id: Int, item: Item) -> Int {
   )
 }
 
-pub fn lines_due(batch: Batch, offered: [Plan], run: YearMonth) -> List<Line> {
+pub fn lines_due(batch: Batch, run: YearMonth) -> List<Line> {
   // With these lines, everyone has paid each premium up to the run's month, and nothing else.
   claim every employee_id, household in batch.households {
     every item: Item {
       batch.charged_for(employee_id, item) + taken_from(result, employee_id, item)
-        == (premiums.owed(household, offered, run).get(item) else 0)
+        == (premiums.owed(household, batch.offered, run).get(item) else 0)
     }
   }
 
@@ -69,14 +70,14 @@ pub fn lines_due(batch: Batch, offered: [Plan], run: YearMonth) -> List<Line> {
       every item: Item {
         taken_from(lines, id, item)
           == if batch.households.get(id) is some(done) and not _rest.has(id) {
-            (premiums.owed(done, offered, run).get(item) else 0) - batch.charged_for(id, item)
+            (premiums.owed(done, batch.offered, run).get(item) else 0) - batch.charged_for(id, item)
           } else {
             0
           }
       }
     }
 
-    owed = premiums.owed(household, offered, run)
+    owed = premiums.owed(household, batch.offered, run)
     due = premiums.still_due(owed, batch.charged.get(employee_id) else Amounts())
     add_lines(edit lines, employee_id, run, due)
   }
