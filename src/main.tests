@@ -923,6 +923,25 @@ test "a run isn't stopped by a plan that's added and chosen as it begins" {
   })
 }
 
+// A sequence isn't rolled back, so it counts each time that saving a run begins.
+fn count_tries() {
+  expect send_sql(["alter table payroll_run add tries bigserial"]) == "saved"
+}
+
+fn tries() -> Text {
+  test_db.rows("select max(tries) from payroll_run")[0][0] else "0"
+}
+
+// A large run takes seconds to save, and is given up on if it keeps having to start again.
+test "handing out a token doesn't make a run start again" {
+  with_server(() => {
+    count_tries()
+    ann = enrolled("ann")
+    (answer, _) = run_interrupted(each(0..=50), () => _ = sign_in("ann", ann.id))
+    expect answer == "201" and tries() == "1"
+  })
+}
+
 // This calls every route that writes, but for payroll's own.
 fn make_all_kinds_of_news(ann: Employee, bo: Employee) {
   plan = add_plan("New").int_at("id")
