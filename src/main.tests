@@ -893,13 +893,15 @@ test "a change that's accepted once an event is verified does the same if it's m
 
 // ## While payroll runs
 
-// Runs payroll for March, and has `meanwhile` happen after that many of its calls to the database.
+// Runs payroll for March, and has `meanwhile` happen after about that many of its database calls.
 // Returns its outcome, and whether it was still working then.
 fn run_interrupted(calls: Int, meanwhile: fn()) -> (Text, Bool) {
-  set_peer("sql", :slow(3s))
+  set_peer("sql", :slow(1s), optional: true)
   (interrupted_at, (answer, ended_at)) = tasks.all(
     () => {
-      wait(3s * calls + 1s)
+      wait(1s * calls)
+      set_peer("sql", :slow(4s), optional: true)  // The run's next call is held up for longer.
+      wait(1.5s)
       set_peer("sql", :ok)
       now = Clock.now()
       meanwhile()
@@ -961,13 +963,14 @@ fn make_all_kinds_of_news(ann: Employee, bo: Employee) {
   expect replies.all(reply => reply.status() < 300)
 }
 
-test "whatever is saved at any point of a run, it succeeds, and the next settles the rest" {
+test "whatever is saved at any point of a run, it's saved at once, and the next settles the rest" {
   set_time_limit(2m)
   with_server(() => {
+    count_tries()
     (ann, bo) = (enrolled("ann"), enrolled("bo"))
     calls = each(0..=50)
     (answer, was_working) = run_interrupted(calls, () => make_all_kinds_of_news(ann, bo))
-    expect answer == "201"
+    expect answer == "201" and tries() == "1"
     expect calls < 50 or not was_working  // so every point has been tried
 
     // For February, March and April, Ann owes $200 + $70 + $70, Bo $100, and Cy $100 + $50 + $50.
