@@ -182,5 +182,15 @@ pub Migrations is db.Schema {
           and member.id = event.member_id and person_key is not null)
         """,
     ),
+
+    // Postgres takes a column with a whole unique index for a key, so changing it conflicts with
+    // any transaction that adds a row which refers to that account, as a payroll run does.
+    db.step(
+      "token_is_not_a_key",
+      """
+        create unique index account_by_token on account (token_hash) where token_hash is not null;
+        alter table account drop constraint account_token_hash_key
+        """,
+    ),
   ]
 }
