@@ -561,8 +561,11 @@ test "a history has the family's periods by tier, and each member's by plan" {
 
 // ## Payroll
 
-fn run_payroll(month: Str) -> Reply {
-  admin().with_timeout(10m).post("/payroll-runs", json.object().put("month", month).finish())
+fn keyed(client: TestClient, key: Str) -> TestClient { client.with_header("idempotency-key", key) }
+
+fn run_payroll(month: Str, key: Str? = none) -> Reply {
+  client = if key is some(text) { keyed(admin(), text) } else { admin() }
+  client.with_timeout(10m).post("/payroll-runs", json.object().put("month", month).finish())
 }
 
 fn lines_of(run: Str) -> List<Text> {
@@ -895,7 +898,7 @@ test "a change that's accepted once an event is verified does the same if it's m
 
 // Runs payroll for March, and has `meanwhile` happen after about that many of its database calls.
 // Returns its outcome, and whether it was still working then.
-fn run_interrupted(calls: Int, meanwhile: fn()) -> (Text, Bool) {
+fn run_interrupted(calls: Int, key: Str? = none, meanwhile: fn()) -> (Text, Bool) {
   set_peer("sql", :slow(1s), optional: true)
   (interrupted_at, (answer, ended_at)) = tasks.all(
     () => {
@@ -908,7 +911,7 @@ fn run_interrupted(calls: Int, meanwhile: fn()) -> (Text, Bool) {
       expect Clock.now() - now < 2s  // or else the run has gone on without it
       now
     },
-    () => (outcome(run_payroll("2027-03")), Clock.now()),
+    () => (outcome(run_payroll("2027-03", key)), Clock.now()),
   )
 
   (answer, interrupted_at < ended_at)
@@ -941,6 +944,20 @@ test "handing out a token doesn't make a run start again" {
     ann = enrolled("ann")
     (answer, _) = run_interrupted(each(0..=50), () => _ = sign_in("ann", ann.id))
     expect answer == "201" and tries() == "1"
+  })
+}
+
+test "another write's idempotency key doesn't make a run start again" {
+  with_server(() => {
+    count_tries()
+    _ = enrolled("ann")
+    (answer, _) = run_interrupted(each(0..=70), "march", () => {
+      expect keyed(admin(), "hal").post("/admins", `{"name":"Hal"}`).status() == 201
+    })
+
+    expect answer == "201" and tries() == "1"
+    _ = run_payroll("2027-03", "march")
+    expect total_charged() == "20000"
   })
 }
 
