@@ -961,7 +961,7 @@ test "another write's idempotency key doesn't make a run start again" {
   })
 }
 
-// This calls every route that writes, but for payroll's own.
+// This calls every route that writes, but for payroll's own, and some with an idempotency key.
 fn make_all_kinds_of_news(ann: Employee, bo: Employee) {
   plan = add_plan("New").int_at("id")
   prices = json.encode(prices_in_dollars(50, 0, 70, 0))
@@ -973,7 +973,11 @@ fn make_all_kinds_of_news(ann: Employee, bo: Employee) {
     verify(bo.report_as_admin("termination", "2027-02-28")),
     reject(ann.report("gained_other_coverage", "2027-03-01")),
     admin().post("/accounts/{bo.id}/token", ""),
-    admin().post("/admins", `{"name":"Hal"}`),
+    keyed(admin(), "hal").post("/admins", `{"name":"Hal"}`),
+    Employee { ..ann, client: keyed(ann.client, "loss") }.report(
+      "lost_other_coverage",
+      "2027-03-01",
+    ),
     admin().delete("/windows/{add_window("2027-11-01", "2027-11-15", "2028-01-01").int_at("id")}"),
   ]
 
@@ -985,10 +989,10 @@ test "whatever is saved at any point of a run, it's saved at once, and the next 
   with_server(() => {
     count_tries()
     (ann, bo) = (enrolled("ann"), enrolled("bo"))
-    calls = each(0..=50)
-    (answer, was_working) = run_interrupted(calls, () => make_all_kinds_of_news(ann, bo))
+    (calls, key): (Int, Text?) = (each(0..=60), if each(false, true) { "march" } else { none })
+    (answer, was_working) = run_interrupted(calls, key, () => make_all_kinds_of_news(ann, bo))
     expect answer == "201" and tries() == "1"
-    expect calls < 50 or not was_working  // so every point has been tried
+    expect calls < 60 or not was_working  // so every point has been tried
 
     // For February, March and April, Ann owes $200 + $70 + $70, Bo $100, and Cy $100 + $50 + $50.
     skip_days(31)
