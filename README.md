@@ -27,7 +27,7 @@ It needs Postgres 14 or later, and creates its own tables. `stet build` writes t
     call $ann /employees/2/statement
 
 ## Routes
-Bodies are JSON, and money is in cents. A refusal has an `error`, and most have a `code`. A write that's sent again with the same `Idempotency-Key` header isn't done twice, apart from issuing a token. The lists of employees, events, runs and lines come in pages, by `?after=` and `?limit=`.
+Bodies are JSON, and money is in cents. A refusal has an `error`, and most have a `code`. A write that's sent again with the same `Idempotency-Key` header isn't done twice, apart from issuing a token. A payroll run that's sent again gets 409 `already_run`, with or without that header. The lists of employees, events, runs and lines come in pages, by `?after=` and `?limit=`.
 
 | For administrators | |
 |-|-|

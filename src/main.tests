@@ -956,7 +956,7 @@ test "another write's idempotency key doesn't make a run start again" {
     })
 
     expect answer == "201" and tries() == "1"
-    _ = run_payroll("2027-03", "march")
+    expect outcome(run_payroll("2027-03", "march")) == "409 already_run"
     expect total_charged() == "20000"
   })
 }

@@ -19,9 +19,10 @@ pub fn add_routes(edit router: http.Router<Text>) {
   router.read("GET /payroll-runs", list_runs)
   router.query("GET /payroll-runs/:month/lines", list_lines)
 
-  // A run looks at every month of every employee.
+  // A run looks at every month of every employee. Its month already stops a repeat, and saving an
+  // idempotency key would make its long transaction conflict with every other write that has one.
   router.with(http.Options { time_limit: 10m, cpu: 60s, memory: 1 << 30 }, group => {
-    group.change_after("POST /payroll-runs", draft_run, save_run)
+    group.change_after("POST /payroll-runs", draft_run, save_run, key: :ignored)
   })
 }
 
