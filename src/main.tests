@@ -67,6 +67,12 @@ test "an administrator adds another, and a new token ends the last one" {
   })
 }
 
+test "replacing the first administrator's token doesn't pretend to end ADMIN_TOKEN" {
+  with_server(() => {
+    expect outcome(admin().post("/accounts/1/token", "")) == "409 token_is_a_setting"
+  })
+}
+
 // ## Plans
 
 // Returns the status, followed by the code if there is one.
