@@ -73,6 +73,21 @@ test "replacing the first administrator's token doesn't pretend to end ADMIN_TOK
   })
 }
 
+test "no account ever has two tokens that work" {
+  with_server(() => {
+    hal = admin().post("/admins", `{"name":"Hal"}`).int_at("id")
+    ann = hire("ann")
+    (id, first) = [(1, admin()), (hal, sign_in("hal", hal)), (ann.id, copy ann.client)][each(0..3)]
+
+    var holders: List<TestClient> = [first]
+    for _ in 0..2 {
+      issued = admin().post("/accounts/{id}/token", "")
+      if issued.status() == 201 { holders.push(with_token("next", issued.text_at("token"))) }
+      expect holders.count(holder => holder.get("/plans").status() == 200) == 1
+    }
+  })
+}
+
 // ## Plans
 
 // Returns the status, followed by the code if there is one.
