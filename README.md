@@ -32,7 +32,7 @@ Bodies are JSON, and money is in cents. A refusal has an `error`, and most have 
 | For administrators | |
 |-|-|
 | `POST /admins` | `name` |
-| `POST /accounts/:id/token` | Gives an administrator or an employee a new token, and ends their last one |
+| `POST /accounts/:id/token` | Gives an administrator or an employee a new token, and ends their last one. Account 1 is refused, since its token is `ADMIN_TOKEN` |
 | `POST /plans` | `name`, `kind` (medical, dental or vision) and `monthly_cents`, which has the four tiers |
 | `PUT /plans/:id/prices/:month` | The four tiers' prices from that month on, which may be in the past |
 | `POST /windows`, `DELETE /windows/:id` | `opens_on`, `closes_on` and `coverage_starts_on` |

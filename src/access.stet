@@ -21,8 +21,9 @@ pub Role is Row
 
 pub type Admin = Staff<Text>
 
-// The first migration adds this account, which is an administrator's.
-const admin_id: Str = "1"
+// The first migration adds this account, which is an administrator's. Its only token is
+// ADMIN_TOKEN.
+pub const first_admin_id = 1
 
 data TokenOwner is Row { id: Int, role: Role }
 
@@ -33,7 +34,7 @@ pub fn sign_in(request: http.SignInRequest, admin_token: keys.Key) -> auth.SignI
   }
 
   if proof is not none {
-    return auth.by_proof_lookup(proof, _ => :found(copy admin_id, Int(Role.admin)))
+    return auth.by_proof_lookup(proof, _ => :found("{first_admin_id}", Int(Role.admin)))
   }
 
   auth.by_hash(request.bearer(), hash => {

@@ -1,4 +1,5 @@
 // Administrators add other administrators, and hand out everyone's tokens.
+import error
 import json { Json }
 import sql { Row }
 import server/auth
@@ -34,6 +35,10 @@ fn add_admin(admin: Admin, edit tx: Tx, new: NewAdmin) -> Created<Added> {
 
 // The account's last token stops working.
 fn replace_token(admin: Admin, edit tx: Tx, id: Int) -> http.Response {
+  if id == access.first_admin_id {
+    fail error.conflict("Change ADMIN_TOKEN and restart instead.", code: "token_is_a_setting")
+  }
+
   token = auth.new_token()
   tx.must_change("update {access.accounts(admin)} set token_hash = {token.hash} where id = {id}")
   http.json_with_token(201, "token", token)

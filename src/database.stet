@@ -192,5 +192,12 @@ pub Migrations is db.Schema {
         alter table account drop constraint account_token_hash_key
         """,
     ),
+    db.step(
+      "first_admin_has_no_stored_token",
+      """
+        update account set token_hash = null where id = 1;
+        alter table account add constraint token_is_a_setting check (id <> 1 or token_hash is null)
+        """,
+    ),
   ]
 }
