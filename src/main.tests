@@ -133,6 +133,15 @@ test "a plan is listed with its price changes" {
   })
 }
 
+test "a price with a mistyped year doesn't reprice the past" {
+  with_server(() => {
+    ann = enrolled("ann")
+    _ = run_payroll("2027-03")
+    reply = admin().put("/plans/1/prices/0228-01", json.encode(prices_in_dollars(110, 0, 0, 0)))
+    expect ann.totals() == [20_000, 10_000, 10_000, 0] and reply.status() == 404
+  })
+}
+
 // ## Windows
 
 fn add_window(opens_on: Str, closes_on: Str, coverage_starts_on: Str) -> Reply {
