@@ -1452,6 +1452,31 @@ test "the server agrees with the model on what's accepted, covered and charged" 
   })
 }
 
+// ## Dates
+
+test "everything that saves a date or a month takes only the years 1900 to 2199" {
+  with_server(() => {
+    (ann, _) = (hire("ann"), add_plan("Basic"))
+    prices = json.encode(prices_in_dollars(1, 1, 1, 1))
+    year = each("0000", "0227", "1899", "2200", "9999")
+    on = "{year}-01-01"
+    replies = [
+      add_employee("Bo", on, "BO", born_on: on),
+      add_window(on, on, "{year}-02-01"),
+      ann.report_as_admin("hire", on),
+      ann.report_joining("adoption", "2027-03-01", "Kit", on),
+      run_payroll("{year}-01"),
+      admin().put("/plans/1/prices/{year}-01", prices),
+    ]
+
+    // It's 404 if it's in the path.
+    expect replies.map(reply => reply.status()) == [400, 400, 400, 400, 400, 404]
+    for month in ["1900-01", "2199-12"] {
+      expect admin().put("/plans/1/prices/{month}", prices).status() == 204
+    }
+  })
+}
+
 // ## Access
 
 fn with_open_window(scene: fn()) {
