@@ -21,7 +21,7 @@ SPEC.md is a brief, so these were decided here. Each is the employer's policy, a
 
 ## Other rules
 - A spouse or a child joins a family only by a marriage, a birth or an adoption, so one from years ago is reported with its real date. A stepchild is reported as an adoption. Joining doesn't put anyone on a plan.
-- Only a hire or a termination may be reported ahead of time. Dates are in the years 1900 to 2199.
+- Only a hire or a termination may be reported ahead of time. Dates and months are in the years 1900 to 2199.
 - Coverage runs through the day of a divorce, a death or a termination. A waiver or a drop starts on the first day without coverage.
 - A death ends coverage only in the family that reports it. An employee's own death is a termination.
 - An administrator can reverse a decision at any time, and coverage and charges follow. A wrong event is rejected and reported again. Verifying one again corrects its `person_key`.

@@ -12,6 +12,7 @@ import ./calendar
 import ./employees { Paging }
 import ./families
 import ./plans
+import ./rules/days { NearMonth }
 import ./rules/ledger { Batch, Line }
 import ./rules/premiums { Amounts, Item }
 
@@ -50,7 +51,7 @@ pub fn last_run(edit tx: Tx) -> YearMonth? {
 // would run Postgres out of predicate locks. Only a run adds lines, so what a draft takes to have
 // been charged stays true until another run is saved. News that it misses is left to the next run.
 
-data NewRun is Json { month: YearMonth }
+data NewRun is Json { month: NearMonth }
 data Draft { month: YearMonth, follows: YearMonth?, lines: List<Line> }
 
 fn draft_run(admin: Admin, _: http.CallKey, request: http.Request, new: NewRun) -> Draft {

@@ -2,12 +2,12 @@
 import error
 import json { Json }
 import sql { Row }
-import time { YearMonth }
 import server/db { Tx }
 import server/http { Created, SignedIn }
 import server/verbs { Verbs }
 import ./access { Admin }
 import ./accounts { Added, Name }
+import ./rules/days { NearMonth }
 import ./rules/prices { Plan, PlanKind, PriceChange, Prices }
 
 pub fn add_routes(edit router: http.Router<Text>) {
@@ -54,7 +54,7 @@ fn add_plan(admin: Admin, edit tx: Tx, new: NewPlan) -> Created<Added> {
 data PriceChangeRow is Row { plan_id: Int, change: PriceChange }
 
 // A month in the past corrects a wrong price, and the next payroll run makes up the difference.
-fn set_prices(admin: Admin, edit tx: Tx, id: Int, month: YearMonth, monthly_cents: Prices) {
+fn set_prices(admin: Admin, edit tx: Tx, id: Int, month: NearMonth, monthly_cents: Prices) {
   plan = error.found(tx.find<PlanRow>(access.plans(), id))
   rows = access.price_changes_to_edit(admin)
   tx.execute("delete from {rows} where plan_id = {plan.id} and from_month = {month}")
