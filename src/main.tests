@@ -1087,6 +1087,34 @@ test "a child who is in three families passes from each to the next, and then to
   })
 }
 
+test "a child's death doesn't pass them to the other parent's plan" {
+  with_server(() => {
+    (ann, bo) = (enrolled("ann"), enrolled("bo"))
+    kit = ann.take_in_kit().int_at("member_id")
+    _ = bo.take_in_kit()
+    _ = verify(ann.report_leaving("death", "2027-02-14", kit))
+    expect covering_a_child([ann, bo], "2027-02-14") == ["ann"]
+    expect covering_a_child([ann, bo], "2027-02-15") == []
+
+    _ = run_payroll("2027-02")
+    expect lines_of("2027-02") == ["2027-02 deduction 15000", "2027-02 deduction 10000"]
+  })
+}
+
+test "a spouse's death ends their coverage even if it names their earlier marriage" {
+  with_server(() => {
+    ann = enrolled("ann")
+    first = verify(ann.report_joining("marriage", "2010-06-01", "Cy", "1981-01-01"), "CY")
+    _ = verify(ann.report_leaving("divorce", "2015-06-01", first.int_at("member_id")))
+    second = verify(ann.report_joining("marriage", "2020-06-01", "Cy", "1981-01-01"), "CY")
+    _ = ann.add(second.int_at("member_id"), ann.hire_event_id)
+
+    _ = verify(ann.report_leaving("death", "2027-02-14", first.int_at("member_id")))
+    expect ann.tier_on("2027-02-14") == "employee_and_spouse"
+    expect ann.tier_on("2027-02-15") == "employee_only"
+  })
+}
+
 test "coverage and charges follow a key that's corrected or removed" {
   with_server(() => {
     (ann, bo) = (enrolled("ann"), enrolled("bo"))
