@@ -151,6 +151,32 @@ pub proof fn only_verified_members_are_covered(
   claim is_in_family(household.own, member.id, day)
 }
 
+// The family has a verified death, before that day, for someone with this member's key.
+spec fn records_death(own: Family, member: Member, day: Day) -> Bool {
+  any death in own.events {
+    death.kind is :death
+      and death.status is :verified
+      and death.occurred_on.day_number() < day
+      and any dead in own.members {
+        dead.id == death.member_id and dead.person_key is some(key) and member.person_key == key
+      }
+  }
+}
+
+// It makes no difference which family reported it. An employee's own plan ends by a termination.
+pub proof fn nobody_is_covered_after_their_death(
+  household: Household,
+  reporter: Family,
+  member: Member,
+  kind: PlanKind,
+  day: Day,
+) {
+  require reporter == household.own or household.others.has(reporter)
+  require member.relation is not :employee and records_death(reporter, member, day)
+
+  claim not household.covers(member, kind, day)
+}
+
 spec fn age_on(born_on: Date, date: Date) -> Int {
   is_before_birthday =
     date.month < born_on.month or (date.month == born_on.month and date.day < born_on.day)
