@@ -6,7 +6,7 @@ SPEC.md is a brief, so these were decided here. Each is the employer's policy, a
 - **What is the age limit?** 26, for every plan. A child is covered through the day before that birthday, which is March 1 for one born on February 29.
 - **How is part of a month priced?** By the day, with one rounding for each month and kind of plan, and half a cent goes up. Payroll is monthly.
 - **Who covers a person who is in two employees' families?** Their own plan, if they work here and have one. Otherwise it's the family that reported them first. The other family's change is accepted, and takes effect on any day that the first doesn't cover them.
-- **How much may an employee learn through a person whom two families share?** Rules 2 and 5 need their price to show the days on which the other plan covers that person, which is in tension with rule 6. Today that includes future days, so the end of the other plan shows as soon as a future termination is verified or a waiver is made, though its cause doesn't.
+- **How much may an employee learn through a person whom two families share?** Rules 2 and 5 need their price to show the days on which the other plan covers that person, which is in tension with rule 6. Today that includes future days, so the end of the other plan shows as soon as a future termination is verified or a waiver is made, though its cause doesn't. A death that the other family reports shows too, as the end of that person's coverage, since otherwise they'd be charged for.
 - **Should a large adjustment be spread out, or a refund have a time limit?** Today the next run takes or returns all of it, even for someone who has left.
 - **How do existing staff get their coverage when the service is first used?** Only through a window, since their hire is too old to permit a change. There's no import.
 
@@ -14,7 +14,7 @@ SPEC.md is a brief, so these were decided here. Each is the employer's policy, a
 1. My benefits change outside the annual window only if I have a timely event that permits that kind of change.
 2. Nobody has two plans of one kind on the same day.
 3. My deductions plus my adjustments equal the premiums that I owe, to the cent, and payroll never rewrites what it has taken. Late news shows as pending until the next run.
-4. Nobody is covered by an event that isn't verified, after they've left the family, or past the age limit.
+4. Nobody is covered by an event that isn't verified, after they've left the family or their death is verified, or past the age limit.
 5. I pay the price of the tier that matches who was covered on each day.
 6. No other employee can see or change my family's benefits, and only an administrator verifies an event.
 7. No reply or log shows a `person_key`.
@@ -23,7 +23,7 @@ SPEC.md is a brief, so these were decided here. Each is the employer's policy, a
 - A spouse or a child joins a family only by a marriage, a birth or an adoption, so one from years ago is reported with its real date. A stepchild is reported as an adoption. Joining doesn't put anyone on a plan.
 - Only a hire or a termination may be reported ahead of time. Dates and months are in the years 1900 to 2199.
 - Coverage runs through the day of a divorce, a death or a termination. A waiver or a drop starts on the first day without coverage.
-- A death ends coverage only in the family that reports it. An employee's own death is a termination.
+- A verified death ends that person's coverage as a spouse or a child in every family, whichever reported it. An employee's own plan ends only by a termination, which is how their death is recorded.
 - An administrator can reverse a decision at any time, and coverage and charges follow. A wrong event is rejected and reported again. Verifying one again corrects its `person_key`.
 - A decision is refused if it would leave two spouses, or one person twice, in a family on one day. A key is refused if someone with another birth date has it, and an employee's if another employee does.
 - Rejecting a marriage, a birth or an adoption removes that member's key, so verifying it again needs one.

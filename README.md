@@ -78,11 +78,11 @@ The proofs are about the functions in src/rules/, for any families and plans tha
 - *Tested:* The table of what each event permits.
 
 **Who is covered**
-- *Proved:* A family has a plan just while the employee is employed and their latest choice that has taken effect is a plan, and it's that plan. A member is on it exactly when they joined by a verified event and haven't left, aren't a child of 26 or more, are the employee or were added by a change that took effect and not dropped since, and aren't covered by a family that comes first. The tier matches who is covered. The check on each decision finds any day with two spouses, or with one person twice.
+- *Proved:* A family has a plan just while the employee is employed and their latest choice that has taken effect is a plan, and it's that plan. A member is on it exactly when they joined by a verified event and haven't left, aren't a spouse or a child whose death any of the given families has had verified, aren't a child of 26 or more, are the employee or were added by a change that took effect and not dropped since, and aren't covered by a family that comes first. The tier matches who is covered. The check on each decision finds any day with two spouses, or with one person twice.
 - *Tested:* That a change has its event's status, that changes are loaded in the order they were made, and that a decision which fails that check is undone.
 
 **One plan of a kind**
-- *Proved:* A family has at most one on a day. Two families never both cover one person, as long as each is given the other. However many families enroll a person, one of them does cover them. Of the families that were loaded, each is given all that share a key with it.
+- *Proved:* A family has at most one on a day. Two families never both cover one person, as long as each is given the other. However many families enroll a person, one of them does cover them, unless one has a verified death for them. Of the families that were loaded, each is given all that share a key with it.
 - *Checked at run time:* Everyone who joined by a verified event has a key, and no two employees have the same one.
 - *Tested:* The query that finds the families to load. It all depends on administrators giving a person the same key each time, which nothing can check.
 
@@ -96,9 +96,9 @@ The proofs are about the functions in src/rules/, for any families and plans tha
 - *Tested:* That a run takes in every employee, the query that adds up what they were charged, and charging once when runs race or crash.
 
 **Privacy**
-- *Proved:* Other families affect a family's coverage in only one way, which is whether one that comes first covers a person whom this family has enrolled too.
+- *Proved:* Other families affect a family's coverage only through a person whom this family has enrolled too: whether one that comes first covers them, and whether their death has been verified.
 - *Tested:* Each employee's routes are called as another employee. Scenes are played twice to show that no reply depends on the text of a key, or on any more of another family's choices than that. Keys are also looked for in refusals and in the log.
-- *What does show:* An employee who enrolls a shared person learns the days, past and future, on which another plan of that kind covers them first. They don't learn which plan, its tier, who else is on it or why it ends. Ids are counters, so their gaps show how many events, members and changes the whole staff has added. An administrator can tell that a key is taken. How long a reply takes isn't tested.
+- *What does show:* An employee who enrolls a shared person learns the days, past and future, on which another plan of that kind covers them first. They don't learn which plan, its tier, who else is on it or why it ends. If the other family reports that person's death, they see the coverage end on that day. Ids are counters, so their gaps show how many events, members and changes the whole staff has added. An administrator can tell that a key is taken. How long a reply takes isn't tested.
 
 Generated steps also go to both the server and a day-by-day model (src/model.tests), with three families that share people, two kinds of plan, price changes, reversed decisions and payroll runs. The two have to agree on what's accepted, who is covered and what's charged.
 

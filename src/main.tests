@@ -1092,12 +1092,16 @@ test "a child's death doesn't pass them to the other parent's plan" {
     (ann, bo) = (enrolled("ann"), enrolled("bo"))
     kit = ann.take_in_kit().int_at("member_id")
     _ = bo.take_in_kit()
-    _ = verify(ann.report_leaving("death", "2027-02-14", kit))
+    death = ann.report_leaving("death", "2027-02-14", kit)
+    expect covering_a_child([ann, bo], "2027-02-15") == ["ann"]
+    _ = verify(death)
     expect covering_a_child([ann, bo], "2027-02-14") == ["ann"]
     expect covering_a_child([ann, bo], "2027-02-15") == []
 
     _ = run_payroll("2027-02")
     expect lines_of("2027-02") == ["2027-02 deduction 15000", "2027-02 deduction 10000"]
+    _ = reject(death)
+    expect covering_a_child([ann, bo], "2027-02-15") == ["ann"]
   })
 }
 

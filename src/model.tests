@@ -53,6 +53,23 @@ fn Model.is_employed(self, family: Int, day: Int, is_hopeful: Bool = false) -> B
 
 fn Entry.is_grown(self, day: Int) -> Bool { @turns_26 is some(birthday) and day >= birthday }
 
+// A child only leaves by dying, and a spouse in this model only by a divorce.
+fn Model.dead_keys(self, day: Int) -> Set<Text> {
+  var keys = Set<Text>()
+  for entry in @entries {
+    has_left = @news.any(news => {
+      news.entry_id == entry.id
+        and news.effect == :leaves
+        and news.verdict == :verified
+        and news.day < day
+    })
+
+    if has_left and entry.role == :child and entry.key is some(key) { _ = keys.add(key) }
+  }
+
+  keys
+}
+
 // Plays a family's choices in order, and returns the plan and who has been added to it.
 fn Model.replay(self, family: Int, kind: Kind, day: Int, counted: [Verdict]) -> (Int?, Set<Int>) {
   var plan_id: Int? = none, added = Set<Int>()
@@ -75,9 +92,9 @@ fn Model.replay(self, family: Int, kind: Kind, day: Int, counted: [Verdict]) -> 
 }
 
 // Returns each family's plan. Employees get their places first, and then the others in the order
-// that they were reported, and nobody gets a second.
+// that they were reported, and nobody gets a second. The dead get none.
 pub fn Model.covered(self, kind: Kind, day: Int) -> Map<Int, Covered> {
-  var by_family = Map<Int, Covered>(), placed = Set<Text>()
+  var by_family = Map<Int, Covered>(), placed = @dead_keys(day)
   for entry in @entries.sorted_by(entry => entry.role != :employee) {
     if not @is_employed(entry.family, day)
         or not @is_present(entry.id, day)

@@ -57,9 +57,15 @@ fn comes_before(a: Member, b: Member) -> Bool {
   if a_is_employee == b_is_employee { a.id < b.id } else { a_is_employee }
 }
 
+// A death is about a person, so it counts in every family that lists them as a spouse or a child.
+internal fn Household.has_lost(self, member: Member, day: Day) -> Bool {
+  member.relation is not :employee
+    and (@own.has_lost(member, day) or @others.any(other => other.has_lost(member, day)))
+}
+
 // Whether the family's plan takes this member, if there is one.
 internal fn Household.takes(self, member: Member, kind: PlanKind, day: Day) -> Bool {
-  is_enrolled(@own, member, kind, day) and not @others.any(other => {
+  is_enrolled(@own, member, kind, day) and not @has_lost(member, day) and not @others.any(other => {
     other.members.any(same => {
       same.is_same_person(member)
         and comes_before(same, member)

@@ -113,6 +113,16 @@ pub fn Family.has(self, member_id: Int, day: Day) -> Bool {
   })
 }
 
+// Whether this family has a verified death for that person, who may be another family's member.
+pub fn Family.has_lost(self, person: Member, day: Day) -> Bool {
+  @events.any(event => {
+    event.kind is :death
+      and event.status is :verified
+      and event.day() < day
+      and @members.any(same => same.id == event.member_id and same.is_same_person(person))
+  })
+}
+
 // Whether the employee is employed on that day, or will be once a pending hire is verified.
 pub fn Family.may_be_employed(self, day: Day) -> Bool {
   events = @events.map(event => {

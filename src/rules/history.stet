@@ -2,7 +2,7 @@
 import ./cover { Cover, Household }
 import ./days { Day }
 import ./elections
-import ./family { Family }
+import ./family { Family, Member }
 import ./prices { PlanKind }
 
 // Nothing about the family takes effect after `first` and before `end`.
@@ -77,6 +77,8 @@ proof fn family_is_steady(own: Family, kind: PlanKind, first: Day, end: Day, day
     cover.is_enrolled(own, member, kind, day) == cover.is_enrolled(own, member, kind, first)
   }
 
+  claim every person: Member { own.has_lost(person, day) == own.has_lost(person, first) }
+
   prove every id: Int { own.has(id, day) == own.has(id, first) }
 }
 
@@ -88,6 +90,7 @@ proof fn cover_is_steady(household: Household, kind: PlanKind, first: Day, end: 
   family_is_steady(household.own, kind, first, end, day)
   prove every other in household.others {
     cover.plan_on(other, kind, day) == cover.plan_on(other, kind, first)
+      and every person: Member { other.has_lost(person, day) == other.has_lost(person, first) }
       and every member in other.members {
         cover.is_enrolled(other, member, kind, day) == cover.is_enrolled(other, member, kind, first)
       }

@@ -1,7 +1,7 @@
 // Compares the rules with a plain model, which lives through the days one at a time.
 import time { Date, YearMonth }
 import ./elections { Change }
-import ./family { Event, Member, Status }
+import ./family { Event, EventKind, Member, Status }
 import ./permission { Action }
 import ./premiums { Amounts, Item }
 import ./prices { Plan, Prices }
@@ -56,6 +56,13 @@ const opening: List<News> = [
   News { deed: :changes(:add_member), who: 4, on: 3, status: :verified },
 ]
 
+// The employee and the spouse can come back, and a child can't.
+table way_of_leaving(who: Who) -> EventKind {
+  1    => :termination
+  2    => :divorce
+  else => :death
+}
+
 fn household_after(all_news: [News]) -> Household {
   var own = Family { members }
   for news in all_news {
@@ -64,9 +71,7 @@ fn household_after(all_news: [News]) -> Household {
       :joins => own.events.push(
         event(if news.who == 1 { :hire } else { :adoption }, on, news.who, news.status)
       )
-      :leaves => own.events.push(
-        event(if news.who == 1 { :termination } else { :death }, on, news.who, news.status)
-      )
+      :leaves => own.events.push(event(way_of_leaving(news.who), on, news.who, news.status))
       :changes(action) => own.changes.push(Change {
         ..choose(0, on, news.status),
         action,
@@ -83,7 +88,7 @@ data ModelDay { plan: Int?, covered: List<Int> }
 
 fn model_days(all_news: [News]) -> List<ModelDay> {
   verified = all_news.filter(news => news.status is :verified)
-  var days = List<ModelDay>(), present = Set<Int>()
+  var days = List<ModelDay>(), present = Set<Int>(), dead = Set<Int>()
   for today in 0..day_count {
     for news in verified {
       if news.deed is :joins and news.on == today { _ = present.add(news.who) }
@@ -108,13 +113,17 @@ fn model_days(all_news: [News]) -> List<ModelDay> {
     covered = [1, 2, 3, 4].filter(who => {
       plan is not none
         and present.has(who)
+        and not dead.has(who)
         and (who == 1 or added.has(who))
         and not (who == 4 and today >= age_limit_offset)
     })
 
     days.push(ModelDay { plan, covered })
     for news in verified {
-      if news.deed is :leaves and news.on == today { _ = present.swap_remove(news.who) }
+      if news.deed is :leaves and news.on == today {
+        _ = present.swap_remove(news.who)
+        if way_of_leaving(news.who) is :death { _ = dead.add(news.who) }
+      }
     }
   }
 

@@ -59,6 +59,12 @@ spec fn Household.gives_way(self, member: Member, kind: PlanKind, date: Date) ->
   }
 }
 
+spec fn Household.knows_is_dead(self, member: Member, date: Date) -> Bool {
+  member.relation is :spouse | :child
+    and (records_death(@own, member, date.day_number())
+      or any other in @others { records_death(other, member, date.day_number()) })
+}
+
 pub proof fn exactly_the_enrolled_are_covered(
   household: Household,
   member: Member,
@@ -67,6 +73,7 @@ pub proof fn exactly_the_enrolled_are_covered(
 ) {
   claim household.covers(member, kind, date.day_number())
     == (offers_cover(household.own, member, kind, date)
+      and not household.knows_is_dead(member, date)
       and not household.gives_way(member, kind, date))
 
   offers_what_it_enrolls(household.own, kind, date)
@@ -96,7 +103,7 @@ proof fn offers_what_it_enrolls(own: Family, kind: PlanKind, date: Date) {
   }
 }
 
-// Giving way to another family never leaves a person with no plan, however many families list them.
+// Giving way to another family never leaves a living person with no plan, however many list them.
 pub proof fn nobody_falls_between_families(
   all: [Household],
   home: Household,
@@ -110,6 +117,7 @@ pub proof fn nobody_falls_between_families(
     }
   }
 
+  require every household in all { not records_death(household.own, member, date.day_number()) }
   require all.has(home)
     and home.own.members.has(member)
     and offers_cover(home.own, member, kind, date)

@@ -1,8 +1,9 @@
 // What a family's coverage can give away. Its history and its premiums are worked out from that.
 part of cover
 
-// All that other families show is whether one that comes first covers a person whom this family has
-// enrolled too. Their plans, tiers, events and other members make no difference beyond that.
+// All that other families show, about a person whom this family has enrolled too, is whether they
+// have died and whether one that comes first covers them. Their plans, tiers, events and other
+// members make no difference beyond that.
 pub proof fn others_show_only_whom_they_take(
   one: Household,
   two: Household,
@@ -13,6 +14,7 @@ pub proof fn others_show_only_whom_they_take(
   require every member in one.own.members {
     if offers_cover(one.own, member, kind, date) {
       one.gives_way(member, kind, date) == two.gives_way(member, kind, date)
+        and one.knows_is_dead(member, date) == two.knows_is_dead(member, date)
     }
   }
 
