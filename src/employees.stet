@@ -57,14 +57,14 @@ fn add_employee(admin: Admin, edit tx: Tx, new: NewEmployee) -> Created<Hired> {
   }
 
   check_key(admin, edit tx, new.person_key, new.born_on)
+  check_not_employed(admin, edit tx, new.person_key)
 
   id = accounts.add(admin, edit tx, new.name, :employee).id
-  member = tx.execute_one<Added>("""
+  member = row.required(tx.execute_one<Added>("""
     insert into {access.all_members(admin)} (employee_id, relation, name, born_on, person_key)
     values ({id}, 'employee', {new.name}, {new.born_on}, {new.person_key})
-    on conflict do nothing returning id
-    """)
-    else fail error.conflict("Another employee has that key.", code: "already_employed")
+    returning id
+    """))
 
   hire = row.required(tx.execute_one<Added>("""
     insert into {access.all_events(admin)}
@@ -85,5 +85,15 @@ pub fn check_key(admin: Admin, edit tx: Tx, key: PersonKey, born_on: Date) {
 
   if stranger is not none {
     fail error.conflict("Someone with another birth date has that key.", code: "other_person")
+  }
+}
+
+pub fn check_not_employed(admin: Admin, edit tx: Tx, key: PersonKey) {
+  holder = tx.one<Int>(
+    "select id from {access.all_members(admin)} where person_key = {key} and relation = 'employee'"
+  )
+
+  if holder is not none {
+    fail error.conflict("Another employee has that key.", code: "already_employed")
   }
 }

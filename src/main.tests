@@ -215,6 +215,13 @@ test "one person can't be two employees" {
   })
 }
 
+test "when one person is hired twice at once, one of the hires is refused" {
+  with_server(() => {
+    outcomes = tasks.map_index(2, _ => outcome(add_employee("Ann", "2027-03-01", "ANN")))
+    expect outcomes.sorted() == ["201", "409 already_employed"]
+  })
+}
+
 // ## Events
 
 fn event(kind: Str, occurred_on: Str) -> json.Writer {
@@ -1153,7 +1160,7 @@ test "an employee's own key can be corrected, but not to another employee's" {
     bos_hire = "/events/{bo.hire_event_id}/verify"
     expect admin().post(bos_hire, `{"person_key":"ROBERT"}`).status() == 200
     expect ann.tier_on("2027-03-01") == "employee_only"
-    expect outcome(admin().post(bos_hire, `{"person_key":"ANN"}`)) == "409"
+    expect outcome(admin().post(bos_hire, `{"person_key":"ANN"}`)) == "409 already_employed"
     expect ann.tier_on("2027-03-01") == "employee_only"
   })
 }

@@ -62,6 +62,10 @@ fn identify(admin: Admin, edit tx: Tx, member_id: Int, given: PersonKey?) {
   key = error.check_field("person_key", given else member.person_key, "is needed")
 
   employees.check_key(admin, edit tx, key, member.born_on)
+  if member.relation is :employee and member.person_key != key {
+    employees.check_not_employed(admin, edit tx, key)
+  }
+
   tx.execute("update {members} set person_key = {key} where id = {member_id}")
 }
 
