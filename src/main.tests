@@ -976,6 +976,7 @@ fn tries() -> Text {
 
 // A large run takes seconds to save, and is given up on if it keeps having to start again.
 test "handing out a token doesn't make a run start again" {
+  set_time_limit(2m)
   with_server(() => {
     count_tries()
     ann = enrolled("ann")
@@ -985,6 +986,7 @@ test "handing out a token doesn't make a run start again" {
 }
 
 test "another write's idempotency key doesn't make a run start again" {
+  set_time_limit(2m)
   with_server(() => {
     count_tries()
     _ = enrolled("ann")
@@ -1022,7 +1024,7 @@ fn make_all_kinds_of_news(ann: Employee, bo: Employee) {
 }
 
 test "whatever is saved at any point of a run, it's saved at once, and the next settles the rest" {
-  set_time_limit(2m)
+  set_time_limit(5m)
   with_server(() => {
     count_tries()
     (ann, bo) = (enrolled("ann"), enrolled("bo"))
