@@ -7,6 +7,12 @@ SPEC.md is a brief, so these were decided here. Each is the employer's policy, a
 - **How is part of a month priced?** By the day, with one rounding for each month and kind of plan, and half a cent goes up. Payroll is monthly.
 - **Who covers a person who is in two employees' families?** Their own plan, if they work here and have one. Otherwise it's the family that reported them first. The other family's change is accepted, and takes effect on any day that the first doesn't cover them.
 - **How much may an employee learn through a person whom two families share?** Rules 2 and 5 need their price to show the days on which the other plan covers that person, which is in tension with rule 6. Today that includes future days, so the end of the other plan shows as soon as a future termination is verified or a waiver is made, though its cause doesn't. A death that the other family reports shows too, as the end of that person's coverage, since otherwise they'd be charged for.
+- **Should choices survive the correction of an event?** A wrong event is rejected and reported again, and the changes that named it stop counting. If the new one's deadline has passed, they can't be made again. So correcting an old hire by one day erases the coverage that was chosen with it. The alternative is to let an administrator amend an event's date, or a birth date, and move its changes with it.
+- **Should a change by an event undo next year's choice?** Today the one that was made later wins. So someone who chooses in November's window, and then waives for December by their hire, has no plan in January and can't choose again. The alternative is for the change that starts later to win from its own day.
+- **May a choice be taken back within its deadline?** Today a new employee can use a plan for 30 days, waive it back to their first day, and be refunded in full. The alternative is to make each event's choices final.
+- **Should an employee's own death be an event?** It's recorded as a termination, so a spouse who works here and had enrolled them begins covering them, and paying, until that spouse reports the death too.
+- **Which comes first, if a hire and a termination are on one day?** Today the hire does, so it's a job of one day, and a rehire has to be dated the day after the termination or later. The alternative is to treat it as unbroken employment.
+- **Do ids have to be unguessable?** They're counters, so their gaps tell an employee how many events, members and changes the whole staff has added.
 - **Should a large adjustment be spread out, or a refund have a time limit?** Today the next run takes or returns all of it, even for someone who has left.
 - **How do existing staff get their coverage when the service is first used?** Only through a window, since their hire is too old to permit a change. There's no import.
 
@@ -33,5 +39,5 @@ SPEC.md is a brief, so these were decided here. Each is the employer's policy, a
 - A person is one employee for good. A rehire is a new `hire` event, and their last choices resume with it. Someone who has left keeps their token until it's replaced.
 - There's one window for each year in which coverage starts. Windows don't overlap, and one can't be deleted once a change has been made in it.
 - Plans are never withdrawn.
-- Payroll runs once for a month, in order, and not before that month begins. A month that's skipped, or was before the first run, is charged as an adjustment. A run gets 409 `overtaken` if an earlier month's is saved while it works, and can be sent again.
+- Payroll runs once for a month, in order, and not before that month begins. A month that's skipped, or was before the first run, is charged as an adjustment. A run gets 409 `overtaken` if an earlier month's is saved while it works, and can be sent again. News that arrives during a run may be left to the next.
 - Once a family has 200 events, or 1,000 changes, only an administrator can add more of them.

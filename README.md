@@ -75,7 +75,7 @@ The proofs are about the functions in src/rules/, for any families and plans tha
 **Changes**
 - *Proved:* A change is permitted exactly when a window is open, or when it names a timely event that isn't rejected and permits that kind of change. None reaches back more than 60 days, and none reaches back at all without an event.
 - *Checked at run time:* A saved change has its permit's action, dates, and event or window. The database also checks that its event is the employee's own and isn't rejected, or that its window was open, and that it starts on the day that those say. It refuses to alter or delete a change, or to alter a window or an event's kind, member or dates.
-- *Tested:* The table of what each event permits.
+- *Tested:* The table of what each event permits, and the other reasons for which NOTES.md refuses a change. Also that no change has to wait for its event to be verified, and that a full history never stops an administrator.
 
 **Who is covered**
 - *Proved:* A family has a plan just while the employee is employed and their latest choice that has taken effect is a plan, and it's that plan. A member is on it exactly when they joined by a verified event and haven't left, aren't a spouse or a child whose death any of the given families has had verified, aren't a child of 26 or more, are the employee or were added by a change that took effect and not dropped since, and aren't covered by a family that comes first. The tier matches who is covered. The check on each decision finds any day with two spouses, or with one person twice.
@@ -93,7 +93,7 @@ The proofs are about the functions in src/rules/, for any families and plans tha
 **Money**
 - *Proved:* A day is priced at its plan and tier, by the latest prices that have begun. A month's premium is the sum of its days' shares, to the nearest cent. Every month and kind up to the run's is owed, and none after it. With a run's lines, what each employee in it was charged equals what they owe, for every month and kind. A statement's totals are the sums of their parts, and what's owed equals what's deducted, adjusted and pending, in all and for each month and kind.
 - *Checked at run time:* A run's saved totals equal its saved lines. Neither a run nor a line can be changed or deleted.
-- *Tested:* That a run takes in every employee, the query that adds up what they were charged, and charging once when runs race or crash.
+- *Tested:* That a run takes in every employee, the query that adds up what they were charged, and charging once when runs race or crash. The proofs assume that every plan which was chosen has been loaded. That's tested by saving news of each kind at each point of a run, which also mustn't make the run start again.
 
 **Privacy**
 - *Proved:* Other families affect a family's coverage only through a person whom this family has enrolled too: whether one that comes first covers them, and whether their death has been verified.
