@@ -53,6 +53,7 @@ pub fn steady_until(household: Household, kind: PlanKind, first: Day, limit: Day
 
   var end = quiet_until(household.own, first, limit)
   for at, other in household.others {
+    // The family itself stays quiet while the others are looked at.
     invariant first < end <= limit and is_quiet(household.own, first, end)
 
     // `end` only comes closer, so the families that were quiet until it still are.

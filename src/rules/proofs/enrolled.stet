@@ -93,8 +93,6 @@ proof fn offers_what_it_enrolls(own: Family, kind: PlanKind, date: Date) {
   claim every member: Member {
     offers_cover(own, member, kind, date)
       == (plan_on(own, kind, day) is not none and is_enrolled(own, member, kind, day))
-  } by {
-    children_are_dropped_at_26(Household { own }, member, kind, date)
   }
 
   prove every id: Int { own.has(id, day) == is_in_family(own, id, day) }
