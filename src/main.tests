@@ -699,6 +699,8 @@ test "a run that's interrupted charges everyone or nobody, and a retry doesn't c
   with_server(() => {
     _ = [enrolled("ann"), enrolled("bo")]
     _ = simulate(() => run_payroll("2027-03"))
+
+    wait(10s)  // A run carries on after its client is cut off.
     has_run = total_charged() != "0"
     if has_run { expect total_charged() == "40000" }
     expect outcome(run_payroll("2027-03")) == if has_run { "409 already_run" } else { "201" }
