@@ -3,6 +3,7 @@ import sql { Row }
 import server/db { Tx }
 import ./access { ChangeRow, Insider, Reach }
 import ./rules/cover { Household }
+import ./rules/elections
 import ./rules/family { Event, Family, Member }
 
 data MemberRow is Row { employee_id: Int, member: Member }
@@ -20,7 +21,8 @@ pub fn load_all(edit tx: Tx, reach: Reach) -> Map<Int, Family> {
   }
 
   for row in tx.all<ChangeRow>("select * from {access.changes(reach)} order by id") {
-    families.get_or_insert(row.employee_id, Family {}).changes.push(row.change)
+    edit own = families.get_or_insert(row.employee_id, Family {})
+    elections.add_latest(edit own.changes, row.change, own.events)
   }
 
   families

@@ -1299,12 +1299,14 @@ table Person | born_on: Str | role: model.Role | turns_26: Int? {
 }
 
 type DaysAgo = Int where 0 <= it <= 35
+type DaysAhead = Int where -35 <= it <= 50
 type Pick = Int where 0 <= it < 24  // one of some plans, members or events, counting round
 type MonthIndex = Int where 0 <= it <= 5
 
 type Step =
   | takes_in(Staff, Person, Kind, DaysAgo)
   | changes_by_event(Staff, Deed, Kind, Pick, DaysAgo, Verdict)
+  | changes_by_hire(Staff, Deed, Kind, Pick, DaysAhead)
   | changes_in_window(Staff, Deed, Kind, Pick)
   | loses_member(Staff, Pick, DaysAgo)
   | is_rehired(Staff, DaysAgo, Verdict)
@@ -1420,7 +1422,7 @@ fn Trial.choice(
   starts: Int,
 ) -> Choice {
   target = if deed == :choose_plan { plan_of(kind, pick) } else { @entry_of(who, pick).id }
-  Choice { family: @staff[Int(who)].id, deed, kind, target, news_id, starts }
+  Choice { family: @staff[Int(who)].id, deed, kind, target, news_id, made: @today(), starts }
 }
 
 fn Trial.take_in(edit self, who: Staff, person: Person, kind: Kind, days_ago: Int) {
@@ -1436,7 +1438,16 @@ fn Trial.take_in(edit self, who: Staff, person: Person, kind: Kind, days_ago: In
     key: none,
   })
 
-  choice = Choice { family: employee.id, deed: :add_member, kind, target: id, news_id, starts: on }
+  choice = Choice {
+    family: employee.id,
+    deed: :add_member,
+    kind,
+    target: id,
+    news_id,
+    made: @today(),
+    starts: on,
+  }
+
   @choose(who, choice, person.role == :child or days_ago <= 30)
   @decide(news_id, :verified, person.name.upper_ascii())
 }
@@ -1475,6 +1486,12 @@ fn Trial.take_step(edit self, step: Step) {
       id = @note(@staff[Int(who)].report("{how}_other_coverage", "{date_of(on)}"), :neither, on)
       @choose(who, @choice(who, deed, kind, pick, id, on), days_ago <= 30)
       if verdict != :pending { @decide(id, verdict) }
+    }
+    :changes_by_hire(who, deed, kind, pick, days_ahead) => {
+      on = @today() + days_ahead
+      id = @note(@staff[Int(who)].report_as_admin("hire", "{date_of(on)}"), :joins, on)
+      @choose(who, @choice(who, deed, kind, pick, id, on), days_ahead >= -30)
+      @decide(id, :verified)
     }
     :changes_in_window(who, deed, kind, pick) => {
       // The window closes on April 1, and its coverage starts on day 104.
@@ -1596,6 +1613,35 @@ test "the server agrees with the model on what's accepted, covered and charged" 
     // This is before a run has settled the last of the news, and then after.
     trial.compare(trial.month - 1)
     trial.run_payroll()
+  })
+}
+
+type Basis = window | hire(DaysAhead) | event(DaysAgo)
+
+// The steps above seldom have one employee change one kind of plan on several grounds. Here Ann
+// does, on the window's first day and on its last.
+test "the server agrees with the model on which of an employee's changes wins" (
+  by_month: [[(Basis, Deed, Pick); 8]; 2],
+) {
+  set_time_limit(5m)
+  with_server(() => {
+    var trial = Trial()
+    trial.take_step(:changes_by_event(:ann, :choose_plan, :medical, 0, 28, :verified))
+    trial.take_step(:takes_in(:ann, :kit, :medical, 28))
+    expect run_payroll("2027-02").status() == 201
+    for made in by_month {
+      for (basis, deed, pick) in made {
+        trial.take_step(match basis {
+          :window => :changes_in_window(:ann, deed, :medical, pick)
+          :hire(days_ahead) => :changes_by_hire(:ann, deed, :medical, pick, days_ahead)
+          :event(days_ago) => :changes_by_event(:ann, deed, :medical, pick, days_ago, :verified)
+        })
+
+        trial.compare(trial.month - 1)  // The next change may hide this one.
+      }
+
+      trial.run_payroll()
+    }
   })
 }
 

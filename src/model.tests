@@ -15,7 +15,15 @@ pub data Entry { id: Int, family: Int, role: Role, turns_26: Int?, key: Text? }
 pub data News { id: Int, entry_id: Int, effect: Effect, day: Int, verdict: Verdict }
 
 // `target` is the plan or the entry, if the deed has one.
-pub data Choice { family: Int, deed: Deed, kind: Kind, target: Int, news_id: Int?, starts: Int }
+pub data Choice {
+  family: Int,
+  deed: Deed,
+  kind: Kind,
+  target: Int,
+  news_id: Int?,
+  made: Int,
+  starts: Int,
+}
 
 // The prices are for the employee alone, with a spouse, with children and with both.
 pub data Pricing { plan_id: Int, from_month: Int, cents: List<Int> }
@@ -70,11 +78,36 @@ fn Model.dead_keys(self, day: Int) -> Set<Text> {
   keys
 }
 
+fn Model.is_hire(self, news: News) -> Bool {
+  news.effect == :joins
+    and @entries.any(entry => entry.id == news.entry_id and entry.role == :employee)
+}
+
+// Each choice from the window first lets in the later ones that give way to it.
+fn Model.in_turn(self, family: Int, kind: Kind) -> List<Choice> {
+  made = @choices.filter(choice => choice.family == family and choice.kind == kind)
+  var turns = List<Int>()
+  for at, choice in made {
+    for behind in at + 1..made.size {
+      news = @news.first_where(news => made[behind].news_id == news.id) else continue
+      if choice.news_id is none
+          and choice.starts > made[behind].starts
+          and (@is_hire(news) or news.day <= choice.made) {
+        _ = turns.push_unique(behind)
+      }
+    }
+
+    _ = turns.push_unique(at)
+  }
+
+  turns.map(at => made[at])
+}
+
 // Plays a family's choices in order, and returns the plan and who has been added to it.
 fn Model.replay(self, family: Int, kind: Kind, day: Int, counted: [Verdict]) -> (Int?, Set<Int>) {
   var plan_id: Int? = none, added = Set<Int>()
-  for choice in @choices {
-    if choice.family != family or choice.kind != kind or choice.starts > day { continue }
+  for choice in @in_turn(family, kind) {
+    if choice.starts > day { continue }
     if @news.any(news => choice.news_id == news.id and not counted.has(news.verdict)) { continue }
 
     match choice.deed {

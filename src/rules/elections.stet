@@ -5,7 +5,7 @@ import json { Json }
 import sql { Row }
 import time { Date }
 import ./days { Day }
-import ./family { Status }
+import ./family { Event, Status }
 import ./permission { Action }
 import ./prices { PlanKind }
 
@@ -94,4 +94,33 @@ pub fn expects_plan(changes: [Change], kind: PlanKind, day: Day) -> Bool {
   latest =
     changes.last_where(change => change.status is not :rejected and change.sets_plan(kind, day))
   latest is some(change) and change.action is :choose_plan
+}
+
+// `chosen` was made in a window. `change` is for an earlier day, and names a hire or an event that
+// had happened by then.
+spec fn must_respect(change: Change, chosen: Change, events: [Event]) -> Bool {
+  chosen.window_id is not none
+    and chosen.kind == change.kind
+    and change.event_id is some(id)
+    and change.starts_on.day_number() < chosen.starts_on.day_number()
+    and (change.starts_on.day_number() <= chosen.made_on.day_number()
+      or any event in events { event.id == id and event.kind is :hire })
+}
+
+// Adds a change that was made after all of `changes`. `events` are the family's.
+pub fn add_latest(edit changes: List<Change>, latest: Change, events: [Event]) {
+  // It undoes nothing that such a window's change settled, about the plan or about a member.
+  claim every chosen in old changes {
+    every day: Day {
+      if must_respect(latest, chosen, events) and chosen.has_taken_effect(latest.kind, day) {
+        if chosen.member_id is some(id) {
+          is_added(changes, id, latest.kind, day) == is_added(old changes, id, latest.kind, day)
+        } else {
+          chosen_plan(changes, latest.kind, day) == chosen_plan(old changes, latest.kind, day)
+        }
+      }
+    }
+  }
+
+  changes.push(latest)
 }
