@@ -8,7 +8,6 @@ SPEC.md is a brief, so these were decided here. Each is the employer's policy, a
 - **Who covers a person who is in two employees' families?** Their own plan, if they work here and have one. Otherwise it's the family that reported them first. The other family's change is accepted, and takes effect on any day that the first doesn't cover them.
 - **How much may an employee learn through a person whom two families share?** Rules 2 and 5 need their price to show the days on which the other plan covers that person, which is in tension with rule 6. Today that includes future days, so the end of the other plan shows as soon as a future termination is verified or a waiver is made, though its cause doesn't. A death that the other family reports shows too, as the end of that person's coverage, since otherwise they'd be charged for.
 - **Should choices survive the correction of an event?** A wrong event is rejected and reported again, and the changes that named it stop counting. If the new one's deadline has passed, they can't be made again. So correcting an old hire by one day erases the coverage that was chosen with it. The alternative is to let an administrator amend an event's date, or a birth date, and move its changes with it.
-- **Should a change by an event undo next year's choice?** Today the one that was made later wins. So someone who chooses in November's window, and then waives for December by their hire, has no plan in January and can't choose again. The alternative is for the change that starts later to win from its own day.
 - **May a choice be taken back within its deadline?** Today a new employee can use a plan for 30 days, waive it back to their first day, and be refunded in full. The alternative is to make each event's choices final.
 - **Should an employee's own death be an event?** It's recorded as a termination, so a spouse who works here and had enrolled them begins covering them, and paying, until that spouse reports the death too.
 - **Which comes first, if a hire and a termination are on one day?** Today the hire does, so it's a job of one day, and a rehire has to be dated the day after the termination or later. The alternative is to treat it as unbroken employment.
@@ -24,6 +23,7 @@ SPEC.md is a brief, so these were decided here. Each is the employer's policy, a
 5. I pay the price of the tier that matches who was covered on each day.
 6. No other employee can see or change my family's benefits, and only an administrator verifies an event.
 7. No reply or log shows a `person_key`.
+8. What I chose for next year isn't undone by a change for an earlier day that names my hire, or an event that had already happened when I chose.
 
 ## Other rules
 - A spouse or a child joins a family only by a marriage, a birth or an adoption, so one from years ago is reported with its real date. A stepchild is reported as an adoption. Joining doesn't put anyone on a plan.
@@ -33,9 +33,9 @@ SPEC.md is a brief, so these were decided here. Each is the employer's policy, a
 - An administrator can reverse a decision at any time, and coverage and charges follow. A wrong event is rejected and reported again. Verifying one again corrects its `person_key`.
 - A decision is refused if it would leave two spouses, or one person twice, in a family on one day. A key is refused if someone with another birth date has it, and an employee's if another employee does.
 - Rejecting a marriage, a birth or an adoption removes that member's key, so verifying it again needs one.
-- Choices carry on from year to year. Where two changes disagree about a day, the one that was made later wins, even if it starts earlier.
+- Choices carry on from year to year. Changes that give way to the same window's change count in the order that they were made.
 - Switching plans keeps the members. Waiving drops them all, and they have to be added again.
-- A change is refused if the employee isn't employed on the day that it would start, and wouldn't be if a pending hire were verified. Adding a member is refused if no plan is chosen for that day, or if they're too old, have left or were rejected.
+- A change is refused if the employee isn't employed on the day that it would start, and wouldn't be if a pending hire were verified. Adding a member is refused if no plan is chosen for that day, going by all changes in the order that they count, or if they're too old, have left or were rejected.
 - A person is one employee for good. A rehire is a new `hire` event, and their last choices resume with it. Someone who has left keeps their token until it's replaced.
 - There's one window for each year in which coverage starts. Windows don't overlap, and one can't be deleted once a change has been made in it.
 - Plans are never withdrawn.

@@ -69,6 +69,16 @@ A change that's made in the window starts on its `coverage_starts_on`. One that 
 
 A verified divorce, death or termination ends coverage by itself, however late it's reported. NOTES.md has the finer rules.
 
+### When changes disagree
+Where two changes disagree about a day, the one that was made later wins, with one exception. A change that names an event gives way to a window's change for the same kind of plan when all of these hold:
+- The window's change was made first.
+- It starts on a later day.
+- The event is a hire, or happened on or before the day that the window's change was made.
+
+The event's change then counts as if it had been made just before the first change that it gives way to, both for coverage and for whether a member can be added. So a new hire who chooses Gold in the window, and then Basic by her hire, has Basic this year and Gold next year. `GET /employees/:id/changes` still lists them in the order they were made.
+
+The rule's limit is that an event which happens after next year was chosen, other than a hire, doesn't give way. A change by it carries on into next year, and replaces that choice. Also, a window's change keeps only what it names. A waiver still drops the members who were added before it in this order, and choosing a plan in the window doesn't bring them back.
+
 ## What's proved, and what's only tested
 The proofs are about the functions in src/rules/, for any families and plans that they're given. They stop at the database and at HTTP: loading the rows, passing them to those functions, saving the results and writing the replies are only tested. What the database checks is checked at run time, before each commit, whoever makes it.
 

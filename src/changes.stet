@@ -1,4 +1,4 @@
-// Employees change their benefits. A change is never edited, and a later one overrides it.
+// Employees change their benefits. A change is never edited, but another can override it.
 import error
 import json { Json }
 import server/db { Tx }
@@ -28,8 +28,9 @@ const max_changes = 1_000
 
 data ChangeList is Json { changes: List<Change> }
 
+// They're listed in the order that they were made.
 fn list_changes(insider: Insider, edit tx: Tx) -> ChangeList {
-  ChangeList { changes: families.load(edit tx, insider).changes }
+  ChangeList { changes: families.load(edit tx, insider).changes.sorted_by(change => change.id) }
 }
 
 data NewChange is Json {

@@ -74,7 +74,7 @@ test "a baby who is added in December stays on the plan that was chosen in Novem
   expect on(own, "2028-01-01") == "11 employee_and_children [1, 3]"
 }
 
-test "the change that was made last wins, even if it starts earlier" {
+test "the change that counts last wins, even if it starts earlier" {
   var own = whole_family()
   own.changes.extend([choose(11, "2028-01-01"), choose(12, "2028-01-01"), drop(cy, "2028-01-01")])
   expect on(own, "2028-01-01") == "12 employee_and_children [1, 3]"

@@ -1,6 +1,6 @@
 // The changes that an employee has made to their benefits. Each says only what it alters, so that
 // a plan chosen in November doesn't leave out a baby who is added in December. Where two changes
-// disagree about a day, the one that was made later wins.
+// disagree about a day, the one that's later in the list wins, and `add_latest` decides that order.
 import json { Json }
 import sql { Row }
 import time { Date }
@@ -107,9 +107,18 @@ spec fn must_respect(change: Change, chosen: Change, events: [Event]) -> Bool {
       or any event in events { event.id == id and event.kind is :hire })
 }
 
+// A change that names an event starts on the day of that event.
+fn Change.gives_way_to(self, earlier: Change, is_by_hire: Bool) -> Bool {
+  earlier.window_id is not none
+    and @event_id is not none
+    and @kind == earlier.kind
+    and @first_day() < earlier.first_day()
+    and (is_by_hire or @first_day() <= earlier.made_on.day_number())
+}
+
 // Adds a change that was made after all of `changes`. `events` are the family's.
 pub fn add_latest(edit changes: List<Change>, latest: Change, events: [Event]) {
-  // It undoes nothing that such a window's change settled, about the plan or about a member.
+  // It undoes nothing, about the plan or a member, that was settled by one that it must respect.
   claim every chosen in old changes {
     every day: Day {
       if must_respect(latest, chosen, events) and chosen.has_taken_effect(latest.kind, day) {
@@ -122,5 +131,12 @@ pub fn add_latest(edit changes: List<Change>, latest: Change, events: [Event]) {
     }
   }
 
-  changes.push(latest)
+  // It goes just before the first of those, or else last, and the others keep their order.
+  spec place =
+    (old changes).find_where(chosen => must_respect(latest, chosen, events)) else (old changes).size
+  claim changes == (old changes)[..place] + [latest] + (old changes)[place..]
+
+  is_by_hire = events.any(event => latest.event_id == event.id and event.kind is :hire)
+  at = changes.find_where(earlier => latest.gives_way_to(earlier, is_by_hire)) else changes.size
+  changes.insert(at, latest)
 }

@@ -91,7 +91,7 @@ pub fn Member.is_same_person(self, other: Member) -> Bool {
 pub data Family {
   members: List<Member> = [],
   events: List<Event> = [],
-  changes: List<Change> = [],  // in the order that they were made
+  changes: List<Change> = [],  // in the order that they count, which `elections.add_latest` gives
 }
 
 pub fn Family.employee(self) -> read Member {
