@@ -271,7 +271,7 @@ test "a report that can't be true is refused" {
     expect outcome(ann.report_joining("adoption", "2020-01-01", "Lee", "2020-01-02"))
       == "400 wrong_birth_date"
     expect outcome(ann.report_leaving("divorce", "2027-03-01", kit)) == "400 wrong_member"
-    expect outcome(ann.report_leaving("death", "2027-03-01", ann.member_id)) == "400 wrong_member"
+    expect outcome(ann.report_leaving("divorce", "2027-03-01", ann.member_id)) == "400 wrong_member"
     expect outcome(ann.report_leaving("death", "2027-01-31", kit)) == "409 not_joined"
     expect bo.report_leaving("death", "2027-03-01", kit).status() == 404
     expect ann.report("marriage", "2027-03-01").status() == 400
@@ -1280,6 +1280,134 @@ test "whether a member can be added next year goes by what was chosen for next y
     })
 
     expect outcomes == ["201", "409 no_plan"]
+  })
+}
+
+// ## An employee's death
+
+// The clock starts too late to make a change for January 1, so this saves one as it was then.
+fn Employee.save_january(self, action: Action, plan_id: Int?, member_id: Int?) {
+  expect send_sql([
+    """
+      insert into benefit_change
+        (employee_id, action, kind, plan_id, member_id, event_id, made_on, starts_on)
+      values ({@id}, {action}, 'medical', {plan_id}, {member_id}, {@hire_event_id},
+        '2027-01-01', '2027-01-01')
+      """,
+  ]) == "saved"
+}
+
+fn on_basic_since_january(name: Str) -> Employee {
+  employee = hire(name, "2027-01-01")
+  employee.save_january(:choose_plan, basic_id, none)
+  employee
+}
+
+// `hals_spouse` is Gus's id as a member of Hal's family.
+data Bereaved { gus: Employee, hal: Employee, ivy: Employee, hals_spouse: Int }
+
+// Hal has enrolled Gus, and Gus and then Ivy have enrolled Kit, so Hal and Ivy share nobody.
+// Payroll has run for June, and it's June 20.
+fn with_gus(scene: fn(Bereaved)) {
+  with_plans_on("2027-06-20", () => {
+    [gus, hal, ivy] =
+      ["gus", "hal", "ivy"].map(name => on_basic_since_january(name)) else panic("there are three")
+    marriage = verify(hal.report_joining("marriage", "2010-06-01", "Gus", "1980-05-05"), "GUS")
+    hals_spouse = marriage.int_at("member_id")
+    hal.save_january(:add_member, none, hals_spouse)
+    for parent in [gus, ivy] {
+      birth = verify(parent.report_joining("birth", "2020-02-02", "Kit", "2020-02-02"), "KIT")
+      parent.save_january(:add_member, none, birth.int_at("member_id"))
+    }
+
+    _ = run_payroll("2027-06")
+    expect lines_of("2027-06").filter(line => line.starts_with("2027-06"))
+      == ["2027-06 deduction 20000", "2027-06 deduction 10000", "2027-06 deduction 10000"]
+    scene(Bereaved { gus, hal, ivy, hals_spouse })
+  })
+}
+
+fn Bereaved.report_death(self, is_by_hal: Bool) -> Reply {
+  if is_by_hal {
+    @hal.report_leaving("death", "2027-06-10", @hals_spouse)
+  } else {
+    @gus.by_admin().report_leaving("death", "2027-06-10", @gus.member_id)
+  }
+}
+
+fn Bereaved.histories(self) -> List<Text> {
+  [@gus, @hal, @ivy].map(employee => employee.get("/coverage").body)
+}
+
+fn Bereaved.pending(self) -> List<Text> {
+  [@gus, @hal, @ivy].map(employee => employee.get("/statement").json_at("pending_adjustments"))
+}
+
+test "an employee's death ends their plan and moves their child, whichever family reports it" {
+  with_gus(all => {
+    before = all.histories()
+    death = all.report_death(each(true, false))
+    expect outcome(death) == "201" and all.histories() == before
+
+    _ = verify(death)
+    for member in 0..2 {
+      expect all.gus.plans_of(member) == ["2027-01-01 2027-06-10 {basic_id}"]
+    }
+
+    expect all.ivy.plans_of(1) == ["2027-06-11 2046-02-01 {basic_id}"]
+    expect spans(all.hal.get("/coverage"), "periods", "tier") == ["2027-01-01 null employee_only"]
+    expect all.pending() == [
+      `[{"month":"2027-06","kind":"medical","cents":-13333}]`,
+      "[]",
+      `[{"month":"2027-06","kind":"medical","cents":6667}]`,
+    ]
+
+    skip_to("2027-11-10")
+    expect outcome(all.gus.by_admin().choose(gold_id, none)) == "409 not_employed"
+
+    _ = reject(death)
+    expect all.histories() == before and all.pending() == ["[]", "[]", "[]"]
+    expect outcome(all.gus.choose(gold_id, none)) == "201"
+  })
+}
+
+test "no hire on the day of an employee's death, or after it, resumes anything" {
+  with_gus(all => {
+    _ = verify(all.report_death(each(true, false)))
+    ended = all.histories()
+    _ = verify(all.gus.report_as_admin("hire", "2027-06-10"))
+    rehire = all.gus.report_as_admin("hire", "2027-06-11")
+    expect outcome(all.gus.choose(gold_id, rehire.int_at("id"))) == "409 not_employed"
+    expect verify(rehire).status() == 200 and all.histories() == ended
+
+    // He was still employed on the day itself.
+    loss = all.gus.by_admin().report("lost_other_coverage", "2027-06-10")
+    expect outcome(all.gus.by_admin().choose(gold_id, loss.int_at("id"))) == "201"
+
+    skip_to("2027-07-01")
+    _ = run_payroll("2027-07")
+    expect lines_of("2027-07") == [
+      "2027-06 adjustment -13333",
+      "2027-07 deduction 10000",
+      "2027-06 adjustment 6667",
+      "2027-07 deduction 20000",
+    ]
+  })
+}
+
+test "only an administrator reports an employee's death, by the rules for any death" {
+  with_server(() => {
+    ann = enrolled("ann")
+    (office, id) = (ann.by_admin(), ann.member_id)
+    expect outcome(ann.report_leaving("death", "2027-03-01", id)) == "403"
+    expect outcome(office.report_leaving("death", "2027-03-02", id)) == "400 in_the_future"
+    expect outcome(office.report_leaving("death", "2027-01-31", id)) == "409 not_joined"
+
+    death = office.report_leaving("death", "2027-03-01", id)
+    expect death.text_at("status") == "pending"
+    for action in Action.all {
+      expect outcome(office.change_any(action, id, death.int_at("id"))) == "409 not_permitted"
+    }
   })
 }
 
