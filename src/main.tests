@@ -1437,6 +1437,7 @@ type Step =
   | changes_by_hire(Staff, Deed, Kind, Pick, DaysAhead)
   | changes_in_window(Staff, Deed, Kind, Pick)
   | loses_member(Staff, Pick, DaysAgo)
+  | reports_death(Staff, Pick, DaysAgo)
   | is_rehired(Staff, DaysAgo, Verdict)
   | verifies(Pick, Pick)
   | rejects(Pick)
@@ -1580,16 +1581,18 @@ fn Trial.take_in(edit self, who: Staff, person: Person, kind: Kind, days_ago: In
   @decide(news_id, :verified, person.name.upper_ascii())
 }
 
-fn Trial.lose(edit self, who: Staff, entry: Entry, on: Int) {
+// A child only leaves by dying.
+fn Trial.lose(edit self, who: Staff, entry: Entry, on: Int, is_death: Bool = false) {
   (employee, date) = (copy @staff[Int(who)], "{date_of(on)}")
-  reported = match entry.role {
-    :employee => employee.report_as_admin("termination", date)
-    :spouse => employee.report_leaving("divorce", date, entry.id)
-    :child => employee.report_leaving("death", date, entry.id)
+  (reported, effect): (Reply, Effect) = match (entry.role, is_death) {
+    (:employee, false) => (employee.report_as_admin("termination", date), :leaves)
+    (:employee, true) => (employee.by_admin().report_leaving("death", date, entry.id), :dies)
+    (:spouse, false) => (employee.report_leaving("divorce", date, entry.id), :leaves)
+    else => (employee.report_leaving("death", date, entry.id), :dies)
   }
 
   if @model.can_leave(entry.id, on) {
-    @decide(@note(reported, :leaves, on), :verified)
+    @decide(@note(reported, effect, on), :verified)
   } else {
     expect outcome(reported) == "409 not_joined"
   }
@@ -1626,6 +1629,9 @@ fn Trial.take_step(edit self, step: Step) {
       @choose(who, @choice(who, deed, kind, pick, none, 104), @month <= 3)
     }
     :loses_member(who, pick, days_ago) => @lose(who, @entry_of(who, pick), @today() - days_ago)
+    :reports_death(who, pick, days_ago) => {
+      @lose(who, @entry_of(who, pick), @today() - days_ago, is_death: true)
+    }
     :is_rehired(who, days_ago, verdict) => {
       on = @today() - days_ago
       id = @note(@staff[Int(who)].report_as_admin("hire", "{date_of(on)}"), :joins, on)

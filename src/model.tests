@@ -7,7 +7,7 @@ pub const day_count = 212
 pub type Role = employee | spouse | child
 pub type Kind = medical | dental
 pub type Verdict = pending | verified | rejected
-pub type Effect = joins | leaves | neither
+pub type Effect = joins | leaves | dies | neither
 pub type Deed = choose_plan | waive | add_member | drop_member
 
 // One family's entry for a person. `family` is its employee's id.
@@ -45,7 +45,7 @@ fn Model.is_present(self, entry_id: Int, day: Int, is_hopeful: Bool = false) -> 
     is_hoped_for = is_hopeful and news.effect == :joins and news.verdict == :pending
     if news.entry_id != entry_id or not (news.verdict == :verified or is_hoped_for) { continue }
     if news.effect == :joins and news.day <= day { joined = max(joined, news.day) }
-    if news.effect == :leaves and news.day < day { left = max(left, news.day) }
+    if news.effect is :leaves | :dies and news.day < day { left = max(left, news.day) }
   }
 
   joined > left
@@ -56,23 +56,23 @@ fn Model.is_employed(self, family: Int, day: Int, is_hopeful: Bool = false) -> B
     entry => entry.family == family
       and entry.role == :employee
       and @is_present(entry.id, day, is_hopeful)
+      and not @dead_keys(day).has(entry.key else panic("an employee has a key"))
   )
 }
 
 fn Entry.is_grown(self, day: Int) -> Bool { @turns_26 is some(birthday) and day >= birthday }
 
-// A child only leaves by dying, and a spouse in this model only by a divorce.
 fn Model.dead_keys(self, day: Int) -> Set<Text> {
   var keys = Set<Text>()
   for entry in @entries {
-    has_left = @news.any(news => {
+    has_died = @news.any(news => {
       news.entry_id == entry.id
-        and news.effect == :leaves
+        and news.effect == :dies
         and news.verdict == :verified
         and news.day < day
     })
 
-    if has_left and entry.role == :child and entry.key is some(key) { _ = keys.add(key) }
+    if has_died and entry.key is some(key) { _ = keys.add(key) }
   }
 
   keys
@@ -179,7 +179,7 @@ pub fn Model.status_of(self, choice: Choice) -> Int {
   is_out = entry.is_grown(choice.starts) or @news.any(news => {
     news.entry_id == entry.id and match news.effect {
       :joins => news.verdict == :rejected
-      :leaves => news.verdict == :verified and news.day < choice.starts
+      :leaves | :dies => news.verdict == :verified and news.day < choice.starts
       :neither => false
     }
   })

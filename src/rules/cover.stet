@@ -169,7 +169,7 @@ spec fn records_death(own: Family, member: Member, day: Day) -> Bool {
   }
 }
 
-// It makes no difference which family reported it. An employee's own plan ends by a termination.
+// It makes no difference which family reported it, or whether they're an employee.
 pub proof fn nobody_is_covered_after_their_death(
   household: Household,
   reporter: Family,
@@ -178,7 +178,7 @@ pub proof fn nobody_is_covered_after_their_death(
   day: Day,
 ) {
   require reporter == household.own or household.others.has(reporter)
-  require member.relation is not :employee and records_death(reporter, member, day)
+  require records_death(reporter, member, day)
 
   claim not household.covers(member, kind, day)
 }
