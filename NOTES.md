@@ -9,7 +9,6 @@ SPEC.md is a brief, so these were decided here. Each is the employer's policy, a
 - **How much may an employee learn through a person whom two families share?** Rules 2 and 5 need their price to show the days on which the other plan covers that person, which is in tension with rule 6. Today that includes future days, so the end of the other plan shows as soon as a future termination is verified or a waiver is made, though its cause doesn't. A death that the other family reports shows too, as the end of that person's coverage, since otherwise they'd be charged for.
 - **Should choices survive the correction of an event?** A wrong event is rejected and reported again, and the changes that named it stop counting. If the new one's deadline has passed, they can't be made again. So correcting an old hire by one day erases the coverage that was chosen with it. The alternative is to let an administrator amend an event's date, or a birth date, and move its changes with it.
 - **May a choice be taken back within its deadline?** Today a new employee can use a plan for 30 days, waive it back to their first day, and be refunded in full. The alternative is to make each event's choices final.
-- **Should an employee's own death be an event?** It's recorded as a termination, so a spouse who works here and had enrolled them begins covering them, and paying, until that spouse reports the death too.
 - **Which comes first, if a hire and a termination are on one day?** Today the hire does, so it's a job of one day, and a rehire has to be dated the day after the termination or later. The alternative is to treat it as unbroken employment.
 - **Do ids have to be unguessable?** They're counters, so their gaps tell an employee how many events, members and changes the whole staff has added.
 - **Should a large adjustment be spread out, or a refund have a time limit?** Today the next run takes or returns all of it, even for someone who has left.
@@ -17,9 +16,9 @@ SPEC.md is a brief, so these were decided here. Each is the employer's policy, a
 
 ## Rules that must always hold
 1. My benefits change outside the annual window only if I have a timely event that permits that kind of change.
-2. Nobody has two plans of one kind on the same day.
+2. Nobody has two plans of one kind on the same day, and no living person falls between two families that enrolled them.
 3. My deductions plus my adjustments equal the premiums that I owe, to the cent, and payroll never rewrites what it has taken. Late news shows as pending until the next run.
-4. Nobody is covered by an event that isn't verified, after they've left the family or their death is verified, or past the age limit.
+4. Nobody is covered by an event that isn't verified, after they've left the family, or past the age limit. Nobody, employee or not, is covered or owes a premium for a day after their verified death.
 5. I pay the price of the tier that matches who was covered on each day.
 6. No other employee can see or change my family's benefits, and only an administrator verifies an event.
 7. No reply or log shows a `person_key`.
@@ -29,7 +28,7 @@ SPEC.md is a brief, so these were decided here. Each is the employer's policy, a
 - A spouse or a child joins a family only by a marriage, a birth or an adoption, so one from years ago is reported with its real date. A stepchild is reported as an adoption. Joining doesn't put anyone on a plan.
 - Only a hire or a termination may be reported ahead of time. Dates and months are in the years 1900 to 2199.
 - Coverage runs through the day of a divorce, a death or a termination. A waiver or a drop starts on the first day without coverage.
-- A verified death ends that person's coverage as a spouse or a child in every family, whichever reported it. An employee's own plan ends only by a termination, which is how their death is recorded.
+- A death goes by the `person_key` of the member whom it names, so it reaches other families only while that member has one.
 - An administrator can reverse a decision at any time, and coverage and charges follow. A wrong event is rejected and reported again. Verifying one again corrects its `person_key`.
 - A decision is refused if it would leave two spouses, or one person twice, in a family on one day. A key is refused if someone with another birth date has it, and an employee's if another employee does.
 - Rejecting a marriage, a birth or an adoption removes that member's key, so verifying it again needs one.

@@ -64,10 +64,12 @@ A change that's made in the window starts on its `coverage_starts_on`. One that 
 | `lost_other_coverage` | | `choose_plan`, `add_member` | 30 |
 | `gained_other_coverage` | | `waive`, `drop_member` | 30 |
 | `divorce` | `member_id` | `add_member`, `drop_member` | 30 |
-| `death` | `member_id` | Nothing | |
+| `death` (administrators only, if it's the employee's own) | `member_id` | Nothing | |
 | `termination` (administrators only) | | Nothing | |
 
 A verified divorce, death or termination ends coverage by itself, however late it's reported. NOTES.md has the finer rules.
+
+A verified death counts in every family that lists the person, whichever reported it. If they're an employee, it ends their employment for good. Their plans run through that day for everyone on them, a change that would start afterwards gets 409 `not_employed`, and a survivor whom another family has enrolled moves to that plan the next day. Rejecting the death undoes all of that.
 
 ### When changes disagree
 Where two changes disagree about a day, the one that was made later wins, with one exception. A change that names an event gives way to a window's change for the same kind of plan when all of these hold:

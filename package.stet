@@ -7,5 +7,5 @@ limits src/main.stet
 
   // One file says which rows a statement can reach. Plain SQL can reach any (stet doc POSTGRES).
   only src/access may use server/tables
-  only src/families may use src/access.related
+  only src/families may use src/access.related, src/access.deaths
   nobody may use db.unchecked

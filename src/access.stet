@@ -11,6 +11,7 @@ import server/http { MaybeStaff, Staff }
 import server/tables
 import server/verbs
 import ./rules/elections { Change }
+import ./rules/family { Death }
 import ./rules/permission { Permit }
 
 // ## Callers
@@ -155,6 +156,19 @@ pub fn new_events(insider: Insider) -> sql.Writable<Events, sql.Everyone> {
 }
 
 pub fn all_events(_: Admin) -> sql.Writable<Events, sql.Everyone> { Events.rows() }
+
+pub data DeathRow is Row { employee_id: Int, death: Death }
+
+// The deaths of each family's members. Any family may have reported one, so no reply may list them.
+pub fn deaths(reach: Reach) -> sql.Rows<DeathRow> {
+  """
+    select distinct ours.employee_id, ours.person_key, event.occurred_on, event.status
+    from {members(reach)} ours
+    join {Members.rows()} theirs on theirs.person_key = ours.person_key
+    join {Events.rows()} on event.employee_id = theirs.employee_id and event.member_id = theirs.id
+    where event.kind = 'death'
+    """
+}
 
 pub type Changes {}
 Changes is tables.Shared { name = "benefit_change" }

@@ -31,14 +31,17 @@ data Report is Json {
 }
 
 fn report(insider: Insider, edit tx: Tx, new: Report) -> Created<Event> {
+  found = families.load(edit tx, insider)
+  is_own_death = new.kind is :death and new.member_id == found.employee().id
+  if (new.kind.is_about_employment() or is_own_death) and not insider.is_admin {
+    fail error.forbidden("Only an administrator reports that.")
+  }
+
   today = calendar.today()
-  if new.kind.is_about_employment() {
-    if not insider.is_admin { fail error.forbidden("Only an administrator reports that.") }
-  } else if new.occurred_on > today {
+  if new.occurred_on > today and not new.kind.is_about_employment() {
     fail error.bad_request("That hasn't happened yet.", code: "in_the_future")
   }
 
-  found = families.load(edit tx, insider)
   if found.events.size >= max_events and not insider.is_admin {
     fail error.conflict("After {max_events} events, ask an administrator.", code: "too_many_events")
   }
@@ -47,7 +50,7 @@ fn report(insider: Insider, edit tx: Tx, new: Report) -> Created<Event> {
     :marriage => add_member(insider, edit tx, new, :spouse)
     :birth | :adoption => add_member(insider, edit tx, new, :child)
     :divorce => named_member(found, new, [:spouse])
-    :death => named_member(found, new, [:spouse, :child])
+    :death => named_member(found, new, [:employee, :spouse, :child])
     :hire | :termination | :lost_other_coverage | :gained_other_coverage => employee(found, new)
   }
 

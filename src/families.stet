@@ -1,7 +1,7 @@
 // Loads families from the database.
 import sql { Row }
 import server/db { Tx }
-import ./access { ChangeRow, Insider, Reach }
+import ./access { ChangeRow, DeathRow, Insider, Reach }
 import ./rules/cover { Household }
 import ./rules/elections
 import ./rules/family { Event, Family, Member }
@@ -23,6 +23,10 @@ pub fn load_all(edit tx: Tx, reach: Reach) -> Map<Int, Family> {
   for row in tx.all<ChangeRow>("select * from {access.changes(reach)} order by id") {
     edit own = families.get_or_insert(row.employee_id, Family {})
     elections.add_latest(edit own.changes, row.change, own.events)
+  }
+
+  for row in tx.all<DeathRow>("select * from {access.deaths(reach)}") {
+    families.get_or_insert(row.employee_id, Family {}).deaths.push(row.death)
   }
 
   families

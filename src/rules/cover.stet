@@ -40,7 +40,10 @@ spec fn have_a_key_in_common(one: Family, two: Family) -> Bool {
 }
 
 internal fn plan_on(own: Family, kind: PlanKind, day: Day) -> Int? {
-  is_employed = own.members.any(member => member.relation is :employee and own.has(member.id, day))
+  is_employed = own.members.any(member => {
+    member.relation is :employee and own.has(member.id, day) and not own.has_lost(member, day)
+  })
+
   if is_employed { elections.chosen_plan(own.changes, kind, day) } else { none }
 }
 
@@ -57,22 +60,18 @@ fn comes_before(a: Member, b: Member) -> Bool {
   if a_is_employee == b_is_employee { a.id < b.id } else { a_is_employee }
 }
 
-// A death is about a person, so it counts in every family that lists them as a spouse or a child.
-internal fn Household.has_lost(self, member: Member, day: Day) -> Bool {
-  member.relation is not :employee
-    and (@own.has_lost(member, day) or @others.any(other => other.has_lost(member, day)))
-}
-
 // Whether the family's plan takes this member, if there is one.
 internal fn Household.takes(self, member: Member, kind: PlanKind, day: Day) -> Bool {
-  is_enrolled(@own, member, kind, day) and not @has_lost(member, day) and not @others.any(other => {
-    other.members.any(same => {
-      same.is_same_person(member)
-        and comes_before(same, member)
-        and is_enrolled(other, same, kind, day)
-        and plan_on(other, kind, day) is not none
+  is_enrolled(@own, member, kind, day)
+    and not @own.has_lost(member, day)
+    and not @others.any(other => {
+      other.members.any(same => {
+        same.is_same_person(member)
+          and comes_before(same, member)
+          and is_enrolled(other, same, kind, day)
+          and plan_on(other, kind, day) is not none
+      })
     })
-  })
 }
 
 spec fn Household.covers(self, member: Member, kind: PlanKind, day: Day) -> Bool {
@@ -157,30 +156,34 @@ pub proof fn only_verified_members_are_covered(
   claim is_in_family(household.own, member.id, day)
 }
 
-// The family has a verified death, before that day, for someone with this member's key.
+// The family was given a verified death, before that day, for someone with this member's key.
 spec fn records_death(own: Family, member: Member, day: Day) -> Bool {
-  any death in own.events {
-    death.kind is :death
-      and death.status is :verified
+  any death in own.deaths {
+    death.status is :verified
       and death.occurred_on.day_number() < day
-      and any dead in own.members {
-        dead.id == death.member_id and dead.person_key is some(key) and member.person_key == key
-      }
+      and member.person_key == death.person_key
   }
 }
 
-// It makes no difference which family reported it, or whether they're an employee.
+// It makes no difference which family reported it, whether they're an employee, or what follows.
 pub proof fn nobody_is_covered_after_their_death(
   household: Household,
-  reporter: Family,
   member: Member,
   kind: PlanKind,
   day: Day,
 ) {
-  require reporter == household.own or household.others.has(reporter)
-  require records_death(reporter, member, day)
+  require records_death(household.own, member, day)
 
   claim not household.covers(member, kind, day)
+}
+
+// So it covers none of their survivors, and `premiums.price_of` charges nothing for the day.
+pub proof fn a_dead_employee_has_no_plan(household: Household, kind: PlanKind, day: Day) {
+  require every member in household.own.members {
+    if member.relation is :employee { records_death(household.own, member, day) }
+  }
+
+  claim household.cover_on(kind, day) is none
 }
 
 spec fn age_on(born_on: Date, date: Date) -> Int {

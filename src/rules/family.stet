@@ -88,10 +88,16 @@ pub fn Member.is_same_person(self, other: Member) -> Bool {
   @person_key is not none and @person_key == other.person_key
 }
 
+// A death is about a person, so it counts in every family that lists them.
+pub data Death is Row { person_key: PersonKey, occurred_on: Date, status: Status }
+
+pub fn Death.takes_effect(self) -> Day { @occurred_on.day_number() + 1 }
+
 pub data Family {
   members: List<Member> = [],
   events: List<Event> = [],
   changes: List<Change> = [],  // in the order that they count, which `elections.add_latest` gives
+  deaths: List<Death> = [],    // of its members, whichever family reported them
 }
 
 pub fn Family.employee(self) -> read Member {
@@ -104,7 +110,8 @@ pub fn Family.shares_a_person(self, other: Family) -> Bool {
 }
 
 // A member is in the family from the day that they join through the day that they leave. For the
-// employee, that's while they're employed. Only verified events count.
+// employee, that's while they're employed. Only its own verified events count, so see `has_lost`
+// too.
 pub fn Family.has(self, member_id: Int, day: Day) -> Bool {
   @events.any(joining => {
     joining.shows(member_id, :joins) and joining.day() <= day and not @events.any(leaving => {
@@ -113,13 +120,12 @@ pub fn Family.has(self, member_id: Int, day: Day) -> Bool {
   })
 }
 
-// Whether this family has a verified death for that person, who may be another family's member.
-pub fn Family.has_lost(self, person: Member, day: Day) -> Bool {
-  @events.any(event => {
-    event.kind is :death
-      and event.status is :verified
-      and event.day() < day
-      and @members.any(same => same.id == event.member_id and same.is_same_person(person))
+// Whether that member has a verified death before that day.
+pub fn Family.has_lost(self, member: Member, day: Day) -> Bool {
+  @deaths.any(death => {
+    death.status is :verified
+      and death.takes_effect() <= day
+      and member.person_key == death.person_key
   })
 }
 
@@ -130,7 +136,7 @@ pub fn Family.may_be_employed(self, day: Day) -> Bool {
     Event { ..event, status: if is_awaited { :verified } else { event.status } }
   })
 
-  Family { events }.has(@employee().id, day)
+  Family { events }.has(@employee().id, day) and not @has_lost(@employee(), day)
 }
 
 // Whether a spouse or a child could be covered on that day or later, once their event is verified.

@@ -13,6 +13,9 @@ spec fn is_quiet(own: Family, first: Day, end: Day) -> Bool {
     and every change in own.changes {
       change.status is not :verified or not (first < change.first_day() < end)
     }
+    and every death in own.deaths {
+      death.status is not :verified or not (first < death.takes_effect() < end)
+    }
     and every member in own.members {
       member.relation is not :child or not (first < member.day_of_age_limit() < end)
     }
@@ -32,6 +35,12 @@ fn quiet_until(own: Family, first: Day, limit: Day) -> Day {
 
   for change in own.changes {
     if change.status is :verified and first < change.first_day() < end { end = change.first_day() }
+  }
+
+  for death in own.deaths {
+    if death.status is :verified and first < death.takes_effect() < end {
+      end = death.takes_effect()
+    }
   }
 
   for member in own.members {

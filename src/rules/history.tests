@@ -1,7 +1,7 @@
 // Compares the rules with a plain model, which lives through the days one at a time.
 import time { Date, YearMonth }
 import ./elections { Change }
-import ./family { Event, EventKind, Member, Status }
+import ./family { Death, Event, EventKind, Member, Status }
 import ./permission { Action }
 import ./premiums { Amounts, Item }
 import ./prices { Plan, Prices }
@@ -77,6 +77,14 @@ fn household_after(all_news: [News]) -> Household {
         action,
         plan_id: if action is :choose_plan { news.who % 2 } else { none },
         member_id: if action is :add_member | :drop_member { news.who } else { none },
+      })
+    }
+
+    if news.deed is :leaves and way_of_leaving(news.who) is :death {
+      own.deaths.push(Death {
+        person_key: "P{news.who}",
+        occurred_on: date(on),
+        status: news.status,
       })
     }
   }

@@ -4,7 +4,9 @@ part of cover
 
 spec fn is_employed(own: Family, day: Day) -> Bool {
   any member in own.members {
-    member.relation is :employee and is_in_family(own, member.id, day)
+    member.relation is :employee
+      and is_in_family(own, member.id, day)
+      and not records_death(own, member, day)
   }
 }
 
@@ -59,12 +61,6 @@ spec fn Household.gives_way(self, member: Member, kind: PlanKind, date: Date) ->
   }
 }
 
-spec fn Household.knows_is_dead(self, member: Member, date: Date) -> Bool {
-  member.relation is :spouse | :child
-    and (records_death(@own, member, date.day_number())
-      or any other in @others { records_death(other, member, date.day_number()) })
-}
-
 pub proof fn exactly_the_enrolled_are_covered(
   household: Household,
   member: Member,
@@ -73,7 +69,7 @@ pub proof fn exactly_the_enrolled_are_covered(
 ) {
   claim household.covers(member, kind, date.day_number())
     == (offers_cover(household.own, member, kind, date)
-      and not household.knows_is_dead(member, date)
+      and not records_death(household.own, member, date.day_number())
       and not household.gives_way(member, kind, date))
 
   offers_what_it_enrolls(household.own, kind, date)
