@@ -1411,6 +1411,46 @@ test "only an administrator reports an employee's death, by the rules for any de
   })
 }
 
+// ## A hire and a termination on one day
+
+test "a same-day rehire leaves coverage unbroken, whichever is reported first" {
+  with_plans_on("2027-06-10", () => {
+    jo = on_basic_since_january("jo")
+    for kind in each(["termination", "hire"], ["hire", "termination"]) {
+      _ = verify(jo.report_as_admin(kind, "2027-06-10"))
+    }
+
+    expect spans(jo.get("/coverage"), "periods", "plan_id") == ["2027-01-01 null {basic_id}"]
+    expect run_payroll("2027-06").int_at("deducted_cents") == 10_000
+  })
+}
+
+test "a same-day rehire permits changes while it's pending, and is charged once it's verified" {
+  with_plans_on("2027-06-11", () => {
+    jo = on_basic_since_january("jo")
+    _ = verify(jo.report_as_admin("termination", "2027-06-10"))
+    rehire = jo.report_as_admin("hire", "2027-06-10")
+    loss = jo.report("lost_other_coverage", "2027-06-11")
+    expect outcome(jo.choose(gold_id, loss.int_at("id"))) == "201"
+    expect run_payroll("2027-06").int_at("deducted_cents") == 3_333
+
+    _ = verify(rehire)
+    skip_to("2027-07-01")
+    _ = run_payroll("2027-07")
+    expect lines_of("2027-07") == ["2027-06 adjustment 6667", "2027-07 deduction 10000"]
+  })
+}
+
+test "a first hire with a same-day termination is a job of one day" {
+  with_plans_on("2027-06-10", () => {
+    lee = hire("lee", "2027-06-10")
+    _ = lee.choose(basic_id, lee.hire_event_id)
+    _ = verify(lee.report_as_admin("termination", "2027-06-10"))
+    expect lee.plans_of() == ["2027-06-10 2027-06-10 {basic_id}"]
+    expect run_payroll("2027-06").int_at("deducted_cents") == 333
+  })
+}
+
 // ## Against the model
 // Three employees share people, on two kinds of plan. Each step goes to both the server and
 // model.tests, which have to agree on whether it's accepted, on who is covered and on what's owed.
