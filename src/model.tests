@@ -40,10 +40,18 @@ pub data Model {
 
 // With `is_hopeful`, it's enough that their joining is pending.
 fn Model.is_present(self, entry_id: Int, day: Int, is_hopeful: Bool = false) -> Bool {
-  var joined = -1, left = -1
-  for news in @news {
+  counted = @news.filter(news => {
     is_hoped_for = is_hopeful and news.effect == :joins and news.verdict == :pending
-    if news.entry_id != entry_id or not (news.verdict == :verified or is_hoped_for) { continue }
+    news.entry_id == entry_id and (news.verdict == :verified or is_hoped_for)
+  })
+
+  var joined = -1, left = -1
+  for news in counted {
+    // After a day with both a hire and a termination, things are as they would be with neither.
+    is_canceled = news.day < day
+      and counted.any(other => other.day == news.day and other.effect == :joins)
+      and counted.any(other => other.day == news.day and other.effect == :leaves)
+    if is_canceled and news.effect != :dies { continue }
     if news.effect == :joins and news.day <= day { joined = max(joined, news.day) }
     if news.effect is :leaves | :dies and news.day < day { left = max(left, news.day) }
   }

@@ -120,6 +120,21 @@ pub fn Family.has(self, member_id: Int, day: Day) -> Bool {
   })
 }
 
+// A job that goes on into the day of a rehire also goes on after it, whatever terminations it has.
+pub proof fn a_rehire_keeps_the_job(own: Family, rehire: Event) {
+  spec (id, day) = (rehire.member_id, rehire.occurred_on.day_number())
+
+  require own.events.has(rehire) and rehire.kind is :hire and rehire.status is :verified
+  require own.has(id, day - 1)
+  require every event in own.events {
+    if event.shows(id, :leaves) {
+      event.day() != day - 1 and (event.day() != day or event.kind is :termination)
+    }
+  }
+
+  claim own.has(id, day + 1)
+}
+
 // Whether that member has a verified death before that day.
 pub fn Family.has_lost(self, member: Member, day: Day) -> Bool {
   @deaths.any(death => {

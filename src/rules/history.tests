@@ -98,6 +98,8 @@ fn model_days(all_news: [News]) -> List<ModelDay> {
   verified = all_news.filter(news => news.status is :verified)
   var days = List<ModelDay>(), present = Set<Int>(), dead = Set<Int>()
   for today in 0..day_count {
+    is_rehired = present.has(1)
+      and verified.any(news => news.deed is :joins and news.who == 1 and news.on == today)
     for news in verified {
       if news.deed is :joins and news.on == today { _ = present.add(news.who) }
     }
@@ -128,7 +130,7 @@ fn model_days(all_news: [News]) -> List<ModelDay> {
 
     days.push(ModelDay { plan, covered })
     for news in verified {
-      if news.deed is :leaves and news.on == today {
+      if news.deed is :leaves and news.on == today and not (news.who == 1 and is_rehired) {
         _ = present.swap_remove(news.who)
         if way_of_leaving(news.who) is :death { _ = dead.add(news.who) }
       }
