@@ -9,7 +9,6 @@ SPEC.md is a brief, so these were decided here. Each is the employer's policy, a
 - **How much may an employee learn through a person whom two families share?** Rules 2 and 5 need their price to show the days on which the other plan covers that person, which is in tension with rule 6. Today that includes future days, so the end of the other plan shows as soon as a future termination is verified or a waiver is made, though its cause doesn't. A death that the other family reports shows too, as the end of that person's coverage, since otherwise they'd be charged for.
 - **Should choices survive the correction of an event?** A wrong event is rejected and reported again, and the changes that named it stop counting. If the new one's deadline has passed, they can't be made again. So correcting an old hire by one day erases the coverage that was chosen with it. The alternative is to let an administrator amend an event's date, or a birth date, and move its changes with it.
 - **May a choice be taken back within its deadline?** Today a new employee can use a plan for 30 days, waive it back to their first day, and be refunded in full. The alternative is to make each event's choices final.
-- **Which comes first, if a hire and a termination are on one day?** Today the hire does, so it's a job of one day, and a rehire has to be dated the day after the termination or later. The alternative is to treat it as unbroken employment.
 - **Do ids have to be unguessable?** They're counters, so their gaps tell an employee how many events, members and changes the whole staff has added.
 - **Should a large adjustment be spread out, or a refund have a time limit?** Today the next run takes or returns all of it, even for someone who has left.
 - **How do existing staff get their coverage when the service is first used?** Only through a window, since their hire is too old to permit a change. There's no import.

@@ -71,6 +71,8 @@ A verified divorce, death or termination ends coverage by itself, however late i
 
 A verified death counts in every family that lists the person, whichever reported it. If they're an employee, it ends their employment for good. Their plans run through that day for everyone on them, a change that would start afterwards gets 409 `not_employed`, and a survivor whom another family has enrolled moves to that plan the next day. Rejecting the death undoes all of that.
 
+When a hire and a termination share a day, employment is unbroken if a hire with an earlier date already has the employee employed on that day. Otherwise it's a job of one day. The order of reporting doesn't matter.
+
 ### When changes disagree
 Where two changes disagree about a day, the one that was made later wins, with one exception. A change that names an event gives way to a window's change for the same kind of plan when all of these hold:
 - The window's change was made first.

@@ -128,7 +128,17 @@ pub proof fn nobody_has_two_plans(
   claim not (one.covers(in_one, kind, day) and two.covers(in_two, kind, day))
 }
 
-// They've joined by a verified event, and haven't left since.
+spec fn is_hired_on(own: Family, member_id: Int, day: Day) -> Bool {
+  any hire in own.events {
+    hire.status is :verified
+      and hire.member_id == member_id
+      and hire.kind is :hire
+      and hire.occurred_on.day_number() == day
+  }
+}
+
+// They've joined by a verified event, and haven't left since, except on a later day when they were
+// terminated and rehired.
 spec fn is_in_family(own: Family, member_id: Int, day: Day) -> Bool {
   any joining in own.events {
     joining.status is :verified
@@ -140,6 +150,9 @@ spec fn is_in_family(own: Family, member_id: Int, day: Day) -> Bool {
             and leaving.member_id == member_id
             and leaving.kind is :termination | :divorce | :death {
           not (joining.occurred_on.day_number() <= leaving.occurred_on.day_number() < day)
+            or (leaving.kind is :termination
+              and joining.occurred_on.day_number() < leaving.occurred_on.day_number()
+              and is_hired_on(own, member_id, leaving.occurred_on.day_number()))
         }
       }
   }

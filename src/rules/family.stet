@@ -115,8 +115,19 @@ pub fn Family.shares_a_person(self, other: Family) -> Bool {
 pub fn Family.has(self, member_id: Int, day: Day) -> Bool {
   @events.any(joining => {
     joining.shows(member_id, :joins) and joining.day() <= day and not @events.any(leaving => {
-      leaving.shows(member_id, :leaves) and joining.day() <= leaving.day() < day
+      leaving.shows(member_id, :leaves)
+        and joining.day() <= leaving.day() < day
+        and not @is_unbroken(joining, leaving)
     })
+  })
+}
+
+// A job that began before the day of a termination goes on if there's a rehire on that day.
+fn Family.is_unbroken(self, joining: Event, leaving: Event) -> Bool {
+  leaving.kind is :termination and joining.day() < leaving.day() and @events.any(rehire => {
+    rehire.kind is :hire
+      and rehire.shows(leaving.member_id, :joins)
+      and rehire.day() == leaving.day()
   })
 }
 
