@@ -136,6 +136,34 @@ def check():
     assert all(len(member["periods"]) == 3 for member in history["members"])
 
 
+def check_longest_career():
+    """200 events, nearly all of them same-day rehires, and 1,000 changes, of which half give way."""
+    plans = [dict(name=name, kind="medical", monthly_cents=PRICES) for name in ["Silver", "Gold"]]
+    silver, gold = [call("POST", "/plans", plan)["id"] for plan in plans]
+    eve, next_year = TODAY + datetime.timedelta(days=9), TODAY + datetime.timedelta(days=10)
+    call("POST", "/windows", dict(opens_on=TODAY, closes_on=eve, coverage_starts_on=next_year))
+    path, _ = hire("CAREER", "2000-01-01")
+
+    def record(kind, on, **what):
+        event = call("POST", f"{path}/events", dict(kind=kind, occurred_on=on, **what))
+        return call("POST", f"/events/{event['id']}/verify", {})
+
+    def periods():
+        found = call("GET", f"{path}/coverage")["periods"]
+        return [(period["from"], period["through"], period["plan_id"]) for period in found]
+
+    for days_ago in reversed(range(99)):
+        on = TODAY - datetime.timedelta(days=days_ago)
+        record("termination", on)
+        rehire = record("hire", on)
+    for event_id, plan_id in [(None, gold)] * 500 + [(rehire["id"], silver)] * 500:
+        change(path, "choose_plan", "medical", event_id, plan_id=plan_id)
+    assert periods() == [(str(TODAY), str(eve), silver), (str(next_year), None, gold)]
+
+    record("death", TODAY, member_id=rehire["member_id"])
+    assert periods() == [(str(TODAY), str(TODAY), silver)]
+
+
 servers = []
 try:
     for port in PORTS:
@@ -143,6 +171,7 @@ try:
         servers.append(subprocess.Popen([os.environ["PROGRAM"]], env=settings))
         wait_until_up(port)
     check()
+    check_longest_career()
 finally:
     for server in servers:
         server.terminate()
