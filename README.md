@@ -83,6 +83,11 @@ The event's change then counts as if it had been made just before the first chan
 
 The rule's limit is that an event which happens after next year was chosen, other than a hire, doesn't give way. A change by it carries on into next year, and replaces that choice. Also, a window's change keeps only what it names. A waiver still drops the members who were added before it in this order, and choosing a plan in the window doesn't bring them back.
 
+## Limits
+- **Nothing corrects an event.** A wrong one is rejected and reported again, and the changes that named it stop counting. If the new one's deadline has passed, they can't be made again, so moving an old hire by one day erases the coverage that was chosen with it.
+- **Nothing spreads an adjustment.** The next run takes or returns all of it, however large or old it is, even for someone who has left.
+- **Nothing imports coverage.** Existing staff whose hire is too old to permit a change get theirs through a window, or by a later event.
+
 ## What's proved, and what's only tested
 The proofs are about the functions in src/rules/, for any families and plans that they're given. They stop at the database and at HTTP: loading the rows, passing them to those functions, saving the results and writing the replies are only tested. What the database checks is checked at run time, before each commit, whoever makes it.
 
@@ -92,11 +97,12 @@ The proofs are about the functions in src/rules/, for any families and plans tha
 - *Tested:* The table of what each event permits, and the other reasons for which NOTES.md refuses a change. Also that no change has to wait for its event to be verified, and that a full history never stops an administrator.
 
 **Who is covered**
-- *Proved:* A family has a plan just while the employee is employed and their latest choice that has taken effect is a plan, and it's that plan. A member is on it exactly when they joined by a verified event and haven't left, aren't a spouse or a child whose death any of the given families has had verified, aren't a child of 26 or more, are the employee or were added by a change that took effect and not dropped since, and aren't covered by a family that comes first. The tier matches who is covered. The check on each decision finds any day with two spouses, or with one person twice.
-- *Tested:* That a change has its event's status, that changes are loaded in the order they were made, and that a decision which fails that check is undone.
+- *Proved:* A change that gives way is placed just before the first change that it gives way to, and any other goes last. From the day that such a window's change starts, it doesn't alter the plan that this chose or waived, or whether a member whom this named is added.
+- *Proved:* A family has a plan just while the employee is employed and alive, and their last choice in that order that has taken effect is a plan, and it's that plan. A job goes on through a same-day termination and rehire just if it began on an earlier day. A member is on the plan exactly when they joined by a verified event and haven't left, have no verified death before that day among the deaths that were loaded, aren't a child of 26 or more, are the employee or were added by a change that took effect and not dropped since, and aren't covered by a family that comes first. The tier matches who is covered. The check on each decision finds any day with two spouses, or with one person twice.
+- *Tested:* That a change has its event's status, that changes are placed one by one in the order they were made, that each family is loaded with its members' deaths whichever family reported them, and that a decision which fails that check is undone.
 
 **One plan of a kind**
-- *Proved:* A family has at most one on a day. Two families never both cover one person, as long as each is given the other. However many families enroll a person, one of them does cover them, unless one has a verified death for them. Of the families that were loaded, each is given all that share a key with it.
+- *Proved:* A family has at most one on a day. Two families never both cover one person, as long as each is given the other. However many families enroll a person, one of them does cover them, unless they have a verified death. Of the families that were loaded, each is given all that share a key with it.
 - *Checked at run time:* Everyone who joined by a verified event has a key, and no two employees have the same one.
 - *Tested:* The query that finds the families to load. It all depends on administrators giving a person the same key each time, which nothing can check.
 
@@ -105,14 +111,14 @@ The proofs are about the functions in src/rules/, for any families and plans tha
 - *Tested:* That each period is as long as it can be, and the dates in the reply.
 
 **Money**
-- *Proved:* A day is priced at its plan and tier, by the latest prices that have begun. A month's premium is the sum of its days' shares, to the nearest cent. Every month and kind up to the run's is owed, and none after it. With a run's lines, what each employee in it was charged equals what they owe, for every month and kind. A statement's totals are the sums of their parts, and what's owed equals what's deducted, adjusted and pending, in all and for each month and kind.
+- *Proved:* A day is priced at its plan and tier, by the latest prices that have begun, and a day with no plan costs nothing. A month's premium is the sum of its days' shares, to the nearest cent. Every month and kind up to the run's is owed, and none after it. With a run's lines, what each employee in it was charged equals what they owe, for every month and kind. A statement's totals are the sums of their parts, and what's owed equals what's deducted, adjusted and pending, in all and for each month and kind.
 - *Checked at run time:* A run's saved totals equal its saved lines. Neither a run nor a line can be changed or deleted.
 - *Tested:* That a run takes in every employee, the query that adds up what they were charged, and charging once when runs race or crash. The proofs assume that every plan which was chosen has been loaded. That's tested by saving news of each kind at each point of a run, which also mustn't make the run start again.
 
 **Privacy**
-- *Proved:* Other families affect a family's coverage only through a person whom this family has enrolled too: whether one that comes first covers them, and whether their death has been verified.
+- *Proved:* Other families affect a family's coverage only through a person whom this family has enrolled too, who may be the employee: whether one that comes first covers them, and whether their death has been verified.
 - *Tested:* Each employee's routes are called as another employee. Scenes are played twice to show that no reply depends on the text of a key, or on any more of another family's choices than that. Keys are also looked for in refusals and in the log.
-- *What does show:* An employee who enrolls a shared person learns the days, past and future, on which another plan of that kind covers them first. They don't learn which plan, its tier, who else is on it or why it ends. If the other family reports that person's death, they see the coverage end on that day. Ids are counters, so their gaps show how many events, members and changes the whole staff has added. An administrator can tell that a key is taken. How long a reply takes isn't tested.
+- *What does show:* An employee who enrolls a shared person learns the days, past and future, on which another plan of that kind covers them first. They don't learn which plan, its tier, who else is on it or why it ends. If the other family reports that person's death, they see the coverage end on that day. An employee's own coverage shows their death too, whoever reported it. Ids are counters, so their gaps show how many events, members and changes the whole staff has added. An administrator can tell that a key is taken. How long a reply takes isn't tested.
 
 Generated steps also go to both the server and a day-by-day model (src/model.tests), with three families that share people, two kinds of plan, price changes, reversed decisions and payroll runs. The two have to agree on what's accepted, who is covered and what's charged.
 
