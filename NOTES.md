@@ -2,6 +2,7 @@
 
 ## Open questions for the owner
 - **Should a window's change also keep what it carried over?** Today it keeps only what it names. Someone who chooses Gold in the window and then waives this year by their hire has Gold next year, without the members whom they had added before. If all they did in the window was add a member, they have no plan next year. The alternative is for a window's change to fix the whole plan and its members as they stood.
+- **Should a change that gives way also lose to the ones made in between?** Today it does, since it moves ahead of them too. Someone who chooses in the window, then waives by a later event, and then is rehired in December and chooses a plan by that hire, has no plan. The alternative is for it to give way only from the day that the window's change starts.
 - **Should a death that another family reported end a marriage?** Today it ends the spouse's coverage, but the survivor's next marriage gets 409 `two_spouses` until the death is recorded in their own family too. The alternative has to say what happens to that marriage if the death is then rejected.
 
 ## Rules that must always hold
