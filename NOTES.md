@@ -1,9 +1,8 @@
 # Notes
 
 ## Open questions for the owner
-- **Should a window's change also keep what it carried over?** Today it keeps only what it names. Someone who chooses Gold in the window and then waives this year by their hire has Gold next year, without the members whom they had added before. If all they did in the window was add a member, they have no plan next year. The alternative is for a window's change to fix the whole plan and its members as they stood.
-- **Should a change that gives way also lose to the ones made in between?** Today it does, since it moves ahead of them too. Someone who chooses in the window, then waives by a later event, and then is rehired in December and chooses a plan by that hire, has no plan. The alternative is for it to give way only from the day that the window's change starts.
-- **Should a death that another family reported end a marriage?** Today it ends the spouse's coverage, but the survivor's next marriage gets 409 `two_spouses` until the death is recorded in their own family too. The alternative has to say what happens to that marriage if the death is then rejected.
+- **Should a fault that's already on record stop a correction?** Today it doesn't, since the correction didn't bring it about, unless the faulty event is one whose date moves. So a divorce whose marriage was rejected stops no other correction, but moving that divorce gets 409 `not_joined` until the marriage is verified again. The alternative is to let it move anywhere.
+- **Should a decision be refused if a correction has put a leaving before the joining?** A correction ignores rejected events, so a marriage can be moved past a rejected divorce. Today, verifying that divorce gets 409 `not_joined` until one of the dates is corrected, to keep rule 4. The alternative is to accept it, and then it ends nothing and the spouse stays covered.
 
 ## Rules that must always hold
 1. My benefits change outside the annual window only if I have a timely event that permits that kind of change.
@@ -11,21 +10,27 @@
 3. My deductions plus my adjustments equal the premiums that I owe, to the cent, and payroll never rewrites what it has taken. Late news shows as pending until the next run.
 4. Nobody is covered by an event that isn't verified, after they've left the family, or past the age limit. Nobody, employee or not, is covered or owes a premium for a day after their verified death.
 5. I pay the price of the tier that matches who was covered on each day.
-6. No other employee can see or change my family's benefits, and only an administrator verifies an event.
+6. No other employee can see or change my family's benefits, and only an administrator verifies an event or makes a correction. A correction tells me no more of another family than a corrected birth date.
 7. No reply or log shows a `person_key`.
 8. What I chose for next year isn't undone by a change for an earlier day that names my hire, or an event that had already happened when I chose.
+9. My coverage depends on the dates as they now stand, and not on the corrections that led there. Correcting a date and correcting it back leaves coverage and premiums as they were.
+10. No change counts that was made after its event's corrected deadline.
+11. No date or name changes without a lasting entry, and one person never has two birth dates.
 
 ## Other rules
 - A spouse or a child joins a family only by a marriage, a birth or an adoption, so one from years ago is reported with its real date. A stepchild is reported as an adoption. Joining doesn't put anyone on a plan.
 - Only a hire or a termination may be reported ahead of time. Dates and months are in the years 1900 to 2199.
 - A deadline goes by the day of the change, and not the day that its event is verified. An event that permits adding or dropping permits it for any spouse or child.
+- A change that names an event starts on that event's date as it now stands. It's lapsed while its `made_on` is after that date's deadline, whatever the event's status, and then it isn't a plan to add a member to either. No other reason for refusing it is judged again.
+- A corrected birth date reaches every member with the same `person_key`, and their birth events. A spouse or a child who is pending or rejected has no key, so theirs is corrected by itself, and has to match before they can be given that key.
+- A correction is refused if it brings about a date in the future, a joining before a birth, a leaving before a joining, two spouses or one person twice. A rejected joining can't come before a birth either.
 - A choice may be taken back within its deadline, with a full refund.
 - The age limit is 26, for every plan. A child is covered through the day before that birthday, which is March 1 for one born on February 29.
 - A person who is in two employees' families is covered by their own plan, if they work here and have one, and otherwise by the family that reported them first. The other family's change is accepted, and takes effect on any day that the first doesn't cover them.
 - Coverage runs through the day of a divorce, a death or a termination. A waiver or a drop starts on the first day without coverage.
 - A death goes by the `person_key` of the member whom it names, so it reaches other families only while that member has one.
-- An administrator can reverse a decision at any time, and coverage and charges follow. A wrong event is rejected and reported again. Verifying one again corrects its `person_key`.
-- A decision is refused if it would leave two spouses, or one person twice, in a family on one day. A key is refused if someone with another birth date has it, and an employee's if another employee does.
+- An administrator can reverse a decision at any time, and coverage and charges follow. A wrong date is corrected, and an event of the wrong kind or about the wrong member is rejected and reported again. Verifying one again corrects its `person_key`.
+- A decision is refused if it would leave two spouses, or one person twice, in a family on one day. Verifying a leaving or a joining is refused if a verified leaving would come before all of that member's joinings, even the rejected ones. A key is refused if someone with another birth date has it, and an employee's if another employee does.
 - Rejecting a marriage, a birth or an adoption removes that member's key, so verifying it again needs one.
 - Choices carry on from year to year. Changes that give way to the same window's change count in the order that they were made.
 - Switching plans keeps the members. Waiving drops them all, and they have to be added again.

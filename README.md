@@ -81,10 +81,13 @@ Where two changes disagree about a day, the one that was made later wins, with o
 
 The event's change then counts as if it had been made just before the first change that it gives way to, both for coverage and for whether a member can be added. So a new hire who chooses Gold in the window, and then Basic by her hire, has Basic this year and Gold next year. `GET /employees/:id/changes` still lists them in the order they were made.
 
-The rule's limit is that an event which happens after next year was chosen, other than a hire, doesn't give way. A change by it carries on into next year, and replaces that choice. Also, a window's change keeps only what it names. A waiver still drops the members who were added before it in this order, and choosing a plan in the window doesn't bring them back.
+The rule's limit is that an event which happens after next year was chosen, other than a hire, doesn't give way. A change by it carries on into next year, and replaces that choice.
 
 ## Limits
 - **Nothing corrects an event.** A wrong one is rejected and reported again, and the changes that named it stop counting. If the new one's deadline has passed, they can't be made again, so moving an old hire by one day erases the coverage that was chosen with it.
+- **A window's change keeps only what it names.** Someone who chooses Gold in the window and then waives this year by their hire has Gold next year, without the members whom they had added before. If all they did in the window was add a member, they have no plan next year.
+- **A change that gives way also loses to those made in between,** since it moves ahead of them too. Someone who chooses in the window, then waives by a later event, and then is rehired in December and chooses a plan by that hire, has no plan.
+- **A death ends a marriage only in the family that records it.** It ends the spouse's coverage everywhere, but the survivor's next marriage gets 409 `two_spouses` until the death is recorded in their own family too.
 - **Nothing spreads an adjustment.** The next run takes or returns all of it, however large or old it is, even for someone who has left.
 - **Nothing imports coverage.** Existing staff whose hire is too old to permit a change get theirs through a window, or by a later event.
 
