@@ -175,10 +175,11 @@ Changes is tables.Shared { name = "benefit_change" }
 
 pub data ChangeRow is Row { employee_id: Int, change: Change }
 
-// A change has the status of its event. One that was made in a window needs no verifying.
+// A change has the status of its event. One that was made in a window needs no verifying. The rest
+// is as it was made, and `Change.as_it_stands` brings that up to date.
 pub fn changes(reach: Reach) -> sql.Rows<ChangeRow> {
   """
-    select benefit_change.*, coalesce(event.status, 'verified') as status
+    select benefit_change.*, coalesce(event.status, 'verified') as status, false as lapsed
     from {Changes.rows()} left join {Events.rows()} on event.id = benefit_change.event_id
     where benefit_change.employee_id = any({reach.employee_ids})
     """

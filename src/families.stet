@@ -22,7 +22,7 @@ pub fn load_all(edit tx: Tx, reach: Reach) -> Map<Int, Family> {
 
   for row in tx.all<ChangeRow>("select * from {access.changes(reach)} order by id") {
     edit own = families.get_or_insert(row.employee_id, Family {})
-    elections.add_latest(edit own.changes, row.change, own.events)
+    elections.add_latest(edit own.changes, row.change.as_it_stands(own.events), own.events)
   }
 
   for row in tx.all<DeathRow>("select * from {access.deaths(reach)}") {

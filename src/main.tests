@@ -419,6 +419,7 @@ test "outside the window, a change needs the employee's own timely event that pe
     expect outcome(ann.waive(loss.int_at("id"))) == "409 not_permitted"
     chosen = ann.choose(plan, loss.int_at("id"))
     expect chosen.text_at("starts_on") == "2027-01-30" and chosen.text_at("status") == "pending"
+    expect chosen.json_at("lapsed") == "false"
 
     _ = reject(loss)
     expect outcome(ann.choose(plan, loss.int_at("id"))) == "409 event_rejected"

@@ -222,6 +222,7 @@ pub proof fn a_plan_was_chosen(household: Household, kind: PlanKind, day: Day) {
   claim if household.cover_on(kind, day) is some(found) {
     any change in household.own.changes {
       change.status is :verified
+        and not change.lapsed
         and change.kind == kind
         and change.plan_id == found.plan_id
         and change.starts_on.day_number() <= day

@@ -66,6 +66,15 @@ test "a member or a change counts only once its event is verified" {
   expect on(own, "2027-03-01") == "10 employee_and_children [1, 3]"
 }
 
+test "a change that has lapsed counts for nothing" {
+  var own = whole_family()
+  own.changes.push(drop(cy, "2027-01-01"))
+  from = "2027-02-01"
+  late = each(choose(11, from), waive(from), add(cy, from), drop(kit, from))
+  own.changes.push(elections.Change { ..late, lapsed: true })
+  expect on(own, "2027-03-01") == "10 employee_and_children [1, 3]"
+}
+
 test "a baby who is added in December stays on the plan that was chosen in November" {
   var own = whole_family("2027-12-10")
   own.changes = [choose(10, "2027-01-01"), choose(11, "2028-01-01"), add(kit, "2027-12-10")]

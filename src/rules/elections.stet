@@ -20,11 +20,48 @@ pub data Change is Json, Row {
   made_on: Date,
   starts_on: Date,
   status: Status,  // that of its event, or verified if it was made in a window
+  lapsed: Bool,    // It was made after its event's corrected deadline.
 }
   where (plan_id is not none) == (action is :choose_plan),
     (member_id is not none) == (action is :add_member | :drop_member)
 
 pub fn Change.first_day(self) -> Day { @starts_on.day_number() }
+
+// A change is saved as it was made, but follows its event's date. `events` are the family's.
+pub fn Change.as_it_stands(self, events: [Event]) -> Change {
+  claim result == Change { ..self, starts_on: result.starts_on, lapsed: result.lapsed }
+  claim if events.any(event => @event_id == event.id) {
+    any event in events {
+      @event_id == event.id
+        and result.starts_on == event.occurred_on
+        and result.lapsed
+          == (@made_on.day_number() - event.occurred_on.day_number()
+            > (if event.kind is :birth | :adoption { 60 } else { 30 }))
+    }
+  } else {
+    result == self
+  }
+
+  // No correction buys coverage for the distant past.
+  claim result == self or result.lapsed or result.first_day() >= @made_on.day_number() - 60
+
+  event = events.first_where(event => @event_id == event.id) else return self
+  Change {
+    ..self,
+    starts_on: event.occurred_on,
+    lapsed: permission.is_past_deadline(event, @made_on),
+  }
+}
+
+// So correcting a date, and correcting it back, leaves each change as it was.
+pub proof fn earlier_dates_leave_no_trace(change: Change, earlier: [Event], current: [Event]) {
+  require current.any(event => change.event_id == event.id)
+
+  claim change.as_it_stands(earlier).as_it_stands(current) == change.as_it_stands(current)
+}
+
+fn Change.counts(self) -> Bool { @status is :verified and not @lapsed }
+fn Change.may_count(self) -> Bool { @status is not :rejected and not @lapsed }
 
 fn Change.sets_plan(self, kind: PlanKind, day: Day) -> Bool {
   @kind == kind and @first_day() <= day and @action is :choose_plan | :waive
@@ -36,7 +73,7 @@ fn Change.sets_member(self, member_id: Int, kind: PlanKind, day: Day) -> Bool {
 }
 
 spec fn Change.has_taken_effect(self, kind: PlanKind, day: Day) -> Bool {
-  @status is :verified and @kind == kind and @starts_on.day_number() <= day
+  @status is :verified and not @lapsed and @kind == kind and @starts_on.day_number() <= day
 }
 
 // The plan was chosen, and no later change has chosen another or waived it.
@@ -76,23 +113,21 @@ pub fn chosen_plan(changes: [Change], kind: PlanKind, day: Day) -> Int? {
     (result == plan_id) == was_last_chosen(changes, plan_id, kind, day)
   }
 
-  changes.last_where(change => change.status is :verified and change.sets_plan(kind, day))?.plan_id
+  changes.last_where(change => change.counts() and change.sets_plan(kind, day))?.plan_id
 }
 
 pub fn is_added(changes: [Change], member_id: Int, kind: PlanKind, day: Day) -> Bool {
   claim result == was_added_and_kept(changes, member_id, kind, day)
 
-  latest = changes.last_where(change => {
-    change.status is :verified and change.sets_member(member_id, kind, day)
-  })
+  latest =
+    changes.last_where(change => { change.counts() and change.sets_member(member_id, kind, day) })
 
   latest is some(change) and change.action is :add_member
 }
 
 // Whether there would be a plan on that day if every pending event were verified.
 pub fn expects_plan(changes: [Change], kind: PlanKind, day: Day) -> Bool {
-  latest =
-    changes.last_where(change => change.status is not :rejected and change.sets_plan(kind, day))
+  latest = changes.last_where(change => change.may_count() and change.sets_plan(kind, day))
   latest is some(change) and change.action is :choose_plan
 }
 

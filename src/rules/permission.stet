@@ -30,10 +30,13 @@ table days_allowed(kind: EventKind) -> Int {
   else                => 30
 }
 
+pub fn is_past_deadline(event: Event, date: Date) -> Bool {
+  date.day_number() - event.day() > days_allowed(event.kind)
+}
+
 // Someone who is about to be hired can choose before their first day.
 fn is_timely(event: Event, today: Date) -> Bool {
-  days_since = today.day_number() - event.day()
-  days_since <= days_allowed(event.kind) and (days_since >= 0 or event.kind is :hire)
+  not is_past_deadline(event, today) and (event.day() <= today.day_number() or event.kind is :hire)
 }
 
 // This says again what `is_timely` does, so that a slip in one can't change both.

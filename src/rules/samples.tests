@@ -34,6 +34,7 @@ fn change(
     made_on: date(from),
     starts_on: date(from),
     status,
+    lapsed: false,
   }
 }
 
