@@ -2,9 +2,10 @@
 // functions, so a handler can't forget to narrow it to what its caller may see.
 
 import error
+import json { Json }
 import keys
 import sql { Row }
-import time { YearMonth }
+import time { Date, YearMonth }
 import server/auth
 import server/db { Tx }
 import server/http { MaybeStaff, Staff }
@@ -199,6 +200,42 @@ pub fn new_changes(insider: Insider, permit: Permit) -> sql.Writable<Changes, sq
     :event(event) => permitted.restrict_to("event_id = {event.id} and window_id is null")
   }
 }
+
+pub type Corrections {}
+Corrections is tables.Shared { name = "correction" }
+
+pub type Field = occurred_on | born_on | name
+pub Field is Json, Row
+
+pub data Entry is Json {
+  id: Int,
+  event_id: Int?,
+  member_id: Int?,
+  field: Field,
+  from: Text,
+  to: Text,
+  corrected_on: Date,
+  reason: Text?,  // only for administrators
+  by: Int?,       // only for administrators
+}
+
+pub Entry is Row {
+  from as "old_value"
+  to as "new_value"
+  by as "admin_id"
+}
+
+// A reason may be about another family, so only an administrator sees it, or who gave it.
+pub fn corrections(insider: Insider) -> sql.Rows<Entry> {
+  """
+    select id, event_id, member_id, field, old_value, new_value, corrected_on,
+      case when {insider.is_admin} then reason end as reason,
+      case when {insider.is_admin} then admin_id end as admin_id
+    from {Corrections.rows()} where employee_id = {insider.employee_id}
+    """
+}
+
+pub fn new_corrections(_: Admin) -> sql.Writable<Corrections, sql.Everyone> { Corrections.rows() }
 
 // ## Payroll
 

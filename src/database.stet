@@ -199,5 +199,42 @@ pub Migrations is db.Schema {
         alter table account add constraint token_is_a_setting check (id <> 1 or token_hash is null)
         """,
     ),
+
+    // An older build would start each change on the day that was saved, and count lapsed ones.
+    db.step(
+      "create_correction",
+      """
+        create table correction (
+          id bigserial primary key,
+          employee_id bigint not null,
+          event_id bigint,
+          member_id bigint,
+          field text not null,
+          old_value text not null,
+          new_value text not null check (new_value <> old_value),
+          corrected_on date not null,
+          reason text not null,
+          admin_id bigint not null references account,
+          check ((event_id is not null) = (field = 'occurred_on')),
+          check ((member_id is not null) = (field in ('born_on', 'name'))),
+          foreign key (employee_id, event_id) references event (employee_id, id),
+          foreign key (employee_id, member_id) references member (employee_id, id));
+        create index correction_by_employee on correction (employee_id, id)
+        """,
+    ).block_rollback(),
+    db_rules.on_update("correction_is_final", "correction", "false"),
+    db_rules.on_delete("correction_is_kept", "correction", "false"),
+
+    // Only the latest entry will do, or one could be used again after it was corrected back.
+    db_rules.on_update(
+      "new_name_has_entry",
+      "member",
+      """
+        new.name = old.name
+        or (select old_value = old.name and new_value = new.name from correction
+          where correction.employee_id = new.employee_id and member_id = new.id and field = 'name'
+          order by id desc limit 1)
+        """,
+    ),
   ]
 }

@@ -6,7 +6,7 @@ import ./rules/cover { Household }
 import ./rules/elections
 import ./rules/family { Event, Family, Member }
 
-data MemberRow is Row { employee_id: Int, member: Member }
+pub data MemberRow is Row { employee_id: Int, member: Member }
 data EventRow is Row { employee_id: Int, event: Event }
 
 // Returns each family by its employee's id.

@@ -16,6 +16,7 @@ import server/http
 import ./access { Role }
 import ./accounts
 import ./changes
+import ./corrections
 import ./coverage
 import ./database
 import ./employees
@@ -34,6 +35,7 @@ fn add_routes(edit router: http.Router<Text>) {
   events.add_routes(edit router)
   verification.add_routes(edit router)
   changes.add_routes(edit router)
+  corrections.add_routes(edit router)
   coverage.add_routes(edit router)
   payroll.add_routes(edit router)
   statements.add_routes(edit router)

@@ -1452,6 +1452,91 @@ test "a first hire with a same-day termination is a job of one day" {
   })
 }
 
+// ## Correcting a name
+
+fn correct_member(id: Int, name: Str) -> Reply {
+  admin()
+    .post("/members/{id}/correct", json.object().put("name", name).put("reason", "Typo").finish())
+}
+
+const nothing_lapsed: Str = `{"lapsed":[],"restored":[]}`
+
+fn Employee.entries(self) -> List<Text> {
+  page = @get("/corrections")
+  List.filled_by(page.int_at("items.size"), at => {
+    ["field", "from", "to"].map(name => page.text_at("items.{at}.{name}")).join(" ")
+  })
+}
+
+test "a corrected name leaves an entry, whose reason and author only administrators see" {
+  with_server(() => {
+    (ann, bo) = (hire("ann"), hire("bo"))
+    hal = sign_in("hal", admin().post("/admins", `{"name":"Hal"}`).int_at("id"))
+    for _ in 0..2 {
+      expect hal.post("/members/1/correct", `{"name":"Anne","reason":"Passport"}`).body
+        == nothing_lapsed
+    }
+
+    expect ann.get("").text_at("members.0.name") == "Anne"
+    entry =
+      `{"id":1,"member_id":1,"field":"name","from":"ann","to":"Anne","corrected_on":"2027-03-01"`
+    expect ann.get("/corrections").json_at("items") == "[{entry}}]"
+    expect ann.by_admin().get("/corrections").json_at("items.0")
+      == entry + `,"reason":"Passport","by":4}`
+    expect bo.entries() == [] and bo.client.get("{ann.path}/corrections").status() == 404
+
+    // Only her own name is the one in the list of employees.
+    kit = ann.report_joining("birth", "2027-03-01", "Kit", "2027-03-01").int_at("member_id")
+    expect correct_member(kit, name: "Kitt").status() == 200
+    expect admin().get("/employees").json_at("items")
+      == `[{"id":2,"name":"Anne"},{"id":3,"name":"bo"}]`
+  })
+}
+
+test "a family's entries come in pages, oldest first" {
+  with_server(() => {
+    ann = hire("ann")
+    for name in ["C", "A", "B"] { _ = correct_member(ann.member_id, name: name) }
+
+    expect ann.entries() == ["name ann C", "name C A", "name A B"]
+    first = ann.get("/corrections?limit=2")
+    rest = ann.get("/corrections?after={first.text_at("next")}")
+    expect first.int_at("items.size") == 2 and rest.int_at("items.size") == 1
+    expect rest.text_at("items.0.to") == "B"
+  })
+}
+
+test "a correction needs an administrator, a value and a reason of 1 to 200 characters" {
+  with_server(() => {
+    ann = hire("ann")
+    (rows, field, value) = ("members", "name", "Anne")
+    (path, body) = ("/{rows}/1/correct", json.object().put(field, value))
+    longest = body.put("reason", "é".repeat(200)).finish()
+    expect ann.client.post(path, longest).status() == 403
+    expect admin().post("/{rows}/99/correct", longest).status() == 404
+    expect admin().post(path, `{"reason":"Typo"}`).status() == 400
+    expect admin().post(path, longest.replace(value, "")).status() == 400
+    expect admin().post(path, body.finish()).status() == 400
+    for size in [0, 201] {
+      expect admin().post(path, body.put("reason", "x".repeat(size)).finish()).status() == 400
+    }
+
+    expect ann.entries() == [] and admin().post(path, longest).status() == 200
+  })
+}
+
+test "the database keeps every entry, and refuses a new name that has none of its own" {
+  with_server(() => {
+    ann = hire("ann")
+    expect send_sql(["update member set name = 'Anne'"]).contains("new_name_has_entry")
+    for name in ["Anne", "ann"] { _ = correct_member(ann.member_id, name: name) }
+
+    expect send_sql(["update member set name = 'Anne'"]).contains("new_name_has_entry")
+    expect send_sql(["update correction set reason = 'None'"]).contains("correction_is_final")
+    expect send_sql(["delete from correction"]).contains("correction_is_kept")
+  })
+}
+
 // ## Against the model
 // Three employees share people, on two kinds of plan. Each step goes to both the server and
 // model.tests, which have to agree on whether it's accepted, on who is covered and on what's owed.
@@ -1876,6 +1961,7 @@ fn set_up_employee(name: Str) -> Customer {
   }
 
   _ = employee.get("/coverage/2027-03-01")
+  _ = correct_member(birth.int_at("member_id"), name: "{name} the second")
 
   Customer {
     people: [employee.client],
@@ -1885,6 +1971,7 @@ fn set_up_employee(name: Str) -> Customer {
       "/accounts/*",
       "/employees",
       "/events/*",
+      "/members/*",
       "/payroll-runs/*",
       "POST /plans",
       "PUT /plans/*",
