@@ -1,7 +1,6 @@
 // Employees report life events.
 import error
 import json { Json }
-import time { Date }
 import server/db { Tx }
 import server/http { Created }
 import server/row
@@ -55,7 +54,8 @@ fn report(insider: Insider, edit tx: Tx, new: Report) -> Created<Event> {
   }
 
   // Otherwise it would end nothing, and the premiums would go on.
-  if new.kind.effect is :leaves and not has_joined_by(found, member_id, new.occurred_on) {
+  if new.kind.effect is :leaves
+      and not found.has_joined_by(member_id, new.occurred_on.day_number()) {
     fail error.conflict("They hadn't joined by that day.", code: "not_joined")
   }
 
@@ -100,13 +100,4 @@ fn employee(found: Family, new: Report) -> Int {
   }
 
   found.employee().id
-}
-
-fn has_joined_by(found: Family, member_id: Int, date: Date) -> Bool {
-  found.events.any(event => {
-    event.member_id == member_id
-      and event.kind.effect is :joins
-      and event.status is not :rejected
-      and event.occurred_on <= date
-  })
 }

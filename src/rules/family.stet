@@ -146,6 +146,16 @@ pub proof fn a_rehire_keeps_the_job(own: Family, rehire: Event) {
   claim own.has(id, day + 1)
 }
 
+// Whether that member joins on or before that day, by an event that isn't rejected.
+pub fn Family.has_joined_by(self, member_id: Int, day: Day) -> Bool {
+  @events.any(event => {
+    event.member_id == member_id
+      and event.kind.effect is :joins
+      and event.status is not :rejected
+      and event.day() <= day
+  })
+}
+
 // Whether that member has a verified death before that day.
 pub fn Family.has_lost(self, member: Member, day: Day) -> Bool {
   @deaths.any(death => {
