@@ -145,7 +145,7 @@ pub type Events {}
 
 Events is tables.Shared {
   name = "event"
-  fixed = ["employee_id", "occurred_on"]
+  fixed = ["employee_id"]
 }
 
 pub fn events(reach: Reach) -> sql.Rows<Events> {

@@ -11,6 +11,10 @@ import ./accounts { Name }
 import ./calendar
 import ./employees { Paging }
 import ./families { MemberRow }
+import ./rules/days { NearDate }
+import ./rules/family { Event, Family, Member }
+import ./rules/revision { Fault, Revision }
+import ./verification
 
 pub fn add_routes(edit router: http.Router<Text>) {
   router.query("GET /employees/:employee_id/corrections", list_corrections)
@@ -52,13 +56,105 @@ fn record(admin: Admin, edit tx: Tx, made: Edit, note: Note) {
 // The ids of the changes that a correction made lapse, or count again.
 data Outcome is Json { lapsed: List<Int> = [], restored: List<Int> = [] }
 
-data MemberCorrection is Json { name: Name, reason: Reason }
+data MemberCorrection is Json { name: Name? = none, born_on: NearDate? = none, reason: Reason }
 
 fn correct_member(admin: Admin, edit tx: Tx, id: Int, new: MemberCorrection) -> Outcome {
+  if new.name is none and new.born_on is none {
+    fail error.bad_request("Give a name, a born_on or both.")
+  }
+
   found = error.found(tx.find<MemberRow>(access.all_members(admin), id))
   note = Note { reason: new.reason, corrected_on: calendar.today() }
-  set_name(admin, edit tx, found, new.name, note)
-  Outcome {}
+  var outcome = Outcome {}
+  if new.born_on is some(date) {
+    outcome = correct_birth(admin, edit tx, found.member, date, note)
+  }
+
+  // This comes last, so that it doesn't show in the ids of another family's entries.
+  if new.name is some(name) { set_name(admin, edit tx, found, name, note) }
+  outcome
+}
+
+// A birth date is one fact, so it's corrected in every family that lists the person.
+fn correct_birth(admin: Admin, edit tx: Tx, person: Member, date: Date, note: Note) -> Outcome {
+  employee_ids = tx.all<Int>("""
+    select employee_id from {access.all_members(admin)}
+    where id = {person.id} or person_key = {person.person_key}
+    """)
+
+  before = families.load_all(edit tx, access.reach_of(admin, employee_ids))
+  for employee_id, own in before {
+    for member in own.members {
+      if member.id != person.id and not member.is_same_person(person) { continue }
+
+      for birth in own.events.filter(
+        event => event.member_id == member.id and event.kind is :birth
+      ) {
+        set_occurred_on(admin, edit tx, employee_id, birth, date, note)
+      }
+
+      set_born_on(admin, edit tx, employee_id, member, date, note)
+    }
+  }
+
+  judge(admin, edit tx, before, note.corrected_on)
+}
+
+// Compares these families with what they've become. Failing here undoes the whole correction.
+fn judge(admin: Admin, edit tx: Tx, before: Map<Int, Family>, today: Date) -> Outcome {
+  all = families.load_all(edit tx, access.reach_of(admin, before.keys())).map((id, after) => {
+    Revision { before: before.get(id) else panic("it was loaded before"), after }
+  })
+
+  if revision.first_fault(all, today) is some(fault) { fail explain(fault) }
+  for one in all { verification.check_no_clash(one.after) }
+
+  Outcome {
+    lapsed: all.flat_map(one => one.lapsed()).sorted(),
+    restored: all.flat_map(one => one.restored()).sorted(),
+  }
+}
+
+fn explain(fault: Fault) -> error.Error {
+  match fault {
+    :in_the_future => error.bad_request("That hasn't happened yet.", code: "in_the_future")
+    :wrong_birth_date =>
+      error.bad_request("Someone would join before they were born.", code: "wrong_birth_date")
+    :not_joined => error.conflict("Someone would leave before they had joined.", code: "not_joined")
+  }
+}
+
+// ## Saving a value
+// The database refuses each of these updates without its entry.
+
+fn set_occurred_on(
+  admin: Admin,
+  edit tx: Tx,
+  employee_id: Int,
+  event: Event,
+  date: Date,
+  note: Note,
+) {
+  (id, from, to) = (event.id, "{event.occurred_on}", "{date}")
+  if from == to { return }
+
+  record(admin, edit tx, Edit { employee_id, id, field: :occurred_on, from, to }, note)
+  tx.execute("update {access.all_events(admin)} set occurred_on = {date} where id = {id}")
+}
+
+fn set_born_on(
+  admin: Admin,
+  edit tx: Tx,
+  employee_id: Int,
+  member: Member,
+  date: Date,
+  note: Note,
+) {
+  (id, from, to) = (member.id, "{member.born_on}", "{date}")
+  if from == to { return }
+
+  record(admin, edit tx, Edit { employee_id, id, field: :born_on, from, to }, note)
+  tx.execute("update {access.all_members(admin)} set born_on = {date} where id = {id}")
 }
 
 fn set_name(admin: Admin, edit tx: Tx, found: MemberRow, name: Name, note: Note) {

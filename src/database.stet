@@ -236,5 +236,38 @@ pub Migrations is db.Schema {
           order by id desc limit 1)
         """,
     ),
+    db_rules.on_update(
+      "new_birth_date_has_entry",
+      "member",
+      """
+        new.born_on = old.born_on
+        or (select old_value = to_char(old.born_on, 'YYYY-MM-DD')
+            and new_value = to_char(new.born_on, 'YYYY-MM-DD')
+          from correction
+          where correction.employee_id = new.employee_id and member_id = new.id and field = 'born_on'
+          order by id desc limit 1)
+        """,
+    ),
+    db_rules.on_update(
+      "event_sets_only_its_status_or_has_entry",
+      "event",
+      """
+        new.kind = old.kind and new.member_id = old.member_id and new.reported_on = old.reported_on
+        and (new.occurred_on = old.occurred_on
+          or (select old_value = to_char(old.occurred_on, 'YYYY-MM-DD')
+              and new_value = to_char(new.occurred_on, 'YYYY-MM-DD')
+            from correction where correction.employee_id = new.employee_id and event_id = new.id
+            order by id desc limit 1))
+        """,
+    ),
+    db_rules.drop("event_changes_only_its_status"),
+    db_rules.always(
+      "person_has_one_birth_date",
+      "member",
+      """
+        not exists (select from member same
+          where same.person_key = member.person_key and same.born_on <> member.born_on)
+        """,
+    ),
   ]
 }

@@ -1454,9 +1454,11 @@ test "a first hire with a same-day termination is a job of one day" {
 
 // ## Correcting a name
 
-fn correct_member(id: Int, name: Str) -> Reply {
-  admin()
-    .post("/members/{id}/correct", json.object().put("name", name).put("reason", "Typo").finish())
+fn correct_member(id: Int, name: Str? = none, born_on: Str? = none) -> Reply {
+  var body = json.object().put("reason", "Typo")
+  if name is some(given) { body = body.put("name", given) }
+  if born_on is some(given) { body = body.put("born_on", given) }
+  admin().post("/members/{id}/correct", body.finish())
 }
 
 const nothing_lapsed: Str = `{"lapsed":[],"restored":[]}`
@@ -1534,6 +1536,109 @@ test "the database keeps every entry, and refuses a new name that has none of it
     expect send_sql(["update member set name = 'Anne'"]).contains("new_name_has_entry")
     expect send_sql(["update correction set reason = 'None'"]).contains("correction_is_final")
     expect send_sql(["delete from correction"]).contains("correction_is_kept")
+  })
+}
+
+// ## Correcting a birth date
+
+// Their child has been on their plan since January 1. Returns the birth.
+fn Employee.has_had_child(self, name: Str, born_on: Str) -> Reply {
+  birth = verify(@report_joining("birth", born_on, name, born_on), name.upper_ascii())
+  @save_january(:add_member, none, birth.int_at("member_id"))
+  birth
+}
+
+fn Employee.all_shown(self) -> List<Text> {
+  ["", "/changes", "/coverage", "/statement", "/corrections"].map(rest => @get(rest).body)
+}
+
+test "a birth date is corrected in every family, and a name only in one" {
+  with_plans_on("2027-06-20", () => {
+    (gus, ivy) = (on_basic_since_january("gus"), on_basic_since_january("ivy"))
+    (his, hers) = (gus.has_had_child("Kit", "2001-06-10"), ivy.has_had_child("Kit", "2001-06-10"))
+    expect gus.plans_of(1) == ["2027-01-01 2027-06-09 {basic_id}"]
+
+    expect correct_member(hers.int_at("member_id"), "Kitt", "2001-09-10").body == nothing_lapsed
+    for (parent, name) in [(gus, "Kit"), (ivy, "Kitt")] {
+      family = parent.get("")
+      expect family.text_at("members.1.name") == name
+      expect family.text_at("members.1.born_on") == "2001-09-10"
+      expect family.text_at("events.1.occurred_on") == "2001-09-10"
+    }
+
+    expect gus.plans_of(1) == ["2027-01-01 2027-09-09 {basic_id}"]
+    expect spans(ivy.get("/coverage"), "periods", "tier") == ["2027-01-01 null employee_only"]
+    expect gus.entries() == ["occurred_on 2001-06-10 2001-09-10", "born_on 2001-06-10 2001-09-10"]
+    expect ivy.entries() == gus.entries() + ["name Kit Kitt"]
+
+    listed = gus.get("/corrections")
+    expect listed.int_at("items.0.event_id") == his.int_at("id")
+    expect listed.int_at("items.1.member_id") == his.int_at("member_id")
+    expect not listed.body.contains(`"reason"`) and not listed.body.contains(`"by"`)
+    expect gus.client.get("{ivy.path}/corrections").status() == 404
+  })
+}
+
+test "a birth date lapses and restores changes in every family, which are listed by id" {
+  with_server(() => {
+    parents = [enrolled("ann"), enrolled("bo")]
+    births = parents.map(
+      parent => verify(parent.report_joining("birth", "2027-02-01", "Kit", "2027-02-01"), "KIT")
+    )
+    for at in [1, 0, 1] {
+      _ = parents[at].add(births[at].int_at("member_id"), births[at].int_at("id"))
+    }
+
+    kit = births[0].int_at("member_id")
+    expect correct_member(kit, born_on: "2026-12-30").body == `{"lapsed":[3,4,5],"restored":[]}`
+    expect covering_a_child(parents) == []
+    expect correct_member(kit, born_on: "2026-12-29").body == nothing_lapsed
+    expect correct_member(kit, born_on: "2026-12-31").body == `{"lapsed":[],"restored":[3,4,5]}`
+    expect covering_a_child(parents) == ["ann"]
+  })
+}
+
+test "a birth date that doesn't fit one family is refused in all, by the first fault in any" {
+  with_server(() => {
+    (ann, bo) = (enrolled("ann"), enrolled("bo"))
+    kit = verify(ann.report_joining("birth", kits_birthday, "Kit", kits_birthday), "KIT")
+      .int_at("member_id")
+    _ = [ann.report_leaving("death", "2027-01-20", kit), bo.take_in_kit()]
+    before = ann.all_shown() + bo.all_shown()
+    expect outcome(correct_member(kit, "Kitt", "2027-01-21")) == "409 not_joined"
+    expect outcome(correct_member(kit, "Kitt", "2027-02-02")) == "400 wrong_birth_date"
+    expect outcome(correct_member(kit, "Kitt", "2027-03-02")) == "400 in_the_future"
+    expect ann.all_shown() + bo.all_shown() == before
+
+    // An adoption keeps its own date.
+    expect outcome(correct_member(kit, born_on: "2027-01-20")) == "200"
+    expect bo.entries() == ["born_on {kits_birthday} 2027-01-20"]
+  })
+}
+
+test "a member with no key has their birth date corrected by itself" {
+  with_server(() => {
+    ann = hire("ann")
+    twins =
+      ["Kit", "Kat"].map(name => ann.report_joining("birth", "2027-02-01", name, "2027-02-01"))
+    _ = correct_member(twins[0].int_at("member_id"), born_on: "2027-02-02")
+    expect ann.entries() == ["occurred_on 2027-02-01 2027-02-02", "born_on 2027-02-01 2027-02-02"]
+    expect ann.get("").text_at("members.2.born_on") == "2027-02-01"
+  })
+}
+
+test "the database refuses a new date that has no entry of its own, and a second birth date" {
+  with_server(() => {
+    kit = verify(hire("ann").report_joining("birth", "2027-02-01", "Kit", "2027-02-01"), "KIT")
+    for on in ["2027-02-02", "2027-02-01"] {
+      expect correct_member(kit.int_at("member_id"), born_on: on).status() == 200
+    }
+
+    expect send_sql(["update event set occurred_on = '2027-02-02' where id = 2"])
+      .contains("status_or_has_entry")
+    expect send_sql(["update member set born_on = '2027-02-02' where id = 2"])
+      .contains("new_birth_date_has_entry")
+    expect send_sql(["update member set person_key = 'KIT'"]).contains("person_has_one_birth_date")
   })
 }
 

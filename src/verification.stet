@@ -9,7 +9,7 @@ import server/verbs { Verbs }
 import ./access { Admin }
 import ./employees { Paging }
 import ./families
-import ./rules/family { Event, Member, PersonKey, Status }
+import ./rules/family { Event, Family, Member, PersonKey, Status }
 
 pub fn add_routes(edit router: http.Router<Text>) {
   router.read("GET /events", list_events)
@@ -74,14 +74,18 @@ fn decide(admin: Admin, edit tx: Tx, case: Case, status: Status) -> Event {
 
   // Failing here undoes the update.
   for _, decided in families.load_all(edit tx, access.reach_of(admin, [case.employee_id])) {
-    match decided.clash() {
-      none => {}
-      some(:two_spouses) => fail error.conflict("Two marriages would overlap.", code: "two_spouses")
-      some(:listed_twice) => {
-        fail error.conflict("That person would be in the family twice.", code: "listed_twice")
-      }
-    }
+    check_no_clash(decided)
   }
 
   Event { ..case.event, status }
+}
+
+pub fn check_no_clash(own: Family) {
+  match own.clash() {
+    none => {}
+    some(:two_spouses) => fail error.conflict("Two marriages would overlap.", code: "two_spouses")
+    some(:listed_twice) => {
+      fail error.conflict("That person would be in the family twice.", code: "listed_twice")
+    }
+  }
 }
