@@ -5,12 +5,13 @@ import json { Json }
 import time { Date }
 import server/db { Page, Tx }
 import server/http
+import server/row
 import server/verbs { Verbs }
 import ./access { Admin, Entry, Field, Insider }
 import ./accounts { Name }
 import ./calendar
 import ./employees { Paging }
-import ./families { MemberRow }
+import ./families { EventRow, MemberRow }
 import ./rules/days { NearDate }
 import ./rules/family { Event, Family, Member }
 import ./rules/revision { Fault, Revision }
@@ -18,6 +19,7 @@ import ./verification
 
 pub fn add_routes(edit router: http.Router<Text>) {
   router.query("GET /employees/:employee_id/corrections", list_corrections)
+  router.change("POST /events/:id/correct", correct_event)
   router.change("POST /members/:id/correct", correct_member)
 }
 
@@ -55,6 +57,21 @@ fn record(admin: Admin, edit tx: Tx, made: Edit, note: Note) {
 
 // The ids of the changes that a correction made lapse, or count again.
 data Outcome is Json { lapsed: List<Int> = [], restored: List<Int> = [] }
+
+data EventCorrection is Json { occurred_on: NearDate, reason: Reason }
+
+fn correct_event(admin: Admin, edit tx: Tx, id: Int, new: EventCorrection) -> Outcome {
+  found = error.found(tx.find<EventRow>(access.all_events(admin), id))
+  note = Note { reason: new.reason, corrected_on: calendar.today() }
+  if found.event.kind is :birth {
+    child = row.required(tx.find<Member>(access.all_members(admin), found.event.member_id))
+    return correct_birth(admin, edit tx, child, new.occurred_on, note)
+  }
+
+  before = families.load_all(edit tx, access.reach_of(admin, [found.employee_id]))
+  set_occurred_on(admin, edit tx, found.employee_id, found.event, new.occurred_on, note)
+  judge(admin, edit tx, before, note.corrected_on)
+}
 
 data MemberCorrection is Json { name: Name? = none, born_on: NearDate? = none, reason: Reason }
 

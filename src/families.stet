@@ -7,7 +7,7 @@ import ./rules/elections
 import ./rules/family { Event, Family, Member }
 
 pub data MemberRow is Row { employee_id: Int, member: Member }
-data EventRow is Row { employee_id: Int, event: Event }
+pub data EventRow is Row { employee_id: Int, event: Event }
 
 // Returns each family by its employee's id.
 pub fn load_all(edit tx: Tx, reach: Reach) -> Map<Int, Family> {

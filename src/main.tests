@@ -1511,7 +1511,12 @@ test "a family's entries come in pages, oldest first" {
 test "a correction needs an administrator, a value and a reason of 1 to 200 characters" {
   with_server(() => {
     ann = hire("ann")
-    (rows, field, value) = ("members", "name", "Anne")
+    (rows, field, value) = each(
+      ("members", "name", "Anne"),
+      ("members", "born_on", "1980-05-06"),
+      ("events", "occurred_on", "2027-03-02"),
+    )
+
     (path, body) = ("/{rows}/1/correct", json.object().put(field, value))
     longest = body.put("reason", "é".repeat(200)).finish()
     expect ann.client.post(path, longest).status() == 403
@@ -1639,6 +1644,167 @@ test "the database refuses a new date that has no entry of its own, and a second
     expect send_sql(["update member set born_on = '2027-02-02' where id = 2"])
       .contains("new_birth_date_has_entry")
     expect send_sql(["update member set person_key = 'KIT'"]).contains("person_has_one_birth_date")
+  })
+}
+
+// ## Correcting an event
+
+fn correct_event(id: Int, occurred_on: Str) -> Reply {
+  body = json.object().put("occurred_on", occurred_on).put("reason", "Typo")
+  admin().post("/events/{id}/correct", body.finish())
+}
+
+fn Employee.pending(self) -> List<Text> {
+  json.decode<List<Amount>>(@get("/statement").json_at("pending_adjustments"))
+    .map(amount => "{amount.month} {amount.cents}")
+}
+
+test "a birth that's corrected after its deadline keeps the baby covered" {
+  with_plans_on("2027-03-20", () => {
+    ann = on_basic_since_january("ann")
+    birth = verify(ann.report_joining("birth", "2027-03-11", "Kit", "2027-03-11"), "KIT")
+    _ = ann.add(birth.int_at("member_id"), birth.int_at("id"))
+    expect run_payroll("2027-03").int_at("deducted_cents") == 16_774
+
+    skip_to("2027-05-20")
+    for _ in 0..2 {
+      expect correct_event(birth.int_at("id"), "2027-03-10").body == nothing_lapsed
+      expect ann.entries() == ["occurred_on 2027-03-11 2027-03-10", "born_on 2027-03-11 2027-03-10"]
+    }
+
+    expect ann.get("").json_at("events.1") == birth.body.replace("2027-03-11", "2027-03-10")
+    expect ann.get("").text_at("members.1.born_on") == "2027-03-10"
+    expect ann.plans_of(1) == ["2027-03-10 2053-03-09 {basic_id}"]
+    expect ann.pending() == ["2027-03 323"]
+
+    _ = run_payroll("2027-04")
+    expect lines_of("2027-04") == ["2027-03 adjustment 323", "2027-04 deduction 20000"]
+  })
+}
+
+test "a change follows a corrected hire, lapses once it's late, and counts again once it isn't" {
+  with_plans_on("2027-04-25", () => {
+    bo = hire("bo", "2027-04-01")
+    chosen = bo.choose(basic_id, bo.hire_event_id)
+    expect run_payroll("2027-04").int_at("deducted_cents") == 10_000
+
+    skip_to("2027-06-10")
+    expect correct_event(bo.hire_event_id, "2027-04-08").body == nothing_lapsed
+    expect bo.plans_of() == ["2027-04-08 null {basic_id}"] and bo.pending() == ["2027-04 -2333"]
+
+    expect correct_event(bo.hire_event_id, "2027-03-26").body == nothing_lapsed
+    expect bo.plans_of() == ["2027-03-26 null {basic_id}"] and bo.pending() == ["2027-03 1935"]
+
+    expect correct_event(bo.hire_event_id, "2027-03-25").body == `{"lapsed":[1],"restored":[]}`
+    expect bo.get("/changes").json_at("changes.0.lapsed") == "true"
+    expect bo.plans_of() == [] and bo.pending() == ["2027-04 -10000"]
+
+    expect correct_event(bo.hire_event_id, "2027-04-01").body == `{"lapsed":[],"restored":[1]}`
+    expect bo.get("/changes").json_at("changes.0") == chosen.body
+    expect bo.plans_of() == ["2027-04-01 null {basic_id}"] and bo.pending() == []
+    expect bo.entries().size == 4
+  })
+}
+
+test "the deadline for a new change goes by the corrected date" {
+  with_plans_on("2027-06-05", () => {
+    cy = on_basic_since_january("cy")
+    marriage = verify(cy.report_joining("marriage", "2027-05-01", "Al", "1981-01-01"), "AL")
+    (id, spouse) = (marriage.int_at("id"), marriage.int_at("member_id"))
+    expect outcome(cy.add(spouse, id)) == "409 not_timely"
+
+    _ = correct_event(id, "2027-05-10")
+    expect outcome(cy.add(spouse, id)) == "201"
+    expect cy.plans_of(1) == ["2027-05-10 null {basic_id}"]
+  })
+}
+
+test "whether a change gives way to the window's goes by the corrected date" {
+  with_plans_on("2027-11-10", () => {
+    fay = hire("fay", "2020-01-01")
+    _ = fay.waive(none)
+
+    skip_to("2027-11-12")
+    loss = verify(fay.report("lost_other_coverage", "2027-11-11")).int_at("id")
+    _ = fay.choose(basic_id, loss)
+    expect fay.plans_of() == ["2027-11-11 null {basic_id}"]
+
+    _ = correct_event(loss, "2027-11-09")
+    expect fay.plans_of() == ["2027-11-09 2027-12-31 {basic_id}"]
+  })
+}
+
+test "a correction that's refused changes nothing, and adds no entry" {
+  with_plans_on("2027-06-01", () => {
+    ed = on_basic_since_january("ed")
+    first = verify(ed.report_joining("marriage", "2020-01-01", "Al", "1981-01-01"), "AL")
+    divorce = verify(ed.report_leaving("divorce", "2027-03-01", first.int_at("member_id")))
+    second = verify(ed.report_joining("marriage", "2027-04-01", "Bea", "1982-01-01"), "BEA")
+    before = ed.all_shown()
+
+    expect outcome(correct_event(divorce.int_at("id"), "2027-04-01")) == "409 two_spouses"
+    expect outcome(correct_event(divorce.int_at("id"), "2019-12-31")) == "409 not_joined"
+    expect outcome(correct_event(first.int_at("id"), "2027-03-02")) == "409 not_joined"
+    expect outcome(correct_event(second.int_at("id"), "2027-06-02")) == "400 in_the_future"
+    expect outcome(correct_member(second.int_at("member_id"), "Bee", "2027-04-02"))
+      == "400 wrong_birth_date"
+    expect ed.all_shown() == before and ed.entries() == []
+  })
+}
+
+test "a correction can't list one person twice in a family" {
+  with_server(() => {
+    ann = enrolled("ann")
+    birth = verify(ann.report_joining("birth", kits_birthday, "Kit", kits_birthday), "KIT")
+    _ = verify(ann.report_leaving("death", "2027-01-31", birth.int_at("member_id")))
+    expect outcome(correct_event(ann.take_in_kit().int_at("id"), "2027-01-31"))
+      == "409 listed_twice"
+  })
+}
+
+test "a corrected death adjusts the charges of the family that takes the survivor" {
+  with_plans_on("2027-06-25", () => {
+    (hal, jo) = (on_basic_since_january("hal"), on_basic_since_january("jo"))
+    for parent in [hal, jo] { _ = parent.has_had_child("Lee", "2020-02-02") }
+    _ = run_payroll("2027-06")
+    expect lines_of("2027-06").filter(line => line.starts_with("2027-06"))
+      == ["2027-06 deduction 20000", "2027-06 deduction 10000"]
+
+    death = verify(hal.by_admin().report_leaving("death", "2027-06-10", hal.member_id))
+    expect correct_event(death.int_at("id"), "2027-06-20").body == nothing_lapsed
+    expect hal.plans_of() == ["2027-01-01 2027-06-20 {basic_id}"]
+    expect jo.plans_of(1) == ["2027-06-21 2046-02-01 {basic_id}"]
+    expect hal.pending() == ["2027-06 -6667"] and jo.pending() == ["2027-06 3333"]
+    expect jo.entries() == []
+  })
+}
+
+test "a change that was made before its event's corrected date still counts" {
+  with_plans_on("2027-07-01", () => {
+    di = on_basic_since_january("di")
+    marriage = verify(di.report_joining("marriage", "2027-07-01", "Al", "1981-01-01"), "AL")
+    _ = di.add(marriage.int_at("member_id"), marriage.int_at("id"))
+
+    skip_to("2027-08-10")
+    expect correct_event(marriage.int_at("id"), "2027-07-04").body == nothing_lapsed
+    listed = di.get("/changes")
+    expect listed.text_at("changes.1.made_on") == "2027-07-01"
+    expect listed.text_at("changes.1.starts_on") == "2027-07-04"
+    expect listed.json_at("changes.1.lapsed") == "false"
+    expect di.plans_of(1) == ["2027-07-04 null {basic_id}"]
+    expect run_payroll("2027-07").int_at("deducted_cents") == 23_548
+  })
+}
+
+test "an event that's pending or rejected can be corrected, and stays so" {
+  with_server(() => {
+    ann = enrolled("ann")
+    var loss = ann.report("lost_other_coverage", "2027-02-20")
+    _ = ann.choose(1, loss.int_at("id"))
+    if each(false, true) { loss = reject(loss) }
+
+    expect correct_event(loss.int_at("id"), "2027-01-20").body == `{"lapsed":[2],"restored":[]}`
+    expect ann.get("").json_at("events.1") == loss.body.replace("2027-02-20", "2027-01-20")
   })
 }
 
@@ -2023,12 +2189,14 @@ test "everything that saves a date or a month takes only the years 1900 to 2199"
       add_window(on, on, "{year}-02-01"),
       ann.report_as_admin("hire", on),
       ann.report_joining("adoption", "2027-03-01", "Kit", on),
+      correct_event(ann.hire_event_id, on),
+      correct_member(ann.member_id, born_on: on),
       run_payroll("{year}-01"),
       admin().put("/plans/1/prices/{year}-01", prices),
     ]
 
     // It's 404 if it's in the path.
-    expect replies.map(reply => reply.status()) == [400, 400, 400, 400, 400, 404]
+    expect replies.map(reply => reply.status()) == [400, 400, 400, 400, 400, 400, 400, 404]
     for month in ["1900-01", "2199-12"] {
       expect admin().put("/plans/1/prices/{month}", prices).status() == 204
     }
