@@ -1808,6 +1808,31 @@ test "an event that's pending or rejected can be corrected, and stays so" {
   })
 }
 
+test "no correction made while an event is rejected leaves a divorced spouse covered" {
+  with_server(() => {
+    ann = enrolled("ann")
+    marriage = verify(ann.report_joining("marriage", "2010-06-01", "Cy", "1981-01-01"), "CY")
+    _ = ann.add(marriage.int_at("member_id"), ann.hire_event_id)
+    divorce = verify(ann.report_leaving("divorce", "2027-02-10", marriage.int_at("member_id")))
+    (doubted, key): (Reply, Text?) = if each(true, false) {
+      (copy marriage, "CY")
+    } else {
+      (copy divorce, none)
+    }
+
+    _ = reject(doubted)
+    expect outcome(correct_event(marriage.int_at("id"), "2027-02-11")) == "200"
+    expect outcome(verify(doubted, key)) == "409 not_joined"
+
+    _ = correct_event(marriage.int_at("id"), "2027-02-10")
+    expect outcome(verify(doubted, key)) == "200" and ann.tier_on("2027-02-11") == "employee_only"
+
+    // A joining that's merely rejected doesn't stop a leaving from being verified.
+    _ = [reject(marriage), reject(divorce)]
+    expect outcome(verify(divorce)) == "200"
+  })
+}
+
 // ## Against the model
 // Three employees share people, on two kinds of plan. Each step goes to both the server and
 // model.tests, which have to agree on whether it's accepted, on who is covered and on what's owed.

@@ -71,13 +71,22 @@ fn identify(admin: Admin, edit tx: Tx, member_id: Int, given: PersonKey?) {
 
 fn decide(admin: Admin, edit tx: Tx, case: Case, status: Status) -> Event {
   tx.execute("update {access.all_events(admin)} set status = {status} where id = {case.event.id}")
+  event = Event { ..case.event, status }
 
   // Failing here undoes the update.
   for _, decided in families.load_all(edit tx, access.reach_of(admin, [case.employee_id])) {
+    // A correction ignores rejected events. Such a leaving would end nothing.
+    if decided.is_out_of_order(event) {
+      fail error.conflict(
+        "They'd leave before they had joined, so correct a date.",
+        code: "not_joined",
+      )
+    }
+
     check_no_clash(decided)
   }
 
-  Event { ..case.event, status }
+  event
 }
 
 pub fn check_no_clash(own: Family) {

@@ -156,6 +156,20 @@ pub fn Family.has_joined_by(self, member_id: Int, day: Day) -> Bool {
   })
 }
 
+// Whether this verified event is a leaving that comes before all of its member's joinings, even the
+// rejected ones, or is one of those joinings. Only a correction can date events that way.
+pub fn Family.is_out_of_order(self, event: Event) -> Bool {
+  event.status is :verified and @events.any(leaving => {
+    leaving.shows(event.member_id, :leaves)
+      and (leaving.id == event.id or event.kind.effect is :joins)
+      and not @events.any(joining => {
+        joining.member_id == event.member_id
+          and joining.kind.effect is :joins
+          and joining.day() <= leaving.day()
+      })
+  })
+}
+
 // Whether that member has a verified death before that day.
 pub fn Family.has_lost(self, member: Member, day: Day) -> Bool {
   @deaths.any(death => {
