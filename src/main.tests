@@ -1839,17 +1839,24 @@ test "no correction made while an event is rejected leaves a divorced spouse cov
 
 type Staff = ann | bo | cy
 
-// Kit and Kat are twins, so their keys can be mixed up. Lee turns 26 on March 10.
-table Person | born_on: Str | role: model.Role | turns_26: Int? {
-  ann        | "1980-05-05" | :spouse          | none
-  bo         | "1980-05-05" | :spouse          | none
-  kit        | "2005-05-05" | :child           | none
-  kat        | "2005-05-05" | :child           | none
-  lee        | "2001-03-10" | :child           | 68
+// Kit and Kat are twins, so their keys can be mixed up. Lee turns 26 on March 10. Zoe joins by her
+// birth, and the other children by adoption.
+table Person | born_on: Str | role: model.Role {
+  ann        | "1980-05-05" | :spouse
+  bo         | "1980-05-05" | :spouse
+  kit        | "2005-05-05" | :child
+  kat        | "2005-05-05" | :child
+  lee        | "2001-03-10" | :child
+  zoe        | "2027-02-10" | :child
 }
+
+const other_birthdays: List<Text> = [
+  "2001-02-20", "2001-04-20", "2005-05-05", "2026-12-30", "2027-02-15", "2027-03-20",
+]
 
 type DaysAgo = Int where 0 <= it <= 35
 type DaysAhead = Int where -35 <= it <= 50
+type DaysAway = Int where -59 <= it <= 30
 type Pick = Int where 0 <= it < 24  // one of some plans, members or events, counting round
 type MonthIndex = Int where 0 <= it <= 5
 
@@ -1863,6 +1870,8 @@ type Step =
   | is_rehired(Staff, DaysAgo, Verdict)
   | verifies(Pick, Pick)
   | rejects(Pick)
+  | corrects_event(Pick, DaysAway)
+  | corrects_birth(Staff, Pick, Pick)
   | reprices(Kind, Pick, MonthIndex, [u16; 4])
   | runs_payroll
 
@@ -1870,7 +1879,15 @@ type Step =
 data Trial { model: Model, staff: List<Employee>, month: Int }
 
 fn date_of(day_number: Int) -> Date {
-  Date { year: 2027, month: 1, day: 1 }.plus_days(day_number) else panic("it's in 2027")
+  Date { year: 2027, month: 1, day: 1 }.plus_days(day_number) else panic("it's near 2027")
+}
+
+fn day_of(date: Str) -> Int { samples.day(date) - samples.day("2027-01-01") }
+
+// Nobody here is born on February 29.
+fn birthday_at_26(born: Int) -> Int {
+  date = date_of(born)
+  day_of("{Date { ..date, year: date.year + 26 }}")
 }
 
 fn Trial.today(self) -> Int { model.month_starts[@month] }
@@ -1904,6 +1921,7 @@ fn Trial.new() -> Trial {
       id,
       family: employee.id,
       role: :employee,
+      born: day_of("1980-05-05"),
       turns_26: none,
       key,
     })
@@ -1925,7 +1943,8 @@ fn Trial.new() -> Trial {
 // Notes an event that the server has accepted, and returns its id.
 fn Trial.note(edit self, reported: Reply, effect: Effect, on: Int) -> Int {
   (id, entry_id) = (reported.int_at("id"), reported.int_at("member_id"))
-  @model.news.push(News { id, entry_id, effect, day: on, verdict: :pending })
+  is_birth = reported.text_at("kind") == "birth"
+  @model.news.push(News { id, entry_id, effect, day: on, verdict: :pending, is_birth })
   id
 }
 
@@ -1943,7 +1962,7 @@ fn Trial.decide(edit self, id: Int, verdict: Verdict, key: Text? = none) {
   body = if key is some(given) { json.object().put("person_key", given) } else { json.object() }
   route = if verdict == :verified { "verify" } else { "reject" }
   status = admin().post("/events/{id}/{route}", body.finish()).status()
-  if after.has_clash() {
+  if after.has_clash() or after.has_two_birth_dates() {
     expect status == 409
   } else {
     expect status == 200
@@ -1976,16 +1995,30 @@ fn Trial.choice(
   Choice { family: @staff[Int(who)].id, deed, kind, target, news_id, made: @today(), starts }
 }
 
+fn Trial.birth_of(self, person: Person) -> Int {
+  key = person.name.upper_ascii()
+  @model.entries.first_where(entry => entry.key == key)?.born else day_of(person.born_on)
+}
+
 fn Trial.take_in(edit self, who: Staff, person: Person, kind: Kind, days_ago: Int) {
-  (employee, on) = (copy @staff[Int(who)], @today() - days_ago)
-  how = if person.role == :spouse { "marriage" } else { "adoption" }
-  reported = employee.report_joining(how, "{date_of(on)}", person.name, person.born_on)
+  (employee, born) = (copy @staff[Int(who)], @birth_of(person))
+  on = if person == :zoe { born } else { max(born, @today() - days_ago) }
+  how = if person == :zoe {
+    "birth"
+  } else if person.role == :spouse {
+    "marriage"
+  } else {
+    "adoption"
+  }
+
+  reported = employee.report_joining(how, "{date_of(on)}", person.name, "{date_of(born)}")
   (news_id, id) = (@note(reported, :joins, on), reported.int_at("member_id"))
   @model.entries.push(Entry {
     id,
     family: employee.id,
     role: person.role,
-    turns_26: person.turns_26,
+    born,
+    turns_26: if person.role == :child { birthday_at_26(born) } else { none },
     key: none,
   })
 
@@ -1999,7 +2032,7 @@ fn Trial.take_in(edit self, who: Staff, person: Person, kind: Kind, days_ago: In
     starts: on,
   }
 
-  @choose(who, choice, person.role == :child or days_ago <= 30)
+  @choose(who, choice, @today() - on <= (if person.role == :child { 60 } else { 30 }))
   @decide(news_id, :verified, person.name.upper_ascii())
 }
 
@@ -2020,14 +2053,52 @@ fn Trial.lose(edit self, who: Staff, entry: Entry, on: Int, is_death: Bool = fal
   }
 }
 
-// Whoever joins by it gets the key of anyone who has their birth date.
+// Whoever joins by it gets the key of anyone who has their birth date, or else tries another.
 fn Trial.verify_again(edit self, news: News, pick: Int) {
   entry = @model.entries.first_where(entry => entry.id == news.entry_id) else panic("it was noted")
   if news.effect != :joins or entry.role == :employee { return @decide(news.id, :verified) }
 
-  alike =
-    Person.all.filter(person => person.role == entry.role and person.turns_26 == entry.turns_26)
+  var alike = Person.all.filter(person => person.role == entry.role)
+  if alike.any(person => @birth_of(person) == entry.born) {
+    alike.retain(person => @birth_of(person) == entry.born)
+  }
+
   @decide(news.id, :verified, alike[pick % alike.size].name.upper_ascii())
+}
+
+// `after` is what the model becomes if the correction is accepted.
+fn Trial.check_correction(edit self, reply: Reply, after: Model) {
+  answer = outcome(reply).replace("two_spouses", "clash").replace("listed_twice", "clash")
+  expect answer == after.outcome_since(@model, @today())
+  if answer != "200" { return }
+
+  var lapsed = List<Int>(), restored = List<Int>()
+  for at, choice in after.choices {
+    if choice.is_lapsed == @model.choices[at].is_lapsed { continue }
+    if choice.is_lapsed { lapsed.push(at + 1) } else { restored.push(at + 1) }
+  }
+
+  expect reply.body == json.object().put("lapsed", lapsed).put("restored", restored).finish()
+  @model = after
+}
+
+fn Trial.correct_event(edit self, news: News, on: Int) {
+  var after = copy @model
+  if news.is_birth {
+    child =
+      @model.entries.first_where(entry => entry.id == news.entry_id) else panic("it was noted")
+    after.move_birth(child, on, birthday_at_26(on))
+  } else {
+    after.move_news(news.id, on)
+  }
+
+  @check_correction(correct_event(news.id, "{date_of(on)}"), after)
+}
+
+fn Trial.correct_birth(edit self, person: Entry, born: Int) {
+  var after = copy @model
+  after.move_birth(person, born, birthday_at_26(born))
+  @check_correction(correct_member(person.id, born_on: "{date_of(born)}"), after)
 }
 
 fn Trial.take_step(edit self, step: Step) {
@@ -2061,6 +2132,12 @@ fn Trial.take_step(edit self, step: Step) {
     }
     :verifies(pick, key) => @verify_again(@model.news.reversed()[pick % @model.news.size], key)
     :rejects(pick) => @decide(@model.news.reversed()[pick % @model.news.size].id, :rejected)
+    :corrects_event(pick, days_away) => {
+      @correct_event(@model.news.reversed()[pick % @model.news.size], @today() + days_away)
+    }
+    :corrects_birth(who, pick, date) => {
+      @correct_birth(@entry_of(who, pick), day_of(other_birthdays[date % other_birthdays.size]))
+    }
     :reprices(kind, pick, from_month, given) => {
       (plan_id, cents) = (plan_of(kind, pick), given.map(price => Int(price)))
       prices = Prices {
@@ -2197,6 +2274,33 @@ test "the server agrees with the model on which of an employee's changes wins" (
       }
 
       trial.run_payroll()
+    }
+  })
+}
+
+// Returns all that the staff are shown, but for their lists of corrections.
+fn Trial.shown(self) -> List<Text> { @staff.flat_map(employee => copy employee.all_shown()[..4]) }
+
+// Each step moves an event, and then either moves it back or leaves it there.
+test "the server agrees with the model on corrections, and one that's taken back leaves no trace" (
+  steps: [(Pick, DaysAway, Bool); 5],
+) {
+  set_time_limit(5m)
+  with_server(() => {
+    var trial = Trial()
+    trial.open()
+    for who in [Staff.ann, :bo] { trial.take_step(:takes_in(who, :zoe, :dental, 0)) }
+    trial.take_step(:loses_member(:ann, 1, 5))
+    trial.take_step(:changes_in_window(:ann, :choose_plan, :medical, 1))
+    trial.take_step(:changes_by_hire(:ann, :waive, :medical, 0, 50))
+    for (pick, days_away, is_taken_back) in steps {
+      (news, before) = (trial.model.news[pick % trial.model.news.size], trial.shown())
+      trial.correct_event(news, trial.today() + days_away)
+      trial.compare(1)
+      if is_taken_back {
+        trial.correct_event(news, news.day)
+        expect trial.shown() == before
+      }
     }
   })
 }

@@ -11,8 +11,16 @@ pub type Effect = joins | leaves | dies | neither
 pub type Deed = choose_plan | waive | add_member | drop_member
 
 // One family's entry for a person. `family` is its employee's id.
-pub data Entry { id: Int, family: Int, role: Role, turns_26: Int?, key: Text? }
-pub data News { id: Int, entry_id: Int, effect: Effect, day: Int, verdict: Verdict }
+pub data Entry { id: Int, family: Int, role: Role, born: Int, turns_26: Int?, key: Text? }
+
+pub data News {
+  id: Int,
+  entry_id: Int,
+  effect: Effect,
+  day: Int,
+  verdict: Verdict,
+  is_birth: Bool = false,
+}
 
 // `target` is the plan or the entry, if the deed has one.
 pub data Choice {
@@ -23,6 +31,7 @@ pub data Choice {
   news_id: Int?,
   made: Int,
   starts: Int,
+  is_lapsed: Bool = false,
 }
 
 // The prices are for the employee alone, with a spouse, with children and with both.
@@ -45,7 +54,7 @@ fn Model.is_present(self, entry_id: Int, day: Int, is_hopeful: Bool = false) -> 
     news.entry_id == entry_id and (news.verdict == :verified or is_hoped_for)
   })
 
-  var joined = -1, left = -1
+  var joined = Int.min_value(), left = Int.min_value()
   for news in counted {
     // After a day with both a hire and a termination, things are as they would be with neither.
     is_canceled = news.day < day
@@ -115,7 +124,7 @@ fn Model.in_turn(self, family: Int, kind: Kind) -> List<Choice> {
 fn Model.replay(self, family: Int, kind: Kind, day: Int, counted: [Verdict]) -> (Int?, Set<Int>) {
   var plan_id: Int? = none, added = Set<Int>()
   for choice in @in_turn(family, kind) {
-    if choice.starts > day { continue }
+    if choice.starts > day or choice.is_lapsed { continue }
     if @news.any(news => choice.news_id == news.id and not counted.has(news.verdict)) { continue }
 
     match choice.deed {
@@ -218,4 +227,65 @@ pub fn Model.has_clash(self) -> Bool {
   }
 
   false
+}
+
+pub fn Model.has_two_birth_dates(self) -> Bool {
+  @entries.any(a => @entries.any(b => a.key is not none and a.key == b.key and a.born != b.born))
+}
+
+// ## Corrections
+
+pub fn Model.move_news(edit self, id: Int, day: Int) {
+  edit news = @news.first_where(news => news.id == id) else panic("it was noted")
+  news.day = day
+  is_new_child = news.effect == :joins
+    and @entries.any(entry => entry.id == news.entry_id and entry.role == :child)
+  for edit choice in @choices {
+    if choice.news_id != id { continue }
+    choice.starts = day
+    choice.is_lapsed = choice.made > day + (if is_new_child { 60 } else { 30 })
+  }
+}
+
+pub fn Model.move_birth(edit self, person: Entry, born: Int, turns_26: Int) {
+  var ids = List<Int>()
+  for edit entry in @entries {
+    if entry.id == person.id or (person.key is not none and entry.key == person.key) {
+      ids.push(entry.id)
+      entry.born = born
+      if entry.role == :child { entry.turns_26 = turns_26 }
+    }
+  }
+
+  for birth in @news.filter(news => news.is_birth and ids.has(news.entry_id)) {
+    @move_news(birth.id, born)
+  }
+}
+
+fn Model.is_unborn(self, news: News) -> Bool {
+  @entries.any(entry => entry.id == news.entry_id and news.day < entry.born)
+}
+
+// The status, and any code, of the correction that led here from `before`.
+pub fn Model.outcome_since(self, before: Model, today: Int) -> Text {
+  var unborn = false, unjoined = false, future = @entries.any(entry => entry.born > today)
+  for at, news in @news {
+    is_moved = news.day != before.news[at].day
+    is_employment = news.effect is :joins | :leaves
+      and @entries.any(entry => entry.id == news.entry_id and entry.role == :employee)
+    if news.day > today and not is_employment { future = true }
+    if news.effect == :joins and @is_unborn(news) {
+      if is_moved or not before.is_unborn(news) { unborn = true }
+    }
+
+    if news.effect is :leaves | :dies and not @can_leave(news.entry_id, news.day) {
+      was_sound = news.verdict != :rejected and before.can_leave(news.entry_id, news.day)
+      if is_moved or was_sound { unjoined = true }
+    }
+  }
+
+  if future { return "400 in_the_future" }
+  if unborn { return "400 wrong_birth_date" }
+  if unjoined { return "409 not_joined" }
+  if @has_clash() { "409 clash" } else { "200" }
 }
