@@ -1015,6 +1015,9 @@ fn make_all_kinds_of_news(ann: Employee, bo: Employee) {
     admin().put("/plans/{plan}/prices/2027-03", prices),
     verify(bo.report_as_admin("termination", "2027-02-28")),
     reject(ann.report("gained_other_coverage", "2027-03-01")),
+    correct_event(bo.hire_event_id, "2027-02-02"),
+    correct_event(bo.hire_event_id, "2027-02-01"),
+    correct_member(ann.member_id, "Anne", "1980-05-06"),
     admin().post("/accounts/{bo.id}/token", ""),
     keyed(admin(), "hal").post("/admins", `{"name":"Hal"}`),
     Employee { ..ann, client: keyed(ann.client, "loss") }.report(
@@ -1833,6 +1836,68 @@ test "no correction made while an event is rejected leaves a divorced spouse cov
   })
 }
 
+// ## Corrections that race
+
+test "when two birth dates are given at once by two families, both end with the same one" {
+  with_server(() => {
+    (ann, bo) = (enrolled("ann"), enrolled("bo"))
+    kits = [ann, bo].map(parent => parent.take_in_kit().int_at("member_id"))
+    dates = ["2005-05-06", "2005-05-07"]
+    expect tasks.map_index(2, i => correct_member(kits[i], born_on: dates[i]).status())
+      == [200, 200]
+
+    last = ann.get("").text_at("members.1.born_on")
+    first = if last == dates[0] { dates[1] } else { dates[0] }
+    expect bo.get("").text_at("members.1.born_on") == last
+    for parent in [ann, bo] {
+      expect parent.entries() == ["born_on {kits_birthday} {first}", "born_on {first} {last}"]
+    }
+  })
+}
+
+test "a member who gets their key as its birth date is corrected is corrected too, or refused" {
+  with_server(() => {
+    (ann, bo) = (enrolled("ann"), enrolled("bo"))
+    kit = ann.take_in_kit().int_at("member_id")
+    adoption = bo.report_joining("adoption", "2027-02-01", "Kit", kits_birthday)
+    (verified, corrected) = tasks.all(
+      () => outcome(verify(adoption, "KIT")),
+      () => outcome(correct_member(kit, born_on: "2005-05-06")),
+    )
+
+    expect corrected == "200"
+    born_on = bo.get("").text_at("members.1.born_on")
+    expect verified == if born_on == "2005-05-06" { "200" } else { "409 other_person" }
+  })
+}
+
+test "a change that's made as a correction makes it late is refused, or listed as lapsed" {
+  with_server(() => {
+    (ann, plan) = (hire("ann"), add_plan("Basic").int_at("id"))
+    (chosen, corrected) = tasks.all(
+      () => outcome(ann.choose(plan, ann.hire_event_id)),
+      () => correct_event(ann.hire_event_id, "2027-01-01").json_at("lapsed"),
+    )
+
+    expect chosen == if corrected == "[1]" { "201" } else { "409 not_timely" }
+    expect ann.plans_of() == []
+  })
+}
+
+test "of two corrections at once that together would overlap two marriages, one is refused" {
+  with_server(() => {
+    ann = hire("ann")
+    first = verify(ann.report_joining("marriage", "2010-06-01", "Cy", "1981-01-01"), "CY")
+    events = [
+      verify(ann.report_leaving("divorce", "2020-01-01", first.int_at("member_id"))),
+      verify(ann.report_joining("marriage", "2022-01-01", "Di", "1982-01-01"), "DI"),
+    ]
+
+    outcomes = tasks.map_index(2, i => outcome(correct_event(events[i].int_at("id"), "2021-01-01")))
+    expect outcomes.sorted() == ["200", "409 two_spouses"] and ann.entries().size == 1
+  })
+}
+
 // ## Against the model
 // Three employees share people, on two kinds of plan. Each step goes to both the server and
 // model.tests, which have to agree on whether it's accepted, on who is covered and on what's owed.
@@ -2533,5 +2598,24 @@ test "the family that comes first can't tell whether another covers their child"
 
     _ = run_payroll("2027-03")
     worlds.also_get(["{ann.path}/coverage/2027-03-01"])
+  })
+}
+
+test "a correction shows another family the birth date, and not its route, its reason or a name" {
+  set_time_limit(10m)
+  two_worlds.run(with_server, worlds => {
+    (ann, bo) = (enrolled("ann"), enrolled("bo"))
+    birth = verify(ann.report_joining("birth", kits_birthday, "Kit", kits_birthday), "KIT")
+    _ = bo.take_in_kit()
+    by_event = `{"occurred_on":"2005-05-06","reason":"Ann's papers"}`
+    _ = worlds.secretly_either(
+      owner: admin(),
+      outsiders: [bo.client],
+      () => admin().post("/events/{birth.int_at("id")}/correct", by_event),
+      () => correct_member(birth.int_at("member_id"), "Kitt", "2005-05-06"),
+    )
+
+    _ = run_payroll("2027-03")
+    worlds.also_get(["{bo.path}/corrections", "{bo.path}/coverage/2027-03-01"])
   })
 }
