@@ -19,8 +19,13 @@ import ./verification
 
 pub fn add_routes(edit router: http.Router<Text>) {
   router.query("GET /employees/:employee_id/corrections", list_corrections)
-  router.change("POST /events/:id/correct", correct_event)
-  router.change("POST /members/:id/correct", correct_member)
+
+  // A birth date is checked in every family that lists the person, and a very large one takes a
+  // good part of the usual limit.
+  router.with(http.Options { cpu: 30s }, group => {
+    group.change("POST /events/:id/correct", correct_event)
+    group.change("POST /members/:id/correct", correct_member)
+  })
 }
 
 // ## The record

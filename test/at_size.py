@@ -66,7 +66,8 @@ def add_largest_family(plans):
     for number in range(199):
         on = TODAY - datetime.timedelta(days=59 - number % 60)
         born_on = TODAY - datetime.timedelta(days=100 + 40 * number)
-        children.append(join(path, "adoption", f"CHILD{number}", on, born_on))
+        how, born_on = ("birth", on) if number == 198 else ("adoption", born_on)
+        children.append(join(path, how, f"CHILD{number}", on, born_on))
         if number == 0:
             for kind in KINDS:
                 change(path, "choose_plan", kind, children[0]["id"], plan_id=plans[kind])
@@ -94,13 +95,13 @@ def add_staff(plans, count):
         change(path, "add_member", "medical", hire_id, member_id=marriage["member_id"])
 
 
-def all_lines():
-    lines, query = [], ""
+def all_items(path):
+    items, query = [], ""
     while True:
-        page = call("GET", f"/payroll-runs/{MONTH}/lines{query}")
-        lines += page["items"]
+        page = call("GET", path + query)
+        items += page["items"]
         if not page.get("next"):
-            return lines
+            return items
         query = f"?after={page['next']}"
 
 
@@ -116,7 +117,7 @@ def check():
     (status, run), (other_status, _) = sorted(runs, key=lambda reply: reply[0])
     assert (status, other_status) == (201, 409), runs
 
-    lines = all_lines()
+    lines = all_items(f"/payroll-runs/{MONTH}/lines")
     assert sum(line["cents"] for line in lines) == run["deducted_cents"] + run["adjusted_cents"]
     days = ((FIRST + datetime.timedelta(days=31)).replace(day=1) - FIRST).days
     share = (2 * PRICES["employee_only"] * (days - TODAY.day + 1) + days) // (2 * days)
@@ -134,6 +135,40 @@ def check():
     history = call("GET", f"{largest}/coverage")
     print(f"The largest history took {time.monotonic() - started:.2f} s.")
     assert all(len(member["periods"]) == 3 for member in history["members"])
+    check_birth_date(largest)
+
+
+def correct(rows, id, **what):
+    started = time.monotonic()
+    outcome = call("POST", f"/{rows}/{id}/correct", dict(reason="é" * 200, **what))
+    print(f"Correcting {' and '.join(what)} took {time.monotonic() - started:.2f} s.")
+    return outcome
+
+
+def copy_family(path, count):
+    """Adds families with the same children and history. Reporting them would take minutes."""
+    rows = f"generate_series(100000, {count}00000, 100000) n where employee_id = {path.split('/')[-1]}"
+    statements = f"""
+        insert into account (id, name, role) select n, name, 'employee' from member, {rows} and relation = 'employee';
+        insert into member select id + n, n, relation, name, born_on,
+          case relation when 'employee' then 'COPY' || n else person_key end from member, {rows};
+        insert into event select id + n, n, kind, member_id + n, occurred_on, reported_on, status from event, {rows};
+        insert into benefit_change select id + n, n, action, kind, plan_id, member_id + n, event_id + n, window_id,
+          made_on, starts_on from benefit_change, {rows}
+        """
+    subprocess.run(["psql", "-qc", statements, os.environ["DATABASE_URL"]], check=True)
+    return [f"/employees/{n}00000" for n in range(1, count + 1)]
+
+
+def check_birth_date(largest):
+    """The youngest child is in ten families, which are all as large as can be."""
+    paths = [largest] + copy_family(largest, 9)
+    birth = call("GET", largest)["events"][-1]
+    lapsed = correct("members", birth["member_id"], name="é" * 100, born_on="1900-01-01")["lapsed"]
+    assert len(lapsed) == 3 * len(paths)
+    assert all(call("GET", path)["members"][-1]["born_on"] == "1900-01-01" for path in paths)
+    assert correct("events", birth["id"], occurred_on=birth["occurred_on"]) == dict(lapsed=[], restored=lapsed)
+    assert [len(all_items(f"{path}/corrections")) for path in paths] == [5] + [4] * 9
 
 
 def check_longest_career():
@@ -159,6 +194,10 @@ def check_longest_career():
     for event_id, plan_id in [(None, gold)] * 500 + [(rehire["id"], silver)] * 500:
         change(path, "choose_plan", "medical", event_id, plan_id=plan_id)
     assert periods() == [(str(TODAY), str(eve), silver), (str(next_year), None, gold)]
+
+    lapsed = correct("events", rehire["id"], occurred_on=TODAY - datetime.timedelta(days=31))["lapsed"]
+    assert len(lapsed) == 500 and lapsed == sorted(lapsed) and periods() == []
+    assert correct("events", rehire["id"], occurred_on=TODAY) == dict(lapsed=[], restored=lapsed)
 
     record("death", TODAY, member_id=rehire["member_id"])
     assert periods() == [(str(TODAY), str(TODAY), silver)]
