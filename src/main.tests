@@ -1836,6 +1836,30 @@ test "no correction made while an event is rejected leaves a divorced spouse cov
   })
 }
 
+test "what was saved before there were corrections can be corrected" {
+  earlier_steps = database.Migrations.steps[..22]
+  test_db.run(
+    main,
+    earlier_steps,
+    inserts: [
+      "insert into account values (2, 'Ann', 'employee')",
+      "insert into member values (1, 2, 'employee', 'Ann', '1980-01-01', 'ANN')",
+      "insert into event values (1, 2, 'hire', 1, '2020-03-01', '2020-03-01', 'verified')",
+      "insert into plan values (1, 'Basic', 'medical', 1, 2, 3, 4)",
+      """
+        insert into benefit_change
+        values (1, 2, 'choose_plan', 'medical', 1, null, 1, null, '2020-03-05', '2020-03-01')
+        """,
+    ],
+    () => {
+      expect correct_event(1, "2020-02-29").body == nothing_lapsed
+      expect correct_member(1, "Anne", "1980-01-02").body == nothing_lapsed
+      expect spans(admin().get("/employees/2/coverage"), "periods", "plan_id")
+        == ["2020-02-29 null 1"]
+    },
+  )
+}
+
 // ## Corrections that race
 
 test "when two birth dates are given at once by two families, both end with the same one" {
