@@ -21,9 +21,9 @@
 - A spouse or a child joins a family only by a marriage, a birth or an adoption, so one from years ago is reported with its real date. A stepchild is reported as an adoption. Joining doesn't put anyone on a plan.
 - Only a hire or a termination may be reported ahead of time. Dates and months are in the years 1900 to 2199.
 - A deadline goes by the day of the change, and not the day that its event is verified. An event that permits adding or dropping permits it for any spouse or child.
-- A change that names an event starts on that event's date as it now stands. It's lapsed while its `made_on` is after that date's deadline, whatever the event's status, and then it isn't a plan to add a member to either. No other reason for refusing it is judged again.
-- A corrected birth date reaches every member with the same `person_key`, and their birth events. A spouse or a child who is pending or rejected has no key, so theirs is corrected by itself, and has to match before they can be given that key.
-- A correction is refused if it brings about a date in the future, a joining before a birth, a leaving before a joining, two spouses or one person twice. A rejected joining can't come before a birth either.
+- A change is lapsed or restored by its dates alone, even if its event is pending or rejected. A plan that has lapsed isn't one that a member can be added to.
+- A spouse or a child who is pending or rejected has no key, so their birth date is corrected by itself, and has to match another family's before they can be given the same key.
+- A correction can't put even a rejected joining before a birth.
 - A choice may be taken back within its deadline, with a full refund.
 - The age limit is 26, for every plan. A child is covered through the day before that birthday, which is March 1 for one born on February 29.
 - A person who is in two employees' families is covered by their own plan, if they work here and have one, and otherwise by the family that reported them first. The other family's change is accepted, and takes effect on any day that the first doesn't cover them.

@@ -27,7 +27,7 @@ It needs Postgres 14 or later, and creates its own tables. `stet build` writes t
     call $ann /employees/2/statement
 
 ## Routes
-Bodies are JSON, and money is in cents. A refusal has an `error`, and most have a `code`. A write that's sent again with the same `Idempotency-Key` header isn't done twice, apart from issuing a token. A payroll run that's sent again gets 409 `already_run`, with or without that header. The lists of employees, events, runs and lines come in pages, by `?after=` and `?limit=`.
+Bodies are JSON, and money is in cents. A refusal has an `error`, and most have a `code`. A write that's sent again with the same `Idempotency-Key` header isn't done twice, apart from issuing a token. A payroll run that's sent again gets 409 `already_run`, with or without that header. The lists of employees, events, corrections, runs and lines come in pages, by `?after=` and `?limit=`.
 
 | For administrators | |
 |-|-|
@@ -39,6 +39,8 @@ Bodies are JSON, and money is in cents. A refusal has an `error`, and most have 
 | `POST /employees`, `GET /employees` | `name`, `born_on`, `hired_on` and `person_key` |
 | `GET /events?status=` | The events that are pending, or else verified or rejected |
 | `POST /events/:id/verify`, `POST /events/:id/reject` | Verifying takes the `person_key` of whoever joins, and otherwise `{}` |
+| `POST /events/:id/correct` | `occurred_on`, and a `reason` of 1 to 200 characters |
+| `POST /members/:id/correct` | `name`, `born_on` or both, and a `reason` |
 | `POST /payroll-runs`, `GET /payroll-runs` | `month`, such as 2027-03 |
 | `GET /payroll-runs/:month/lines` | That run's deductions and adjustments |
 
@@ -50,6 +52,7 @@ A `person_key` is the employer's own reference for a human being, in capitals an
 | `GET /employees/:id` | The family's members and events |
 | `POST /employees/:id/events` | `kind`, `occurred_on`, and the field in the table below |
 | `POST /employees/:id/changes`, `GET` the same | `action`, `kind`, a `plan_id` or a `member_id` if the action needs one, and an `event_id` unless it's made in the window |
+| `GET /employees/:id/corrections` | An entry for each date or name that was corrected in the family, oldest first |
 | `GET /employees/:id/coverage/:date` | Each plan on that day, with its tier and members |
 | `GET /employees/:id/coverage` | The family's periods of coverage, and each member's |
 | `GET /employees/:id/statement` | What's owed, deducted and adjusted through the latest run, and the adjustments that the next will make |
@@ -83,8 +86,23 @@ The event's change then counts as if it had been made just before the first chan
 
 The rule's limit is that an event which happens after next year was chosen, other than a hire, doesn't give way. A change by it carries on into next year, and replaces that choice.
 
+### Corrections
+An event of any status can be corrected, and keeps its id, status and `reported_on`. A change that names it then starts on the corrected date, and keeps its `made_on`. If that's after the corrected deadline, the change shows as `lapsed`, and counts for nothing until another correction makes it timely. One that was made before the corrected date still counts, and no other reason for refusing a change is judged again. The reply has `lapsed` and `restored`: the ids, ascending, of the changes in any family that this correction made lapse or count again.
+
+Deadlines, giving way, the age limit and coverage all go by the dates as they now stand, and the next run adjusts the charges.
+
+A birth date is one fact. By either route, correcting it sets the `born_on` and the birth event of every member with that `person_key`, in every family. A name, or any other event's date, changes only where it's corrected.
+
+A correction is refused whole if it would bring about one of these in any family, and gets the first that applies:
+1. 400 `in_the_future`: a date after today, other than a hire's or a termination's.
+2. 400 `wrong_birth_date`: someone joins before they're born.
+3. 409 `not_joined`: a divorce, a death or a termination comes before that member joined. This ignores rejected events, except a leaving that's being corrected.
+4. 409 `two_spouses` or `listed_twice`, as for a decision.
+
+Each value that changes leaves an entry in its own family's list, with `id`, `event_id` or `member_id`, `field`, `from`, `to` and `corrected_on`. Only administrators also see `reason`, and `by`, which is the id of the account that made it. A build from before corrections would ignore them in its coverage, so it won't start on a database that this one has opened.
+
 ## Limits
-- **Nothing corrects an event.** A wrong one is rejected and reported again, and the changes that named it stop counting. If the new one's deadline has passed, they can't be made again, so moving an old hire by one day erases the coverage that was chosen with it.
+- **Only an event's date can be corrected.** One of the wrong kind, or about the wrong member, is rejected and reported again, and the changes that named it stop counting. If the new one's deadline has passed, they can't be made again.
 - **A window's change keeps only what it names.** Someone who chooses Gold in the window and then waives this year by their hire has Gold next year, without the members whom they had added before. If all they did in the window was add a member, they have no plan next year.
 - **A change that gives way also loses to those made in between,** since it moves ahead of them too. Someone who chooses in the window, then waives by a later event, and then is rehired in December and chooses a plan by that hire, has no plan.
 - **A death ends a marriage only in the family that records it.** It ends the spouse's coverage everywhere, but the survivor's next marriage gets 409 `two_spouses` until the death is recorded in their own family too.
@@ -96,8 +114,14 @@ The proofs are about the functions in src/rules/, for any families and plans tha
 
 **Changes**
 - *Proved:* A change is permitted exactly when a window is open, or when it names a timely event that isn't rejected and permits that kind of change. None reaches back more than 60 days, and none reaches back at all without an event.
-- *Checked at run time:* A saved change has its permit's action, dates, and event or window. The database also checks that its event is the employee's own and isn't rejected, or that its window was open, and that it starts on the day that those say. It refuses to alter or delete a change, or to alter a window or an event's kind, member or dates.
+- *Checked at run time:* A saved change has its permit's action, dates, and event or window. The database also checks that its event is the employee's own and isn't rejected, or that its window was open, and that it's saved with the start that those then give. It refuses to alter or delete a change, or to alter a window or an event's kind, member or `reported_on`.
 - *Tested:* The table of what each event permits, and the other reasons for which NOTES.md refuses a change. Also that no change has to wait for its event to be verified, and that a full history never stops an administrator.
+
+**Corrections**
+- *Proved:* Given its event, a change starts on that event's date, and is lapsed exactly when it was made after that date's deadline. Nothing else about it changes, and the dates that the event had before make no difference. A lapsed change doesn't count as having taken effect in the proofs below.
+- *Proved:* If the families had none of the first three faults above, a correction is given one of those just when they now have it, and it's the first that applies. A correction that changes nothing is given none of them.
+- *Checked at run time:* An event's date, or a member's name or birth date, changes only if its latest entry says so. No entry can be altered or deleted. Members with one key have one birth date.
+- *Tested:* That each change is loaded with its event, so that correcting a date and correcting it back leaves coverage and premiums as they were. Also which members and births a birth date reaches, the name in the list of employees, the reply's two lists, that a refusal undoes everything, faults that were already on record, and corrections that race.
 
 **Who is covered**
 - *Proved:* A change that gives way is placed just before the first change that it gives way to, and any other goes last. From the day that such a window's change starts, it doesn't alter the plan that this chose or waived, or whether a member whom this named is added.
@@ -120,13 +144,13 @@ The proofs are about the functions in src/rules/, for any families and plans tha
 
 **Privacy**
 - *Proved:* Other families affect a family's coverage only through a person whom this family has enrolled too, who may be the employee: whether one that comes first covers them, and whether their death has been verified.
-- *Tested:* Each employee's routes are called as another employee. Scenes are played twice to show that no reply depends on the text of a key, or on any more of another family's choices than that. Keys are also looked for in refusals and in the log.
-- *What does show:* An employee who enrolls a shared person learns the days, past and future, on which another plan of that kind covers them first. They don't learn which plan, its tier, who else is on it or why it ends. If the other family reports that person's death, they see the coverage end on that day. An employee's own coverage shows their death too, whoever reported it. Ids are counters, so their gaps show how many events, members and changes the whole staff has added. An administrator can tell that a key is taken. How long a reply takes isn't tested.
+- *Tested:* Each employee's routes are called as another employee. Scenes are played twice to show that no reply depends on the text of a key, or on any more of another family's choices than that, or on any more of a correction there than the birth date. Keys are also looked for in refusals and in the log.
+- *What does show:* An employee who enrolls a shared person learns the days, past and future, on which another plan of that kind covers them first. They don't learn which plan, its tier, who else is on it or why it ends. If the other family reports that person's death, they see the coverage end on that day. An employee's own coverage shows their death too, whoever reported it. A shared person's corrected birth date shows in every family, with the day that it was corrected. Ids are counters, so their gaps show how many events, members, changes and corrections the whole staff has added. An administrator can tell that a key is taken. How long a reply takes isn't tested.
 
-Generated steps also go to both the server and a day-by-day model (src/model.tests), with three families that share people, two kinds of plan, price changes, reversed decisions and payroll runs. The two have to agree on what's accepted, who is covered and what's charged.
+Generated steps also go to both the server and a day-by-day model (src/model.tests), with three families that share people, two kinds of plan, price changes, reversed decisions, corrections and payroll runs. The two have to agree on what's accepted, who is covered and what's charged.
 
 ## Size and speed
-test/at_size.py runs two copies of the built server with the largest family that an employee can report. slow/large_employer.sh has 10,000 families with five years of history. On four cores that it shared with Postgres:
+test/at_size.py runs two copies of the built server with the largest family that an employee can report, and corrects a birth date in ten such families, which takes about a second. slow/large_employer.sh has 10,000 families with five years of history. On four cores that it shared with Postgres:
 
 | Run | Lines saved | Time |
 |-|-|-|

@@ -120,7 +120,7 @@ pub fn is_added(changes: [Change], member_id: Int, kind: PlanKind, day: Day) -> 
   claim result == was_added_and_kept(changes, member_id, kind, day)
 
   latest =
-    changes.last_where(change => { change.counts() and change.sets_member(member_id, kind, day) })
+    changes.last_where(change => change.counts() and change.sets_member(member_id, kind, day))
 
   latest is some(change) and change.action is :add_member
 }
