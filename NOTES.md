@@ -1,8 +1,7 @@
 # Notes
 
 ## Open questions for the owner
-- **Should a fault that's already on record stop a correction?** Today it doesn't, since the correction didn't bring it about, unless the faulty event is one whose date moves. So a divorce whose marriage was rejected stops no other correction, but moving that divorce gets 409 `not_joined` until the marriage is verified again. The alternative is to let it move anywhere.
-- **Should a decision be refused if a correction has put a leaving before the joining?** A correction ignores rejected events, so a marriage can be moved past a rejected divorce. Today, verifying that divorce gets 409 `not_joined` until one of the dates is corrected, to keep rule 4. The alternative is to accept it, and then it ends nothing and the spouse stays covered.
+- **May `ended_by` name another family's event or change?** The ticket on causes would have it name a death that another family reported, or the hire or change by which their plan takes a shared person. Rule 6 forbids showing those, so today they're `other`, and on a tie the family's own cause is given, even over such a death. An administrator gets the same reply, since it's what the employee's notice is written from. So a notice for such a death still takes a look at the other family. The alternatives are to give `death` with no `event_id`, or to name these causes to administrators alone.
 
 ## Rules that must always hold
 1. My benefits change outside the annual window only if I have a timely event that permits that kind of change.
@@ -16,6 +15,7 @@
 9. My coverage depends on the dates as they now stand, and not on the corrections that led there. Correcting a date and correcting it back leaves coverage and premiums as they were.
 10. No change counts that was made after its event's corrected deadline.
 11. No date or name changes without a lasting entry, and one person never has two birth dates.
+12. Each of my periods that has an end has an `ended_by`, and no other does. An event or a change that it names is my own family's, counts, and begins its effect on the day after `through`.
 
 ## Other rules
 - A spouse or a child joins a family only by a marriage, a birth or an adoption, so one from years ago is reported with its real date. A stepchild is reported as an adoption. Joining doesn't put anyone on a plan.
@@ -24,13 +24,16 @@
 - A change is lapsed or restored by its dates alone, even if its event is pending or rejected. A plan that has lapsed isn't one that a member can be added to.
 - A spouse or a child who is pending or rejected has no key, so their birth date is corrected by itself, and has to match another family's before they can be given the same key.
 - A correction can't put even a rejected joining before a birth.
+- A fault that's already on record doesn't stop a correction, unless that event's own date moves.
 - A choice may be taken back within its deadline, with a full refund.
 - The age limit is 26, for every plan. A child is covered through the day before that birthday, which is March 1 for one born on February 29.
 - A person who is in two employees' families is covered by their own plan, if they work here and have one, and otherwise by the family that reported them first. The other family's change is accepted, and takes effect on any day that the first doesn't cover them.
 - Coverage runs through the day of a divorce, a death or a termination. A waiver or a drop starts on the first day without coverage.
+- Only what would end a period by itself is its cause. So a termination isn't one if a rehire on that day or the next keeps the job going, and nor is choosing the same plan again. An event that only permits a change is never the cause.
+- A waiver is undone for the employee by a later choice of plan. For anyone else, it also takes adding them again.
 - A death goes by the `person_key` of the member whom it names, so it reaches other families only while that member has one.
 - An administrator can reverse a decision at any time, and coverage and charges follow. A wrong date is corrected, and an event of the wrong kind or about the wrong member is rejected and reported again. Verifying one again corrects its `person_key`.
-- A decision is refused if it would leave two spouses, or one person twice, in a family on one day. Verifying a leaving or a joining is refused if a verified leaving would come before all of that member's joinings, even the rejected ones. A key is refused if someone with another birth date has it, and an employee's if another employee does.
+- A decision is refused if it would leave two spouses, or one person twice, in a family on one day. Verifying a leaving or a joining gets 409 `not_joined` if a verified leaving would come before all of that member's joinings, even the rejected ones. A key is refused if someone with another birth date has it, and an employee's if another employee does.
 - Rejecting a marriage, a birth or an adoption removes that member's key, so verifying it again needs one.
 - Choices carry on from year to year. Changes that give way to the same window's change count in the order that they were made.
 - Switching plans keeps the members. Waiving drops them all, and they have to be added again.
