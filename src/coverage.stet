@@ -8,7 +8,9 @@ import ./access { Insider }
 import ./families
 import ./rules/cover { Household }
 import ./rules/days { Day, NearDate, dawn, end_of_time }
-import ./rules/history
+import ./rules/ending
+import ./rules/family { Family, Member }
+import ./rules/history { Stay }
 import ./rules/prices { PlanKind, Tier }
 
 pub fn add_routes(edit router: http.Router<Text>) {
@@ -39,7 +41,8 @@ data PeriodView {
   member_ids: List<Int>,
 }
 
-data StayView { kind: PlanKind, from: Date, through: Date?, plan_id: Int }
+data EndedBy is Json { reason: Text, event_id: Int? = none }
+data StayView { kind: PlanKind, from: Date, through: Date?, plan_id: Int, ended_by: EndedBy? }
 PeriodView is Json { writes_null = true }
 StayView is Json { writes_null = true }
 
@@ -80,13 +83,23 @@ fn history_of(household: Household) -> History {
       })
     }
 
-    for edit member in view.members {
+    for at, member in household.own.members {
       for stay in history.stays_of(member.id, periods) {
-        (from, through) = (Date.from_day_number(stay.first), last_day_before(stay.end))
-        member.periods.push(StayView { kind, from, through, plan_id: stay.plan_id })
+        view.members[at].periods.push(view_of(household.own, member, kind, stay))
       }
     }
   }
 
   view
+}
+
+fn view_of(own: Family, member: Member, kind: PlanKind, stay: Stay) -> StayView {
+  (from, through) = (Date.from_day_number(stay.first), last_day_before(stay.end))
+  ended_by = through.map(_ => match ending.cause_of(own, member, stay) {
+    :event(event) => EndedBy { reason: event.kind.name, event_id: event.id }
+    :age_limit => EndedBy { reason: "age_limit" }
+    :other => EndedBy { reason: "other" }
+  })
+
+  StayView { kind, from, through, plan_id: stay.plan_id, ended_by }
 }

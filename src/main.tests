@@ -1290,12 +1290,18 @@ test "whether a member can be added next year goes by what was chosen for next y
 // ## An employee's death
 
 // The clock starts too late to make a change for January 1, so this saves one as it was then.
-fn Employee.save_january(self, action: Action, plan_id: Int?, member_id: Int?) {
+fn Employee.save_january(
+  self,
+  action: Action,
+  plan_id: Int?,
+  member_id: Int?,
+  kind: Kind = :medical,
+) {
   expect send_sql([
     """
       insert into benefit_change
         (employee_id, action, kind, plan_id, member_id, event_id, made_on, starts_on)
-      values ({@id}, {action}, 'medical', {plan_id}, {member_id}, {@hire_event_id},
+      values ({@id}, {action}, {kind.name}, {plan_id}, {member_id}, {@hire_event_id},
         '2027-01-01', '2027-01-01')
       """,
   ]) == "saved"
@@ -1919,6 +1925,125 @@ test "of two corrections at once that together would overlap two marriages, one 
 
     outcomes = tasks.map_index(2, i => outcome(correct_event(events[i].int_at("id"), "2021-01-01")))
     expect outcomes.sorted() == ["200", "409 two_spouses"] and ann.entries().size == 1
+  })
+}
+
+// ## Why a period ends
+
+// Returns the last day of each of that member's periods, and its `ended_by` as it was sent.
+fn Employee.endings(self, member: Int = 0) -> List<Text> {
+  (reply, list) = (@get("/coverage"), "members.{member}.periods")
+  List.filled_by(reply.int_at("{list}.size"), at => {
+    "{reply.json_at("{list}.{at}.through").replace(`"`, "")} {reply.json_at("{list}.{at}.ended_by")}"
+  })
+}
+
+const no_end: Text = "null null"
+
+fn ended_by(through: Str, reason: Str) -> Text {
+  "{through} {json.object().put("reason", reason).finish()}"
+}
+
+fn ended_by_event(through: Str, reason: Str, reported: Reply) -> Text {
+  "{through} {json.object().put("reason", reason).put("event_id", reported.int_at("id")).finish()}"
+}
+
+// Their spouse has been on their medical plan since January 1. Returns the spouse's id.
+fn Employee.has_had_spouse(self, name: Str) -> Int {
+  marriage = @report_joining("marriage", "2010-06-01", name, "1980-05-05")
+  id = verify(marriage, name.upper_ascii()).int_at("member_id")
+  @save_january(:add_member, none, id)
+  id
+}
+
+test "a period is ended by a divorce once that's verified, or by the age limit ahead of time" {
+  with_plans_on("2027-03-15", () => {
+    ann = on_basic_since_january("ann")
+    spouse = ann.has_had_spouse("sam")
+    _ = ann.has_had_child("kit", "2001-06-10")
+    divorce = ann.report_leaving("divorce", "2027-03-15", spouse)
+    expect ann.endings(1) == [no_end]
+
+    _ = verify(divorce)
+    expect ann.endings(1) == [ended_by_event("2027-03-15", "divorce", divorce)]
+    expect ann.endings(2) == [ended_by("2027-06-09", "age_limit")]
+    expect ann.endings() == [no_end]
+    expect not ann.get("/coverage").json_at("periods").contains("ended_by")
+  })
+}
+
+test "a period of each kind is ended by a termination, for everyone on it" {
+  with_plans_on("2027-06-01", () => {
+    bo = on_basic_since_january("bo")
+    spouse = bo.has_had_spouse("sam")
+    bo.save_january(:choose_plan, dental_id, none, :dental)
+    bo.save_january(:add_member, none, spouse, :dental)
+    termination = verify(bo.report_as_admin("termination", "2027-04-30"))
+    _ = verify(bo.report_as_admin("hire", "2027-06-01"))
+
+    ended = ended_by_event("2027-04-30", "termination", termination)
+    for member in 0..2 { expect bo.endings(member) == [ended, no_end, ended, no_end] }
+  })
+}
+
+test "a period is ended by the employee's death before a termination, until that's rejected" {
+  with_plans_on("2027-05-10", () => {
+    di = on_basic_since_january("di")
+    _ = di.has_had_spouse("sam")
+    termination = verify(di.report_as_admin("termination", "2027-05-10"))
+    death = verify(di.by_admin().report_leaving("death", "2027-05-10", di.member_id))
+    for member in 0..2 {
+      expect di.endings(member) == [ended_by_event("2027-05-10", "death", death)]
+    }
+
+    _ = reject(death)
+    for member in 0..2 {
+      expect di.endings(member) == [ended_by_event("2027-05-10", "termination", termination)]
+    }
+  })
+}
+
+test "a period is ended by a divorce before a termination, and a same-day rehire leaves that" {
+  with_plans_on("2027-08-31", () => {
+    hal = on_basic_since_january("hal")
+    spouse = hal.has_had_spouse("sam")
+    termination = verify(hal.report_as_admin("termination", "2027-08-31"))
+    divorce = verify(hal.report_leaving("divorce", "2027-08-31", spouse))
+    expect hal.endings() == [ended_by_event("2027-08-31", "termination", termination)]
+    expect hal.endings(1) == [ended_by_event("2027-08-31", "divorce", divorce)]
+
+    _ = verify(hal.report_as_admin("hire", "2027-08-31"))
+    expect hal.endings() == [no_end]
+    expect hal.endings(1) == [ended_by_event("2027-08-31", "divorce", divorce)]
+  })
+}
+
+test "a period is ended by nothing that's named if only another family reported the death" {
+  with_gus(all => {
+    gus = copy all.gus
+    _ = verify(all.report_death(is_by_hal: true))
+    for member in 0..2 {
+      expect gus.endings(member) == [ended_by("2027-06-10", "other")]
+    }
+
+    expect gus.by_admin().endings() == gus.endings()
+
+    // The family's own cause is given if it has one, so a tie shows nothing either.
+    termination = verify(gus.report_as_admin("termination", "2027-06-10"))
+    expect gus.endings() == [ended_by_event("2027-06-10", "termination", termination)]
+
+    death = verify(all.report_death(is_by_hal: false))
+    expect gus.endings() == [ended_by_event("2027-06-10", "death", death)]
+  })
+}
+
+test "a period is ended by nothing that's named if another family's plan takes the member" {
+  with_plans_on("2027-04-01", () => {
+    ann = on_basic_since_january("ann")
+    _ = ann.has_had_spouse("sam")
+    sam = hire("sam", "2027-04-01")
+    _ = sam.choose(gold_id, sam.hire_event_id)
+    expect ann.endings(1) == [ended_by("2027-03-31", "other")]
   })
 }
 

@@ -1,0 +1,49 @@
+// Why a member's stay on a plan ends. The answer comes from their own family's records, since no
+// reply may show another's. So it's `other` if another family's plan took them, or if a death that
+// only another family reported ended it.
+import ./days { Day }
+import ./family { Event, EventKind, Family, Member }
+import ./history { Stay }
+
+pub type Cause = event(Event) | age_limit | other
+
+// If several causes end the stay together, the first of these is given.
+pub fn cause_of(own: Family, member: Member, stay: Stay) -> Cause {
+  (employee, day) = (own.employee(), stay.end)
+  if death_of(own, member, day) is some(death) { return :event(death) }
+  if leaving_of(own, member, :divorce, day) is some(divorce) { return :event(divorce) }
+  if member.is_too_old(day) { return :age_limit }
+  if death_of(own, employee, day) is some(death) { return :event(death) }
+
+  // A termination ends nothing if a rehire on its day, or on the next, keeps the job going.
+  if leaving_of(own, employee, :termination, day) is some(termination)
+      and not own.has(employee.id, day) {
+    return :event(termination)
+  }
+
+  :other
+}
+
+// A death may name another entry for the same person, such as their earlier marriage's.
+fn death_of(own: Family, person: Member, day: Day) -> Event? {
+  first_event(own, :death, day, id => {
+    id == person.id or own.members.any(same => same.id == id and same.is_same_person(person))
+  })
+}
+
+fn leaving_of(own: Family, member: Member, kind: EventKind, day: Day) -> Event? {
+  first_event(own, kind, day, id => id == member.id)
+}
+
+// Of the verified events of that kind that take effect on `day`, and whose member `is_about`
+// accepts, returns the one with the lowest id.
+fn first_event(own: Family, kind: EventKind, day: Day, is_about: fn(Int) -> Bool) -> Event? {
+  found = own.events.filter(event => {
+    event.kind == kind
+      and event.status is :verified
+      and event.takes_effect() == day
+      and is_about(event.member_id)
+  })
+
+  found.min_by(event => event.id)
+}
