@@ -41,7 +41,7 @@ data PeriodView {
   member_ids: List<Int>,
 }
 
-data EndedBy is Json { reason: Text, event_id: Int? = none }
+data EndedBy is Json { reason: Text, event_id: Int? = none, change_id: Int? = none }
 data StayView { kind: PlanKind, from: Date, through: Date?, plan_id: Int, ended_by: EndedBy? }
 PeriodView is Json { writes_null = true }
 StayView is Json { writes_null = true }
@@ -95,8 +95,9 @@ fn history_of(household: Household) -> History {
 
 fn view_of(own: Family, member: Member, kind: PlanKind, stay: Stay) -> StayView {
   (from, through) = (Date.from_day_number(stay.first), last_day_before(stay.end))
-  ended_by = through.map(_ => match ending.cause_of(own, member, stay) {
+  ended_by = through.map(_ => match ending.cause_of(own, member, kind, stay) {
     :event(event) => EndedBy { reason: event.kind.name, event_id: event.id }
+    :change(change) => EndedBy { reason: change.action.name, change_id: change.id }
     :age_limit => EndedBy { reason: "age_limit" }
     :other => EndedBy { reason: "other" }
   })

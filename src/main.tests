@@ -1948,6 +1948,10 @@ fn ended_by_event(through: Str, reason: Str, reported: Reply) -> Text {
   "{through} {json.object().put("reason", reason).put("event_id", reported.int_at("id")).finish()}"
 }
 
+fn ended_by_change(through: Str, reason: Str, made: Reply) -> Text {
+  "{through} {json.object().put("reason", reason).put("change_id", made.int_at("id")).finish()}"
+}
+
 // Their spouse has been on their medical plan since January 1. Returns the spouse's id.
 fn Employee.has_had_spouse(self, name: Str) -> Int {
   marriage = @report_joining("marriage", "2010-06-01", name, "1980-05-05")
@@ -2015,6 +2019,61 @@ test "a period is ended by a divorce before a termination, and a same-day rehire
     _ = verify(hal.report_as_admin("hire", "2027-08-31"))
     expect hal.endings() == [no_end]
     expect hal.endings(1) == [ended_by_event("2027-08-31", "divorce", divorce)]
+  })
+}
+
+test "a period is ended by a drop before a later choice of plan" {
+  with_plans_on("2027-11-10", () => {
+    cy = on_basic_since_january("cy")
+    spouse = cy.has_had_spouse("sam")
+    _ = cy.has_had_child("kit", "2020-02-01")
+    dropped = cy.drop(spouse, none)
+    switched = ended_by_change("2027-12-31", "choose_plan", cy.choose(gold_id, none))
+    expect cy.endings() == [switched, no_end]
+    expect cy.endings(1) == [ended_by_change("2027-12-31", "drop_member", dropped)]
+    expect cy.endings(2) == [switched, ended_by("2046-01-31", "age_limit")]
+  })
+}
+
+test "a period is ended by a waiver until that's undone for the member" {
+  with_plans_on("2027-11-10", () => {
+    gus = on_basic_since_january("gus")
+    spouse = gus.has_had_spouse("sam")
+    waived = gus.waive(none)
+    switched = ended_by_change("2027-12-31", "choose_plan", gus.choose(gold_id, none))
+    expect gus.endings() == [switched, no_end]
+    expect gus.endings(1) == [ended_by_change("2027-12-31", "waive", waived)]
+
+    _ = gus.add(spouse, none)
+    expect gus.endings(1) == [switched, no_end]
+  })
+}
+
+test "a period is ended by a change and not its event, and only while the change hasn't lapsed" {
+  with_plans_on("2027-07-20", () => {
+    ed = on_basic_since_january("ed")
+    gain = verify(ed.report("gained_other_coverage", "2027-07-01")).int_at("id")
+    waived = ed.waive(gain)
+    expect ed.endings() == [ended_by_change("2027-06-30", "waive", waived)]
+
+    skip_to("2027-08-10")
+    _ = correct_event(gain, "2027-06-15")
+    expect ed.endings() == [no_end]
+
+    _ = correct_event(gain, "2027-07-05")
+    expect ed.endings() == [ended_by_change("2027-07-04", "waive", waived)]
+  })
+}
+
+test "a period is ended by the age limit before a drop, until the birth date is corrected" {
+  with_plans_on("2027-09-01", () => {
+    fay = on_basic_since_january("fay")
+    kit = fay.has_had_child("kit", "2001-09-01").int_at("member_id")
+    dropped = fay.drop(kit, verify(fay.report("gained_other_coverage", "2027-09-01")).int_at("id"))
+    expect fay.endings(1) == [ended_by("2027-08-31", "age_limit")]
+
+    _ = correct_member(kit, born_on: "2001-10-01")
+    expect fay.endings(1) == [ended_by_change("2027-08-31", "drop_member", dropped)]
   })
 }
 
@@ -2746,6 +2805,30 @@ test "the family that comes first can't tell whether another covers their child"
     )
 
     _ = run_payroll("2027-03")
+    worlds.also_get(["{ann.path}/coverage/2027-03-01"])
+  })
+}
+
+// Either Kit's death is verified, or the event by which Bo adds Kit on the next day.
+test "a period's end doesn't show whether the first family took a child or reported their death" {
+  set_time_limit(10m)
+  two_worlds.run(with_server, worlds => {
+    (ann, bo) = (enrolled("ann"), enrolled("bo"))
+    adoption = verify(bo.report_joining("adoption", "2027-02-01", "Kit", kits_birthday), "KIT")
+    kit = adoption.int_at("member_id")
+    _ = ann.take_in_kit()
+    death = bo.report_leaving("death", "2027-02-19", kit)
+    loss = bo.report("lost_other_coverage", "2027-02-20")
+    _ = bo.add(kit, loss.int_at("id"))
+    _ = worlds.secretly_either(
+      owner: admin(),
+      outsiders: [ann.client],
+      () => verify(death),
+      () => verify(loss),
+    )
+
+    _ = run_payroll("2027-03")
+    expect ann.endings(1) == [ended_by("2027-02-19", "other")]
     worlds.also_get(["{ann.path}/coverage/2027-03-01"])
   })
 }

@@ -125,6 +125,21 @@ pub fn is_added(changes: [Change], member_id: Int, kind: PlanKind, day: Day) -> 
   latest is some(change) and change.action is :add_member
 }
 
+// The waiver or the drop that starts on `day` and takes the member out, unless they're added again.
+pub fn removal_on(changes: [Change], member_id: Int, kind: PlanKind, day: Day) -> Change? {
+  latest =
+    try changes.last_where(change => change.counts() and change.sets_member(member_id, kind, day))
+
+  if latest.first_day() == day and latest.action is not :add_member { latest } else { none }
+}
+
+// The waiver or the choice that starts on `day` and leaves that plan, unless a later one overrides
+// it.
+pub fn switch_on(changes: [Change], plan_id: Int, kind: PlanKind, day: Day) -> Change? {
+  latest = try changes.last_where(change => change.counts() and change.sets_plan(kind, day))
+  if latest.first_day() == day and latest.plan_id != plan_id { latest } else { none }
+}
+
 // Whether there would be a plan on that day if every pending event were verified.
 pub fn expects_plan(changes: [Change], kind: PlanKind, day: Day) -> Bool {
   latest = changes.last_where(change => change.may_count() and change.sets_plan(kind, day))

@@ -2,13 +2,15 @@
 // reply may show another's. So it's `other` if another family's plan took them, or if a death that
 // only another family reported ended it.
 import ./days { Day }
+import ./elections { Change }
 import ./family { Event, EventKind, Family, Member }
 import ./history { Stay }
+import ./prices { PlanKind }
 
-pub type Cause = event(Event) | age_limit | other
+pub type Cause = event(Event) | change(Change) | age_limit | other
 
 // If several causes end the stay together, the first of these is given.
-pub fn cause_of(own: Family, member: Member, stay: Stay) -> Cause {
+pub fn cause_of(own: Family, member: Member, kind: PlanKind, stay: Stay) -> Cause {
   (employee, day) = (own.employee(), stay.end)
   if death_of(own, member, day) is some(death) { return :event(death) }
   if leaving_of(own, member, :divorce, day) is some(divorce) { return :event(divorce) }
@@ -19,6 +21,16 @@ pub fn cause_of(own: Family, member: Member, stay: Stay) -> Cause {
   if leaving_of(own, employee, :termination, day) is some(termination)
       and not own.has(employee.id, day) {
     return :event(termination)
+  }
+
+  // A later plan undoes a waiver for the employee, but the others have to be added again.
+  if member.relation is not :employee
+      and elections.removal_on(own.changes, member.id, kind, day) is some(removal) {
+    return :change(removal)
+  }
+
+  if elections.switch_on(own.changes, stay.plan_id, kind, day) is some(switch) {
+    return :change(switch)
   }
 
   :other

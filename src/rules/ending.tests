@@ -1,5 +1,5 @@
 import ./family { Status }
-import ./samples { day, event, member }
+import ./samples { add, choose, day, drop, event, member, waive }
 
 const ann = member(1, :employee)
 const cy = member(2, :spouse)
@@ -18,8 +18,10 @@ fn family_with(later: [Event]) -> Family {
 
 // Why their stay on plan 10 runs through June 30.
 fn why(own: Family, who: Member) -> Text {
-  match cause_of(own, who, Stay { first: day("2027-01-01"), end: day("2027-07-01"), plan_id: 10 }) {
+  stay = Stay { first: day("2027-01-01"), end: day("2027-07-01"), plan_id: 10 }
+  match cause_of(own, who, :medical, stay) {
     :event(found) => "{found.kind.name} {found.id}"
+    :change(found) => "{found.action.name} {found.id}"
     :age_limit => "age_limit"
     :other => "other"
   }
@@ -98,4 +100,66 @@ test "a death is the cause even if it names the same person's earlier marriage" 
   var own = family_with([event(:death, "2027-06-30", 5)])
   own.members.push(Member { ..cy, id: 5 })
   expect why(own, cy) == "death 1" and why(own, ann) == "other"
+}
+
+const july: Str = "2027-07-01"
+
+// Everyone has been on plan 10 since January, and then come these. Their ids count from 1.
+fn after_changes(later: [Change], events: [Event] = []) -> Family {
+  var own = family_with(events)
+  own.changes.push(choose(10, "2027-01-01"))
+  for who in [cy, kit, lee] { own.changes.push(add(who.id, "2027-01-01")) }
+  for at, change in later { own.changes.push(Change { ..change, id: at + 1 }) }
+
+  own
+}
+
+test "a waiver or a drop that stands is the cause, and otherwise the last choice of plan" {
+  (gold, silver, same) = (choose(11, july), choose(12, july), choose(10, july))
+  (waived, dropped, added) = (waive(july), drop(cy.id, july), add(cy.id, july))
+  cases: List<(List<Change>, Text, Text)> = [
+    ([gold, silver], "choose_plan 2", "choose_plan 2"),
+    ([gold, added], "choose_plan 1", "choose_plan 1"),
+    ([gold, same], "other", "other"),
+    ([gold, waived], "waive 2", "waive 2"),
+    ([dropped, gold], "choose_plan 2", "drop_member 1"),
+    ([gold, dropped, added], "choose_plan 1", "choose_plan 1"),
+    ([dropped, added, dropped], "other", "drop_member 3"),
+    ([dropped, waived], "waive 2", "waive 2"),
+    ([waived, dropped], "waive 1", "drop_member 2"),
+    ([waived, same], "other", "waive 1"),
+    ([waived, gold, added], "choose_plan 2", "choose_plan 2"),
+    ([waived, dropped, added], "waive 1", "waive 1"),
+    ([drop(kit.id, july)], "other", "other"),
+
+    // A change that counts later overrides one even if it starts earlier.
+    ([dropped, gold, add(cy.id, "2027-06-01")], "choose_plan 2", "choose_plan 2"),
+    ([waived, choose(10, "2027-06-01")], "other", "waive 1"),
+    ([gold, choose(12, "2027-07-02")], "choose_plan 1", "choose_plan 1"),
+  ]
+
+  (changes, anns, cys) = cases[each(0..cases.size)]
+  expect why(after_changes(changes), ann) == anns and why(after_changes(changes), cy) == cys
+}
+
+test "a change that doesn't count, or is for another kind, is no cause and undoes none" {
+  made = each(choose(12, july), waive(july), drop(cy.id, july), add(cy.id, july))
+  idle = each(
+    Change { ..made, status: :pending },
+    Change { ..made, status: :rejected },
+    Change { ..made, lapsed: true },
+    Change { ..made, kind: :dental },
+  )
+
+  own = after_changes([drop(cy.id, july), choose(11, july), idle])
+  expect why(own, ann) == "choose_plan 2" and why(own, cy) == "drop_member 1"
+}
+
+test "a change is the cause only if no event or age limit is" {
+  termination = event(:termination, "2027-06-30")
+  expect why(after_changes([waive(july)]), lee) == "age_limit"
+  expect why(after_changes([waive(july)], [termination]), each(ann, cy)) == "termination 1"
+
+  rehired = after_changes([choose(11, july)], [termination, event(:hire, july)])
+  expect why(rehired, each(ann, cy)) == "choose_plan 1"
 }
