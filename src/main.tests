@@ -2108,7 +2108,8 @@ test "a period is ended by nothing that's named if another family's plan takes t
 
 // ## Against the model
 // Three employees share people, on two kinds of plan. Each step goes to both the server and
-// model.tests, which have to agree on whether it's accepted, on who is covered and on what's owed.
+// model.tests, which have to agree on whether it's accepted, on who is covered, on why that ends
+// and on what's owed.
 
 type Staff = ann | bo | cy
 
@@ -2252,7 +2253,9 @@ fn Trial.choose(edit self, who: Staff, choice: Choice, has_grounds: Bool) {
 
   reply = @staff[Int(who)].change(choice.deed.name, body, choice.news_id, choice.kind.name)
   expect reply.status() == if has_grounds { @model.status_of(choice) } else { 409 }
-  if reply.status() == 201 { @model.choices.push(choice) }
+  if reply.status() == 201 {
+    @model.choices.push(Choice { ..choice, id: reply.int_at("id") })
+  }
 }
 
 fn Trial.choice(
@@ -2452,10 +2455,27 @@ data Span is json.Json {
 
 data Amount is json.Json { month: time.YearMonth, kind: Kind, cents: Int }
 
+data EndedBy is json.Json { reason: Text, event_id: Int?, change_id: Int? }
+data Stay is json.Json { kind: Kind, through: Date?, plan_id: Int, ended_by: EndedBy? }
+data MemberHistory is json.Json { id: Int, periods: List<Stay> }
+
+fn Trial.compare_causes(self, employee: Employee) {
+  for member in json.decode<List<MemberHistory>>(employee.get("/coverage").json_at("members")) {
+    entry = @model.entries.first_where(entry => entry.id == member.id) else panic("it was noted")
+    for stay in member.periods {
+      expect stay.ended_by == stay.through.map(last => {
+        cause = @model.cause(entry, stay.kind, stay.plan_id, day_of("{last}") + 1)
+        EndedBy { reason: cause.reason, event_id: cause.event_id, change_id: cause.change_id }
+      })
+    }
+  }
+}
+
 fn Trial.compare(self, last_run: Int) {
   tiers = ["employee_only", "employee_and_spouse", "employee_and_children", "family"]
   by_kind = Kind.all.map(kind => List.filled_by(model.day_count, on => @model.covered(kind, on)))
   for employee in @staff {
+    @compare_causes(employee)
     periods = json.decode<List<Span>>(employee.get("/coverage").json_at("periods"))
     statement = employee.get("/statement")
     amounts = ["lines", "pending_adjustments"].flat_map(
@@ -2547,6 +2567,42 @@ test "the server agrees with the model on which of an employee's changes wins" (
       }
 
       trial.run_payroll()
+    }
+  })
+}
+
+type Upset = changes(Deed) | leaves | dies | dies_elsewhere | is_taken | is_rehired(Bool)
+
+// Nor do they often end a period in several ways at once. Here everything takes effect on
+// February 20, when Ann's child Lee turns 26. Bo's family lists her and Kit, and comes first for
+// Kit.
+test "the server agrees with the model on which of several causes ends a period" (
+  upsets: [(Upset, Pick); 8],
+) {
+  set_time_limit(5m)
+  with_server(() => {
+    var trial = Trial()
+    trial.take_step(:changes_by_event(:ann, :choose_plan, :medical, 0, 28, :verified))
+    trial.take_step(:changes_by_event(:bo, :choose_plan, :dental, 0, 28, :verified))
+    for person in [Person.ann, :kit] { trial.take_step(:takes_in(:bo, person, :dental, 28)) }
+    for person in [Person.bo, :kit, :lee] { trial.take_step(:takes_in(:ann, person, :medical, 28)) }
+    trial.correct_birth(trial.entry_of(:ann, 2), day_of("2001-02-20"))
+
+    for (upset, pick) in upsets {
+      steps: List<Step> = match upset {
+        :changes(deed) => [:changes_by_event(:ann, deed, :medical, pick, 9, :verified)]
+        :leaves => [:loses_member(:ann, pick, 10)]
+        :dies => [:reports_death(:ann, pick, 10)]
+        :dies_elsewhere => [:reports_death(:bo, pick, 10)]
+        :is_taken => [
+          :changes_by_event(:bo, :choose_plan, :medical, pick, 9, :verified),
+          :changes_by_event(:bo, :add_member, :medical, 1, 9, :verified),
+        ]
+        :is_rehired(is_same_day) => [:is_rehired(:ann, if is_same_day { 10 } else { 9 }, :verified)]
+      }
+
+      for step in steps { trial.take_step(step) }
+      trial.compare_causes(trial.staff[0])
     }
   })
 }

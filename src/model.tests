@@ -32,6 +32,7 @@ pub data Choice {
   made: Int,
   starts: Int,
   is_lapsed: Bool = false,
+  id: Int = 0,  // once it's accepted
 }
 
 // The prices are for the employee alone, with a spouse, with children and with both.
@@ -180,6 +181,60 @@ pub fn Model.premium(self, days: [Map<Int, Covered>], family: Int, month: Int) -
 
   length = month_starts[month + 1] - month_starts[month]
   total / length + (if 2 * (total % length) >= length { 1 } else { 0 })
+}
+
+// ## Why a period ends
+
+pub data Cause { reason: Text, event_id: Int? = none, change_id: Int? = none }
+
+// `day` is the entry's first day off that plan. This lists its family's causes, each with its rank
+// and what breaks a tie, and returns the first.
+pub fn Model.cause(self, entry: Entry, kind: Kind, plan_id: Int, day: Int) -> Cause {
+  var causes: List<((Int, Int), Cause)> = [((9, 0), Cause { reason: "other" })]
+  if entry.turns_26 == day { causes.push(((3, 0), Cause { reason: "age_limit" })) }
+
+  for news in @news {
+    about = @entries.first_where(it => it.id == news.entry_id) else panic("it was noted")
+    if about.family != entry.family or news.verdict != :verified or news.day != day - 1 { continue }
+
+    (rank, reason): (Int, Text) = match (news.effect, about.role) {
+      (:dies, _) if about.key == entry.key => (1, "death")
+      (:leaves, :spouse) if about.id == entry.id => (2, "divorce")
+      (:dies, _) if @is_employees_key(about) => (4, "death")
+      (:leaves, :employee) if not @is_present(about.id, day) => (5, "termination")
+      else => continue
+    }
+
+    causes.push(((rank, news.id), Cause { reason, event_id: news.id }))
+  }
+
+  counted = @in_turn(entry.family, kind).filter(choice => {
+    is_verified = @news.all(news => choice.news_id != news.id or news.verdict == :verified)
+    is_verified and not choice.is_lapsed and choice.starts <= day
+  })
+
+  for at, choice in counted {
+    later = counted[at + 1..]
+    has_new_plan = later.any(it => it.deed == :choose_plan)
+    is_back =
+      entry.role == :employee or later.any(it => it.deed == :add_member and it.target == entry.id)
+    rank = match choice.deed {
+      :waive if not (is_back and has_new_plan) => 6
+      :drop_member if choice.target == entry.id and not is_back => 6
+      :choose_plan if choice.target != plan_id and not has_new_plan => 7
+      else => continue
+    }
+
+    if choice.starts == day {
+      causes.push(((rank, -at), Cause { reason: choice.deed.name, change_id: choice.id }))
+    }
+  }
+
+  causes.sorted_by(cause => cause.0)[0].1
+}
+
+fn Model.is_employees_key(self, entry: Entry) -> Bool {
+  @entries.any(it => it.family == entry.family and it.role == :employee and it.key == entry.key)
 }
 
 // ## What's accepted
