@@ -94,6 +94,8 @@ fn history_of(household: Household) -> History {
 }
 
 fn view_of(own: Family, member: Member, kind: PlanKind, stay: Stay) -> StayView {
+  claim (result.ended_by is none) == (result.through is none)
+
   (from, through) = (Date.from_day_number(stay.first), last_day_before(stay.end))
   ended_by = through.map(_ => match ending.cause_of(own, member, kind, stay) {
     :event(event) => EndedBy { reason: event.kind.name, event_id: event.id }

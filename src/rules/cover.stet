@@ -74,7 +74,7 @@ internal fn Household.takes(self, member: Member, kind: PlanKind, day: Day) -> B
     })
 }
 
-spec fn Household.covers(self, member: Member, kind: PlanKind, day: Day) -> Bool {
+internal spec fn Household.covers(self, member: Member, kind: PlanKind, day: Day) -> Bool {
   plan_on(@own, kind, day) is not none and @takes(member, kind, day)
 }
 

@@ -1,9 +1,12 @@
 // Why a member's stay on a plan ends. The answer comes from their own family's records, since no
 // reply may show another's. So it's `other` if another family's plan took them, or if a death that
 // only another family reported ended it.
+part proofs/causes
+
+import ./cover { Household }
 import ./days { Day }
 import ./elections { Change }
-import ./family { Event, EventKind, Family, Member }
+import ./family { Event, EventKind, Family, Member, PersonKey }
 import ./history { Stay }
 import ./prices { PlanKind }
 
@@ -11,15 +14,28 @@ pub type Cause = event(Event) | change(Change) | age_limit | other
 
 // If several causes end the stay together, the first of these is given.
 pub fn cause_of(own: Family, member: Member, kind: PlanKind, stay: Stay) -> Cause {
+  // What's named is the family's own, counts, and begins on the first day after the stay.
+  claim if result is :event(event) {
+    own.events.has(event)
+      and event.status is :verified
+      and event.kind is :death | :divorce | :termination
+      and event.occurred_on.day_number() + 1 == stay.end
+  }
+
+  claim if result is :change(change) {
+    own.changes.has(change)
+      and change.status is :verified
+      and not change.lapsed
+      and change.kind == kind
+      and change.starts_on.day_number() == stay.end
+  }
+
   (employee, day) = (own.employee(), stay.end)
   if death_of(own, member, day) is some(death) { return :event(death) }
   if leaving_of(own, member, :divorce, day) is some(divorce) { return :event(divorce) }
   if member.is_too_old(day) { return :age_limit }
   if death_of(own, employee, day) is some(death) { return :event(death) }
-
-  // A termination ends nothing if a rehire on its day, or on the next, keeps the job going.
-  if leaving_of(own, employee, :termination, day) is some(termination)
-      and not own.has(employee.id, day) {
+  if leaving_of(own, employee, :termination, day) is some(termination) {
     return :event(termination)
   }
 
@@ -43,8 +59,10 @@ fn death_of(own: Family, person: Member, day: Day) -> Event? {
   })
 }
 
+// A leaving ends nothing if they're still there, as after a rehire on its day or on the next.
 fn leaving_of(own: Family, member: Member, kind: EventKind, day: Day) -> Event? {
-  first_event(own, kind, day, id => id == member.id)
+  leaving = try first_event(own, kind, day, id => id == member.id)
+  if own.has(member.id, day) { none } else { leaving }
 }
 
 // Of the verified events of that kind that take effect on `day`, and whose member `is_about`
