@@ -9,7 +9,7 @@ import ./families
 import ./rules/cover { Household }
 import ./rules/days { Day, NearDate, dawn, end_of_time }
 import ./rules/ending
-import ./rules/family { Family, Member }
+import ./rules/family { Event, Family, Member }
 import ./rules/history { Stay }
 import ./rules/prices { PlanKind, Tier }
 
@@ -69,6 +69,7 @@ fn history_of(household: Household) -> History {
     }),
   }
 
+  leavings = ending.leavings_of(household.own)
   for kind in PlanKind.all {
     periods = history.periods(household, kind, dawn, end_of_time)
     for period in periods {
@@ -85,7 +86,7 @@ fn history_of(household: Household) -> History {
 
     for at, member in household.own.members {
       for stay in history.stays_of(member.id, periods) {
-        view.members[at].periods.push(view_of(household.own, member, kind, stay))
+        view.members[at].periods.push(view_of(household.own, leavings, member, kind, stay))
       }
     }
   }
@@ -93,11 +94,12 @@ fn history_of(household: Household) -> History {
   view
 }
 
-fn view_of(own: Family, member: Member, kind: PlanKind, stay: Stay) -> StayView {
+fn view_of(own: Family, leavings: [Event], member: Member, kind: PlanKind, stay: Stay) -> StayView {
+  proved require leavings == ending.leavings_of(own)
   claim (result.ended_by is none) == (result.through is none)
 
   (from, through) = (Date.from_day_number(stay.first), last_day_before(stay.end))
-  ended_by = through.map(_ => match ending.cause_of(own, member, kind, stay) {
+  ended_by = through.map(_ => match ending.cause_of(own, leavings, member, kind, stay) {
     :event(event) => EndedBy { reason: event.kind.name, event_id: event.id }
     :change(change) => EndedBy { reason: change.action.name, change_id: change.id }
     :age_limit => EndedBy { reason: "age_limit" }

@@ -2,6 +2,7 @@
 """Runs two copies of the built server on one database, with the largest family that an employee
 can report, and enough employees that a payroll run takes several batches."""
 import datetime, json, os, subprocess, time, urllib.error, urllib.request
+from collections import Counter
 from concurrent.futures import ThreadPoolExecutor
 
 ADMIN = "a token for this script alone"
@@ -203,6 +204,64 @@ def check_longest_career():
     assert periods() == [(str(TODAY), str(TODAY), silver)]
 
 
+def check_most_endings():
+    """Two families of 200 events, in which everyone's periods keep ending. One switches all three
+    plans on each of 58 days. In the other the employee is terminated 50 times, and stays on through
+    half of those by a same-day rehire."""
+    plans = {
+        kind: [call("POST", "/plans", dict(name=name, kind=kind, monthly_cents=PRICES))["id"] for name in "AB"]
+        for kind in KINDS
+    }
+
+    def add_family(key, adopted, jobs):
+        """Each adoption and each of `jobs` is some days from today. Reporting them would be slow."""
+        path, _ = hire(key, "2000-01-01")
+        id, statements = path.split("/")[-1], []
+
+        def add_event(kind, days, member_id):
+            on = TODAY + datetime.timedelta(days=days)
+            statements.append(f"""
+                insert into event (employee_id, kind, member_id, occurred_on, reported_on, status)
+                values ({id}, '{kind}', {member_id}, '{on}', '{TODAY}', 'verified')""")
+
+        def add_change(action, kind, plan_id, member_id):
+            statements.append(f"""
+                insert into benefit_change (employee_id, action, kind, plan_id, member_id, event_id, made_on, starts_on)
+                select {id}, '{action}', '{kind}', {plan_id}, {member_id}, id, reported_on, occurred_on
+                from event where employee_id = {id} order by id desc limit 1""")
+
+        for number, days in enumerate(adopted):
+            statements.append(f"""
+                insert into member (employee_id, relation, name, born_on, person_key)
+                values ({id}, 'child', 'Child', '2020-01-01', '{key}{number}')""")
+            add_event("adoption", days, f"(select max(id) from member where employee_id = {id})")
+            for kind in KINDS:
+                if days not in adopted[:number]:
+                    add_change("choose_plan", kind, plans[kind][days % 2], "null")
+                add_change("add_member", kind, "null", "member_id")
+        for kind, days in jobs:
+            add_event(kind, days, f"(select min(id) from member where employee_id = {id})")
+
+        command = ["psql", "-q1", "-v", "ON_ERROR_STOP=1", "-f", "-", os.environ["DATABASE_URL"]]
+        subprocess.run(command, input=";".join(statements), text=True, check=True)
+        return path
+
+    def count_reasons(path):
+        started = time.monotonic()
+        members = call("GET", f"{path}/coverage")["members"]
+        periods = [period for member in members for period in member["periods"]]
+        print(f"A history of {len(periods)} periods took {time.monotonic() - started:.2f} s.")
+        return Counter(period["ended_by"] and period["ended_by"]["reason"] for period in periods)
+
+    path = add_family("SWITCHER", [-59] * 140 + list(range(-59, 0)), [])
+    switches = 3 * (141 * 58 + sum(range(59)))
+    assert count_reasons(path) == {"choose_plan": switches, "age_limit": 3 * 199, None: 3}
+
+    rehires = [("hire", 3 * number + (0 if number < 25 else 2)) for number in range(50)]
+    path = add_family("SEASONAL", [-59] * 99, [("termination", 3 * number) for number in range(50)] + rehires)
+    assert count_reasons(path) == {"termination": 3 * 100 * 25, "age_limit": 3 * 99, None: 3}
+
+
 servers = []
 try:
     for port in PORTS:
@@ -211,6 +270,7 @@ try:
         wait_until_up(port)
     check()
     check_longest_career()
+    check_most_endings()
 finally:
     for server in servers:
         server.terminate()

@@ -12,8 +12,28 @@ import ./prices { PlanKind }
 
 pub type Cause = event(Event) | change(Change) | age_limit | other
 
-// If several causes end the stay together, the first of these is given.
-pub fn cause_of(own: Family, member: Member, kind: PlanKind, stay: Stay) -> Cause {
+// The events that can end a stay, by id. A termination can't if the employee is still there on the
+// next day, thanks to a rehire.
+pub fn leavings_of(own: Family) -> List<Event> {
+  found = own.events.filter(event => {
+    event.shows(event.member_id, :leaves)
+      and (event.kind is :death or not own.has(event.member_id, event.takes_effect()))
+  })
+
+  found.sorted_by(event => event.id)
+}
+
+// If several causes end the stay together, the first of these is given. A large family has tens of
+// thousands of stays, so the caller finds its `leavings` once.
+pub fn cause_of(
+  own: Family,
+  leavings: [Event],
+  member: Member,
+  kind: PlanKind,
+  stay: Stay,
+) -> Cause {
+  proved require leavings == leavings_of(own)
+
   // What's named is the family's own, counts, and begins on the first day after the stay.
   claim if result is :event(event) {
     own.events.has(event)
@@ -31,11 +51,11 @@ pub fn cause_of(own: Family, member: Member, kind: PlanKind, stay: Stay) -> Caus
   }
 
   (employee, day) = (own.employee(), stay.end)
-  if death_of(own, member, day) is some(death) { return :event(death) }
-  if leaving_of(own, member, :divorce, day) is some(divorce) { return :event(divorce) }
+  if death_of(own, leavings, member, day) is some(death) { return :event(death) }
+  if leaving_of(leavings, member, :divorce, day) is some(divorce) { return :event(divorce) }
   if member.is_too_old(day) { return :age_limit }
-  if death_of(own, employee, day) is some(death) { return :event(death) }
-  if leaving_of(own, employee, :termination, day) is some(termination) {
+  if death_of(own, leavings, employee, day) is some(death) { return :event(death) }
+  if leaving_of(leavings, employee, :termination, day) is some(termination) {
     return :event(termination)
   }
 
@@ -53,27 +73,17 @@ pub fn cause_of(own: Family, member: Member, kind: PlanKind, stay: Stay) -> Caus
 }
 
 // A death may name another entry for the same person, such as their earlier marriage's.
-fn death_of(own: Family, person: Member, day: Day) -> Event? {
-  first_event(own, :death, day, id => {
-    id == person.id or own.members.any(same => same.id == id and same.is_same_person(person))
-  })
-}
-
-// A leaving ends nothing if they're still there, as after a rehire on its day or on the next.
-fn leaving_of(own: Family, member: Member, kind: EventKind, day: Day) -> Event? {
-  leaving = try first_event(own, kind, day, id => id == member.id)
-  if own.has(member.id, day) { none } else { leaving }
-}
-
-// Of the verified events of that kind that take effect on `day`, and whose member `is_about`
-// accepts, returns the one with the lowest id.
-fn first_event(own: Family, kind: EventKind, day: Day, is_about: fn(Int) -> Bool) -> Event? {
-  found = own.events.filter(event => {
-    event.kind == kind
-      and event.status is :verified
+fn death_of(own: Family, leavings: [Event], person: Member, day: Day) -> Event? {
+  leavings.first_where(event => {
+    event.kind is :death
       and event.takes_effect() == day
-      and is_about(event.member_id)
+      and (event.member_id == person.id
+        or own.members.any(same => same.id == event.member_id and same.is_same_person(person)))
   })
+}
 
-  found.min_by(event => event.id)
+fn leaving_of(leavings: [Event], member: Member, kind: EventKind, day: Day) -> Event? {
+  leavings.first_where(event => {
+    event.kind == kind and event.member_id == member.id and event.takes_effect() == day
+  })
 }

@@ -19,7 +19,7 @@ fn family_with(later: [Event]) -> Family {
 // Why their stay on plan 10 runs through June 30.
 fn why(own: Family, who: Member) -> Text {
   stay = Stay { first: day("2027-01-01"), end: day("2027-07-01"), plan_id: 10 }
-  match cause_of(own, who, :medical, stay) {
+  match cause_of(own, leavings_of(own), who, :medical, stay) {
     :event(found) => "{found.kind.name} {found.id}"
     :change(found) => "{found.action.name} {found.id}"
     :age_limit => "age_limit"

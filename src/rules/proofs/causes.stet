@@ -64,7 +64,7 @@ pub proof fn a_cause_ends_the_stay(
     }
   }
 
-  claim cause_of(own, member, kind, stay) is :other
+  claim cause_of(own, leavings_of(own), member, kind, stay) is :other
     or not is_on_plan(household, member, kind, stay.plan_id, stay.end)
 }
 
@@ -91,7 +91,7 @@ pub proof fn only_another_family_goes_unnamed(
     }
   }
 
-  claim if cause_of(own, member, kind, stay) is :other {
+  claim if cause_of(own, leavings_of(own), member, kind, stay) is :other {
     (any other in household.others {
       any same in other.members {
         same.is_same_person(member)
@@ -101,7 +101,7 @@ pub proof fn only_another_family_goes_unnamed(
     }) or has_unreported_death(own, stay.end)
   }
 
-  if cause_of(own, member, kind, stay) is not :other { return }
+  if cause_of(own, leavings_of(own), member, kind, stay) is not :other { return }
 
   // With no cause of the family's own, it would still cover the member if both were alive.
   spec (employee, day) = (own.employee(), stay.end)
@@ -123,7 +123,7 @@ pub proof fn only_another_family_goes_unnamed(
 proof fn reported_death_is_found(own: Family, person: Member, day: Day) {
   require day > Int.min_value()
   claim if own.has_lost(person, day) and not own.has_lost(person, day - 1) {
-    death_of(own, person, day) is not none or has_unreported_death(own, day)
+    death_of(own, leavings_of(own), person, day) is not none or has_unreported_death(own, day)
   }
 }
 
@@ -163,5 +163,6 @@ pub proof fn a_cause_shows_no_other_family(
   require one == Family { ..two, deaths: one.deaths }
   require one.members.any(listed => listed.relation is :employee)
 
-  claim cause_of(one, member, kind, stay) == cause_of(two, member, kind, stay)
+  claim cause_of(one, leavings_of(one), member, kind, stay)
+    == cause_of(two, leavings_of(two), member, kind, stay)
 }
