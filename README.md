@@ -54,7 +54,7 @@ A `person_key` is the employer's own reference for a human being, in capitals an
 | `POST /employees/:id/changes`, `GET` the same | `action`, `kind`, a `plan_id` or a `member_id` if the action needs one, and an `event_id` unless it's made in the window |
 | `GET /employees/:id/corrections` | An entry for each date or name that was corrected in the family, oldest first |
 | `GET /employees/:id/coverage/:date` | Each plan on that day, with its tier and members |
-| `GET /employees/:id/coverage` | The family's periods of coverage, and each member's |
+| `GET /employees/:id/coverage` | The family's periods of coverage, and each member's with why they end |
 | `GET /employees/:id/statement` | What's owed, deducted and adjusted through the latest run, and the adjustments that the next will make |
 
 A change that's made in the window starts on its `coverage_starts_on`. One that names an event starts on the day of the event, and counts once that's verified.
@@ -86,6 +86,20 @@ The event's change then counts as if it had been made just before the first chan
 
 The rule's limit is that an event which happens after next year was chosen, other than a hire, doesn't give way. A change by it carries on into next year, and replaces that choice.
 
+### Why a period ends
+Each period in a member's own list has `ended_by`. It's null when `through` is, and otherwise says what took the member off that plan, even if that lies ahead.
+
+| Cause | `reason` | Also has |
+|-|-|-|
+| An event | `death`, `divorce` or `termination` | `event_id` |
+| A change | `choose_plan`, `waive` or `drop_member` | `change_id` |
+| Turning 26 | `age_limit` | |
+| Another family's plan took them, or only another family reported the death | `other` | |
+
+If several end a period together, it gives the first of these: the member's own death, their divorce, the age limit, the employee's death, a termination, a change. Of two events that still tie, it gives the lower id. Among changes, a waiver or a drop that no later change has undone for that member comes first, and then the one that counts last. Only verified events and changes that count are named, so the cause follows decisions and corrections as the dates do.
+
+Another family's events and changes are never named, even to an administrator, and make no difference to a tie.
+
 ### Corrections
 An event of any status can be corrected, and keeps its id, status and `reported_on`. A change that names it then starts on the corrected date, and keeps its `made_on`. If that's after the corrected deadline, the change shows as `lapsed`, and counts for nothing until another correction makes it timely. One that was made before the corrected date still counts, and no other reason for refusing a change is judged again. The reply has `lapsed` and `restored`: the ids, ascending, of the changes in any family that this correction made lapse or count again.
 
@@ -110,7 +124,7 @@ Each value that changes leaves an entry in its own family's list, with `id`, `ev
 - **Nothing imports coverage.** Existing staff whose hire is too old to permit a change get theirs through a window, or by a later event.
 
 ## What's proved, and what's only tested
-The proofs are about the functions in src/rules/, for any families and plans that they're given. They stop at the database and at HTTP: loading the rows, passing them to those functions, saving the results and writing the replies are only tested. What the database checks is checked at run time, before each commit, whoever makes it.
+Nearly all the proofs are about the functions in src/rules/, for any families and plans that they're given. They stop at the database and at HTTP: loading the rows, passing them to those functions, saving the results and writing the replies are only tested. What the database checks is checked at run time, before each commit, whoever makes it.
 
 **Changes**
 - *Proved:* A change is permitted exactly when a window is open, or when it names a timely event that isn't rejected and permits that kind of change. None reaches back more than 60 days, and none reaches back at all without an event.
@@ -137,20 +151,25 @@ The proofs are about the functions in src/rules/, for any families and plans tha
 - *Proved:* A family's periods have no gaps or overlaps, and give each day's coverage. Each member's own periods have just the days and plans on which they're covered.
 - *Tested:* That each period is as long as it can be, and the dates in the reply.
 
+**Why a period ends**
+- *Proved:* A member's period is built with an `ended_by` just if it has a `through`. An event or a change that's named is the family's own, counts, and begins its effect on the day after the period.
+- *Proved:* Any cause other than `other` is given only if the member is off that plan on the next day. If they are, `other` is given only if another family has enrolled them in a plan of that kind on that day, or a death that this family didn't report takes effect then. These two assume a family as the routes save and load it: one employee, a key for whoever has joined, its own deaths among those loaded, and no divorce of the employee or termination of anyone else.
+- *Tested:* Which cause is given, including the order among several, and that it's the one that ended the period. Also its `reason` and id in the reply.
+
 **Money**
 - *Proved:* A day is priced at its plan and tier, by the latest prices that have begun, and a day with no plan costs nothing. A month's premium is the sum of its days' shares, to the nearest cent. Every month and kind up to the run's is owed, and none after it. With a run's lines, what each employee in it was charged equals what they owe, for every month and kind. A statement's totals are the sums of their parts, and what's owed equals what's deducted, adjusted and pending, in all and for each month and kind.
 - *Checked at run time:* A run's saved totals equal its saved lines. Neither a run nor a line can be changed or deleted.
 - *Tested:* That a run takes in every employee, the query that adds up what they were charged, and charging once when runs race or crash. The proofs assume that every plan which was chosen has been loaded. That's tested by saving news of each kind at each point of a run, which also mustn't make the run start again.
 
 **Privacy**
-- *Proved:* Other families affect a family's coverage only through a person whom this family has enrolled too, who may be the employee: whether one that comes first covers them, and whether their death has been verified.
-- *Tested:* Each employee's routes are called as another employee. Scenes are played twice to show that no reply depends on the text of a key, or on any more of another family's choices than that, or on any more of a correction there than the birth date. Keys are also looked for in refusals and in the log.
-- *What does show:* An employee who enrolls a shared person learns the days, past and future, on which another plan of that kind covers them first. They don't learn which plan, its tier, who else is on it or why it ends. If the other family reports that person's death, they see the coverage end on that day. An employee's own coverage shows their death too, whoever reported it. A shared person's corrected birth date shows in every family, with the day that it was corrected. Ids are counters, so their gaps show how many events, members, changes and corrections the whole staff has added. An administrator can tell that a key is taken. How long a reply takes isn't tested.
+- *Proved:* Other families affect a family's coverage only through a person whom this family has enrolled too, who may be the employee: whether one that comes first covers them, and whether their death has been verified. The cause that's given for a period's end doesn't depend on other families at all.
+- *Tested:* Each employee's routes are called as another employee. Scenes are played twice to show that no reply depends on the text of a key, or on any more of another family's choices than that, on any more of a correction there than the birth date, or on whether a shared child's period ended by that family's plan or by a death that it reported. Keys are also looked for in refusals and in the log.
+- *What does show:* An employee who enrolls a shared person learns the days, past and future, on which another plan of that kind covers them first. They don't learn which plan, its tier, who else is on it or why it ends. If the other family reports that person's death, they see the coverage end on that day, with `other` as its cause. An employee's own coverage shows their death too, whoever reported it. A shared person's corrected birth date shows in every family, with the day that it was corrected. Ids are counters, so their gaps show how many events, members, changes and corrections the whole staff has added. An administrator can tell that a key is taken. How long a reply takes isn't tested.
 
-Generated steps also go to both the server and a day-by-day model (src/model.tests), with three families that share people, two kinds of plan, price changes, reversed decisions, corrections and payroll runs. The two have to agree on what's accepted, who is covered and what's charged.
+Generated steps also go to both the server and a day-by-day model (src/model.tests), with three families that share people, two kinds of plan, price changes, reversed decisions, corrections and payroll runs. The two have to agree on what's accepted, who is covered, why each period ends and what's charged.
 
 ## Size and speed
-test/at_size.py runs two copies of the built server with the largest family that an employee can report, and corrects a birth date in ten such families, which takes about a second. slow/large_employer.sh has 10,000 families with five years of history. On four cores that it shared with Postgres:
+test/at_size.py runs two copies of the built server with the largest family that an employee can report, and corrects a birth date in ten such families, which takes about a second. It also reads a history of 30,000 periods with their causes, which takes under a second. slow/large_employer.sh has 10,000 families with five years of history. On four cores that it shared with Postgres:
 
 | Run | Lines saved | Time |
 |-|-|-|
