@@ -126,20 +126,29 @@ Each value that changes leaves an entry in its own family's list, with `id`, `ev
 ## What's proved, and what's only tested
 Nearly all the proofs are about the functions in src/rules/, for any families and plans that they're given. They stop at the database and at HTTP: loading the rows, passing them to those functions, saving the results and writing the replies are only tested. What the database checks is checked at run time, before each commit, whoever makes it.
 
+In the proofs, someone joins or leaves a family only by that family's own events. So a divorce that another family recorded doesn't count. A death that another family recorded does end coverage, but the checks on corrections and decisions don't look at it. REVIEWS.md has the cases.
+
 **Changes**
-- *Proved:* A change is permitted exactly when a window is open, or when it names a timely event that isn't rejected and permits that kind of change. None reaches back more than 60 days, and none reaches back at all without an event.
+- *Proved:* A change that names no event is permitted exactly when a window is open. One that names an event is permitted exactly when that event is timely, isn't rejected and permits that kind of change. None reaches back more than 60 days, and none reaches back at all without an event.
 - *Checked at run time:* A saved change has its permit's action, dates, and event or window. The database also checks that its event is the employee's own and isn't rejected, or that its window was open, and that it's saved with the start that those then give. It refuses to alter or delete a change, or to alter a window or an event's kind, member or `reported_on`.
 - *Tested:* The table of what each event permits, and the other reasons for which NOTES.md refuses a change. Also that no change has to wait for its event to be verified, and that a full history never stops an administrator.
 
 **Corrections**
 - *Proved:* Given its event, a change starts on that event's date, and is lapsed exactly when it was made after that date's deadline. Nothing else about it changes, and the dates that the event had before make no difference. A lapsed change doesn't count as having taken effect in the proofs below.
-- *Proved:* If the families had none of the first three faults above, a correction is given one of those just when they now have it, and it's the first that applies. A correction that changes nothing is given none of them.
+- *Proved:* If the families' dates were in order, a correction gets `in_the_future`, `wrong_birth_date` or `not_joined` exactly when it brings that fault about, and gets the first that applies. For `not_joined`, that covers only a leaving and a joining with the same `member_id`. A correction that changes nothing gets none of the three.
 - *Checked at run time:* An event's date, or a member's name or birth date, changes only if its latest entry says so. No entry can be altered or deleted. Members with one key have one birth date.
 - *Tested:* That each change is loaded with its event, so that correcting a date and correcting it back leaves coverage and premiums as they were. Also which members and births a birth date reaches, the name in the list of employees, the reply's two lists, that a refusal undoes everything, faults that were already on record, and corrections that race.
 
 **Who is covered**
-- *Proved:* A change that gives way is placed just before the first change that it gives way to, and any other goes last. From the day that such a window's change starts, it doesn't alter the plan that this chose or waived, or whether a member whom this named is added.
-- *Proved:* A family has a plan just while the employee is employed and alive, and their last choice in that order that has taken effect is a plan, and it's that plan. A job goes on through a same-day termination and rehire just if it began on an earlier day. A member is on the plan exactly when they joined by a verified event and haven't left, have no verified death before that day among the deaths that were loaded, aren't a child of 26 or more, are the employee or were added by a change that took effect and not dropped since, and aren't covered by a family that comes first. The tier matches who is covered. The check on each decision finds any day with two spouses, or with one person twice.
+- *Proved:* A change that gives way counts just before the first window's change that it gives way to, and any other counts last. From the day that the window's change starts, the one that gave way can't alter the plan that was chosen or waived there, or a member who was added or dropped there. It can alter anything else about next year, as Limits says.
+- *Proved:* While the employee is employed and alive, the family has the plan that was last chosen, unless it was waived since. Otherwise it has none. "Last" goes by that order, among the changes that have taken effect. A job goes on through a same-day termination and rehire exactly when it began on an earlier day.
+- *Proved:* A member is on the family's plan exactly when all of these hold, and the tier matches who is on it:
+  - They joined by a verified event, and haven't left.
+  - They have no verified death before that day.
+  - They aren't a child of 26 or more.
+  - They're the employee, or were added and haven't been dropped since, by name or by a waiver.
+  - No family that comes first covers them.
+- *Proved:* The check on each decision finds any day with two spouses, or with one person twice.
 - *Tested:* That a change has its event's status, that changes are placed one by one in the order they were made, that each family is loaded with its members' deaths whichever family reported them, and that a decision which fails that check is undone.
 
 **One plan of a kind**
@@ -148,12 +157,12 @@ Nearly all the proofs are about the functions in src/rules/, for any families an
 - *Tested:* The query that finds the families to load. It all depends on administrators giving a person the same key each time, which nothing can check.
 
 **Histories**
-- *Proved:* A family's periods have no gaps or overlaps, and give each day's coverage. Each member's own periods have just the days and plans on which they're covered.
+- *Proved:* A family's periods of one kind don't overlap, and give the right coverage for every day. Each member's own periods have just the days and plans on which they're covered.
 - *Tested:* That each period is as long as it can be, and the dates in the reply.
 
 **Why a period ends**
 - *Proved:* A member's period is built with an `ended_by` just if it has a `through`. An event or a change that's named is the family's own, counts, and begins its effect on the day after the period.
-- *Proved:* Any cause other than `other` is given only if the member is off that plan on the next day. If they are, `other` is given only if another family has enrolled them in a plan of that kind on that day, or a death that this family didn't report takes effect then. These two assume a family as the routes save and load it: one employee, a key for whoever has joined, its own deaths among those loaded, and no divorce of the employee or termination of anyone else.
+- *Proved:* An event, a change or the age limit is given as the cause only if the member is off that plan on the next day. A period that ends gets `other` only if another family has enrolled the member in that kind of plan for the next day, or if someone died on its last day and this family has no verified report of that. Both assume a family as the routes save and load it: one employee, a key for whoever has joined, its own deaths among those loaded, and no divorce of the employee or termination of anyone else.
 - *Tested:* Which cause is given, including the order among several, and that it's the one that ended the period. Also its `reason` and id in the reply.
 
 **Money**
@@ -162,8 +171,9 @@ Nearly all the proofs are about the functions in src/rules/, for any families an
 - *Tested:* That a run takes in every employee, the query that adds up what they were charged, and charging once when runs race or crash. The proofs assume that every plan which was chosen has been loaded. That's tested by saving news of each kind at each point of a run, which also mustn't make the run start again.
 
 **Privacy**
-- *Proved:* Other families affect a family's coverage only through a person whom this family has enrolled too, who may be the employee: whether one that comes first covers them, and whether their death has been verified. The cause that's given for a period's end doesn't depend on other families at all.
-- *Tested:* Each employee's routes are called as another employee. Scenes are played twice to show that no reply depends on the text of a key, or on any more of another family's choices than that, on any more of a correction there than the birth date, or on whether a shared child's period ended by that family's plan or by a death that it reported. Keys are also looked for in refusals and in the log.
+- *Proved:* Given a family's own records, just two facts from other families affect its coverage: whether a family that comes first covers someone whom it has enrolled, and whether that person's death has been verified. That person may be the employee. Other families can decide when a period ends, but not which cause is given for an end on that day.
+- *Not covered by that proof:* Correcting a shared person's birth date rewrites the records of every family that lists them, enrolled or not. That can move or lapse any change that named the birth, even the choice of the family's plan.
+- *Tested:* Each employee's routes are called as another employee. Scenes are played twice to show that no reply depends on the text of a key, on any more of another family's choices than whom it covers first, on any more of a correction there than the birth date, or on whether a shared child's period ended by that family's plan or by a death that it reported. Keys are also looked for in refusals and in the log.
 - *What does show:* An employee who enrolls a shared person learns the days, past and future, on which another plan of that kind covers them first. They don't learn which plan, its tier, who else is on it or why it ends. If the other family reports that person's death, they see the coverage end on that day, with `other` as its cause. An employee's own coverage shows their death too, whoever reported it. A shared person's corrected birth date shows in every family, with the day that it was corrected. Ids are counters, so their gaps show how many events, members, changes and corrections the whole staff has added. An administrator can tell that a key is taken. How long a reply takes isn't tested.
 
 Generated steps also go to both the server and a day-by-day model (src/model.tests), with three families that share people, two kinds of plan, price changes, reversed decisions, corrections and payroll runs. The two have to agree on what's accepted, who is covered, why each period ends and what's charged.
