@@ -1,7 +1,8 @@
 #!/bin/sh
-# Runs payroll for 10,000 families of four, who have had three plans each for five years. The first
-# run charges for all of those years, and the second has to check them and adjust nothing.
-# It takes about two minutes, and needs PROGRAM, PORT, URL and an empty database in DATABASE_URL.
+# Runs payroll for 10,000 families of four, who have had three plans each for five years, and who go
+# on making changes. The first run charges for all of those years, the second corrects their prices,
+# and the third has to check them and adjust nothing.
+# It takes about four minutes, and needs PROGRAM, PORT, URL and an empty database in DATABASE_URL.
 set -e
 export ADMIN_TOKEN="a token for this script alone" TIME_ZONE=UTC
 "$PROGRAM" 2> server.log &
@@ -28,15 +29,23 @@ insert into benefit_change (employee_id, action, kind, plan_id, window_id, made_
 insert into benefit_change (employee_id, action, kind, member_id, window_id, made_on, starts_on)
   select employee_id, 'add_member', kind, member.id, w.id, opens_on, coverage_starts_on
   from member, plan, enrollment_window w where relation <> 'employee' and coverage_starts_on = '2021-01-01';
+insert into enrollment_window (opens_on, closes_on, coverage_starts_on)
+  values (current_date - 1, current_date + 2, current_date + 3);
 analyze account, member, event, benefit_change;
 SQL
 
+# run MONTH CHANGES_A_SECOND DEDUCTED ADJUSTED
 run() {
-  curl -sS -w ' in %{time_total} s\n' "$URL/payroll-runs" --json "{\"month\":\"$1\"}" \
-    -H "Authorization: Bearer $ADMIN_TOKEN" | tee reply
-  grep -q "\"deducted_cents\":12000000,\"adjusted_cents\":$2}" reply
+  python3 "$(dirname "$0")/run_amid_changes.py" "$1" "$2" > reply || { cat reply; exit 1; }
+  cat reply
+  grep -q "\"deducted_cents\":$3,\"adjusted_cents\":$4}" reply
 }
 
-run 2025-11 $((58 * 12000000))
-run 2025-12 0
+run 2025-11 20 12000000 696000000
+for plan in 1 2 3; do
+  curl -fsS -X PUT "$URL/plans/$plan/prices/2021-01" -H "Authorization: Bearer $ADMIN_TOKEN" \
+    --json '{"employee_only":100,"employee_and_spouse":250,"employee_and_children":200,"family":500}'
+done
+run 2025-12 50 15000000 177000000
+run 2026-01 50 15000000 0
 grep VmHWM /proc/$server/status
