@@ -16,6 +16,7 @@
 10. No change counts that was made after its event's corrected deadline.
 11. No date or name changes without a lasting entry, and one person never has two birth dates.
 12. Each of my periods that has an end has an `ended_by`, and no other does. An event or a change that it names is my own family's, counts, and begins its effect on the day after `through`.
+13. A payroll run and my changes don't make each other fail, and no change waits for a run.
 
 ## Other rules
 - A spouse or a child joins a family only by a marriage, a birth or an adoption, so one from years ago is reported with its real date. A stepchild is reported as an adoption. Joining doesn't put anyone on a plan.

@@ -169,6 +169,7 @@ In the proofs, someone joins or leaves a family only by that family's own events
 - *Proved:* A day is priced at its plan and tier, by the latest prices that have begun, and a day with no plan costs nothing. A month's premium is the sum of its days' shares, to the nearest cent. Every month and kind up to the run's is owed, and none after it. With a run's lines, what each employee in it was charged equals what they owe, for every month and kind. A statement's totals are the sums of their parts, and what's owed equals what's deducted, adjusted and pending, in all and for each month and kind.
 - *Checked at run time:* A run's saved totals equal its saved lines. Neither a run nor a line can be changed or deleted.
 - *Tested:* That a run takes in every employee, the query that adds up what they were charged, and charging once when runs race or crash. The proofs assume that every plan which was chosen has been loaded. That's tested by saving news of each kind at each point of a run, which also mustn't make the run start again.
+- *Tested:* That a run and other writes don't fail or hold up each other. test/held_run.py stops a run of the built server as it reads, saves and commits, and sends over 1,000 writes each time.
 
 **Privacy**
 - *Proved:* Given a family's own records, just two facts from other families affect its coverage: whether a family that comes first covers someone whom it has enrolled, and whether that person's death has been verified. That person may be the employee. Other families can decide when a period ends, but not which cause is given for an end on that day.
@@ -179,9 +180,10 @@ In the proofs, someone joins or leaves a family only by that family's own events
 Generated steps also go to both the server and a day-by-day model (src/model.tests), with three families that share people, two kinds of plan, price changes, reversed decisions, corrections and payroll runs. The two have to agree on what's accepted, who is covered, why each period ends and what's charged.
 
 ## Size and speed
-test/at_size.py runs two copies of the built server with the largest family that an employee can report, and corrects a birth date in ten such families, which takes about a second. It also reads a history of 30,000 periods with their causes, which takes under a second. slow/large_employer.sh has 10,000 families with five years of history. On four cores that it shared with Postgres:
+test/at_size.py runs two copies of the built server with the largest family that an employee can report, and corrects a birth date in ten such families, which takes about a second. It also reads a history of 30,000 periods with their causes, which takes under a second. slow/large_employer.sh has 10,000 families with five years of history. On four cores that it shared with Postgres, and with employees making 20 to 50 changes a second, none of which took over 0.2 seconds:
 
 | Run | Lines saved | Time |
 |-|-|-|
 | An ordinary month, which rechecks all five years | 30,000 | About 9 seconds |
-| A first run that charges for all five years at once | 1,770,000 | 75 to 90 seconds, of which checking the totals is about a third |
+| A first run that charges for all five years at once | 1,770,000 | About 50 seconds |
+| The run after every price is corrected five years back | 1,800,000 | About 55 seconds |

@@ -9,3 +9,6 @@ limits src/main.stet
   only src/access may use server/tables
   only src/families may use src/access.related, src/access.deaths
   nobody may use db.unchecked
+
+  // This isn't serializable, so its caller needs a lock of its own.
+  only src/payroll may use db.bulk_transaction

@@ -2,7 +2,7 @@
 # Runs payroll for 10,000 families of four, who have had three plans each for five years, and who go
 # on making changes. The first run charges for all of those years, the second corrects their prices,
 # and the third has to check them and adjust nothing.
-# It takes about four minutes, and needs PROGRAM, PORT, URL and an empty database in DATABASE_URL.
+# It takes two or three minutes, and needs PROGRAM, PORT, URL and an empty database in DATABASE_URL.
 set -e
 export ADMIN_TOKEN="a token for this script alone" TIME_ZONE=UTC
 "$PROGRAM" 2> server.log &

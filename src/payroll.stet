@@ -20,10 +20,10 @@ pub fn add_routes(edit router: http.Router<Text>) {
   router.read("GET /payroll-runs", list_runs)
   router.query("GET /payroll-runs/:month/lines", list_lines)
 
-  // A run looks at every month of every employee. Its month already stops a repeat, and saving an
-  // idempotency key would make its long transaction conflict with every other write that has one.
+  // A run looks at every month of every employee. Its month stops a repeat, so it needs no
+  // idempotency key.
   router.with(http.Options { time_limit: 10m, cpu: 60s, memory: 1 << 30 }, group => {
-    group.change_after("POST /payroll-runs", draft_run, save_run, key: :ignored)
+    group.write("POST /payroll-runs", run_payroll)
   })
 }
 
@@ -47,14 +47,20 @@ pub fn last_run(edit tx: Tx) -> YearMonth? {
 }
 
 // ## A run
-// It's drafted outside any transaction, because a serializable one that read every employee's past
-// would run Postgres out of predicate locks. Only a run adds lines, so what a draft takes to have
-// been charged stays true until another run is saved. News that it misses is left to the next run.
+// No part of it is serializable. While such a transaction is open, Postgres keeps the predicate
+// locks of every other that commits, and soon runs out of them. Only a run adds lines, so what a
+// draft takes to have been charged stays true until another run is saved. It's therefore enough
+// that runs take turns to save. News that a draft misses is left to the next run.
 
 data NewRun is Json { month: NearMonth }
 data Draft { month: YearMonth, follows: YearMonth?, lines: List<Line> }
 
-fn draft_run(admin: Admin, _: http.CallKey, request: http.Request, new: NewRun) -> Draft {
+fn run_payroll(admin: Admin, request: http.Request, new: NewRun) -> Created<Run> {
+  draft = draft_run(admin, request, new)
+  Created(db.bulk_transaction(tx => save_run(admin, edit tx, draft)))
+}
+
+fn draft_run(admin: Admin, request: http.Request, new: NewRun) -> Draft {
   if new.month.first_day() > calendar.today() {
     fail error.conflict("That month hasn't begun.", code: "month_not_begun")
   }
@@ -77,7 +83,9 @@ fn draft_run(admin: Admin, _: http.CallKey, request: http.Request, new: NewRun) 
 }
 
 // It's one transaction, so everyone is charged or nobody is.
-fn save_run(admin: Admin, edit tx: Tx, draft: Draft) -> Created<Run> {
+fn save_run(admin: Admin, edit tx: Tx, draft: Draft) -> Run {
+  // Only a run takes this lock. The next statement sees any run that was saved during the wait.
+  tx.execute("select pg_advisory_xact_lock(hashtext(current_schema() || '.payroll_run'))")
   latest = last_run(edit tx)
   check_order(latest, draft.month)
   if latest != draft.follows {
@@ -96,7 +104,7 @@ fn save_run(admin: Admin, edit tx: Tx, draft: Draft) -> Created<Run> {
     _ = tx.insert_all(access.all_lines(admin), lines)
   }
 
-  Created(run)
+  run
 }
 
 fn check_order(latest: YearMonth?, month: YearMonth) {
