@@ -9,7 +9,7 @@ import time { Date }
 import server/access_test { Customer }
 import server/db { Schema }
 import server/scenarios {
-  Reply, TestClient, anonymous, as_user, checkpoint, day, kill, set_peer, start, wait,
+  Reply, TestClient, anonymous, as_user, checkpoint, day, kill, move_clock, set_peer, start, wait,
 }
 import server/test_db
 import server/two_worlds
@@ -2103,6 +2103,66 @@ test "a period is ended by nothing that's named if another family's plan takes t
     sam = hire("sam", "2027-04-01")
     _ = sam.choose(gold_id, sam.hire_event_id)
     expect ann.endings(1) == [ended_by("2027-03-31", "other")]
+  })
+}
+
+// ## A termination and its job
+
+// Basic and Gold are on offer, it's January 7, and payroll has run for January.
+fn in_january(scene: fn()) {
+  with_server(() => {
+    move_clock(day * (samples.day("2027-01-07") - samples.day("2027-03-01")))
+    _ = [add_plan("Basic"), add_plan("Gold")]
+    expect run_payroll("2027-01").status() == 201
+    scene()
+  })
+}
+
+fn Employee.owed(self) -> Int { @get("/statement").int_at("owed_cents") }
+
+data Rehired { rae: Employee, rehire: Int, last_termination: Int }
+
+// Rae worked from 2015 to 2018, and on Basic from December 14 through 31.
+fn rehire_rae() -> Rehired {
+  rae = hire("rae", "2015-01-01")
+  _ = verify(rae.report_as_admin("termination", "2018-01-01"))
+  rehire = verify(rae.report_as_admin("hire", "2026-12-14")).int_at("id")
+  _ = rae.choose(basic_id, rehire)
+  last_termination = verify(rae.report_as_admin("termination", "2026-12-31")).int_at("id")
+  expect rae.owed() == 5806
+  Rehired { rae, rehire, last_termination }
+}
+
+test "a termination can't be reported or corrected to fall between two jobs" {
+  in_january(() => {
+    Rehired { rae, rehire, last_termination } = rehire_rae()
+    refusals = [
+      correct_event(last_termination, "2025-12-31"),
+      correct_event(last_termination, "2016-12-31"),  // The one of 2018 would have no job to end.
+      correct_event(rehire, "2027-01-04"),
+      rae.report_as_admin("termination", "2025-12-31"),
+    ]
+
+    for refusal in refusals { expect outcome(refusal) == "409 not_joined" }
+    expect rae.owed() == 5806 and rae.entries() == []
+    expect outcome(correct_event(last_termination, "2026-12-14")) == "200" and rae.owed() == 323
+  })
+}
+
+test "a termination may cut a job short, or end one whose hire is pending" {
+  in_january(() => {
+    rae = rehire_rae().rae
+    expect outcome(verify(rae.report_as_admin("termination", "2026-12-20"))) == "200"
+    expect rae.owed() == 2258
+    expect outcome(rae.report_as_admin("termination", "2027-03-31")) == "409 not_joined"
+
+    rehire = rae.report_as_admin("hire", "2027-02-01")
+    termination = rae.report_as_admin("termination", "2027-03-31")
+    expect outcome(verify(termination)) == "200" and outcome(reject(rehire)) == "200"
+
+    // It has no job to end now, so it can't be verified again.
+    expect outcome(reject(termination)) == "200"
+    expect outcome(verify(termination)) == "409 not_joined"
   })
 }
 
