@@ -2287,19 +2287,24 @@ fn Trial.decide(edit self, id: Int, verdict: Verdict, key: Text? = none) {
   var after = copy @model
   edit news = after.news.first_where(news => news.id == id) else panic("it was noted")
   news.verdict = verdict
+  decided = copy news
   for edit entry in after.entries {
-    if entry.id == news.entry_id and news.effect == :joins and entry.role != :employee {
+    if entry.id == decided.entry_id and decided.effect == :joins and entry.role != :employee {
       entry.key = key
     }
   }
 
   body = if key is some(given) { json.object().put("person_key", given) } else { json.object() }
   route = if verdict == :verified { "verify" } else { "reject" }
-  status = admin().post("/events/{id}/{route}", body.finish()).status()
-  if after.has_clash() or after.has_two_birth_dates() {
-    expect status == 409
+  reply = admin().post("/events/{id}/{route}", body.finish())
+  if after.has_two_birth_dates() {
+    expect outcome(reply) == "409 other_person"
+  } else if verdict == :verified and after.is_misdated(decided) {
+    expect outcome(reply) == "409 not_joined"
+  } else if after.has_clash() {
+    expect outcome(reply) is "409 two_spouses" | "409 listed_twice"
   } else {
-    expect status == 200
+    expect reply.status() == 200
     @model = after
   }
 }
@@ -2382,7 +2387,7 @@ fn Trial.lose(edit self, who: Staff, entry: Entry, on: Int, is_death: Bool = fal
     else => (employee.report_leaving("death", date, entry.id), :dies)
   }
 
-  if @model.can_leave(entry.id, on) {
+  if @model.can_leave(entry.id, effect, on) {
     @decide(@note(reported, effect, on), :verified)
   } else {
     expect outcome(reported) == "409 not_joined"
@@ -2663,6 +2668,32 @@ test "the server agrees with the model on which of several causes ends a period"
 
       for step in steps { trial.take_step(step) }
       trial.compare_causes(trial.staff[0])
+    }
+  })
+}
+
+type Week = Int where 0 <= it <= 5
+type Turn = hired(Week, Verdict) | terminated(Week) | decided(Pick, Bool) | corrected(Pick, Week)
+
+// Nor do they often give one employee several jobs. Ann's dates here are few, so that they tie.
+test "the server agrees with the model on which terminations have a job to end" (
+  turns: [Turn; 14],
+) {
+  set_time_limit(5m)
+  with_server(() => {
+    var trial = Trial()
+    for turn in turns {
+      hers = trial.model.news.filter(news => news.entry_id == trial.staff[0].member_id)
+      match turn {
+        :hired(week, verdict) => trial.take_step(:is_rehired(:ann, 7 * week, verdict))
+        :terminated(week) => trial.take_step(:loses_member(:ann, 0, 7 * week))
+        :decided(pick, is_verified) => {
+          trial.decide(hers[pick % hers.size].id, if is_verified { :verified } else { :rejected })
+        }
+        :corrected(pick, week) => {
+          trial.correct_event(hers[pick % hers.size], trial.today() - 7 * week)
+        }
+      }
     }
   })
 }

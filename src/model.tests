@@ -96,10 +96,11 @@ fn Model.dead_keys(self, day: Int) -> Set<Text> {
   keys
 }
 
-fn Model.is_hire(self, news: News) -> Bool {
-  news.effect == :joins
-    and @entries.any(entry => entry.id == news.entry_id and entry.role == :employee)
+fn Model.is_employee(self, entry_id: Int) -> Bool {
+  @entries.any(entry => entry.id == entry_id and entry.role == :employee)
 }
+
+fn Model.is_hire(self, news: News) -> Bool { news.effect == :joins and @is_employee(news.entry_id) }
 
 // Each choice from the window first lets in the later ones that give way to it.
 fn Model.in_turn(self, family: Int, kind: Kind) -> List<Choice> {
@@ -260,12 +261,37 @@ pub fn Model.status_of(self, choice: Choice) -> Int {
   if is_out or plan_id is none { 409 } else { 201 }
 }
 
-pub fn Model.can_leave(self, entry_id: Int, day: Int) -> Bool {
+// A termination needs a job that day, though its hire may be pending or the employee dead.
+pub fn Model.can_leave(self, entry_id: Int, effect: Effect, day: Int) -> Bool {
+  if effect == :leaves and @is_employee(entry_id) {
+    jobs = Model { news: @news.filter(news => news.effect != :dies) }
+    return jobs.is_present(entry_id, day, is_hopeful: true)
+  }
+
   @news.any(news => {
     news.entry_id == entry_id
       and news.effect == :joins
       and news.verdict != :rejected
       and news.day <= day
+  })
+}
+
+fn Model.first_joining(self, entry_id: Int) -> Int {
+  joinings = @news.filter(news => news.entry_id == entry_id and news.effect == :joins)
+  joinings.map(news => news.day).min() else panic("everyone joins")
+}
+
+// Whether verifying this, which led here, is refused for the order of the dates.
+pub fn Model.is_misdated(self, verified: News) -> Bool {
+  (id, effect) = (verified.entry_id, verified.effect)
+  if effect == :leaves and @is_employee(id) { return not @can_leave(id, effect, verified.day) }
+
+  @news.any(news => {
+    news.entry_id == id
+      and news.effect is :leaves | :dies
+      and news.verdict == :verified
+      and news.day < @first_joining(id)
+      and (effect == :joins or news.id == verified.id)
   })
 }
 
@@ -333,8 +359,9 @@ pub fn Model.outcome_since(self, before: Model, today: Int) -> Text {
       if is_moved or not before.is_unborn(news) { unborn = true }
     }
 
-    if news.effect is :leaves | :dies and not @can_leave(news.entry_id, news.day) {
-      was_sound = news.verdict != :rejected and before.can_leave(news.entry_id, news.day)
+    if news.effect is :leaves | :dies and not @can_leave(news.entry_id, news.effect, news.day) {
+      was_sound =
+        news.verdict != :rejected and before.can_leave(news.entry_id, news.effect, news.day)
       if is_moved or was_sound { unjoined = true }
     }
   }

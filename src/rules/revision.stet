@@ -1,5 +1,6 @@
 // What a correction does to the families whose dates it moves, and when it's refused.
 import time { Date }
+import ./days { Day }
 import ./family { Event, Family }
 
 // One family, as it was before a correction and as it is after. Only its dates differ, and what
@@ -60,7 +61,26 @@ spec fn are_born_first(own: Family) -> Bool {
   }
 }
 
-// A rejected leaving is let off if it's among `unmoved`.
+// The job that began with `hire` was ended before that day. One from an earlier day outlasts a
+// termination that has a rehire on its day.
+spec fn was_ended(own: Family, hire: Event, day: Day) -> Bool {
+  any ending in own.events {
+    ending.member_id == hire.member_id
+      and ending.kind is :termination
+      and ending.status is :verified
+      and hire.occurred_on.day_number() <= ending.occurred_on.day_number() < day
+      and not any rehire in own.events {
+        rehire.member_id == hire.member_id
+          and rehire.kind is :hire
+          and rehire.status is not :rejected
+          and hire.occurred_on.day_number() < rehire.occurred_on.day_number()
+          and rehire.occurred_on.day_number() == ending.occurred_on.day_number()
+      }
+  }
+}
+
+// Each leaving has a joining, and a termination has a job that it can end. A rejected leaving is
+// let off if it's among `unmoved`.
 spec fn join_before_leaving(own: Family, unmoved: [Event]) -> Bool {
   every leaving in own.events {
     if leaving.kind is :divorce | :death | :termination
@@ -70,6 +90,8 @@ spec fn join_before_leaving(own: Family, unmoved: [Event]) -> Bool {
           and joining.kind is :hire | :marriage | :birth | :adoption
           and joining.status is not :rejected
           and joining.occurred_on.day_number() <= leaving.occurred_on.day_number()
+          and not (leaving.kind is :termination
+            and was_ended(own, joining, leaving.occurred_on.day_number()))
       }
     }
   }
