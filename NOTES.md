@@ -34,6 +34,7 @@
 - A waiver is undone for the employee by a later choice of plan. For anyone else, it also takes adding them again.
 - A death goes by the `person_key` of the member whom it names, so it reaches other families only while that member has one.
 - An administrator can reverse a decision at any time, and coverage and charges follow. A wrong date is corrected, and an event of the wrong kind or about the wrong member is rejected and reported again. Verifying one again corrects its `person_key`.
+- A termination has to fall on a day of employment, going only by verified terminations and by hires that aren't rejected. Reporting or verifying one that doesn't gets 409 `not_joined`, so a rehire is reported before its termination. An earlier termination in the same job can still be reported and verified, and this never stops a rejection.
 - A decision is refused if it would leave two spouses, or one person twice, in a family on one day. Verifying a leaving or a joining gets 409 `not_joined` if a verified leaving would come before all of that member's joinings, even the rejected ones. A key is refused if someone with another birth date has it, and an employee's if another employee does.
 - Rejecting a marriage, a birth or an adoption removes that member's key, so verifying it again needs one.
 - Choices carry on from year to year. Changes that give way to the same window's change count in the order that they were made.

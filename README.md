@@ -110,13 +110,14 @@ A birth date is one fact. By either route, correcting it sets the `born_on` and 
 A correction is refused whole if it would bring about one of these in any family, and gets the first that applies:
 1. 400 `in_the_future`: a date after today, other than a hire's or a termination's.
 2. 400 `wrong_birth_date`: someone joins before they're born.
-3. 409 `not_joined`: a divorce, a death or a termination comes before that member joined. This ignores rejected events, except a leaving that's being corrected.
+3. 409 `not_joined`: a divorce, a death or a termination comes before that member joined, or a termination falls on a day with no job to end. This ignores rejected events, except a leaving that's being corrected.
 4. 409 `two_spouses` or `listed_twice`, as for a decision.
 
 Each value that changes leaves an entry in its own family's list, with `id`, `event_id` or `member_id`, `field`, `from`, `to` and `corrected_on`. Only administrators also see `reason`, and `by`, which is the id of the account that made it. A build from before corrections would ignore them in its coverage, so it won't start on a database that this one has opened.
 
 ## Limits
 - **Only an event's date can be corrected.** One of the wrong kind, or about the wrong member, is rejected and reported again, and the changes that named it stop counting. If the new one's deadline has passed, they can't be made again.
+- **A termination with a wrong date inside an earlier job can still be reported,** and verified. It cuts that job short, and the present one goes on.
 - **A window's change keeps only what it names.** Someone who chooses Gold in the window and then waives this year by their hire has Gold next year, without the members whom they had added before. If all they did in the window was add a member, they have no plan next year.
 - **A change that gives way also loses to those made in between,** since it moves ahead of them too. Someone who chooses in the window, then waives by a later event, and then is rehired in December and chooses a plan by that hire, has no plan.
 - **A death ends a marriage only in the family that records it.** It ends the spouse's coverage everywhere, but the survivor's next marriage gets 409 `two_spouses` until the death is recorded in their own family too.
@@ -135,7 +136,7 @@ In the proofs, someone joins or leaves a family only by that family's own events
 
 **Corrections**
 - *Proved:* Given its event, a change starts on that event's date, and is lapsed exactly when it was made after that date's deadline. Nothing else about it changes, and the dates that the event had before make no difference. A lapsed change doesn't count as having taken effect in the proofs below.
-- *Proved:* If the families' dates were in order, a correction gets `in_the_future`, `wrong_birth_date` or `not_joined` exactly when it brings that fault about, and gets the first that applies. For `not_joined`, that covers only a leaving and a joining with the same `member_id`. A correction that changes nothing gets none of the three.
+- *Proved:* If the families' dates were in order, a correction gets `in_the_future`, `wrong_birth_date` or `not_joined` exactly when it brings that fault about, and gets the first that applies. For `not_joined`, that covers a termination with no job to end, and a leaving and a joining with the same `member_id`. A correction that changes nothing gets none of the three.
 - *Checked at run time:* An event's date, or a member's name or birth date, changes only if its latest entry says so. No entry can be altered or deleted. Members with one key have one birth date.
 - *Tested:* That each change is loaded with its event, so that correcting a date and correcting it back leaves coverage and premiums as they were. Also which members and births a birth date reaches, the name in the list of employees, the reply's two lists, that a refusal undoes everything, faults that were already on record, and corrections that race.
 
@@ -149,6 +150,7 @@ In the proofs, someone joins or leaves a family only by that family's own events
   - They're the employee, or were added and haven't been dropped since, by name or by a waiver.
   - No family that comes first covers them.
 - *Proved:* The check on each decision finds any day with two spouses, or with one person twice.
+- *Tested:* That reporting or verifying a termination with no job to end is refused.
 - *Tested:* That a change has its event's status, that changes are placed one by one in the order they were made, that each family is loaded with its members' deaths whichever family reported them, and that a decision which fails that check is undone.
 
 **One plan of a kind**

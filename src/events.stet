@@ -55,8 +55,8 @@ fn report(insider: Insider, edit tx: Tx, new: Report) -> Created<Event> {
 
   // Otherwise it would end nothing, and the premiums would go on.
   if new.kind.effect is :leaves
-      and not found.has_joined_by(member_id, new.occurred_on.day_number()) {
-    fail error.conflict("They hadn't joined by that day.", code: "not_joined")
+      and not found.can_leave(new.kind, member_id, new.occurred_on.day_number()) {
+    fail error.conflict("They hadn't joined, or been rehired, by that day.", code: "not_joined")
   }
 
   Created(row.required(tx.execute_one<Event>("""

@@ -75,7 +75,7 @@ fn decide(admin: Admin, edit tx: Tx, case: Case, status: Status) -> Event {
 
   // Failing here undoes the update.
   for _, decided in families.load_all(edit tx, access.reach_of(admin, [case.employee_id])) {
-    // A correction ignores rejected events. Such a leaving would end nothing.
+    // Such a leaving would end nothing. It may have been in order when it was reported.
     if decided.is_out_of_order(event) {
       fail error.conflict(
         "They'd leave before they had joined, so correct a date.",

@@ -146,8 +146,58 @@ pub proof fn a_rehire_keeps_the_job(own: Family, rehire: Event) {
   claim own.has(id, day + 1)
 }
 
-// Whether that member joins on or before that day, by an event that isn't rejected.
-pub fn Family.has_joined_by(self, member_id: Int, day: Day) -> Bool {
+// The job that began with `hire` was ended before that day. One from an earlier day outlasts a
+// termination that has a rehire on its day.
+spec fn Family.was_ended(self, hire: Event, day: Day) -> Bool {
+  any ending in @events {
+    ending.member_id == hire.member_id
+      and ending.kind is :termination
+      and ending.status is :verified
+      and hire.occurred_on.day_number() <= ending.occurred_on.day_number() < day
+      and not any rehire in @events {
+        rehire.member_id == hire.member_id
+          and rehire.kind is :hire
+          and rehire.status is not :rejected
+          and hire.occurred_on.day_number() < rehire.occurred_on.day_number()
+          and rehire.occurred_on.day_number() == ending.occurred_on.day_number()
+      }
+  }
+}
+
+pub spec fn Family.has_something_to_end(self, kind: EventKind, member_id: Int, day: Day) -> Bool {
+  any joining in @events {
+    joining.member_id == member_id
+      and joining.kind is :hire | :marriage | :birth | :adoption
+      and joining.status is not :rejected
+      and joining.occurred_on.day_number() <= day
+      and not (kind is :termination and @was_ended(joining, day))
+  }
+}
+
+// This goes only by verified terminations, and by hires that aren't rejected.
+fn Family.has_job(self, member_id: Int, day: Day) -> Bool {
+  claim result == @has_something_to_end(:termination, member_id, day)
+
+  events = @events.map(event => {
+    counts = if event.kind.effect is :joins {
+      event.status is not :rejected
+    } else {
+      event.kind is :termination and event.status is :verified
+    }
+
+    Event { ..event, status: if counts { :verified } else { :rejected } }
+  })
+
+  Family { events }.has(member_id, day)
+}
+
+// Whether a leaving on that day would have something to end. A termination needs a job, and any
+// other needs a joining by then that isn't rejected.
+pub fn Family.can_leave(self, kind: EventKind, member_id: Int, day: Day) -> Bool {
+  claim result == @has_something_to_end(kind, member_id, day)
+
+  if kind is :termination { return @has_job(member_id, day) }
+
   @events.any(event => {
     event.member_id == member_id
       and event.kind.effect is :joins
@@ -156,10 +206,13 @@ pub fn Family.has_joined_by(self, member_id: Int, day: Day) -> Bool {
   })
 }
 
-// Whether this verified event is a leaving that comes before all of its member's joinings, even the
-// rejected ones, or is one of those joinings. Only a correction can date events that way.
+// Whether this verified event is a termination with no job to end, a leaving that comes before all
+// of its member's joinings, even the rejected ones, or one of those joinings.
 pub fn Family.is_out_of_order(self, event: Event) -> Bool {
-  event.status is :verified and @events.any(leaving => {
+  if event.status is not :verified { return false }
+  if event.kind is :termination { return not @has_job(event.member_id, event.day()) }
+
+  @events.any(leaving => {
     leaving.shows(event.member_id, :leaves)
       and (leaving.id == event.id or event.kind.effect is :joins)
       and not @events.any(joining => {
@@ -181,12 +234,7 @@ pub fn Family.has_lost(self, member: Member, day: Day) -> Bool {
 
 // Whether the employee is employed on that day, or will be once a pending hire is verified.
 pub fn Family.may_be_employed(self, day: Day) -> Bool {
-  events = @events.map(event => {
-    is_awaited = event.kind is :hire and event.status is :pending
-    Event { ..event, status: if is_awaited { :verified } else { event.status } }
-  })
-
-  Family { events }.has(@employee().id, day) and not @has_lost(@employee(), day)
+  @has_job(@employee().id, day) and not @has_lost(@employee(), day)
 }
 
 // Whether a spouse or a child could be covered on that day or later, once their event is verified.

@@ -1,6 +1,5 @@
 // What a correction does to the families whose dates it moves, and when it's refused.
 import time { Date }
-import ./days { Day }
 import ./family { Event, Family }
 
 // One family, as it was before a correction and as it is after. Only its dates differ, and what
@@ -39,9 +38,10 @@ fn Revision.puts_joining_before_birth(self) -> Bool {
 fn Revision.puts_leaving_before_joining(self) -> Bool {
   @after.events.any(event => {
     event.kind.effect is :leaves
-      and not @after.has_joined_by(event.member_id, event.day())
+      and not @after.can_leave(event.kind, event.member_id, event.day())
       and (@moves(event)
-        or (event.status is not :rejected and @before.has_joined_by(event.member_id, event.day())))
+        or (event.status is not :rejected
+          and @before.can_leave(event.kind, event.member_id, event.day())))
   })
 }
 
@@ -61,38 +61,12 @@ spec fn are_born_first(own: Family) -> Bool {
   }
 }
 
-// The job that began with `hire` was ended before that day. One from an earlier day outlasts a
-// termination that has a rehire on its day.
-spec fn was_ended(own: Family, hire: Event, day: Day) -> Bool {
-  any ending in own.events {
-    ending.member_id == hire.member_id
-      and ending.kind is :termination
-      and ending.status is :verified
-      and hire.occurred_on.day_number() <= ending.occurred_on.day_number() < day
-      and not any rehire in own.events {
-        rehire.member_id == hire.member_id
-          and rehire.kind is :hire
-          and rehire.status is not :rejected
-          and hire.occurred_on.day_number() < rehire.occurred_on.day_number()
-          and rehire.occurred_on.day_number() == ending.occurred_on.day_number()
-      }
-  }
-}
-
-// Each leaving has a joining, and a termination has a job that it can end. A rejected leaving is
-// let off if it's among `unmoved`.
+// A rejected leaving is let off if it's among `unmoved`.
 spec fn join_before_leaving(own: Family, unmoved: [Event]) -> Bool {
   every leaving in own.events {
     if leaving.kind is :divorce | :death | :termination
         and not (leaving.status is :rejected and unmoved.has(leaving)) {
-      any joining in own.events {
-        joining.member_id == leaving.member_id
-          and joining.kind is :hire | :marriage | :birth | :adoption
-          and joining.status is not :rejected
-          and joining.occurred_on.day_number() <= leaving.occurred_on.day_number()
-          and not (leaving.kind is :termination
-            and was_ended(own, joining, leaving.occurred_on.day_number()))
-      }
+      own.has_something_to_end(leaving.kind, leaving.member_id, leaving.occurred_on.day_number())
     }
   }
 }
