@@ -122,20 +122,37 @@ fn Model.in_turn(self, family: Int, kind: Kind) -> List<Choice> {
   turns.map(at => made[at])
 }
 
+// A family's choices that have begun by that day, in order.
+fn Model.begun(self, family: Int, kind: Kind, day: Int, counted: [Verdict]) -> List<Choice> {
+  @in_turn(family, kind).filter(choice => {
+    is_counted = @news.all(news => choice.news_id != news.id or counted.has(news.verdict))
+    is_counted and not choice.is_lapsed and choice.starts <= day
+  })
+}
+
+// Whether a waiver starts after that adding, on a day with no plan.
+fn is_waived(adding: Choice, choices: [Choice]) -> Bool {
+  choices.any(waiver => {
+    waiver.deed == :waive and waiver.starts > adding.starts and {
+      deciding =
+        choices.filter(it => it.starts <= waiver.starts and it.deed is :choose_plan | :waive)
+      deciding[deciding.size - 1].deed == :waive
+    }
+  })
+}
+
 // Plays a family's choices in order, and returns the plan and who has been added to it.
 fn Model.replay(self, family: Int, kind: Kind, day: Int, counted: [Verdict]) -> (Int?, Set<Int>) {
   var plan_id: Int? = none, added = Set<Int>()
-  for choice in @in_turn(family, kind) {
-    if choice.starts > day or choice.is_lapsed { continue }
-    if @news.any(news => choice.news_id == news.id and not counted.has(news.verdict)) { continue }
-
+  choices = @begun(family, kind, day, counted)
+  for choice in choices {
     match choice.deed {
       :choose_plan => plan_id = choice.target
       :waive => {
         plan_id = none
         added = Set()
       }
-      :add_member => _ = added.add(choice.target)
+      :add_member => if not is_waived(choice, choices) { _ = added.add(choice.target) }
       :drop_member => _ = added.swap_remove(choice.target)
     }
   }
@@ -209,16 +226,15 @@ pub fn Model.cause(self, entry: Entry, kind: Kind, plan_id: Int, day: Int) -> Ca
     causes.push(((rank, news.id), Cause { reason, event_id: news.id }))
   }
 
-  counted = @in_turn(entry.family, kind).filter(choice => {
-    is_verified = @news.all(news => choice.news_id != news.id or news.verdict == :verified)
-    is_verified and not choice.is_lapsed and choice.starts <= day
-  })
-
+  counted = @begun(entry.family, kind, day, [:verified])
+  earlier = counted.filter(choice => choice.starts < day)
   for at, choice in counted {
     later = counted[at + 1..]
     has_new_plan = later.any(it => it.deed == :choose_plan)
-    is_back =
-      entry.role == :employee or later.any(it => it.deed == :add_member and it.target == entry.id)
+    is_back = entry.role == :employee
+      or later.any(
+        it => it.deed == :add_member and it.target == entry.id and not is_waived(it, earlier)
+      )
     rank = match choice.deed {
       :waive if not (is_back and has_new_plan) => 6
       :drop_member if choice.target == entry.id and not is_back => 6

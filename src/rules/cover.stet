@@ -4,7 +4,7 @@ part proofs/enrolled, proofs/privacy
 
 import time { Date }
 import ./days { Day }
-import ./elections
+import ./elections { Change }
 import ./family { Family, Member }
 import ./prices { PlanKind, Tier }
 
@@ -226,6 +226,36 @@ pub proof fn a_plan_was_chosen(household: Household, kind: PlanKind, day: Day) {
         and change.kind == kind
         and change.plan_id == found.plan_id
         and change.starts_on.day_number() <= day
+    }
+  }
+}
+
+// Once a waiver has left the family with no plan, nobody who was added for an earlier day is
+// covered until they're added again. The order of the changes makes no difference.
+pub proof fn nobody_comes_back_unasked(
+  household: Household,
+  member: Member,
+  waiver: Change,
+  day: Day,
+) {
+  spec (changes, kind, waived_on) = (household.own.changes, waiver.kind, waiver.first_day())
+
+  require changes.has(waiver) and waiver.action is :waive
+  require waiver.status is :verified and not waiver.lapsed
+  require every plan_id: Int {
+    not elections.was_last_chosen(changes, plan_id, kind, waived_on)
+  }
+
+  require member.relation is not :employee and waived_on <= day
+
+  claim if household.covers(member, kind, day) {
+    any adding in changes {
+      adding.action is :add_member
+        and adding.member_id == member.id
+        and adding.kind == kind
+        and adding.status is :verified
+        and not adding.lapsed
+        and waived_on <= adding.starts_on.day_number() <= day
     }
   }
 }

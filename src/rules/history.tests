@@ -96,7 +96,7 @@ data ModelDay { plan: Int?, covered: List<Int> }
 
 fn model_days(all_news: [News]) -> List<ModelDay> {
   verified = all_news.filter(news => news.status is :verified)
-  var days = List<ModelDay>(), present = Set<Int>(), dead = Set<Int>()
+  var days = List<ModelDay>(), present = Set<Int>(), dead = Set<Int>(), waived_on = 0
   for today in 0..day_count {
     is_rehired = present.has(1)
       and verified.any(news => news.deed is :joins and news.who == 1 and news.on == today)
@@ -104,21 +104,26 @@ fn model_days(all_news: [News]) -> List<ModelDay> {
       if news.deed is :joins and news.on == today { _ = present.add(news.who) }
     }
 
-    var plan: Int? = none, added = Set<Int>()
+    var plan: Int? = none, added = Map<Int, Int>()  // with the latest day that each was added for
     for news in verified {
       if news.deed is :changes(action) and news.on <= today {
         match action {
           :choose_plan => plan = news.who % 2
           :waive => {
             plan = none
-            added = Set()
+            added = Map()
           }
-          :add_member => _ = added.add(news.who)
+          :add_member => added[news.who] = max(news.on, added.get(news.who) else 0)
           :drop_member => _ = added.swap_remove(news.who)
         }
       }
     }
 
+    if plan is none and verified.any(news => news.deed is :changes(:waive) and news.on == today) {
+      waived_on = today
+    }
+
+    added.retain((_, on) => on >= waived_on)
     if not present.has(1) { plan = none }
     covered = [1, 2, 3, 4].filter(who => {
       plan is not none
