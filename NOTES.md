@@ -17,6 +17,7 @@
 11. No date or name changes without a lasting entry, and one person never has two birth dates.
 12. Each of my periods that has an end has an `ended_by`, and no other does. An event or a change that it names is my own family's, counts, and begins its effect on the day after `through`.
 13. A payroll run and my changes don't make each other fail, and no change waits for a run.
+14. Once a waiver has ended my plan, nobody whom I added for an earlier day is covered again until I add them.
 
 ## Other rules
 - A spouse or a child joins a family only by a marriage, a birth or an adoption, so one from years ago is reported with its real date. A stepchild is reported as an adoption. Joining doesn't put anyone on a plan.
@@ -38,7 +39,7 @@
 - A decision is refused if it would leave two spouses, or one person twice, in a family on one day. Verifying a leaving or a joining gets 409 `not_joined` if a verified leaving would come before all of that member's joinings, even the rejected ones. A key is refused if someone with another birth date has it, and an employee's if another employee does.
 - Rejecting a marriage, a birth or an adoption removes that member's key, so verifying it again needs one.
 - Choices carry on from year to year. Changes that give way to the same window's change count in the order that they were made.
-- Switching plans keeps the members. Waiving drops them all, and they have to be added again.
+- Switching plans keeps the members. Waiving drops them all, and they have to be added again. Whether a waiver leaves no plan, and whom it drops, goes only by the changes that count.
 - A change is refused if the employee isn't employed on the day that it would start, and wouldn't be if a pending hire were verified. Adding a member is refused if no plan is chosen for that day, going by all changes in the order that they count, or if they're too old, have left or were rejected.
 - A person is one employee for good. A rehire is a new `hire` event, and their last choices resume with it. Someone who has left keeps their token until it's replaced.
 - There's one window for each year in which coverage starts. Windows don't overlap, and one can't be deleted once a change has been made in it.

@@ -77,7 +77,11 @@ A verified death counts in every family that lists the person, whichever reporte
 When a hire and a termination share a day, employment is unbroken if a hire with an earlier date already has the employee employed on that day. Otherwise it's a job of one day. The order of reporting doesn't matter.
 
 ### When changes disagree
-Where two changes disagree about a day, the one that was made later wins, with one exception. A change that names an event gives way to a window's change for the same kind of plan when all of these hold:
+Where two changes disagree about a day, the one that was made later wins, with two exceptions.
+
+If no plan is chosen on a waiver's first day, that waiver drops everyone who was added for an earlier day, whichever change was made first. They have to be added again. Where a later choice of plan undoes the waiver from its first day, it drops only those whose adding counts before it.
+
+A change that names an event gives way to a window's change for the same kind of plan when all of these hold:
 - The window's change was made first.
 - It starts on a later day.
 - The event is a hire, or happened on or before the day that the window's change was made.
@@ -141,14 +145,15 @@ In the proofs, someone joins or leaves a family only by that family's own events
 - *Tested:* That each change is loaded with its event, so that correcting a date and correcting it back leaves coverage and premiums as they were. Also which members and births a birth date reaches, the name in the list of employees, the reply's two lists, that a refusal undoes everything, faults that were already on record, and corrections that race.
 
 **Who is covered**
-- *Proved:* A change that gives way counts just before the first window's change that it gives way to, and any other counts last. From the day that the window's change starts, the one that gave way can't alter the plan that was chosen or waived there, or a member who was added or dropped there. It can alter anything else about next year, as Limits says.
+- *Proved:* A change that gives way counts just before the first window's change that it gives way to, and any other counts last. From the day that the window's change starts, the one that gave way can't alter the plan that was chosen or waived there, or a member who was added or dropped there. That leaves out a member who was added, there or since, for a day before some waiver starts, whom the waiver may drop. It can alter anything else about next year, as Limits says.
 - *Proved:* While the employee is employed and alive, the family has the plan that was last chosen, unless it was waived since. Otherwise it has none. "Last" goes by that order, among the changes that have taken effect. A job goes on through a same-day termination and rehire exactly when it began on an earlier day.
 - *Proved:* A member is on the family's plan exactly when all of these hold, and the tier matches who is on it:
   - They joined by a verified event, and haven't left.
   - They have no verified death before that day.
   - They aren't a child of 26 or more.
-  - They're the employee, or were added and haven't been dropped since, by name or by a waiver.
+  - They're the employee, or were added and haven't been dropped since, by name or by a waiver. A waiver with no plan on its first day drops whoever was added for an earlier day.
   - No family that comes first covers them.
+- *Proved:* After such a waiver, a spouse or a child is covered only if they were added for its first day or a later one, in whatever order the changes count.
 - *Proved:* The check on each decision finds any day with two spouses, or with one person twice.
 - *Tested:* That reporting or verifying a termination with no job to end is refused.
 - *Tested:* That a change has its event's status, that changes are placed one by one in the order they were made, that each family is loaded with its members' deaths whichever family reported them, and that a decision which fails that check is undone.

@@ -207,13 +207,13 @@ def check_longest_career():
 def check_most_endings():
     """Two families of 200 events, in which everyone's periods keep ending. One switches all three
     plans on each of 58 days. In the other the employee is terminated 50 times, and stays on through
-    half of those by a same-day rehire."""
+    half of those by a same-day rehire. Both begin with as many waivers as there's room for."""
     plans = {
         kind: [call("POST", "/plans", dict(name=name, kind=kind, monthly_cents=PRICES))["id"] for name in "AB"]
         for kind in KINDS
     }
 
-    def add_family(key, adopted, jobs):
+    def add_family(key, waivers, adopted, jobs):
         """Each adoption and each of `jobs` is some days from today. Reporting them would be slow."""
         path, _ = hire(key, "2000-01-01")
         id, statements = path.split("/")[-1], []
@@ -230,6 +230,8 @@ def check_most_endings():
                 select {id}, '{action}', '{kind}', {plan_id}, {member_id}, id, reported_on, occurred_on
                 from event where employee_id = {id} order by id desc limit 1""")
 
+        for number in range(waivers):
+            add_change("waive", KINDS[number % 3], "null", "null")
         for number, days in enumerate(adopted):
             statements.append(f"""
                 insert into member (employee_id, relation, name, born_on, person_key)
@@ -253,12 +255,12 @@ def check_most_endings():
         print(f"A history of {len(periods)} periods took {time.monotonic() - started:.2f} s.")
         return Counter(period["ended_by"] and period["ended_by"]["reason"] for period in periods)
 
-    path = add_family("SWITCHER", [-59] * 140 + list(range(-59, 0)), [])
+    path = add_family("SWITCHER", 226, [-59] * 140 + list(range(-59, 0)), [])
     switches = 3 * (141 * 58 + sum(range(59)))
     assert count_reasons(path) == {"choose_plan": switches, "age_limit": 3 * 199, None: 3}
 
     rehires = [("hire", 3 * number + (0 if number < 25 else 2)) for number in range(50)]
-    path = add_family("SEASONAL", [-59] * 99, [("termination", 3 * number) for number in range(50)] + rehires)
+    path = add_family("SEASONAL", 700, [-59] * 99, [("termination", 3 * number) for number in range(50)] + rehires)
     assert count_reasons(path) == {"termination": 3 * 100 * 25, "age_limit": 3 * 99, None: 3}
 
 

@@ -1,6 +1,7 @@
 // The changes that an employee has made to their benefits. Each says only what it alters, so that
 // a plan chosen in November doesn't leave out a baby who is added in December. Where two changes
 // disagree about a day, the one that's later in the list wins, and `add_latest` decides that order.
+// But a waiver that leaves no plan drops whoever was added for an earlier day, in any order.
 import json { Json }
 import sql { Row }
 import time { Date }
@@ -64,12 +65,12 @@ fn Change.counts(self) -> Bool { @status is :verified and not @lapsed }
 fn Change.may_count(self) -> Bool { @status is not :rejected and not @lapsed }
 
 fn Change.sets_plan(self, kind: PlanKind, day: Day) -> Bool {
-  @kind == kind and @first_day() <= day and @action is :choose_plan | :waive
+  @action is :choose_plan | :waive and @kind == kind and @first_day() <= day
 }
 
 // Waiving drops everyone, so that a plan chosen years later doesn't bring them back unasked.
 fn Change.sets_member(self, member_id: Int, kind: PlanKind, day: Day) -> Bool {
-  @kind == kind and @first_day() <= day and (@action is :waive or @member_id == member_id)
+  (@action is :waive or @member_id == member_id) and @kind == kind and @first_day() <= day
 }
 
 spec fn Change.has_taken_effect(self, kind: PlanKind, day: Day) -> Bool {
@@ -89,7 +90,22 @@ pub spec fn was_last_chosen(changes: [Change], plan_id: Int, kind: PlanKind, day
   }
 }
 
-// The member was added, and no later change has dropped them or waived the plan.
+spec fn has_plan(changes: [Change], kind: PlanKind, day: Day) -> Bool {
+  any plan_id: Int { was_last_chosen(changes, plan_id, kind, day) }
+}
+
+// A waiver has begun since `first`, and no plan is chosen for its first day.
+spec fn was_waived_since(changes: [Change], first: Day, kind: PlanKind, day: Day) -> Bool {
+  any waiver in changes {
+    waiver.has_taken_effect(kind, day)
+      and waiver.action is :waive
+      and first < waiver.starts_on.day_number()
+      and not has_plan(changes, kind, waiver.starts_on.day_number())
+  }
+}
+
+// The member was added, and no later change has dropped them or waived the plan. Nor has a waiver
+// for a later day left no plan, whenever it was made.
 pub spec fn was_added_and_kept(
   changes: [Change],
   member_id: Int,
@@ -100,6 +116,7 @@ pub spec fn was_added_and_kept(
     adding.has_taken_effect(kind, day)
       and adding.action is :add_member
       and adding.member_id == member_id
+      and not was_waived_since(changes, adding.starts_on.day_number(), kind, day)
       and every later in at + 1..changes.size {
         not (changes[later].has_taken_effect(kind, day)
           and (changes[later].action is :waive
@@ -116,21 +133,105 @@ pub fn chosen_plan(changes: [Change], kind: PlanKind, day: Day) -> Int? {
   changes.last_where(change => change.counts() and change.sets_plan(kind, day))?.plan_id
 }
 
+// Returns the last day, up to `day`, on which a waiver leaves no plan.
+fn last_day_waived(changes: [Change], kind: PlanKind, day: Day) -> Day? {
+  claim if result is some(last) { last <= day and not has_plan(changes, kind, last) }
+  claim every waiver in changes {
+    if waiver.has_taken_effect(kind, day) and waiver.action is :waive {
+      has_plan(changes, kind, waiver.first_day())
+        or (result is some(last) and waiver.first_day() <= last)
+    }
+  }
+
+  claim if result is some(last) {
+    any waiver in changes {
+      waiver.has_taken_effect(kind, last)
+        and waiver.action is :waive
+        and every on in waiver.first_day()..=last { not has_plan(changes, kind, on) }
+    }
+  }
+
+  var last = day
+  for at, change in reverse changes {
+    invariant last <= day
+    invariant every done in changes[at..] { not (done.sets_plan(kind, last) and done.counts()) }
+    invariant every on in last + 1..=day { has_plan(changes, kind, on) }
+
+    if not (change.sets_plan(kind, last) and change.counts()) { continue }
+    if change.action is :waive { return last }
+
+    // There's a plan from this choice's first day through `last`, so look before that.
+    spec plan_id = change.plan_id else 0
+    prove every on in change.first_day()..=last { was_last_chosen(changes, plan_id, kind, on) }
+    last = change.first_day() - 1
+  }
+
+  none
+}
+
+// Returns the first day of the latest waiver that has begun on a day with no plan. This is asked
+// for each member on each day, so it doesn't look up the plan for each waiver.
+fn latest_waiver_day(changes: [Change], kind: PlanKind, day: Day) -> Day? {
+  claim every first: Day {
+    (result is some(waived_on) and first < waived_on) == was_waived_since(changes, first, kind, day)
+  }
+
+  last = try last_day_waived(changes, kind, day)
+  changes
+    .filter(change => change.action is :waive and change.counts() and change.sets_plan(kind, last))
+    .map(change => change.first_day())
+    .max()
+}
+
+// An adding for a day before `waived_on` is passed over.
+fn last_word_on(
+  changes: [Change],
+  member_id: Int,
+  kind: PlanKind,
+  day: Day,
+  waived_on: Day?,
+) -> read Change? {
+  changes.last_where(change => {
+    change.sets_member(member_id, kind, day)
+      and change.counts()
+      and not (change.action is :add_member and waived_on is some(on) and change.first_day() < on)
+  })
+}
+
 pub fn is_added(changes: [Change], member_id: Int, kind: PlanKind, day: Day) -> Bool {
   claim result == was_added_and_kept(changes, member_id, kind, day)
 
-  latest =
-    changes.last_where(change => change.counts() and change.sets_member(member_id, kind, day))
-
+  latest = last_word_on(changes, member_id, kind, day, latest_waiver_day(changes, kind, day))
   latest is some(change) and change.action is :add_member
 }
 
-// The waiver or the drop that starts on `day` and takes the member out, unless they're added again.
+// The waiver or the drop that starts on `day` and takes the member out, unless a later change adds
+// them again. If a waiver that starts on `day` drops them even so, `switch_on` finds it.
 pub fn removal_on(changes: [Change], member_id: Int, kind: PlanKind, day: Day) -> Change? {
-  latest =
-    try changes.last_where(change => change.counts() and change.sets_member(member_id, kind, day))
-
+  waived_on = latest_waiver_day(changes, kind, day - 1)
+  latest = try last_word_on(changes, member_id, kind, day, waived_on)
   if latest.first_day() == day and latest.action is not :add_member { latest } else { none }
+}
+
+// While there's a plan, only a waiver or a drop that's the last word takes a member off it.
+pub proof fn removal_is_found(changes: [Change], member_id: Int, kind: PlanKind, day: Day) {
+  require day > Int.min_value()
+  claim if is_added(changes, member_id, kind, day - 1)
+      and chosen_plan(changes, kind, day) is not none {
+    is_added(changes, member_id, kind, day) or removal_on(changes, member_id, kind, day) is not none
+  }
+
+  plan_id = chosen_plan(changes, kind, day) else return
+  prove was_last_chosen(changes, plan_id, kind, day)
+  prove every first: Day {
+    was_waived_since(changes, first, kind, day) == was_waived_since(changes, first, kind, day - 1)
+  }
+
+  spec (before, after) =
+    (latest_waiver_day(changes, kind, day - 1), latest_waiver_day(changes, kind, day))
+  prove if before is some(on) { was_waived_since(changes, on - 1, kind, day - 1) }
+  prove if after is some(on) { was_waived_since(changes, on - 1, kind, day) }
+  prove before == after
 }
 
 // The waiver or the choice that starts on `day` and leaves that plan, unless a later one overrides
@@ -166,14 +267,52 @@ fn Change.gives_way_to(self, earlier: Change, is_by_hire: Bool) -> Bool {
     and (is_by_hire or @first_day() <= earlier.made_on.day_number())
 }
 
+// A waiver has begun since the day for which one of `addings` adds that member.
+spec fn is_waived_later(
+  changes: [Change],
+  addings: [Change],
+  member_id: Int,
+  kind: PlanKind,
+  day: Day,
+) -> Bool {
+  any adding in addings {
+    adding.action is :add_member and adding.member_id == member_id and any waiver in changes {
+      waiver.has_taken_effect(kind, day)
+        and waiver.action is :waive
+        and adding.starts_on.day_number() < waiver.starts_on.day_number()
+    }
+  }
+}
+
+// Once a change has named a member, those ahead of it matter only for their waivers.
+proof fn the_rest_decide(changes: [Change], at: Int, member_id: Int, kind: PlanKind, day: Day) {
+  require 0 <= at < changes.size
+  require changes[at].has_taken_effect(kind, day) and changes[at].member_id == member_id
+  require not is_waived_later(changes, changes[at..], member_id, kind, day)
+
+  claim is_added(changes, member_id, kind, day) == is_added(changes[at..], member_id, kind, day)
+
+  prove last_word_on(changes, member_id, kind, day, latest_waiver_day(changes, kind, day))
+    == last_word_on(changes[at..], member_id, kind, day, none)
+  prove last_word_on(
+    changes[at..],
+    member_id,
+    kind,
+    day,
+    latest_waiver_day(changes[at..], kind, day),
+  ) == last_word_on(changes[at..], member_id, kind, day, none)
+}
+
 // Adds a change that was made after all of `changes`. `events` are the family's.
 pub fn add_latest(edit changes: List<Change>, latest: Change, events: [Event]) {
   // It undoes nothing, about the plan or a member, that was settled by one that it must respect.
-  claim every chosen in old changes {
+  // The exception is a member who was added, then or since, for a day before some waiver starts.
+  claim every at, chosen in old changes {
     every day: Day {
       if must_respect(latest, chosen, events) and chosen.has_taken_effect(latest.kind, day) {
         if chosen.member_id is some(id) {
           is_added(changes, id, latest.kind, day) == is_added(old changes, id, latest.kind, day)
+            or is_waived_later(changes, (old changes)[at..], id, latest.kind, day)
         } else {
           chosen_plan(changes, latest.kind, day) == chosen_plan(old changes, latest.kind, day)
         }
@@ -187,6 +326,22 @@ pub fn add_latest(edit changes: List<Change>, latest: Change, events: [Event]) {
   claim changes == (old changes)[..place] + [latest] + (old changes)[place..]
 
   is_by_hire = events.any(event => latest.event_id == event.id and event.kind is :hire)
-  at = changes.find_where(earlier => latest.gives_way_to(earlier, is_by_hire)) else changes.size
-  changes.insert(at, latest)
+  spot = changes.find_where(earlier => latest.gives_way_to(earlier, is_by_hire)) else changes.size
+  changes.insert(spot, latest)
+
+  prove every at, chosen in old changes {
+    every day: Day {
+      if at >= spot
+          and chosen.has_taken_effect(latest.kind, day)
+          and chosen.member_id is some(id)
+          and not is_waived_later(changes, (old changes)[at..], id, latest.kind, day) {
+        is_added(changes, id, latest.kind, day) == is_added(old changes, id, latest.kind, day)
+      }
+    }
+  } by {
+    spec id = chosen.member_id else 0
+    prove changes[at + 1..] == (old changes)[at..]
+    the_rest_decide(old changes, at, id, latest.kind, day)
+    the_rest_decide(changes, at + 1, id, latest.kind, day)
+  }
 }

@@ -113,7 +113,7 @@ pub proof fn only_another_family_goes_unnamed(
   }
 
   prove cover.is_enrolled(own, member, kind, day) by {
-    removal_is_found(own.changes, member.id, kind, day)
+    elections.removal_is_found(own.changes, member.id, kind, day)
   }
 
   reported_death_is_found(own, employee, day)
@@ -133,14 +133,6 @@ proof fn leaving_takes_an_event(own: Family, member_id: Int, day: Day) {
     any event in own.events {
       event.shows(member_id, :leaves) and event.takes_effect() == day
     }
-  }
-}
-
-proof fn removal_is_found(changes: [Change], member_id: Int, kind: PlanKind, day: Day) {
-  require day > Int.min_value()
-  claim if elections.is_added(changes, member_id, kind, day - 1) {
-    elections.is_added(changes, member_id, kind, day)
-      or elections.removal_on(changes, member_id, kind, day) is not none
   }
 }
 
