@@ -2219,6 +2219,121 @@ test "a waiver for next year drops a spouse who is added before then, unless it'
   })
 }
 
+// ## A death and the joinings in other families
+
+fn on_basic_since_december(name: Str) -> Employee {
+  employee = hire(name, "2026-12-18")
+  _ = employee.choose(basic_id, employee.hire_event_id)
+  employee
+}
+
+// Returns the marriage.
+fn Employee.marry(self, person_key: Str, on: Str = "2010-06-01") -> Reply {
+  verify(@report_joining("marriage", on, "Spouse", "1980-05-05"), person_key)
+}
+
+fn Employee.report_death(self, joining: Reply, on: Str) -> Reply {
+  @report_leaving("death", on, joining.int_at("member_id"))
+}
+
+// Whether that's refused for a date, and sends the administrator to this employee's family alone.
+fn Employee.is_blamed_by(self, reply: Reply) -> Bool {
+  outcome(reply) == "409 not_joined"
+    and reply.text_at("error").words().filter_map(word => word.trim_suffix(".").to_int()) == [@id]
+}
+
+test "no correction puts another family's report of a death before a hire" {
+  in_january(() => {
+    (gus, hal) = (on_basic_since_december("gus"), hire("hal", "2020-01-01"))
+    death = verify(hal.report_death(hal.marry("GUS"), "2027-01-05")).int_at("id")
+    expect gus.is_blamed_by(correct_event(death, "2026-01-05"))
+    expect hal.is_blamed_by(correct_event(gus.hire_event_id, "2027-01-06"))
+    expect gus.owed() == 6129 and gus.entries() + hal.entries() == []
+    expect outcome(correct_event(death, "2026-12-18")) == "200" and gus.owed() == 323
+  })
+}
+
+test "a death before another family's hire can be reported, and not verified" {
+  in_january(() => {
+    (gus, hal) = (on_basic_since_december("gus"), hire("hal", "2020-01-01"))
+    death = hal.report_death(hal.marry("GUS"), "2026-01-05")
+    expect outcome(death) == "201" and gus.is_blamed_by(verify(death))
+    expect hal.get("").text_at("events.2.status") == "pending" and gus.owed() == 14_516
+  })
+}
+
+test "nobody is hired, joins or is given a key after that person's verified death" {
+  in_january(() => {
+    (hal, ivy) = (hire("hal", "2020-01-01"), hire("ivy", "2026-12-18"))
+    marriage = hal.marry("GUS")
+    _ = verify(hal.report_death(marriage, "2026-01-05"))
+    expect hal.is_blamed_by(add_employee("Gus", "2026-01-06", "GUS"))
+    expect hal.is_blamed_by(ivy.marry("GUS", "2026-01-06"))
+    expect hal.is_blamed_by(hal.marry("GUS", "2026-01-06"))
+    ivys_hire = "/events/{ivy.hire_event_id}/verify"
+    expect hal.is_blamed_by(admin().post(ivys_hire, `{"person_key":"GUS"}`))
+
+    // Nor can the death be moved to someone who joined later.
+    expect ivy.is_blamed_by(verify(marriage, "IVY"))
+    expect admin().get("/employees").int_at("items.size") == 2
+    expect outcome(add_employee("Gus", "2026-01-05", "GUS")) == "201"
+  })
+}
+
+test "a birth date isn't corrected to after the death that another family reported" {
+  in_january(() => {
+    (ida, jo) = (hire("ida"), hire("jo"))
+    births = [ida, jo].map(
+      parent => verify(parent.report_joining("birth", "2015-01-01", "Kit", "2015-01-01"), "KIT")
+    )
+    _ = verify(ida.report_death(births[0], "2020-01-01"))
+    expect ida.is_blamed_by(correct_event(births[1].int_at("id"), "2020-01-02"))
+    expect jo.is_blamed_by(correct_member(births[0].int_at("member_id"), born_on: "2020-01-02"))
+  })
+}
+
+test "a death that's on record before a hire stops only what moves or verifies one of them" {
+  in_january(() => {
+    (gus, hal, ivy) = (on_basic_since_december("gus"), hire("hal"), hire("ivy"))
+    marriage = hal.marry("GUS")
+    death = hal.report_death(marriage, "2026-01-05")
+    id = death.int_at("id")
+    expect send_sql(["update event set status = 'verified' where id = {id}"]) == "saved"
+
+    expect gus.is_blamed_by(verify(death)) and gus.is_blamed_by(correct_event(id, "2026-01-06"))
+    expect hal.is_blamed_by(admin().post("/events/{gus.hire_event_id}/verify", "\{}"))
+    expect hal.is_blamed_by(correct_event(gus.hire_event_id, "2026-12-17"))
+
+    others = [
+      correct_event(id, "2026-01-05"),
+      correct_event(marriage.int_at("id"), "2011-06-01"),
+      correct_member(gus.member_id, born_on: "1980-05-06"),
+      correct_member(gus.member_id, born_on: "1980-05-05"),
+      verify(marriage, "GUS"),
+      verify(gus.report("lost_other_coverage", "2027-01-01")),
+      verify(gus.report_as_admin("termination", "2027-01-31")),
+      ivy.marry("GUS", "2026-01-05"),
+      correct_event(id, "2027-01-05"),
+    ]
+
+    for reply in others { expect outcome(reply) == "200" }
+    expect gus.owed() == 6129
+  })
+}
+
+test "when a death is verified as that person is hired for a later day, one is refused" {
+  in_january(() => {
+    hal = hire("hal")
+    death = hal.report_death(hal.marry("GUS"), "2026-01-05")
+    outcomes = tasks.all(
+      () => outcome(verify(death)),
+      () => outcome(add_employee("Gus", "2026-12-18", "GUS")),
+    )
+
+    expect outcomes is ("200", "409 not_joined") | ("409 not_joined", "201")
+  })
+}
+
 // ## Against the model
 // Three employees share people, on two kinds of plan. Each step goes to both the server and
 // model.tests, which have to agree on whether it's accepted, on who is covered, on why that ends
