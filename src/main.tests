@@ -2467,7 +2467,7 @@ fn Trial.decide(edit self, id: Int, verdict: Verdict, key: Text? = none) {
   reply = admin().post("/events/{id}/{route}", body.finish())
   if after.has_two_birth_dates() {
     expect outcome(reply) == "409 other_person"
-  } else if verdict == :verified and after.is_misdated(decided) {
+  } else if verdict == :verified and after.is_misdated(@model, decided) {
     expect outcome(reply) == "409 not_joined"
   } else if after.has_clash() {
     expect outcome(reply) is "409 two_spouses" | "409 listed_twice"
@@ -2862,6 +2862,46 @@ test "the server agrees with the model on which terminations have a job to end" 
           trial.correct_event(hers[pick % hers.size], trial.today() - 7 * week)
         }
       }
+    }
+  })
+}
+
+type Fate =
+  | marries(Staff, Week)
+  | divorces(Staff, Pick, Week)
+  | dies(Staff, Pick, Week)
+  | is_added(Staff, Pick, Week)
+  | verified(Pick, Pick)
+  | rejected(Pick)
+  | corrected(Pick, Week)
+
+// Nor do they often list one person several times. Here Bo and Cy have each married Ann, and may do
+// so again. A spouse whose marriage is verified again may turn out to be Bo.
+test "the server agrees with the model on a death, whichever family or entry it names" (
+  fates: [Fate; 12],
+) {
+  set_time_limit(5m)
+  with_server(() => {
+    var trial = Trial()
+    for who in [Staff.bo, :cy] {
+      trial.take_step(:changes_by_event(who, :choose_plan, :medical, 0, 28, :verified))
+      trial.take_step(:takes_in(who, :ann, :medical, 35))
+    }
+
+    trial.take_step(:loses_member(:cy, 0, 28))
+    trial.take_step(:takes_in(:cy, :ann, :medical, 21))
+    for fate in fates {
+      trial.take_step(match fate {
+        :marries(who, week) =>
+          :takes_in(who, if who == :ann { :bo } else { :ann }, :medical, 7 * week)
+        :divorces(who, pick, week) => :loses_member(who, pick, 7 * week)
+        :dies(who, pick, week) => :reports_death(who, pick, 7 * week)
+        :is_added(who, pick, week) =>
+          :changes_by_event(who, :add_member, :medical, pick, 7 * week, :pending)
+        :verified(pick, key) => :verifies(pick, key)
+        :rejected(pick) => :rejects(pick)
+        :corrected(pick, week) => :corrects_event(pick, -7 * week)
+      })
     }
   })
 }

@@ -297,8 +297,32 @@ fn Model.first_joining(self, entry_id: Int) -> Int {
   joinings.map(news => news.day).min() else panic("everyone joins")
 }
 
-// Whether verifying this, which led here, is refused for the order of the dates.
-pub fn Model.is_misdated(self, verified: News) -> Bool {
+// Returns the id of each verified death, with that of each entry for the person who only joins
+// later.
+fn Model.early_deaths(self) -> List<(Int, Int)> {
+  var found = List<(Int, Int)>()
+  for death in @news.filter(news => news.effect == :dies and news.verdict == :verified) {
+    named = @entries.first_where(entry => entry.id == death.entry_id) else panic("it was noted")
+    for entry in @entries.filter(entry => entry.key is not none and entry.key == named.key) {
+      if death.day < @first_joining(entry.id) { found.push((death.id, entry.id)) }
+    }
+  }
+
+  found
+}
+
+// Whether one of those is new since `before`, or has its death or a joining among `touched`.
+fn Model.brings_early_death(self, before: Model, touched: [News]) -> Bool {
+  @early_deaths().any(((death_id, entry_id)) => {
+    not before.early_deaths().has((death_id, entry_id))
+      or touched.any(it => it.id == death_id or (it.entry_id == entry_id and it.effect == :joins))
+  })
+}
+
+// Whether verifying this, which led here from `before`, is refused for the order of the dates.
+pub fn Model.is_misdated(self, before: Model, verified: News) -> Bool {
+  if @brings_early_death(before, [verified]) { return true }
+
   (id, effect) = (verified.entry_id, verified.effect)
   if effect == :leaves and @is_employee(id) { return not @can_leave(id, effect, verified.day) }
 
@@ -384,6 +408,7 @@ pub fn Model.outcome_since(self, before: Model, today: Int) -> Text {
 
   if future { return "400 in_the_future" }
   if unborn { return "400 wrong_birth_date" }
-  if unjoined { return "409 not_joined" }
+  moved = @news.filter(news => not before.news.has(news))
+  if unjoined or @brings_early_death(before, moved) { return "409 not_joined" }
   if @has_clash() { "409 clash" } else { "200" }
 }
