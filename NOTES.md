@@ -18,6 +18,7 @@
 12. Each of my periods that has an end has an `ended_by`, and no other does. An event or a change that it names is my own family's, counts, and begins its effect on the day after `through`.
 13. A payroll run and my changes don't make each other fail, and no change waits for a run.
 14. Once a waiver has ended my plan, nobody whom I added for an earlier day is covered again until I add them.
+15. A verified death is about the person, whichever family or entry it names.
 
 ## Other rules
 - A spouse or a child joins a family only by a marriage, a birth or an adoption, so one from years ago is reported with its real date. A stepchild is reported as an adoption. Joining doesn't put anyone on a plan.
@@ -34,6 +35,7 @@
 - Only what would end a period by itself is its cause. So a termination isn't one if a rehire on that day or the next keeps the job going, and nor is choosing the same plan again. An event that only permits a change is never the cause.
 - A waiver is undone for the employee by a later choice of plan. For anyone else, it also takes adding them again.
 - A death goes by the `person_key` of the member whom it names, so it reaches other families only while that member has one.
+- A verification, a correction or a new employee gets 409 `not_joined` if it would put a verified death before all the joinings, even the rejected ones, of any member with that person's key, in any family. Its `error` gives the other family's employee id, or the family's own if no other is at odds. Reporting a death goes by the reporter's own family alone. Such a fault that's already on record stops only what moves or verifies that death or one of those joinings.
 - An administrator can reverse a decision at any time, and coverage and charges follow. A wrong date is corrected, and an event of the wrong kind or about the wrong member is rejected and reported again. Verifying one again corrects its `person_key`.
 - A termination has to fall on a day of employment, going only by verified terminations and by hires that aren't rejected. Reporting or verifying one that doesn't gets 409 `not_joined`, so a rehire is reported before its termination. An earlier termination in the same job can still be reported and verified, and this never stops a rejection.
 - A decision is refused if it would leave two spouses, or one person twice, in a family on one day. Verifying a leaving or a joining gets 409 `not_joined` if a verified leaving would come before all of that member's joinings, even the rejected ones. A key is refused if someone with another birth date has it, and an employee's if another employee does.

@@ -114,7 +114,7 @@ A birth date is one fact. By either route, correcting it sets the `born_on` and 
 A correction is refused whole if it would bring about one of these in any family, and gets the first that applies:
 1. 400 `in_the_future`: a date after today, other than a hire's or a termination's.
 2. 400 `wrong_birth_date`: someone joins before they're born.
-3. 409 `not_joined`: a divorce, a death or a termination comes before that member joined, or a termination falls on a day with no job to end. This ignores rejected events, except a leaving that's being corrected.
+3. 409 `not_joined`: a divorce, a death or a termination comes before that member joined, or a termination falls on a day with no job to end. This ignores rejected events, except a leaving that's being corrected. It's also given if a verified death comes before all the joinings of any member with that person's key, and its `error` then has the other family's employee id.
 4. 409 `two_spouses` or `listed_twice`, as for a decision.
 
 Each value that changes leaves an entry in its own family's list, with `id`, `event_id` or `member_id`, `field`, `from`, `to` and `corrected_on`. Only administrators also see `reason`, and `by`, which is the id of the account that made it. A build from before corrections would ignore them in its coverage, so it won't start on a database that this one has opened.
@@ -131,7 +131,7 @@ Each value that changes leaves an entry in its own family's list, with `id`, `ev
 ## What's proved, and what's only tested
 Nearly all the proofs are about the functions in src/rules/, for any families and plans that they're given. They stop at the database and at HTTP: loading the rows, passing them to those functions, saving the results and writing the replies are only tested. What the database checks is checked at run time, before each commit, whoever makes it.
 
-In the proofs, someone joins or leaves a family only by that family's own events. So a divorce that another family recorded doesn't count. A death that another family recorded does end coverage, but the checks on corrections and decisions don't look at it. REVIEWS.md has the cases.
+In the proofs, someone joins or leaves a family only by that family's own events. So a divorce that another family recorded doesn't count. A death that another family recorded does end coverage. Comparing its date with the person's joinings in each family is only tested.
 
 **Changes**
 - *Proved:* A change that names no event is permitted exactly when a window is open. One that names an event is permitted exactly when that event is timely, isn't rejected and permits that kind of change. None reaches back more than 60 days, and none reaches back at all without an event.
@@ -155,7 +155,7 @@ In the proofs, someone joins or leaves a family only by that family's own events
   - No family that comes first covers them.
 - *Proved:* After such a waiver, a spouse or a child is covered only if they were added for its first day or a later one, in whatever order the changes count.
 - *Proved:* The check on each decision finds any day with two spouses, or with one person twice.
-- *Tested:* That reporting or verifying a termination with no job to end is refused.
+- *Tested:* That reporting or verifying a termination with no job to end is refused. Also that no verification, correction or new employee puts a verified death before that person's joinings in any family, even if two race, and which family the refusal names.
 - *Tested:* That a change has its event's status, that changes are placed one by one in the order they were made, that each family is loaded with its members' deaths whichever family reported them, and that a decision which fails that check is undone.
 
 **One plan of a kind**

@@ -12,6 +12,7 @@ import ./accounts { Name }
 import ./calendar
 import ./employees { Paging }
 import ./families { EventRow, MemberRow }
+import ./people { Person }
 import ./rules/days { NearDate }
 import ./rules/family { Event, Family, Member }
 import ./rules/revision { Fault, Revision }
@@ -68,12 +69,12 @@ data EventCorrection is Json { occurred_on: NearDate, reason: Reason }
 fn correct_event(admin: Admin, edit tx: Tx, id: Int, new: EventCorrection) -> Outcome {
   found = error.found(tx.find<EventRow>(access.all_events(admin), id))
   note = Note { reason: new.reason, corrected_on: calendar.today() }
+  named = row.required(tx.find<MemberRow>(access.all_members(admin), found.event.member_id))
   if found.event.kind is :birth {
-    child = row.required(tx.find<Member>(access.all_members(admin), found.event.member_id))
-    return correct_birth(admin, edit tx, child, new.occurred_on, note)
+    return correct_birth(admin, edit tx, named, new.occurred_on, note)
   }
 
-  before = families.load_all(edit tx, access.reach_of(admin, [found.employee_id]))
+  before = load_before(admin, edit tx, named, [found.employee_id])
   set_occurred_on(admin, edit tx, found.employee_id, found.event, new.occurred_on, note)
   judge(admin, edit tx, before, note.corrected_on)
 }
@@ -88,9 +89,7 @@ fn correct_member(admin: Admin, edit tx: Tx, id: Int, new: MemberCorrection) -> 
   found = error.found(tx.find<MemberRow>(access.all_members(admin), id))
   note = Note { reason: new.reason, corrected_on: calendar.today() }
   var outcome = Outcome {}
-  if new.born_on is some(date) {
-    outcome = correct_birth(admin, edit tx, found.member, date, note)
-  }
+  if new.born_on is some(date) { outcome = correct_birth(admin, edit tx, found, date, note) }
 
   // This comes last, so that it doesn't show in the ids of another family's entries.
   if new.name is some(name) { set_name(admin, edit tx, found, name, note) }
@@ -98,14 +97,15 @@ fn correct_member(admin: Admin, edit tx: Tx, id: Int, new: MemberCorrection) -> 
 }
 
 // A birth date is one fact, so it's corrected in every family that lists the person.
-fn correct_birth(admin: Admin, edit tx: Tx, person: Member, date: Date, note: Note) -> Outcome {
+fn correct_birth(admin: Admin, edit tx: Tx, named: MemberRow, date: Date, note: Note) -> Outcome {
+  person = named.member
   employee_ids = tx.all<Int>("""
     select employee_id from {access.all_members(admin)}
     where id = {person.id} or person_key = {person.person_key}
     """)
 
-  before = families.load_all(edit tx, access.reach_of(admin, employee_ids))
-  for employee_id, own in before {
+  before = load_before(admin, edit tx, named, employee_ids)
+  for employee_id, own in before.families {
     for member in own.members {
       if member.id != person.id and not member.is_same_person(person) { continue }
 
@@ -122,13 +122,32 @@ fn correct_birth(admin: Admin, edit tx: Tx, person: Member, date: Date, note: No
   judge(admin, edit tx, before, note.corrected_on)
 }
 
+// The families whose dates a correction may move, the person whom it's about, and the family that
+// it was sent for.
+data Before { families: Map<Int, Family>, person: Person, employee_id: Int }
+
+fn load_before(admin: Admin, edit tx: Tx, named: MemberRow, employee_ids: [Int]) -> Before {
+  Before {
+    families: families.load_all(edit tx, access.reach_of(admin, employee_ids)),
+    person: people.load(admin, edit tx, named.member.person_key),
+    employee_id: named.employee_id,
+  }
+}
+
 // Compares these families with what they've become. Failing here undoes the whole correction.
-fn judge(admin: Admin, edit tx: Tx, before: Map<Int, Family>, today: Date) -> Outcome {
-  all = families.load_all(edit tx, access.reach_of(admin, before.keys())).map((id, after) => {
-    Revision { before: before.get(id) else panic("it was loaded before"), after }
+fn judge(admin: Admin, edit tx: Tx, before: Before, today: Date) -> Outcome {
+  reach = access.reach_of(admin, before.families.keys())
+  all = families.load_all(edit tx, reach).map((id, after) => {
+    Revision { before: before.families.get(id) else panic("it was loaded before"), after }
   })
 
-  if revision.first_fault(all, today) is some(fault) { fail explain(fault) }
+  // Of the two checks that give `not_joined`, the one that can name another family goes first.
+  fault = revision.first_fault(all, today)
+  if fault is none | some(:not_joined) {
+    people.check_deaths(admin, edit tx, before.person, before.employee_id)
+  }
+
+  if fault is some(found) { fail explain(found) }
   for one in all { verification.check_no_clash(one.after) }
 
   Outcome {

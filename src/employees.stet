@@ -12,6 +12,7 @@ import ./access { Admin, Insider }
 import ./accounts { Added, Name }
 import ./calendar
 import ./families
+import ./people
 import ./rules/days { NearDate }
 import ./rules/family { Event, Member, PersonKey }
 
@@ -59,6 +60,7 @@ fn add_employee(admin: Admin, edit tx: Tx, new: NewEmployee) -> Created<Hired> {
   check_key(admin, edit tx, new.person_key, new.born_on)
   check_not_employed(admin, edit tx, new.person_key)
 
+  person = people.load(admin, edit tx, new.person_key)
   id = accounts.add(admin, edit tx, new.name, :employee).id
   member = row.required(tx.execute_one<Added>("""
     insert into {access.all_members(admin)} (employee_id, relation, name, born_on, person_key)
@@ -73,6 +75,7 @@ fn add_employee(admin: Admin, edit tx: Tx, new: NewEmployee) -> Created<Hired> {
     returning id
     """))
 
+  people.check_deaths(admin, edit tx, person, id)
   Created(Hired { id, member_id: member.id, hire_event_id: hire.id })
 }
 

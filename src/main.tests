@@ -1764,8 +1764,8 @@ test "a correction that's refused changes nothing, and adds no entry" {
 test "a correction can't list one person twice in a family" {
   with_server(() => {
     ann = enrolled("ann")
-    birth = verify(ann.report_joining("birth", kits_birthday, "Kit", kits_birthday), "KIT")
-    _ = verify(ann.report_leaving("death", "2027-01-31", birth.int_at("member_id")))
+    marriage = verify(ann.report_joining("marriage", "2026-06-01", "Kit", kits_birthday), "KIT")
+    _ = verify(ann.report_leaving("divorce", "2027-01-31", marriage.int_at("member_id")))
     expect outcome(correct_event(ann.take_in_kit().int_at("id"), "2027-01-31"))
       == "409 listed_twice"
   })

@@ -9,6 +9,7 @@ import server/verbs { Verbs }
 import ./access { Admin }
 import ./employees { Paging }
 import ./families
+import ./people
 import ./rules/family { Event, Family, Member, PersonKey, Status }
 
 pub fn add_routes(edit router: http.Router<Text>) {
@@ -32,13 +33,23 @@ data Evidence is Json { person_key: PersonKey? = none }
 
 fn verify(admin: Admin, edit tx: Tx, id: Int, evidence: Evidence) -> Event {
   case = error.found(tx.find<Case>(access.all_events(admin), id))
+  member = row.required(tx.find<Member>(access.all_members(admin), case.event.member_id))
+  key = evidence.person_key else member.person_key
+
+  // Verifying an event again has it judged again.
+  var person = people.load(admin, edit tx, key)
+  person.events.retain(listed => listed.event.id != id)
+
   if case.event.kind.effect is :joins {
-    identify(admin, edit tx, case.event.member_id, evidence.person_key)
+    identify(admin, edit tx, member, error.check_field("person_key", key, "is needed"))
   } else if evidence.person_key is not none {
     fail error.bad_request("Nobody joins by that event, so it takes no person_key.")
   }
 
-  decide(admin, edit tx, case, :verified)
+  event = decide(admin, edit tx, case, :verified)
+  people.check_deaths(admin, edit tx, person, case.employee_id)
+  check_family(admin, edit tx, case.employee_id, event)
+  event
 }
 
 fn reject(admin: Admin, edit tx: Tx, id: Int) -> Event {
@@ -52,29 +63,29 @@ fn reject(admin: Admin, edit tx: Tx, id: Int) -> Event {
       """)
   }
 
-  decide(admin, edit tx, case, :rejected)
+  event = decide(admin, edit tx, case, :rejected)
+  check_family(admin, edit tx, case.employee_id, event)
+  event
 }
 
-// Gives a member their key, or corrects it. It may be left out if they have one.
-fn identify(admin: Admin, edit tx: Tx, member_id: Int, given: PersonKey?) {
-  members = access.all_members(admin)
-  member = row.required(tx.find<Member>(members, member_id))
-  key = error.check_field("person_key", given else member.person_key, "is needed")
-
+// Gives a member their key, or corrects it.
+fn identify(admin: Admin, edit tx: Tx, member: Member, key: PersonKey) {
   employees.check_key(admin, edit tx, key, member.born_on)
   if member.relation is :employee and member.person_key != key {
     employees.check_not_employed(admin, edit tx, key)
   }
 
-  tx.execute("update {members} set person_key = {key} where id = {member_id}")
+  tx.execute("update {access.all_members(admin)} set person_key = {key} where id = {member.id}")
 }
 
 fn decide(admin: Admin, edit tx: Tx, case: Case, status: Status) -> Event {
   tx.execute("update {access.all_events(admin)} set status = {status} where id = {case.event.id}")
-  event = Event { ..case.event, status }
+  Event { ..case.event, status }
+}
 
-  // Failing here undoes the update.
-  for _, decided in families.load_all(edit tx, access.reach_of(admin, [case.employee_id])) {
+// Failing here undoes the decision.
+fn check_family(admin: Admin, edit tx: Tx, employee_id: Int, event: Event) {
+  for _, decided in families.load_all(edit tx, access.reach_of(admin, [employee_id])) {
     // Such a leaving would end nothing. It may have been in order when it was reported.
     if decided.is_out_of_order(event) {
       fail error.conflict(
@@ -85,8 +96,6 @@ fn decide(admin: Admin, edit tx: Tx, case: Case, status: Status) -> Event {
 
     check_no_clash(decided)
   }
-
-  event
 }
 
 pub fn check_no_clash(own: Family) {
