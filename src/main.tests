@@ -2334,6 +2334,55 @@ test "when a death is verified as that person is hired for a later day, one is r
   })
 }
 
+// ## After a death
+
+test "a child can't be added after their death, whichever family reported it" {
+  in_january(() => {
+    parents = ["ida", "jo"].map(name => on_basic_since_december(name))
+    births = parents.map(parent => {
+      verify(parent.report_joining("birth", "2015-01-01", "Kit", "2015-01-01"), "KIT")
+    })
+
+    death = verify(parents[0].report_death(births[0], "2020-01-01"))
+    for at, parent in parents {
+      added = parent.add(births[at].int_at("member_id"), parent.hire_event_id)
+      expect outcome(added) == "409 not_eligible"
+    }
+
+    _ = correct_event(death.int_at("id"), "2026-12-18")
+    jo = copy parents[1]
+    expect outcome(jo.add(births[1].int_at("member_id"), jo.hire_event_id)) == "201"
+    expect jo.plans_of(1) == ["2026-12-18 2026-12-18 {basic_id}"]
+  })
+}
+
+test "a death that names an earlier marriage ends the later one too" {
+  in_january(() => {
+    kim = on_basic_since_december("kim")
+    first = kim.marry("SAM")
+    _ = verify(kim.report_leaving("divorce", "2012-06-01", first.int_at("member_id")))
+    second = kim.marry("SAM", "2014-06-01")
+    death = verify(kim.report_death(first, "2020-01-01"))
+
+    expect outcome(kim.add(second.int_at("member_id"), kim.hire_event_id)) == "409 not_eligible"
+    expect outcome(kim.marry("AL", "2020-01-01")) == "409 two_spouses"
+    expect outcome(kim.marry("AL", "2027-01-07")) == "200"
+    expect outcome(reject(death)) == "409 two_spouses"
+  })
+}
+
+test "a death ends a marriage only in the family that records it" {
+  in_january(() => {
+    (gus, hal) = (hire("gus", "2015-01-01"), hire("hal", "2015-01-01"))
+    marriage = hal.marry("GUS")
+    _ = verify(gus.by_admin().report_leaving("death", "2020-01-01", gus.member_id))
+    expect outcome(hal.marry("AL", "2027-01-07")) == "409 two_spouses"
+
+    _ = verify(hal.report_death(marriage, "2020-01-01"))
+    expect outcome(hal.marry("AL", "2027-01-07")) == "200"
+  })
+}
+
 // ## Against the model
 // Three employees share people, on two kinds of plan. Each step goes to both the server and
 // model.tests, which have to agree on whether it's accepted, on who is covered, on why that ends
