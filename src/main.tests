@@ -2927,6 +2927,7 @@ type Fate =
 // Nor do they often list one person several times. Here Bo and Cy have each married Ann, and may do
 // so again. A spouse whose marriage is verified again may turn out to be Bo.
 test "the server agrees with the model on a death, whichever family or entry it names" (
+  has_died: Bool,
   fates: [Fate; 12],
 ) {
   set_time_limit(5m)
@@ -2939,6 +2940,7 @@ test "the server agrees with the model on a death, whichever family or entry it 
 
     trial.take_step(:loses_member(:cy, 0, 28))
     trial.take_step(:takes_in(:cy, :ann, :medical, 21))
+    if has_died { trial.take_step(:reports_death(:cy, 0, 14)) }  // It names his first marriage.
     for fate in fates {
       trial.take_step(match fate {
         :marries(who, week) =>

@@ -265,7 +265,8 @@ pub fn Model.status_of(self, choice: Choice) -> Int {
   if entry.role == :employee { return 400 }
   if choice.deed == :drop_member { return 201 }
 
-  is_out = entry.is_grown(choice.starts) or @news.any(news => {
+  is_dead = entry.key is some(key) and @dead_keys(choice.starts).has(key)
+  is_out = is_dead or entry.is_grown(choice.starts) or @news.any(news => {
     news.entry_id == entry.id and match news.effect {
       :joins => news.verdict == :rejected
       :leaves | :dies => news.verdict == :verified and news.day < choice.starts
@@ -335,10 +336,23 @@ pub fn Model.is_misdated(self, before: Model, verified: News) -> Bool {
   })
 }
 
+// Only a death in the family's own records ends a marriage.
+fn Model.is_late_spouse(self, spouse: Entry, day: Int) -> Bool {
+  spouse.role == :spouse and @news.any(news => {
+    news.effect == :dies
+      and news.verdict == :verified
+      and news.day < day
+      and @entries.any(named => {
+        named.id == news.entry_id and named.family == spouse.family and named.key == spouse.key
+      })
+  })
+}
+
 // Whether a family has two spouses, or one person twice, on any day.
 pub fn Model.has_clash(self) -> Bool {
   for day in 0..day_count {
-    present = @entries.filter(entry => @is_present(entry.id, day))
+    present =
+      @entries.filter(entry => @is_present(entry.id, day) and not @is_late_spouse(entry, day))
     for at, a in present {
       for b in present[..at] {
         is_pair = a.key == b.key or (a.role == :spouse and b.role == :spouse)

@@ -248,12 +248,26 @@ pub fn Family.may_yet_cover(self, member: Member, day: Day) -> Bool {
 
 pub type Clash = two_spouses | listed_twice
 
+// They're in the family, and aren't a spouse whose death it has recorded under any of their
+// entries.
+spec fn Family.is_home(self, member: Member, day: Day) -> Bool {
+  @has(member.id, day)
+    and not (member.relation is :spouse and any death in @events {
+      death.kind is :death
+        and death.status is :verified
+        and death.occurred_on.day_number() < day
+        and any named in @members {
+          named.id == death.member_id and named.person_key is some(key) and member.person_key == key
+        }
+    })
+}
+
 spec fn Family.has_clash_on(self, day: Day) -> Bool {
   any i, a in @members {
     any j, b in @members {
       i != j
-        and @has(a.id, day)
-        and @has(b.id, day)
+        and @is_home(a, day)
+        and @is_home(b, day)
         and ((a.relation is :spouse and b.relation is :spouse)
           or (a.id != b.id and a.person_key is some(key) and b.person_key == key))
     }
