@@ -42,7 +42,8 @@
 - Rejecting a marriage, a birth or an adoption removes that member's key, so verifying it again needs one.
 - Choices carry on from year to year. Changes that give way to the same window's change count in the order that they were made.
 - Switching plans keeps the members. Waiving drops them all, and they have to be added again. Whether a waiver leaves no plan, and whom it drops, goes only by the changes that count.
-- A change is refused if the employee isn't employed on the day that it would start, and wouldn't be if a pending hire were verified. Adding a member is refused if no plan is chosen for that day, going by all changes in the order that they count, or if they're too old, have left or were rejected.
+- A change is refused if the employee isn't employed on the day that it would start, and wouldn't be if a pending hire were verified. Adding a member is refused if no plan is chosen for that day, going by all changes in the order that they count, or if they're too old, have left or were rejected. Adding anyone for a day after their verified death gets 409 `not_eligible`, wherever it was recorded.
+- A death that a family records ends every marriage to that person in that family.
 - A person is one employee for good. A rehire is a new `hire` event, and their last choices resume with it. Someone who has left keeps their token until it's replaced.
 - There's one window for each year in which coverage starts. Windows don't overlap, and one can't be deleted once a change has been made in it.
 - Plans are never withdrawn.

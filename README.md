@@ -154,7 +154,8 @@ In the proofs, someone joins or leaves a family only by that family's own events
   - They're the employee, or were added and haven't been dropped since, by name or by a waiver. A waiver with no plan on its first day drops whoever was added for an earlier day.
   - No family that comes first covers them.
 - *Proved:* After such a waiver, a spouse or a child is covered only if they were added for its first day or a later one, in whatever order the changes count.
-- *Proved:* The check on each decision finds any day with two spouses, or with one person twice.
+- *Proved:* The check on each decision finds any day with two spouses, or with one person twice, and refuses nothing else. A spouse doesn't count after a death that the family recorded for any of their entries.
+- *Proved:* The check on adding a member refuses anyone for a day after their verified death. That the route makes it is only tested.
 - *Tested:* That reporting or verifying a termination with no job to end is refused. Also that no verification, correction or new employee puts a verified death before that person's joinings in any family, even if two race, and which family the refusal names.
 - *Tested:* That a change has its event's status, that changes are placed one by one in the order they were made, that each family is loaded with its members' deaths whichever family reported them, and that a decision which fails that check is undone.
 
@@ -182,7 +183,7 @@ In the proofs, someone joins or leaves a family only by that family's own events
 - *Proved:* Given a family's own records, just two facts from other families affect its coverage: whether a family that comes first covers someone whom it has enrolled, and whether that person's death has been verified. That person may be the employee. Other families can decide when a period ends, but not which cause is given for an end on that day.
 - *Not covered by that proof:* Correcting a shared person's birth date rewrites the records of every family that lists them, enrolled or not. That can move or lapse any change that named the birth, even the choice of the family's plan.
 - *Tested:* Each employee's routes are called as another employee. Scenes are played twice to show that no reply depends on the text of a key, on any more of another family's choices than whom it covers first, on any more of a correction there than the birth date, or on whether a shared child's period ended by that family's plan or by a death that it reported. Keys are also looked for in refusals and in the log.
-- *What does show:* An employee who enrolls a shared person learns the days, past and future, on which another plan of that kind covers them first. They don't learn which plan, its tier, who else is on it or why it ends. If the other family reports that person's death, they see the coverage end on that day, with `other` as its cause. An employee's own coverage shows their death too, whoever reported it. A shared person's corrected birth date shows in every family, with the day that it was corrected. Ids are counters, so their gaps show how many events, members, changes and corrections the whole staff has added. An administrator can tell that a key is taken. How long a reply takes isn't tested.
+- *What does show:* An employee who enrolls a shared person learns the days, past and future, on which another plan of that kind covers them first. They don't learn which plan, its tier, who else is on it or why it ends. If the other family reports that person's death, they see the coverage end on that day, with `other` as its cause. An employee's own coverage shows their death too, whoever reported it, and so does the refusal to add someone who has died. A shared person's corrected birth date shows in every family, with the day that it was corrected. Ids are counters, so their gaps show how many events, members, changes and corrections the whole staff has added. An administrator can tell that a key is taken. How long a reply takes isn't tested.
 
 Generated steps also go to both the server and a day-by-day model (src/model.tests), with three families that share people, two kinds of plan, price changes, reversed decisions, corrections and payroll runs. The two have to agree on what's accepted, who is covered, why each period ends and what's charged.
 

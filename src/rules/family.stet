@@ -239,10 +239,20 @@ pub fn Family.may_be_employed(self, day: Day) -> Bool {
 
 // Whether a spouse or a child could be covered on that day or later, once their event is verified.
 pub fn Family.may_yet_cover(self, member: Member, day: Day) -> Bool {
-  not member.is_too_old(day) and not @events.any(event => {
+  not member.is_too_old(day) and not @has_lost(member, day) and not @events.any(event => {
     was_rejected =
       event.member_id == member.id and event.kind.effect is :joins and event.status is :rejected
     was_rejected or (event.shows(member.id, :leaves) and event.day() < day)
+  })
+}
+
+// A death that the family records ends every marriage to that person, whichever entry it names.
+fn Family.is_late_spouse(self, member: Member, day: Day) -> Bool {
+  member.relation is :spouse and @events.any(event => {
+    event.kind is :death
+      and event.status is :verified
+      and event.takes_effect() <= day
+      and @members.any(named => named.id == event.member_id and named.is_same_person(member))
   })
 }
 
@@ -291,7 +301,14 @@ pub fn Family.clash(self) -> Clash? {
 
     if not event.shows(event.member_id, :joins) { continue }
 
-    present = @members.filter(member => @has(member.id, event.day()))
+    prove every member in @members {
+      @is_home(member, event.day())
+        == (@has(member.id, event.day()) and not @is_late_spouse(member, event.day()))
+    }
+
+    present = @members.filter(
+      member => @has(member.id, event.day()) and not @is_late_spouse(member, event.day())
+    )
     if present.count(member => member.relation is :spouse) > 1 { return :two_spouses }
     if present.any(a => present.any(b => a.id != b.id and a.is_same_person(b))) {
       return :listed_twice
