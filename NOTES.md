@@ -1,7 +1,8 @@
 # Notes
 
 ## Open questions for the owner
-- **May `ended_by` name another family's event or change?** The ticket on causes would have it name a death that another family reported, or the hire or change by which their plan takes a shared person. Rule 6 forbids showing those, so today they're `other`, and on a tie the family's own cause is given, even over such a death. An administrator gets the same reply, since it's what the employee's notice is written from. So a notice for such a death still takes a look at the other family. The alternatives are to give `death` with no `event_id`, or to name these causes to administrators alone.
+- **Should a rejected hire count as a joining, when a death is compared with it?** The ticket says "all the joinings", so today it does. If an employee has a rejected hire from before the death that another family reports, that death can be verified or corrected to fall before their real hire, which empties their history.
+- **Does rule 8 protect a member who was added in the window from a waiver for a later day?** Today it doesn't, since it's about changes for an earlier day. But one of those can be what leaves no plan on that waiver's first day, and the waiver then drops the member. It takes a waiver that was made before the window's change and starts after it, as by a rehire that lies ahead, and no plan chosen in the window.
 
 ## Rules that must always hold
 1. My benefits change outside the annual window only if I have a timely event that permits that kind of change.
@@ -15,7 +16,7 @@
 9. My coverage depends on the dates as they now stand, and not on the corrections that led there. Correcting a date and correcting it back leaves coverage and premiums as they were.
 10. No change counts that was made after its event's corrected deadline.
 11. No date or name changes without a lasting entry, and one person never has two birth dates.
-12. Each of my periods that has an end has an `ended_by`, and no other does. An event or a change that it names is my own family's, counts, and begins its effect on the day after `through`.
+12. Each of my periods that has an end has an `ended_by`, and no other does. An event or a change that it names is my own family's, counts, and begins its effect on the day after `through`. It never names another family's, even to an administrator.
 13. A payroll run and my changes don't make each other fail, and no change waits for a run.
 14. Once a waiver has ended my plan, nobody whom I added for an earlier day is covered again until I add them.
 15. A verified death is about the person, whichever family or entry it names.

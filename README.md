@@ -125,6 +125,12 @@ Each value that changes leaves an entry in its own family's list, with `id`, `ev
 - **A window's change keeps only what it names.** Someone who chooses Gold in the window and then waives this year by their hire has Gold next year, without the members whom they had added before. If all they did in the window was add a member, they have no plan next year.
 - **A change that gives way also loses to those made in between,** since it moves ahead of them too. Someone who chooses in the window, then waives by a later event, and then is rehired in December and chooses a plan by that hire, has no plan.
 - **A death ends a marriage only in the family that records it.** It ends the spouse's coverage everywhere, but the survivor's next marriage gets 409 `two_spouses` until the death is recorded in their own family too.
+- **A divorce ends coverage only in the family that records it.** If two employees list each other as spouses, it has to be reported in both.
+- **A stepchild stays covered after a divorce,** until 26, unless the employee drops them. No event takes a living child out of a family.
+- **Rejecting a marriage, a birth or an adoption undoes a death that names that member,** for every other entry, since it removes their key. The death still shows as verified, but the person is covered and charged again until it's recorded for an entry that has the key.
+- **A rehire can be dated before the employee's birth,** when it's reported and verified. Only a first hire and a correction are refused for that.
+- **A later choice of plan for an earlier day erases a waiver.** Someone who waives from December 28, and then chooses Gold by a birth on December 18, has Gold with no end.
+- **A mistyped window is permanent once anyone has used it.** It can't be altered or deleted, and the right one gets 409 `window_clash`.
 - **Nothing spreads an adjustment.** The next run takes or returns all of it, however large or old it is, even for someone who has left.
 - **Nothing imports coverage.** Existing staff whose hire is too old to permit a change get theirs through a window, or by a later event.
 
