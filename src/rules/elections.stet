@@ -153,8 +153,9 @@ fn last_day_waived(changes: [Change], kind: PlanKind, day: Day) -> Day? {
 
   var last = day
   for at, change in reverse changes {
-    invariant last <= day
     invariant every done in changes[at..] { not (done.sets_plan(kind, last) and done.counts()) }
+
+    // No day that's been passed over is without a plan.
     invariant every on in last + 1..=day { has_plan(changes, kind, on) }
 
     if not (change.sets_plan(kind, last) and change.counts()) { continue }
@@ -208,6 +209,8 @@ pub fn is_added(changes: [Change], member_id: Int, kind: PlanKind, day: Day) -> 
 // The waiver or the drop that starts on `day` and takes the member out, unless a later change adds
 // them again. If a waiver that starts on `day` drops them even so, `switch_on` finds it.
 pub fn removal_on(changes: [Change], member_id: Int, kind: PlanKind, day: Day) -> Change? {
+  claim if result is not none { not was_added_and_kept(changes, member_id, kind, day) }
+
   waived_on = latest_waiver_day(changes, kind, day - 1)
   latest = try last_word_on(changes, member_id, kind, day, waived_on)
   if latest.first_day() == day and latest.action is not :add_member { latest } else { none }
@@ -230,7 +233,6 @@ pub proof fn removal_is_found(changes: [Change], member_id: Int, kind: PlanKind,
   spec (before, after) =
     (latest_waiver_day(changes, kind, day - 1), latest_waiver_day(changes, kind, day))
   prove if before is some(on) { was_waived_since(changes, on - 1, kind, day - 1) }
-  prove if after is some(on) { was_waived_since(changes, on - 1, kind, day) }
   prove before == after
 }
 
