@@ -114,7 +114,7 @@ A birth date is one fact. By either route, correcting it sets the `born_on` and 
 A correction is refused whole if it would bring about one of these in any family, and gets the first that applies:
 1. 400 `in_the_future`: a date after today, other than a hire's or a termination's.
 2. 400 `wrong_birth_date`: someone joins before they're born.
-3. 409 `not_joined`: a divorce, a death or a termination comes before that member joined, or a termination falls on a day with no job to end. This ignores rejected events, except a leaving that's being corrected. It's also given if a verified death comes before all the joinings of any member with that person's key, and its `error` then has the other family's employee id.
+3. 409 `not_joined`: a divorce, a death or a termination comes before that member joined, or a termination falls on a day with no job to end. This ignores rejected events, except a leaving that's being corrected. It's also given if a verified death comes before all the joinings, even the rejected ones, of any member with that person's key, and its `error` then has the other family's employee id.
 4. 409 `two_spouses` or `listed_twice`, as for a decision.
 
 Each value that changes leaves an entry in its own family's list, with `id`, `event_id` or `member_id`, `field`, `from`, `to` and `corrected_on`. Only administrators also see `reason`, and `by`, which is the id of the account that made it. A build from before corrections would ignore them in its coverage, so it won't start on a database that this one has opened.
@@ -122,6 +122,7 @@ Each value that changes leaves an entry in its own family's list, with `id`, `ev
 ## Limits
 - **Only an event's date can be corrected.** One of the wrong kind, or about the wrong member, is rejected and reported again, and the changes that named it stop counting. If the new one's deadline has passed, they can't be made again.
 - **A termination with a wrong date inside an earlier job can still be reported,** and verified. It cuts that job short, and the present one goes on.
+- **Rejecting a rehire leaves its termination with nothing to end.** That's then a fault on record, so the rehire can be corrected to a day after it and verified again, and the job has no end.
 - **A window's change keeps only what it names.** Someone who chooses Gold in the window and then waives this year by their hire has Gold next year, without the members whom they had added before. If all they did in the window was add a member, they have no plan next year.
 - **A change that gives way also loses to those made in between,** since it moves ahead of them too. Someone who chooses in the window, then waives by a later event, and then is rehired in December and chooses a plan by that hire, has no plan.
 - **A death ends a marriage only in the family that records it.** It ends the spouse's coverage everywhere, but the survivor's next marriage gets 409 `two_spouses` until the death is recorded in their own family too.
@@ -163,7 +164,7 @@ In the proofs, someone joins or leaves a family only by that family's own events
 - *Proved:* The check on each decision finds any day with two spouses, or with one person twice, and refuses nothing else. A spouse doesn't count after a death that the family recorded for any of their entries.
 - *Proved:* The check on adding a member refuses anyone for a day after their verified death. That the route makes it is only tested.
 - *Tested:* That reporting or verifying a termination with no job to end is refused. Also that no verification, correction or new employee puts a verified death before that person's joinings in any family, even if two race, and which family the refusal names.
-- *Tested:* That a change has its event's status, that changes are placed one by one in the order they were made, that each family is loaded with its members' deaths whichever family reported them, and that a decision which fails that check is undone.
+- *Tested:* That a change has its event's status, that changes are placed one by one in the order they were made, that each family is loaded with its members' deaths whichever family reported them, and that a decision which fails its check is undone.
 
 **One plan of a kind**
 - *Proved:* A family has at most one on a day. Two families never both cover one person, as long as each is given the other. However many families enroll a person, one of them does cover them, unless they have a verified death. Of the families that were loaded, each is given all that share a key with it.
@@ -189,7 +190,7 @@ In the proofs, someone joins or leaves a family only by that family's own events
 - *Proved:* Given a family's own records, just two facts from other families affect its coverage: whether a family that comes first covers someone whom it has enrolled, and whether that person's death has been verified. That person may be the employee. Other families can decide when a period ends, but not which cause is given for an end on that day.
 - *Not covered by that proof:* Correcting a shared person's birth date rewrites the records of every family that lists them, enrolled or not. That can move or lapse any change that named the birth, even the choice of the family's plan.
 - *Tested:* Each employee's routes are called as another employee. Scenes are played twice to show that no reply depends on the text of a key, on any more of another family's choices than whom it covers first, on any more of a correction there than the birth date, or on whether a shared child's period ended by that family's plan or by a death that it reported. Keys are also looked for in refusals and in the log.
-- *What does show:* An employee who enrolls a shared person learns the days, past and future, on which another plan of that kind covers them first. They don't learn which plan, its tier, who else is on it or why it ends. If the other family reports that person's death, they see the coverage end on that day, with `other` as its cause. An employee's own coverage shows their death too, whoever reported it, and so does the refusal to add someone who has died. A shared person's corrected birth date shows in every family, with the day that it was corrected. Ids are counters, so their gaps show how many events, members, changes and corrections the whole staff has added. An administrator can tell that a key is taken. How long a reply takes isn't tested.
+- *What does show:* An employee who enrolls a shared person learns the days, past and future, on which another plan of that kind covers them first. They don't learn which plan, its tier, who else is on it or why it ends. If the other family reports that person's death, they see the coverage end on that day, with `other` as its cause. An employee's own coverage shows their death too, whoever reported it. Trying to add someone shows whether they had died before that day. A shared person's corrected birth date shows in every family, with the day that it was corrected. Ids are counters, so their gaps show how many events, members, changes and corrections the whole staff has added. An administrator can tell that a key is taken. How long a reply takes isn't tested.
 
 Generated steps also go to both the server and a day-by-day model (src/model.tests), with three families that share people, two kinds of plan, price changes, reversed decisions, corrections and payroll runs. The two have to agree on what's accepted, who is covered, why each period ends and what's charged.
 
