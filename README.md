@@ -129,8 +129,11 @@ Each value that changes leaves an entry in its own family's list, with `id`, `ev
 - **A divorce ends coverage only in the family that records it.** If two employees list each other as spouses, it has to be reported in both.
 - **A stepchild stays covered after a divorce,** until 26, unless the employee drops them. No event takes a living child out of a family.
 - **Rejecting a marriage, a birth or an adoption undoes a death that names that member,** for every other entry, since it removes their key. The death still shows as verified, but the person is covered and charged again until it's recorded for an entry that has the key.
+- **A rejected hire counts as a joining when a death is compared with it.** So if an employee has a rejected hire from before the death that another family reports, that death can be verified or corrected to fall before their real hire, which empties their history.
+- **The death of someone who dies before their first day gets 409 `not_joined`,** and still does once their hire is rejected. The way out is to reject the hire, correct it to the day of the death, and then verify the death.
 - **A rehire can be dated before the employee's birth,** when it's reported and verified. Only a first hire and a correction are refused for that.
 - **A later choice of plan for an earlier day erases a waiver.** Someone who waives from December 28, and then chooses Gold by a birth on December 18, has Gold with no end.
+- **A member who was added in the window isn't protected from a waiver for a later day.** This is the exception to rule 8 in NOTES.md. Suppose that Pat waives by a rehire on March 1, and then adds her spouse in a window whose coverage starts on February 1. Her spouse is covered only through February 28. If she then chooses Gold by her first hire, that erases the waiver, and her spouse has no end. In the same way, a change for an earlier day can be what leaves no plan on such a waiver's first day, and the waiver then drops the member.
 - **A mistyped window is permanent once anyone has used it.** It can't be altered or deleted, and the right one gets 409 `window_clash`.
 - **Nothing spreads an adjustment.** The next run takes or returns all of it, however large or old it is, even for someone who has left.
 - **Nothing imports coverage.** Existing staff whose hire is too old to permit a change get theirs through a window, or by a later event.
