@@ -54,6 +54,42 @@ fn send_sql(statements: [sql.Statement]) -> Text {
   "saved"
 }
 
+const basic_id = 1
+const gold_id = 2
+const dental_id = 3
+
+fn time_until(date: Str) -> Duration {
+  day * (samples.day(date) - Clock.now().seconds() / day.seconds())
+}
+
+// Each window's `opens_on`, `closes_on` and `coverage_starts_on`.
+const in_march: [Str; 3] = ["2027-03-01", "2027-03-15", "2027-07-01"]
+const in_november: [Str; 3] = ["2027-11-01", "2027-11-15", "2028-01-01"]
+
+// Basic, Gold and a dental plan are on offer. A statement is empty until payroll has run, so a
+// scene that reads one can begin with a `last_run`.
+fn with_plans(
+  today: Str = "2027-03-01",
+  window: [Str; 3] = in_november,
+  last_run: Str? = none,
+  scene: fn(),
+) {
+  with_server(() => {
+    move_clock(time_until(today))
+    _ = [add_plan("Basic"), add_plan("Gold"), add_plan("Teeth", "dental")]
+    _ = add_window(window[0], window[1], window[2])
+    if last_run is some(month) { expect run_payroll(month).status() == 201 }
+    scene()
+  })
+}
+
+// Time passes quickest while the server is off.
+fn skip_to(date: Str) {
+  kill()
+  wait(time_until(date))
+  start([])
+}
+
 // ## Accounts
 
 test "an administrator adds another, and a new token ends the last one" {
@@ -359,13 +395,6 @@ test "when a birth was reported twice and both are verified at once, only one co
 
 // ## Changes
 
-// Time passes quickest while the server is off.
-fn skip_days(count: Int) {
-  kill()
-  wait(day * count)
-  start([])
-}
-
 fn Employee.change(self, action: Str, take body: json.Writer, event_id: Int?, kind: Str) -> Reply {
   body = body.put("action", action).put("kind", kind)
   if event_id is some(id) { body = body.put("event_id", id) }
@@ -389,56 +418,55 @@ fn Employee.drop(self, member_id: Int, event_id: Int?) -> Reply {
 }
 
 test "a change without an event is accepted only while the window is open" {
-  with_server(() => {
-    (ann, plan) = (hire("ann", "2020-01-01"), add_plan("Basic").int_at("id"))
+  with_plans(() => {
+    ann = hire("ann", "2020-01-01")
     window = add_window("2027-03-02", "2027-03-03", "2027-04-01").int_at("id")
-    expect outcome(ann.choose(plan, none)) == "409 no_open_window"
+    expect outcome(ann.choose(basic_id, none)) == "409 no_open_window"
 
-    skip_days(2)
-    chosen = ann.choose(plan, none)
+    skip_to("2027-03-03")
+    chosen = ann.choose(basic_id, none)
     expect chosen.text_at("starts_on") == "2027-04-01" and chosen.text_at("status") == "verified"
     expect admin().delete("/windows/{window}").status() == 409
 
-    skip_days(1)
+    skip_to("2027-03-04")
     expect outcome(ann.waive(none)) == "409 no_open_window"
     expect ann.get("/changes").int_at("changes.size") == 1
   })
 }
 
 test "outside the window, a change needs the employee's own timely event that permits it" {
-  with_server(() => {
+  with_plans(() => {
     (ann, bo) = (hire("ann", "2020-01-01"), hire("bo"))
-    plan = add_plan("Basic").int_at("id")
-    expect outcome(ann.choose(plan, ann.hire_event_id)) == "409 not_timely"
-    expect ann.choose(plan, bo.hire_event_id).status() == 404
+    expect outcome(ann.choose(basic_id, ann.hire_event_id)) == "409 not_timely"
+    expect ann.choose(basic_id, bo.hire_event_id).status() == 404
 
     too_old = ann.report("lost_other_coverage", "2027-01-29").int_at("id")
-    expect outcome(ann.choose(plan, too_old)) == "409 not_timely"
+    expect outcome(ann.choose(basic_id, too_old)) == "409 not_timely"
 
     loss = ann.report("lost_other_coverage", "2027-01-30")
     expect outcome(ann.waive(loss.int_at("id"))) == "409 not_permitted"
-    chosen = ann.choose(plan, loss.int_at("id"))
+    chosen = ann.choose(basic_id, loss.int_at("id"))
     expect chosen.text_at("starts_on") == "2027-01-30" and chosen.text_at("status") == "pending"
     expect chosen.json_at("lapsed") == "false"
 
     _ = reject(loss)
-    expect outcome(ann.choose(plan, loss.int_at("id"))) == "409 event_rejected"
+    expect outcome(ann.choose(basic_id, loss.int_at("id"))) == "409 event_rejected"
     expect ann.get("/changes").int_at("changes.size") == 1
     expect ann.get("/changes").text_at("changes.0.status") == "rejected"
   })
 }
 
 test "a change that would cover nobody is refused" {
-  with_server(() => {
-    (ann, bo, plan) = (hire("ann"), hire("bo"), add_plan("Basic").int_at("id"))
+  with_plans(() => {
+    (ann, bo) = (hire("ann"), hire("bo"))
     hired = ann.hire_event_id
     kit = ann.report_joining("birth", "2001-03-02", "Kit", "2001-03-02").int_at("member_id")
     expect outcome(ann.add(kit, hired)) == "409 no_plan"
-    expect outcome(ann.choose(plan, hired, "dental")) == "400 wrong_kind"
+    expect outcome(ann.choose(basic_id, hired, "dental")) == "400 wrong_kind"
     expect ann.choose(99, hired).status() == 404
     expect ann.change("choose_plan", json.object(), hired, "medical").status() == 400
     expect ann.change("add_member", json.object(), hired, "medical").status() == 400
-    expect ann.choose(plan, hired).status() == 201 and ann.add(kit, hired).status() == 201
+    expect ann.choose(basic_id, hired).status() == 201 and ann.add(kit, hired).status() == 201
     expect outcome(ann.drop(ann.member_id, hired)) == "400 wrong_member"
     expect ann.add(bo.member_id, hired).status() == 404
 
@@ -508,14 +536,14 @@ fn Employee.tier_on(self, date: Str) -> Text {
 }
 
 test "a baby is covered from birth, however late that's verified" {
-  with_server(() => {
-    (ann, plan) = (hire("ann", "2027-02-01"), add_plan("Basic").int_at("id"))
-    _ = ann.choose(plan, ann.hire_event_id)
+  with_plans(() => {
+    ann = hire("ann", "2027-02-01")
+    _ = ann.choose(basic_id, ann.hire_event_id)
     birth = ann.report_joining("birth", "2027-02-20", "Kit", "2027-02-20")
     _ = ann.add(birth.int_at("member_id"), birth.int_at("id"))
     expect ann.tier_on("2027-02-20") == "employee_only"
 
-    skip_days(100)
+    skip_to("2027-06-09")
     _ = verify(birth, "KIT")
     expect ann.tier_on("2027-01-31") == "none"
     expect ann.tier_on("2027-02-19") == "employee_only"
@@ -526,10 +554,9 @@ test "a baby is covered from birth, however late that's verified" {
 }
 
 test "two employees who are married don't both cover each other" {
-  with_server(() => {
+  with_plans(() => {
     (ann, bo) = (hire("ann"), hire("bo"))
-    (basic, plus) = (add_plan("Basic").int_at("id"), add_plan("Plus").int_at("id"))
-    for (employee, spouse, plan) in [(ann, "BO", basic), (bo, "ANN", plus)] {
+    for (employee, spouse, plan) in [(ann, "BO", basic_id), (bo, "ANN", gold_id)] {
       marriage = employee.report_joining("marriage", "2010-06-01", "Spouse", "1980-05-05")
       _ = verify(marriage, spouse)
       _ = employee.choose(plan, employee.hire_event_id)
@@ -543,9 +570,9 @@ test "two employees who are married don't both cover each other" {
 }
 
 test "when two plans of one kind are chosen at once, just one of them holds" {
-  with_server(() => {
+  with_plans(() => {
     ann = hire("ann")
-    plans = ["Basic", "Plus"].map(name => add_plan(name).int_at("id"))
+    plans = [basic_id, gold_id]
     statuses = tasks.map_index(2, i => ann.choose(plans[i], ann.hire_event_id).status())
     expect statuses == [201, 201]
 
@@ -564,17 +591,15 @@ fn spans(reply: Reply, list: Str, field: Str) -> List<Text> {
 }
 
 test "a history has the family's periods by tier, and each member's by plan" {
-  with_server(() => {
+  with_plans(window: in_march, () => {
     ann = hire("ann", "2027-02-01")
-    (basic, plus) = (add_plan("Basic").int_at("id"), add_plan("Plus").int_at("id"))
     expect ann.get("/coverage").int_at("periods.size") == 0
 
     birth = ann.report_joining("birth", "2003-07-04", "Kit", "2003-07-04")
     kit = verify(birth, "KIT").int_at("member_id")
-    _ = ann.choose(basic, ann.hire_event_id)
+    _ = ann.choose(basic_id, ann.hire_event_id)
     _ = ann.add(kit, ann.hire_event_id)
-    _ = add_window("2027-03-01", "2027-03-15", "2027-07-01")
-    _ = ann.choose(plus, none)
+    _ = ann.choose(gold_id, none)
 
     elsewhere = verify(ann.report("gained_other_coverage", "2027-02-15")).int_at("id")
     _ = ann.drop(kit, elsewhere)
@@ -589,11 +614,11 @@ test "a history has the family's periods by tier, and each member's by plan" {
       "2029-07-04 null employee_only",
     ]
     expect spans(history, "members.0.periods", "plan_id")
-      == ["2027-02-01 2027-06-30 {basic}", "2027-07-01 null {plus}"]
+      == ["2027-02-01 2027-06-30 {basic_id}", "2027-07-01 null {gold_id}"]
     expect spans(history, "members.1.periods", "plan_id") == [
-      "2027-02-01 2027-02-14 {basic}",
-      "2027-03-01 2027-06-30 {basic}",
-      "2027-07-01 2029-07-03 {plus}",
+      "2027-02-01 2027-02-14 {basic_id}",
+      "2027-03-01 2027-06-30 {basic_id}",
+      "2027-07-01 2029-07-03 {gold_id}",
     ]
   })
 }
@@ -629,7 +654,7 @@ test "a birth that's verified late is charged once, by the next run" {
     _ = run_payroll("2027-03")
     _ = verify(birth, "KIT")
 
-    skip_days(61)
+    skip_to("2027-05-01")
     april = run_payroll("2027-04")
     expect april.int_at("deducted_cents") == 20_000 and april.int_at("adjusted_cents") == 15_000
     expect lines_of("2027-04")
@@ -650,7 +675,7 @@ test "a backdated termination and a corrected price are refunded" {
 
     _ = verify(ann.report_as_admin("termination", "2027-02-21"))
     _ = admin().put("/plans/1/prices/2027-01", json.encode(prices_in_dollars(80, 0, 0, 0)))
-    skip_days(31)
+    skip_to("2027-04-01")
     _ = run_payroll("2027-04")
     expect lines_of("2027-04") == ["2027-02 adjustment -4000", "2027-03 adjustment -10000"]
   })
@@ -770,7 +795,7 @@ test "a divorce that's reported too late for a change is still refunded" {
     _ = ann.add(cy.int_at("member_id"), ann.hire_event_id)
     expect ann.get("/statement").json_at("through") == "null"
 
-    skip_days(61)
+    skip_to("2027-05-01")
     for month in ["2027-02", "2027-03", "2027-04"] { _ = run_payroll(month) }
     divorce = ann.report_leaving("divorce", "2027-03-10", cy.int_at("member_id"))
     expect outcome(ann.drop(cy.int_at("member_id"), divorce.int_at("id"))) == "409 not_timely"
@@ -788,7 +813,7 @@ test "a divorce that's reported too late for a change is still refunded" {
     // It turns out to have been a mistake.
     _ = reject(divorce)
     expect ann.totals() == [100_000, 85_000, -25_161, 40_161]
-    skip_days(31)
+    skip_to("2027-06-01")
     _ = run_payroll("2027-06")
     expect ann.totals() == [125_000, 110_000, 15_000, 0]
   })
@@ -874,11 +899,11 @@ test "a full history stops the employee's changes, and none of an administrator'
 // ## A slow administrator
 
 test "a rehired employee can choose a plan before the rehire is verified" {
-  with_server(() => {
-    (ann, plan) = (hire("ann", "2020-01-01"), add_plan("Basic").int_at("id"))
+  with_plans(() => {
+    ann = hire("ann", "2020-01-01")
     _ = verify(ann.report_as_admin("termination", "2025-12-31"))
     rehire = ann.report_as_admin("hire", "2027-03-01")
-    expect outcome(ann.choose(plan, rehire.int_at("id"))) == "201"
+    expect outcome(ann.choose(basic_id, rehire.int_at("id"))) == "201"
     expect ann.tier_on("2027-03-01") == "none"
 
     // It doesn't reach back before the rehire, and a rehire that's rejected is no help.
@@ -886,11 +911,11 @@ test "a rehired employee can choose a plan before the rehire is verified" {
       ann.report("lost_other_coverage", "2027-02-28"),
       ann.report("lost_other_coverage", "2027-03-01"),
     )
-    expect outcome(ann.choose(plan, before.int_at("id"))) == "409 not_employed"
+    expect outcome(ann.choose(basic_id, before.int_at("id"))) == "409 not_employed"
     _ = reject(rehire)
-    expect outcome(ann.choose(plan, since.int_at("id"))) == "409 not_employed"
+    expect outcome(ann.choose(basic_id, since.int_at("id"))) == "409 not_employed"
 
-    skip_days(31)
+    skip_to("2027-04-01")
     _ = verify(rehire)
     expect ann.tier_on("2027-03-01") == "employee_only"
   })
@@ -923,8 +948,7 @@ fn change_around(name: Str, kind: EventKind, action: Action, in_window: Bool, wa
 
 test "a change that's accepted once an event is verified does the same if it's made before" {
   set_time_limit(2m)
-  with_server(() => {
-    _ = [add_plan("Basic"), add_window("2027-03-01", "2027-03-15", "2027-07-01")]
+  with_plans(window: in_march, () => {
     (kind, in_window) = (each(EventKind.all), each(false, true))
     for at, action in Action.all {
       patient = change_around("ann{at}", kind, action, in_window, waits: true)
@@ -1041,7 +1065,7 @@ test "whatever is saved at any point of a run, it's saved at once, and the next 
     expect calls < 60 or not was_working  // so every point has been tried
 
     // For February, March and April, Ann owes $200 + $70 + $70, Bo $100, and Cy $100 + $50 + $50.
-    skip_days(31)
+    skip_to("2027-04-01")
     _ = run_payroll("2027-04")
     expect test_db.rows(
       "select sum(cents) from payroll_line group by employee_id order by employee_id"
@@ -1186,31 +1210,13 @@ test "when one key is given to two strangers at once, only one gets it" {
 
 // ## Next year's choices
 
-const basic_id = 1
-const gold_id = 2
-const dental_id = 3
-
-fn skip_to(date: Str) {
-  skip_days(samples.day(date) - Clock.now().seconds() / day.seconds())
-}
-
-// Those three plans are on offer, and November has a window for 2028.
-fn with_plans_on(today: Str, scene: fn()) {
-  with_server(() => {
-    _ = [add_plan("Basic"), add_plan("Gold"), add_plan("Teeth", "dental")]
-    _ = add_window("2027-11-01", "2027-11-15", "2028-01-01")
-    skip_to(today)
-    scene()
-  })
-}
-
 // `member` is a position in the family, where the employee is first.
 fn Employee.plans_of(self, member: Int = 0) -> List<Text> {
   spans(@get("/coverage"), "members.{member}.periods", "plan_id")
 }
 
 test "a new hire's choices for this year leave those that she made for next year" {
-  with_plans_on("2027-11-10", () => {
+  with_plans("2027-11-10", () => {
     cy = hire("cy", "2027-11-05")
     made = [
       cy.choose(gold_id, none),
@@ -1233,7 +1239,7 @@ test "a new hire's choices for this year leave those that she made for next year
 }
 
 test "a hire that lies ahead gives way to next year's choice, unless both start on one day" {
-  with_plans_on("2027-11-10", () => {
+  with_plans("2027-11-10", () => {
     (di, flo) = (hire("di", "2027-12-01"), hire("flo", "2028-01-01"))
     for hired in [di, flo] {
       _ = [hired.choose(gold_id, none), hired.choose(basic_id, hired.hire_event_id)]
@@ -1245,7 +1251,7 @@ test "a hire that lies ahead gives way to next year's choice, unless both start 
 }
 
 test "a spouse who was married by the day that next year was chosen joins that plan too" {
-  with_plans_on("2027-11-10", () => {
+  with_plans("2027-11-10", () => {
     ed = hire("ed", "2020-01-01")
     _ = ed.choose(gold_id, none)
 
@@ -1261,7 +1267,7 @@ test "a spouse who was married by the day that next year was chosen joins that p
 }
 
 test "an event that happens after next year was chosen carries on into next year" {
-  with_plans_on("2027-11-10", () => {
+  with_plans("2027-11-10", () => {
     fay = hire("fay", "2020-01-01")
     expect fay.waive(none).status() == 201
 
@@ -1272,7 +1278,7 @@ test "an event that happens after next year was chosen carries on into next year
 }
 
 test "whether a member can be added next year goes by what was chosen for next year" {
-  with_plans_on("2027-11-10", () => {
+  with_plans("2027-11-10", () => {
     (ann, bo) = (hire("ann", "2027-11-05"), hire("bo", "2027-11-05"))
     _ = [ann.choose(gold_id, none), ann.waive(ann.hire_event_id)]
     _ = [bo.waive(none), bo.choose(basic_id, bo.hire_event_id)]
@@ -1319,7 +1325,7 @@ data Bereaved { gus: Employee, hal: Employee, ivy: Employee, hals_spouse: Int }
 // Hal has enrolled Gus, and Gus and then Ivy have enrolled Kit, so Hal and Ivy share nobody.
 // Payroll has run for June, and it's June 20.
 fn with_gus(scene: fn(Bereaved)) {
-  with_plans_on("2027-06-20", () => {
+  with_plans("2027-06-20", () => {
     [gus, hal, ivy] =
       ["gus", "hal", "ivy"].map(name => on_basic_since_january(name)) else panic("there are three")
     marriage = verify(hal.report_joining("marriage", "2010-06-01", "Gus", "1980-05-05"), "GUS")
@@ -1424,7 +1430,7 @@ test "only an administrator reports an employee's death, by the rules for any de
 // ## A hire and a termination on one day
 
 test "a same-day rehire leaves coverage unbroken, whichever is reported first" {
-  with_plans_on("2027-06-10", () => {
+  with_plans("2027-06-10", () => {
     jo = on_basic_since_january("jo")
     for kind in each(["termination", "hire"], ["hire", "termination"]) {
       _ = verify(jo.report_as_admin(kind, "2027-06-10"))
@@ -1436,7 +1442,7 @@ test "a same-day rehire leaves coverage unbroken, whichever is reported first" {
 }
 
 test "a same-day rehire permits changes while it's pending, and is charged once it's verified" {
-  with_plans_on("2027-06-11", () => {
+  with_plans("2027-06-11", () => {
     jo = on_basic_since_january("jo")
     _ = verify(jo.report_as_admin("termination", "2027-06-10"))
     rehire = jo.report_as_admin("hire", "2027-06-10")
@@ -1452,7 +1458,7 @@ test "a same-day rehire permits changes while it's pending, and is charged once 
 }
 
 test "a first hire with a same-day termination is a job of one day" {
-  with_plans_on("2027-06-10", () => {
+  with_plans("2027-06-10", () => {
     lee = hire("lee", "2027-06-10")
     _ = lee.choose(basic_id, lee.hire_event_id)
     _ = verify(lee.report_as_admin("termination", "2027-06-10"))
@@ -1567,7 +1573,7 @@ fn Employee.all_shown(self) -> List<Text> {
 }
 
 test "a birth date is corrected in every family, and a name only in one" {
-  with_plans_on("2027-06-20", () => {
+  with_plans("2027-06-20", () => {
     (gus, ivy) = (on_basic_since_january("gus"), on_basic_since_january("ivy"))
     (his, hers) = (gus.has_had_child("Kit", "2001-06-10"), ivy.has_had_child("Kit", "2001-06-10"))
     expect gus.plans_of(1) == ["2027-01-01 2027-06-09 {basic_id}"]
@@ -1669,7 +1675,7 @@ fn Employee.pending(self) -> List<Text> {
 }
 
 test "a birth that's corrected after its deadline keeps the baby covered" {
-  with_plans_on("2027-03-20", () => {
+  with_plans("2027-03-20", () => {
     ann = on_basic_since_january("ann")
     birth = verify(ann.report_joining("birth", "2027-03-11", "Kit", "2027-03-11"), "KIT")
     _ = ann.add(birth.int_at("member_id"), birth.int_at("id"))
@@ -1692,7 +1698,7 @@ test "a birth that's corrected after its deadline keeps the baby covered" {
 }
 
 test "a change follows a corrected hire, lapses once it's late, and counts again once it isn't" {
-  with_plans_on("2027-04-25", () => {
+  with_plans("2027-04-25", () => {
     bo = hire("bo", "2027-04-01")
     chosen = bo.choose(basic_id, bo.hire_event_id)
     expect run_payroll("2027-04").int_at("deducted_cents") == 10_000
@@ -1716,7 +1722,7 @@ test "a change follows a corrected hire, lapses once it's late, and counts again
 }
 
 test "the deadline for a new change goes by the corrected date" {
-  with_plans_on("2027-06-05", () => {
+  with_plans("2027-06-05", () => {
     cy = on_basic_since_january("cy")
     marriage = verify(cy.report_joining("marriage", "2027-05-01", "Al", "1981-01-01"), "AL")
     (id, spouse) = (marriage.int_at("id"), marriage.int_at("member_id"))
@@ -1729,7 +1735,7 @@ test "the deadline for a new change goes by the corrected date" {
 }
 
 test "whether a change gives way to the window's goes by the corrected date" {
-  with_plans_on("2027-11-10", () => {
+  with_plans("2027-11-10", () => {
     fay = hire("fay", "2020-01-01")
     _ = fay.waive(none)
 
@@ -1744,7 +1750,7 @@ test "whether a change gives way to the window's goes by the corrected date" {
 }
 
 test "a correction that's refused changes nothing, and adds no entry" {
-  with_plans_on("2027-06-01", () => {
+  with_plans("2027-06-01", () => {
     ed = on_basic_since_january("ed")
     first = verify(ed.report_joining("marriage", "2020-01-01", "Al", "1981-01-01"), "AL")
     divorce = verify(ed.report_leaving("divorce", "2027-03-01", first.int_at("member_id")))
@@ -1772,7 +1778,7 @@ test "a correction can't list one person twice in a family" {
 }
 
 test "a corrected death adjusts the charges of the family that takes the survivor" {
-  with_plans_on("2027-06-25", () => {
+  with_plans("2027-06-25", () => {
     (hal, jo) = (on_basic_since_january("hal"), on_basic_since_january("jo"))
     for parent in [hal, jo] { _ = parent.has_had_child("Lee", "2020-02-02") }
     _ = run_payroll("2027-06")
@@ -1789,7 +1795,7 @@ test "a corrected death adjusts the charges of the family that takes the survivo
 }
 
 test "a change that was made before its event's corrected date still counts" {
-  with_plans_on("2027-07-01", () => {
+  with_plans("2027-07-01", () => {
     di = on_basic_since_january("di")
     marriage = verify(di.report_joining("marriage", "2027-07-01", "Al", "1981-01-01"), "AL")
     _ = di.add(marriage.int_at("member_id"), marriage.int_at("id"))
@@ -1902,10 +1908,10 @@ test "a member who gets their key as its birth date is corrected is corrected to
 }
 
 test "a change that's made as a correction makes it late is refused, or listed as lapsed" {
-  with_server(() => {
-    (ann, plan) = (hire("ann"), add_plan("Basic").int_at("id"))
+  with_plans(() => {
+    ann = hire("ann")
     (chosen, corrected) = tasks.all(
-      () => outcome(ann.choose(plan, ann.hire_event_id)),
+      () => outcome(ann.choose(basic_id, ann.hire_event_id)),
       () => correct_event(ann.hire_event_id, "2027-01-01").json_at("lapsed"),
     )
 
@@ -1961,7 +1967,7 @@ fn Employee.has_had_spouse(self, name: Str) -> Int {
 }
 
 test "a period is ended by a divorce once that's verified, or by the age limit ahead of time" {
-  with_plans_on("2027-03-15", () => {
+  with_plans("2027-03-15", () => {
     ann = on_basic_since_january("ann")
     spouse = ann.has_had_spouse("sam")
     _ = ann.has_had_child("kit", "2001-06-10")
@@ -1977,7 +1983,7 @@ test "a period is ended by a divorce once that's verified, or by the age limit a
 }
 
 test "a period of each kind is ended by a termination, for everyone on it" {
-  with_plans_on("2027-06-01", () => {
+  with_plans("2027-06-01", () => {
     bo = on_basic_since_january("bo")
     spouse = bo.has_had_spouse("sam")
     bo.save_january(:choose_plan, dental_id, none, :dental)
@@ -1991,7 +1997,7 @@ test "a period of each kind is ended by a termination, for everyone on it" {
 }
 
 test "a period is ended by the employee's death before a termination, until that's rejected" {
-  with_plans_on("2027-05-10", () => {
+  with_plans("2027-05-10", () => {
     di = on_basic_since_january("di")
     _ = di.has_had_spouse("sam")
     termination = verify(di.report_as_admin("termination", "2027-05-10"))
@@ -2008,7 +2014,7 @@ test "a period is ended by the employee's death before a termination, until that
 }
 
 test "a period is ended by a divorce before a termination, and a same-day rehire leaves that" {
-  with_plans_on("2027-08-31", () => {
+  with_plans("2027-08-31", () => {
     hal = on_basic_since_january("hal")
     spouse = hal.has_had_spouse("sam")
     termination = verify(hal.report_as_admin("termination", "2027-08-31"))
@@ -2023,7 +2029,7 @@ test "a period is ended by a divorce before a termination, and a same-day rehire
 }
 
 test "a period is ended by a drop before a later choice of plan" {
-  with_plans_on("2027-11-10", () => {
+  with_plans("2027-11-10", () => {
     cy = on_basic_since_january("cy")
     spouse = cy.has_had_spouse("sam")
     _ = cy.has_had_child("kit", "2020-02-01")
@@ -2036,7 +2042,7 @@ test "a period is ended by a drop before a later choice of plan" {
 }
 
 test "a period is ended by a waiver until that's undone for the member" {
-  with_plans_on("2027-11-10", () => {
+  with_plans("2027-11-10", () => {
     gus = on_basic_since_january("gus")
     spouse = gus.has_had_spouse("sam")
     waived = gus.waive(none)
@@ -2050,7 +2056,7 @@ test "a period is ended by a waiver until that's undone for the member" {
 }
 
 test "a period is ended by a change and not its event, and only while the change hasn't lapsed" {
-  with_plans_on("2027-07-20", () => {
+  with_plans("2027-07-20", () => {
     ed = on_basic_since_january("ed")
     gain = verify(ed.report("gained_other_coverage", "2027-07-01")).int_at("id")
     waived = ed.waive(gain)
@@ -2066,7 +2072,7 @@ test "a period is ended by a change and not its event, and only while the change
 }
 
 test "a period is ended by the age limit before a drop, until the birth date is corrected" {
-  with_plans_on("2027-09-01", () => {
+  with_plans("2027-09-01", () => {
     fay = on_basic_since_january("fay")
     kit = fay.has_had_child("kit", "2001-09-01").int_at("member_id")
     dropped = fay.drop(kit, verify(fay.report("gained_other_coverage", "2027-09-01")).int_at("id"))
@@ -2097,7 +2103,7 @@ test "a period is ended by nothing that's named if only another family reported 
 }
 
 test "a period is ended by nothing that's named if another family's plan takes the member" {
-  with_plans_on("2027-04-01", () => {
+  with_plans("2027-04-01", () => {
     ann = on_basic_since_january("ann")
     _ = ann.has_had_spouse("sam")
     sam = hire("sam", "2027-04-01")
@@ -2107,16 +2113,6 @@ test "a period is ended by nothing that's named if another family's plan takes t
 }
 
 // ## A termination and its job
-
-// Basic and Gold are on offer, it's January 7, and payroll has run for January.
-fn in_january(scene: fn()) {
-  with_server(() => {
-    move_clock(day * (samples.day("2027-01-07") - samples.day("2027-03-01")))
-    _ = [add_plan("Basic"), add_plan("Gold")]
-    expect run_payroll("2027-01").status() == 201
-    scene()
-  })
-}
 
 fn Employee.owed(self) -> Int { @get("/statement").int_at("owed_cents") }
 
@@ -2134,7 +2130,7 @@ fn rehire_rae() -> Rehired {
 }
 
 test "a termination can't be reported or corrected to fall between two jobs" {
-  in_january(() => {
+  with_plans("2027-01-07", last_run: "2027-01", () => {
     Rehired { rae, rehire, last_termination } = rehire_rae()
     refusals = [
       correct_event(last_termination, "2025-12-31"),
@@ -2150,7 +2146,7 @@ test "a termination can't be reported or corrected to fall between two jobs" {
 }
 
 test "a termination may cut a job short, or end one whose hire is pending" {
-  in_january(() => {
+  with_plans("2027-01-07", last_run: "2027-01", () => {
     rae = rehire_rae().rae
     expect outcome(verify(rae.report_as_admin("termination", "2026-12-20"))) == "200"
     expect rae.owed() == 2258
@@ -2169,7 +2165,7 @@ test "a termination may cut a job short, or end one whose hire is pending" {
 // ## Whom a waiver drops
 
 test "a waiver drops a spouse who is added afterwards for an earlier day" {
-  in_january(() => {
+  with_plans("2027-01-07", last_run: "2027-01", () => {
     mo = hire("mo", "2026-12-13")
     _ = mo.choose(basic_id, mo.hire_event_id)
     marriage = verify(mo.report_joining("marriage", "2026-12-16", "Al", "1981-01-01"), "AL")
@@ -2190,9 +2186,8 @@ test "a waiver drops a spouse who is added afterwards for an earlier day" {
 }
 
 test "a waiver for next year drops a spouse who is added before then, unless it's undone" {
-  in_january(() => {
+  with_plans("2027-01-07", () => {
     _ = add_window("2027-01-01", "2027-01-06", "2027-02-01")
-    _ = add_window("2027-11-01", "2027-11-15", "2028-01-01")
     ann = hire("ann", "2026-12-18")
     move_clock(day * -1)
     _ = ann.choose(basic_id, ann.hire_event_id)
@@ -2243,7 +2238,7 @@ fn Employee.is_blamed_by(self, reply: Reply) -> Bool {
 }
 
 test "no correction puts another family's report of a death before a hire" {
-  in_january(() => {
+  with_plans("2027-01-07", last_run: "2027-01", () => {
     (gus, hal) = (on_basic_since_december("gus"), hire("hal", "2020-01-01"))
     death = verify(hal.report_death(hal.marry("GUS"), "2027-01-05")).int_at("id")
     expect gus.is_blamed_by(correct_event(death, "2026-01-05"))
@@ -2254,7 +2249,7 @@ test "no correction puts another family's report of a death before a hire" {
 }
 
 test "a death before another family's hire can be reported, and not verified" {
-  in_january(() => {
+  with_plans("2027-01-07", last_run: "2027-01", () => {
     (gus, hal) = (on_basic_since_december("gus"), hire("hal", "2020-01-01"))
     death = hal.report_death(hal.marry("GUS"), "2026-01-05")
     expect outcome(death) == "201" and gus.is_blamed_by(verify(death))
@@ -2263,7 +2258,7 @@ test "a death before another family's hire can be reported, and not verified" {
 }
 
 test "nobody is hired, joins or is given a key after that person's verified death" {
-  in_january(() => {
+  with_plans("2027-01-07", () => {
     (hal, ivy) = (hire("hal", "2020-01-01"), hire("ivy", "2026-12-18"))
     marriage = hal.marry("GUS")
     _ = verify(hal.report_death(marriage, "2026-01-05"))
@@ -2281,7 +2276,7 @@ test "nobody is hired, joins or is given a key after that person's verified deat
 }
 
 test "a birth date isn't corrected to after the death that another family reported" {
-  in_january(() => {
+  with_plans("2027-01-07", () => {
     (ida, jo) = (hire("ida"), hire("jo"))
     births = [ida, jo].map(
       parent => verify(parent.report_joining("birth", "2015-01-01", "Kit", "2015-01-01"), "KIT")
@@ -2293,7 +2288,7 @@ test "a birth date isn't corrected to after the death that another family report
 }
 
 test "a death that's on record before a hire stops only what moves or verifies one of them" {
-  in_january(() => {
+  with_plans("2027-01-07", last_run: "2027-01", () => {
     (gus, hal, ivy) = (on_basic_since_december("gus"), hire("hal"), hire("ivy"))
     marriage = hal.marry("GUS")
     death = hal.report_death(marriage, "2026-01-05")
@@ -2322,7 +2317,7 @@ test "a death that's on record before a hire stops only what moves or verifies o
 }
 
 test "when a death is verified as that person is hired for a later day, one is refused" {
-  in_january(() => {
+  with_plans("2027-01-07", () => {
     hal = hire("hal")
     death = hal.report_death(hal.marry("GUS"), "2026-01-05")
     outcomes = tasks.all(
@@ -2337,7 +2332,7 @@ test "when a death is verified as that person is hired for a later day, one is r
 // ## After a death
 
 test "a child can't be added after their death, whichever family reported it" {
-  in_january(() => {
+  with_plans("2027-01-07", () => {
     parents = ["ida", "jo"].map(name => on_basic_since_december(name))
     births = parents.map(parent => {
       verify(parent.report_joining("birth", "2015-01-01", "Kit", "2015-01-01"), "KIT")
@@ -2357,7 +2352,7 @@ test "a child can't be added after their death, whichever family reported it" {
 }
 
 test "a death that names an earlier marriage ends the later one too" {
-  in_january(() => {
+  with_plans("2027-01-07", () => {
     kim = on_basic_since_december("kim")
     first = kim.marry("SAM")
     _ = verify(kim.report_leaving("divorce", "2012-06-01", first.int_at("member_id")))
@@ -2372,7 +2367,7 @@ test "a death that names an earlier marriage ends the later one too" {
 }
 
 test "a death ends a marriage only in the family that records it" {
-  in_january(() => {
+  with_plans("2027-01-07", () => {
     (gus, hal) = (hire("gus", "2015-01-01"), hire("hal", "2015-01-01"))
     marriage = hal.marry("GUS")
     _ = verify(gus.by_admin().report_leaving("death", "2020-01-01", gus.member_id))
@@ -2722,7 +2717,7 @@ fn Trial.run_payroll(edit self) {
 
   @compare(@month)
 
-  skip_days(model.month_starts[@month + 1] - @today())
+  skip_to("{date_of(model.month_starts[@month + 1])}")
   @month += 1
 }
 
@@ -2987,8 +2982,8 @@ test "the server agrees with the model on corrections, and one that's taken back
 // ## Dates
 
 test "everything that saves a date or a month takes only the years 1900 to 2199" {
-  with_server(() => {
-    (ann, _) = (hire("ann"), add_plan("Basic"))
+  with_plans(() => {
+    ann = hire("ann")
     prices = json.encode(prices_in_dollars(1, 1, 1, 1))
     year = each("0000", "0227", "1899", "2200", "9999")
     on = "{year}-01-01"
@@ -3012,15 +3007,6 @@ test "everything that saves a date or a month takes only the years 1900 to 2199"
 }
 
 // ## Access
-
-fn with_open_window(scene: fn()) {
-  with_server(() => {
-    _ = add_plan("Basic")
-    _ = add_window("2027-03-01", "2027-03-15", "2027-07-01")
-    _ = run_payroll("2027-02")
-    scene()
-  })
-}
 
 fn set_up_employee(name: Str) -> Customer {
   employee = hire(name, "2027-02-01")
@@ -3064,11 +3050,15 @@ fn set_up_employee(name: Str) -> Customer {
 // This finds each route by itself, and fails if one employee can see or change another's data.
 test "each route keeps employees apart" {
   set_time_limit(10m)
-  access_test.run(with_open_window, set_up_employee, [
-    :shared("GET /plans"),
-    :shared("GET /windows"),
-    :shared_input("POST /employees/:employee_id/changes", "plan_id"),
-  ])
+  access_test.run(
+    scene => with_plans(window: in_march, last_run: "2027-02", scene),
+    set_up_employee,
+    [
+      :shared("GET /plans"),
+      :shared("GET /windows"),
+      :shared_input("POST /employees/:employee_id/changes", "plan_id"),
+    ],
+  )
 }
 
 // The test above runs no payroll once it has employees, so their statements are empty.
