@@ -171,10 +171,11 @@ test "a plan is listed with its price changes" {
 }
 
 test "a price with a mistyped year doesn't reprice the past" {
-  with_server(() => {
+  with_plans(() => {
     ann = enrolled("ann")
     _ = run_payroll("2027-03")
-    reply = admin().put("/plans/1/prices/0228-01", json.encode(prices_in_dollars(110, 0, 0, 0)))
+    reply =
+      admin().put("/plans/{basic_id}/prices/0228-01", json.encode(prices_in_dollars(110, 0, 0, 0)))
     expect ann.totals() == [20_000, 10_000, 10_000, 0] and reply.status() == 404
   })
 }
@@ -405,12 +406,12 @@ fn Employee.choose(self, plan_id: Int, event_id: Int?, kind: Str = "medical") ->
   @change("choose_plan", json.object().put("plan_id", plan_id), event_id, kind)
 }
 
-fn Employee.waive(self, event_id: Int?) -> Reply {
-  @change("waive", json.object(), event_id, "medical")
+fn Employee.waive(self, event_id: Int?, kind: Str = "medical") -> Reply {
+  @change("waive", json.object(), event_id, kind)
 }
 
-fn Employee.add(self, member_id: Int, event_id: Int?) -> Reply {
-  @change("add_member", json.object().put("member_id", member_id), event_id, "medical")
+fn Employee.add(self, member_id: Int, event_id: Int?, kind: Str = "medical") -> Reply {
+  @change("add_member", json.object().put("member_id", member_id), event_id, kind)
 }
 
 fn Employee.drop(self, member_id: Int, event_id: Int?) -> Reply {
@@ -537,8 +538,7 @@ fn Employee.tier_on(self, date: Str) -> Text {
 
 test "a baby is covered from birth, however late that's verified" {
   with_plans(() => {
-    ann = hire("ann", "2027-02-01")
-    _ = ann.choose(basic_id, ann.hire_event_id)
+    ann = enrolled("ann", "2027-02-01")
     birth = ann.report_joining("birth", "2027-02-20", "Kit", "2027-02-20")
     _ = ann.add(birth.int_at("member_id"), birth.int_at("id"))
     expect ann.tier_on("2027-02-20") == "employee_only"
@@ -638,15 +638,15 @@ fn lines_of(run: Str) -> List<Text> {
     .map(line => "{line.month} {line.type.name} {line.cents}")
 }
 
-// They're on a new medical plan from February 1, for $100 a month.
-fn enrolled(name: Str) -> Employee {
-  employee = hire(name, "2027-02-01")
-  _ = employee.choose(add_plan("{name}'s plan").int_at("id"), employee.hire_event_id)
+// They choose that plan by their hire, so today has to be within 30 days of it.
+fn enrolled(name: Str, hired_on: Str = "2027-02-01", plan_id: Int = basic_id) -> Employee {
+  employee = hire(name, hired_on)
+  expect employee.choose(plan_id, employee.hire_event_id).status() == 201
   employee
 }
 
 test "a birth that's verified late is charged once, by the next run" {
-  with_server(() => {
+  with_plans(() => {
     ann = enrolled("ann")
     birth = ann.report_joining("birth", "2027-02-15", "Kit", "2027-02-15")
     _ = ann.add(birth.int_at("member_id"), birth.int_at("id"))
@@ -668,13 +668,13 @@ test "a birth that's verified late is charged once, by the next run" {
 }
 
 test "a backdated termination and a corrected price are refunded" {
-  with_server(() => {
+  with_plans(() => {
     ann = enrolled("ann")
     _ = run_payroll("2027-03")
     expect lines_of("2027-03") == ["2027-02 adjustment 10000", "2027-03 deduction 10000"]
 
     _ = verify(ann.report_as_admin("termination", "2027-02-21"))
-    _ = admin().put("/plans/1/prices/2027-01", json.encode(prices_in_dollars(80, 0, 0, 0)))
+    _ = admin().put("/plans/{basic_id}/prices/2027-01", json.encode(prices_in_dollars(80, 0, 0, 0)))
     skip_to("2027-04-01")
     _ = run_payroll("2027-04")
     expect lines_of("2027-04") == ["2027-02 adjustment -4000", "2027-03 adjustment -10000"]
@@ -682,7 +682,7 @@ test "a backdated termination and a corrected price are refunded" {
 }
 
 test "payroll runs once for a month, in order, and not ahead of time" {
-  with_server(() => {
+  with_plans(() => {
     ann = enrolled("ann")
     expect ann.client.post("/payroll-runs", `{"month":"2027-03"}`).status() == 403
     expect outcome(run_payroll("2027-04")) == "409 month_not_begun"
@@ -697,7 +697,7 @@ fn total_charged() -> Text {
 }
 
 test "of two runs for a month that are started at once, one is saved" {
-  with_server(() => {
+  with_plans(() => {
     _ = enrolled("ann")
     outcomes = tasks.map_index(2, _ => outcome(run_payroll("2027-03")))
     expect outcomes.sorted() == ["201", "409 already_run"]
@@ -707,7 +707,7 @@ test "of two runs for a month that are started at once, one is saved" {
 
 // Both would charge for February, since neither sees the other's lines.
 test "of two runs for different months that are started at once, the second to finish is refused" {
-  with_server(() => {
+  with_plans(() => {
     _ = enrolled("ann")
     months = each(["2027-02", "2027-03"], ["2027-03", "2027-02"])
     outcomes = tasks.map_index(2, i => "{months[i]} {outcome(run_payroll(months[i]))}").sorted()
@@ -723,8 +723,8 @@ test "of two runs for different months that are started at once, the second to f
 
 test "a run that's interrupted charges everyone or nobody, and a retry doesn't charge twice" {
   set_time_limit(5m)
-  with_server(() => {
-    _ = [enrolled("ann"), enrolled("bo")]
+  with_plans(() => {
+    _ = [enrolled("ann"), enrolled("bo", plan_id: gold_id)]
     _ = simulate(() => run_payroll("2027-03"))
 
     wait(10s)  // A run carries on after its client is cut off.
@@ -736,7 +736,7 @@ test "a run that's interrupted charges everyone or nobody, and a retry doesn't c
 }
 
 test "the database refuses to change or delete a payroll line" {
-  with_server(() => {
+  with_plans(() => {
     _ = enrolled("ann")
     _ = run_payroll("2027-03")
     with db.Pool = db.new_pool(), db.Db = test_db.of_scene() {
@@ -758,7 +758,7 @@ fn save_april(deducted: Int, adjusted: Int) -> Text {
 }
 
 test "the database keeps a run's totals equal to its lines" {
-  with_server(() => {
+  with_plans(() => {
     _ = run_payroll("2027-02")
     _ = enrolled("ann")
     _ = run_payroll("2027-03")
@@ -789,7 +789,7 @@ fn Employee.totals(self) -> List<Int> {
 }
 
 test "a divorce that's reported too late for a change is still refunded" {
-  with_server(() => {
+  with_plans(() => {
     ann = enrolled("ann")
     cy = verify(ann.report_joining("marriage", "2010-06-01", "Cy", "1981-01-01"), "CY")
     _ = ann.add(cy.int_at("member_id"), ann.hire_event_id)
@@ -822,7 +822,7 @@ test "a divorce that's reported too late for a change is still refunded" {
 // ## A full history
 
 test "an employee who has reported all that they may can still be terminated" {
-  with_server(() => {
+  with_plans(() => {
     ann = enrolled("ann")
     for _ in 1..200 {
       expect ann.report("lost_other_coverage", "2027-03-01").status() == 201
@@ -836,9 +836,9 @@ test "an employee who has reported all that they may can still be terminated" {
   })
 }
 
-// Ann is on plan 1, is married to member 2, and has used up her events and her changes.
+// Ann is on Basic, is married to member 2, and has used up her events and her changes.
 fn with_full_history(scene: fn(Employee)) {
-  with_server(() => {
+  with_plans(() => {
     ann = enrolled("ann")
     _ = verify(ann.report_joining("marriage", "2010-06-01", "Cy", "1981-01-01"), "CY")
     expect send_sql([
@@ -869,10 +869,10 @@ fn Employee.report_any(self, kind: EventKind, on: Str, leaver: Int) -> Reply {
   }
 }
 
-// It's to plan 1, or to that member.
+// It's to Basic, or to that member.
 fn Employee.change_any(self, action: Action, member_id: Int, event_id: Int?) -> Reply {
   match action {
-    :choose_plan => @choose(1, event_id)
+    :choose_plan => @choose(basic_id, event_id)
     :waive => @waive(event_id)
     :add_member => @add(member_id, event_id)
     :drop_member => @drop(member_id, event_id)
@@ -921,13 +921,13 @@ test "a rehired employee can choose a plan before the rehire is verified" {
   })
 }
 
-// The employee is on plan 1 with a spouse, and has left if the event is a hire. They make one
+// The employee is on Basic with a spouse, and has left if the event is a hire. They make one
 // change, before or after the event is verified. Returns its outcome, and their periods in the end.
 fn change_around(name: Str, kind: EventKind, action: Action, in_window: Bool, waits: Bool) -> Text {
   employee = hire(name, "2027-02-01")
   marriage = employee.report_joining("marriage", "2010-06-01", "Cy", "1981-01-01")
   spouse = verify(marriage, "{employee.id}S").int_at("member_id")
-  _ = employee.choose(1, employee.hire_event_id)
+  _ = employee.choose(basic_id, employee.hire_event_id)
   if action is not :add_member { _ = employee.add(spouse, employee.hire_event_id) }
   if kind is :hire {
     _ = verify(employee.report_as_admin("termination", "2027-02-10"))
@@ -983,7 +983,7 @@ fn run_interrupted(calls: Int, key: Str? = none, meanwhile: fn()) -> (Text, Bool
 }
 
 test "a run isn't stopped by a plan that's added and chosen as it begins" {
-  with_server(() => {
+  with_plans(() => {
     ann = enrolled("ann")
     answer = run_interrupted(1, () => {
       expect ann.choose(add_plan("New").int_at("id"), ann.hire_event_id).status() == 201
@@ -1005,7 +1005,7 @@ fn tries() -> Text {
 // A large run takes seconds to save, and is given up on if it keeps having to start again.
 test "handing out a token doesn't make a run start again" {
   set_time_limit(2m)
-  with_server(() => {
+  with_plans(() => {
     count_tries()
     ann = enrolled("ann")
     (answer, _) = run_interrupted(each(0..=50), () => _ = sign_in("ann", ann.id))
@@ -1015,7 +1015,7 @@ test "handing out a token doesn't make a run start again" {
 
 test "another write's idempotency key doesn't make a run start again" {
   set_time_limit(2m)
-  with_server(() => {
+  with_plans(() => {
     count_tries()
     _ = enrolled("ann")
     (answer, _) = run_interrupted(each(0..=70), "march", () => {
@@ -1048,7 +1048,7 @@ fn make_all_kinds_of_news(ann: Employee, bo: Employee) {
       "lost_other_coverage",
       "2027-03-01",
     ),
-    admin().delete("/windows/{add_window("2027-11-01", "2027-11-15", "2028-01-01").int_at("id")}"),
+    admin().delete("/windows/{add_window("2028-11-01", "2028-11-15", "2029-01-01").int_at("id")}"),
   ]
 
   expect replies.all(reply => reply.status() < 300)
@@ -1056,9 +1056,9 @@ fn make_all_kinds_of_news(ann: Employee, bo: Employee) {
 
 test "whatever is saved at any point of a run, it's saved at once, and the next settles the rest" {
   set_time_limit(5m)
-  with_server(() => {
+  with_plans(() => {
     count_tries()
-    (ann, bo) = (enrolled("ann"), enrolled("bo"))
+    (ann, bo) = (enrolled("ann"), enrolled("bo", plan_id: gold_id))
     (calls, key): (Int, Text?) = (each(0..=60), if each(false, true) { "march" } else { none })
     (answer, was_working) = run_interrupted(calls, key, () => make_all_kinds_of_news(ann, bo))
     expect answer == "201" and tries() == "1"
@@ -1091,9 +1091,9 @@ fn covering_a_child(employees: [Employee], date: Str = "2027-03-01") -> List<Tex
 }
 
 test "a child of two employees who aren't married is covered and paid for once" {
-  with_server(() => {
+  with_plans(() => {
     // Bo was hired later, but reports Kit first.
-    (ann, bo) = (enrolled("ann"), enrolled("bo"))
+    (ann, bo) = (enrolled("ann"), enrolled("bo", plan_id: gold_id))
     _ = [bo.take_in_kit(), ann.take_in_kit()]
     expect covering_a_child([ann, bo]) == ["bo"]
     _ = run_payroll("2027-02")
@@ -1109,13 +1109,14 @@ test "a child of two employees who aren't married is covered and paid for once" 
 }
 
 test "a child who is in three families passes from each to the next, and then to their own plan" {
-  with_server(() => {
-    parents = ["ann", "bo", "cy"].map(name => enrolled(name))
+  with_plans(() => {
+    plus = add_plan("Plus").int_at("id")
+    parents = [enrolled("ann"), enrolled("bo", plan_id: gold_id), enrolled("cy", plan_id: plus)]
     for parent in parents { _ = parent.take_in_kit() }
     _ = verify(parents[0].report_as_admin("termination", "2027-03-10"))
     _ = verify(parents[1].report_as_admin("termination", "2027-03-20"))
     kit = hire("kit", "2027-04-01", born_on: kits_birthday)
-    _ = kit.choose(1, kit.hire_event_id)
+    _ = kit.choose(basic_id, kit.hire_event_id)
 
     expect covering_a_child(parents, "2027-03-10") == ["ann"]
     expect covering_a_child(parents, "2027-03-11") == ["bo"]
@@ -1123,13 +1124,13 @@ test "a child who is in three families passes from each to the next, and then to
     expect covering_a_child(parents, "2027-04-01").is_empty()
     expect kit.tier_on("2027-04-01") == "employee_only"
     expect spans(parents[2].get("/coverage"), "members.1.periods", "plan_id")
-      == ["2027-03-21 2027-03-31 3"]
+      == ["2027-03-21 2027-03-31 {plus}"]
   })
 }
 
 test "a child's death doesn't pass them to the other parent's plan" {
-  with_server(() => {
-    (ann, bo) = (enrolled("ann"), enrolled("bo"))
+  with_plans(() => {
+    (ann, bo) = (enrolled("ann"), enrolled("bo", plan_id: gold_id))
     kit = ann.take_in_kit().int_at("member_id")
     _ = bo.take_in_kit()
     death = ann.report_leaving("death", "2027-02-14", kit)
@@ -1146,7 +1147,7 @@ test "a child's death doesn't pass them to the other parent's plan" {
 }
 
 test "a spouse's death ends their coverage even if it names their earlier marriage" {
-  with_server(() => {
+  with_plans(() => {
     ann = enrolled("ann")
     first = verify(ann.report_joining("marriage", "2010-06-01", "Cy", "1981-01-01"), "CY")
     _ = verify(ann.report_leaving("divorce", "2015-06-01", first.int_at("member_id")))
@@ -1160,8 +1161,8 @@ test "a spouse's death ends their coverage even if it names their earlier marria
 }
 
 test "coverage and charges follow a key that's corrected or removed" {
-  with_server(() => {
-    (ann, bo) = (enrolled("ann"), enrolled("bo"))
+  with_plans(() => {
+    (ann, bo) = (enrolled("ann"), enrolled("bo", plan_id: gold_id))
     (anns, bos) = (ann.take_in_kit(), bo.take_in_kit("K1T"))
     expect covering_a_child([ann, bo]) == ["ann", "bo"]
     _ = run_payroll("2027-02")
@@ -1184,8 +1185,8 @@ test "coverage and charges follow a key that's corrected or removed" {
 }
 
 test "an employee's own key can be corrected, but not to another employee's" {
-  with_server(() => {
-    (ann, bo) = (enrolled("ann"), enrolled("bo"))
+  with_plans(() => {
+    (ann, bo) = (enrolled("ann"), enrolled("bo", plan_id: gold_id))
     marriage = verify(ann.report_joining("marriage", "2010-06-01", "Bo", "1980-05-05"), "ROBERT")
     _ = ann.add(marriage.int_at("member_id"), ann.hire_event_id)
     expect ann.tier_on("2027-03-01") == "employee_and_spouse"
@@ -1222,7 +1223,7 @@ test "a new hire's choices for this year leave those that she made for next year
       cy.choose(gold_id, none),
       cy.choose(dental_id, none, "dental"),
       cy.choose(basic_id, cy.hire_event_id),
-      cy.change("waive", json.object(), cy.hire_event_id, "dental"),
+      cy.waive(cy.hire_event_id, "dental"),
     ]
 
     expect cy.plans_of() == [
@@ -1295,47 +1296,24 @@ test "whether a member can be added next year goes by what was chosen for next y
 
 // ## An employee's death
 
-// The clock starts too late to make a change for January 1, so this saves one as it was then.
-fn Employee.save_january(
-  self,
-  action: Action,
-  plan_id: Int?,
-  member_id: Int?,
-  kind: Kind = :medical,
-) {
-  expect send_sql([
-    """
-      insert into benefit_change
-        (employee_id, action, kind, plan_id, member_id, event_id, made_on, starts_on)
-      values ({@id}, {action}, {kind.name}, {plan_id}, {member_id}, {@hire_event_id},
-        '2027-01-01', '2027-01-01')
-      """,
-  ]) == "saved"
-}
-
-fn on_basic_since_january(name: Str) -> Employee {
-  employee = hire(name, "2027-01-01")
-  employee.save_january(:choose_plan, basic_id, none)
-  employee
-}
-
 // `hals_spouse` is Gus's id as a member of Hal's family.
 data Bereaved { gus: Employee, hal: Employee, ivy: Employee, hals_spouse: Int }
 
 // Hal has enrolled Gus, and Gus and then Ivy have enrolled Kit, so Hal and Ivy share nobody.
 // Payroll has run for June, and it's June 20.
 fn with_gus(scene: fn(Bereaved)) {
-  with_plans("2027-06-20", () => {
+  with_plans("2027-01-01", () => {
     [gus, hal, ivy] =
-      ["gus", "hal", "ivy"].map(name => on_basic_since_january(name)) else panic("there are three")
+      ["gus", "hal", "ivy"].map(name => enrolled(name, "2027-01-01")) else panic("there are three")
     marriage = verify(hal.report_joining("marriage", "2010-06-01", "Gus", "1980-05-05"), "GUS")
     hals_spouse = marriage.int_at("member_id")
-    hal.save_january(:add_member, none, hals_spouse)
+    expect hal.add(hals_spouse, hal.hire_event_id).status() == 201
     for parent in [gus, ivy] {
       birth = verify(parent.report_joining("birth", "2020-02-02", "Kit", "2020-02-02"), "KIT")
-      parent.save_january(:add_member, none, birth.int_at("member_id"))
+      expect parent.add(birth.int_at("member_id"), parent.hire_event_id).status() == 201
     }
 
+    skip_to("2027-06-20")
     _ = run_payroll("2027-06")
     expect lines_of("2027-06").filter(line => line.starts_with("2027-06"))
       == ["2027-06 deduction 20000", "2027-06 deduction 10000", "2027-06 deduction 10000"]
@@ -1412,7 +1390,7 @@ test "no hire on the day of an employee's death, or after it, resumes anything" 
 }
 
 test "only an administrator reports an employee's death, by the rules for any death" {
-  with_server(() => {
+  with_plans(() => {
     ann = enrolled("ann")
     (office, id) = (ann.by_admin(), ann.member_id)
     expect outcome(ann.report_leaving("death", "2027-03-01", id)) == "403"
@@ -1430,8 +1408,10 @@ test "only an administrator reports an employee's death, by the rules for any de
 // ## A hire and a termination on one day
 
 test "a same-day rehire leaves coverage unbroken, whichever is reported first" {
-  with_plans("2027-06-10", () => {
-    jo = on_basic_since_january("jo")
+  with_plans("2027-01-01", () => {
+    jo = enrolled("jo", "2027-01-01")
+
+    skip_to("2027-06-10")
     for kind in each(["termination", "hire"], ["hire", "termination"]) {
       _ = verify(jo.report_as_admin(kind, "2027-06-10"))
     }
@@ -1442,8 +1422,10 @@ test "a same-day rehire leaves coverage unbroken, whichever is reported first" {
 }
 
 test "a same-day rehire permits changes while it's pending, and is charged once it's verified" {
-  with_plans("2027-06-11", () => {
-    jo = on_basic_since_january("jo")
+  with_plans("2027-01-01", () => {
+    jo = enrolled("jo", "2027-01-01")
+
+    skip_to("2027-06-11")
     _ = verify(jo.report_as_admin("termination", "2027-06-10"))
     rehire = jo.report_as_admin("hire", "2027-06-10")
     loss = jo.report("lost_other_coverage", "2027-06-11")
@@ -1459,8 +1441,7 @@ test "a same-day rehire permits changes while it's pending, and is charged once 
 
 test "a first hire with a same-day termination is a job of one day" {
   with_plans("2027-06-10", () => {
-    lee = hire("lee", "2027-06-10")
-    _ = lee.choose(basic_id, lee.hire_event_id)
+    lee = enrolled("lee", "2027-06-10")
     _ = verify(lee.report_as_admin("termination", "2027-06-10"))
     expect lee.plans_of() == ["2027-06-10 2027-06-10 {basic_id}"]
     expect run_payroll("2027-06").int_at("deducted_cents") == 333
@@ -1564,7 +1545,7 @@ test "the database keeps every entry, and refuses a new name that has none of it
 // Their child has been on their plan since January 1. Returns the birth.
 fn Employee.has_had_child(self, name: Str, born_on: Str) -> Reply {
   birth = verify(@report_joining("birth", born_on, name, born_on), name.upper_ascii())
-  @save_january(:add_member, none, birth.int_at("member_id"))
+  expect @add(birth.int_at("member_id"), @hire_event_id).status() == 201
   birth
 }
 
@@ -1573,9 +1554,11 @@ fn Employee.all_shown(self) -> List<Text> {
 }
 
 test "a birth date is corrected in every family, and a name only in one" {
-  with_plans("2027-06-20", () => {
-    (gus, ivy) = (on_basic_since_january("gus"), on_basic_since_january("ivy"))
+  with_plans("2027-01-01", () => {
+    (gus, ivy) = (enrolled("gus", "2027-01-01"), enrolled("ivy", "2027-01-01"))
     (his, hers) = (gus.has_had_child("Kit", "2001-06-10"), ivy.has_had_child("Kit", "2001-06-10"))
+
+    skip_to("2027-06-20")
     expect gus.plans_of(1) == ["2027-01-01 2027-06-09 {basic_id}"]
 
     expect correct_member(hers.int_at("member_id"), "Kitt", "2001-09-10").body == nothing_lapsed
@@ -1600,8 +1583,8 @@ test "a birth date is corrected in every family, and a name only in one" {
 }
 
 test "a birth date lapses and restores changes in every family, which are listed by id" {
-  with_server(() => {
-    parents = [enrolled("ann"), enrolled("bo")]
+  with_plans(() => {
+    parents = [enrolled("ann"), enrolled("bo", plan_id: gold_id)]
     births = parents.map(
       parent => verify(parent.report_joining("birth", "2027-02-01", "Kit", "2027-02-01"), "KIT")
     )
@@ -1619,8 +1602,8 @@ test "a birth date lapses and restores changes in every family, which are listed
 }
 
 test "a birth date that doesn't fit one family is refused in all, by the first fault in any" {
-  with_server(() => {
-    (ann, bo) = (enrolled("ann"), enrolled("bo"))
+  with_plans(() => {
+    (ann, bo) = (enrolled("ann"), enrolled("bo", plan_id: gold_id))
     kit = verify(ann.report_joining("birth", kits_birthday, "Kit", kits_birthday), "KIT")
       .int_at("member_id")
     _ = [ann.report_leaving("death", "2027-01-20", kit), bo.take_in_kit()]
@@ -1675,8 +1658,10 @@ fn Employee.pending(self) -> List<Text> {
 }
 
 test "a birth that's corrected after its deadline keeps the baby covered" {
-  with_plans("2027-03-20", () => {
-    ann = on_basic_since_january("ann")
+  with_plans("2027-01-01", () => {
+    ann = enrolled("ann", "2027-01-01")
+
+    skip_to("2027-03-20")
     birth = verify(ann.report_joining("birth", "2027-03-11", "Kit", "2027-03-11"), "KIT")
     _ = ann.add(birth.int_at("member_id"), birth.int_at("id"))
     expect run_payroll("2027-03").int_at("deducted_cents") == 16_774
@@ -1722,8 +1707,10 @@ test "a change follows a corrected hire, lapses once it's late, and counts again
 }
 
 test "the deadline for a new change goes by the corrected date" {
-  with_plans("2027-06-05", () => {
-    cy = on_basic_since_january("cy")
+  with_plans("2027-01-01", () => {
+    cy = enrolled("cy", "2027-01-01")
+
+    skip_to("2027-06-05")
     marriage = verify(cy.report_joining("marriage", "2027-05-01", "Al", "1981-01-01"), "AL")
     (id, spouse) = (marriage.int_at("id"), marriage.int_at("member_id"))
     expect outcome(cy.add(spouse, id)) == "409 not_timely"
@@ -1750,8 +1737,10 @@ test "whether a change gives way to the window's goes by the corrected date" {
 }
 
 test "a correction that's refused changes nothing, and adds no entry" {
-  with_plans("2027-06-01", () => {
-    ed = on_basic_since_january("ed")
+  with_plans("2027-01-01", () => {
+    ed = enrolled("ed", "2027-01-01")
+
+    skip_to("2027-06-01")
     first = verify(ed.report_joining("marriage", "2020-01-01", "Al", "1981-01-01"), "AL")
     divorce = verify(ed.report_leaving("divorce", "2027-03-01", first.int_at("member_id")))
     second = verify(ed.report_joining("marriage", "2027-04-01", "Bea", "1982-01-01"), "BEA")
@@ -1768,7 +1757,7 @@ test "a correction that's refused changes nothing, and adds no entry" {
 }
 
 test "a correction can't list one person twice in a family" {
-  with_server(() => {
+  with_plans(() => {
     ann = enrolled("ann")
     marriage = verify(ann.report_joining("marriage", "2026-06-01", "Kit", kits_birthday), "KIT")
     _ = verify(ann.report_leaving("divorce", "2027-01-31", marriage.int_at("member_id")))
@@ -1778,9 +1767,11 @@ test "a correction can't list one person twice in a family" {
 }
 
 test "a corrected death adjusts the charges of the family that takes the survivor" {
-  with_plans("2027-06-25", () => {
-    (hal, jo) = (on_basic_since_january("hal"), on_basic_since_january("jo"))
+  with_plans("2027-01-01", () => {
+    (hal, jo) = (enrolled("hal", "2027-01-01"), enrolled("jo", "2027-01-01"))
     for parent in [hal, jo] { _ = parent.has_had_child("Lee", "2020-02-02") }
+
+    skip_to("2027-06-25")
     _ = run_payroll("2027-06")
     expect lines_of("2027-06").filter(line => line.starts_with("2027-06"))
       == ["2027-06 deduction 20000", "2027-06 deduction 10000"]
@@ -1795,8 +1786,10 @@ test "a corrected death adjusts the charges of the family that takes the survivo
 }
 
 test "a change that was made before its event's corrected date still counts" {
-  with_plans("2027-07-01", () => {
-    di = on_basic_since_january("di")
+  with_plans("2027-01-01", () => {
+    di = enrolled("di", "2027-01-01")
+
+    skip_to("2027-07-01")
     marriage = verify(di.report_joining("marriage", "2027-07-01", "Al", "1981-01-01"), "AL")
     _ = di.add(marriage.int_at("member_id"), marriage.int_at("id"))
 
@@ -1812,10 +1805,10 @@ test "a change that was made before its event's corrected date still counts" {
 }
 
 test "an event that's pending or rejected can be corrected, and stays so" {
-  with_server(() => {
+  with_plans(() => {
     ann = enrolled("ann")
     var loss = ann.report("lost_other_coverage", "2027-02-20")
-    _ = ann.choose(1, loss.int_at("id"))
+    _ = ann.choose(basic_id, loss.int_at("id"))
     if each(false, true) { loss = reject(loss) }
 
     expect correct_event(loss.int_at("id"), "2027-01-20").body == `{"lapsed":[2],"restored":[]}`
@@ -1824,7 +1817,7 @@ test "an event that's pending or rejected can be corrected, and stays so" {
 }
 
 test "no correction made while an event is rejected leaves a divorced spouse covered" {
-  with_server(() => {
+  with_plans(() => {
     ann = enrolled("ann")
     marriage = verify(ann.report_joining("marriage", "2010-06-01", "Cy", "1981-01-01"), "CY")
     _ = ann.add(marriage.int_at("member_id"), ann.hire_event_id)
@@ -1875,8 +1868,8 @@ test "what was saved before there were corrections can be corrected" {
 // ## Corrections that race
 
 test "when two birth dates are given at once by two families, both end with the same one" {
-  with_server(() => {
-    (ann, bo) = (enrolled("ann"), enrolled("bo"))
+  with_plans(() => {
+    (ann, bo) = (enrolled("ann"), enrolled("bo", plan_id: gold_id))
     kits = [ann, bo].map(parent => parent.take_in_kit().int_at("member_id"))
     dates = ["2005-05-06", "2005-05-07"]
     expect tasks.map_index(2, i => correct_member(kits[i], born_on: dates[i]).status())
@@ -1892,8 +1885,8 @@ test "when two birth dates are given at once by two families, both end with the 
 }
 
 test "a member who gets their key as its birth date is corrected is corrected too, or refused" {
-  with_server(() => {
-    (ann, bo) = (enrolled("ann"), enrolled("bo"))
+  with_plans(() => {
+    (ann, bo) = (enrolled("ann"), enrolled("bo", plan_id: gold_id))
     kit = ann.take_in_kit().int_at("member_id")
     adoption = bo.report_joining("adoption", "2027-02-01", "Kit", kits_birthday)
     (verified, corrected) = tasks.all(
@@ -1962,15 +1955,17 @@ fn ended_by_change(through: Str, reason: Str, made: Reply) -> Text {
 fn Employee.has_had_spouse(self, name: Str) -> Int {
   marriage = @report_joining("marriage", "2010-06-01", name, "1980-05-05")
   id = verify(marriage, name.upper_ascii()).int_at("member_id")
-  @save_january(:add_member, none, id)
+  expect @add(id, @hire_event_id).status() == 201
   id
 }
 
 test "a period is ended by a divorce once that's verified, or by the age limit ahead of time" {
-  with_plans("2027-03-15", () => {
-    ann = on_basic_since_january("ann")
+  with_plans("2027-01-01", () => {
+    ann = enrolled("ann", "2027-01-01")
     spouse = ann.has_had_spouse("sam")
     _ = ann.has_had_child("kit", "2001-06-10")
+
+    skip_to("2027-03-15")
     divorce = ann.report_leaving("divorce", "2027-03-15", spouse)
     expect ann.endings(1) == [no_end]
 
@@ -1983,11 +1978,13 @@ test "a period is ended by a divorce once that's verified, or by the age limit a
 }
 
 test "a period of each kind is ended by a termination, for everyone on it" {
-  with_plans("2027-06-01", () => {
-    bo = on_basic_since_january("bo")
+  with_plans("2027-01-01", () => {
+    bo = enrolled("bo", "2027-01-01")
     spouse = bo.has_had_spouse("sam")
-    bo.save_january(:choose_plan, dental_id, none, :dental)
-    bo.save_january(:add_member, none, spouse, :dental)
+    _ = bo.choose(dental_id, bo.hire_event_id, "dental")
+    _ = bo.add(spouse, bo.hire_event_id, "dental")
+
+    skip_to("2027-06-01")
     termination = verify(bo.report_as_admin("termination", "2027-04-30"))
     _ = verify(bo.report_as_admin("hire", "2027-06-01"))
 
@@ -1997,9 +1994,11 @@ test "a period of each kind is ended by a termination, for everyone on it" {
 }
 
 test "a period is ended by the employee's death before a termination, until that's rejected" {
-  with_plans("2027-05-10", () => {
-    di = on_basic_since_january("di")
+  with_plans("2027-01-01", () => {
+    di = enrolled("di", "2027-01-01")
     _ = di.has_had_spouse("sam")
+
+    skip_to("2027-05-10")
     termination = verify(di.report_as_admin("termination", "2027-05-10"))
     death = verify(di.by_admin().report_leaving("death", "2027-05-10", di.member_id))
     for member in 0..2 {
@@ -2014,9 +2013,11 @@ test "a period is ended by the employee's death before a termination, until that
 }
 
 test "a period is ended by a divorce before a termination, and a same-day rehire leaves that" {
-  with_plans("2027-08-31", () => {
-    hal = on_basic_since_january("hal")
+  with_plans("2027-01-01", () => {
+    hal = enrolled("hal", "2027-01-01")
     spouse = hal.has_had_spouse("sam")
+
+    skip_to("2027-08-31")
     termination = verify(hal.report_as_admin("termination", "2027-08-31"))
     divorce = verify(hal.report_leaving("divorce", "2027-08-31", spouse))
     expect hal.endings() == [ended_by_event("2027-08-31", "termination", termination)]
@@ -2029,10 +2030,12 @@ test "a period is ended by a divorce before a termination, and a same-day rehire
 }
 
 test "a period is ended by a drop before a later choice of plan" {
-  with_plans("2027-11-10", () => {
-    cy = on_basic_since_january("cy")
+  with_plans("2027-01-01", () => {
+    cy = enrolled("cy", "2027-01-01")
     spouse = cy.has_had_spouse("sam")
     _ = cy.has_had_child("kit", "2020-02-01")
+
+    skip_to("2027-11-10")
     dropped = cy.drop(spouse, none)
     switched = ended_by_change("2027-12-31", "choose_plan", cy.choose(gold_id, none))
     expect cy.endings() == [switched, no_end]
@@ -2042,9 +2045,11 @@ test "a period is ended by a drop before a later choice of plan" {
 }
 
 test "a period is ended by a waiver until that's undone for the member" {
-  with_plans("2027-11-10", () => {
-    gus = on_basic_since_january("gus")
+  with_plans("2027-01-01", () => {
+    gus = enrolled("gus", "2027-01-01")
     spouse = gus.has_had_spouse("sam")
+
+    skip_to("2027-11-10")
     waived = gus.waive(none)
     switched = ended_by_change("2027-12-31", "choose_plan", gus.choose(gold_id, none))
     expect gus.endings() == [switched, no_end]
@@ -2056,8 +2061,10 @@ test "a period is ended by a waiver until that's undone for the member" {
 }
 
 test "a period is ended by a change and not its event, and only while the change hasn't lapsed" {
-  with_plans("2027-07-20", () => {
-    ed = on_basic_since_january("ed")
+  with_plans("2027-01-01", () => {
+    ed = enrolled("ed", "2027-01-01")
+
+    skip_to("2027-07-20")
     gain = verify(ed.report("gained_other_coverage", "2027-07-01")).int_at("id")
     waived = ed.waive(gain)
     expect ed.endings() == [ended_by_change("2027-06-30", "waive", waived)]
@@ -2072,9 +2079,11 @@ test "a period is ended by a change and not its event, and only while the change
 }
 
 test "a period is ended by the age limit before a drop, until the birth date is corrected" {
-  with_plans("2027-09-01", () => {
-    fay = on_basic_since_january("fay")
+  with_plans("2027-01-01", () => {
+    fay = enrolled("fay", "2027-01-01")
     kit = fay.has_had_child("kit", "2001-09-01").int_at("member_id")
+
+    skip_to("2027-09-01")
     dropped = fay.drop(kit, verify(fay.report("gained_other_coverage", "2027-09-01")).int_at("id"))
     expect fay.endings(1) == [ended_by("2027-08-31", "age_limit")]
 
@@ -2103,11 +2112,12 @@ test "a period is ended by nothing that's named if only another family reported 
 }
 
 test "a period is ended by nothing that's named if another family's plan takes the member" {
-  with_plans("2027-04-01", () => {
-    ann = on_basic_since_january("ann")
+  with_plans("2027-01-01", () => {
+    ann = enrolled("ann", "2027-01-01")
     _ = ann.has_had_spouse("sam")
-    sam = hire("sam", "2027-04-01")
-    _ = sam.choose(gold_id, sam.hire_event_id)
+
+    skip_to("2027-04-01")
+    _ = enrolled("sam", "2027-04-01", gold_id)
     expect ann.endings(1) == [ended_by("2027-03-31", "other")]
   })
 }
@@ -2166,8 +2176,7 @@ test "a termination may cut a job short, or end one whose hire is pending" {
 
 test "a waiver drops a spouse who is added afterwards for an earlier day" {
   with_plans("2027-01-07", last_run: "2027-01", () => {
-    mo = hire("mo", "2026-12-13")
-    _ = mo.choose(basic_id, mo.hire_event_id)
+    mo = enrolled("mo", "2026-12-13")
     marriage = verify(mo.report_joining("marriage", "2026-12-16", "Al", "1981-01-01"), "AL")
     gain = verify(mo.report("gained_other_coverage", "2026-12-20")).int_at("id")
     loss = verify(mo.report("lost_other_coverage", "2026-12-28")).int_at("id")
@@ -2216,12 +2225,6 @@ test "a waiver for next year drops a spouse who is added before then, unless it'
 
 // ## A death and the joinings in other families
 
-fn on_basic_since_december(name: Str) -> Employee {
-  employee = hire(name, "2026-12-18")
-  _ = employee.choose(basic_id, employee.hire_event_id)
-  employee
-}
-
 // Returns the marriage.
 fn Employee.marry(self, person_key: Str, on: Str = "2010-06-01") -> Reply {
   verify(@report_joining("marriage", on, "Spouse", "1980-05-05"), person_key)
@@ -2239,7 +2242,7 @@ fn Employee.is_blamed_by(self, reply: Reply) -> Bool {
 
 test "no correction puts another family's report of a death before a hire" {
   with_plans("2027-01-07", last_run: "2027-01", () => {
-    (gus, hal) = (on_basic_since_december("gus"), hire("hal", "2020-01-01"))
+    (gus, hal) = (enrolled("gus", "2026-12-18"), hire("hal", "2020-01-01"))
     death = verify(hal.report_death(hal.marry("GUS"), "2027-01-05")).int_at("id")
     expect gus.is_blamed_by(correct_event(death, "2026-01-05"))
     expect hal.is_blamed_by(correct_event(gus.hire_event_id, "2027-01-06"))
@@ -2250,7 +2253,7 @@ test "no correction puts another family's report of a death before a hire" {
 
 test "a death before another family's hire can be reported, and not verified" {
   with_plans("2027-01-07", last_run: "2027-01", () => {
-    (gus, hal) = (on_basic_since_december("gus"), hire("hal", "2020-01-01"))
+    (gus, hal) = (enrolled("gus", "2026-12-18"), hire("hal", "2020-01-01"))
     death = hal.report_death(hal.marry("GUS"), "2026-01-05")
     expect outcome(death) == "201" and gus.is_blamed_by(verify(death))
     expect hal.get("").text_at("events.2.status") == "pending" and gus.owed() == 14_516
@@ -2289,7 +2292,7 @@ test "a birth date isn't corrected to after the death that another family report
 
 test "a death that's on record before a hire stops only what moves or verifies one of them" {
   with_plans("2027-01-07", last_run: "2027-01", () => {
-    (gus, hal, ivy) = (on_basic_since_december("gus"), hire("hal"), hire("ivy"))
+    (gus, hal, ivy) = (enrolled("gus", "2026-12-18"), hire("hal"), hire("ivy"))
     marriage = hal.marry("GUS")
     death = hal.report_death(marriage, "2026-01-05")
     id = death.int_at("id")
@@ -2333,7 +2336,7 @@ test "when a death is verified as that person is hired for a later day, one is r
 
 test "a child can't be added after their death, whichever family reported it" {
   with_plans("2027-01-07", () => {
-    parents = ["ida", "jo"].map(name => on_basic_since_december(name))
+    parents = ["ida", "jo"].map(name => enrolled(name, "2026-12-18"))
     births = parents.map(parent => {
       verify(parent.report_joining("birth", "2015-01-01", "Kit", "2015-01-01"), "KIT")
     })
@@ -2353,7 +2356,7 @@ test "a child can't be added after their death, whichever family reported it" {
 
 test "a death that names an earlier marriage ends the later one too" {
   with_plans("2027-01-07", () => {
-    kim = on_basic_since_december("kim")
+    kim = enrolled("kim", "2026-12-18")
     first = kim.marry("SAM")
     _ = verify(kim.report_leaving("divorce", "2012-06-01", first.int_at("member_id")))
     second = kim.marry("SAM", "2014-06-01")
@@ -2995,13 +2998,13 @@ test "everything that saves a date or a month takes only the years 1900 to 2199"
       correct_event(ann.hire_event_id, on),
       correct_member(ann.member_id, born_on: on),
       run_payroll("{year}-01"),
-      admin().put("/plans/1/prices/{year}-01", prices),
+      admin().put("/plans/{basic_id}/prices/{year}-01", prices),
     ]
 
     // It's 404 if it's in the path.
     expect replies.map(reply => reply.status()) == [400, 400, 400, 400, 400, 400, 400, 404]
     for month in ["1900-01", "2199-12"] {
-      expect admin().put("/plans/1/prices/{month}", prices).status() == 204
+      expect admin().put("/plans/{basic_id}/prices/{month}", prices).status() == 204
     }
   })
 }
@@ -3012,13 +3015,11 @@ fn set_up_employee(name: Str) -> Customer {
   employee = hire(name, "2027-02-01")
   birth = employee.report_joining("birth", "2027-02-15", "{name} junior", "2027-02-15")
   _ = verify(birth, "{name.upper_ascii()}JR")
-  _ = employee.choose(1, employee.hire_event_id)
+  _ = employee.choose(basic_id, employee.hire_event_id)
   _ = employee.add(birth.int_at("member_id"), birth.int_at("id"))
-  _ = employee.choose(1, none)
+  _ = employee.choose(basic_id, none)
   _ = employee.drop(birth.int_at("member_id"), none)
-  for kind in ["medical", "dental", "vision"] {
-    _ = employee.change("waive", json.object(), none, kind)
-  }
+  for kind in ["medical", "dental", "vision"] { _ = employee.waive(none, kind) }
 
   for kind in ["gained", "lost"] { _ = employee.report("{kind}_other_coverage", "2027-02-20") }
   _ = employee.report_as_admin("termination", "2027-12-31")
@@ -3063,7 +3064,7 @@ test "each route keeps employees apart" {
 
 // The test above runs no payroll once it has employees, so their statements are empty.
 test "a statement has only its own employee's lines" {
-  with_server(() => {
+  with_plans(() => {
     (ann, bo) = (enrolled("ann"), hire("bo"))
     _ = run_payroll("2027-03")
     expect ann.get("/statement").int_at("lines.size") == 2
@@ -3076,12 +3077,14 @@ test "a statement has only its own employee's lines" {
 // Each of the two_worlds tests plays a scene twice, with one thing different, and compares all that
 // the outsiders are sent.
 
+fn play(scene: fn()) { with_plans(scene) }
+
 test "no reply depends on the text of a key" {
   set_time_limit(10m)
 
   // An administrator can tell that a key which they give is taken.
-  two_worlds.run(with_server, except: ["POST /employees", "POST /events/:id/verify"], worlds => {
-    (ann, bo) = (enrolled("ann"), enrolled("bo"))
+  two_worlds.run(play, except: ["POST /employees", "POST /events/:id/verify"], worlds => {
+    (ann, bo) = (enrolled("ann"), enrolled("bo", plan_id: gold_id))
     hal = sign_in("hal", admin().post("/admins", `{"name":"Hal"}`).int_at("id"))
     adoptions = [ann.take_in_kit(), bo.take_in_kit()]
     stranger = ann.report_joining("birth", "2027-02-01", "Lee", "2027-02-01")
@@ -3134,8 +3137,8 @@ test "a key isn't in a refusal or in the log" {
 
 // Ann's price has to show that another plan covers Kit, and so on which days it does.
 test "a shared child shows when the first family covers them, even ahead of time" {
-  with_server(() => {
-    (ann, bo) = (enrolled("ann"), enrolled("bo"))
+  with_plans(() => {
+    (ann, bo) = (enrolled("ann"), enrolled("bo", plan_id: gold_id))
     _ = [bo.take_in_kit(), ann.take_in_kit()]
     _ = verify(bo.report_as_admin("termination", "2027-06-30"))
     expect spans(ann.get("/coverage"), "periods", "tier") == [
@@ -3157,11 +3160,7 @@ fn Employee.change_and_let_go(
 ) -> Reply {
   hired = @hire_event_id
   _ = @choose(plan_id, hired)
-  _ = if is_dropped {
-    @add(spouse, hired)
-  } else {
-    @change("waive", json.object(), hired, "dental")
-  }
+  _ = if is_dropped { @add(spouse, hired) } else { @waive(hired, "dental") }
 
   elsewhere = verify(@report("gained_other_coverage", "2027-02-20")).int_at("id")
   if is_dropped { @drop(kit, elsewhere) } else { @waive(elsewhere) }
@@ -3169,8 +3168,8 @@ fn Employee.change_and_let_go(
 
 test "a shared child shows nothing more about the first family" {
   set_time_limit(10m)
-  two_worlds.run(with_server, worlds => {
-    (ann, bo) = (enrolled("ann"), enrolled("bo"))
+  two_worlds.run(play, worlds => {
+    (ann, bo) = (enrolled("ann"), enrolled("bo", plan_id: gold_id))
     kit = bo.take_in_kit().int_at("member_id")
     _ = ann.take_in_kit()
     spouse = verify(bo.report_joining("marriage", "2010-06-01", "Di", "1981-01-01"), "DI")
@@ -3178,8 +3177,8 @@ test "a shared child shows nothing more about the first family" {
     _ = worlds.secretly_either(
       owner: bo.client,
       outsiders: [ann.client],
-      () => bo.change_and_let_go(1, spouse, kit, true),
-      () => bo.change_and_let_go(2, spouse, kit, false),
+      () => bo.change_and_let_go(basic_id, spouse, kit, true),
+      () => bo.change_and_let_go(gold_id, spouse, kit, false),
     )
 
     _ = run_payroll("2027-03")
@@ -3189,8 +3188,8 @@ test "a shared child shows nothing more about the first family" {
 
 test "the family that comes first can't tell whether another covers their child" {
   set_time_limit(10m)
-  two_worlds.run(with_server, worlds => {
-    (ann, bo) = (enrolled("ann"), enrolled("bo"))
+  two_worlds.run(play, worlds => {
+    (ann, bo) = (enrolled("ann"), enrolled("bo", plan_id: gold_id))
     _ = ann.take_in_kit()
     kit = bo.take_in_kit().int_at("member_id")
     _ = worlds.secretly_either(
@@ -3208,8 +3207,8 @@ test "the family that comes first can't tell whether another covers their child"
 // Either Kit's death is verified, or the event by which Bo adds Kit on the next day.
 test "a period's end doesn't show whether the first family took a child or reported their death" {
   set_time_limit(10m)
-  two_worlds.run(with_server, worlds => {
-    (ann, bo) = (enrolled("ann"), enrolled("bo"))
+  two_worlds.run(play, worlds => {
+    (ann, bo) = (enrolled("ann"), enrolled("bo", plan_id: gold_id))
     adoption = verify(bo.report_joining("adoption", "2027-02-01", "Kit", kits_birthday), "KIT")
     kit = adoption.int_at("member_id")
     _ = ann.take_in_kit()
@@ -3231,8 +3230,8 @@ test "a period's end doesn't show whether the first family took a child or repor
 
 test "a correction shows another family the birth date, and not its route, its reason or a name" {
   set_time_limit(10m)
-  two_worlds.run(with_server, worlds => {
-    (ann, bo) = (enrolled("ann"), enrolled("bo"))
+  two_worlds.run(play, worlds => {
+    (ann, bo) = (enrolled("ann"), enrolled("bo", plan_id: gold_id))
     birth = verify(ann.report_joining("birth", kits_birthday, "Kit", kits_birthday), "KIT")
     _ = bo.take_in_kit()
     by_event = `{"occurred_on":"2005-05-06","reason":"Ann's papers"}`
