@@ -205,15 +205,27 @@ test "there's one window for each year, and no two overlap" {
 
 // ## Employees
 
-data Employee { client: TestClient, path: Text, id: Int, member_id: Int, hire_event_id: Int }
+data Employee {
+  client: TestClient,
+  path: Text,
+  id: Int,
+  member_id: Int,
+  hire_event_id: Int,
+  hired_on: Text,
+}
 
-fn add_employee(name: Str, hired_on: Str, person_key: Str, born_on: Str = "1980-05-05") -> Reply {
+fn add_employee(
+  name: Str,
+  hired_on: Str,
+  person_key: Str,
+  born_on: Str = adults_birthday,
+) -> Reply {
   body = json.object().put("name", name).put("born_on", born_on).put("hired_on", hired_on)
   admin().post("/employees", body.put("person_key", person_key).finish())
 }
 
 // Their key is their name in capitals.
-fn hire(name: Str, hired_on: Str = "2027-03-01", born_on: Str = "1980-05-05") -> Employee {
+fn hire(name: Str, hired_on: Str = "2027-03-01", born_on: Str = adults_birthday) -> Employee {
   added = add_employee(name, hired_on, name.upper_ascii(), born_on)
   id = added.int_at("id")
   Employee {
@@ -222,6 +234,7 @@ fn hire(name: Str, hired_on: Str = "2027-03-01", born_on: Str = "1980-05-05") ->
     id,
     member_id: added.int_at("member_id"),
     hire_event_id: added.int_at("hire_event_id"),
+    hired_on,
   }
 }
 
@@ -270,9 +283,26 @@ fn Employee.report(self, kind: Str, occurred_on: Str) -> Reply {
   @client.post("{@path}/events", event(kind, occurred_on).finish())
 }
 
-fn Employee.report_joining(self, kind: Str, occurred_on: Str, name: Str, born_on: Str) -> Reply {
-  newcomer = json.object().put("name", name).put("born_on", born_on)
-  @client.post("{@path}/events", event(kind, occurred_on).object("new_member", newcomer).finish())
+// An event by which a spouse or a child joins a family.
+data Joining { kind: Text, on: Text, name: Text, born_on: Text }
+
+const adults_birthday: Str = "1980-05-05"
+const kits_birthday: Str = "2005-05-05"
+
+fn marriage_to(name: Str, on: Str = "2010-06-01") -> Joining {
+  Joining { kind: "marriage", on, name, born_on: adults_birthday }
+}
+
+fn birth_of(name: Str, on: Str) -> Joining { Joining { kind: "birth", on, name, born_on: on } }
+
+fn adoption_of(name: Str, on: Str = "2027-02-01", born_on: Str = kits_birthday) -> Joining {
+  Joining { kind: "adoption", on, name, born_on }
+}
+
+fn Employee.report_joining(self, joining: Joining) -> Reply {
+  newcomer = json.object().put("name", joining.name).put("born_on", joining.born_on)
+  body = event(joining.kind, joining.on).object("new_member", newcomer)
+  @client.post("{@path}/events", body.finish())
 }
 
 fn Employee.report_leaving(self, kind: Str, occurred_on: Str, member_id: Int) -> Reply {
@@ -286,7 +316,7 @@ fn Employee.report_as_admin(self, kind: Str, occurred_on: Str) -> Reply {
 test "a reported event is pending, and lists whoever joins by it" {
   with_server(() => {
     ann = hire("ann")
-    birth = ann.report_joining("birth", "2027-03-01", "Kit", "2027-03-01")
+    birth = ann.report_joining(birth_of("Kit", "2027-03-01"))
     expect birth.status() == 201 and birth.text_at("status") == "pending"
     expect birth.text_at("reported_on") == "2027-03-01"
 
@@ -300,12 +330,15 @@ test "a reported event is pending, and lists whoever joins by it" {
 test "a report that can't be true is refused" {
   with_server(() => {
     (ann, bo) = (hire("ann"), hire("bo"))
-    kit = ann.report_joining("birth", "2027-02-01", "Kit", "2027-02-01").int_at("member_id")
+    kit = ann.report_joining(birth_of("Kit", "2027-02-01")).int_at("member_id")
 
     expect outcome(ann.report("lost_other_coverage", "2027-03-02")) == "400 in_the_future"
-    expect outcome(ann.report_joining("birth", "2027-02-01", "Lee", "2020-01-01"))
-      == "400 wrong_birth_date"
-    expect outcome(ann.report_joining("adoption", "2020-01-01", "Lee", "2020-01-02"))
+    expect outcome(ann.report_joining(Joining {
+      ..birth_of("Lee", "2027-02-01"),
+      born_on: "2020-01-01",
+    })) == "400 wrong_birth_date"
+
+    expect outcome(ann.report_joining(adoption_of("Lee", "2020-01-01", "2020-01-02")))
       == "400 wrong_birth_date"
     expect outcome(ann.report_leaving("divorce", "2027-03-01", kit)) == "400 wrong_member"
     expect outcome(ann.report_leaving("divorce", "2027-03-01", ann.member_id)) == "400 wrong_member"
@@ -349,7 +382,7 @@ fn reject(reported: Reply) -> Reply { admin().post("/events/{reported.int_at("id
 test "only an administrator decides an event, and can change their mind" {
   with_server(() => {
     ann = hire("ann")
-    birth = ann.report_joining("birth", "2027-03-01", "Kit", "2027-03-01")
+    birth = ann.report_joining(birth_of("Kit", "2027-03-01"))
     id = birth.int_at("id")
     expect admin().get("/events").int_at("items.0.event.id") == id
     expect ann.client.post("/events/{id}/verify", `{"person_key":"KIT"}`).status() == 403
@@ -371,8 +404,8 @@ test "only an administrator decides an event, and can change their mind" {
 test "no decision leaves an employee with two spouses on one day" {
   with_server(() => {
     ann = hire("ann")
-    first = ann.report_joining("marriage", "2010-06-01", "Cy", "1981-01-01")
-    second = ann.report_joining("marriage", "2020-06-01", "Di", "1982-01-01")
+    first = ann.report_joining(marriage_to("Cy"))
+    second = ann.report_joining(marriage_to("Di", "2020-06-01"))
     expect verify(first, "CY").status() == 200
     expect outcome(verify(second, "DI")) == "409 two_spouses"
 
@@ -388,7 +421,7 @@ test "no decision leaves an employee with two spouses on one day" {
 test "when a birth was reported twice and both are verified at once, only one counts" {
   with_server(() => {
     ann = hire("ann")
-    births = [0, 1].map(_ => ann.report_joining("birth", "2027-03-01", "Kit", "2027-03-01"))
+    births = [0, 1].map(_ => ann.report_joining(birth_of("Kit", "2027-03-01")))
     outcomes = tasks.map_index(2, i => outcome(verify(births[i], "KIT")))
     expect outcomes.sorted() == ["200", "409 listed_twice"]
   })
@@ -461,7 +494,7 @@ test "a change that would cover nobody is refused" {
   with_plans(() => {
     (ann, bo) = (hire("ann"), hire("bo"))
     hired = ann.hire_event_id
-    kit = ann.report_joining("birth", "2001-03-02", "Kit", "2001-03-02").int_at("member_id")
+    kit = ann.report_joining(birth_of("Kit", "2001-03-02")).int_at("member_id")
     expect outcome(ann.add(kit, hired)) == "409 no_plan"
     expect outcome(ann.choose(basic_id, hired, "dental")) == "400 wrong_kind"
     expect ann.choose(99, hired).status() == 404
@@ -471,10 +504,10 @@ test "a change that would cover nobody is refused" {
     expect outcome(ann.drop(ann.member_id, hired)) == "400 wrong_member"
     expect ann.add(bo.member_id, hired).status() == 404
 
-    grown = ann.report_joining("birth", "2001-03-01", "Lee", "2001-03-01").int_at("member_id")
+    grown = ann.report_joining(birth_of("Lee", "2001-03-01")).int_at("member_id")
     expect outcome(ann.add(grown, hired)) == "409 not_eligible"
 
-    marriage = ann.report_joining("marriage", "2027-02-20", "Cy", "1981-01-01")
+    marriage = ann.report_joining(marriage_to("Cy", "2027-02-20"))
     cy = marriage.int_at("member_id")
     expect outcome(ann.add(cy, marriage.int_at("id"))) == "409 not_employed"
     _ = reject(marriage)
@@ -539,7 +572,7 @@ fn Employee.tier_on(self, date: Str) -> Text {
 test "a baby is covered from birth, however late that's verified" {
   with_plans(() => {
     ann = enrolled("ann", "2027-02-01")
-    birth = ann.report_joining("birth", "2027-02-20", "Kit", "2027-02-20")
+    birth = ann.report_joining(birth_of("Kit", "2027-02-20"))
     _ = ann.add(birth.int_at("member_id"), birth.int_at("id"))
     expect ann.tier_on("2027-02-20") == "employee_only"
 
@@ -555,14 +588,8 @@ test "a baby is covered from birth, however late that's verified" {
 
 test "two employees who are married don't both cover each other" {
   with_plans(() => {
-    (ann, bo) = (hire("ann"), hire("bo"))
-    for (employee, spouse, plan) in [(ann, "BO", basic_id), (bo, "ANN", gold_id)] {
-      marriage = employee.report_joining("marriage", "2010-06-01", "Spouse", "1980-05-05")
-      _ = verify(marriage, spouse)
-      _ = employee.choose(plan, employee.hire_event_id)
-      expect employee.add(marriage.int_at("member_id"), employee.hire_event_id).status() == 201
-    }
-
+    (ann, bo) = (enrolled("ann", "2027-03-01"), enrolled("bo", "2027-03-01", gold_id))
+    _ = [ann.enroll(marriage_to("Bo")), bo.enroll(marriage_to("Ann"))]
     expect [ann, bo].all(employee => employee.tier_on("2027-03-01") == "employee_only")
     _ = verify(bo.report_as_admin("termination", "2027-03-15"))
     expect ann.tier_on("2027-03-16") == "employee_and_spouse" and bo.tier_on("2027-03-16") == "none"
@@ -595,10 +622,8 @@ test "a history has the family's periods by tier, and each member's by plan" {
     ann = hire("ann", "2027-02-01")
     expect ann.get("/coverage").int_at("periods.size") == 0
 
-    birth = ann.report_joining("birth", "2003-07-04", "Kit", "2003-07-04")
-    kit = verify(birth, "KIT").int_at("member_id")
     _ = ann.choose(basic_id, ann.hire_event_id)
-    _ = ann.add(kit, ann.hire_event_id)
+    kit = ann.enroll(birth_of("Kit", "2003-07-04")).int_at("member_id")
     _ = ann.choose(gold_id, none)
 
     elsewhere = verify(ann.report("gained_other_coverage", "2027-02-15")).int_at("id")
@@ -645,10 +670,24 @@ fn enrolled(name: Str, hired_on: Str = "2027-02-01", plan_id: Int = basic_id) ->
   employee
 }
 
+// Reports that and verifies it, with their name in capitals as their key. Returns the second reply.
+fn Employee.take_in(self, joining: Joining) -> Reply {
+  verify(@report_joining(joining), joining.name.upper_ascii())
+}
+
+// Takes them in, and adds them to the medical plan by that event, or by the hire if that came
+// later. Returns the event.
+fn Employee.enroll(self, joining: Joining) -> Reply {
+  joined = @take_in(joining)
+  event_id = if joining.on < @hired_on { @hire_event_id } else { joined.int_at("id") }
+  expect @add(joined.int_at("member_id"), event_id).status() == 201
+  joined
+}
+
 test "a birth that's verified late is charged once, by the next run" {
   with_plans(() => {
     ann = enrolled("ann")
-    birth = ann.report_joining("birth", "2027-02-15", "Kit", "2027-02-15")
+    birth = ann.report_joining(birth_of("Kit", "2027-02-15"))
     _ = ann.add(birth.int_at("member_id"), birth.int_at("id"))
     expect run_payroll("2027-02").int_at("deducted_cents") == 10_000
     _ = run_payroll("2027-03")
@@ -791,8 +830,7 @@ fn Employee.totals(self) -> List<Int> {
 test "a divorce that's reported too late for a change is still refunded" {
   with_plans(() => {
     ann = enrolled("ann")
-    cy = verify(ann.report_joining("marriage", "2010-06-01", "Cy", "1981-01-01"), "CY")
-    _ = ann.add(cy.int_at("member_id"), ann.hire_event_id)
+    cy = ann.enroll(marriage_to("Cy"))
     expect ann.get("/statement").json_at("through") == "null"
 
     skip_to("2027-05-01")
@@ -840,7 +878,7 @@ test "an employee who has reported all that they may can still be terminated" {
 fn with_full_history(scene: fn(Employee)) {
   with_plans(() => {
     ann = enrolled("ann")
-    _ = verify(ann.report_joining("marriage", "2010-06-01", "Cy", "1981-01-01"), "CY")
+    _ = ann.take_in(marriage_to("Cy"))
     expect send_sql([
       """
         insert into event (employee_id, kind, member_id, occurred_on, reported_on, status)
@@ -863,7 +901,8 @@ fn Employee.by_admin(self) -> Employee { Employee { ..self, client: admin() } }
 // `leaver` is the member whom a divorce or a death is about.
 fn Employee.report_any(self, kind: EventKind, on: Str, leaver: Int) -> Reply {
   match kind {
-    :marriage | :birth | :adoption => @report_joining(kind.name, on, "Kit", on)
+    :marriage | :birth | :adoption =>
+      @report_joining(Joining { kind: kind.name, on: on, name: "Kit", born_on: on })
     :divorce | :death => @report_leaving(kind.name, on, leaver)
     else => @report(kind.name, on)
   }
@@ -925,8 +964,7 @@ test "a rehired employee can choose a plan before the rehire is verified" {
 // change, before or after the event is verified. Returns its outcome, and their periods in the end.
 fn change_around(name: Str, kind: EventKind, action: Action, in_window: Bool, waits: Bool) -> Text {
   employee = hire(name, "2027-02-01")
-  marriage = employee.report_joining("marriage", "2010-06-01", "Cy", "1981-01-01")
-  spouse = verify(marriage, "{employee.id}S").int_at("member_id")
+  spouse = employee.take_in(marriage_to("Spouse{employee.id}")).int_at("member_id")
   _ = employee.choose(basic_id, employee.hire_event_id)
   if action is not :add_member { _ = employee.add(spouse, employee.hire_event_id) }
   if kind is :hire {
@@ -1033,7 +1071,11 @@ fn make_all_kinds_of_news(ann: Employee, bo: Employee) {
   plan = add_plan("New").int_at("id")
   prices = json.encode(prices_in_dollars(50, 0, 70, 0))
   cy = hire("cy", "2027-02-01")
-  _ = [ann.take_in_kit(), cy.choose(plan, cy.hire_event_id), cy.take_in_kit()]
+  _ = [
+    ann.enroll(adoption_of("Kit")),
+    cy.choose(plan, cy.hire_event_id),
+    cy.enroll(adoption_of("Kit")),
+  ]
   replies = [
     ann.choose(plan, ann.hire_event_id),
     admin().put("/plans/{plan}/prices/2027-03", prices),
@@ -1075,15 +1117,6 @@ test "whatever is saved at any point of a run, it's saved at once, and the next 
 
 // ## People who are in several families
 
-const kits_birthday: Str = "2005-05-05"
-
-// They adopt a child on February 1, and put them on their plan. Returns the event.
-fn Employee.take_in_kit(self, person_key: Str = "KIT") -> Reply {
-  adoption = verify(@report_joining("adoption", "2027-02-01", "Kit", kits_birthday), person_key)
-  expect @add(adoption.int_at("member_id"), adoption.int_at("id")).status() == 201
-  adoption
-}
-
 fn covering_a_child(employees: [Employee], date: Str = "2027-03-01") -> List<Text> {
   employees
     .filter(employee => employee.tier_on(date) == "employee_and_children")
@@ -1094,7 +1127,7 @@ test "a child of two employees who aren't married is covered and paid for once" 
   with_plans(() => {
     // Bo was hired later, but reports Kit first.
     (ann, bo) = (enrolled("ann"), enrolled("bo", plan_id: gold_id))
-    _ = [bo.take_in_kit(), ann.take_in_kit()]
+    _ = [bo.enroll(adoption_of("Kit")), ann.enroll(adoption_of("Kit"))]
     expect covering_a_child([ann, bo]) == ["bo"]
     _ = run_payroll("2027-02")
     expect lines_of("2027-02") == ["2027-02 deduction 10000", "2027-02 deduction 20000"]
@@ -1112,7 +1145,7 @@ test "a child who is in three families passes from each to the next, and then to
   with_plans(() => {
     plus = add_plan("Plus").int_at("id")
     parents = [enrolled("ann"), enrolled("bo", plan_id: gold_id), enrolled("cy", plan_id: plus)]
-    for parent in parents { _ = parent.take_in_kit() }
+    for parent in parents { _ = parent.enroll(adoption_of("Kit")) }
     _ = verify(parents[0].report_as_admin("termination", "2027-03-10"))
     _ = verify(parents[1].report_as_admin("termination", "2027-03-20"))
     kit = hire("kit", "2027-04-01", born_on: kits_birthday)
@@ -1131,8 +1164,8 @@ test "a child who is in three families passes from each to the next, and then to
 test "a child's death doesn't pass them to the other parent's plan" {
   with_plans(() => {
     (ann, bo) = (enrolled("ann"), enrolled("bo", plan_id: gold_id))
-    kit = ann.take_in_kit().int_at("member_id")
-    _ = bo.take_in_kit()
+    kit = ann.enroll(adoption_of("Kit")).int_at("member_id")
+    _ = bo.enroll(adoption_of("Kit"))
     death = ann.report_leaving("death", "2027-02-14", kit)
     expect covering_a_child([ann, bo], "2027-02-15") == ["ann"]
     _ = verify(death)
@@ -1149,10 +1182,9 @@ test "a child's death doesn't pass them to the other parent's plan" {
 test "a spouse's death ends their coverage even if it names their earlier marriage" {
   with_plans(() => {
     ann = enrolled("ann")
-    first = verify(ann.report_joining("marriage", "2010-06-01", "Cy", "1981-01-01"), "CY")
+    first = ann.take_in(marriage_to("Cy"))
     _ = verify(ann.report_leaving("divorce", "2015-06-01", first.int_at("member_id")))
-    second = verify(ann.report_joining("marriage", "2020-06-01", "Cy", "1981-01-01"), "CY")
-    _ = ann.add(second.int_at("member_id"), ann.hire_event_id)
+    _ = ann.enroll(marriage_to("Cy", "2020-06-01"))
 
     _ = verify(ann.report_leaving("death", "2027-02-14", first.int_at("member_id")))
     expect ann.tier_on("2027-02-14") == "employee_and_spouse"
@@ -1163,7 +1195,7 @@ test "a spouse's death ends their coverage even if it names their earlier marria
 test "coverage and charges follow a key that's corrected or removed" {
   with_plans(() => {
     (ann, bo) = (enrolled("ann"), enrolled("bo", plan_id: gold_id))
-    (anns, bos) = (ann.take_in_kit(), bo.take_in_kit("K1T"))
+    (anns, bos) = (ann.enroll(adoption_of("Kit")), bo.enroll(adoption_of("K1T")))
     expect covering_a_child([ann, bo]) == ["ann", "bo"]
     _ = run_payroll("2027-02")
 
@@ -1187,8 +1219,7 @@ test "coverage and charges follow a key that's corrected or removed" {
 test "an employee's own key can be corrected, but not to another employee's" {
   with_plans(() => {
     (ann, bo) = (enrolled("ann"), enrolled("bo", plan_id: gold_id))
-    marriage = verify(ann.report_joining("marriage", "2010-06-01", "Bo", "1980-05-05"), "ROBERT")
-    _ = ann.add(marriage.int_at("member_id"), ann.hire_event_id)
+    _ = ann.enroll(marriage_to("Robert"))
     expect ann.tier_on("2027-03-01") == "employee_and_spouse"
 
     bos_hire = "/events/{bo.hire_event_id}/verify"
@@ -1202,7 +1233,7 @@ test "an employee's own key can be corrected, but not to another employee's" {
 test "when one key is given to two strangers at once, only one gets it" {
   with_server(() => {
     births = [("ann", "2027-02-01"), ("bo", "2027-02-02")].map(
-      ((name, on)) => hire(name).report_joining("birth", on, "Kit", on)
+      ((name, on)) => hire(name).report_joining(birth_of("Kit", on))
     )
     outcomes = tasks.map_index(2, i => outcome(verify(births[i], "KIT")))
     expect outcomes.sorted() == ["200", "409 other_person"]
@@ -1257,7 +1288,7 @@ test "a spouse who was married by the day that next year was chosen joins that p
     _ = ed.choose(gold_id, none)
 
     skip_to("2027-11-20")
-    marriage = verify(ed.report_joining("marriage", "2027-11-10", "Cy", "1981-01-01"), "CY")
+    marriage = ed.take_in(marriage_to("Cy", "2027-11-10"))
     _ = ed.choose(basic_id, marriage.int_at("id"))
     _ = ed.add(marriage.int_at("member_id"), marriage.int_at("id"))
     for member in 0..2 {
@@ -1286,7 +1317,7 @@ test "whether a member can be added next year goes by what was chosen for next y
 
     skip_to("2028-01-05")
     outcomes = [ann, bo].map(parent => {
-      birth = parent.report_joining("birth", "2028-01-05", "Kit", "2028-01-05")
+      birth = parent.report_joining(birth_of("Kit", "2028-01-05"))
       outcome(parent.add(birth.int_at("member_id"), birth.int_at("id")))
     })
 
@@ -1305,13 +1336,8 @@ fn with_gus(scene: fn(Bereaved)) {
   with_plans("2027-01-01", () => {
     [gus, hal, ivy] =
       ["gus", "hal", "ivy"].map(name => enrolled(name, "2027-01-01")) else panic("there are three")
-    marriage = verify(hal.report_joining("marriage", "2010-06-01", "Gus", "1980-05-05"), "GUS")
-    hals_spouse = marriage.int_at("member_id")
-    expect hal.add(hals_spouse, hal.hire_event_id).status() == 201
-    for parent in [gus, ivy] {
-      birth = verify(parent.report_joining("birth", "2020-02-02", "Kit", "2020-02-02"), "KIT")
-      expect parent.add(birth.int_at("member_id"), parent.hire_event_id).status() == 201
-    }
+    hals_spouse = hal.enroll(marriage_to("Gus")).int_at("member_id")
+    for parent in [gus, ivy] { _ = parent.enroll(birth_of("Kit", "2020-02-02")) }
 
     skip_to("2027-06-20")
     _ = run_payroll("2027-06")
@@ -1484,7 +1510,7 @@ test "a corrected name leaves an entry, whose reason and author only administrat
     expect bo.entries() == [] and bo.client.get("{ann.path}/corrections").status() == 404
 
     // Only her own name is the one in the list of employees.
-    kit = ann.report_joining("birth", "2027-03-01", "Kit", "2027-03-01").int_at("member_id")
+    kit = ann.report_joining(birth_of("Kit", "2027-03-01")).int_at("member_id")
     expect correct_member(kit, name: "Kitt").status() == 200
     expect admin().get("/employees").json_at("items")
       == `[{"id":2,"name":"Anne"},{"id":3,"name":"bo"}]`
@@ -1542,13 +1568,6 @@ test "the database keeps every entry, and refuses a new name that has none of it
 
 // ## Correcting a birth date
 
-// Their child has been on their plan since January 1. Returns the birth.
-fn Employee.has_had_child(self, name: Str, born_on: Str) -> Reply {
-  birth = verify(@report_joining("birth", born_on, name, born_on), name.upper_ascii())
-  expect @add(birth.int_at("member_id"), @hire_event_id).status() == 201
-  birth
-}
-
 fn Employee.all_shown(self) -> List<Text> {
   ["", "/changes", "/coverage", "/statement", "/corrections"].map(rest => @get(rest).body)
 }
@@ -1556,7 +1575,8 @@ fn Employee.all_shown(self) -> List<Text> {
 test "a birth date is corrected in every family, and a name only in one" {
   with_plans("2027-01-01", () => {
     (gus, ivy) = (enrolled("gus", "2027-01-01"), enrolled("ivy", "2027-01-01"))
-    (his, hers) = (gus.has_had_child("Kit", "2001-06-10"), ivy.has_had_child("Kit", "2001-06-10"))
+    (his, hers) =
+      (gus.enroll(birth_of("Kit", "2001-06-10")), ivy.enroll(birth_of("Kit", "2001-06-10")))
 
     skip_to("2027-06-20")
     expect gus.plans_of(1) == ["2027-01-01 2027-06-09 {basic_id}"]
@@ -1585,9 +1605,7 @@ test "a birth date is corrected in every family, and a name only in one" {
 test "a birth date lapses and restores changes in every family, which are listed by id" {
   with_plans(() => {
     parents = [enrolled("ann"), enrolled("bo", plan_id: gold_id)]
-    births = parents.map(
-      parent => verify(parent.report_joining("birth", "2027-02-01", "Kit", "2027-02-01"), "KIT")
-    )
+    births = parents.map(parent => parent.take_in(birth_of("Kit", "2027-02-01")))
     for at in [1, 0, 1] {
       _ = parents[at].add(births[at].int_at("member_id"), births[at].int_at("id"))
     }
@@ -1604,9 +1622,8 @@ test "a birth date lapses and restores changes in every family, which are listed
 test "a birth date that doesn't fit one family is refused in all, by the first fault in any" {
   with_plans(() => {
     (ann, bo) = (enrolled("ann"), enrolled("bo", plan_id: gold_id))
-    kit = verify(ann.report_joining("birth", kits_birthday, "Kit", kits_birthday), "KIT")
-      .int_at("member_id")
-    _ = [ann.report_leaving("death", "2027-01-20", kit), bo.take_in_kit()]
+    kit = ann.take_in(birth_of("Kit", kits_birthday)).int_at("member_id")
+    _ = [ann.report_leaving("death", "2027-01-20", kit), bo.enroll(adoption_of("Kit"))]
     before = ann.all_shown() + bo.all_shown()
     expect outcome(correct_member(kit, "Kitt", "2027-01-21")) == "409 not_joined"
     expect outcome(correct_member(kit, "Kitt", "2027-02-02")) == "400 wrong_birth_date"
@@ -1622,8 +1639,7 @@ test "a birth date that doesn't fit one family is refused in all, by the first f
 test "a member with no key has their birth date corrected by itself" {
   with_server(() => {
     ann = hire("ann")
-    twins =
-      ["Kit", "Kat"].map(name => ann.report_joining("birth", "2027-02-01", name, "2027-02-01"))
+    twins = ["Kit", "Kat"].map(name => ann.report_joining(birth_of(name, "2027-02-01")))
     _ = correct_member(twins[0].int_at("member_id"), born_on: "2027-02-02")
     expect ann.entries() == ["occurred_on 2027-02-01 2027-02-02", "born_on 2027-02-01 2027-02-02"]
     expect ann.get("").text_at("members.2.born_on") == "2027-02-01"
@@ -1632,7 +1648,7 @@ test "a member with no key has their birth date corrected by itself" {
 
 test "the database refuses a new date that has no entry of its own, and a second birth date" {
   with_server(() => {
-    kit = verify(hire("ann").report_joining("birth", "2027-02-01", "Kit", "2027-02-01"), "KIT")
+    kit = hire("ann").take_in(birth_of("Kit", "2027-02-01"))
     for on in ["2027-02-02", "2027-02-01"] {
       expect correct_member(kit.int_at("member_id"), born_on: on).status() == 200
     }
@@ -1662,8 +1678,7 @@ test "a birth that's corrected after its deadline keeps the baby covered" {
     ann = enrolled("ann", "2027-01-01")
 
     skip_to("2027-03-20")
-    birth = verify(ann.report_joining("birth", "2027-03-11", "Kit", "2027-03-11"), "KIT")
-    _ = ann.add(birth.int_at("member_id"), birth.int_at("id"))
+    birth = ann.enroll(birth_of("Kit", "2027-03-11"))
     expect run_payroll("2027-03").int_at("deducted_cents") == 16_774
 
     skip_to("2027-05-20")
@@ -1711,7 +1726,7 @@ test "the deadline for a new change goes by the corrected date" {
     cy = enrolled("cy", "2027-01-01")
 
     skip_to("2027-06-05")
-    marriage = verify(cy.report_joining("marriage", "2027-05-01", "Al", "1981-01-01"), "AL")
+    marriage = cy.take_in(marriage_to("Al", "2027-05-01"))
     (id, spouse) = (marriage.int_at("id"), marriage.int_at("member_id"))
     expect outcome(cy.add(spouse, id)) == "409 not_timely"
 
@@ -1741,9 +1756,9 @@ test "a correction that's refused changes nothing, and adds no entry" {
     ed = enrolled("ed", "2027-01-01")
 
     skip_to("2027-06-01")
-    first = verify(ed.report_joining("marriage", "2020-01-01", "Al", "1981-01-01"), "AL")
+    first = ed.take_in(marriage_to("Al", "2020-01-01"))
     divorce = verify(ed.report_leaving("divorce", "2027-03-01", first.int_at("member_id")))
-    second = verify(ed.report_joining("marriage", "2027-04-01", "Bea", "1982-01-01"), "BEA")
+    second = ed.take_in(marriage_to("Bea", "2027-04-01"))
     before = ed.all_shown()
 
     expect outcome(correct_event(divorce.int_at("id"), "2027-04-01")) == "409 two_spouses"
@@ -1759,9 +1774,9 @@ test "a correction that's refused changes nothing, and adds no entry" {
 test "a correction can't list one person twice in a family" {
   with_plans(() => {
     ann = enrolled("ann")
-    marriage = verify(ann.report_joining("marriage", "2026-06-01", "Kit", kits_birthday), "KIT")
+    marriage = ann.take_in(Joining { ..marriage_to("Kit", "2026-06-01"), born_on: kits_birthday })
     _ = verify(ann.report_leaving("divorce", "2027-01-31", marriage.int_at("member_id")))
-    expect outcome(correct_event(ann.take_in_kit().int_at("id"), "2027-01-31"))
+    expect outcome(correct_event(ann.enroll(adoption_of("Kit")).int_at("id"), "2027-01-31"))
       == "409 listed_twice"
   })
 }
@@ -1769,7 +1784,7 @@ test "a correction can't list one person twice in a family" {
 test "a corrected death adjusts the charges of the family that takes the survivor" {
   with_plans("2027-01-01", () => {
     (hal, jo) = (enrolled("hal", "2027-01-01"), enrolled("jo", "2027-01-01"))
-    for parent in [hal, jo] { _ = parent.has_had_child("Lee", "2020-02-02") }
+    for parent in [hal, jo] { _ = parent.enroll(birth_of("Lee", "2020-02-02")) }
 
     skip_to("2027-06-25")
     _ = run_payroll("2027-06")
@@ -1790,8 +1805,7 @@ test "a change that was made before its event's corrected date still counts" {
     di = enrolled("di", "2027-01-01")
 
     skip_to("2027-07-01")
-    marriage = verify(di.report_joining("marriage", "2027-07-01", "Al", "1981-01-01"), "AL")
-    _ = di.add(marriage.int_at("member_id"), marriage.int_at("id"))
+    marriage = di.enroll(marriage_to("Al", "2027-07-01"))
 
     skip_to("2027-08-10")
     expect correct_event(marriage.int_at("id"), "2027-07-04").body == nothing_lapsed
@@ -1819,8 +1833,7 @@ test "an event that's pending or rejected can be corrected, and stays so" {
 test "no correction made while an event is rejected leaves a divorced spouse covered" {
   with_plans(() => {
     ann = enrolled("ann")
-    marriage = verify(ann.report_joining("marriage", "2010-06-01", "Cy", "1981-01-01"), "CY")
-    _ = ann.add(marriage.int_at("member_id"), ann.hire_event_id)
+    marriage = ann.enroll(marriage_to("Cy"))
     divorce = verify(ann.report_leaving("divorce", "2027-02-10", marriage.int_at("member_id")))
     (doubted, key): (Reply, Text?) = if each(true, false) {
       (copy marriage, "CY")
@@ -1870,7 +1883,7 @@ test "what was saved before there were corrections can be corrected" {
 test "when two birth dates are given at once by two families, both end with the same one" {
   with_plans(() => {
     (ann, bo) = (enrolled("ann"), enrolled("bo", plan_id: gold_id))
-    kits = [ann, bo].map(parent => parent.take_in_kit().int_at("member_id"))
+    kits = [ann, bo].map(parent => parent.enroll(adoption_of("Kit")).int_at("member_id"))
     dates = ["2005-05-06", "2005-05-07"]
     expect tasks.map_index(2, i => correct_member(kits[i], born_on: dates[i]).status())
       == [200, 200]
@@ -1887,8 +1900,8 @@ test "when two birth dates are given at once by two families, both end with the 
 test "a member who gets their key as its birth date is corrected is corrected too, or refused" {
   with_plans(() => {
     (ann, bo) = (enrolled("ann"), enrolled("bo", plan_id: gold_id))
-    kit = ann.take_in_kit().int_at("member_id")
-    adoption = bo.report_joining("adoption", "2027-02-01", "Kit", kits_birthday)
+    kit = ann.enroll(adoption_of("Kit")).int_at("member_id")
+    adoption = bo.report_joining(adoption_of("Kit"))
     (verified, corrected) = tasks.all(
       () => outcome(verify(adoption, "KIT")),
       () => outcome(correct_member(kit, born_on: "2005-05-06")),
@@ -1916,10 +1929,10 @@ test "a change that's made as a correction makes it late is refused, or listed a
 test "of two corrections at once that together would overlap two marriages, one is refused" {
   with_server(() => {
     ann = hire("ann")
-    first = verify(ann.report_joining("marriage", "2010-06-01", "Cy", "1981-01-01"), "CY")
+    first = ann.take_in(marriage_to("Cy"))
     events = [
       verify(ann.report_leaving("divorce", "2020-01-01", first.int_at("member_id"))),
-      verify(ann.report_joining("marriage", "2022-01-01", "Di", "1982-01-01"), "DI"),
+      ann.take_in(marriage_to("Di", "2022-01-01")),
     ]
 
     outcomes = tasks.map_index(2, i => outcome(correct_event(events[i].int_at("id"), "2021-01-01")))
@@ -1951,19 +1964,11 @@ fn ended_by_change(through: Str, reason: Str, made: Reply) -> Text {
   "{through} {json.object().put("reason", reason).put("change_id", made.int_at("id")).finish()}"
 }
 
-// Their spouse has been on their medical plan since January 1. Returns the spouse's id.
-fn Employee.has_had_spouse(self, name: Str) -> Int {
-  marriage = @report_joining("marriage", "2010-06-01", name, "1980-05-05")
-  id = verify(marriage, name.upper_ascii()).int_at("member_id")
-  expect @add(id, @hire_event_id).status() == 201
-  id
-}
-
 test "a period is ended by a divorce once that's verified, or by the age limit ahead of time" {
   with_plans("2027-01-01", () => {
     ann = enrolled("ann", "2027-01-01")
-    spouse = ann.has_had_spouse("sam")
-    _ = ann.has_had_child("kit", "2001-06-10")
+    spouse = ann.enroll(marriage_to("Sam")).int_at("member_id")
+    _ = ann.enroll(birth_of("Kit", "2001-06-10"))
 
     skip_to("2027-03-15")
     divorce = ann.report_leaving("divorce", "2027-03-15", spouse)
@@ -1980,7 +1985,7 @@ test "a period is ended by a divorce once that's verified, or by the age limit a
 test "a period of each kind is ended by a termination, for everyone on it" {
   with_plans("2027-01-01", () => {
     bo = enrolled("bo", "2027-01-01")
-    spouse = bo.has_had_spouse("sam")
+    spouse = bo.enroll(marriage_to("Sam")).int_at("member_id")
     _ = bo.choose(dental_id, bo.hire_event_id, "dental")
     _ = bo.add(spouse, bo.hire_event_id, "dental")
 
@@ -1996,7 +2001,7 @@ test "a period of each kind is ended by a termination, for everyone on it" {
 test "a period is ended by the employee's death before a termination, until that's rejected" {
   with_plans("2027-01-01", () => {
     di = enrolled("di", "2027-01-01")
-    _ = di.has_had_spouse("sam")
+    _ = di.enroll(marriage_to("Sam"))
 
     skip_to("2027-05-10")
     termination = verify(di.report_as_admin("termination", "2027-05-10"))
@@ -2015,7 +2020,7 @@ test "a period is ended by the employee's death before a termination, until that
 test "a period is ended by a divorce before a termination, and a same-day rehire leaves that" {
   with_plans("2027-01-01", () => {
     hal = enrolled("hal", "2027-01-01")
-    spouse = hal.has_had_spouse("sam")
+    spouse = hal.enroll(marriage_to("Sam")).int_at("member_id")
 
     skip_to("2027-08-31")
     termination = verify(hal.report_as_admin("termination", "2027-08-31"))
@@ -2032,8 +2037,8 @@ test "a period is ended by a divorce before a termination, and a same-day rehire
 test "a period is ended by a drop before a later choice of plan" {
   with_plans("2027-01-01", () => {
     cy = enrolled("cy", "2027-01-01")
-    spouse = cy.has_had_spouse("sam")
-    _ = cy.has_had_child("kit", "2020-02-01")
+    spouse = cy.enroll(marriage_to("Sam")).int_at("member_id")
+    _ = cy.enroll(birth_of("Kit", "2020-02-01"))
 
     skip_to("2027-11-10")
     dropped = cy.drop(spouse, none)
@@ -2047,7 +2052,7 @@ test "a period is ended by a drop before a later choice of plan" {
 test "a period is ended by a waiver until that's undone for the member" {
   with_plans("2027-01-01", () => {
     gus = enrolled("gus", "2027-01-01")
-    spouse = gus.has_had_spouse("sam")
+    spouse = gus.enroll(marriage_to("Sam")).int_at("member_id")
 
     skip_to("2027-11-10")
     waived = gus.waive(none)
@@ -2081,7 +2086,7 @@ test "a period is ended by a change and not its event, and only while the change
 test "a period is ended by the age limit before a drop, until the birth date is corrected" {
   with_plans("2027-01-01", () => {
     fay = enrolled("fay", "2027-01-01")
-    kit = fay.has_had_child("kit", "2001-09-01").int_at("member_id")
+    kit = fay.enroll(birth_of("Kit", "2001-09-01")).int_at("member_id")
 
     skip_to("2027-09-01")
     dropped = fay.drop(kit, verify(fay.report("gained_other_coverage", "2027-09-01")).int_at("id"))
@@ -2114,7 +2119,7 @@ test "a period is ended by nothing that's named if only another family reported 
 test "a period is ended by nothing that's named if another family's plan takes the member" {
   with_plans("2027-01-01", () => {
     ann = enrolled("ann", "2027-01-01")
-    _ = ann.has_had_spouse("sam")
+    _ = ann.enroll(marriage_to("Sam"))
 
     skip_to("2027-04-01")
     _ = enrolled("sam", "2027-04-01", gold_id)
@@ -2177,7 +2182,7 @@ test "a termination may cut a job short, or end one whose hire is pending" {
 test "a waiver drops a spouse who is added afterwards for an earlier day" {
   with_plans("2027-01-07", last_run: "2027-01", () => {
     mo = enrolled("mo", "2026-12-13")
-    marriage = verify(mo.report_joining("marriage", "2026-12-16", "Al", "1981-01-01"), "AL")
+    marriage = mo.take_in(marriage_to("Al", "2026-12-16"))
     gain = verify(mo.report("gained_other_coverage", "2026-12-20")).int_at("id")
     loss = verify(mo.report("lost_other_coverage", "2026-12-28")).int_at("id")
     waived = mo.waive(gain)
@@ -2203,8 +2208,7 @@ test "a waiver for next year drops a spouse who is added before then, unless it'
     waived = ann.waive(none)
 
     move_clock(day)
-    marriage = verify(ann.report_joining("marriage", "2027-01-07", "Al", "1981-01-01"), "AL")
-    _ = ann.add(marriage.int_at("member_id"), marriage.int_at("id"))
+    marriage = ann.enroll(marriage_to("Al", "2027-01-07"))
     for member in 0..2 {
       expect ann.endings(member) == [ended_by_change("2027-01-31", "waive", waived)]
     }
@@ -2225,11 +2229,6 @@ test "a waiver for next year drops a spouse who is added before then, unless it'
 
 // ## A death and the joinings in other families
 
-// Returns the marriage.
-fn Employee.marry(self, person_key: Str, on: Str = "2010-06-01") -> Reply {
-  verify(@report_joining("marriage", on, "Spouse", "1980-05-05"), person_key)
-}
-
 fn Employee.report_death(self, joining: Reply, on: Str) -> Reply {
   @report_leaving("death", on, joining.int_at("member_id"))
 }
@@ -2243,7 +2242,7 @@ fn Employee.is_blamed_by(self, reply: Reply) -> Bool {
 test "no correction puts another family's report of a death before a hire" {
   with_plans("2027-01-07", last_run: "2027-01", () => {
     (gus, hal) = (enrolled("gus", "2026-12-18"), hire("hal", "2020-01-01"))
-    death = verify(hal.report_death(hal.marry("GUS"), "2027-01-05")).int_at("id")
+    death = verify(hal.report_death(hal.take_in(marriage_to("Gus")), "2027-01-05")).int_at("id")
     expect gus.is_blamed_by(correct_event(death, "2026-01-05"))
     expect hal.is_blamed_by(correct_event(gus.hire_event_id, "2027-01-06"))
     expect gus.owed() == 6129 and gus.entries() + hal.entries() == []
@@ -2254,7 +2253,7 @@ test "no correction puts another family's report of a death before a hire" {
 test "a death before another family's hire can be reported, and not verified" {
   with_plans("2027-01-07", last_run: "2027-01", () => {
     (gus, hal) = (enrolled("gus", "2026-12-18"), hire("hal", "2020-01-01"))
-    death = hal.report_death(hal.marry("GUS"), "2026-01-05")
+    death = hal.report_death(hal.take_in(marriage_to("Gus")), "2026-01-05")
     expect outcome(death) == "201" and gus.is_blamed_by(verify(death))
     expect hal.get("").text_at("events.2.status") == "pending" and gus.owed() == 14_516
   })
@@ -2263,11 +2262,11 @@ test "a death before another family's hire can be reported, and not verified" {
 test "nobody is hired, joins or is given a key after that person's verified death" {
   with_plans("2027-01-07", () => {
     (hal, ivy) = (hire("hal", "2020-01-01"), hire("ivy", "2026-12-18"))
-    marriage = hal.marry("GUS")
+    marriage = hal.take_in(marriage_to("Gus"))
     _ = verify(hal.report_death(marriage, "2026-01-05"))
     expect hal.is_blamed_by(add_employee("Gus", "2026-01-06", "GUS"))
-    expect hal.is_blamed_by(ivy.marry("GUS", "2026-01-06"))
-    expect hal.is_blamed_by(hal.marry("GUS", "2026-01-06"))
+    expect hal.is_blamed_by(ivy.take_in(marriage_to("Gus", "2026-01-06")))
+    expect hal.is_blamed_by(hal.take_in(marriage_to("Gus", "2026-01-06")))
     ivys_hire = "/events/{ivy.hire_event_id}/verify"
     expect hal.is_blamed_by(admin().post(ivys_hire, `{"person_key":"GUS"}`))
 
@@ -2281,9 +2280,7 @@ test "nobody is hired, joins or is given a key after that person's verified deat
 test "a birth date isn't corrected to after the death that another family reported" {
   with_plans("2027-01-07", () => {
     (ida, jo) = (hire("ida"), hire("jo"))
-    births = [ida, jo].map(
-      parent => verify(parent.report_joining("birth", "2015-01-01", "Kit", "2015-01-01"), "KIT")
-    )
+    births = [ida, jo].map(parent => parent.take_in(birth_of("Kit", "2015-01-01")))
     _ = verify(ida.report_death(births[0], "2020-01-01"))
     expect ida.is_blamed_by(correct_event(births[1].int_at("id"), "2020-01-02"))
     expect jo.is_blamed_by(correct_member(births[0].int_at("member_id"), born_on: "2020-01-02"))
@@ -2293,7 +2290,7 @@ test "a birth date isn't corrected to after the death that another family report
 test "a death that's on record before a hire stops only what moves or verifies one of them" {
   with_plans("2027-01-07", last_run: "2027-01", () => {
     (gus, hal, ivy) = (enrolled("gus", "2026-12-18"), hire("hal"), hire("ivy"))
-    marriage = hal.marry("GUS")
+    marriage = hal.take_in(marriage_to("Gus"))
     death = hal.report_death(marriage, "2026-01-05")
     id = death.int_at("id")
     expect send_sql(["update event set status = 'verified' where id = {id}"]) == "saved"
@@ -2310,7 +2307,7 @@ test "a death that's on record before a hire stops only what moves or verifies o
       verify(marriage, "GUS"),
       verify(gus.report("lost_other_coverage", "2027-01-01")),
       verify(gus.report_as_admin("termination", "2027-01-31")),
-      ivy.marry("GUS", "2026-01-05"),
+      ivy.take_in(marriage_to("Gus", "2026-01-05")),
       correct_event(id, "2027-01-05"),
     ]
 
@@ -2322,7 +2319,7 @@ test "a death that's on record before a hire stops only what moves or verifies o
 test "when a death is verified as that person is hired for a later day, one is refused" {
   with_plans("2027-01-07", () => {
     hal = hire("hal")
-    death = hal.report_death(hal.marry("GUS"), "2026-01-05")
+    death = hal.report_death(hal.take_in(marriage_to("Gus")), "2026-01-05")
     outcomes = tasks.all(
       () => outcome(verify(death)),
       () => outcome(add_employee("Gus", "2026-12-18", "GUS")),
@@ -2337,9 +2334,7 @@ test "when a death is verified as that person is hired for a later day, one is r
 test "a child can't be added after their death, whichever family reported it" {
   with_plans("2027-01-07", () => {
     parents = ["ida", "jo"].map(name => enrolled(name, "2026-12-18"))
-    births = parents.map(parent => {
-      verify(parent.report_joining("birth", "2015-01-01", "Kit", "2015-01-01"), "KIT")
-    })
+    births = parents.map(parent => { parent.take_in(birth_of("Kit", "2015-01-01")) })
 
     death = verify(parents[0].report_death(births[0], "2020-01-01"))
     for at, parent in parents {
@@ -2357,14 +2352,14 @@ test "a child can't be added after their death, whichever family reported it" {
 test "a death that names an earlier marriage ends the later one too" {
   with_plans("2027-01-07", () => {
     kim = enrolled("kim", "2026-12-18")
-    first = kim.marry("SAM")
+    first = kim.take_in(marriage_to("Sam"))
     _ = verify(kim.report_leaving("divorce", "2012-06-01", first.int_at("member_id")))
-    second = kim.marry("SAM", "2014-06-01")
+    second = kim.take_in(marriage_to("Sam", "2014-06-01"))
     death = verify(kim.report_death(first, "2020-01-01"))
 
     expect outcome(kim.add(second.int_at("member_id"), kim.hire_event_id)) == "409 not_eligible"
-    expect outcome(kim.marry("AL", "2020-01-01")) == "409 two_spouses"
-    expect outcome(kim.marry("AL", "2027-01-07")) == "200"
+    expect outcome(kim.take_in(marriage_to("Al", "2020-01-01"))) == "409 two_spouses"
+    expect outcome(kim.take_in(marriage_to("Al", "2027-01-07"))) == "200"
     expect outcome(reject(death)) == "409 two_spouses"
   })
 }
@@ -2372,12 +2367,12 @@ test "a death that names an earlier marriage ends the later one too" {
 test "a death ends a marriage only in the family that records it" {
   with_plans("2027-01-07", () => {
     (gus, hal) = (hire("gus", "2015-01-01"), hire("hal", "2015-01-01"))
-    marriage = hal.marry("GUS")
+    marriage = hal.take_in(marriage_to("Gus"))
     _ = verify(gus.by_admin().report_leaving("death", "2020-01-01", gus.member_id))
-    expect outcome(hal.marry("AL", "2027-01-07")) == "409 two_spouses"
+    expect outcome(hal.take_in(marriage_to("Al", "2027-01-07"))) == "409 two_spouses"
 
     _ = verify(hal.report_death(marriage, "2020-01-01"))
-    expect outcome(hal.marry("AL", "2027-01-07")) == "200"
+    expect outcome(hal.take_in(marriage_to("Al", "2027-01-07"))) == "200"
   })
 }
 
@@ -2567,7 +2562,13 @@ fn Trial.take_in(edit self, who: Staff, person: Person, kind: Kind, days_ago: In
     "adoption"
   }
 
-  reported = employee.report_joining(how, "{date_of(on)}", person.name, "{date_of(born)}")
+  reported = employee.report_joining(Joining {
+    kind: how,
+    on: "{date_of(on)}",
+    name: person.name,
+    born_on: "{date_of(born)}",
+  })
+
   (news_id, id) = (@note(reported, :joins, on), reported.int_at("member_id"))
   @model.entries.push(Entry {
     id,
@@ -2994,7 +2995,7 @@ test "everything that saves a date or a month takes only the years 1900 to 2199"
       add_employee("Bo", on, "BO", born_on: on),
       add_window(on, on, "{year}-02-01"),
       ann.report_as_admin("hire", on),
-      ann.report_joining("adoption", "2027-03-01", "Kit", on),
+      ann.report_joining(adoption_of("Kit", "2027-03-01", on)),
       correct_event(ann.hire_event_id, on),
       correct_member(ann.member_id, born_on: on),
       run_payroll("{year}-01"),
@@ -3013,7 +3014,7 @@ test "everything that saves a date or a month takes only the years 1900 to 2199"
 
 fn set_up_employee(name: Str) -> Customer {
   employee = hire(name, "2027-02-01")
-  birth = employee.report_joining("birth", "2027-02-15", "{name} junior", "2027-02-15")
+  birth = employee.report_joining(birth_of("{name} junior", "2027-02-15"))
   _ = verify(birth, "{name.upper_ascii()}JR")
   _ = employee.choose(basic_id, employee.hire_event_id)
   _ = employee.add(birth.int_at("member_id"), birth.int_at("id"))
@@ -3023,7 +3024,7 @@ fn set_up_employee(name: Str) -> Customer {
 
   for kind in ["gained", "lost"] { _ = employee.report("{kind}_other_coverage", "2027-02-20") }
   _ = employee.report_as_admin("termination", "2027-12-31")
-  marriage = employee.report_joining("marriage", "2010-06-01", "{name}'s spouse", "1981-01-01")
+  marriage = employee.report_joining(marriage_to("{name}'s spouse"))
   for kind in ["divorce", "death"] {
     _ = employee.report_leaving(kind, "2027-02-20", marriage.int_at("member_id"))
   }
@@ -3086,8 +3087,8 @@ test "no reply depends on the text of a key" {
   two_worlds.run(play, except: ["POST /employees", "POST /events/:id/verify"], worlds => {
     (ann, bo) = (enrolled("ann"), enrolled("bo", plan_id: gold_id))
     hal = sign_in("hal", admin().post("/admins", `{"name":"Hal"}`).int_at("id"))
-    adoptions = [ann.take_in_kit(), bo.take_in_kit()]
-    stranger = ann.report_joining("birth", "2027-02-01", "Lee", "2027-02-01")
+    adoptions = [ann.enroll(adoption_of("Kit")), bo.enroll(adoption_of("Kit"))]
+    stranger = ann.report_joining(birth_of("Lee", "2027-02-01"))
 
     // The keys differ in length and in order.
     _ = worlds.secretly_either(
@@ -3127,7 +3128,7 @@ test "a key isn't in a refusal or in the log" {
       add_employee("Cy", "2027-03-01", "{key}-"),
       admin()
         .post("/events/{bo.hire_event_id}/verify", json.object().put("person_key", key).finish()),
-      verify(bo.report_joining("birth", "2027-03-01", "Kit", "2027-03-01"), key),
+      verify(bo.report_joining(birth_of("Kit", "2027-03-01")), key),
     ]
 
     expect refusals.map(reply => reply.status()) == [409, 400, 409, 409]
@@ -3139,7 +3140,7 @@ test "a key isn't in a refusal or in the log" {
 test "a shared child shows when the first family covers them, even ahead of time" {
   with_plans(() => {
     (ann, bo) = (enrolled("ann"), enrolled("bo", plan_id: gold_id))
-    _ = [bo.take_in_kit(), ann.take_in_kit()]
+    _ = [bo.enroll(adoption_of("Kit")), ann.enroll(adoption_of("Kit"))]
     _ = verify(bo.report_as_admin("termination", "2027-06-30"))
     expect spans(ann.get("/coverage"), "periods", "tier") == [
       "2027-02-01 2027-06-30 employee_only",
@@ -3170,10 +3171,9 @@ test "a shared child shows nothing more about the first family" {
   set_time_limit(10m)
   two_worlds.run(play, worlds => {
     (ann, bo) = (enrolled("ann"), enrolled("bo", plan_id: gold_id))
-    kit = bo.take_in_kit().int_at("member_id")
-    _ = ann.take_in_kit()
-    spouse = verify(bo.report_joining("marriage", "2010-06-01", "Di", "1981-01-01"), "DI")
-      .int_at("member_id")
+    kit = bo.enroll(adoption_of("Kit")).int_at("member_id")
+    _ = ann.enroll(adoption_of("Kit"))
+    spouse = bo.take_in(marriage_to("Di")).int_at("member_id")
     _ = worlds.secretly_either(
       owner: bo.client,
       outsiders: [ann.client],
@@ -3190,8 +3190,8 @@ test "the family that comes first can't tell whether another covers their child"
   set_time_limit(10m)
   two_worlds.run(play, worlds => {
     (ann, bo) = (enrolled("ann"), enrolled("bo", plan_id: gold_id))
-    _ = ann.take_in_kit()
-    kit = bo.take_in_kit().int_at("member_id")
+    _ = ann.enroll(adoption_of("Kit"))
+    kit = bo.enroll(adoption_of("Kit")).int_at("member_id")
     _ = worlds.secretly_either(
       owner: bo.client,
       outsiders: [ann.client],
@@ -3209,9 +3209,9 @@ test "a period's end doesn't show whether the first family took a child or repor
   set_time_limit(10m)
   two_worlds.run(play, worlds => {
     (ann, bo) = (enrolled("ann"), enrolled("bo", plan_id: gold_id))
-    adoption = verify(bo.report_joining("adoption", "2027-02-01", "Kit", kits_birthday), "KIT")
+    adoption = bo.take_in(adoption_of("Kit"))
     kit = adoption.int_at("member_id")
-    _ = ann.take_in_kit()
+    _ = ann.enroll(adoption_of("Kit"))
     death = bo.report_leaving("death", "2027-02-19", kit)
     loss = bo.report("lost_other_coverage", "2027-02-20")
     _ = bo.add(kit, loss.int_at("id"))
@@ -3232,8 +3232,8 @@ test "a correction shows another family the birth date, and not its route, its r
   set_time_limit(10m)
   two_worlds.run(play, worlds => {
     (ann, bo) = (enrolled("ann"), enrolled("bo", plan_id: gold_id))
-    birth = verify(ann.report_joining("birth", kits_birthday, "Kit", kits_birthday), "KIT")
-    _ = bo.take_in_kit()
+    birth = ann.take_in(birth_of("Kit", kits_birthday))
+    _ = bo.enroll(adoption_of("Kit"))
     by_event = `{"occurred_on":"2005-05-06","reason":"Ann's papers"}`
     _ = worlds.secretly_either(
       owner: admin(),
