@@ -1359,10 +1359,6 @@ fn Bereaved.histories(self) -> List<Text> {
   [@gus, @hal, @ivy].map(employee => employee.get("/coverage").body)
 }
 
-fn Bereaved.pending(self) -> List<Text> {
-  [@gus, @hal, @ivy].map(employee => employee.get("/statement").json_at("pending_adjustments"))
-}
-
 test "an employee's death ends their plan and moves their child, whichever family reports it" {
   with_gus(all => {
     before = all.histories()
@@ -1376,17 +1372,16 @@ test "an employee's death ends their plan and moves their child, whichever famil
 
     expect all.ivy.plans_of(1) == ["2027-06-11 2046-02-01 {basic_id}"]
     expect spans(all.hal.get("/coverage"), "periods", "tier") == ["2027-01-01 null employee_only"]
-    expect all.pending() == [
-      `[{"month":"2027-06","kind":"medical","cents":-13333}]`,
-      "[]",
-      `[{"month":"2027-06","kind":"medical","cents":6667}]`,
-    ]
+    expect all.gus.pending_adjustments() == ["2027-06 medical -13333"]
+    expect all.hal.pending_adjustments() == []
+    expect all.ivy.pending_adjustments() == ["2027-06 medical 6667"]
 
     skip_to("2027-11-10")
     expect outcome(all.gus.by_admin().choose(gold_id, none)) == "409 not_employed"
 
     _ = reject(death)
-    expect all.histories() == before and all.pending() == ["[]", "[]", "[]"]
+    expect all.histories() == before
+    for employee in [all.gus, all.hal, all.ivy] { expect employee.pending_adjustments() == [] }
     expect outcome(all.gus.choose(gold_id, none)) == "201"
   })
 }
@@ -1668,9 +1663,9 @@ fn correct_event(id: Int, occurred_on: Str) -> Reply {
   admin().post("/events/{id}/correct", body.finish())
 }
 
-fn Employee.pending(self) -> List<Text> {
-  json.decode<List<Amount>>(@get("/statement").json_at("pending_adjustments"))
-    .map(amount => "{amount.month} {amount.cents}")
+fn Employee.pending_adjustments(self) -> List<Text> {
+  json.decode_strict<List<Amount>>(@get("/statement").json_at("pending_adjustments"))
+    .map(amount => "{amount.month} {amount.kind.name} {amount.cents}")
 }
 
 test "a birth that's corrected after its deadline keeps the baby covered" {
@@ -1690,7 +1685,7 @@ test "a birth that's corrected after its deadline keeps the baby covered" {
     expect ann.get("").json_at("events.1") == birth.body.replace("2027-03-11", "2027-03-10")
     expect ann.get("").text_at("members.1.born_on") == "2027-03-10"
     expect ann.plans_of(1) == ["2027-03-10 2053-03-09 {basic_id}"]
-    expect ann.pending() == ["2027-03 323"]
+    expect ann.pending_adjustments() == ["2027-03 medical 323"]
 
     _ = run_payroll("2027-04")
     expect lines_of("2027-04") == ["2027-03 adjustment 323", "2027-04 deduction 20000"]
@@ -1705,18 +1700,20 @@ test "a change follows a corrected hire, lapses once it's late, and counts again
 
     skip_to("2027-06-10")
     expect correct_event(bo.hire_event_id, "2027-04-08").body == nothing_lapsed
-    expect bo.plans_of() == ["2027-04-08 null {basic_id}"] and bo.pending() == ["2027-04 -2333"]
+    expect bo.plans_of() == ["2027-04-08 null {basic_id}"]
+      and bo.pending_adjustments() == ["2027-04 medical -2333"]
 
     expect correct_event(bo.hire_event_id, "2027-03-26").body == nothing_lapsed
-    expect bo.plans_of() == ["2027-03-26 null {basic_id}"] and bo.pending() == ["2027-03 1935"]
+    expect bo.plans_of() == ["2027-03-26 null {basic_id}"]
+      and bo.pending_adjustments() == ["2027-03 medical 1935"]
 
     expect correct_event(bo.hire_event_id, "2027-03-25").body == `{"lapsed":[1],"restored":[]}`
     expect bo.get("/changes").json_at("changes.0.lapsed") == "true"
-    expect bo.plans_of() == [] and bo.pending() == ["2027-04 -10000"]
+    expect bo.plans_of() == [] and bo.pending_adjustments() == ["2027-04 medical -10000"]
 
     expect correct_event(bo.hire_event_id, "2027-04-01").body == `{"lapsed":[],"restored":[1]}`
     expect bo.get("/changes").json_at("changes.0") == chosen.body
-    expect bo.plans_of() == ["2027-04-01 null {basic_id}"] and bo.pending() == []
+    expect bo.plans_of() == ["2027-04-01 null {basic_id}"] and bo.pending_adjustments() == []
     expect bo.entries().size == 4
   })
 }
@@ -1795,7 +1792,8 @@ test "a corrected death adjusts the charges of the family that takes the survivo
     expect correct_event(death.int_at("id"), "2027-06-20").body == nothing_lapsed
     expect hal.plans_of() == ["2027-01-01 2027-06-20 {basic_id}"]
     expect jo.plans_of(1) == ["2027-06-21 2046-02-01 {basic_id}"]
-    expect hal.pending() == ["2027-06 -6667"] and jo.pending() == ["2027-06 3333"]
+    expect hal.pending_adjustments() == ["2027-06 medical -6667"]
+      and jo.pending_adjustments() == ["2027-06 medical 3333"]
     expect jo.entries() == []
   })
 }
@@ -2229,10 +2227,6 @@ test "a waiver for next year drops a spouse who is added before then, unless it'
 
 // ## A death and the joinings in other families
 
-fn Employee.report_death(self, joining: Reply, on: Str) -> Reply {
-  @report_leaving("death", on, joining.int_at("member_id"))
-}
-
 // Whether that's refused for a date, and sends the administrator to this employee's family alone.
 fn Employee.is_blamed_by(self, reply: Reply) -> Bool {
   outcome(reply) == "409 not_joined"
@@ -2242,7 +2236,9 @@ fn Employee.is_blamed_by(self, reply: Reply) -> Bool {
 test "no correction puts another family's report of a death before a hire" {
   with_plans("2027-01-07", last_run: "2027-01", () => {
     (gus, hal) = (enrolled("gus", "2026-12-18"), hire("hal", "2020-01-01"))
-    death = verify(hal.report_death(hal.take_in(marriage_to("Gus")), "2027-01-05")).int_at("id")
+    marriage = hal.take_in(marriage_to("Gus"))
+    death =
+      verify(hal.report_leaving("death", "2027-01-05", marriage.int_at("member_id"))).int_at("id")
     expect gus.is_blamed_by(correct_event(death, "2026-01-05"))
     expect hal.is_blamed_by(correct_event(gus.hire_event_id, "2027-01-06"))
     expect gus.owed() == 6129 and gus.entries() + hal.entries() == []
@@ -2253,7 +2249,8 @@ test "no correction puts another family's report of a death before a hire" {
 test "a death before another family's hire can be reported, and not verified" {
   with_plans("2027-01-07", last_run: "2027-01", () => {
     (gus, hal) = (enrolled("gus", "2026-12-18"), hire("hal", "2020-01-01"))
-    death = hal.report_death(hal.take_in(marriage_to("Gus")), "2026-01-05")
+    marriage = hal.take_in(marriage_to("Gus"))
+    death = hal.report_leaving("death", "2026-01-05", marriage.int_at("member_id"))
     expect outcome(death) == "201" and gus.is_blamed_by(verify(death))
     expect hal.get("").text_at("events.2.status") == "pending" and gus.owed() == 14_516
   })
@@ -2263,7 +2260,7 @@ test "nobody is hired, joins or is given a key after that person's verified deat
   with_plans("2027-01-07", () => {
     (hal, ivy) = (hire("hal", "2020-01-01"), hire("ivy", "2026-12-18"))
     marriage = hal.take_in(marriage_to("Gus"))
-    _ = verify(hal.report_death(marriage, "2026-01-05"))
+    _ = verify(hal.report_leaving("death", "2026-01-05", marriage.int_at("member_id")))
     expect hal.is_blamed_by(add_employee("Gus", "2026-01-06", "GUS"))
     expect hal.is_blamed_by(ivy.take_in(marriage_to("Gus", "2026-01-06")))
     expect hal.is_blamed_by(hal.take_in(marriage_to("Gus", "2026-01-06")))
@@ -2281,7 +2278,7 @@ test "a birth date isn't corrected to after the death that another family report
   with_plans("2027-01-07", () => {
     (ida, jo) = (hire("ida"), hire("jo"))
     births = [ida, jo].map(parent => parent.take_in(birth_of("Kit", "2015-01-01")))
-    _ = verify(ida.report_death(births[0], "2020-01-01"))
+    _ = verify(ida.report_leaving("death", "2020-01-01", births[0].int_at("member_id")))
     expect ida.is_blamed_by(correct_event(births[1].int_at("id"), "2020-01-02"))
     expect jo.is_blamed_by(correct_member(births[0].int_at("member_id"), born_on: "2020-01-02"))
   })
@@ -2291,7 +2288,7 @@ test "a death that's on record before a hire stops only what moves or verifies o
   with_plans("2027-01-07", last_run: "2027-01", () => {
     (gus, hal, ivy) = (enrolled("gus", "2026-12-18"), hire("hal"), hire("ivy"))
     marriage = hal.take_in(marriage_to("Gus"))
-    death = hal.report_death(marriage, "2026-01-05")
+    death = hal.report_leaving("death", "2026-01-05", marriage.int_at("member_id"))
     id = death.int_at("id")
     expect send_sql(["update event set status = 'verified' where id = {id}"]) == "saved"
 
@@ -2319,7 +2316,8 @@ test "a death that's on record before a hire stops only what moves or verifies o
 test "when a death is verified as that person is hired for a later day, one is refused" {
   with_plans("2027-01-07", () => {
     hal = hire("hal")
-    death = hal.report_death(hal.take_in(marriage_to("Gus")), "2026-01-05")
+    marriage = hal.take_in(marriage_to("Gus"))
+    death = hal.report_leaving("death", "2026-01-05", marriage.int_at("member_id"))
     outcomes = tasks.all(
       () => outcome(verify(death)),
       () => outcome(add_employee("Gus", "2026-12-18", "GUS")),
@@ -2336,7 +2334,7 @@ test "a child can't be added after their death, whichever family reported it" {
     parents = ["ida", "jo"].map(name => enrolled(name, "2026-12-18"))
     births = parents.map(parent => { parent.take_in(birth_of("Kit", "2015-01-01")) })
 
-    death = verify(parents[0].report_death(births[0], "2020-01-01"))
+    death = verify(parents[0].report_leaving("death", "2020-01-01", births[0].int_at("member_id")))
     for at, parent in parents {
       added = parent.add(births[at].int_at("member_id"), parent.hire_event_id)
       expect outcome(added) == "409 not_eligible"
@@ -2355,7 +2353,7 @@ test "a death that names an earlier marriage ends the later one too" {
     first = kim.take_in(marriage_to("Sam"))
     _ = verify(kim.report_leaving("divorce", "2012-06-01", first.int_at("member_id")))
     second = kim.take_in(marriage_to("Sam", "2014-06-01"))
-    death = verify(kim.report_death(first, "2020-01-01"))
+    death = verify(kim.report_leaving("death", "2020-01-01", first.int_at("member_id")))
 
     expect outcome(kim.add(second.int_at("member_id"), kim.hire_event_id)) == "409 not_eligible"
     expect outcome(kim.take_in(marriage_to("Al", "2020-01-01"))) == "409 two_spouses"
@@ -2371,7 +2369,7 @@ test "a death ends a marriage only in the family that records it" {
     _ = verify(gus.by_admin().report_leaving("death", "2020-01-01", gus.member_id))
     expect outcome(hal.take_in(marriage_to("Al", "2027-01-07"))) == "409 two_spouses"
 
-    _ = verify(hal.report_death(marriage, "2020-01-01"))
+    _ = verify(hal.report_leaving("death", "2020-01-01", marriage.int_at("member_id")))
     expect outcome(hal.take_in(marriage_to("Al", "2027-01-07"))) == "200"
   })
 }
@@ -2715,9 +2713,7 @@ fn Trial.take_step(edit self, step: Step) {
 // A run settles all that was pending. Then a month passes.
 fn Trial.run_payroll(edit self) {
   expect run_payroll("2027-0{@month + 1}").status() == 201
-  for employee in @staff {
-    expect employee.get("/statement").json_at("pending_adjustments") == "[]"
-  }
+  for employee in @staff { expect employee.pending_adjustments() == [] }
 
   @compare(@month)
 
