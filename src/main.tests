@@ -1,94 +1,34 @@
-// These tests run the real server beside an empty database, on a simulated network and clock. The
-// clock starts on 2027-03-01.
+// These tests run the real server, in the scenes that scenes/helpers sets.
 import error
 import json
-import keys { FakeKeys }
 import sql
 import tasks
 import time { Date }
 import server/access_test { Customer }
 import server/db { Schema }
 import server/scenarios {
-  Reply, TestClient, anonymous, as_user, checkpoint, day, kill, move_clock, set_peer, start, wait,
+  Reply, TestClient, anonymous, checkpoint, day, move_clock, set_peer, wait,
 }
 import server/test_db
 import server/two_worlds
-import ./model { Choice, Deed, Effect, Entry, Kind, Model, News, Pricing, Verdict }
 import ./rules/family { EventKind }
-import ./rules/ledger { Line }
 import ./rules/permission { Action }
 import ./rules/prices { Prices }
 import ./rules/samples
+import ./model { Choice, Deed, Effect, Entry, Kind, Model, News, Pricing, Verdict }
+import ./scenes/helpers/admin {
+  add_employee, add_plan, add_window, admin, correct_event, correct_member, keyed, lines_of,
+  outcome, prices_in_dollars, reject, run_payroll, sign_in, verify, with_token,
+}
+import ./scenes/helpers/setup {
+  admin_setting, basic_id, dental_id, gold_id, in_march, send_sql, skip_to, with_plans, with_server,
+}
+import ./scenes/helpers/staff {
+  Amount, Employee, Joining, adoption_of, birth_of, covering_a_child, ended_by, ended_by_change,
+  ended_by_event, enrolled, event, hire, kits_birthday, marriage_to, no_end, spans,
+}
 
 with scenarios
-
-const admin_token: Str = "the admin's token for tests"
-
-// The test database accepts any client, so its password is empty.
-with Keys, KeyChecks =
-  FakeKeys.with_keys([("DATABASE_URL", "".bytes), ("ADMIN_TOKEN", admin_token.bytes)])
-
-fn with_server(scene: fn()) { test_db.run(main, database.Migrations.steps, scene) }
-
-fn with_token(name: Str, token: Str) -> TestClient {
-  as_user(name).with_header("authorization", "Bearer {token}")
-}
-
-fn admin() -> TestClient { with_token("admin", admin_token) }
-
-fn sign_in(name: Str, account_id: Int) -> TestClient {
-  with_token(name, admin().post("/accounts/{account_id}/token", "").text_at("token"))
-}
-
-// Sends the statements in one transaction, as another program or a mistaken route could. Returns
-// "saved", or else why not.
-fn send_sql(statements: [sql.Statement]) -> Text {
-  with db.Pool = db.new_pool(), db.Db = test_db.of_scene() {
-    db.transaction(tx => {
-      for statement in statements { tx.execute(statement) }
-    }) catch e {
-      return "{e.detail()}"
-    }
-  }
-
-  "saved"
-}
-
-const basic_id = 1
-const gold_id = 2
-const dental_id = 3
-
-fn time_until(date: Str) -> Duration {
-  day * (samples.day(date) - Clock.now().seconds() / day.seconds())
-}
-
-// Each window's `opens_on`, `closes_on` and `coverage_starts_on`.
-const in_march: [Str; 3] = ["2027-03-01", "2027-03-15", "2027-07-01"]
-const in_november: [Str; 3] = ["2027-11-01", "2027-11-15", "2028-01-01"]
-
-// Basic, Gold and a dental plan are on offer. A statement is empty until payroll has run, so a
-// scene that reads one can begin with a `last_run`.
-fn with_plans(
-  today: Str = "2027-03-01",
-  window: [Str; 3] = in_november,
-  last_run: Str? = none,
-  scene: fn(),
-) {
-  with_server(() => {
-    move_clock(time_until(today))
-    _ = [add_plan("Basic"), add_plan("Gold"), add_plan("Teeth", "dental")]
-    _ = add_window(window[0], window[1], window[2])
-    if last_run is some(month) { expect run_payroll(month).status() == 201 }
-    scene()
-  })
-}
-
-// Time passes quickest while the server is off.
-fn skip_to(date: Str) {
-  kill()
-  wait(time_until(date))
-  start([])
-}
 
 // ## Accounts
 
@@ -127,27 +67,6 @@ test "no account ever has two tokens that work" {
 
 // ## Plans
 
-// Returns the status, followed by the code if there is one.
-fn outcome(reply: Reply) -> Text {
-  if not reply.body.contains(`"code"`) { return "{reply.status()}" }
-  "{reply.status()} {reply.text_at("code")}"
-}
-
-fn prices_in_dollars(alone: u16, with_spouse: u16, with_children: u16, family: u16) -> Prices {
-  Prices {
-    employee_only: Int(alone) * 100,
-    employee_and_spouse: Int(with_spouse) * 100,
-    employee_and_children: Int(with_children) * 100,
-    family: Int(family) * 100,
-  }
-}
-
-fn add_plan(name: Str, kind: Str = "medical") -> Reply {
-  monthly_cents = prices_in_dollars(100, 250, 200, 400)
-  body = json.object().put("name", name).put("kind", kind).put("monthly_cents", monthly_cents)
-  admin().post("/plans", body.finish())
-}
-
 test "a plan is listed with its price changes" {
   with_server(() => {
     id = add_plan("Basic").int_at("id")
@@ -182,11 +101,6 @@ test "a price with a mistyped year doesn't reprice the past" {
 
 // ## Windows
 
-fn add_window(opens_on: Str, closes_on: Str, coverage_starts_on: Str) -> Reply {
-  body = json.object().put("opens_on", opens_on).put("closes_on", closes_on)
-  admin().post("/windows", body.put("coverage_starts_on", coverage_starts_on).finish())
-}
-
 test "there's one window for each year, and no two overlap" {
   with_server(() => {
     id = add_window("2027-11-01", "2027-11-15", "2028-01-01").int_at("id")
@@ -204,41 +118,6 @@ test "there's one window for each year, and no two overlap" {
 }
 
 // ## Employees
-
-data Employee {
-  client: TestClient,
-  path: Text,
-  id: Int,
-  member_id: Int,
-  hire_event_id: Int,
-  hired_on: Text,
-}
-
-fn add_employee(
-  name: Str,
-  hired_on: Str,
-  person_key: Str,
-  born_on: Str = adults_birthday,
-) -> Reply {
-  body = json.object().put("name", name).put("born_on", born_on).put("hired_on", hired_on)
-  admin().post("/employees", body.put("person_key", person_key).finish())
-}
-
-// Their key is their name in capitals.
-fn hire(name: Str, hired_on: Str = "2027-03-01", born_on: Str = adults_birthday) -> Employee {
-  added = add_employee(name, hired_on, name.upper_ascii(), born_on)
-  id = added.int_at("id")
-  Employee {
-    client: sign_in(name, id),
-    path: "/employees/{id}",
-    id,
-    member_id: added.int_at("member_id"),
-    hire_event_id: added.int_at("hire_event_id"),
-    hired_on,
-  }
-}
-
-fn Employee.get(self, rest: Str) -> Reply { @client.get("{@path}{rest}") }
 
 test "a new employee is a family of one, which only they and administrators see" {
   with_server(() => {
@@ -274,44 +153,6 @@ test "when one person is hired twice at once, one of the hires is refused" {
 }
 
 // ## Events
-
-fn event(kind: Str, occurred_on: Str) -> json.Writer {
-  json.object().put("kind", kind).put("occurred_on", occurred_on)
-}
-
-fn Employee.report(self, kind: Str, occurred_on: Str) -> Reply {
-  @client.post("{@path}/events", event(kind, occurred_on).finish())
-}
-
-// An event by which a spouse or a child joins a family.
-data Joining { kind: Text, on: Text, name: Text, born_on: Text }
-
-const adults_birthday: Str = "1980-05-05"
-const kits_birthday: Str = "2005-05-05"
-
-fn marriage_to(name: Str, on: Str = "2010-06-01") -> Joining {
-  Joining { kind: "marriage", on, name, born_on: adults_birthday }
-}
-
-fn birth_of(name: Str, on: Str) -> Joining { Joining { kind: "birth", on, name, born_on: on } }
-
-fn adoption_of(name: Str, on: Str = "2027-02-01", born_on: Str = kits_birthday) -> Joining {
-  Joining { kind: "adoption", on, name, born_on }
-}
-
-fn Employee.report_joining(self, joining: Joining) -> Reply {
-  newcomer = json.object().put("name", joining.name).put("born_on", joining.born_on)
-  body = event(joining.kind, joining.on).object("new_member", newcomer)
-  @client.post("{@path}/events", body.finish())
-}
-
-fn Employee.report_leaving(self, kind: Str, occurred_on: Str, member_id: Int) -> Reply {
-  @client.post("{@path}/events", event(kind, occurred_on).put("member_id", member_id).finish())
-}
-
-fn Employee.report_as_admin(self, kind: Str, occurred_on: Str) -> Reply {
-  admin().post("{@path}/events", event(kind, occurred_on).finish())
-}
 
 test "a reported event is pending, and lists whoever joins by it" {
   with_server(() => {
@@ -363,7 +204,7 @@ test "only an administrator reports a hire or a termination, which may lie ahead
 
 // The clock starts at 09:00 UTC, which is the evening before in Honolulu.
 test "today is the day in the employer's time zone" {
-  test_db.run(main, database.Migrations.steps, settings: ["TIME_ZONE=Pacific/Honolulu"], () => {
+  with_server(["TIME_ZONE=Pacific/Honolulu"], () => {
     ann = hire("ann")
     expect outcome(ann.report("lost_other_coverage", "2027-03-01")) == "400 in_the_future"
     expect ann.report("lost_other_coverage", "2027-02-28").text_at("reported_on") == "2027-02-28"
@@ -371,13 +212,6 @@ test "today is the day in the employer's time zone" {
 }
 
 // ## Verification
-
-fn verify(reported: Reply, person_key: Str? = none) -> Reply {
-  body = if person_key is some(key) { json.object().put("person_key", key) } else { json.object() }
-  admin().post("/events/{reported.int_at("id")}/verify", body.finish())
-}
-
-fn reject(reported: Reply) -> Reply { admin().post("/events/{reported.int_at("id")}/reject", "") }
 
 test "only an administrator decides an event, and can change their mind" {
   with_server(() => {
@@ -428,28 +262,6 @@ test "when a birth was reported twice and both are verified at once, only one co
 }
 
 // ## Changes
-
-fn Employee.change(self, action: Str, take body: json.Writer, event_id: Int?, kind: Str) -> Reply {
-  body = body.put("action", action).put("kind", kind)
-  if event_id is some(id) { body = body.put("event_id", id) }
-  @client.post("{@path}/changes", body.finish())
-}
-
-fn Employee.choose(self, plan_id: Int, event_id: Int?, kind: Str = "medical") -> Reply {
-  @change("choose_plan", json.object().put("plan_id", plan_id), event_id, kind)
-}
-
-fn Employee.waive(self, event_id: Int?, kind: Str = "medical") -> Reply {
-  @change("waive", json.object(), event_id, kind)
-}
-
-fn Employee.add(self, member_id: Int, event_id: Int?, kind: Str = "medical") -> Reply {
-  @change("add_member", json.object().put("member_id", member_id), event_id, kind)
-}
-
-fn Employee.drop(self, member_id: Int, event_id: Int?) -> Reply {
-  @change("drop_member", json.object().put("member_id", member_id), event_id, "medical")
-}
 
 test "a change without an event is accepted only while the window is open" {
   with_plans(() => {
@@ -564,11 +376,6 @@ test "the database refuses to rewrite a change, or its grounds" {
 
 // ## Coverage
 
-fn Employee.tier_on(self, date: Str) -> Text {
-  found = @get("/coverage/{date}")
-  if found.int_at("plans.size") == 0 { "none" } else { found.text_at("plans.0.tier") }
-}
-
 test "a baby is covered from birth, however late that's verified" {
   with_plans(() => {
     ann = enrolled("ann", "2027-02-01")
@@ -609,14 +416,6 @@ test "when two plans of one kind are chosen at once, just one of them holds" {
   })
 }
 
-fn spans(reply: Reply, list: Str, field: Str) -> List<Text> {
-  List.filled_by(reply.int_at("{list}.size"), at => {
-    ["from", "through", field]
-      .map(name => reply.json_at("{list}.{at}.{name}").replace(`"`, ""))
-      .join(" ")
-  })
-}
-
 test "a history has the family's periods by tier, and each member's by plan" {
   with_plans(window: in_march, () => {
     ann = hire("ann", "2027-02-01")
@@ -649,40 +448,6 @@ test "a history has the family's periods by tier, and each member's by plan" {
 }
 
 // ## Payroll
-
-fn keyed(client: TestClient, key: Str) -> TestClient { client.with_header("idempotency-key", key) }
-
-fn run_payroll(month: Str, key: Str? = none) -> Reply {
-  client = if key is some(text) { keyed(admin(), text) } else { admin() }
-  client.with_timeout(10m).post("/payroll-runs", json.object().put("month", month).finish())
-}
-
-fn lines_of(run: Str) -> List<Text> {
-  page = admin().get("/payroll-runs/{run}/lines")
-  json.decode<List<Line>>(page.json_at("items"))
-    .map(line => "{line.month} {line.type.name} {line.cents}")
-}
-
-// They choose that plan by their hire, so today has to be within 30 days of it.
-fn enrolled(name: Str, hired_on: Str = "2027-02-01", plan_id: Int = basic_id) -> Employee {
-  employee = hire(name, hired_on)
-  expect employee.choose(plan_id, employee.hire_event_id).status() == 201
-  employee
-}
-
-// Reports that and verifies it, with their name in capitals as their key. Returns the second reply.
-fn Employee.take_in(self, joining: Joining) -> Reply {
-  verify(@report_joining(joining), joining.name.upper_ascii())
-}
-
-// Takes them in, and adds them to the medical plan by that event, or by the hire if that came
-// later. Returns the event.
-fn Employee.enroll(self, joining: Joining) -> Reply {
-  joined = @take_in(joining)
-  event_id = if joining.on < @hired_on { @hire_event_id } else { joined.int_at("id") }
-  expect @add(joined.int_at("member_id"), event_id).status() == 201
-  joined
-}
 
 test "a birth that's verified late is charged once, by the next run" {
   with_plans(() => {
@@ -821,12 +586,6 @@ test "the database keeps a run's totals equal to its lines" {
 
 // ## Statements
 
-// What's owed, and then what's deducted, adjusted and pending.
-fn Employee.totals(self) -> List<Int> {
-  statement = @get("/statement")
-  ["owed", "deducted", "adjusted", "pending"].map(name => statement.int_at("{name}_cents"))
-}
-
 test "a divorce that's reported too late for a change is still refunded" {
   with_plans(() => {
     ann = enrolled("ann")
@@ -893,29 +652,6 @@ fn with_full_history(scene: fn(Employee)) {
 
     scene(ann)
   })
-}
-
-// An administrator then makes their requests.
-fn Employee.by_admin(self) -> Employee { Employee { ..self, client: admin() } }
-
-// `leaver` is the member whom a divorce or a death is about.
-fn Employee.report_any(self, kind: EventKind, on: Str, leaver: Int) -> Reply {
-  match kind {
-    :marriage | :birth | :adoption =>
-      @report_joining(Joining { kind: kind.name, on: on, name: "Kit", born_on: on })
-    :divorce | :death => @report_leaving(kind.name, on, leaver)
-    else => @report(kind.name, on)
-  }
-}
-
-// It's to Basic, or to that member.
-fn Employee.change_any(self, action: Action, member_id: Int, event_id: Int?) -> Reply {
-  match action {
-    :choose_plan => @choose(basic_id, event_id)
-    :waive => @waive(event_id)
-    :add_member => @add(member_id, event_id)
-    :drop_member => @drop(member_id, event_id)
-  }
 }
 
 test "a full history stops the employee's reports, and none of an administrator's" {
@@ -1117,12 +853,6 @@ test "whatever is saved at any point of a run, it's saved at once, and the next 
 
 // ## People who are in several families
 
-fn covering_a_child(employees: [Employee], date: Str = "2027-03-01") -> List<Text> {
-  employees
-    .filter(employee => employee.tier_on(date) == "employee_and_children")
-    .map(employee => employee.client.name)
-}
-
 test "a child of two employees who aren't married is covered and paid for once" {
   with_plans(() => {
     // Bo was hired later, but reports Kit first.
@@ -1241,11 +971,6 @@ test "when one key is given to two strangers at once, only one gets it" {
 }
 
 // ## Next year's choices
-
-// `member` is a position in the family, where the employee is first.
-fn Employee.plans_of(self, member: Int = 0) -> List<Text> {
-  spans(@get("/coverage"), "members.{member}.periods", "plan_id")
-}
 
 test "a new hire's choices for this year leave those that she made for next year" {
   with_plans("2027-11-10", () => {
@@ -1471,21 +1196,7 @@ test "a first hire with a same-day termination is a job of one day" {
 
 // ## Correcting a name
 
-fn correct_member(id: Int, name: Str? = none, born_on: Str? = none) -> Reply {
-  var body = json.object().put("reason", "Typo")
-  if name is some(given) { body = body.put("name", given) }
-  if born_on is some(given) { body = body.put("born_on", given) }
-  admin().post("/members/{id}/correct", body.finish())
-}
-
 const nothing_lapsed: Str = `{"lapsed":[],"restored":[]}`
-
-fn Employee.entries(self) -> List<Text> {
-  page = @get("/corrections")
-  List.filled_by(page.int_at("items.size"), at => {
-    ["field", "from", "to"].map(name => page.text_at("items.{at}.{name}")).join(" ")
-  })
-}
 
 test "a corrected name leaves an entry, whose reason and author only administrators see" {
   with_server(() => {
@@ -1562,10 +1273,6 @@ test "the database keeps every entry, and refuses a new name that has none of it
 }
 
 // ## Correcting a birth date
-
-fn Employee.all_shown(self) -> List<Text> {
-  ["", "/changes", "/coverage", "/statement", "/corrections"].map(rest => @get(rest).body)
-}
 
 test "a birth date is corrected in every family, and a name only in one" {
   with_plans("2027-01-01", () => {
@@ -1657,16 +1364,6 @@ test "the database refuses a new date that has no entry of its own, and a second
 }
 
 // ## Correcting an event
-
-fn correct_event(id: Int, occurred_on: Str) -> Reply {
-  body = json.object().put("occurred_on", occurred_on).put("reason", "Typo")
-  admin().post("/events/{id}/correct", body.finish())
-}
-
-fn Employee.pending_adjustments(self) -> List<Text> {
-  json.decode_strict<List<Amount>>(@get("/statement").json_at("pending_adjustments"))
-    .map(amount => "{amount.month} {amount.kind.name} {amount.cents}")
-}
 
 test "a birth that's corrected after its deadline keeps the baby covered" {
   with_plans("2027-01-01", () => {
@@ -1857,6 +1554,7 @@ test "what was saved before there were corrections can be corrected" {
   test_db.run(
     main,
     earlier_steps,
+    settings: [admin_setting],
     inserts: [
       "insert into account values (2, 'Ann', 'employee')",
       "insert into member values (1, 2, 'employee', 'Ann', '1980-01-01', 'ANN')",
@@ -1939,28 +1637,6 @@ test "of two corrections at once that together would overlap two marriages, one 
 }
 
 // ## Why a period ends
-
-// Returns the last day of each of that member's periods, and its `ended_by` as it was sent.
-fn Employee.endings(self, member: Int = 0) -> List<Text> {
-  (reply, list) = (@get("/coverage"), "members.{member}.periods")
-  List.filled_by(reply.int_at("{list}.size"), at => {
-    "{reply.json_at("{list}.{at}.through").replace(`"`, "")} {reply.json_at("{list}.{at}.ended_by")}"
-  })
-}
-
-const no_end: Text = "null null"
-
-fn ended_by(through: Str, reason: Str) -> Text {
-  "{through} {json.object().put("reason", reason).finish()}"
-}
-
-fn ended_by_event(through: Str, reason: Str, reported: Reply) -> Text {
-  "{through} {json.object().put("reason", reason).put("event_id", reported.int_at("id")).finish()}"
-}
-
-fn ended_by_change(through: Str, reason: Str, made: Reply) -> Text {
-  "{through} {json.object().put("reason", reason).put("change_id", made.int_at("id")).finish()}"
-}
 
 test "a period is ended by a divorce once that's verified, or by the age limit ahead of time" {
   with_plans("2027-01-01", () => {
@@ -2126,8 +1802,6 @@ test "a period is ended by nothing that's named if another family's plan takes t
 }
 
 // ## A termination and its job
-
-fn Employee.owed(self) -> Int { @get("/statement").int_at("owed_cents") }
 
 data Rehired { rae: Employee, rehire: Int, last_termination: Int }
 
@@ -2730,8 +2404,6 @@ data Span is json.Json {
   member_ids: List<Int>,
 }
 
-data Amount is json.Json { month: time.YearMonth, kind: Kind, cents: Int }
-
 data EndedBy is json.Json { reason: Text, event_id: Int?, change_id: Int? }
 data Stay is json.Json { kind: Kind, through: Date?, plan_id: Int, ended_by: EndedBy? }
 data MemberHistory is json.Json { id: Int, periods: List<Stay> }
@@ -2776,7 +2448,7 @@ fn Trial.compare(self, last_run: Int) {
       for month in 0..=last_run {
         premium = @model.premium(by_kind[Int(kind)], employee.id, month)
         expect amounts
-            .filter(amount => amount.kind == kind and amount.month.month == month + 1)
+            .filter(amount => amount.kind == kind.name and amount.month.month == month + 1)
             .sum(amount => amount.cents)
           == premium
         owed += premium
