@@ -1,5 +1,5 @@
-// A slow, plain model of several families, written from NOTES.md. It uses nothing in rules/. Days
-// count from 2027-01-01, which is day 0, and months from January, which is month 0.
+// A slow, plain model of several families, written from README.md and NOTES.md. It uses nothing in
+// rules/. Days count from 2027-01-01, which is day 0, and months from January, which is month 0.
 
 pub const month_starts = [0, 31, 59, 90, 120, 151, 181, 212]
 pub const day_count = 212
