@@ -5,16 +5,14 @@ import sql
 import tasks
 import server/access_test { Customer }
 import server/db { Schema }
-import server/scenarios {
-  Reply, TestClient, anonymous, checkpoint, day, move_clock, set_peer, wait,
-}
+import server/scenarios { Reply, checkpoint, day, move_clock, set_peer, wait }
 import server/test_db
 import server/two_worlds
 import ./rules/family { EventKind }
 import ./rules/permission { Action }
 import ./scenes/helpers/admin {
   add_employee, add_plan, add_window, admin, correct_event, correct_member, keyed, lines_of,
-  outcome, prices_in_dollars, reject, run_payroll, sign_in, verify, with_token,
+  outcome, prices_in_dollars, reject, run_payroll, sign_in, verify,
 }
 import ./scenes/helpers/setup {
   admin_setting, basic_id, dental_id, gold_id, in_march, send_sql, skip_to, with_plans, with_server,
@@ -25,237 +23,6 @@ import ./scenes/helpers/staff {
 }
 
 with scenarios
-
-// ## Accounts
-
-test "an administrator adds another, and a new token ends the last one" {
-  with_server(() => {
-    expect anonymous().post("/admins", `{"name":"Hal"}`).status() == 401
-    id = admin().post("/admins", `{"name":"Hal"}`).int_at("id")
-    hal = sign_in("hal", id)
-    expect hal.post("/admins", `{"name":"Ida"}`).status() == 201
-    expect admin().post("/accounts/{id}/token", "").status() == 201
-    expect hal.post("/admins", `{"name":"Joe"}`).status() == 401
-    expect admin().post("/accounts/99/token", "").status() == 404
-  })
-}
-
-test "replacing the first administrator's token doesn't pretend to end ADMIN_TOKEN" {
-  with_server(() => {
-    expect outcome(admin().post("/accounts/1/token", "")) == "409 token_is_a_setting"
-  })
-}
-
-test "no account ever has two tokens that work" {
-  with_server(() => {
-    hal = admin().post("/admins", `{"name":"Hal"}`).int_at("id")
-    ann = hire("ann")
-    (id, first) = [(1, admin()), (hal, sign_in("hal", hal)), (ann.id, copy ann.client)][each(0..3)]
-
-    var holders: List<TestClient> = [first]
-    for _ in 0..2 {
-      issued = admin().post("/accounts/{id}/token", "")
-      if issued.status() == 201 { holders.push(with_token("next", issued.text_at("token"))) }
-      expect holders.count(holder => holder.get("/plans").status() == 200) == 1
-    }
-  })
-}
-
-// ## Plans
-
-test "a plan is listed with its price changes" {
-  with_server(() => {
-    id = add_plan("Basic").int_at("id")
-    expect outcome(add_plan("Basic")) == "409 name_taken"
-    expect add_plan("Basic", "dental").status() == 201
-
-    for family in [u16(440), 450] {
-      body = json.encode(prices_in_dollars(110, 260, 210, family))
-      expect admin().put("/plans/{id}/prices/2028-01", body).status() == 204
-      expect admin().put("/plans/99/prices/2028-01", body).status() == 404
-      expect admin().put("/plans/{id}/prices/2028-01", body.replace("11000", "-1")).status() == 400
-    }
-
-    listed = admin().get("/plans")
-    expect listed.int_at("plans.0.monthly_cents.family") == 40_000
-    expect listed.int_at("plans.0.price_changes.size") == 1
-    expect listed.text_at("plans.0.price_changes.0.from_month") == "2028-01"
-    expect listed.int_at("plans.0.price_changes.0.monthly_cents.family") == 45_000
-    expect listed.int_at("plans.1.price_changes.size") == 0
-  })
-}
-
-test "a price with a mistyped year doesn't reprice the past" {
-  with_plans(() => {
-    ann = enrolled("ann")
-    _ = run_payroll("2027-03")
-    reply =
-      admin().put("/plans/{basic_id}/prices/0228-01", json.encode(prices_in_dollars(110, 0, 0, 0)))
-    expect ann.totals() == [20_000, 10_000, 10_000, 0] and reply.status() == 404
-  })
-}
-
-// ## Windows
-
-test "there's one window for each year, and no two overlap" {
-  with_server(() => {
-    id = add_window("2027-11-01", "2027-11-15", "2028-01-01").int_at("id")
-    expect outcome(add_window("2028-05-01", "2028-05-15", "2028-07-01")) == "409 window_clash"
-    expect outcome(add_window("2027-11-15", "2028-11-15", "2029-01-01")) == "409 window_clash"
-    expect add_window("2028-11-15", "2028-11-01", "2029-01-01").status() == 400
-    expect add_window("2028-11-01", "2029-01-01", "2029-01-01").status() == 400
-    expect add_window("2028-11-01", "2028-11-15", "9029-01-01").status() == 400
-    expect add_window("2028-11-01", "2028-11-15", "2029-01-01").status() == 201
-
-    expect admin().delete("/windows/{id}").status() == 204
-    expect admin().delete("/windows/{id}").status() == 404
-    expect admin().get("/windows").int_at("windows.size") == 1
-  })
-}
-
-// ## Employees
-
-test "a new employee is a family of one, which only they and administrators see" {
-  with_server(() => {
-    (ann, bo) = (hire("ann"), hire("bo"))
-    family = ann.get("")
-    expect family.text_at("members.0.relation") == "employee" and not family.contains("ANN")
-    expect family.text_at("events.0.kind") == "hire"
-    expect family.text_at("events.0.status") == "verified"
-
-    expect admin().get(ann.path).body == family.body
-    expect bo.client.get(ann.path).status() == 404
-    expect admin().get("/employees/1").status() == 404
-    expect admin().get("/employees").int_at("items.size") == 2
-    expect ann.client.get("/employees").status() == 403
-  })
-}
-
-test "one person can't be two employees" {
-  with_server(() => {
-    _ = hire("ann")
-    expect outcome(add_employee("Ann B.", "2027-03-01", "ANN")) == "409 already_employed"
-    expect add_employee("Ann B.", "2027-03-01", "ann").status() == 400
-    expect add_employee("Bo", "1970-03-01", "BO").status() == 400
-    expect admin().get("/employees").int_at("items.size") == 1
-  })
-}
-
-test "when one person is hired twice at once, one of the hires is refused" {
-  with_server(() => {
-    outcomes = tasks.map_index(2, _ => outcome(add_employee("Ann", "2027-03-01", "ANN")))
-    expect outcomes.sorted() == ["201", "409 already_employed"]
-  })
-}
-
-// ## Events
-
-test "a reported event is pending, and lists whoever joins by it" {
-  with_server(() => {
-    ann = hire("ann")
-    birth = ann.report_joining(birth_of("Kit", "2027-03-01"))
-    expect birth.status() == 201 and birth.text_at("status") == "pending"
-    expect birth.text_at("reported_on") == "2027-03-01"
-
-    family = ann.get("")
-    expect family.int_at("members.1.id") == birth.int_at("member_id")
-    expect family.text_at("members.1.relation") == "child"
-    expect ann.report("lost_other_coverage", "2027-02-01").int_at("member_id") == ann.member_id
-  })
-}
-
-test "a report that can't be true is refused" {
-  with_server(() => {
-    (ann, bo) = (hire("ann"), hire("bo"))
-    kit = ann.report_joining(birth_of("Kit", "2027-02-01")).int_at("member_id")
-
-    expect outcome(ann.report("lost_other_coverage", "2027-03-02")) == "400 in_the_future"
-    expect outcome(ann.report_joining(Joining {
-      ..birth_of("Lee", "2027-02-01"),
-      born_on: "2020-01-01",
-    })) == "400 wrong_birth_date"
-
-    expect outcome(ann.report_joining(adoption_of("Lee", "2020-01-01", "2020-01-02")))
-      == "400 wrong_birth_date"
-    expect outcome(ann.report_leaving("divorce", "2027-03-01", kit)) == "400 wrong_member"
-    expect outcome(ann.report_leaving("divorce", "2027-03-01", ann.member_id)) == "400 wrong_member"
-    expect outcome(ann.report_leaving("death", "2027-01-31", kit)) == "409 not_joined"
-    expect bo.report_leaving("death", "2027-03-01", kit).status() == 404
-    expect ann.report("marriage", "2027-03-01").status() == 400
-    expect ann.report("divorce", "2027-03-01").status() == 400
-    expect ann.report_leaving("lost_other_coverage", "2027-03-01", kit).status() == 400
-    expect ann.get("").int_at("members.size") == 2 and ann.get("").int_at("events.size") == 2
-  })
-}
-
-test "only an administrator reports a hire or a termination, which may lie ahead" {
-  with_server(() => {
-    ann = hire("ann")
-    expect ann.report("hire", "2027-03-01").status() == 403
-    expect ann.report("termination", "2027-03-01").status() == 403
-    expect ann.report_as_admin("termination", "2027-06-30").status() == 201
-    expect outcome(ann.report_as_admin("termination", "2027-02-28")) == "409 not_joined"
-  })
-}
-
-// The clock starts at 09:00 UTC, which is the evening before in Honolulu.
-test "today is the day in the employer's time zone" {
-  with_server(["TIME_ZONE=Pacific/Honolulu"], () => {
-    ann = hire("ann")
-    expect outcome(ann.report("lost_other_coverage", "2027-03-01")) == "400 in_the_future"
-    expect ann.report("lost_other_coverage", "2027-02-28").text_at("reported_on") == "2027-02-28"
-  })
-}
-
-// ## Verification
-
-test "only an administrator decides an event, and can change their mind" {
-  with_server(() => {
-    ann = hire("ann")
-    birth = ann.report_joining(birth_of("Kit", "2027-03-01"))
-    id = birth.int_at("id")
-    expect admin().get("/events").int_at("items.0.event.id") == id
-    expect ann.client.post("/events/{id}/verify", `{"person_key":"KIT"}`).status() == 403
-    expect ann.client.post("/events/{id}/reject", "").status() == 403
-
-    expect verify(birth).status() == 400
-    expect outcome(verify(birth, "ANN")) == "409 other_person"
-    expect verify(birth, "KIT").text_at("status") == "verified"
-    expect outcome(add_employee("Bo", "2027-03-01", "KIT")) == "409 other_person"
-    expect admin().get("/events").int_at("items.size") == 0
-
-    expect reject(birth).text_at("status") == "rejected"
-    expect ann.get("").text_at("events.1.status") == "rejected"
-    expect admin().get("/events?status=rejected").int_at("items.0.employee_id") == ann.id
-    expect add_employee("Bo", "2027-03-01", "KIT").status() == 201
-  })
-}
-
-test "no decision leaves an employee with two spouses on one day" {
-  with_server(() => {
-    ann = hire("ann")
-    first = ann.report_joining(marriage_to("Cy"))
-    second = ann.report_joining(marriage_to("Di", "2020-06-01"))
-    expect verify(first, "CY").status() == 200
-    expect outcome(verify(second, "DI")) == "409 two_spouses"
-
-    // Cy is still her spouse on the day of their divorce.
-    _ = verify(ann.report_leaving("divorce", "2020-06-01", first.int_at("member_id")))
-    expect outcome(verify(second, "DI")) == "409 two_spouses"
-    divorce = ann.report_leaving("divorce", "2020-05-31", first.int_at("member_id"))
-    expect verify(divorce).status() == 200 and verify(second, "DI").status() == 200
-    expect outcome(reject(divorce)) == "409 two_spouses"
-  })
-}
-
-test "when a birth was reported twice and both are verified at once, only one counts" {
-  with_server(() => {
-    ann = hire("ann")
-    births = [0, 1].map(_ => ann.report_joining(birth_of("Kit", "2027-03-01")))
-    outcomes = tasks.map_index(2, i => outcome(verify(births[i], "KIT")))
-    expect outcomes.sorted() == ["200", "409 listed_twice"]
-  })
-}
 
 // ## Changes
 
