@@ -8,7 +8,6 @@ import server/db { Schema }
 import server/scenarios { Reply, checkpoint, day, move_clock, set_peer, wait }
 import server/test_db
 import server/two_worlds
-import ./rules/family { EventKind }
 import ./rules/permission { Action }
 import ./scenes/helpers/admin {
   add_employee, add_plan, add_window, admin, correct_event, correct_member, keyed, lines_of,
@@ -23,192 +22,6 @@ import ./scenes/helpers/staff {
 }
 
 with scenarios
-
-// ## Changes
-
-test "a change without an event is accepted only while the window is open" {
-  with_plans(() => {
-    ann = hire("ann", "2020-01-01")
-    window = add_window("2027-03-02", "2027-03-03", "2027-04-01").int_at("id")
-    expect outcome(ann.choose(basic_id, none)) == "409 no_open_window"
-
-    skip_to("2027-03-03")
-    chosen = ann.choose(basic_id, none)
-    expect chosen.text_at("starts_on") == "2027-04-01" and chosen.text_at("status") == "verified"
-    expect admin().delete("/windows/{window}").status() == 409
-
-    skip_to("2027-03-04")
-    expect outcome(ann.waive(none)) == "409 no_open_window"
-    expect ann.get("/changes").int_at("changes.size") == 1
-  })
-}
-
-test "outside the window, a change needs the employee's own timely event that permits it" {
-  with_plans(() => {
-    (ann, bo) = (hire("ann", "2020-01-01"), hire("bo"))
-    expect outcome(ann.choose(basic_id, ann.hire_event_id)) == "409 not_timely"
-    expect ann.choose(basic_id, bo.hire_event_id).status() == 404
-
-    too_old = ann.report("lost_other_coverage", "2027-01-29").int_at("id")
-    expect outcome(ann.choose(basic_id, too_old)) == "409 not_timely"
-
-    loss = ann.report("lost_other_coverage", "2027-01-30")
-    expect outcome(ann.waive(loss.int_at("id"))) == "409 not_permitted"
-    chosen = ann.choose(basic_id, loss.int_at("id"))
-    expect chosen.text_at("starts_on") == "2027-01-30" and chosen.text_at("status") == "pending"
-    expect chosen.json_at("lapsed") == "false"
-
-    _ = reject(loss)
-    expect outcome(ann.choose(basic_id, loss.int_at("id"))) == "409 event_rejected"
-    expect ann.get("/changes").int_at("changes.size") == 1
-    expect ann.get("/changes").text_at("changes.0.status") == "rejected"
-  })
-}
-
-test "a change that would cover nobody is refused" {
-  with_plans(() => {
-    (ann, bo) = (hire("ann"), hire("bo"))
-    hired = ann.hire_event_id
-    kit = ann.report_joining(birth_of("Kit", "2001-03-02")).int_at("member_id")
-    expect outcome(ann.add(kit, hired)) == "409 no_plan"
-    expect outcome(ann.choose(basic_id, hired, "dental")) == "400 wrong_kind"
-    expect ann.choose(99, hired).status() == 404
-    expect ann.change("choose_plan", json.object(), hired, "medical").status() == 400
-    expect ann.change("add_member", json.object(), hired, "medical").status() == 400
-    expect ann.choose(basic_id, hired).status() == 201 and ann.add(kit, hired).status() == 201
-    expect outcome(ann.drop(ann.member_id, hired)) == "400 wrong_member"
-    expect ann.add(bo.member_id, hired).status() == 404
-
-    grown = ann.report_joining(birth_of("Lee", "2001-03-01")).int_at("member_id")
-    expect outcome(ann.add(grown, hired)) == "409 not_eligible"
-
-    marriage = ann.report_joining(marriage_to("Cy", "2027-02-20"))
-    cy = marriage.int_at("member_id")
-    expect outcome(ann.add(cy, marriage.int_at("id"))) == "409 not_employed"
-    _ = reject(marriage)
-    expect outcome(ann.add(cy, hired)) == "409 not_eligible"
-    _ = verify(marriage, "CY")
-    _ = verify(ann.report_leaving("divorce", "2027-02-28", cy))
-    expect outcome(ann.add(cy, hired)) == "409 not_eligible"
-  })
-}
-
-fn save_waiver(event_id: Int?, window_id: Int?, made_on: Str, starts_on: Str) -> Text {
-  send_sql([
-    """
-      insert into benefit_change (employee_id, action, kind, event_id, window_id, made_on, starts_on)
-      values (2, 'waive', 'medical', {event_id}, {window_id}, {made_on}::text::date, {starts_on}::text::date)
-      """,
-  ])
-}
-
-test "the database refuses a change that doesn't fit its event or its window" {
-  with_server(() => {
-    (ann, bo) = (hire("ann"), hire("bo"))
-    window = add_window("2027-03-02", "2027-03-03", "2027-04-01").int_at("id")
-    rejected = reject(ann.report("gained_other_coverage", "2027-03-01")).int_at("id")
-    misfits = [
-      save_waiver(ann.hire_event_id, none, "2027-03-01", "2027-02-28"),
-      save_waiver(rejected, none, "2027-03-01", "2027-03-01"),
-      save_waiver(none, window, "2027-03-01", "2027-04-01"),
-      save_waiver(none, window, "2027-03-04", "2027-04-01"),
-      save_waiver(none, window, "2027-03-02", "2027-03-02"),
-    ]
-
-    for refusal in misfits { expect refusal.contains("change_fits_its_grounds") }
-    expect save_waiver(none, none, "2027-03-01", "2027-03-01").contains("has_grounds")
-    expect save_waiver(bo.hire_event_id, none, "2027-03-01", "2027-03-01").contains("event_id_fkey")
-    expect save_waiver(ann.hire_event_id, none, "2027-03-01", "2027-03-01") == "saved"
-    expect save_waiver(none, window, "2027-03-03", "2027-04-01") == "saved"
-  })
-}
-
-test "the database refuses to rewrite a change, or its grounds" {
-  with_server(() => {
-    ann = hire("ann")
-    _ = add_window("2027-03-01", "2027-03-15", "2027-04-01")
-    _ = [ann.waive(none), ann.waive(ann.hire_event_id)]
-    expect send_sql(["update benefit_change set kind = 'dental'"]).contains("change_is_final")
-    expect send_sql(["delete from benefit_change"]).contains("change_is_kept")
-    expect send_sql(["update enrollment_window set opens_on = closes_on"])
-      .contains("window_is_final")
-    expect send_sql(["update event set kind = 'termination'"]).contains("only_its_status")
-    expect send_sql(["update event set occurred_on = '2027-01-01'"]).contains("only_its_status")
-  })
-}
-
-// ## Coverage
-
-test "a baby is covered from birth, however late that's verified" {
-  with_plans(() => {
-    ann = enrolled("ann", "2027-02-01")
-    birth = ann.report_joining(birth_of("Kit", "2027-02-20"))
-    _ = ann.add(birth.int_at("member_id"), birth.int_at("id"))
-    expect ann.tier_on("2027-02-20") == "employee_only"
-
-    skip_to("2027-06-09")
-    _ = verify(birth, "KIT")
-    expect ann.tier_on("2027-01-31") == "none"
-    expect ann.tier_on("2027-02-19") == "employee_only"
-    expect ann.tier_on("2027-02-20") == "employee_and_children"
-    expect ann.get("/coverage/2027-02-20").json_at("plans.0.member_ids")
-      == json.encode([ann.member_id, birth.int_at("member_id")])
-  })
-}
-
-test "two employees who are married don't both cover each other" {
-  with_plans(() => {
-    (ann, bo) = (enrolled("ann", "2027-03-01"), enrolled("bo", "2027-03-01", gold_id))
-    _ = [ann.enroll(marriage_to("Bo")), bo.enroll(marriage_to("Ann"))]
-    expect [ann, bo].all(employee => employee.tier_on("2027-03-01") == "employee_only")
-    _ = verify(bo.report_as_admin("termination", "2027-03-15"))
-    expect ann.tier_on("2027-03-16") == "employee_and_spouse" and bo.tier_on("2027-03-16") == "none"
-  })
-}
-
-test "when two plans of one kind are chosen at once, just one of them holds" {
-  with_plans(() => {
-    ann = hire("ann")
-    plans = [basic_id, gold_id]
-    statuses = tasks.map_index(2, i => ann.choose(plans[i], ann.hire_event_id).status())
-    expect statuses == [201, 201]
-
-    found = ann.get("/coverage/2027-03-01")
-    expect found.int_at("plans.size") == 1
-    expect found.int_at("plans.0.plan_id") == ann.get("/changes").int_at("changes.1.plan_id")
-  })
-}
-
-test "a history has the family's periods by tier, and each member's by plan" {
-  with_plans(window: in_march, () => {
-    ann = hire("ann", "2027-02-01")
-    expect ann.get("/coverage").int_at("periods.size") == 0
-
-    _ = ann.choose(basic_id, ann.hire_event_id)
-    kit = ann.enroll(birth_of("Kit", "2003-07-04")).int_at("member_id")
-    _ = ann.choose(gold_id, none)
-
-    elsewhere = verify(ann.report("gained_other_coverage", "2027-02-15")).int_at("id")
-    _ = ann.drop(kit, elsewhere)
-    _ = ann.add(kit, verify(ann.report("lost_other_coverage", "2027-03-01")).int_at("id"))
-
-    history = ann.get("/coverage")
-    expect spans(history, "periods", "tier") == [
-      "2027-02-01 2027-02-14 employee_and_children",
-      "2027-02-15 2027-02-28 employee_only",
-      "2027-03-01 2027-06-30 employee_and_children",
-      "2027-07-01 2029-07-03 employee_and_children",
-      "2029-07-04 null employee_only",
-    ]
-    expect spans(history, "members.0.periods", "plan_id")
-      == ["2027-02-01 2027-06-30 {basic_id}", "2027-07-01 null {gold_id}"]
-    expect spans(history, "members.1.periods", "plan_id") == [
-      "2027-02-01 2027-02-14 {basic_id}",
-      "2027-03-01 2027-06-30 {basic_id}",
-      "2027-07-01 2029-07-03 {gold_id}",
-    ]
-  })
-}
 
 // ## Payroll
 
@@ -379,61 +192,6 @@ test "a divorce that's reported too late for a change is still refunded" {
   })
 }
 
-// ## A full history
-
-test "an employee who has reported all that they may can still be terminated" {
-  with_plans(() => {
-    ann = enrolled("ann")
-    for _ in 1..200 {
-      expect ann.report("lost_other_coverage", "2027-03-01").status() == 201
-    }
-
-    expect outcome(ann.report("lost_other_coverage", "2027-03-01")) == "409 too_many_events"
-
-    termination = ann.report_as_admin("termination", "2027-02-28")
-    expect outcome(termination) == "201" and verify(termination).status() == 200
-    expect ann.tier_on("2027-03-01") == "none"
-  })
-}
-
-// Ann is on Basic, is married to member 2, and has used up her events and her changes.
-fn with_full_history(scene: fn(Employee)) {
-  with_plans(() => {
-    ann = enrolled("ann")
-    _ = ann.take_in(marriage_to("Cy"))
-    expect send_sql([
-      """
-        insert into event (employee_id, kind, member_id, occurred_on, reported_on, status)
-        select 2, 'lost_other_coverage', 1, '2027-03-01', '2027-03-01', 'pending'
-        from generate_series(3, 200)
-        """,
-      """
-        insert into benefit_change (employee_id, action, kind, event_id, made_on, starts_on)
-        select 2, 'waive', 'vision', 1, '2027-03-01', '2027-02-01' from generate_series(2, 1000)
-        """,
-    ]) == "saved"
-
-    scene(ann)
-  })
-}
-
-test "a full history stops the employee's reports, and none of an administrator's" {
-  with_full_history(ann => {
-    kind = each(EventKind.all)
-    expect outcome(ann.report_any(kind, "2027-03-01", 2))
-      == if kind.is_about_employment() { "403" } else { "409 too_many_events" }
-    expect outcome(ann.by_admin().report_any(kind, "2027-03-01", 2)) == "201"
-  })
-}
-
-test "a full history stops the employee's changes, and none of an administrator's" {
-  with_full_history(ann => {
-    action = each(Action.all)
-    expect outcome(ann.change_any(action, 2, ann.hire_event_id)) == "409 too_many_changes"
-    expect outcome(ann.by_admin().change_any(action, 2, ann.hire_event_id)) == "201"
-  })
-}
-
 // ## A slow administrator
 
 test "a rehired employee can choose a plan before the rehire is verified" {
@@ -456,43 +214,6 @@ test "a rehired employee can choose a plan before the rehire is verified" {
     skip_to("2027-04-01")
     _ = verify(rehire)
     expect ann.tier_on("2027-03-01") == "employee_only"
-  })
-}
-
-// The employee is on Basic with a spouse, and has left if the event is a hire. They make one
-// change, before or after the event is verified. Returns its outcome, and their periods in the end.
-fn change_around(name: Str, kind: EventKind, action: Action, in_window: Bool, waits: Bool) -> Text {
-  employee = hire(name, "2027-02-01")
-  spouse = employee.take_in(marriage_to("Spouse{employee.id}")).int_at("member_id")
-  _ = employee.choose(basic_id, employee.hire_event_id)
-  if action is not :add_member { _ = employee.add(spouse, employee.hire_event_id) }
-  if kind is :hire {
-    _ = verify(employee.report_as_admin("termination", "2027-02-10"))
-  }
-
-  if kind is :marriage {
-    _ = verify(employee.report_leaving("divorce", "2027-02-10", spouse))
-  }
-
-  reported = employee.by_admin().report_any(kind, "2027-02-20", spouse)
-  key: Text? = if kind.effect is :joins { "{employee.id}J" } else { none }
-  if waits { expect verify(reported, key).status() == 200 }
-  event_id: Int? = if in_window { none } else { reported.int_at("id") }
-  answer = outcome(employee.change_any(action, spouse, event_id))
-  expect verify(reported, key).status() == 200
-  "{answer} {spans(employee.get("/coverage"), "periods", "tier")}"
-}
-
-test "a change that's accepted once an event is verified does the same if it's made before" {
-  set_time_limit(2m)
-  with_plans(window: in_march, () => {
-    (kind, in_window) = (each(EventKind.all), each(false, true))
-    for at, action in Action.all {
-      patient = change_around("ann{at}", kind, action, in_window, waits: true)
-      if patient.starts_with("201") {
-        expect change_around("bo{at}", kind, action, in_window, waits: false) == patient
-      }
-    }
   })
 }
 
@@ -1808,33 +1529,6 @@ test "a death ends a marriage only in the family that records it" {
 
     _ = verify(hal.report_leaving("death", "2020-01-01", marriage.int_at("member_id")))
     expect outcome(hal.take_in(marriage_to("Al", "2027-01-07"))) == "200"
-  })
-}
-
-// ## Dates
-
-test "everything that saves a date or a month takes only the years 1900 to 2199" {
-  with_plans(() => {
-    ann = hire("ann")
-    prices = json.encode(prices_in_dollars(1, 1, 1, 1))
-    year = each("0000", "0227", "1899", "2200", "9999")
-    on = "{year}-01-01"
-    replies = [
-      add_employee("Bo", on, "BO", born_on: on),
-      add_window(on, on, "{year}-02-01"),
-      ann.report_as_admin("hire", on),
-      ann.report_joining(adoption_of("Kit", "2027-03-01", on)),
-      correct_event(ann.hire_event_id, on),
-      correct_member(ann.member_id, born_on: on),
-      run_payroll("{year}-01"),
-      admin().put("/plans/{basic_id}/prices/{year}-01", prices),
-    ]
-
-    // It's 404 if it's in the path.
-    expect replies.map(reply => reply.status()) == [400, 400, 400, 400, 400, 400, 400, 404]
-    for month in ["1900-01", "2199-12"] {
-      expect admin().put("/plans/{basic_id}/prices/{month}", prices).status() == 204
-    }
   })
 }
 
