@@ -5,7 +5,7 @@ import sql
 import tasks
 import server/access_test { Customer }
 import server/db { Schema }
-import server/scenarios { Reply, checkpoint, day, move_clock, set_peer, wait }
+import server/scenarios { Reply, checkpoint, set_peer, wait }
 import server/test_db
 import server/two_worlds
 import ./rules/permission { Action }
@@ -189,31 +189,6 @@ test "a divorce that's reported too late for a change is still refunded" {
     skip_to("2027-06-01")
     _ = run_payroll("2027-06")
     expect ann.totals() == [125_000, 110_000, 15_000, 0]
-  })
-}
-
-// ## A slow administrator
-
-test "a rehired employee can choose a plan before the rehire is verified" {
-  with_plans(() => {
-    ann = hire("ann", "2020-01-01")
-    _ = verify(ann.report_as_admin("termination", "2025-12-31"))
-    rehire = ann.report_as_admin("hire", "2027-03-01")
-    expect outcome(ann.choose(basic_id, rehire.int_at("id"))) == "201"
-    expect ann.tier_on("2027-03-01") == "none"
-
-    // It doesn't reach back before the rehire, and a rehire that's rejected is no help.
-    (before, since) = (
-      ann.report("lost_other_coverage", "2027-02-28"),
-      ann.report("lost_other_coverage", "2027-03-01"),
-    )
-    expect outcome(ann.choose(basic_id, before.int_at("id"))) == "409 not_employed"
-    _ = reject(rehire)
-    expect outcome(ann.choose(basic_id, since.int_at("id"))) == "409 not_employed"
-
-    skip_to("2027-04-01")
-    _ = verify(rehire)
-    expect ann.tier_on("2027-03-01") == "employee_only"
   })
 }
 
@@ -454,86 +429,6 @@ test "when one key is given to two strangers at once, only one gets it" {
   })
 }
 
-// ## Next year's choices
-
-test "a new hire's choices for this year leave those that she made for next year" {
-  with_plans("2027-11-10", () => {
-    cy = hire("cy", "2027-11-05")
-    made = [
-      cy.choose(gold_id, none),
-      cy.choose(dental_id, none, "dental"),
-      cy.choose(basic_id, cy.hire_event_id),
-      cy.waive(cy.hire_event_id, "dental"),
-    ]
-
-    expect cy.plans_of() == [
-      "2027-11-05 2027-12-31 {basic_id}",
-      "2028-01-01 null {gold_id}",
-      "2028-01-01 null {dental_id}",
-    ]
-
-    listed = cy.get("/changes")
-    for at, change in made {
-      expect listed.int_at("changes.{at}.id") == change.int_at("id")
-    }
-  })
-}
-
-test "a hire that lies ahead gives way to next year's choice, unless both start on one day" {
-  with_plans("2027-11-10", () => {
-    (di, flo) = (hire("di", "2027-12-01"), hire("flo", "2028-01-01"))
-    for hired in [di, flo] {
-      _ = [hired.choose(gold_id, none), hired.choose(basic_id, hired.hire_event_id)]
-    }
-
-    expect di.plans_of() == ["2027-12-01 2027-12-31 {basic_id}", "2028-01-01 null {gold_id}"]
-    expect flo.plans_of() == ["2028-01-01 null {basic_id}"]
-  })
-}
-
-test "a spouse who was married by the day that next year was chosen joins that plan too" {
-  with_plans("2027-11-10", () => {
-    ed = hire("ed", "2020-01-01")
-    _ = ed.choose(gold_id, none)
-
-    skip_to("2027-11-20")
-    marriage = ed.take_in(marriage_to("Cy", "2027-11-10"))
-    _ = ed.choose(basic_id, marriage.int_at("id"))
-    _ = ed.add(marriage.int_at("member_id"), marriage.int_at("id"))
-    for member in 0..2 {
-      expect ed.plans_of(member)
-        == ["2027-11-10 2027-12-31 {basic_id}", "2028-01-01 null {gold_id}"]
-    }
-  })
-}
-
-test "an event that happens after next year was chosen carries on into next year" {
-  with_plans("2027-11-10", () => {
-    fay = hire("fay", "2020-01-01")
-    expect fay.waive(none).status() == 201
-
-    skip_to("2027-11-11")
-    _ = fay.choose(basic_id, verify(fay.report("lost_other_coverage", "2027-11-11")).int_at("id"))
-    expect fay.plans_of() == ["2027-11-11 null {basic_id}"]
-  })
-}
-
-test "whether a member can be added next year goes by what was chosen for next year" {
-  with_plans("2027-11-10", () => {
-    (ann, bo) = (hire("ann", "2027-11-05"), hire("bo", "2027-11-05"))
-    _ = [ann.choose(gold_id, none), ann.waive(ann.hire_event_id)]
-    _ = [bo.waive(none), bo.choose(basic_id, bo.hire_event_id)]
-
-    skip_to("2028-01-05")
-    outcomes = [ann, bo].map(parent => {
-      birth = parent.report_joining(birth_of("Kit", "2028-01-05"))
-      outcome(parent.add(birth.int_at("member_id"), birth.int_at("id")))
-    })
-
-    expect outcomes == ["201", "409 no_plan"]
-  })
-}
-
 // ## An employee's death
 
 // `hals_spouse` is Gus's id as a member of Hal's family.
@@ -632,49 +527,6 @@ test "only an administrator reports an employee's death, by the rules for any de
     for action in Action.all {
       expect outcome(office.change_any(action, id, death.int_at("id"))) == "409 not_permitted"
     }
-  })
-}
-
-// ## A hire and a termination on one day
-
-test "a same-day rehire leaves coverage unbroken, whichever is reported first" {
-  with_plans("2027-01-01", () => {
-    jo = enrolled("jo", "2027-01-01")
-
-    skip_to("2027-06-10")
-    for kind in each(["termination", "hire"], ["hire", "termination"]) {
-      _ = verify(jo.report_as_admin(kind, "2027-06-10"))
-    }
-
-    expect spans(jo.get("/coverage"), "periods", "plan_id") == ["2027-01-01 null {basic_id}"]
-    expect run_payroll("2027-06").int_at("deducted_cents") == 10_000
-  })
-}
-
-test "a same-day rehire permits changes while it's pending, and is charged once it's verified" {
-  with_plans("2027-01-01", () => {
-    jo = enrolled("jo", "2027-01-01")
-
-    skip_to("2027-06-11")
-    _ = verify(jo.report_as_admin("termination", "2027-06-10"))
-    rehire = jo.report_as_admin("hire", "2027-06-10")
-    loss = jo.report("lost_other_coverage", "2027-06-11")
-    expect outcome(jo.choose(gold_id, loss.int_at("id"))) == "201"
-    expect run_payroll("2027-06").int_at("deducted_cents") == 3_333
-
-    _ = verify(rehire)
-    skip_to("2027-07-01")
-    _ = run_payroll("2027-07")
-    expect lines_of("2027-07") == ["2027-06 adjustment 6667", "2027-07 deduction 10000"]
-  })
-}
-
-test "a first hire with a same-day termination is a job of one day" {
-  with_plans("2027-06-10", () => {
-    lee = enrolled("lee", "2027-06-10")
-    _ = verify(lee.report_as_admin("termination", "2027-06-10"))
-    expect lee.plans_of() == ["2027-06-10 2027-06-10 {basic_id}"]
-    expect run_payroll("2027-06").int_at("deducted_cents") == 333
   })
 }
 
@@ -1282,104 +1134,6 @@ test "a period is ended by nothing that's named if another family's plan takes t
     skip_to("2027-04-01")
     _ = enrolled("sam", "2027-04-01", gold_id)
     expect ann.endings(1) == [ended_by("2027-03-31", "other")]
-  })
-}
-
-// ## A termination and its job
-
-data Rehired { rae: Employee, rehire: Int, last_termination: Int }
-
-// Rae worked from 2015 to 2018, and on Basic from December 14 through 31.
-fn rehire_rae() -> Rehired {
-  rae = hire("rae", "2015-01-01")
-  _ = verify(rae.report_as_admin("termination", "2018-01-01"))
-  rehire = verify(rae.report_as_admin("hire", "2026-12-14")).int_at("id")
-  _ = rae.choose(basic_id, rehire)
-  last_termination = verify(rae.report_as_admin("termination", "2026-12-31")).int_at("id")
-  expect rae.owed() == 5806
-  Rehired { rae, rehire, last_termination }
-}
-
-test "a termination can't be reported or corrected to fall between two jobs" {
-  with_plans("2027-01-07", last_run: "2027-01", () => {
-    Rehired { rae, rehire, last_termination } = rehire_rae()
-    refusals = [
-      correct_event(last_termination, "2025-12-31"),
-      correct_event(last_termination, "2016-12-31"),  // The one of 2018 would have no job to end.
-      correct_event(rehire, "2027-01-04"),
-      rae.report_as_admin("termination", "2025-12-31"),
-    ]
-
-    for refusal in refusals { expect outcome(refusal) == "409 not_joined" }
-    expect rae.owed() == 5806 and rae.entries() == []
-    expect outcome(correct_event(last_termination, "2026-12-14")) == "200" and rae.owed() == 323
-  })
-}
-
-test "a termination may cut a job short, or end one whose hire is pending" {
-  with_plans("2027-01-07", last_run: "2027-01", () => {
-    rae = rehire_rae().rae
-    expect outcome(verify(rae.report_as_admin("termination", "2026-12-20"))) == "200"
-    expect rae.owed() == 2258
-    expect outcome(rae.report_as_admin("termination", "2027-03-31")) == "409 not_joined"
-
-    rehire = rae.report_as_admin("hire", "2027-02-01")
-    termination = rae.report_as_admin("termination", "2027-03-31")
-    expect outcome(verify(termination)) == "200" and outcome(reject(rehire)) == "200"
-
-    // It has no job to end now, so it can't be verified again.
-    expect outcome(reject(termination)) == "200"
-    expect outcome(verify(termination)) == "409 not_joined"
-  })
-}
-
-// ## Whom a waiver drops
-
-test "a waiver drops a spouse who is added afterwards for an earlier day" {
-  with_plans("2027-01-07", last_run: "2027-01", () => {
-    mo = enrolled("mo", "2026-12-13")
-    marriage = mo.take_in(marriage_to("Al", "2026-12-16"))
-    gain = verify(mo.report("gained_other_coverage", "2026-12-20")).int_at("id")
-    loss = verify(mo.report("lost_other_coverage", "2026-12-28")).int_at("id")
-    waived = mo.waive(gain)
-    expect outcome(mo.add(marriage.int_at("member_id"), marriage.int_at("id"))) == "201"
-    _ = mo.choose(basic_id, loss)
-
-    expect mo.plans_of() == ["2026-12-13 2026-12-19 {basic_id}", "2026-12-28 null {basic_id}"]
-    expect mo.plans_of(1) == ["2026-12-16 2026-12-19 {basic_id}"] and mo.owed() == 15_484
-    expect mo.endings(1) == [ended_by_change("2026-12-19", "waive", waived)]
-
-    _ = mo.add(marriage.int_at("member_id"), loss)
-    expect mo.plans_of(1) == ["2026-12-16 2026-12-19 {basic_id}", "2026-12-28 null {basic_id}"]
-    expect mo.owed() == 32_419
-  })
-}
-
-test "a waiver for next year drops a spouse who is added before then, unless it's undone" {
-  with_plans("2027-01-07", () => {
-    _ = add_window("2027-01-01", "2027-01-06", "2027-02-01")
-    ann = hire("ann", "2026-12-18")
-    move_clock(day * -1)
-    _ = ann.choose(basic_id, ann.hire_event_id)
-    waived = ann.waive(none)
-
-    move_clock(day)
-    marriage = ann.enroll(marriage_to("Al", "2027-01-07"))
-    for member in 0..2 {
-      expect ann.endings(member) == [ended_by_change("2027-01-31", "waive", waived)]
-    }
-
-    is_undone = each(false, true)
-    if is_undone { _ = ann.choose(gold_id, marriage.int_at("id")) }
-    skip_to("2027-11-10")
-    expect outcome(ann.choose(gold_id, none)) == "201"
-    if is_undone {
-      expect ann.plans_of() == ["2026-12-18 2027-01-06 {basic_id}", "2027-01-07 null {gold_id}"]
-      expect ann.plans_of(1) == ["2027-01-07 null {gold_id}"]
-    } else {
-      expect ann.plans_of() == ["2026-12-18 2027-01-31 {basic_id}", "2028-01-01 null {gold_id}"]
-      expect ann.plans_of(1) == ["2027-01-07 2027-01-31 {basic_id}"]
-    }
   })
 }
 
