@@ -8,7 +8,7 @@ import server/db { Schema }
 import server/scenarios { Reply, checkpoint, set_peer, wait }
 import server/test_db
 import server/two_worlds
-import ./rules/permission { Action }
+import ./scenes/deaths { with_gus }
 import ./scenes/helpers/admin {
   add_employee, add_plan, add_window, admin, correct_event, correct_member, keyed, lines_of,
   outcome, prices_in_dollars, reject, run_payroll, sign_in, verify,
@@ -307,226 +307,6 @@ test "whatever is saved at any point of a run, it's saved at once, and the next 
     expect test_db.rows(
       "select sum(cents) from payroll_line group by employee_id order by employee_id"
     ).map(row => row[0] else "") == ["34000", "10000", "20000"]
-  })
-}
-
-// ## People who are in several families
-
-test "a child of two employees who aren't married is covered and paid for once" {
-  with_plans(() => {
-    // Bo was hired later, but reports Kit first.
-    (ann, bo) = (enrolled("ann"), enrolled("bo", plan_id: gold_id))
-    _ = [bo.enroll(adoption_of("Kit")), ann.enroll(adoption_of("Kit"))]
-    expect covering_a_child([ann, bo]) == ["bo"]
-    _ = run_payroll("2027-02")
-    expect lines_of("2027-02") == ["2027-02 deduction 10000", "2027-02 deduction 20000"]
-
-    // His late news moves half of February to her.
-    _ = bo.waive(verify(bo.report("gained_other_coverage", "2027-02-15")).int_at("id"))
-    expect covering_a_child([ann, bo], "2027-02-14") == ["bo"]
-    expect covering_a_child([ann, bo], "2027-02-15") == ["ann"]
-    expect ann.totals() == [15_000, 10_000, 0, 5_000]
-    expect bo.totals() == [10_000, 20_000, 0, -10_000]
-  })
-}
-
-test "a child who is in three families passes from each to the next, and then to their own plan" {
-  with_plans(() => {
-    plus = add_plan("Plus").int_at("id")
-    parents = [enrolled("ann"), enrolled("bo", plan_id: gold_id), enrolled("cy", plan_id: plus)]
-    for parent in parents { _ = parent.enroll(adoption_of("Kit")) }
-    _ = verify(parents[0].report_as_admin("termination", "2027-03-10"))
-    _ = verify(parents[1].report_as_admin("termination", "2027-03-20"))
-    kit = hire("kit", "2027-04-01", born_on: kits_birthday)
-    _ = kit.choose(basic_id, kit.hire_event_id)
-
-    expect covering_a_child(parents, "2027-03-10") == ["ann"]
-    expect covering_a_child(parents, "2027-03-11") == ["bo"]
-    expect covering_a_child(parents, "2027-03-21") == ["cy"]
-    expect covering_a_child(parents, "2027-04-01").is_empty()
-    expect kit.tier_on("2027-04-01") == "employee_only"
-    expect spans(parents[2].get("/coverage"), "members.1.periods", "plan_id")
-      == ["2027-03-21 2027-03-31 {plus}"]
-  })
-}
-
-test "a child's death doesn't pass them to the other parent's plan" {
-  with_plans(() => {
-    (ann, bo) = (enrolled("ann"), enrolled("bo", plan_id: gold_id))
-    kit = ann.enroll(adoption_of("Kit")).int_at("member_id")
-    _ = bo.enroll(adoption_of("Kit"))
-    death = ann.report_leaving("death", "2027-02-14", kit)
-    expect covering_a_child([ann, bo], "2027-02-15") == ["ann"]
-    _ = verify(death)
-    expect covering_a_child([ann, bo], "2027-02-14") == ["ann"]
-    expect covering_a_child([ann, bo], "2027-02-15") == []
-
-    _ = run_payroll("2027-02")
-    expect lines_of("2027-02") == ["2027-02 deduction 15000", "2027-02 deduction 10000"]
-    _ = reject(death)
-    expect covering_a_child([ann, bo], "2027-02-15") == ["ann"]
-  })
-}
-
-test "a spouse's death ends their coverage even if it names their earlier marriage" {
-  with_plans(() => {
-    ann = enrolled("ann")
-    first = ann.take_in(marriage_to("Cy"))
-    _ = verify(ann.report_leaving("divorce", "2015-06-01", first.int_at("member_id")))
-    _ = ann.enroll(marriage_to("Cy", "2020-06-01"))
-
-    _ = verify(ann.report_leaving("death", "2027-02-14", first.int_at("member_id")))
-    expect ann.tier_on("2027-02-14") == "employee_and_spouse"
-    expect ann.tier_on("2027-02-15") == "employee_only"
-  })
-}
-
-test "coverage and charges follow a key that's corrected or removed" {
-  with_plans(() => {
-    (ann, bo) = (enrolled("ann"), enrolled("bo", plan_id: gold_id))
-    (anns, bos) = (ann.enroll(adoption_of("Kit")), bo.enroll(adoption_of("K1T")))
-    expect covering_a_child([ann, bo]) == ["ann", "bo"]
-    _ = run_payroll("2027-02")
-
-    _ = verify(bos, "KIT")
-    expect covering_a_child([ann, bo]) == ["ann"] and bo.totals() == [10_000, 20_000, 0, -10_000]
-
-    // A rejection removes the key, so verifying again needs one.
-    _ = reject(anns)
-    expect covering_a_child([ann, bo]) == ["bo"] and bo.totals() == [20_000, 20_000, 0, 0]
-    expect verify(anns).status() == 400 and covering_a_child([ann, bo]) == ["bo"]
-    _ = verify(anns, "KIT")
-    expect covering_a_child([ann, bo]) == ["ann"]
-
-    // They turn out to be twins.
-    _ = verify(anns, "KAT")
-    expect covering_a_child([ann, bo]) == ["ann", "bo"]
-    expect send_sql(["update member set person_key = null"]).contains("verified_member_has_key")
-  })
-}
-
-test "an employee's own key can be corrected, but not to another employee's" {
-  with_plans(() => {
-    (ann, bo) = (enrolled("ann"), enrolled("bo", plan_id: gold_id))
-    _ = ann.enroll(marriage_to("Robert"))
-    expect ann.tier_on("2027-03-01") == "employee_and_spouse"
-
-    bos_hire = "/events/{bo.hire_event_id}/verify"
-    expect admin().post(bos_hire, `{"person_key":"ROBERT"}`).status() == 200
-    expect ann.tier_on("2027-03-01") == "employee_only"
-    expect outcome(admin().post(bos_hire, `{"person_key":"ANN"}`)) == "409 already_employed"
-    expect ann.tier_on("2027-03-01") == "employee_only"
-  })
-}
-
-test "when one key is given to two strangers at once, only one gets it" {
-  with_server(() => {
-    births = [("ann", "2027-02-01"), ("bo", "2027-02-02")].map(
-      ((name, on)) => hire(name).report_joining(birth_of("Kit", on))
-    )
-    outcomes = tasks.map_index(2, i => outcome(verify(births[i], "KIT")))
-    expect outcomes.sorted() == ["200", "409 other_person"]
-  })
-}
-
-// ## An employee's death
-
-// `hals_spouse` is Gus's id as a member of Hal's family.
-data Bereaved { gus: Employee, hal: Employee, ivy: Employee, hals_spouse: Int }
-
-// Hal has enrolled Gus, and Gus and then Ivy have enrolled Kit, so Hal and Ivy share nobody.
-// Payroll has run for June, and it's June 20.
-fn with_gus(scene: fn(Bereaved)) {
-  with_plans("2027-01-01", () => {
-    [gus, hal, ivy] =
-      ["gus", "hal", "ivy"].map(name => enrolled(name, "2027-01-01")) else panic("there are three")
-    hals_spouse = hal.enroll(marriage_to("Gus")).int_at("member_id")
-    for parent in [gus, ivy] { _ = parent.enroll(birth_of("Kit", "2020-02-02")) }
-
-    skip_to("2027-06-20")
-    _ = run_payroll("2027-06")
-    expect lines_of("2027-06").filter(line => line.starts_with("2027-06"))
-      == ["2027-06 deduction 20000", "2027-06 deduction 10000", "2027-06 deduction 10000"]
-    scene(Bereaved { gus, hal, ivy, hals_spouse })
-  })
-}
-
-fn Bereaved.report_death(self, is_by_hal: Bool) -> Reply {
-  if is_by_hal {
-    @hal.report_leaving("death", "2027-06-10", @hals_spouse)
-  } else {
-    @gus.by_admin().report_leaving("death", "2027-06-10", @gus.member_id)
-  }
-}
-
-fn Bereaved.histories(self) -> List<Text> {
-  [@gus, @hal, @ivy].map(employee => employee.get("/coverage").body)
-}
-
-test "an employee's death ends their plan and moves their child, whichever family reports it" {
-  with_gus(all => {
-    before = all.histories()
-    death = all.report_death(each(true, false))
-    expect outcome(death) == "201" and all.histories() == before
-
-    _ = verify(death)
-    for member in 0..2 {
-      expect all.gus.plans_of(member) == ["2027-01-01 2027-06-10 {basic_id}"]
-    }
-
-    expect all.ivy.plans_of(1) == ["2027-06-11 2046-02-01 {basic_id}"]
-    expect spans(all.hal.get("/coverage"), "periods", "tier") == ["2027-01-01 null employee_only"]
-    expect all.gus.pending_adjustments() == ["2027-06 medical -13333"]
-    expect all.hal.pending_adjustments() == []
-    expect all.ivy.pending_adjustments() == ["2027-06 medical 6667"]
-
-    skip_to("2027-11-10")
-    expect outcome(all.gus.by_admin().choose(gold_id, none)) == "409 not_employed"
-
-    _ = reject(death)
-    expect all.histories() == before
-    for employee in [all.gus, all.hal, all.ivy] { expect employee.pending_adjustments() == [] }
-    expect outcome(all.gus.choose(gold_id, none)) == "201"
-  })
-}
-
-test "no hire on the day of an employee's death, or after it, resumes anything" {
-  with_gus(all => {
-    _ = verify(all.report_death(each(true, false)))
-    ended = all.histories()
-    _ = verify(all.gus.report_as_admin("hire", "2027-06-10"))
-    rehire = all.gus.report_as_admin("hire", "2027-06-11")
-    expect outcome(all.gus.choose(gold_id, rehire.int_at("id"))) == "409 not_employed"
-    expect verify(rehire).status() == 200 and all.histories() == ended
-
-    // He was still employed on the day itself.
-    loss = all.gus.by_admin().report("lost_other_coverage", "2027-06-10")
-    expect outcome(all.gus.by_admin().choose(gold_id, loss.int_at("id"))) == "201"
-
-    skip_to("2027-07-01")
-    _ = run_payroll("2027-07")
-    expect lines_of("2027-07") == [
-      "2027-06 adjustment -13333",
-      "2027-07 deduction 10000",
-      "2027-06 adjustment 6667",
-      "2027-07 deduction 20000",
-    ]
-  })
-}
-
-test "only an administrator reports an employee's death, by the rules for any death" {
-  with_plans(() => {
-    ann = enrolled("ann")
-    (office, id) = (ann.by_admin(), ann.member_id)
-    expect outcome(ann.report_leaving("death", "2027-03-01", id)) == "403"
-    expect outcome(office.report_leaving("death", "2027-03-02", id)) == "400 in_the_future"
-    expect outcome(office.report_leaving("death", "2027-01-31", id)) == "409 not_joined"
-
-    death = office.report_leaving("death", "2027-03-01", id)
-    expect death.text_at("status") == "pending"
-    for action in Action.all {
-      expect outcome(office.change_any(action, id, death.int_at("id"))) == "409 not_permitted"
-    }
   })
 }
 
@@ -1134,155 +914,6 @@ test "a period is ended by nothing that's named if another family's plan takes t
     skip_to("2027-04-01")
     _ = enrolled("sam", "2027-04-01", gold_id)
     expect ann.endings(1) == [ended_by("2027-03-31", "other")]
-  })
-}
-
-// ## A death and the joinings in other families
-
-// Whether that's refused for a date, and sends the administrator to this employee's family alone.
-fn Employee.is_blamed_by(self, reply: Reply) -> Bool {
-  outcome(reply) == "409 not_joined"
-    and reply.text_at("error").words().filter_map(word => word.trim_suffix(".").to_int()) == [@id]
-}
-
-test "no correction puts another family's report of a death before a hire" {
-  with_plans("2027-01-07", last_run: "2027-01", () => {
-    (gus, hal) = (enrolled("gus", "2026-12-18"), hire("hal", "2020-01-01"))
-    marriage = hal.take_in(marriage_to("Gus"))
-    death =
-      verify(hal.report_leaving("death", "2027-01-05", marriage.int_at("member_id"))).int_at("id")
-    expect gus.is_blamed_by(correct_event(death, "2026-01-05"))
-    expect hal.is_blamed_by(correct_event(gus.hire_event_id, "2027-01-06"))
-    expect gus.owed() == 6129 and gus.entries() + hal.entries() == []
-    expect outcome(correct_event(death, "2026-12-18")) == "200" and gus.owed() == 323
-  })
-}
-
-test "a death before another family's hire can be reported, and not verified" {
-  with_plans("2027-01-07", last_run: "2027-01", () => {
-    (gus, hal) = (enrolled("gus", "2026-12-18"), hire("hal", "2020-01-01"))
-    marriage = hal.take_in(marriage_to("Gus"))
-    death = hal.report_leaving("death", "2026-01-05", marriage.int_at("member_id"))
-    expect outcome(death) == "201" and gus.is_blamed_by(verify(death))
-    expect hal.get("").text_at("events.2.status") == "pending" and gus.owed() == 14_516
-  })
-}
-
-test "nobody is hired, joins or is given a key after that person's verified death" {
-  with_plans("2027-01-07", () => {
-    (hal, ivy) = (hire("hal", "2020-01-01"), hire("ivy", "2026-12-18"))
-    marriage = hal.take_in(marriage_to("Gus"))
-    _ = verify(hal.report_leaving("death", "2026-01-05", marriage.int_at("member_id")))
-    expect hal.is_blamed_by(add_employee("Gus", "2026-01-06", "GUS"))
-    expect hal.is_blamed_by(ivy.take_in(marriage_to("Gus", "2026-01-06")))
-    expect hal.is_blamed_by(hal.take_in(marriage_to("Gus", "2026-01-06")))
-    ivys_hire = "/events/{ivy.hire_event_id}/verify"
-    expect hal.is_blamed_by(admin().post(ivys_hire, `{"person_key":"GUS"}`))
-
-    // Nor can the death be moved to someone who joined later.
-    expect ivy.is_blamed_by(verify(marriage, "IVY"))
-    expect admin().get("/employees").int_at("items.size") == 2
-    expect outcome(add_employee("Gus", "2026-01-05", "GUS")) == "201"
-  })
-}
-
-test "a birth date isn't corrected to after the death that another family reported" {
-  with_plans("2027-01-07", () => {
-    (ida, jo) = (hire("ida"), hire("jo"))
-    births = [ida, jo].map(parent => parent.take_in(birth_of("Kit", "2015-01-01")))
-    _ = verify(ida.report_leaving("death", "2020-01-01", births[0].int_at("member_id")))
-    expect ida.is_blamed_by(correct_event(births[1].int_at("id"), "2020-01-02"))
-    expect jo.is_blamed_by(correct_member(births[0].int_at("member_id"), born_on: "2020-01-02"))
-  })
-}
-
-test "a death that's on record before a hire stops only what moves or verifies one of them" {
-  with_plans("2027-01-07", last_run: "2027-01", () => {
-    (gus, hal, ivy) = (enrolled("gus", "2026-12-18"), hire("hal"), hire("ivy"))
-    marriage = hal.take_in(marriage_to("Gus"))
-    death = hal.report_leaving("death", "2026-01-05", marriage.int_at("member_id"))
-    id = death.int_at("id")
-    expect send_sql(["update event set status = 'verified' where id = {id}"]) == "saved"
-
-    expect gus.is_blamed_by(verify(death)) and gus.is_blamed_by(correct_event(id, "2026-01-06"))
-    expect hal.is_blamed_by(admin().post("/events/{gus.hire_event_id}/verify", "\{}"))
-    expect hal.is_blamed_by(correct_event(gus.hire_event_id, "2026-12-17"))
-
-    others = [
-      correct_event(id, "2026-01-05"),
-      correct_event(marriage.int_at("id"), "2011-06-01"),
-      correct_member(gus.member_id, born_on: "1980-05-06"),
-      correct_member(gus.member_id, born_on: "1980-05-05"),
-      verify(marriage, "GUS"),
-      verify(gus.report("lost_other_coverage", "2027-01-01")),
-      verify(gus.report_as_admin("termination", "2027-01-31")),
-      ivy.take_in(marriage_to("Gus", "2026-01-05")),
-      correct_event(id, "2027-01-05"),
-    ]
-
-    for reply in others { expect outcome(reply) == "200" }
-    expect gus.owed() == 6129
-  })
-}
-
-test "when a death is verified as that person is hired for a later day, one is refused" {
-  with_plans("2027-01-07", () => {
-    hal = hire("hal")
-    marriage = hal.take_in(marriage_to("Gus"))
-    death = hal.report_leaving("death", "2026-01-05", marriage.int_at("member_id"))
-    outcomes = tasks.all(
-      () => outcome(verify(death)),
-      () => outcome(add_employee("Gus", "2026-12-18", "GUS")),
-    )
-
-    expect outcomes is ("200", "409 not_joined") | ("409 not_joined", "201")
-  })
-}
-
-// ## After a death
-
-test "a child can't be added after their death, whichever family reported it" {
-  with_plans("2027-01-07", () => {
-    parents = ["ida", "jo"].map(name => enrolled(name, "2026-12-18"))
-    births = parents.map(parent => { parent.take_in(birth_of("Kit", "2015-01-01")) })
-
-    death = verify(parents[0].report_leaving("death", "2020-01-01", births[0].int_at("member_id")))
-    for at, parent in parents {
-      added = parent.add(births[at].int_at("member_id"), parent.hire_event_id)
-      expect outcome(added) == "409 not_eligible"
-    }
-
-    _ = correct_event(death.int_at("id"), "2026-12-18")
-    jo = copy parents[1]
-    expect outcome(jo.add(births[1].int_at("member_id"), jo.hire_event_id)) == "201"
-    expect jo.plans_of(1) == ["2026-12-18 2026-12-18 {basic_id}"]
-  })
-}
-
-test "a death that names an earlier marriage ends the later one too" {
-  with_plans("2027-01-07", () => {
-    kim = enrolled("kim", "2026-12-18")
-    first = kim.take_in(marriage_to("Sam"))
-    _ = verify(kim.report_leaving("divorce", "2012-06-01", first.int_at("member_id")))
-    second = kim.take_in(marriage_to("Sam", "2014-06-01"))
-    death = verify(kim.report_leaving("death", "2020-01-01", first.int_at("member_id")))
-
-    expect outcome(kim.add(second.int_at("member_id"), kim.hire_event_id)) == "409 not_eligible"
-    expect outcome(kim.take_in(marriage_to("Al", "2020-01-01"))) == "409 two_spouses"
-    expect outcome(kim.take_in(marriage_to("Al", "2027-01-07"))) == "200"
-    expect outcome(reject(death)) == "409 two_spouses"
-  })
-}
-
-test "a death ends a marriage only in the family that records it" {
-  with_plans("2027-01-07", () => {
-    (gus, hal) = (hire("gus", "2015-01-01"), hire("hal", "2015-01-01"))
-    marriage = hal.take_in(marriage_to("Gus"))
-    _ = verify(gus.by_admin().report_leaving("death", "2020-01-01", gus.member_id))
-    expect outcome(hal.take_in(marriage_to("Al", "2027-01-07"))) == "409 two_spouses"
-
-    _ = verify(hal.report_leaving("death", "2020-01-01", marriage.int_at("member_id")))
-    expect outcome(hal.take_in(marriage_to("Al", "2027-01-07"))) == "200"
   })
 }
 
