@@ -1,13 +1,11 @@
-// These tests run the real server, in the scenes that scenes/helpers sets.
+// What one employee can reach or learn of another's family.
 import json
 import server/access_test { Customer }
 import server/scenarios { Reply, checkpoint }
 import server/two_worlds
-import ./scenes/helpers/admin {
-  add_employee, admin, correct_member, reject, run_payroll, sign_in, verify,
-}
-import ./scenes/helpers/setup { basic_id, gold_id, in_march, with_plans, with_server }
-import ./scenes/helpers/staff {
+import ./helpers/admin { add_employee, admin, correct_member, reject, run_payroll, sign_in, verify }
+import ./helpers/setup { basic_id, gold_id, in_march, with_plans, with_server }
+import ./helpers/staff {
   Employee, adoption_of, birth_of, ended_by, enrolled, hire, kits_birthday, marriage_to, spans,
 }
 
