@@ -1,6 +1,6 @@
 // Administrators, and everyone's tokens.
 import server/scenarios { TestClient, anonymous }
-import ./helpers/admin { admin, outcome, sign_in, with_token }
+import ./helpers/admin { admin, keyed, outcome, sign_in, with_token }
 import ./helpers/setup { with_server }
 import ./helpers/staff { hire }
 
@@ -36,5 +36,15 @@ test "no account ever has two tokens that work" {
       if issued.status() == 201 { holders.push(with_token("next", issued.text_at("token"))) }
       expect holders.count(holder => holder.get("/plans").status() == 200) == 1
     }
+  })
+}
+
+test "a request for a token that's sent again with its idempotency key gets a new token" {
+  with_server(() => {
+    ann = hire("ann")
+    tokens = [0, 1].map(_ => keyed(admin(), "token").post("/accounts/{ann.id}/token", ""))
+    statuses =
+      tokens.map(issued => with_token("ann", issued.text_at("token")).get(ann.path).status())
+    expect statuses == [401, 200]
   })
 }

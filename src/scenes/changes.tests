@@ -76,6 +76,15 @@ test "a change that would cover nobody is refused" {
   })
 }
 
+test "a change that's sent again with its idempotency key is made once" {
+  with_plans("2027-01-07", () => {
+    ann = hire("ann", "2026-12-18").with_key("basic")
+    replies = [0, 1].map(_ => ann.choose(basic_id, ann.hire_event_id))
+    expect replies.all(reply => reply.status() == 201) and replies[0].body == replies[1].body
+    expect ann.get("/changes").int_at("changes.size") == 1
+  })
+}
+
 // ## Before the event is verified
 
 // The employee is on Basic with a spouse, and has left if the event is a hire. They make one

@@ -146,6 +146,20 @@ test "a birth date lapses and restores changes in every family, which are listed
   })
 }
 
+test "a birth date lapses and restores another family's plan, though the baby isn't on it" {
+  with_plans("2027-01-07", last_run: "2027-01", () => {
+    (ida, jo) = (hire("ida", "2020-01-01"), hire("jo", "2020-01-01"))
+    births = [ida, jo].map(parent => parent.take_in(birth_of("Kit", "2026-11-08")).int_at("id"))
+    expect jo.choose(basic_id, births[1]).int_at("id") == 1 and jo.owed() == 27_667
+
+    expect correct_event(births[0], "2026-11-07").body == `{"lapsed":[1],"restored":[]}`
+    expect jo.owed() == 0
+
+    expect correct_event(births[0], "2026-11-08").body == `{"lapsed":[],"restored":[1]}`
+    expect jo.owed() == 27_667
+  })
+}
+
 test "a birth date that doesn't fit one family is refused in all, by the first fault in any" {
   with_plans(() => {
     (ann, bo) = (enrolled("ann"), enrolled("bo", plan_id: gold_id))

@@ -98,6 +98,19 @@ test "no hire on the day of an employee's death, or after it, resumes anything" 
   })
 }
 
+test "another family's report of a death counts only while its marriage is verified" {
+  with_plans("2027-01-07", last_run: "2027-01", () => {
+    (ed, flo) = (enrolled("ed", "2026-12-18"), hire("flo", "2026-12-18"))
+    marriage = flo.take_in(marriage_to("Ed"))
+    _ = verify(flo.report_leaving("death", "2027-01-05", marriage.int_at("member_id")))
+    expect ed.owed() == 6129
+
+    expect outcome(reject(marriage)) == "200"
+    expect ed.plans_of() == ["2026-12-18 null {basic_id}"] and ed.owed() == 14_516
+    expect outcome(verify(marriage, "ED")) == "200" and ed.owed() == 6129
+  })
+}
+
 test "only an administrator reports an employee's death, by the rules for any death" {
   with_plans(() => {
     ann = enrolled("ann")
@@ -220,6 +233,21 @@ test "a death before another family's hire can be reported, and not verified" {
     death = hal.report_leaving("death", "2026-01-05", marriage.int_at("member_id"))
     expect outcome(death) == "201" and gus.is_blamed_by(verify(death))
     expect hal.get("").text_at("events.2.status") == "pending" and gus.owed() == 14_516
+  })
+}
+
+test "a death before a first day is verified only once the hire is corrected, even if it's rejected" {
+  with_plans("2027-01-07", () => {
+    (lee, max) = (hire("lee", "2027-02-01"), hire("max", "2026-12-18"))
+    spouse = max.take_in(marriage_to("Lee")).int_at("member_id")
+    death = max.report_leaving("death", "2027-01-05", spouse)
+    expect lee.is_blamed_by(verify(death))
+
+    expect outcome(admin().post("/events/{lee.hire_event_id}/reject", "")) == "200"
+    expect lee.is_blamed_by(verify(death))
+
+    expect outcome(correct_event(lee.hire_event_id, "2027-01-05")) == "200"
+    expect outcome(verify(death)) == "200"
   })
 }
 

@@ -1,9 +1,10 @@
 // Reporting an event, and verifying or rejecting it.
+import json
 import tasks
 import server/scenarios
 import ./helpers/admin { add_employee, admin, outcome, reject, verify }
-import ./helpers/setup { with_server }
-import ./helpers/staff { Joining, adoption_of, birth_of, hire, marriage_to }
+import ./helpers/setup { with_plans, with_server }
+import ./helpers/staff { Joining, adoption_of, birth_of, event, hire, marriage_to }
 
 with scenarios
 
@@ -47,6 +48,20 @@ test "a report that can't be true is refused" {
   })
 }
 
+test "a report can't give both a new member and one who is listed" {
+  with_plans("2027-01-07", () => {
+    ann = hire("ann", "2026-12-18")
+    spouse = ann.take_in(marriage_to("Cy")).int_at("member_id")
+    before = ann.get("").body
+
+    newcomer = json.object().put("name", "Di").put("born_on", "1982-01-01")
+    body = event(each("marriage", "divorce"), "2027-01-07").object("new_member", newcomer)
+    expect ann.client.post("{ann.path}/events", body.put("member_id", spouse).finish()).status()
+      == 400
+    expect ann.get("").body == before
+  })
+}
+
 test "only an administrator reports a hire or a termination, which may lie ahead" {
   with_server(() => {
     ann = hire("ann")
@@ -87,6 +102,14 @@ test "only an administrator decides an event, and can change their mind" {
     expect ann.get("").text_at("events.1.status") == "rejected"
     expect admin().get("/events?status=rejected").int_at("items.0.employee_id") == ann.id
     expect add_employee("Bo", "2027-03-01", "KIT").status() == 201
+  })
+}
+
+test "an event by which nobody joins isn't verified with a key" {
+  with_plans("2027-01-07", () => {
+    ann = hire("ann", "2026-12-18")
+    expect verify(ann.report("lost_other_coverage", "2027-01-07"), "ANN").status() == 400
+    expect ann.get("").text_at("events.1.status") == "pending"
   })
 }
 

@@ -241,10 +241,7 @@ fn make_all_kinds_of_news(ann: Employee, bo: Employee) {
     correct_member(ann.member_id, "Anne", "1980-05-06"),
     admin().post("/accounts/{bo.id}/token", ""),
     keyed(admin(), "hal").post("/admins", `{"name":"Hal"}`),
-    Employee { ..ann, client: keyed(ann.client, "loss") }.report(
-      "lost_other_coverage",
-      "2027-03-01",
-    ),
+    ann.with_key("loss").report("lost_other_coverage", "2027-03-01"),
     admin().delete("/windows/{add_window("2028-11-01", "2028-11-15", "2029-01-01").int_at("id")}"),
   ]
 

@@ -4,7 +4,8 @@ import server/scenarios
 import ./helpers/admin { add_plan, admin, lines_of, outcome, reject, run_payroll, verify }
 import ./helpers/setup { basic_id, gold_id, send_sql, with_plans, with_server }
 import ./helpers/staff {
-  adoption_of, birth_of, covering_a_child, enrolled, hire, kits_birthday, marriage_to, spans,
+  adoption_of, birth_of, covering_a_child, ended_by, ended_by_event, enrolled, hire, kits_birthday,
+  marriage_to, no_end, spans,
 }
 
 with scenarios
@@ -44,6 +45,22 @@ test "a child who is in three families passes from each to the next, and then to
     expect kit.tier_on("2027-04-01") == "employee_only"
     expect spans(parents[2].get("/coverage"), "members.1.periods", "plan_id")
       == ["2027-03-21 2027-03-31 {plus}"]
+  })
+}
+
+test "a divorce ends coverage only in the family that records it, and a stepchild stays" {
+  with_plans("2027-01-07", last_run: "2027-01", () => {
+    (gus, hal) = (enrolled("gus", "2026-12-18"), hire("hal", "2026-12-18"))
+    gus_spouse = gus.enroll(marriage_to("Hal")).int_at("member_id")
+    hals_spouse = hal.take_in(marriage_to("Gus")).int_at("member_id")
+    _ = gus.enroll(adoption_of("Kit", "2015-01-01", born_on: "2015-01-01"))
+
+    expect outcome(verify(hal.report_leaving("divorce", "2026-12-28", hals_spouse))) == "200"
+    expect gus.endings(1) == [no_end] and gus.owed() == 58_065
+
+    divorce = verify(gus.report_leaving("divorce", "2026-12-28", gus_spouse))
+    expect gus.endings(1) == [ended_by_event("2026-12-28", "divorce", divorce)]
+    expect gus.endings(2) == [ended_by("2040-12-31", "age_limit")] and gus.owed() == 36_129
   })
 }
 

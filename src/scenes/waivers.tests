@@ -53,3 +53,18 @@ test "a waiver for next year drops a spouse who is added before then, unless it'
     }
   })
 }
+
+test "a waiver for a later day drops a spouse who is added in the window, until it's undone" {
+  with_plans("2027-01-07", window: ["2027-01-01", "2027-01-15", "2027-02-01"], () => {
+    pat = enrolled("pat", "2026-12-18")
+    spouse = pat.take_in(marriage_to("Al")).int_at("member_id")
+    waived = pat.waive(verify(pat.report_as_admin("hire", "2027-03-01")).int_at("id"))
+    _ = pat.add(spouse, none)
+    expect pat.plans_of(1) == ["2027-02-01 2027-02-28 {basic_id}"]
+    expect pat.endings(1) == [ended_by_change("2027-02-28", "waive", waived)]
+
+    _ = pat.choose(gold_id, pat.hire_event_id)
+    expect pat.plans_of() == ["2026-12-18 null {gold_id}"]
+    expect pat.plans_of(1) == ["2027-02-01 null {gold_id}"]
+  })
+}

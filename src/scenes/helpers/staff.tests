@@ -4,7 +4,7 @@ import time
 import server/scenarios { Reply, TestClient }
 import ../../rules/family { EventKind }
 import ../../rules/permission { Action }
-import ./admin { add_employee, admin, adults_birthday, sign_in, verify }
+import ./admin { add_employee, admin, adults_birthday, keyed, sign_in, verify }
 import ./setup { basic_id }
 
 // ## Hiring
@@ -41,6 +41,11 @@ pub fn enrolled(name: Str, hired_on: Str = "2027-02-01", plan_id: Int = basic_id
 
 // An administrator then makes their requests.
 pub fn Employee.by_admin(self) -> Employee { Employee { ..self, client: admin() } }
+
+// Their requests then have that idempotency key.
+pub fn Employee.with_key(self, key: Str) -> Employee {
+  Employee { ..self, client: keyed(@client, key) }
+}
 
 // ## Events
 
