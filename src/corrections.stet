@@ -11,10 +11,10 @@ import ./access { Admin, Entry, Field, Insider }
 import ./accounts { Name }
 import ./calendar
 import ./employees { Paging }
-import ./families { EventRow, MemberRow }
+import ./families { MemberRow }
 import ./people { Person }
 import ./rules/days { NearDate }
-import ./rules/family { Event, Family, Member }
+import ./rules/family { Event, EventRow, Family, Member }
 import ./rules/revision { Fault, Revision }
 import ./verification
 

@@ -9,6 +9,7 @@ import ./access { Insider }
 import ./accounts { Added, Name }
 import ./calendar
 import ./families
+import ./rules/chronology
 import ./rules/days { NearDate }
 import ./rules/family { Event, EventKind, Family, Relation }
 
@@ -55,7 +56,7 @@ fn report(insider: Insider, edit tx: Tx, new: Report) -> Created<Event> {
 
   // Otherwise it would end nothing, and the premiums would go on.
   if new.kind.effect is :leaves
-      and not found.can_leave(new.kind, member_id, new.occurred_on.day_number()) {
+      and not chronology.can_leave(found, new.kind, member_id, new.occurred_on.day_number()) {
     fail error.conflict("They hadn't joined, or been rehired, by that day.", code: "not_joined")
   }
 

@@ -4,10 +4,9 @@ import server/db { Tx }
 import ./access { ChangeRow, DeathRow, Insider, Reach }
 import ./rules/cover { Household }
 import ./rules/elections
-import ./rules/family { Event, Family, Member }
+import ./rules/family { Event, EventRow, Family, Member }
 
 pub data MemberRow is Row { employee_id: Int, member: Member }
-pub data EventRow is Row { employee_id: Int, event: Event }
 
 // Returns each family by its employee's id.
 pub fn load_all(edit tx: Tx, reach: Reach) -> Map<Int, Family> {

@@ -10,6 +10,7 @@ import ./access { Admin }
 import ./employees { Paging }
 import ./families
 import ./people
+import ./rules/chronology
 import ./rules/family { Event, Family, Member, PersonKey, Status }
 
 pub fn add_routes(edit router: http.Router<Text>) {
@@ -35,10 +36,7 @@ fn verify(admin: Admin, edit tx: Tx, id: Int, evidence: Evidence) -> Event {
   case = error.found(tx.find<Case>(access.all_events(admin), id))
   member = row.required(tx.find<Member>(access.all_members(admin), case.event.member_id))
   key = evidence.person_key else member.person_key
-
-  // Verifying an event again has it judged again.
-  var person = people.load(admin, edit tx, key)
-  person.events.retain(listed => listed.event.id != id)
+  person = people.load(admin, edit tx, key)
 
   if case.event.kind.effect is :joins {
     identify(admin, edit tx, member, error.check_field("person_key", key, "is needed"))
@@ -47,7 +45,7 @@ fn verify(admin: Admin, edit tx: Tx, id: Int, evidence: Evidence) -> Event {
   }
 
   event = decide(admin, edit tx, case, :verified)
-  people.check_deaths(admin, edit tx, person, case.employee_id)
+  people.check_deaths(admin, edit tx, person, case.employee_id, verified_id: id)
   check_family(admin, edit tx, case.employee_id, event)
   event
 }
@@ -87,7 +85,7 @@ fn decide(admin: Admin, edit tx: Tx, case: Case, status: Status) -> Event {
 fn check_family(admin: Admin, edit tx: Tx, employee_id: Int, event: Event) {
   for _, decided in families.load_all(edit tx, access.reach_of(admin, [employee_id])) {
     // Such a leaving would end nothing. It may have been in order when it was reported.
-    if decided.is_out_of_order(event) {
+    if chronology.is_out_of_order(decided, event) {
       fail error.conflict(
         "They'd leave before they had joined, so correct a date.",
         code: "not_joined",

@@ -73,6 +73,8 @@ pub data Event is Json, Row {
   status: Status,
 }
 
+pub data EventRow is Row { employee_id: Int, event: Event }
+
 pub fn Event.day(self) -> Day { @occurred_on.day_number() }
 
 // Someone who leaves is still in the family on that day.
@@ -175,7 +177,7 @@ pub spec fn Family.has_something_to_end(self, kind: EventKind, member_id: Int, d
 }
 
 // This goes only by verified terminations, and by hires that aren't rejected.
-fn Family.has_job(self, member_id: Int, day: Day) -> Bool {
+pub fn Family.has_job(self, member_id: Int, day: Day) -> Bool {
   claim result == @has_something_to_end(:termination, member_id, day)
 
   events = @events.map(event => {
@@ -189,38 +191,6 @@ fn Family.has_job(self, member_id: Int, day: Day) -> Bool {
   })
 
   Family { events }.has(member_id, day)
-}
-
-// Whether a leaving on that day would have something to end. A termination needs a job, and any
-// other needs a joining by then that isn't rejected.
-pub fn Family.can_leave(self, kind: EventKind, member_id: Int, day: Day) -> Bool {
-  claim result == @has_something_to_end(kind, member_id, day)
-
-  if kind is :termination { return @has_job(member_id, day) }
-
-  @events.any(event => {
-    event.member_id == member_id
-      and event.kind.effect is :joins
-      and event.status is not :rejected
-      and event.day() <= day
-  })
-}
-
-// Whether this verified event is a termination with no job to end, a leaving that comes before all
-// of its member's joinings, even the rejected ones, or one of those joinings.
-pub fn Family.is_out_of_order(self, event: Event) -> Bool {
-  if event.status is not :verified { return false }
-  if event.kind is :termination { return not @has_job(event.member_id, event.day()) }
-
-  @events.any(leaving => {
-    leaving.shows(event.member_id, :leaves)
-      and (leaving.id == event.id or event.kind.effect is :joins)
-      and not @events.any(joining => {
-        joining.member_id == event.member_id
-          and joining.kind.effect is :joins
-          and joining.day() <= leaving.day()
-      })
-  })
 }
 
 // Whether that member has a verified death before that day.

@@ -1,5 +1,6 @@
 // What a correction does to the families whose dates it moves, and when it's refused.
 import time { Date }
+import ./chronology
 import ./family { Event, Family }
 
 // One family, as it was before a correction and as it is after. Only its dates differ, and what
@@ -12,7 +13,7 @@ pub data Revision { before: Family, after: Family }
 
 pub type Fault = in_the_future | wrong_birth_date | not_joined
 
-fn Revision.moves(self, event: Event) -> Bool { not @before.events.has(event) }
+pub fn Revision.moves(self, event: Event) -> Bool { not @before.events.has(event) }
 
 fn Revision.reaches_the_future(self, today: Date) -> Bool {
   @after.events.any(event => {
@@ -32,16 +33,6 @@ fn joins_unborn(own: Family, event: Event) -> Bool {
 fn Revision.puts_joining_before_birth(self) -> Bool {
   @after.events.any(event => {
     joins_unborn(@after, event) and (@moves(event) or not joins_unborn(@before, event))
-  })
-}
-
-fn Revision.puts_leaving_before_joining(self) -> Bool {
-  @after.events.any(event => {
-    event.kind.effect is :leaves
-      and not @after.can_leave(event.kind, event.member_id, event.day())
-      and (@moves(event)
-        or (event.status is not :rejected
-          and @before.can_leave(event.kind, event.member_id, event.day())))
   })
 }
 
@@ -97,7 +88,7 @@ pub fn first_fault(all: [Revision], today: Date) -> Fault? {
 
   if all.any(one => one.reaches_the_future(today)) { return :in_the_future }
   if all.any(one => one.puts_joining_before_birth()) { return :wrong_birth_date }
-  if all.any(one => one.puts_leaving_before_joining()) { return :not_joined }
+  if all.any(one => chronology.puts_leaving_before_joining(one)) { return :not_joined }
   none
 }
 
