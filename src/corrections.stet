@@ -13,9 +13,10 @@ import ./calendar
 import ./employees { Paging }
 import ./families { MemberRow }
 import ./people { Person }
+import ./rules/chronology
 import ./rules/days { NearDate }
 import ./rules/family { Event, EventRow, Family, Member }
-import ./rules/revision { Fault, Revision }
+import ./rules/revision { DateFault, Revision }
 import ./verification
 
 pub fn add_routes(edit router: http.Router<Text>) {
@@ -136,18 +137,27 @@ fn load_before(admin: Admin, edit tx: Tx, named: MemberRow, employee_ids: [Int])
 
 // Compares these families with what they've become. Failing here undoes the whole correction.
 fn judge(admin: Admin, edit tx: Tx, before: Before, today: Date) -> Outcome {
+  // An impossible date is refused first. Of the two checks that give `not_joined`, the one that can
+  // name another family comes next.
+  claim before people.check_deaths(_, _, _, _, _) { revision.date_fault returned none }
+  claim before chronology.puts_leaving_before_joining(_) { people.check_deaths returned _ }
+  claim before verification.check_no_clash(_) {
+    chronology.puts_leaving_before_joining returned false
+  }
+
+  claim if succeeds { chronology.puts_leaving_before_joining returned false }
+
   reach = access.reach_of(admin, before.families.keys())
   all = families.load_all(edit tx, reach).map((id, after) => {
     Revision { before: before.families.get(id) else panic("it was loaded before"), after }
   })
 
-  // Of the two checks that give `not_joined`, the one that can name another family goes first.
-  fault = revision.first_fault(all, today)
-  if fault is none | some(:not_joined) {
-    people.check_deaths(admin, edit tx, before.person, before.employee_id)
+  if revision.date_fault(all, today) is some(fault) { fail explain(fault) }
+  people.check_deaths(admin, edit tx, before.person, before.employee_id)
+  if chronology.puts_leaving_before_joining(all) {
+    fail error.conflict("Someone would leave before they had joined.", code: "not_joined")
   }
 
-  if fault is some(found) { fail explain(found) }
   for one in all { verification.check_no_clash(one.after) }
 
   Outcome {
@@ -156,12 +166,11 @@ fn judge(admin: Admin, edit tx: Tx, before: Before, today: Date) -> Outcome {
   }
 }
 
-fn explain(fault: Fault) -> error.Error {
+fn explain(fault: DateFault) -> error.Error {
   match fault {
     :in_the_future => error.bad_request("That hasn't happened yet.", code: "in_the_future")
     :wrong_birth_date =>
       error.bad_request("Someone would join before they were born.", code: "wrong_birth_date")
-    :not_joined => error.conflict("Someone would leave before they had joined.", code: "not_joined")
   }
 }
 

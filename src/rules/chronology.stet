@@ -52,15 +52,33 @@ pub fn is_out_of_order(own: Family, event: Event) -> Bool {
 
 // ## A correction
 
+// A rejected leaving is let off if it's among `unmoved`.
+spec fn join_before_leaving(own: Family, unmoved: [Event]) -> Bool {
+  every leaving in own.events {
+    if leaving.kind is :divorce | :death | :termination
+        and not (leaving.status is :rejected and unmoved.has(leaving)) {
+      own.has_something_to_end(leaving.kind, leaving.member_id, leaving.occurred_on.day_number())
+    }
+  }
+}
+
 // A rejected leaving is ignored, unless it's the one that moves.
-pub fn puts_leaving_before_joining(one: Revision) -> Bool {
-  one.after.events.any(event => {
+pub fn puts_leaving_before_joining(all: [Revision]) -> Bool {
+  // If the dates were in order, it's refused just when they no longer are.
+  claim if every one in all { join_before_leaving(one.before, one.before.events) } {
+    result == any one in all { not join_before_leaving(one.after, one.before.events) }
+  }
+
+  // Whatever is on record, a correction that changes nothing isn't refused.
+  claim if every one in all { one.after == one.before } { not result }
+
+  all.any(one => one.after.events.any(event => {
     event.kind.effect is :leaves
       and not can_leave(one.after, event.kind, event.member_id, event.day())
       and (one.moves(event)
         or (event.status is not :rejected
           and can_leave(one.before, event.kind, event.member_id, event.day())))
-  })
+  }))
 }
 
 // ## A death, across families

@@ -1,6 +1,5 @@
 // What a correction does to the families whose dates it moves, and when it's refused.
 import time { Date }
-import ./chronology
 import ./family { Event, Family }
 
 // One family, as it was before a correction and as it is after. Only its dates differ, and what
@@ -9,9 +8,10 @@ pub data Revision { before: Family, after: Family }
 
 // ## Refusals
 // A fault that was already on record, such as a divorce whose marriage was rejected, isn't the
-// correction's doing. So it's passed over, unless that event's own date has moved.
+// correction's doing. So it's passed over, unless that event's own date has moved. chronology.stet
+// has the refusals for a leaving that comes too early.
 
-pub type Fault = in_the_future | wrong_birth_date | not_joined
+pub type DateFault = in_the_future | wrong_birth_date
 
 pub fn Revision.moves(self, event: Event) -> Bool { not @before.events.has(event) }
 
@@ -52,32 +52,16 @@ spec fn are_born_first(own: Family) -> Bool {
   }
 }
 
-// A rejected leaving is let off if it's among `unmoved`.
-spec fn join_before_leaving(own: Family, unmoved: [Event]) -> Bool {
-  every leaving in own.events {
-    if leaving.kind is :divorce | :death | :termination
-        and not (leaving.status is :rejected and unmoved.has(leaving)) {
-      own.has_something_to_end(leaving.kind, leaving.member_id, leaving.occurred_on.day_number())
-    }
-  }
-}
-
-// Returns the first fault that a correction brings about in any of its families.
-pub fn first_fault(all: [Revision], today: Date) -> Fault? {
-  // If the dates were in order, it's refused just when they no longer are.
-  spec was_in_order = every one in all {
-    has_all_happened(one.before, today)
-      and are_born_first(one.before)
-      and join_before_leaving(one.before, one.before.events)
-  }
-
-  claim if was_in_order {
+// Returns the first of those faults that a correction brings about in any of its families.
+pub fn date_fault(all: [Revision], today: Date) -> DateFault? {
+  // If the dates were possible, it's refused just when they no longer are.
+  claim if every one in all {
+    has_all_happened(one.before, today) and are_born_first(one.before)
+  } {
     if any one in all { not has_all_happened(one.after, today) } {
       result is some(:in_the_future)
     } else if any one in all { not are_born_first(one.after) } {
       result is some(:wrong_birth_date)
-    } else if any one in all { not join_before_leaving(one.after, one.before.events) } {
-      result is some(:not_joined)
     } else {
       result is none
     }
@@ -88,7 +72,6 @@ pub fn first_fault(all: [Revision], today: Date) -> Fault? {
 
   if all.any(one => one.reaches_the_future(today)) { return :in_the_future }
   if all.any(one => one.puts_joining_before_birth()) { return :wrong_birth_date }
-  if all.any(one => chronology.puts_leaving_before_joining(one)) { return :not_joined }
   none
 }
 

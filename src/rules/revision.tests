@@ -1,3 +1,4 @@
+import ./chronology
 import ./elections { Change }
 import ./samples { date, event, member, waive }
 
@@ -25,9 +26,18 @@ fn moving(before: Family, at: Int, to: Str) -> Revision {
   Revision { before, after }
 }
 
-fn fault_of(before: Family, at: Int, to: Str) -> Fault? {
-  first_fault([moving(before, at, to)], today)
+type Fault = in_the_future | wrong_birth_date | not_joined
+
+// This asks in the order that `corrections.judge` claims to.
+fn first_fault(all: [Revision]) -> Fault? {
+  match date_fault(all, today) {
+    some(:in_the_future) => :in_the_future
+    some(:wrong_birth_date) => :wrong_birth_date
+    none => if chronology.puts_leaving_before_joining(all) { :not_joined } else { none }
+  }
 }
+
+fn fault_of(before: Family, at: Int, to: Str) -> Fault? { first_fault([moving(before, at, to)]) }
 
 test "a date may move as far as today, a birth, a joining or a leaving, and no further" {
   (at, furthest, too_far, fault) = each(
@@ -45,7 +55,7 @@ test "a hire may move into the future" { expect fault_of(divorced(), hire, "2199
 
 test "the first fault is given, whichever family has it" {
   all = [moving(divorced(), divorce, "2019-12-31"), moving(divorced(), hire, "1979-12-31")]
-  expect first_fault(all, today) == :wrong_birth_date
+  expect first_fault(all) == :wrong_birth_date
   expect fault_of(divorced(), marriage, "2027-06-02") == :in_the_future
 }
 
