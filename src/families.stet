@@ -1,7 +1,7 @@
 // Loads families from the database.
 import sql { Row }
 import server/db { Tx }
-import ./access { ChangeRow, DeathRow, Insider, Reach }
+import ./access { Admin, ChangeRow, DeathRow, Insider, Reach }
 import ./rules/cover { Household }
 import ./rules/elections
 import ./rules/family { Event, EventRow, Family, Member }
@@ -32,8 +32,16 @@ pub fn load_all(edit tx: Tx, reach: Reach) -> Map<Int, Family> {
 }
 
 pub fn load(edit tx: Tx, insider: Insider) -> Family {
-  var families = load_all(edit tx, insider.reach())
-  families.swap_remove(insider.employee_id) else panic("an employee is a member of their family")
+  load_one(edit tx, insider.reach(), insider.employee_id)
+}
+
+pub fn load_for_admin(admin: Admin, edit tx: Tx, employee_id: Int) -> Family {
+  load_one(edit tx, access.reach_of(admin, [employee_id]), employee_id)
+}
+
+fn load_one(edit tx: Tx, reach: Reach, employee_id: Int) -> Family {
+  var families = load_all(edit tx, reach)
+  families.swap_remove(employee_id) else panic("an employee is a member of their family")
 }
 
 // Returns each household by its employee's id.

@@ -83,17 +83,17 @@ fn decide(admin: Admin, edit tx: Tx, case: Case, status: Status) -> Event {
 
 // Failing here undoes the decision.
 fn check_family(admin: Admin, edit tx: Tx, employee_id: Int, event: Event) {
-  for _, decided in families.load_all(edit tx, access.reach_of(admin, [employee_id])) {
-    // Such a leaving would end nothing. It may have been in order when it was reported.
-    if chronology.is_out_of_order(decided, event) {
-      fail error.conflict(
-        "They'd leave before they had joined, so correct a date.",
-        code: "not_joined",
-      )
-    }
+  decided = families.load_for_admin(admin, edit tx, employee_id)
 
-    check_no_clash(decided)
+  // It may have been in order when it was reported.
+  if chronology.is_out_of_order(decided, event) {
+    fail error.conflict(
+      "They'd leave before they had joined, so correct a date.",
+      code: "not_joined",
+    )
   }
+
+  check_no_clash(decided)
 }
 
 pub fn check_no_clash(own: Family) {

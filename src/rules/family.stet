@@ -176,10 +176,18 @@ pub spec fn Family.has_something_to_end(self, kind: EventKind, member_id: Int, d
   }
 }
 
-// This goes only by verified terminations, and by hires that aren't rejected.
+// Whether the member has a job on that day, or will once a pending hire is verified. That lets a
+// termination or a change be reported without waiting for an administrator.
 pub fn Family.has_job(self, member_id: Int, day: Day) -> Bool {
   claim result == @has_something_to_end(:termination, member_id, day)
 
+  @expected_career().has(member_id, day)
+}
+
+// `has` is the one place that knows how hires and terminations make up jobs, but it only sees
+// verified events. So this gives it a family in which the pending joinings are verified. The only
+// leavings are the verified terminations, since one can still be recorded after a death.
+fn Family.expected_career(self) -> Family {
   events = @events.map(event => {
     counts = if event.kind.effect is :joins {
       event.status is not :rejected
@@ -190,7 +198,7 @@ pub fn Family.has_job(self, member_id: Int, day: Day) -> Bool {
     Event { ..event, status: if counts { :verified } else { :rejected } }
   })
 
-  Family { events }.has(member_id, day)
+  Family { events }
 }
 
 // Whether that member has a verified death before that day.
