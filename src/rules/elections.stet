@@ -1,7 +1,9 @@
 // The changes that an employee has made to their benefits. Each says only what it alters, so that
 // a plan chosen in November doesn't leave out a baby who is added in December. Where two changes
 // disagree about a day, the one that's later in the list wins, and `add_latest` decides that order.
-// But a waiver that leaves no plan drops whoever was added for an earlier day, in any order.
+// waivers.stet has the one rule that doesn't go by it.
+part waivers, proofs/changes
+
 import json { Json }
 import sql { Row }
 import time { Date }
@@ -54,13 +56,6 @@ pub fn Change.as_it_stands(self, events: [Event]) -> Change {
   }
 }
 
-// So correcting a date, and correcting it back, leaves each change as it was.
-pub proof fn earlier_dates_leave_no_trace(change: Change, earlier: [Event], current: [Event]) {
-  require current.any(event => change.event_id == event.id)
-
-  claim change.as_it_stands(earlier).as_it_stands(current) == change.as_it_stands(current)
-}
-
 fn Change.counts(self) -> Bool { @status is :verified and not @lapsed }
 fn Change.may_count(self) -> Bool { @status is not :rejected and not @lapsed }
 
@@ -90,22 +85,8 @@ pub spec fn was_last_chosen(changes: [Change], plan_id: Int, kind: PlanKind, day
   }
 }
 
-spec fn has_plan(changes: [Change], kind: PlanKind, day: Day) -> Bool {
-  any plan_id: Int { was_last_chosen(changes, plan_id, kind, day) }
-}
-
-// A waiver has begun since `first`, and no plan is chosen for its first day.
-spec fn was_waived_since(changes: [Change], first: Day, kind: PlanKind, day: Day) -> Bool {
-  any waiver in changes {
-    waiver.has_taken_effect(kind, day)
-      and waiver.action is :waive
-      and first < waiver.starts_on.day_number()
-      and not has_plan(changes, kind, waiver.starts_on.day_number())
-  }
-}
-
 // The member was added, and no later change has dropped them or waived the plan. Nor has a waiver
-// for a later day left no plan, whenever it was made.
+// for a later day cleared the family, whenever it was made.
 pub spec fn was_added_and_kept(
   changes: [Change],
   member_id: Int,
@@ -116,7 +97,7 @@ pub spec fn was_added_and_kept(
     adding.has_taken_effect(kind, day)
       and adding.action is :add_member
       and adding.member_id == member_id
-      and not was_waived_since(changes, adding.starts_on.day_number(), kind, day)
+      and not was_cleared_since(changes, adding.starts_on.day_number(), kind, day)
       and every later in at + 1..changes.size {
         not (changes[later].has_taken_effect(kind, day)
           and (changes[later].action is :waive
@@ -133,107 +114,38 @@ pub fn chosen_plan(changes: [Change], kind: PlanKind, day: Day) -> Int? {
   changes.last_where(change => change.counts() and change.sets_plan(kind, day))?.plan_id
 }
 
-// Returns the last day, up to `day`, on which a waiver leaves no plan.
-fn last_day_waived(changes: [Change], kind: PlanKind, day: Day) -> Day? {
-  claim if result is some(last) { last <= day and not has_plan(changes, kind, last) }
-  claim every waiver in changes {
-    if waiver.has_taken_effect(kind, day) and waiver.action is :waive {
-      has_plan(changes, kind, waiver.first_day())
-        or (result is some(last) and waiver.first_day() <= last)
-    }
-  }
-
-  claim if result is some(last) {
-    any waiver in changes {
-      waiver.has_taken_effect(kind, last)
-        and waiver.action is :waive
-        and every on in waiver.first_day()..=last { not has_plan(changes, kind, on) }
-    }
-  }
-
-  var last = day
-  for at, change in reverse changes {
-    invariant every done in changes[at..] { not (done.sets_plan(kind, last) and done.counts()) }
-
-    // No day that's been passed over is without a plan.
-    invariant every on in last + 1..=day { has_plan(changes, kind, on) }
-
-    if not (change.sets_plan(kind, last) and change.counts()) { continue }
-    if change.action is :waive { return last }
-
-    // There's a plan from this choice's first day through `last`, so look before that.
-    spec plan_id = change.plan_id else 0
-    prove every on in change.first_day()..=last { was_last_chosen(changes, plan_id, kind, on) }
-    last = change.first_day() - 1
-  }
-
-  none
-}
-
-// Returns the first day of the latest waiver that has begun on a day with no plan. This is asked
-// for each member on each day, so it doesn't look up the plan for each waiver.
-fn latest_waiver_day(changes: [Change], kind: PlanKind, day: Day) -> Day? {
-  claim every first: Day {
-    (result is some(waived_on) and first < waived_on) == was_waived_since(changes, first, kind, day)
-  }
-
-  last = try last_day_waived(changes, kind, day)
-  changes
-    .filter(change => change.action is :waive and change.counts() and change.sets_plan(kind, last))
-    .map(change => change.first_day())
-    .max()
-}
-
-// An adding for a day before `waived_on` is passed over.
+// The change that decides whether that member is added. `cleared_on` is from `last_clearing`.
 fn last_word_on(
   changes: [Change],
   member_id: Int,
   kind: PlanKind,
   day: Day,
-  waived_on: Day?,
+  cleared_on: Day?,
 ) -> read Change? {
   changes.last_where(change => {
     change.sets_member(member_id, kind, day)
       and change.counts()
-      and not (change.action is :add_member and waived_on is some(on) and change.first_day() < on)
+      and not change.is_cleared(cleared_on)
   })
 }
 
 pub fn is_added(changes: [Change], member_id: Int, kind: PlanKind, day: Day) -> Bool {
   claim result == was_added_and_kept(changes, member_id, kind, day)
 
-  latest = last_word_on(changes, member_id, kind, day, latest_waiver_day(changes, kind, day))
+  latest = last_word_on(changes, member_id, kind, day, last_clearing(changes, kind, day))
   latest is some(change) and change.action is :add_member
 }
 
 // The waiver or the drop that starts on `day` and takes the member out, unless a later change adds
-// them again. If a waiver that starts on `day` drops them even so, `switch_on` finds it.
+// them again.
 pub fn removal_on(changes: [Change], member_id: Int, kind: PlanKind, day: Day) -> Change? {
   claim if result is not none { not was_added_and_kept(changes, member_id, kind, day) }
 
-  waived_on = latest_waiver_day(changes, kind, day - 1)
-  latest = try last_word_on(changes, member_id, kind, day, waived_on)
+  // A clearing on `day` itself is left out. It would cancel that later adding too, and a drop which
+  // the adding had undone would then get the blame. `switch_on` finds the waiver in that case.
+  cleared_on = last_clearing(changes, kind, day - 1)
+  latest = try last_word_on(changes, member_id, kind, day, cleared_on)
   if latest.first_day() == day and latest.action is not :add_member { latest } else { none }
-}
-
-// While there's a plan, only a waiver or a drop that's the last word takes a member off it.
-pub proof fn removal_is_found(changes: [Change], member_id: Int, kind: PlanKind, day: Day) {
-  require day > Int.min_value()
-  claim if is_added(changes, member_id, kind, day - 1)
-      and chosen_plan(changes, kind, day) is not none {
-    is_added(changes, member_id, kind, day) or removal_on(changes, member_id, kind, day) is not none
-  }
-
-  plan_id = chosen_plan(changes, kind, day) else return
-  prove was_last_chosen(changes, plan_id, kind, day)
-  prove every first: Day {
-    was_waived_since(changes, first, kind, day) == was_waived_since(changes, first, kind, day - 1)
-  }
-
-  spec (before, after) =
-    (latest_waiver_day(changes, kind, day - 1), latest_waiver_day(changes, kind, day))
-  prove if before is some(on) { was_waived_since(changes, on - 1, kind, day - 1) }
-  prove before == after
 }
 
 // The waiver or the choice that starts on `day` and leaves that plan, unless a later one overrides
@@ -284,25 +196,6 @@ spec fn is_waived_later(
         and adding.starts_on.day_number() < waiver.starts_on.day_number()
     }
   }
-}
-
-// Once a change has named a member, those ahead of it matter only for their waivers.
-proof fn the_rest_decide(changes: [Change], at: Int, member_id: Int, kind: PlanKind, day: Day) {
-  require 0 <= at < changes.size
-  require changes[at].has_taken_effect(kind, day) and changes[at].member_id == member_id
-  require not is_waived_later(changes, changes[at..], member_id, kind, day)
-
-  claim is_added(changes, member_id, kind, day) == is_added(changes[at..], member_id, kind, day)
-
-  prove last_word_on(changes, member_id, kind, day, latest_waiver_day(changes, kind, day))
-    == last_word_on(changes[at..], member_id, kind, day, none)
-  prove last_word_on(
-    changes[at..],
-    member_id,
-    kind,
-    day,
-    latest_waiver_day(changes[at..], kind, day),
-  ) == last_word_on(changes[at..], member_id, kind, day, none)
 }
 
 // Adds a change that was made after all of `changes`. `events` are the family's.
