@@ -155,7 +155,7 @@ In the proofs, someone joins or leaves a family only by that family's own events
 - *Tested:* That each change is loaded with its event, so that correcting a date and correcting it back leaves coverage and premiums as they were. Also which members and births a birth date reaches, the name in the list of employees, the reply's two lists, that a refusal undoes everything, faults that were already on record, and corrections that race.
 
 **Who is covered**
-- *Proved:* A change that gives way counts just before the first window's change that it gives way to, and any other counts last. From the day that the window's change starts, the one that gave way can't alter the plan that was chosen or waived there, or a member who was added or dropped there. That leaves out a member who was added, there or since, for a day before some waiver starts, whom the waiver may drop. It can alter anything else about next year, as Limits says.
+- *Proved:* A change that gives way counts just before the first window's change that it gives way to, and any other counts last. From the day that the window's change starts, the one that gave way can't alter the plan that was chosen or waived there, or a member who was added or dropped there. That leaves out a member who was added, there or since, for a day before a waiver that leaves no plan, either with that change or without it. It can alter anything else about next year, as Limits says.
 - *Proved:* While the employee is employed and alive, the family has the plan that was last chosen, unless it was waived since. Otherwise it has none. "Last" goes by that order, among the changes that have taken effect. A job goes on through a same-day termination and rehire exactly when it began on an earlier day.
 - *Proved:* A member is on the family's plan exactly when all of these hold, and the tier matches who is on it:
   - They joined by a verified event, and haven't left.

@@ -56,6 +56,8 @@ pub fn Change.as_it_stands(self, events: [Event]) -> Change {
   }
 }
 
+// ## What the changes say about a day
+
 fn Change.counts(self) -> Bool { @status is :verified and not @lapsed }
 fn Change.may_count(self) -> Bool { @status is not :rejected and not @lapsed }
 
@@ -161,6 +163,8 @@ pub fn expects_plan(changes: [Change], kind: PlanKind, day: Day) -> Bool {
   latest is some(change) and change.action is :choose_plan
 }
 
+// ## The order in which they count
+
 // `chosen` was made in a window. `change` is for an earlier day, and names a hire or an event that
 // had happened by then.
 spec fn must_respect(change: Change, chosen: Change, events: [Event]) -> Bool {
@@ -181,33 +185,18 @@ fn Change.gives_way_to(self, earlier: Change, is_by_hire: Bool) -> Bool {
     and (is_by_hire or @first_day() <= earlier.made_on.day_number())
 }
 
-// A waiver has begun since the day for which one of `addings` adds that member.
-spec fn is_waived_later(
-  changes: [Change],
-  addings: [Change],
-  member_id: Int,
-  kind: PlanKind,
-  day: Day,
-) -> Bool {
-  any adding in addings {
-    adding.action is :add_member and adding.member_id == member_id and any waiver in changes {
-      waiver.has_taken_effect(kind, day)
-        and waiver.action is :waive
-        and adding.starts_on.day_number() < waiver.starts_on.day_number()
-    }
-  }
-}
-
 // Adds a change that was made after all of `changes`. `events` are the family's.
 pub fn add_latest(edit changes: List<Change>, latest: Change, events: [Event]) {
   // It undoes nothing, about the plan or a member, that was settled by one that it must respect.
-  // The exception is a member who was added, then or since, for a day before some waiver starts.
+  // The exception is a member who was added, then or since, for a day before a waiver that clears
+  // the family, either before this change is placed or after.
   claim every at, chosen in old changes {
     every day: Day {
       if must_respect(latest, chosen, events) and chosen.has_taken_effect(latest.kind, day) {
         if chosen.member_id is some(id) {
           is_added(changes, id, latest.kind, day) == is_added(old changes, id, latest.kind, day)
-            or is_waived_later(changes, (old changes)[at..], id, latest.kind, day)
+            or has_cleared_adding((old changes)[at..], old changes, id, latest.kind, day)
+            or has_cleared_adding((old changes)[at..], changes, id, latest.kind, day)
         } else {
           chosen_plan(changes, latest.kind, day) == chosen_plan(old changes, latest.kind, day)
         }
@@ -223,20 +212,5 @@ pub fn add_latest(edit changes: List<Change>, latest: Change, events: [Event]) {
   is_by_hire = events.any(event => latest.event_id == event.id and event.kind is :hire)
   spot = changes.find_where(earlier => latest.gives_way_to(earlier, is_by_hire)) else changes.size
   changes.insert(spot, latest)
-
-  prove every at, chosen in old changes {
-    every day: Day {
-      if at >= spot
-          and chosen.has_taken_effect(latest.kind, day)
-          and chosen.member_id is some(id)
-          and not is_waived_later(changes, (old changes)[at..], id, latest.kind, day) {
-        is_added(changes, id, latest.kind, day) == is_added(old changes, id, latest.kind, day)
-      }
-    }
-  } by {
-    spec id = chosen.member_id else 0
-    prove changes[at + 1..] == (old changes)[at..]
-    the_rest_decide(old changes, at, id, latest.kind, day)
-    the_rest_decide(changes, at + 1, id, latest.kind, day)
-  }
+  proof later_changes_still_decide(old changes, changes, spot, latest.kind)
 }

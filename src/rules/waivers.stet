@@ -18,6 +18,23 @@ spec fn was_cleared_since(changes: [Change], first: Day, kind: PlanKind, day: Da
   }
 }
 
+// One of `addings` has added that member, and a waiver among `changes` has cleared the family
+// since.
+spec fn has_cleared_adding(
+  addings: [Change],
+  changes: [Change],
+  member_id: Int,
+  kind: PlanKind,
+  day: Day,
+) -> Bool {
+  any adding in addings {
+    adding.has_taken_effect(kind, day)
+      and adding.action is :add_member
+      and adding.member_id == member_id
+      and was_cleared_since(changes, adding.starts_on.day_number(), kind, day)
+  }
+}
+
 // Returns the last day, up to `day`, on which a waiver clears the family. This is asked for each
 // member on each day, so it doesn't look up the plan for each waiver. The latest one to have
 // started by the end of the last gap must have started inside it.

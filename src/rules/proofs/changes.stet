@@ -27,16 +27,39 @@ pub proof fn removal_is_found(changes: [Change], member_id: Int, kind: PlanKind,
   prove before == after
 }
 
-// Once a change has named a member, those ahead of it matter only for their waivers.
+// Once a change has named a member, those ahead of it matter only if they clear the family.
 proof fn the_rest_decide(changes: [Change], at: Int, member_id: Int, kind: PlanKind, day: Day) {
   require 0 <= at < changes.size
   require changes[at].has_taken_effect(kind, day) and changes[at].member_id == member_id
-  require not is_waived_later(changes, changes[at..], member_id, kind, day)
+  require not has_cleared_adding(changes[at..], changes, member_id, kind, day)
 
-  claim is_added(changes, member_id, kind, day) == is_added(changes[at..], member_id, kind, day)
+  claim is_added(changes, member_id, kind, day)
+    == (last_word_on(changes[at..], member_id, kind, day, none) is some(change)
+      and change.action is :add_member)
 
   prove last_word_on(changes, member_id, kind, day, last_clearing(changes, kind, day))
     == last_word_on(changes[at..], member_id, kind, day, none)
-  prove last_word_on(changes[at..], member_id, kind, day, last_clearing(changes[at..], kind, day))
-    == last_word_on(changes[at..], member_id, kind, day, none)
+}
+
+// A change that's put in at `spot` alters no member whom one behind it names, except by a clearing.
+proof fn later_changes_still_decide(before: [Change], after: [Change], spot: Int, kind: PlanKind) {
+  require 0 <= spot <= before.size and after.size == before.size + 1
+  require after[spot + 1..] == before[spot..]
+
+  claim every at, chosen in before {
+    every day: Day {
+      if at >= spot
+          and chosen.has_taken_effect(kind, day)
+          and chosen.member_id is some(id)
+          and not has_cleared_adding(before[at..], before, id, kind, day)
+          and not has_cleared_adding(before[at..], after, id, kind, day) {
+        is_added(after, id, kind, day) == is_added(before, id, kind, day)
+      }
+    }
+  } by {
+    spec id = chosen.member_id else 0
+    prove after[at + 1..] == before[at..]
+    the_rest_decide(before, at, id, kind, day)
+    the_rest_decide(after, at + 1, id, kind, day)
+  }
 }
