@@ -2,6 +2,51 @@
 // in terms of the events and the changes, and call none of the code that they judge.
 part of cover
 
+spec fn is_hired_on(own: Family, member_id: Int, day: Day) -> Bool {
+  any hire in own.events {
+    hire.status is :verified
+      and hire.member_id == member_id
+      and hire.kind is :hire
+      and hire.occurred_on.day_number() == day
+  }
+}
+
+// They've joined by a verified event, and haven't left since, except on a later day when they were
+// terminated and rehired.
+spec fn is_in_family(own: Family, member_id: Int, day: Day) -> Bool {
+  any joining in own.events {
+    joining.status is :verified
+      and joining.member_id == member_id
+      and joining.kind is :hire | :marriage | :birth | :adoption
+      and joining.occurred_on.day_number() <= day
+      and every leaving in own.events {
+        if leaving.status is :verified
+            and leaving.member_id == member_id
+            and leaving.kind is :termination | :divorce | :death {
+          not (joining.occurred_on.day_number() <= leaving.occurred_on.day_number() < day)
+            or (leaving.kind is :termination
+              and joining.occurred_on.day_number() < leaving.occurred_on.day_number()
+              and is_hired_on(own, member_id, leaving.occurred_on.day_number()))
+        }
+      }
+  }
+}
+
+// The family was given a verified death, before that day, for someone with this member's key.
+spec fn records_death(own: Family, member: Member, day: Day) -> Bool {
+  any death in own.deaths {
+    death.status is :verified
+      and death.occurred_on.day_number() < day
+      and member.person_key == death.person_key
+  }
+}
+
+spec fn age_on(born_on: Date, date: Date) -> Int {
+  is_before_birthday =
+    date.month < born_on.month or (date.month == born_on.month and date.day < born_on.day)
+  date.year - born_on.year - (if is_before_birthday { 1 } else { 0 })
+}
+
 spec fn is_employed(own: Family, day: Day) -> Bool {
   any member in own.members {
     member.relation is :employee
