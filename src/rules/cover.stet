@@ -41,7 +41,9 @@ pub fn Household.among(nearby: Map<Int, Family>, employee_id: Int, take own: Fam
 
 internal fn plan_on(own: Family, kind: PlanKind, day: Day) -> Int? {
   is_employed = own.members.any(member => {
-    member.relation is :employee and own.has(member.id, day) and not own.has_lost(member, day)
+    member.relation is :employee
+      and own.has(member.id, day)
+      and not own.is_dead_by_any_report(member, day)
   })
 
   if is_employed { elections.chosen_plan(own.changes, kind, day) } else { none }
@@ -63,7 +65,7 @@ fn comes_before(a: Member, b: Member) -> Bool {
 // Whether the family's plan takes this member, if there is one.
 internal fn Household.takes(self, member: Member, kind: PlanKind, day: Day) -> Bool {
   is_enrolled(@own, member, kind, day)
-    and not @own.has_lost(member, day)
+    and not @own.is_dead_by_any_report(member, day)
     and not @others.any(other => {
       other.members.any(same => {
         same.is_same_person(member)

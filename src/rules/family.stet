@@ -112,8 +112,8 @@ pub fn Family.shares_a_person(self, other: Family) -> Bool {
 }
 
 // A member is in the family from the day that they join through the day that they leave. For the
-// employee, that's while they're employed. Only its own verified events count, so see `has_lost`
-// too.
+// employee, that's while they're employed. Only its own verified events count, so see
+// `is_dead_by_any_report` too.
 pub fn Family.has(self, member_id: Int, day: Day) -> Bool {
   @events.any(joining => {
     joining.shows(member_id, :joins) and joining.day() <= day and not @events.any(leaving => {
@@ -201,8 +201,8 @@ fn Family.expected_career(self) -> Family {
   Family { events }
 }
 
-// Whether that member has a verified death before that day.
-pub fn Family.has_lost(self, member: Member, day: Day) -> Bool {
+// Whether that member has a verified death before that day, whichever family reported it.
+pub fn Family.is_dead_by_any_report(self, member: Member, day: Day) -> Bool {
   @deaths.any(death => {
     death.status is :verified
       and death.takes_effect() <= day
@@ -212,20 +212,22 @@ pub fn Family.has_lost(self, member: Member, day: Day) -> Bool {
 
 // Whether the employee is employed on that day, or will be once a pending hire is verified.
 pub fn Family.may_be_employed(self, day: Day) -> Bool {
-  @has_job(@employee().id, day) and not @has_lost(@employee(), day)
+  @has_job(@employee().id, day) and not @is_dead_by_any_report(@employee(), day)
 }
 
 // Whether a spouse or a child could be covered on that day or later, once their event is verified.
 pub fn Family.may_yet_cover(self, member: Member, day: Day) -> Bool {
-  not member.is_too_old(day) and not @has_lost(member, day) and not @events.any(event => {
-    was_rejected =
-      event.member_id == member.id and event.kind.effect is :joins and event.status is :rejected
-    was_rejected or (event.shows(member.id, :leaves) and event.day() < day)
-  })
+  not member.is_too_old(day)
+    and not @is_dead_by_any_report(member, day)
+    and not @events.any(event => {
+      was_rejected =
+        event.member_id == member.id and event.kind.effect is :joins and event.status is :rejected
+      was_rejected or (event.shows(member.id, :leaves) and event.day() < day)
+    })
 }
 
 // A death that the family records ends every marriage to that person, whichever entry it names.
-fn Family.is_late_spouse(self, member: Member, day: Day) -> Bool {
+fn Family.is_late_spouse_by_own_report(self, member: Member, day: Day) -> Bool {
   member.relation is :spouse and @events.any(event => {
     event.kind is :death
       and event.status is :verified
@@ -238,7 +240,7 @@ pub type Clash = two_spouses | listed_twice
 
 // They're in the family, and aren't a spouse whose death it has recorded under any of their
 // entries.
-spec fn Family.is_home(self, member: Member, day: Day) -> Bool {
+spec fn Family.is_present_by_own_reports(self, member: Member, day: Day) -> Bool {
   @has(member.id, day)
     and not (member.relation is :spouse and any death in @events {
       death.kind is :death
@@ -254,8 +256,8 @@ spec fn Family.has_clash_on(self, day: Day) -> Bool {
   any i, a in @members {
     any j, b in @members {
       i != j
-        and @is_home(a, day)
-        and @is_home(b, day)
+        and @is_present_by_own_reports(a, day)
+        and @is_present_by_own_reports(b, day)
         and ((a.relation is :spouse and b.relation is :spouse)
           or (a.id != b.id and a.person_key is some(key) and b.person_key == key))
     }
@@ -280,13 +282,14 @@ pub fn Family.clash(self) -> Clash? {
     if not event.shows(event.member_id, :joins) { continue }
 
     prove every member in @members {
-      @is_home(member, event.day())
-        == (@has(member.id, event.day()) and not @is_late_spouse(member, event.day()))
+      @is_present_by_own_reports(member, event.day())
+        == (@has(member.id, event.day()) and not @is_late_spouse_by_own_report(member, event.day()))
     }
 
-    present = @members.filter(
-      member => @has(member.id, event.day()) and not @is_late_spouse(member, event.day())
-    )
+    present = @members.filter(member => {
+      @has(member.id, event.day()) and not @is_late_spouse_by_own_report(member, event.day())
+    })
+
     if present.count(member => member.relation is :spouse) > 1 { return :two_spouses }
     if present.any(a => present.any(b => a.id != b.id and a.is_same_person(b))) {
       return :listed_twice

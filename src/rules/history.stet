@@ -87,7 +87,9 @@ proof fn family_is_steady(own: Family, kind: PlanKind, first: Day, end: Day, day
     cover.is_enrolled(own, member, kind, day) == cover.is_enrolled(own, member, kind, first)
   }
 
-  claim every person: Member { own.has_lost(person, day) == own.has_lost(person, first) }
+  claim every person: Member {
+    own.is_dead_by_any_report(person, day) == own.is_dead_by_any_report(person, first)
+  }
 
   prove every id: Int { own.has(id, day) == own.has(id, first) }
 }
@@ -100,7 +102,9 @@ proof fn cover_is_steady(household: Household, kind: PlanKind, first: Day, end: 
   family_is_steady(household.own, kind, first, end, day)
   prove every other in household.others {
     cover.plan_on(other, kind, day) == cover.plan_on(other, kind, first)
-      and every person: Member { other.has_lost(person, day) == other.has_lost(person, first) }
+      and every person: Member {
+        other.is_dead_by_any_report(person, day) == other.is_dead_by_any_report(person, first)
+      }
       and every member in other.members {
         cover.is_enrolled(other, member, kind, day) == cover.is_enrolled(other, member, kind, first)
       }

@@ -59,7 +59,7 @@ pub proof fn a_cause_ends_the_stay(
   require every event in own.events {
     every named in own.members {
       if named.person_key is some(key) and is_report_of(own, event, key, stay.end - 1) {
-        own.has_lost(named, stay.end)
+        own.is_dead_by_any_report(named, stay.end)
       }
     }
   }
@@ -105,7 +105,7 @@ pub proof fn only_another_family_goes_unnamed(
 
   // With no cause of the family's own, it would still cover the member if both were alive.
   spec (employee, day) = (own.employee(), stay.end)
-  prove own.has(employee.id, day - 1) and not own.has_lost(employee, day - 1)
+  prove own.has(employee.id, day - 1) and not own.is_dead_by_any_report(employee, day - 1)
   prove own.has(employee.id, day) by { leaving_takes_an_event(own, employee.id, day) }
   prove own.has(member.id, day) by { leaving_takes_an_event(own, member.id, day) }
   prove elections.chosen_plan(own.changes, kind, day) == stay.plan_id by {
@@ -122,7 +122,8 @@ pub proof fn only_another_family_goes_unnamed(
 
 proof fn reported_death_is_found(own: Family, person: Member, day: Day) {
   require day > Int.min_value()
-  claim if own.has_lost(person, day) and not own.has_lost(person, day - 1) {
+  claim if own.is_dead_by_any_report(person, day)
+      and not own.is_dead_by_any_report(person, day - 1) {
     death_of(own, leavings_of(own), person, day) is not none or has_unreported_death(own, day)
   }
 }

@@ -32,8 +32,9 @@ spec fn is_in_family(own: Family, member_id: Int, day: Day) -> Bool {
   }
 }
 
-// The family was given a verified death, before that day, for someone with this member's key.
-spec fn records_death(own: Family, member: Member, day: Day) -> Bool {
+// Some family reported a death, before that day, for someone with this member's key, and it's
+// verified.
+spec fn has_death_from_any_family(own: Family, member: Member, day: Day) -> Bool {
   any death in own.deaths {
     death.status is :verified
       and death.occurred_on.day_number() < day
@@ -51,7 +52,7 @@ spec fn is_employed(own: Family, day: Day) -> Bool {
   any member in own.members {
     member.relation is :employee
       and is_in_family(own, member.id, day)
-      and not records_death(own, member, day)
+      and not has_death_from_any_family(own, member, day)
   }
 }
 
@@ -100,7 +101,7 @@ spec fn comes_first(
   outranks(theirs, ours) and offers_cover(other, theirs, kind, date)
 }
 
-spec fn Household.gives_way(self, member: Member, kind: PlanKind, date: Date) -> Bool {
+spec fn Household.is_outranked(self, member: Member, kind: PlanKind, date: Date) -> Bool {
   any other in @others {
     any same in other.members { comes_first(other, same, member, kind, date) }
   }
@@ -114,8 +115,8 @@ pub proof fn exactly_the_enrolled_are_covered(
 ) {
   claim household.covers(member, kind, date.day_number())
     == (offers_cover(household.own, member, kind, date)
-      and not records_death(household.own, member, date.day_number())
-      and not household.gives_way(member, kind, date))
+      and not has_death_from_any_family(household.own, member, date.day_number())
+      and not household.is_outranked(member, kind, date))
 
   offers_what_it_enrolls(household.own, kind, date)
   prove every other in household.others {
@@ -142,7 +143,8 @@ proof fn offers_what_it_enrolls(own: Family, kind: PlanKind, date: Date) {
   }
 }
 
-// Giving way to another family never leaves a living person with no plan, however many list them.
+// Being outranked by another family never leaves a living person with no plan, however many list
+// them.
 pub proof fn nobody_falls_between_families(
   all: [Household],
   home: Household,
@@ -156,7 +158,10 @@ pub proof fn nobody_falls_between_families(
     }
   }
 
-  require every household in all { not records_death(household.own, member, date.day_number()) }
+  require every household in all {
+    not has_death_from_any_family(household.own, member, date.day_number())
+  }
+
   require all.has(home)
     and home.own.members.has(member)
     and offers_cover(home.own, member, kind, date)
@@ -171,7 +176,7 @@ pub proof fn nobody_falls_between_families(
 
   exactly_the_enrolled_are_covered(home, member, kind, date)
 
-  // If this family gives way, follow the person to the one that it gives way to.
+  // If this family is outranked, follow the person to the one that comes first.
   other = home.others.first_where(
     other => other.members.any(same => comes_first(other, same, member, kind, date))
   ) else return

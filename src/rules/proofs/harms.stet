@@ -36,14 +36,14 @@ pub proof fn nobody_is_covered_after_their_death(
   kind: PlanKind,
   day: Day,
 ) {
-  require records_death(household.own, member, day)
+  require has_death_from_any_family(household.own, member, day)
 
   claim not household.covers(member, kind, day)
 }
 
 // So adding them is refused, and nobody is left believing that it did any good.
 pub proof fn nobody_is_added_after_their_death(own: Family, member: Member, day: Day) {
-  require records_death(own, member, day)
+  require has_death_from_any_family(own, member, day)
 
   claim not own.may_yet_cover(member, day)
 }
@@ -51,7 +51,7 @@ pub proof fn nobody_is_added_after_their_death(own: Family, member: Member, day:
 // So it covers none of their survivors, and `premiums.price_of` charges nothing for the day.
 pub proof fn a_dead_employee_has_no_plan(household: Household, kind: PlanKind, day: Day) {
   require every member in household.own.members {
-    if member.relation is :employee { records_death(household.own, member, day) }
+    if member.relation is :employee { has_death_from_any_family(household.own, member, day) }
   }
 
   claim household.cover_on(kind, day) is none

@@ -13,9 +13,9 @@ pub proof fn others_show_only_whom_they_take(
   require one.own == Family { ..two.own, deaths: one.own.deaths }
   require every member in one.own.members {
     if offers_cover(one.own, member, kind, date) or offers_cover(two.own, member, kind, date) {
-      one.gives_way(member, kind, date) == two.gives_way(member, kind, date)
-        and records_death(one.own, member, date.day_number())
-          == records_death(two.own, member, date.day_number())
+      one.is_outranked(member, kind, date) == two.is_outranked(member, kind, date)
+        and has_death_from_any_family(one.own, member, date.day_number())
+          == has_death_from_any_family(two.own, member, date.day_number())
     }
   }
 
