@@ -1,13 +1,13 @@
 // Administrators add other administrators, and hand out everyone's tokens.
 import error
 import json { Json }
-import sql { Row }
 import server/auth
 import server/db { Tx }
 import server/http { Created }
 import server/row
 import server/verbs { Verbs }
-import ./access { Admin, Role }
+import ./access { Admin }
+import ./api { Added, Name }
 
 pub fn add_routes(edit router: http.Router<Text>) {
   router.change("POST /admins", add_admin)
@@ -16,21 +16,16 @@ pub fn add_routes(edit router: http.Router<Text>) {
   router.change("POST /accounts/:id/token", replace_token, key: :ignored)
 }
 
-pub type Name = Text where 1 <= it.char_count() <= 100
-pub data Added is Json, Row { id: Int }
-
-pub fn add(admin: Admin, edit tx: Tx, name: Name, role: Role) -> Added {
-  row.required(
-    tx.execute_one<Added>(
-      "insert into {access.accounts(admin)} (name, role) values ({name}, {role}) returning id"
-    )
-  )
-}
-
 data NewAdmin is Json { name: Name }
 
 fn add_admin(admin: Admin, edit tx: Tx, new: NewAdmin) -> Created<Added> {
-  Created(add(admin, edit tx, new.name, :admin))
+  Created(
+    row.required(
+      tx.execute_one<Added>(
+        "insert into {access.accounts(admin)} (name, role) values ({new.name}, 'admin') returning id"
+      )
+    )
+  )
 }
 
 // The account's last token stops working.

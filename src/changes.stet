@@ -6,7 +6,7 @@ import server/http { Created }
 import server/row
 import server/verbs { Verbs }
 import ./access { ChangeRow, Insider }
-import ./accounts { Added }
+import ./api { Added }
 import ./calendar
 import ./families
 import ./plans

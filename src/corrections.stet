@@ -8,16 +8,14 @@ import server/http
 import server/row
 import server/verbs { Verbs }
 import ./access { Admin, Entry, Field, Insider }
-import ./accounts { Name }
+import ./api { Name, Paging }
 import ./calendar
-import ./employees { Paging }
 import ./families { MemberRow }
 import ./people { Person }
 import ./rules/chronology
 import ./rules/days { NearDate }
 import ./rules/family { Event, EventRow, Family, Member }
 import ./rules/revision { DateFault, Revision }
-import ./verification
 
 pub fn add_routes(edit router: http.Router<Text>) {
   router.query("GET /employees/:employee_id/corrections", list_corrections)
@@ -141,9 +139,7 @@ fn judge(admin: Admin, edit tx: Tx, before: Before, today: Date) -> Outcome {
   // name another family comes next.
   claim before people.check_deaths(_, _, _, _, _) { revision.date_fault returned none }
   claim before chronology.puts_leaving_before_joining(_) { people.check_deaths returned _ }
-  claim before verification.check_no_clash(_) {
-    chronology.puts_leaving_before_joining returned false
-  }
+  claim before families.check_no_clash(_) { chronology.puts_leaving_before_joining returned false }
 
   claim if succeeds { chronology.puts_leaving_before_joining returned false }
 
@@ -158,7 +154,7 @@ fn judge(admin: Admin, edit tx: Tx, before: Before, today: Date) -> Outcome {
     fail error.conflict("Someone would leave before they had joined.", code: "not_joined")
   }
 
-  for one in all { verification.check_no_clash(one.after) }
+  for one in all { families.check_no_clash(one.after) }
 
   Outcome {
     lapsed: all.flat_map(one => one.lapsed()).sorted(),

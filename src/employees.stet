@@ -2,14 +2,12 @@
 import error
 import json { Json }
 import sql { Row }
-import time { Date }
 import server/db { Page, Tx }
 import server/http { Created }
-import server/owned
 import server/row
 import server/verbs { Verbs }
 import ./access { Admin, Insider }
-import ./accounts { Added, Name }
+import ./api { Added, Name, Paging }
 import ./calendar
 import ./families
 import ./people
@@ -25,9 +23,6 @@ pub fn add_routes(edit router: http.Router<Text>) {
     group.change("POST /employees", add_employee)
   })
 }
-
-// Reads a list's `after` and `limit` from the query string.
-pub type Paging = owned.Wanted<100>
 
 data Listed is Json, Row { id: Int, name: Text }
 
@@ -57,11 +52,16 @@ fn add_employee(admin: Admin, edit tx: Tx, new: NewEmployee) -> Created<Hired> {
     fail error.bad_request("Nobody is hired before they're born.")
   }
 
-  check_key(admin, edit tx, new.person_key, new.born_on)
-  check_not_employed(admin, edit tx, new.person_key)
+  people.check_key_fits(admin, edit tx, new.person_key, new.born_on)
+  people.check_no_employee_has(admin, edit tx, new.person_key)
 
   person = people.load(admin, edit tx, new.person_key)
-  id = accounts.add(admin, edit tx, new.name, :employee).id
+  id = row.required(
+    tx.execute_one<Added>(
+      "insert into {access.accounts(admin)} (name, role) values ({new.name}, 'employee') returning id"
+    )
+  ).id
+
   member = row.required(tx.execute_one<Added>("""
     insert into {access.all_members(admin)} (employee_id, relation, name, born_on, person_key)
     values ({id}, 'employee', {new.name}, {new.born_on}, {new.person_key})
@@ -77,26 +77,4 @@ fn add_employee(admin: Admin, edit tx: Tx, new: NewEmployee) -> Created<Hired> {
 
   people.check_deaths(admin, edit tx, person, id)
   Created(Hired { id, member_id: member.id, hire_event_id: hire.id })
-}
-
-// A mistyped key could be a stranger's, and would then take their coverage away.
-pub fn check_key(admin: Admin, edit tx: Tx, key: PersonKey, born_on: Date) {
-  stranger = tx.one<Int>("""
-    select id from {access.all_members(admin)}
-    where person_key = {key} and born_on <> {born_on} limit 1
-    """)
-
-  if stranger is not none {
-    fail error.conflict("Someone with another birth date has that key.", code: "other_person")
-  }
-}
-
-pub fn check_not_employed(admin: Admin, edit tx: Tx, key: PersonKey) {
-  holder = tx.one<Int>(
-    "select id from {access.all_members(admin)} where person_key = {key} and relation = 'employee'"
-  )
-
-  if holder is not none {
-    fail error.conflict("Another employee has that key.", code: "already_employed")
-  }
 }

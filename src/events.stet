@@ -6,7 +6,7 @@ import server/http { Created }
 import server/row
 import server/verbs { Verbs }
 import ./access { Insider }
-import ./accounts { Added, Name }
+import ./api { Added, Name }
 import ./calendar
 import ./families
 import ./rules/chronology

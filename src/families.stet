@@ -1,4 +1,5 @@
-// Loads families from the database.
+// Loads families from the database, and refuses one whose events can't all be true.
+import error
 import sql { Row }
 import server/db { Tx }
 import ./access { Admin, ChangeRow, DeathRow, Insider, Reach }
@@ -56,4 +57,14 @@ pub fn load_households(edit tx: Tx, reach: Reach) -> Map<Int, Household> {
 pub fn load_household(edit tx: Tx, insider: Insider) -> Household {
   var households = load_households(edit tx, insider.reach())
   households.swap_remove(insider.employee_id) else panic("an employee is a member of their family")
+}
+
+pub fn check_no_clash(own: Family) {
+  match own.clash() {
+    none => {}
+    some(:two_spouses) => fail error.conflict("Two marriages would overlap.", code: "two_spouses")
+    some(:listed_twice) => {
+      fail error.conflict("That person would be in the family twice.", code: "listed_twice")
+    }
+  }
 }

@@ -8,8 +8,8 @@ import server/db { Page, Tx }
 import server/http { Created }
 import server/verbs { Verbs }
 import ./access { Admin, Reach }
+import ./api { Paging }
 import ./calendar
-import ./employees { Paging }
 import ./families
 import ./plans
 import ./rules/days { NearMonth }

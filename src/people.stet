@@ -1,9 +1,37 @@
-// A death is about a person, so it has to fit their joinings in every family that lists them.
+// Checks on a person, who is known by their key in every family that lists them.
 import error
+import time { Date }
 import server/db { Tx }
 import ./access { Admin }
 import ./rules/chronology { PersonRevision }
 import ./rules/family { EventRow, PersonKey }
+
+// ## Their key
+
+// A mistyped key could be a stranger's, and would then take their coverage away.
+pub fn check_key_fits(admin: Admin, edit tx: Tx, key: PersonKey, born_on: Date) {
+  stranger = tx.one<Int>("""
+    select id from {access.all_members(admin)}
+    where person_key = {key} and born_on <> {born_on} limit 1
+    """)
+
+  if stranger is not none {
+    fail error.conflict("Someone with another birth date has that key.", code: "other_person")
+  }
+}
+
+pub fn check_no_employee_has(admin: Admin, edit tx: Tx, key: PersonKey) {
+  holder = tx.one<Int>(
+    "select id from {access.all_members(admin)} where person_key = {key} and relation = 'employee'"
+  )
+
+  if holder is not none {
+    fail error.conflict("Another employee has that key.", code: "already_employed")
+  }
+}
+
+// ## Their death
+// It has to fit their joinings in every family.
 
 // The events about one person, in all families. Someone with no key has none here.
 pub data Person { key: PersonKey?, events: List<family.EventRow> }

@@ -6,7 +6,7 @@ import server/db { Tx }
 import server/http { Created, SignedIn }
 import server/verbs { Verbs }
 import ./access { Admin }
-import ./accounts { Added, Name }
+import ./api { Added, Name }
 import ./rules/days { NearMonth }
 import ./rules/prices { Plan, PlanKind, PriceChange, Prices }
 

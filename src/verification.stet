@@ -7,11 +7,11 @@ import server/http
 import server/row
 import server/verbs { Verbs }
 import ./access { Admin }
-import ./employees { Paging }
+import ./api { Paging }
 import ./families
 import ./people
 import ./rules/chronology
-import ./rules/family { Event, Family, Member, PersonKey, Status }
+import ./rules/family { Event, Member, PersonKey, Status }
 
 pub fn add_routes(edit router: http.Router<Text>) {
   router.read("GET /events", list_events)
@@ -68,9 +68,9 @@ fn reject(admin: Admin, edit tx: Tx, id: Int) -> Event {
 
 // Gives a member their key, or corrects it.
 fn identify(admin: Admin, edit tx: Tx, member: Member, key: PersonKey) {
-  employees.check_key(admin, edit tx, key, member.born_on)
+  people.check_key_fits(admin, edit tx, key, member.born_on)
   if member.relation is :employee and member.person_key != key {
-    employees.check_not_employed(admin, edit tx, key)
+    people.check_no_employee_has(admin, edit tx, key)
   }
 
   tx.execute("update {access.all_members(admin)} set person_key = {key} where id = {member.id}")
@@ -93,15 +93,5 @@ fn check_family(admin: Admin, edit tx: Tx, employee_id: Int, event: Event) {
     )
   }
 
-  check_no_clash(decided)
-}
-
-pub fn check_no_clash(own: Family) {
-  match own.clash() {
-    none => {}
-    some(:two_spouses) => fail error.conflict("Two marriages would overlap.", code: "two_spouses")
-    some(:listed_twice) => {
-      fail error.conflict("That person would be in the family twice.", code: "listed_twice")
-    }
-  }
+  families.check_no_clash(decided)
 }

@@ -5,7 +5,7 @@ import server/db { Tx }
 import server/http { Created, SignedIn }
 import server/verbs { Verbs }
 import ./access { Admin }
-import ./accounts { Added }
+import ./api { Added }
 import ./rules/days { NearDate }
 import ./rules/permission { Window }
 
