@@ -242,11 +242,12 @@ pub fn new_corrections(_: Admin) -> sql.Writable<Corrections, sql.Everyone> { Co
 pub type Runs {}
 Runs is tables.Shared { name = "payroll_run" }
 
-pub data RunMonth is Row { month: YearMonth }
-
 // Anyone may know which months have been run, but not their totals.
-pub fn run_months() -> sql.Rows<RunMonth> { "select month from {Runs.rows()}" }
-pub fn runs_to_edit(_: Admin) -> sql.Writable<Runs, sql.Everyone> { Runs.rows() }
+pub fn last_run(edit tx: Tx) -> YearMonth? {
+  tx.one<YearMonth>("select month from {Runs.rows()} order by month desc limit 1")
+}
+
+pub fn all_runs(_: Admin) -> sql.Writable<Runs, sql.Everyone> { Runs.rows() }
 
 pub type Lines {}
 Lines is tables.Shared { name = "payroll_line" }

@@ -9,13 +9,12 @@ import ./access { ChangeRow, Insider }
 import ./api { Added }
 import ./calendar
 import ./families
-import ./plans
+import ./offer
 import ./rules/days { Day }
 import ./rules/elections { Change }
 import ./rules/family { Family }
 import ./rules/permission { Action, Permit, Refusal }
 import ./rules/prices { PlanKind }
-import ./windows
 
 pub fn add_routes(edit router: http.Router<Text>) {
   router.query("GET /employees/:employee_id/changes", list_changes)
@@ -64,7 +63,7 @@ fn make_change(insider: Insider, edit tx: Tx, new: NewChange) -> Created<Change>
     fail error.conflict("They aren't employed when that would start.", code: "not_employed")
   }
 
-  if new.plan_id is some(id) and plans.kind_of(edit tx, id) != new.kind {
+  if new.plan_id is some(id) and offer.kind_of(edit tx, id) != new.kind {
     fail error.bad_request("That plan is of another kind.", code: "wrong_kind")
   }
 
@@ -81,7 +80,7 @@ fn get_permit(edit tx: Tx, found: Family, new: NewChange) -> Permit {
       event = error.found(found.events.first_where(event => event.id == id))
       permission.by_event(event, new.action, today)
     } else {
-      permission.by_window(windows.load_all(edit tx), new.action, today)
+      permission.by_window(offer.load_windows(edit tx), new.action, today)
     }
   } catch Refusal(refusal) {
     fail explain(refusal)

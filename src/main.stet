@@ -2,8 +2,14 @@
 // rules that must always hold.
 //
 // rules/ decides who may change what, who is covered and what they owe, with no input or output.
-// database.stet has the tables, access.stet says who may reach which rows, and families.stet loads
-// them. The other modules have the routes.
+// The modules that `add_routes` calls have the routes, and no other module imports them. They
+// share:
+// - database.stet, which has the tables, and access.stet, which says who may reach which rows
+// - families.stet, people.stet and offer.stet, which load rows and check them
+// - api.stet, which has types for requests and replies, and calendar.stet, which says what day it
+//   is
+//
+// scenes/ tests the whole server.
 
 import cores
 import keys

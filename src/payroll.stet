@@ -11,7 +11,7 @@ import ./access { Admin, Reach }
 import ./api { Paging }
 import ./calendar
 import ./families
-import ./plans
+import ./offer
 import ./rules/days { NearMonth }
 import ./rules/ledger { Batch, Line }
 import ./rules/premiums { Amounts, Item }
@@ -33,17 +33,13 @@ const lines_per_insert = 5_000
 data Run is Json, Row { month: YearMonth, ran_on: Date, deducted_cents: Int, adjusted_cents: Int }
 
 fn list_runs(admin: Admin, paging: Paging) -> Page<Run> {
-  db.page<Run>(access.runs_to_edit(admin), "month", paging.page())
+  db.page<Run>(access.all_runs(admin), "month", paging.page())
 }
 
 fn list_lines(admin: Admin, edit tx: Tx, month: YearMonth, paging: Paging) -> Page<Line> {
-  _ = error.found(tx.one<Run>("select * from {access.runs_to_edit(admin)} where month = {month}"))
+  _ = error.found(tx.one<Run>("select * from {access.all_runs(admin)} where month = {month}"))
   lines = access.all_lines(admin).where("run = {month}")
   tx.page<Line>(lines, "employee_id, month, kind", paging.page())
-}
-
-pub fn last_run(edit tx: Tx) -> YearMonth? {
-  tx.one<YearMonth>("select month from {access.run_months()} order by month desc limit 1")
 }
 
 // ## A run
@@ -67,7 +63,7 @@ fn draft_run(admin: Admin, request: http.Request, new: NewRun) -> Draft {
 
   (follows, employee_ids) = db.snapshot(
     tx => (
-      last_run(edit tx),
+      access.last_run(edit tx),
       tx.all<Int>("select id from {access.accounts(admin)} where role = 'employee' order by id"),
     )
   )
@@ -86,7 +82,7 @@ fn draft_run(admin: Admin, request: http.Request, new: NewRun) -> Draft {
 fn save_run(admin: Admin, edit tx: Tx, draft: Draft) -> Run {
   // Only a run takes this lock. The next statement sees any run that was saved during the wait.
   tx.execute("select pg_advisory_xact_lock(hashtext(current_schema() || '.payroll_run'))")
-  latest = last_run(edit tx)
+  latest = access.last_run(edit tx)
   check_order(latest, draft.month)
   if latest != draft.follows {
     fail error.conflict("Another run was saved meanwhile, so send this again.", code: "overtaken")
@@ -99,7 +95,7 @@ fn save_run(admin: Admin, edit tx: Tx, draft: Draft) -> Run {
     adjusted_cents: ledger.total(draft.lines, :adjustment),
   }
 
-  tx.insert(access.runs_to_edit(admin), run)
+  tx.insert(access.all_runs(admin), run)
   for lines in draft.lines.chunks(lines_per_insert) {
     _ = tx.insert_all(access.all_lines(admin), lines)
   }
@@ -127,5 +123,5 @@ fn load_batch(edit tx: Tx, reach: Reach) -> Batch {
   }
 
   households = families.load_households(edit tx, reach)
-  Batch { households, charged, offered: plans.load_all(edit tx) }
+  Batch { households, charged, offered: offer.load_plans(edit tx) }
 }

@@ -1,12 +1,12 @@
 // The plans that the employer offers, and their prices.
 import error
 import json { Json }
-import sql { Row }
 import server/db { Tx }
 import server/http { Created, SignedIn }
 import server/verbs { Verbs }
 import ./access { Admin }
 import ./api { Added, Name }
+import ./offer { PlanRow, PriceChangeRow }
 import ./rules/days { NearMonth }
 import ./rules/prices { Plan, PlanKind, PriceChange, Prices }
 
@@ -16,26 +16,11 @@ pub fn add_routes(edit router: http.Router<Text>) {
   router.change("PUT /plans/:id/prices/:month", set_prices)
 }
 
-data PlanRow is Row { id: Int, name: Text, kind: PlanKind, monthly_cents: Prices }
-
-pub fn load_all(edit tx: Tx) -> List<Plan> {
-  changes = tx.all<PriceChangeRow>("select * from {access.price_changes()} order by from_month")
-  tx.all<PlanRow>("select * from {access.plans()} order by id").map(plan => Plan {
-    id: plan.id,
-    name: plan.name,
-    kind: plan.kind,
-    monthly_cents: plan.monthly_cents,
-    price_changes: changes.filter(row => row.plan_id == plan.id).map(row => row.change),
-  })
-}
-
-pub fn kind_of(edit tx: Tx, id: Int) -> PlanKind {
-  error.found(tx.find<PlanRow>(access.plans(), id)).kind
-}
-
 data PlanList is Json { plans: List<Plan> }
 
-fn list_plans(_: SignedIn<Text>, edit tx: Tx) -> PlanList { PlanList { plans: load_all(edit tx) } }
+fn list_plans(_: SignedIn<Text>, edit tx: Tx) -> PlanList {
+  PlanList { plans: offer.load_plans(edit tx) }
+}
 
 data NewPlan is Json { name: Name, kind: PlanKind, monthly_cents: Prices }
 
@@ -50,8 +35,6 @@ fn add_plan(admin: Admin, edit tx: Tx, new: NewPlan) -> Created<Added> {
     """)
   Created(added else fail error.conflict("There's already such a plan.", code: "name_taken"))
 }
-
-data PriceChangeRow is Row { plan_id: Int, change: PriceChange }
 
 // A month in the past corrects a wrong price, and the next payroll run makes up the difference.
 fn set_prices(admin: Admin, edit tx: Tx, id: Int, month: NearMonth, monthly_cents: Prices) {

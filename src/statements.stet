@@ -4,8 +4,7 @@ import server/http
 import server/verbs { Verbs }
 import ./access { Insider }
 import ./families
-import ./payroll
-import ./plans
+import ./offer
 import ./rules/ledger { Line, Statement }
 
 pub fn add_routes(edit router: http.Router<Text>) {
@@ -16,10 +15,10 @@ pub fn add_routes(edit router: http.Router<Text>) {
 fn show_statement(insider: Insider, request: http.Request) -> Statement {
   (last_run, lines, household, offered) = db.snapshot(
     tx => (
-      payroll.last_run(edit tx),
+      access.last_run(edit tx),
       tx.all<Line>("select * from {access.lines(insider.reach())} order by run, month, kind"),
       families.load_household(edit tx, insider),
-      plans.load_all(edit tx),
+      offer.load_plans(edit tx),
     )
   )
 

@@ -6,6 +6,7 @@ import server/http { Created, SignedIn }
 import server/verbs { Verbs }
 import ./access { Admin }
 import ./api { Added }
+import ./offer
 import ./rules/days { NearDate }
 import ./rules/permission { Window }
 
@@ -15,14 +16,10 @@ pub fn add_routes(edit router: http.Router<Text>) {
   router.change("DELETE /windows/:id", delete_window)
 }
 
-pub fn load_all(edit tx: Tx) -> List<Window> {
-  tx.all<Window>("select * from {access.windows()} order by opens_on")
-}
-
 data WindowList is Json { windows: List<Window> }
 
 fn list_windows(_: SignedIn<Text>, edit tx: Tx) -> WindowList {
-  WindowList { windows: load_all(edit tx) }
+  WindowList { windows: offer.load_windows(edit tx) }
 }
 
 data NewWindow is Json { opens_on: NearDate, closes_on: NearDate, coverage_starts_on: NearDate }
