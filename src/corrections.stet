@@ -39,14 +39,15 @@ fn list_corrections(insider: Insider, edit tx: Tx, paging: Paging) -> Page<Entry
 // What all of one correction's entries share.
 data Note { reason: Reason, corrected_on: Date }
 
-// `id` is the event's for `occurred_on`, and otherwise the member's.
-data Edit { employee_id: Int, id: Int, field: Field, from: Text, to: Text }
+// What's corrected is an event or a member, by its id.
+type Subject = event(Int) | member(Int)
+
+data Edit { employee_id: Int, subject: Subject, field: Field, from: Text, to: Text }
 
 fn record(admin: Admin, edit tx: Tx, made: Edit, note: Note) {
-  (event_id, member_id): (Int?, Int?) = if made.field is :occurred_on {
-    (made.id, none)
-  } else {
-    (none, made.id)
+  (event_id, member_id): (Int?, Int?) = match made.subject {
+    :event(id) => (id, none)
+    :member(id) => (none, id)
   }
 
   admin_id = admin.id.to_int() else panic("a caller's id is their account's")
@@ -184,7 +185,8 @@ fn set_occurred_on(
   (id, from, to) = (event.id, "{event.occurred_on}", "{date}")
   if from == to { return }
 
-  record(admin, edit tx, Edit { employee_id, id, field: :occurred_on, from, to }, note)
+  made = Edit { employee_id, subject: :event(id), field: :occurred_on, from, to }
+  record(admin, edit tx, made, note)
   tx.execute("update {access.all_events(admin)} set occurred_on = {date} where id = {id}")
 }
 
@@ -199,7 +201,8 @@ fn set_born_on(
   (id, from, to) = (member.id, "{member.born_on}", "{date}")
   if from == to { return }
 
-  record(admin, edit tx, Edit { employee_id, id, field: :born_on, from, to }, note)
+  made = Edit { employee_id, subject: :member(id), field: :born_on, from, to }
+  record(admin, edit tx, made, note)
   tx.execute("update {access.all_members(admin)} set born_on = {date} where id = {id}")
 }
 
@@ -207,7 +210,8 @@ fn set_name(admin: Admin, edit tx: Tx, found: MemberRow, name: Name, note: Note)
   (employee_id, id, from) = (found.employee_id, found.member.id, found.member.name)
   if from == name { return }
 
-  record(admin, edit tx, Edit { employee_id, id, field: :name, from, to: name }, note)
+  made = Edit { employee_id, subject: :member(id), field: :name, from, to: name }
+  record(admin, edit tx, made, note)
   tx.execute("update {access.all_members(admin)} set name = {name} where id = {id}")
   if found.member.relation is :employee {
     tx.execute("update {access.accounts(admin)} set name = {name} where id = {employee_id}")
