@@ -1,63 +1,35 @@
 #!/usr/bin/env python3
 """Runs two copies of the built server on one database, with the largest family that an employee
 can report, and enough employees that a payroll run takes several batches."""
-import datetime, json, os, subprocess, time, urllib.error, urllib.request
+import datetime
 from collections import Counter
 from concurrent.futures import ThreadPoolExecutor
 
-ADMIN = "a token for this script alone"
-PORTS = [int(os.environ["PORT"]), int(os.environ["PORT"]) + 1]
-TODAY = datetime.datetime.now(datetime.timezone.utc).date()
+from harness import TODAY, Client, servers, sql, timed
+
+admin = Client()
 FIRST = TODAY.replace(day=1)
 MONTH = FIRST.strftime("%Y-%m")
 KINDS = ["medical", "dental", "vision"]
 PRICES = dict(employee_only=10007, employee_and_spouse=25013, employee_and_children=20011, family=40009)
 
 
-def send(method, path, body=None, port=PORTS[0], token=ADMIN):
-    request = urllib.request.Request(
-        f"http://127.0.0.1:{port}{path}",
-        method=method,
-        data=None if body is None else json.dumps(body, default=str).encode(),
-        headers={"authorization": f"Bearer {token}", "content-type": "application/json"},
-    )
-    try:
-        with urllib.request.urlopen(request, timeout=120) as reply:
-            return reply.status, json.load(reply)
-    except urllib.error.HTTPError as refusal:
-        return refusal.code, json.load(refusal)
-
-
-def call(method, path, body=None):
-    status, reply = send(method, path, body)
-    assert status in (200, 201), (method, path, status, reply)
-    return reply
-
-
-def wait_until_up(port):
-    for _ in range(600):
-        try:
-            urllib.request.urlopen(f"http://127.0.0.1:{port}/healthz", timeout=5).close()
-            return
-        except OSError:
-            time.sleep(0.1)
-    raise AssertionError("the server didn't start")
+def add_plan(name, kind):
+    return admin.post("/plans", name=name, kind=kind, monthly_cents=PRICES)["id"]
 
 
 def hire(key, hired_on):
-    body = dict(name=key, born_on="1960-01-01", hired_on=hired_on, person_key=key)
-    hired = call("POST", "/employees", body)
+    hired = admin.post("/employees", name=key, born_on="1960-01-01", hired_on=hired_on, person_key=key)
     return f"/employees/{hired['id']}", hired["hire_event_id"]
 
 
 def join(path, kind, key, on, born_on):
-    body = dict(kind=kind, occurred_on=on, new_member=dict(name=key, born_on=born_on))
-    event = call("POST", f"{path}/events", body)
-    return call("POST", f"/events/{event['id']}/verify", dict(person_key=key))
+    event = admin.post(f"{path}/events", kind=kind, occurred_on=on, new_member=dict(name=key, born_on=born_on))
+    return admin.post(f"/events/{event['id']}/verify", person_key=key)
 
 
 def change(path, action, kind, event_id, **what):
-    call("POST", f"{path}/changes", dict(action=action, kind=kind, event_id=event_id, **what))
+    admin.post(f"{path}/changes", action=action, kind=kind, event_id=event_id, **what)
 
 
 def add_largest_family(plans):
@@ -76,10 +48,10 @@ def add_largest_family(plans):
         child = children[number // 3 % 199]
         change(path, "add_member", KINDS[number % 3], child["id"], member_id=child["member_id"])
 
-    token = call("POST", f"{path.replace('employees', 'accounts')}/token", {})["token"]
-    refusal = send("POST", f"{path}/events", dict(kind="lost_other_coverage", occurred_on=TODAY), token=token)
+    employee = admin.as_account(path.split("/")[-1])
+    refusal = employee.send("POST", f"{path}/events", kind="lost_other_coverage", occurred_on=TODAY)
     assert refusal[1]["code"] == "too_many_events", refusal
-    refusal = send("POST", f"{path}/changes", dict(action="waive", kind="dental"), token=token)
+    refusal = employee.send("POST", f"{path}/changes", action="waive", kind="dental")
     assert refusal[1]["code"] == "too_many_changes", refusal
     return path
 
@@ -99,22 +71,20 @@ def add_staff(plans, count):
 def all_items(path):
     items, query = [], ""
     while True:
-        page = call("GET", path + query)
+        page = admin.get(path + query)
         items += page["items"]
         if not page.get("next"):
             return items
         query = f"?after={page['next']}"
 
 
-def check():
-    plans = {}
-    for kind in KINDS:
-        plans[kind] = call("POST", "/plans", dict(name="Basic", kind=kind, monthly_cents=PRICES))["id"]
+def check(urls):
+    plans = {kind: add_plan("Basic", kind) for kind in KINDS}
     largest = add_largest_family(plans)
     add_staff(plans, 450)
 
     with ThreadPoolExecutor() as pool:
-        runs = list(pool.map(lambda port: send("POST", "/payroll-runs", dict(month=MONTH), port), PORTS))
+        runs = list(pool.map(lambda url: Client(url).send("POST", "/payroll-runs", month=MONTH), urls))
     (status, run), (other_status, _) = sorted(runs, key=lambda reply: reply[0])
     assert (status, other_status) == (201, 409), runs
 
@@ -125,24 +95,22 @@ def check():
     staff = [line["cents"] for line in lines if f"/employees/{line['employee_id']}" != largest]
     assert staff == [share] * 450, staff
 
-    statement = call("GET", f"{largest}/statement")
+    statement = admin.get(f"{largest}/statement")
     assert statement["pending_adjustments"] == []
     assert statement["owed_cents"] == statement["deducted_cents"] + statement["adjusted_cents"] > 0
-    assert len(call("GET", largest)["members"]) == 200
-    assert len(call("GET", f"{largest}/changes")["changes"]) == 1000
-    assert [len(plan["member_ids"]) for plan in call("GET", f"{largest}/coverage/{TODAY}")["plans"]] == [200] * 3
+    assert len(admin.get(largest)["members"]) == 200
+    assert len(admin.get(f"{largest}/changes")["changes"]) == 1000
+    assert [len(plan["member_ids"]) for plan in admin.get(f"{largest}/coverage/{TODAY}")["plans"]] == [200] * 3
 
-    started = time.monotonic()
-    history = call("GET", f"{largest}/coverage")
-    print(f"The largest history took {time.monotonic() - started:.2f} s.")
+    history, seconds = timed(lambda: admin.get(f"{largest}/coverage"))
+    print(f"The largest history took {seconds:.2f} s.")
     assert all(len(member["periods"]) == 3 for member in history["members"])
     check_birth_date(largest)
 
 
 def correct(rows, id, **what):
-    started = time.monotonic()
-    outcome = call("POST", f"/{rows}/{id}/correct", dict(reason="é" * 200, **what))
-    print(f"Correcting {' and '.join(what)} took {time.monotonic() - started:.2f} s.")
+    outcome, seconds = timed(lambda: admin.post(f"/{rows}/{id}/correct", reason="é" * 200, **what))
+    print(f"Correcting {' and '.join(what)} took {seconds:.2f} s.")
     return outcome
 
 
@@ -157,35 +125,34 @@ def copy_family(path, count):
         insert into benefit_change select id + n, n, action, kind, plan_id, member_id + n, event_id + n, window_id,
           made_on, starts_on from benefit_change, {rows}
         """
-    subprocess.run(["psql", "-qc", statements, os.environ["DATABASE_URL"]], check=True)
+    sql(statements)
     return [f"/employees/{n}00000" for n in range(1, count + 1)]
 
 
 def check_birth_date(largest):
     """The youngest child is in ten families, which are all as large as can be."""
     paths = [largest] + copy_family(largest, 9)
-    birth = call("GET", largest)["events"][-1]
+    birth = admin.get(largest)["events"][-1]
     lapsed = correct("members", birth["member_id"], name="é" * 100, born_on="1900-01-01")["lapsed"]
     assert len(lapsed) == 3 * len(paths)
-    assert all(call("GET", path)["members"][-1]["born_on"] == "1900-01-01" for path in paths)
+    assert all(admin.get(path)["members"][-1]["born_on"] == "1900-01-01" for path in paths)
     assert correct("events", birth["id"], occurred_on=birth["occurred_on"]) == dict(lapsed=[], restored=lapsed)
     assert [len(all_items(f"{path}/corrections")) for path in paths] == [5] + [4] * 9
 
 
 def check_longest_career():
     """200 events, nearly all of them same-day rehires, and 1,000 changes, of which half give way."""
-    plans = [dict(name=name, kind="medical", monthly_cents=PRICES) for name in ["Silver", "Gold"]]
-    silver, gold = [call("POST", "/plans", plan)["id"] for plan in plans]
+    silver, gold = add_plan("Silver", "medical"), add_plan("Gold", "medical")
     eve, next_year = TODAY + datetime.timedelta(days=9), TODAY + datetime.timedelta(days=10)
-    call("POST", "/windows", dict(opens_on=TODAY, closes_on=eve, coverage_starts_on=next_year))
+    admin.post("/windows", opens_on=TODAY, closes_on=eve, coverage_starts_on=next_year)
     path, _ = hire("CAREER", "2000-01-01")
 
     def record(kind, on, **what):
-        event = call("POST", f"{path}/events", dict(kind=kind, occurred_on=on, **what))
-        return call("POST", f"/events/{event['id']}/verify", {})
+        event = admin.post(f"{path}/events", kind=kind, occurred_on=on, **what)
+        return admin.post(f"/events/{event['id']}/verify")
 
     def periods():
-        found = call("GET", f"{path}/coverage")["periods"]
+        found = admin.get(f"{path}/coverage")["periods"]
         return [(period["from"], period["through"], period["plan_id"]) for period in found]
 
     for days_ago in reversed(range(99)):
@@ -208,10 +175,7 @@ def check_most_endings():
     """Two families of 200 events, in which everyone's periods keep ending. One switches all three
     plans on each of 58 days. In the other the employee is terminated 50 times, and stays on through
     half of those by a same-day rehire. Both begin with as many waivers as there's room for."""
-    plans = {
-        kind: [call("POST", "/plans", dict(name=name, kind=kind, monthly_cents=PRICES))["id"] for name in "AB"]
-        for kind in KINDS
-    }
+    plans = {kind: [add_plan(name, kind) for name in "AB"] for kind in KINDS}
 
     def add_family(key, waivers, adopted, jobs):
         """Each adoption and each of `jobs` is some days from today. Reporting them would be slow."""
@@ -244,15 +208,13 @@ def check_most_endings():
         for kind, days in jobs:
             add_event(kind, days, f"(select min(id) from member where employee_id = {id})")
 
-        command = ["psql", "-q1", "-v", "ON_ERROR_STOP=1", "-f", "-", os.environ["DATABASE_URL"]]
-        subprocess.run(command, input=";".join(statements), text=True, check=True)
+        sql(";".join(statements))
         return path
 
     def count_reasons(path):
-        started = time.monotonic()
-        members = call("GET", f"{path}/coverage")["members"]
+        members, seconds = timed(lambda: admin.get(f"{path}/coverage")["members"])
         periods = [period for member in members for period in member["periods"]]
-        print(f"A history of {len(periods)} periods took {time.monotonic() - started:.2f} s.")
+        print(f"A history of {len(periods)} periods took {seconds:.2f} s.")
         return Counter(period["ended_by"] and period["ended_by"]["reason"] for period in periods)
 
     path = add_family("SWITCHER", 226, [-59] * 140 + list(range(-59, 0)), [])
@@ -264,16 +226,7 @@ def check_most_endings():
     assert count_reasons(path) == {"termination": 3 * 100 * 25, "age_limit": 3 * 99, None: 3}
 
 
-servers = []
-try:
-    for port in PORTS:
-        settings = dict(os.environ, PORT=str(port), ADMIN_TOKEN=ADMIN, TIME_ZONE="UTC")
-        servers.append(subprocess.Popen([os.environ["PROGRAM"]], env=settings))
-        wait_until_up(port)
-    check()
+with servers(2) as urls:
+    check(urls)
     check_longest_career()
     check_most_endings()
-finally:
-    for server in servers:
-        server.terminate()
-        server.wait()
