@@ -1,6 +1,11 @@
 #!/usr/bin/env python3
-"""Runs two copies of the built server on one database, with the largest family that an employee
-can report, and enough employees that a payroll run takes several batches."""
+"""Sends the largest inputs to two copies of the built server on one database, in three scenes.
+
+1. The largest family that an employee can report, among enough staff that payroll takes several
+   batches. Both copies run payroll at once, the family is read back, and then a birth date is
+   corrected in ten such families.
+2. The longest career, with a hire that's corrected so that half of its changes lapse.
+3. The two histories that have the most periods, each of which needs its cause."""
 import datetime
 from collections import Counter
 from concurrent.futures import ThreadPoolExecutor
@@ -47,12 +52,6 @@ def add_largest_family(plans):
     for number in range(997):
         child = children[number // 3 % 199]
         change(path, "add_member", KINDS[number % 3], child["id"], member_id=child["member_id"])
-
-    employee = admin.as_account(path.split("/")[-1])
-    refusal = employee.send("POST", f"{path}/events", kind="lost_other_coverage", occurred_on=TODAY)
-    assert refusal[1]["code"] == "too_many_events", refusal
-    refusal = employee.send("POST", f"{path}/changes", action="waive", kind="dental")
-    assert refusal[1]["code"] == "too_many_changes", refusal
     return path
 
 
@@ -78,23 +77,33 @@ def all_items(path):
         query = f"?after={page['next']}"
 
 
-def check(urls):
-    plans = {kind: add_plan("Basic", kind) for kind in KINDS}
-    largest = add_largest_family(plans)
-    add_staff(plans, 450)
+def check_is_full(path):
+    employee = admin.as_account(path.split("/")[-1])
+    refusal = employee.send("POST", f"{path}/events", kind="lost_other_coverage", occurred_on=TODAY)
+    assert refusal[1]["code"] == "too_many_events", refusal
+    refusal = employee.send("POST", f"{path}/changes", action="waive", kind="dental")
+    assert refusal[1]["code"] == "too_many_changes", refusal
 
+
+def run_payroll_on_both(urls):
+    """Returns the one run that's saved."""
     with ThreadPoolExecutor() as pool:
         runs = list(pool.map(lambda url: Client(url).send("POST", "/payroll-runs", month=MONTH), urls))
     (status, run), (other_status, _) = sorted(runs, key=lambda reply: reply[0])
     assert (status, other_status) == (201, 409), runs
+    return run
 
+
+def check_lines(run, largest, staff_count):
     lines = all_items(f"/payroll-runs/{MONTH}/lines")
     assert sum(line["cents"] for line in lines) == run["deducted_cents"] + run["adjusted_cents"]
     days = ((FIRST + datetime.timedelta(days=31)).replace(day=1) - FIRST).days
     share = (2 * PRICES["employee_only"] * (days - TODAY.day + 1) + days) // (2 * days)
     staff = [line["cents"] for line in lines if f"/employees/{line['employee_id']}" != largest]
-    assert staff == [share] * 450, staff
+    assert staff == [share] * staff_count, staff
 
+
+def check_reads(largest):
     statement = admin.get(f"{largest}/statement")
     assert statement["pending_adjustments"] == []
     assert statement["owed_cents"] == statement["deducted_cents"] + statement["adjusted_cents"] > 0
@@ -105,7 +114,6 @@ def check(urls):
     history, seconds = timed(lambda: admin.get(f"{largest}/coverage"))
     print(f"The largest history took {seconds:.2f} s.")
     assert all(len(member["periods"]) == 3 for member in history["members"])
-    check_birth_date(largest)
 
 
 def correct(rows, id, **what):
@@ -138,6 +146,16 @@ def check_birth_date(largest):
     assert all(admin.get(path)["members"][-1]["born_on"] == "1900-01-01" for path in paths)
     assert correct("events", birth["id"], occurred_on=birth["occurred_on"]) == dict(lapsed=[], restored=lapsed)
     assert [len(all_items(f"{path}/corrections")) for path in paths] == [5] + [4] * 9
+
+
+def check_largest_family(urls):
+    plans = {kind: add_plan("Basic", kind) for kind in KINDS}
+    largest, staff_count = add_largest_family(plans), 450
+    check_is_full(largest)
+    add_staff(plans, staff_count)
+    check_lines(run_payroll_on_both(urls), largest, staff_count)
+    check_reads(largest)
+    check_birth_date(largest)
 
 
 def check_longest_career():
@@ -227,6 +245,6 @@ def check_most_endings():
 
 
 with servers(2) as urls:
-    check(urls)
+    check_largest_family(urls)
     check_longest_career()
     check_most_endings()
