@@ -1,16 +1,21 @@
 # Family benefits enrollment
 
-An HTTP service on Postgres. Employees report life events and choose plans, and administrators verify the events and run payroll. Coverage is never stored: it's derived for each day from the events and the changes, so late news corrects the past, and the next payroll run charges or refunds the difference.
+This is an HTTP service that keeps track of an employer's medical, dental and vision benefits, and saves its data in Postgres. Employees report life events, such as a birth or a marriage, and choose plans. Administrators verify the events and run payroll each month. The service works out who is covered on each day, and what each employee owes.
+
+Coverage is never stored. It's derived from the events and the changes each time, so late news corrects the past, and the next payroll run charges or refunds the difference.
 
 ## Running it
-It needs Postgres 14 or later, and creates its own tables. `stet build` writes tmp/main.
+You need Stet, Postgres 14 or later, openssl, and curl 7.82 or later. From this folder, start the server and wait until it answers:
 
     export ADMIN_TOKEN=$(openssl rand -hex 16)
-    DATABASE_URL=postgres://benefits@localhost/benefits TIME_ZONE=UTC tmp/main &
+    stet run > server.log 2>&1 &
+    curl -s --retry 300 --retry-delay 1 --retry-connrefused 127.0.0.1:8080/healthz
 
-`TIME_ZONE` is the employer's, such as America/Chicago, and decides when a deadline passes. The server listens on 127.0.0.1:8080 unless `HOST` and `PORT` say otherwise. On a new database, this hires Ann, covers her baby, and corrects a payroll that ran before the birth was verified:
+`stet run` starts a Postgres of its own, and server.log says which folder has its data. The example below needs an empty database, so stop the server and remove that folder before you try it again.
 
-    call() { curl -s -w '\n' -H "Authorization: Bearer $1" "127.0.0.1:8080$2" ${3:+--json "$3"}; }
+The example hires Ann today, and she puts her new baby on her plan. Payroll runs before the birth has been verified, so it deducts too little. Paste this into the same shell:
+
+    call() { curl -s -w '\n' -H "Authorization: Bearer $1" "127.0.0.1:8080$2" ${3:+--json} ${3:+"$3"}; }
     today=$(date -u +%F)
 
     call $ADMIN_TOKEN /plans '{"name":"Basic","kind":"medical","monthly_cents":{"employee_only":10000,"employee_and_spouse":25000,"employee_and_children":20000,"family":40000}}'
@@ -25,6 +30,22 @@ It needs Postgres 14 or later, and creates its own tables. `stet build` writes t
     call $ADMIN_TOKEN /events/2/verify '{"person_key":"K1"}'
     call $ann /employees/2/coverage
     call $ann /employees/2/statement
+
+It prints nine replies. The amounts depend on how much of the month is left, and these are for January 7.
+- The first two give the ids that the later requests use. Basic is plan 1, Ann is employee 2, and her hire is event 1.
+- Ann's choice of Basic has `"status":"verified"`. The birth, and the change that adds Kit by it, are both `"pending"`.
+- The payroll run has `"deducted_cents":8065`, which is 25 days at the price for Ann alone.
+- Once the birth is verified, her coverage has the tier `employee_and_children` from today. Kit's period ends on the day before turning 26, with the reason `age_limit`.
+- Her statement has `"owed_cents":16129` and `"pending_cents":8064`. The next run will take that difference as an adjustment.
+
+To use a database of your own, run `stet build`, and start tmp/main with these settings. It creates its own tables.
+
+| Setting | What it's for |
+|-|-|
+| `DATABASE_URL` | This names the database, as in postgres://benefits@localhost/benefits. |
+| `ADMIN_TOKEN` | This is the first administrator's token. The server doesn't start unless it has at least 16 bytes. |
+| `TIME_ZONE` | This is the employer's time zone, such as America/Chicago, and decides when a deadline passes. It's UTC unless you set it, and the server doesn't start with an unknown one. |
+| `HOST` and `PORT` | The server listens on 127.0.0.1:8080 unless these say otherwise. |
 
 ## Routes
 Bodies are JSON, and money is in cents. A refusal has an `error`, and most have a `code`. A write that's sent again with the same `Idempotency-Key` header isn't done twice, apart from issuing a token. A payroll run that's sent again gets 409 `already_run`, with or without that header. The lists of employees, events, corrections, runs and lines come in pages, by `?after=` and `?limit=`.
@@ -139,63 +160,107 @@ Each value that changes leaves an entry in its own family's list, with `id`, `ev
 - **Nothing imports coverage.** Existing staff whose hire is too old to permit a change get theirs through a window, or by a later event.
 
 ## What's proved, and what's only tested
-Nearly all the proofs are about the functions in src/rules/, for any families and plans that they're given. They stop at the database and at HTTP: loading the rows, passing them to those functions, saving the results and writing the replies are only tested. What the database checks is checked at run time, before each commit, whoever makes it.
+A rule that's *proved* holds for any families and plans. `stet prove` checks those, and `stet test --scripts` runs the tests. Some rules are also *checked by the database* before each commit, whoever makes it.
 
-In the proofs, someone joins or leaves a family only by that family's own events. So a divorce that another family recorded doesn't count. A death that another family recorded does end coverage. Comparing its date with the person's joinings in each family is only tested.
+Nearly all the proofs are about the functions in src/rules/, and they stop at the database and at HTTP. Loading the rows, passing them to those functions, saving the results and writing the replies are only tested.
 
-**Changes**
-- *Proved:* A change that names no event is permitted exactly when a window is open. One that names an event is permitted exactly when that event is timely, isn't rejected and permits that kind of change. None reaches back more than 60 days, and none reaches back at all without an event.
-- *Checked at run time:* A saved change has its permit's action, dates, and event or window. The database also checks that its event is the employee's own and isn't rejected, or that its window was open, and that it's saved with the start that those then give. It refuses to alter or delete a change, or to alter a window or an event's kind, member or `reported_on`.
-- *Tested:* The table of what each event permits, and the other reasons for which NOTES.md refuses a change. Also that no change has to wait for its event to be verified, and that a full history never stops an administrator.
+The broadest tests send generated steps to both the server and a plain day-by-day model, in src/scenes/model/. They have three families that share people, two kinds of plan, price changes, reversed decisions, corrections and payroll runs. The server and the model have to agree on what's accepted, who is covered, why each period ends and what's charged.
 
-**Corrections**
-- *Proved:* Given its event, a change starts on that event's date, and is lapsed exactly when it was made after that date's deadline. Nothing else about it changes, and the dates that the event had before make no difference. A lapsed change doesn't count as having taken effect in the proofs below.
-- *Proved:* If the families' dates were in order, a correction gets `in_the_future`, `wrong_birth_date` or `not_joined` exactly when it brings that fault about, and gets the first that applies. For `not_joined`, that covers a termination with no job to end, and a leaving and a joining with the same `member_id`. A correction that changes nothing gets none of the three.
-- *Checked at run time:* An event's date, or a member's name or birth date, changes only if its latest entry says so. No entry can be altered or deleted. Members with one key have one birth date.
-- *Tested:* That each change is loaded with its event, so that correcting a date and correcting it back leaves coverage and premiums as they were. Also which members and births a birth date reaches, the name in the list of employees, the reply's two lists, that a refusal undoes everything, faults that were already on record, and corrections that race.
+### Which changes are accepted
+These are proved:
+- A change that names no event is permitted exactly when a window is open, and it never reaches into the past.
+- A change that names an event is permitted exactly when that event is timely, isn't rejected and permits that kind of change. It never reaches back more than 60 days.
+- The check on adding a member refuses anyone for a day after their verified death.
 
-**Who is covered**
-- *Proved:* A change that gives way counts just before the first window's change that it gives way to, and any other counts last. From the day that the window's change starts, the one that gave way can't alter the plan that was chosen or waived there, or a member who was added or dropped there. That leaves out a member who was added, there or since, for a day before a waiver that leaves no plan, either with that change or without it. It can alter anything else about next year, as Limits says.
-- *Proved:* While the employee is employed and alive, the family has the plan that was last chosen, unless it was waived since. Otherwise it has none. "Last" goes by that order, among the changes that have taken effect. A job goes on through a same-day termination and rehire exactly when it began on an earlier day.
-- *Proved:* A member is on the family's plan exactly when all of these hold, and the tier matches who is on it:
-  - They joined by a verified event, and haven't left.
-  - They have no verified death before that day.
+Each time that the server saves a change, it checks that it's the one that was permitted, with the same action, dates, and event or window. The database checks that the event is the employee's own and isn't rejected, or that the window was open, and that the change starts on the day that those give. It refuses to alter or delete a change, to alter a window, or to alter an event's kind, member or `reported_on`.
+
+The table of what each event permits is only tested. So are the other reasons for which NOTES.md refuses a change, and that the route makes the check on adding a member. Tests also show that no change has to wait for its event to be verified, and that a full history never stops an administrator.
+
+### Who is covered
+These are proved:
+- While the employee is employed and alive, the family has the plan that was last chosen, unless it was waived since. Otherwise it has none. "Last" goes by the order in which the changes count, among those that have taken effect.
+- A job goes on through a same-day termination and rehire exactly when it began on an earlier day.
+- A member is on the family's plan exactly when all of these hold:
+  - They joined by a verified event of that family's, and haven't left by one.
+  - They have no verified death before that day, whichever family reported it.
   - They aren't a child of 26 or more.
-  - They're the employee, or were added and haven't been dropped since, by name or by a waiver. A waiver with no plan on its first day drops whoever was added for an earlier day.
+  - They're the employee, or they were added and haven't been dropped since, by name or by a waiver.
   - No family that comes first covers them.
-- *Proved:* After such a waiver, a spouse or a child is covered only if they were added for its first day or a later one, in whatever order the changes count.
-- *Proved:* The check on each decision finds any day with two spouses, or with one person twice, and refuses nothing else. A spouse doesn't count after a death that the family recorded for any of their entries.
-- *Proved:* The check on adding a member refuses anyone for a day after their verified death. That the route makes it is only tested.
-- *Tested:* That reporting or verifying a termination with no job to end is refused. Also that no verification, correction or new employee puts a verified death before that person's joinings in any family, even if two race, and which family the refusal names.
-- *Tested:* That a change has its event's status, that changes are placed one by one in the order they were made, that each family is loaded with its members' deaths whichever family reported them, and that a decision which fails its check is undone.
+- The tier matches who is on the plan.
+- After a waiver that leaves no plan on its first day, a spouse or a child is covered only if they were added for that day or a later one. The order of the changes makes no difference to that.
+- A change that gives way counts just before the first window's change that it gives way to, and any other counts last.
+- From the day that a window's change starts, one that gave way to it can't alter the plan that was chosen or waived there.
+- Nor can it alter whether a member who was added or dropped there is on the plan, with one exception. That's a member who was added, there or since, for a day before a waiver that leaves no plan, either with the new change or without it. Nothing else about next year is protected, as Limits says.
+- The check on each decision finds any day with two spouses, or with one person twice, and refuses nothing else. It doesn't count a spouse after a death that the family recorded for any of their entries.
 
-**One plan of a kind**
-- *Proved:* A family has at most one on a day. Two families never both cover one person, as long as each is given the other. However many families enroll a person, one of them does cover them, unless they have a verified death. Of the families that were loaded, each is given all that share a key with it.
-- *Checked at run time:* Everyone who joined by a verified event has a key, and no two employees have the same one.
-- *Tested:* The query that finds the families to load. It all depends on administrators giving a person the same key each time, which nothing can check.
+It's only tested that a change has its event's status, and that changes are placed one by one in the order they were made. So is that each family is loaded with its members' deaths, whichever family reported them, and that a decision which fails its check is undone.
 
-**Histories**
-- *Proved:* A family's periods of one kind don't overlap, and give the right coverage for every day. Each member's own periods have just the days and plans on which they're covered.
-- *Tested:* That each period is as long as it can be, and the dates in the reply.
+It's also only tested that reporting or verifying a termination with no job to end is refused. The same goes for comparing a death with the person's joinings in every family, which family the refusal names, and two such requests that race.
 
-**Why a period ends**
-- *Proved:* A member's period is built with an `ended_by` just if it has a `through`. An event or a change that's named is the family's own, counts, and begins its effect on the day after the period.
-- *Proved:* An event, a change or the age limit is given as the cause only if the member is off that plan on the next day. A period that ends gets `other` only if another family has enrolled the member in that kind of plan for the next day, or if someone died on its last day and this family has no verified report of that. Both assume a family as the routes save and load it: one employee, a key for whoever has joined, its own deaths among those loaded, and no divorce of the employee or termination of anyone else.
-- *Tested:* Which cause is given, including the order among several, and that it's the one that ended the period. Also its `reason` and id in the reply.
+### One plan of a kind
+These are proved:
+- A family has at most one plan of a kind on a day.
+- Of the families that were loaded, each is given all those that share a key with it. Two families that are given each other never both cover one person.
+- However many families enroll a person, one of them does cover them, unless they have a verified death.
 
-**Money**
-- *Proved:* A day is priced at its plan and tier, by the latest prices that have begun, and a day with no plan costs nothing. A month's premium is the sum of its days' shares, to the nearest cent. Every month and kind up to the run's is owed, and none after it. With a run's lines, what each employee in it was charged equals what they owe, for every month and kind. A statement's totals are the sums of their parts, and what's owed equals what's deducted, adjusted and pending, in all and for each month and kind.
-- *Checked at run time:* A run's saved totals equal its saved lines. Neither a run nor a line can be changed or deleted.
-- *Tested:* That a run takes in every employee, the query that adds up what they were charged, and charging once when runs race or crash. The proofs assume that every plan which was chosen has been loaded. That's tested by saving news of each kind at each point of a run, which also mustn't make the run start again.
-- *Tested:* That a run and other writes don't fail or hold up each other. test/held_run.py stops a run of the built server as it reads, saves and commits, and sends over 1,000 writes each time.
+The database checks that everyone who joined by a verified event has a key, and that no two employees have the same one. The query that finds the families to load is only tested. All of this depends on administrators giving a person the same key each time, which nothing can check.
 
-**Privacy**
-- *Proved:* Given a family's own records, just two facts from other families affect its coverage: whether a family that comes first covers someone whom it has enrolled, and whether that person's death has been verified. That person may be the employee. Other families can decide when a period ends, but not which cause is given for an end on that day.
-- *Not covered by that proof:* Correcting a shared person's birth date rewrites the records of every family that lists them, enrolled or not. That can move or lapse any change that named the birth, even the choice of the family's plan.
-- *Tested:* Each employee's routes are called as another employee. Scenes are played twice to show that no reply depends on the text of a key, on any more of another family's choices than whom it covers first, on any more of a correction there than the birth date, or on whether a shared child's period ended by that family's plan or by a death that it reported. Keys are also looked for in refusals and in the log.
-- *What does show:* An employee who enrolls a shared person learns the days, past and future, on which another plan of that kind covers them first. They don't learn which plan, its tier, who else is on it or why it ends. If the other family reports that person's death, they see the coverage end on that day, with `other` as its cause. An employee's own coverage shows their death too, whoever reported it. Trying to add someone shows whether they had died before that day. A shared person's corrected birth date shows in every family, with the day that it was corrected. Ids are counters, so their gaps show how many events, members, changes and corrections the whole staff has added. An administrator can tell that a key is taken. How long a reply takes isn't tested.
+### Histories, and why a period ends
+These are proved:
+- A family's periods of one kind don't overlap, and give the right coverage for every day. Each member's own periods have just the days and plans on which they're covered.
+- A member's period is built with an `ended_by` just if it has a `through`.
+- An event or a change that's named as the cause is the family's own, counts, and begins its effect on the day after the period.
+- An event, a change or the age limit is given as the cause only if the member is off that plan on the next day.
+- A period gets `other` for just two reasons. Either another family has enrolled the member in that kind of plan for the next day, or someone died on its last day and this family has no verified report of that.
 
-Generated steps also go to both the server and a day-by-day model (src/model.tests), with three families that share people, two kinds of plan, price changes, reversed decisions, corrections and payroll runs. The two have to agree on what's accepted, who is covered, why each period ends and what's charged.
+The last two proofs assume a family as the routes save and load it. It has one employee, whoever has joined has a key, and its own deaths are among those that were loaded. Only the employee is terminated, and only someone else is divorced.
+
+It's only tested that each period is as long as it can be, and that the cause which is given is the one that ended it. So are the order among several causes, and the dates, the `reason` and the id in the reply.
+
+### Corrections
+These are proved:
+- Given its event, a change starts on that event's date, and is lapsed exactly when it was made after that date's deadline. Nothing else about it changes, and the dates that the event had before make no difference.
+- A lapsed change doesn't count toward anyone's coverage.
+- If the families' dates were in order, the checks for `in_the_future`, `wrong_birth_date` and `not_joined` find a fault exactly when the correction brings it about. They're made in that order, and a correction that changes nothing passes all three.
+
+That proof of `not_joined` covers a termination with no job to end, and a leaving and a joining with the same `member_id`. A death that names another entry for the person is only tested.
+
+The database checks that an event's date, or a member's name or birth date, changes only if its latest entry says so. It refuses to alter or delete an entry, and it checks that members with one key have one birth date.
+
+It's only tested that each change is loaded with its event, so that correcting a date and correcting it back leaves coverage and premiums as they were. Tests also cover which members and births a birth date reaches, the name in the list of employees, and the reply's status, code and two lists. They show that a refusal undoes everything, and they try faults that were already on record and corrections that race.
+
+### Money
+These are proved, assuming that every plan which was chosen has been loaded:
+- A day is priced at its plan and tier, by the latest prices that have begun, and a day with no plan costs nothing.
+- A month's premium is the sum of its days' shares, to the nearest cent.
+- Every month and kind up to the run's is owed, and none after it.
+- With a run's lines, what each employee in it was charged equals what they owe, for every month and kind.
+- A statement's totals are the sums of their parts. What's owed equals what's deducted, adjusted and pending, in all and for each month and kind.
+
+The database checks that a run's saved totals equal its saved lines, and refuses to change or delete either.
+
+It's only tested that a run takes in every employee, adds up what they were charged, and charges once when runs race or crash. The assumption about plans is tested by saving news of each kind at each point of a run, which also mustn't make the run start again. test/held_run.py tests that a run and other writes don't fail or hold up each other. It stops a run of the built server as it reads, saves and commits, and sends over 1,000 writes each time.
+
+### Privacy
+These are proved:
+- Given a family's own records, just two facts from other families affect its coverage. One is whether a family that comes first covers someone whom it has enrolled, who may be the employee. The other is whether that person's death has been verified.
+- Other families can decide when a period ends, but not which cause is given for an end on that day.
+
+Those proofs don't cover correcting a shared person's birth date, which rewrites the records of every family that lists them, enrolled or not. That can move or lapse any change that named the birth, even the choice of the family's plan.
+
+Who may call each route is only tested, by calling each employee's routes as another employee. Tests look for keys in refusals and in the log. Other tests play a scene twice with one thing different, and show that no reply depends on any of these:
+- the text of a key
+- another family's choices, beyond whom it covers first
+- a correction in another family, beyond the birth date
+- whether a shared child's period ended by another family's plan, or by a death that it reported
+
+How long a reply takes isn't tested, and these things do show:
+- An employee who enrolls a shared person learns the days, past and future, on which another plan of that kind covers them first. They don't learn which plan, its tier, who else is on it or why it ends.
+- If the other family reports that person's death, they see the coverage end on that day, with `other` as its cause. An employee's own coverage shows their death too, whoever reported it.
+- Trying to add someone shows whether they had died before that day.
+- A shared person's corrected birth date shows in every family, with the day that it was corrected.
+- Ids are counters, so their gaps show how many events, members, changes and corrections the whole staff has added.
+- An administrator can tell that a key is taken.
 
 ## Size and speed
 test/at_size.py runs two copies of the built server with the largest family that an employee can report, and corrects a birth date in ten such families, which takes about a second. It also reads a history of 30,000 periods with their causes, which takes under a second. slow/large_employer.sh has 10,000 families with five years of history. On four cores that it shared with Postgres, and with employees making 20 to 50 changes a second, none of which took over 0.2 seconds:
