@@ -9,7 +9,7 @@ You need Stet, Postgres 14 or later, openssl, and curl 7.82 or later. From this 
 
     export ADMIN_TOKEN=$(openssl rand -hex 16)
     stet run > server.log 2>&1 &
-    curl -s --retry 300 --retry-delay 1 --retry-connrefused 127.0.0.1:8080/healthz
+    curl -s -w '\n' --retry 300 --retry-delay 1 --retry-connrefused 127.0.0.1:8080/healthz
 
 `stet run` starts a Postgres of its own, and server.log says which folder has its data. The example below needs an empty database, so stop the server and remove that folder before you try it again.
 

@@ -5,7 +5,7 @@ import server/db { Tx }
 import ./access { Admin, ChangeRow, DeathRow, Insider, Reach }
 import ./rules/cover { Household }
 import ./rules/elections
-import ./rules/family { Event, EventRow, Family, Member }
+import ./rules/family { EventRow, Family, Member }
 
 pub data MemberRow is Row { employee_id: Int, member: Member }
 

@@ -34,10 +34,10 @@ pub fn check_no_employee_has(admin: Admin, edit tx: Tx, key: PersonKey) {
 // It has to fit their joinings in every family.
 
 // The events about one person, in all families. Someone with no key has none here.
-pub data Person { key: PersonKey?, events: List<family.EventRow> }
+pub data Person { key: PersonKey?, events: List<EventRow> }
 
 pub fn load(admin: Admin, edit tx: Tx, key: PersonKey?) -> Person {
-  events = tx.all<family.EventRow>("""
+  events = tx.all<EventRow>("""
     select event.* from {access.all_members(admin)} join {access.all_events(admin)}
       on event.employee_id = member.employee_id and event.member_id = member.id
     where member.person_key = {key} order by event.id

@@ -3,7 +3,6 @@ import server/scenarios
 import ./model { Deed, Verdict }
 import ../helpers/admin { run_payroll }
 import ../helpers/setup { with_server }
-import ../helpers/staff { event, hire }
 import ./trial { DaysAgo, DaysAhead, DaysAway, Person, Pick, Staff, Step, Trial, day_of }
 
 with scenarios
