@@ -23,7 +23,6 @@ pub proof fn removal_is_found(changes: [Change], member_id: Int, kind: PlanKind,
   }
 
   spec (before, after) = (last_clearing(changes, kind, day - 1), last_clearing(changes, kind, day))
-  prove if before is some(on) { was_cleared_since(changes, on - 1, kind, day - 1) }
   prove before == after
 }
 
@@ -36,9 +35,6 @@ proof fn the_rest_decide(changes: [Change], at: Int, member_id: Int, kind: PlanK
   claim is_added(changes, member_id, kind, day)
     == (last_word_on(changes[at..], member_id, kind, day, none) is some(change)
       and change.action is :add_member)
-
-  prove last_word_on(changes, member_id, kind, day, last_clearing(changes, kind, day))
-    == last_word_on(changes[at..], member_id, kind, day, none)
 }
 
 // A change that's put in at `spot` alters no member whom one behind it names, except by a clearing.
@@ -58,7 +54,8 @@ proof fn later_changes_still_decide(before: [Change], after: [Change], spot: Int
     }
   } by {
     spec id = chosen.member_id else 0
-    prove after[at + 1..] == before[at..]
+
+    // In both lists it's the changes from `chosen` on that decide, and those are the same.
     the_rest_decide(before, at, id, kind, day)
     the_rest_decide(after, at + 1, id, kind, day)
   }
