@@ -2,12 +2,10 @@
 // rules that must always hold.
 //
 // rules/ decides who may change what, who is covered and what they owe, with no input or output.
-// The modules that `add_routes` calls have the routes, and no other module imports them. They
-// share:
+// The modules that `add_routes` calls have the routes. They don't import each other, but share:
 // - database.stet, which has the tables, and access.stet, which says who may reach which rows
 // - families.stet, people.stet and offer.stet, which load rows and check them
-// - api.stet, which has types for requests and replies, and calendar.stet, which says what day it
-//   is
+// - api.stet, which has types for requests and replies, and calendar.stet, which has today's date
 //
 // scenes/ tests the whole server.
 

@@ -11,7 +11,7 @@
 //   that looks across families, and it's only about verified deaths. A rejected joining counts.
 //
 // In the first three, a termination needs more than an earlier hire. It needs a job to end on its
-// day, as `Family.has_job` decides.
+// day, as `Family.has_job` decides, and there a rejected hire never counts.
 import ./days { Day }
 import ./family { Event, EventKind, EventRow, Family }
 import ./revision { Revision }
