@@ -48,7 +48,7 @@ To use a database of your own, run `stet build`, and start tmp/main with these s
 | `HOST` and `PORT` | The server listens on 127.0.0.1:8080 unless these say otherwise. |
 
 ## Routes
-Bodies are JSON, and money is in cents. A refusal has an `error`, and most have a `code`. A write that's sent again with the same `Idempotency-Key` header isn't done twice, apart from issuing a token. A payroll run that's sent again gets 409 `already_run`, with or without that header. The lists of employees, events, corrections, runs and lines come in pages, by `?after=` and `?limit=`.
+Bodies are JSON, and money is in cents. A refusal has an `error`, and most have a `code`. A write that's sent again with the same `Idempotency-Key` header isn't done twice, apart from issuing a token. The repeat gets the first reply, except that adding an employee or verifying an event gets 409 `already_done`, since nothing is kept of a request that may have a `person_key`. A payroll run that's sent again gets 409 `already_run`, with or without that header. The lists of employees, events, corrections, runs and lines come in pages, by `?after=` and `?limit=`.
 
 | For administrators | |
 |-|-|
